@@ -1,0 +1,21 @@
+# Notes
+
+## Open questions
+SPEC.md is silent on these. Each has the answer that the program takes for now.
+
+- **Does a prefix match inside a name?** No, only at its start, so "bad" doesn't find "Breaking Bad".
+  A batch can list "Bad" as an alternate name.
+- **Which name settles a tie?** The show's title, even if it was an alternate name that matched.
+- **Can a batch change only a score?** No. A newer entry replaces the whole show, names included.
+- **What is wasted effort?** One unit for each replaced show that a search reads and discards.
+
+## Rules that must always hold
+1. I get exactly the highest-scoring current shows that match what I typed, with ties in
+   alphabetical order.
+2. I see a show only once, however many of its names match.
+3. I never see a withdrawn show, or a score or a name that a newer batch has replaced.
+4. A merge never changes what is suggested.
+5. The segments that have wasted the most search effort are merged first.
+6. A batch is stored whole or not at all, and once it's acknowledged, no crash, power cut or other
+   command loses it.
+7. A damaged file gives me an error, and never a wrong suggestion.
