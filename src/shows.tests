@@ -1,0 +1,41 @@
+import crc
+
+test search_key {
+  "The WIRE"     => "the wire"
+  "Élite"        => "elite"
+  "E\u{301}lite" => "elite"
+  "ΟΔΌΣ"         => "οδοσ"
+  "οδός"         => "οδοσ"
+  "か\u{3099}"   => "が"
+  ""             => ""
+}
+
+// If this fails after an upgrade of the toolchain, stored keys may no longer match what's typed.
+// Stores then have to be sealed again, by merging all their segments.
+test "keys are made as they were for the segments already on disk" {
+  var checksum: u32 = 0
+  for code in 0..0x1_f000 {
+    character = Char.of(u32(code)) else continue
+    checksum = crc.crc32c(checksum, search_key("{character}"))
+  }
+
+  expect checksum == 2_467_383_753
+}
+
+fn ranked(id: Str, title: Str, score: Int) -> Ranked { Ranked(Show { id, title, score }) }
+
+test "shows rank by score, then alphabetically, then by spelling and id" {
+  in_order = [
+    ranked("z", "Zorro", Int.max_value()),
+    ranked("y", "alf", 5),
+    ranked("x", "Élite", 5),
+    ranked("w", "Fargo", 5),
+    ranked("u", "fargo", 5),
+    ranked("v", "fargo", 5),
+    ranked("a", "Alf", Int.min_value()),
+  ]
+
+  for i, first in in_order {
+    for j, second in in_order { expect first.outranks(second) == (i < j) }
+  }
+}
