@@ -35,7 +35,9 @@ pub fn Writer.add<T: Bytes<Anywhere>>(edit self, value: T) -> Size {
   offset
 }
 
-pub type Reader { file: io.File, file_number: Size, size: Size }
+pub fn Writer.finish(take self) -> List<u8> { @written }
+
+pub type Reader { file: io.File, file_number: Size, pub readonly size: Size }
 
 pub fn Reader.open(path: Path, file_number: Size) -> Reader {
   file = io.open(path)

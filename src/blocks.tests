@@ -5,7 +5,7 @@ with Fs, Disk, FileInfo, FileControl = FakeDisk.new()
 fn file_of(texts: [Text]) -> List<u8> {
   var writer = Writer(7)
   for text in texts { _ = writer.add(text) }
-  writer.written
+  writer.finish()
 }
 
 fn read_texts(contents: [u8], count: Int, file_number: Size = 7) -> List<Text> {
