@@ -1,0 +1,28 @@
+import ./helpers { put }
+
+test "a line lists a show or withdraws one" {
+  expect parse_line(`{"id":"a","title":"Alf","score":-3}`) == put("a", "Alf", -3)
+  expect parse_line(`{"id":"h","title":"Money Heist","alternates":["La casa de papel"],"score":9}`)
+    == put("h", "Money Heist", 9, ["La casa de papel"])
+  expect parse_line(`{"id":"a","withdraw":true}`) == :withdraw("a")
+}
+
+fn refusal(line: Str) -> Text {
+  _ = parse_line(line) catch e { return e.reason }
+  "accepted"
+}
+
+test refusal {
+  `{"id":"a","score":1}`                 => "a show needs a title"
+  `{"id":"a","title":"Alf"}`             => "a show needs a score"
+  `{"id":"a","withdraw":false}`          => "a show needs a title"
+  `{"id":"a","withdraw":true,"score":1}` => "a withdrawal can't have a title, alternates or a score"
+  `{"id":"","withdraw":true}`            => `"id": can't be blank`
+  `{"id":"a","title":"A\tlf","score":1}` => `"title": can't have control characters`
+  `{"id":"a","title":"Alf","alternates":[" "],"score":1}` => `"alternates[0]": can't be blank`
+  `{"id":"a","title":"Alf","score":1.5}` => `"score": must be a whole number`
+  `{"id":"a","title":"Alf","score":9223372036854775808}` => `"score": is out of range`
+  `{"id":"a","title":"Alf","score":1,"withdrawn":true}` => "withdrawn isn't allowed here. Did you mean withdraw?"
+  `{"title":"Alf","score":1}`            => `"id": is needed`
+  `Alf`                                  => "must be JSON, but has a syntax error at byte 0"
+}
