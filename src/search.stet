@@ -8,7 +8,7 @@ pub data Outcome {
 }
 
 // The segments have to be in the order that they were sealed, oldest first.
-pub fn suggest(edit segments: [Segment], prefix: Str, limit: Size) -> Outcome {
+pub fn suggest(edit segments: [Segment], prefix: Str, limit: Int) -> Outcome {
   key = search_key(prefix)
   var walks = segments.map(segment => Walk.start(segment, key))
   var shows = List<Show>(), waste = List.filled(segments.size, Size(0))
