@@ -1,5 +1,7 @@
 // These tests run the real main on a simulated machine.
-import server/scenarios { CommandResult, read_file, run_command, write_file }
+import server/scenarios {
+  CommandResult, check_all_or_nothing, check_concurrent, read_file, run_command, write_file,
+}
 
 const favorites = """
   \{"id":"st","title":"Stranger Things","score":95}
@@ -75,4 +77,28 @@ test "each kind of failure has its exit code" with scenarios {
     expect run_command("add tv late") == failure(4, "tv/manifest is damaged")
     expect read_file("tv/manifest") == ""
   })
+}
+
+const list_shows = "suggest tv '' -n 100"
+
+test "whatever fails, a batch is stored whole or not at all" with scenarios {
+  with_store(["favorites"], () => check_all_or_nothing("add tv updates", reads: [list_shows]))
+}
+
+test "whatever fails, a store is created or can be created again" with scenarios {
+  with_store([], () => check_all_or_nothing("create radio", reads: ["suggest radio s"]))
+}
+
+table Concurrent | command: Str {
+  add_updates    | "add tv updates"
+  add_late       | "add tv late"
+  suggest        | "suggest tv s"
+}
+
+test "two commands at once act as if one ran after the other" with scenarios {
+  first = each(Concurrent.all)
+  second = each(Concurrent.all)
+  with_store(["favorites"], () => check_concurrent(first.command, second.command, reads: [
+    list_shows,
+  ]))
 }
