@@ -1,0 +1,26 @@
+test "the most wasteful segments are chosen, and then the smallest" {
+  candidates = [
+    Candidate { waste: 0, size: 50 },
+    Candidate { waste: 7, size: 900 },
+    Candidate { waste: 0, size: 10 },
+    Candidate { waste: 9, size: 20 },
+  ]
+
+  expect choose(candidates, 1) == [false, false, false, true]
+  expect choose(candidates, 2) == [false, true, false, true]
+  expect choose(candidates, 3) == [false, true, true, true]
+  expect choose(candidates, 9) == [true, true, true, true]
+  expect choose([], 2).is_empty()
+}
+
+test "only a current show is carried over" {
+  expect carried_from([:listed, :listed, :absent], [true, true, false]) == 1
+  expect carried_from([:listed, :absent, :listed], [true, true, false]) is none
+  expect carried_from([:listed, :absent, :withdrawn], [true, true, false]) is none
+}
+
+test "a withdrawal is dropped once it has nothing left to hide" {
+  expect carried_from([:listed, :absent, :withdrawn], [false, true, true]) == 2
+  expect carried_from([:listed, :absent, :withdrawn], [true, false, true]) is none
+  expect carried_from([:absent, :withdrawn], [false, true]) is none
+}
