@@ -8,12 +8,14 @@ import ./search
 import ./segment { Summary }
 import ./shows { Change }
 import ./store
+import ./waste
 
 // Suggests the most popular shows that start with what was typed.
 type Command =
-  | create(store: cli.File)                          // make an empty store in a new folder
-  | add(store: cli.File, batch: cli.File?)           // seal a batch, from a file or standard input
+  | create(store: cli.File)  // make an empty store in a new folder
+  | add(store: cli.File, batch: cli.File?)  // seal a batch, from a file or standard input
   | suggest(store: cli.File, prefix: Text, Suggest)  // print the best shows for a prefix
+  | segments(store: cli.File)  // list the segments, and the effort wasted on each
 
 data Suggest {
   limit: Limit = 10,  // how many shows to print
@@ -46,7 +48,22 @@ fn describe(summary: Summary) -> Text {
 fn suggest(folder: Path, prefix: Str, limit: Limit) {
   var segments = store.open(folder)
   outcome = search.suggest(edit segments, prefix, limit)
-  for show in outcome.shows { Console.print("{show.score}\t{show.id}\t{show.title}") }
+  io.write_stdout(outcome.shows.map(show => "{show.score}\t{show.id}\t{show.title}\n").join(""))
+
+  // The suggestions are right whether or not this works, as it won't on a read-only store.
+  waste.record(folder, outcome.waste) catch e {
+    io.print_error("titles: couldn't record wasted effort: {e.unquoted()}")
+  }
+}
+
+fn list_segments(folder: Path) {
+  summaries = store.summaries(folder)
+  wasted = waste.read(folder)
+  for summary in summaries {
+    Console.print(
+      "{describe(summary)}, {summary.size} bytes, waste {wasted.of_segment(summary.number)}"
+    )
+  }
 }
 
 fn run(command: Command) {
@@ -55,6 +72,7 @@ fn run(command: Command) {
     :add(folder, file) =>
       Console.print("sealed {describe(store.add(folder.path(), read_batch(file)))}")
     :suggest(folder, prefix, options) => suggest(folder.path(), prefix, options.limit)
+    :segments(folder) => list_segments(folder.path())
   }
 }
 

@@ -1,6 +1,7 @@
 // These tests run the real main on a simulated machine.
 import server/scenarios {
-  CommandResult, check_all_or_nothing, check_concurrent, read_file, run_command, write_file,
+  CommandResult, check_all_or_nothing, check_concurrent, main_host, read_file, run_command,
+  write_file,
 }
 
 const favorites = """
@@ -79,6 +80,47 @@ test "each kind of failure has its exit code" with scenarios {
   })
 }
 
+// Returns each segment's number and waste, such as "1:2 2:0".
+fn waste_by_segment() -> Text {
+  output_of("segments tv")
+    .lines()
+    .map(line => line.words().list())
+    .map(words => "{words[1]}{words[words.size - 1]}")
+    .join(" ")
+}
+
+test "each search adds what it discarded to a segment's waste" with scenarios {
+  with_store(["favorites", "updates"], () => {
+    _ = output_of("suggest tv money")
+    expect read_file("tv/waste") is none
+
+    _ = output_of("suggest tv s")
+    expect waste_by_segment() == "1:2 2:0"
+    _ = output_of("add tv late")
+    _ = output_of("suggest tv str")
+    expect waste_by_segment() == "1:3 2:1 3:0"
+  })
+}
+
+test "damaged counts of waste start again, and don't stop a search" with scenarios {
+  with_store(["favorites", "updates"], () => {
+    write_file("tv/waste", "torn")
+    result = run_command("suggest tv str")
+    expect result.exit_code == 0 and result.stdout == "40\tst\tStranger Things\n"
+    expect result.stderr.contains("start again from zero")
+    expect waste_by_segment() == "1:1 2:0"
+  })
+}
+
+test "a search works on a full disk, and says that it couldn't record its waste" with scenarios {
+  with_store(["favorites", "updates"], () => {
+    main_host().edit_disk(disk => disk.free_bytes = 0)
+    result = run_command("suggest tv str")
+    expect result.exit_code == 0 and result.stdout == "40\tst\tStranger Things\n"
+    expect result.stderr.starts_with("titles: couldn't record wasted effort")
+  })
+}
+
 const list_shows = "suggest tv '' -n 100"
 
 test "whatever fails, a batch is stored whole or not at all" with scenarios {
@@ -101,4 +143,10 @@ test "two commands at once act as if one ran after the other" with scenarios {
   with_store(["favorites"], () => check_concurrent(first.command, second.command, reads: [
     list_shows,
   ]))
+}
+
+test "searches at the same time lose none of each other's waste" with scenarios {
+  with_store(["favorites", "updates"], () => {
+    check_concurrent("suggest tv s", "suggest tv str", reads: ["segments tv"])
+  })
 }

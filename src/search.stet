@@ -4,18 +4,22 @@ import ./shows { Ranked, Show, search_key }
 
 pub data Outcome {
   shows: List<Show>,
-  waste: List<Size>,  // For each segment, the replaced shows that were read and discarded.
+  waste: Map<Size, Size>,  // By segment number, the replaced shows that were read and discarded.
 }
 
 // The segments have to be in the order that they were sealed, oldest first.
 pub fn suggest(edit segments: [Segment], prefix: Str, limit: Int) -> Outcome {
   key = search_key(prefix)
   var walks = segments.map(segment => Walk.start(segment, key))
-  var shows = List<Show>(), waste = List.filled(segments.size, Size(0))
+  var shows = List<Show>(), waste = Map.of(segments, segment => (segment.summary.number, Size(0)))
   while shows.size < limit {
     at = most_promising(edit walks, segments) else break
     show = walks[at].take_best(segments[at])
-    if is_replaced(edit segments[at + 1..], show.id) { waste[at] += 1 } else { shows.push(show) }
+    if is_replaced(edit segments[at + 1..], show.id) {
+      waste[segments[at].summary.number] += 1
+    } else {
+      shows.push(show)
+    }
   }
 
   Outcome { shows, waste }

@@ -36,8 +36,8 @@ test "a newer segment demotes, renames and withdraws old favorites" {
   expect ids(edit segments, "s") == "d a"
   expect ids(edit segments, "s", 1) == "d"
   expect ids(edit segments, "r") == "c"
-  expect suggest(edit segments, "s", 1).waste == [3, 0]
-  expect suggest(edit segments, "r", 1).waste == [0, 0]
+  expect suggest(edit segments, "s", 1).waste.values() == [3, 0]
+  expect suggest(edit segments, "r", 1).waste.values() == [0, 0]
 }
 
 test "a withdrawn show can come back" {

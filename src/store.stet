@@ -71,6 +71,9 @@ fn commit(folder: Path, kept: [Summary], sealed: Sealed) {
   save_manifest(folder, Manifest { segments: kept + [sealed.summary] })
 }
 
+// Describes the store's segments, oldest first.
+pub fn summaries(folder: Path) -> List<Summary> { read_manifest(folder).segments }
+
 // Opens the store's segments, oldest first.
 pub fn open(folder: Path) -> List<Segment> { open_listed(folder, read_manifest(folder)) }
 
