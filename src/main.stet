@@ -15,16 +15,22 @@ type Command =
   | create(store: cli.File)  // make an empty store in a new folder
   | add(store: cli.File, batch: cli.File?)  // seal a batch, from a file or standard input
   | suggest(store: cli.File, prefix: Text, Suggest)  // print the best shows for a prefix
+  | merge(store: cli.File, Merge)  // merge the segments that waste the most effort
   | segments(store: cli.File)  // list the segments, and the effort wasted on each
 
 data Suggest {
-  limit: Limit = 10,  // how many shows to print
+  limit: Count = 10,  // how many shows to print
 }
 
-type Limit = Int where it >= 1
+data Merge {
+  count: Count = 2,  // how many segments to merge
+}
+
+type Count = Int where it >= 1
 
 Command is cli.Cli
 Suggest is cli.Cli { limit as "-n --limit" }
+Merge is cli.Cli { count as "-n --count" }
 
 data BadBatch { line_number: Int, reason: Text }
 
@@ -45,7 +51,7 @@ fn describe(summary: Summary) -> Text {
   "segment {summary.number}: {shows}, {withdrawals}"
 }
 
-fn suggest(folder: Path, prefix: Str, limit: Limit) {
+fn suggest(folder: Path, prefix: Str, limit: Count) {
   var segments = store.open(folder)
   outcome = search.suggest(edit segments, prefix, limit)
   io.write_stdout(outcome.shows.map(show => "{show.score}\t{show.id}\t{show.title}\n").join(""))
@@ -54,6 +60,12 @@ fn suggest(folder: Path, prefix: Str, limit: Limit) {
   waste.record(folder, outcome.waste) catch e {
     io.print_error("titles: couldn't record wasted effort: {e.unquoted()}")
   }
+}
+
+fn merge(folder: Path, count: Count) {
+  done = store.merge(folder, count) else return Console.print("there's nothing to merge")
+  numbers = done.replaced.map(summary => "{summary.number}").join(", ")
+  Console.print("merged {numbers} into {describe(done.merged)}")
 }
 
 fn list_segments(folder: Path) {
@@ -72,6 +84,7 @@ fn run(command: Command) {
     :add(folder, file) =>
       Console.print("sealed {describe(store.add(folder.path(), read_batch(file)))}")
     :suggest(folder, prefix, options) => suggest(folder.path(), prefix, options.limit)
+    :merge(folder, options) => merge(folder.path(), options.count)
     :segments(folder) => list_segments(folder.path())
   }
 }

@@ -1,8 +1,11 @@
 // These tests run the real main on a simulated machine.
+import json
+import random
 import server/scenarios {
-  CommandResult, check_all_or_nothing, check_concurrent, main_host, read_file, run_command,
-  write_file,
+  CommandResult, check_all_or_nothing, check_concurrent, main_host, read_file, read_file_bytes,
+  run_command, write_file,
 }
+import ./model { Model }
 
 const favorites = """
   \{"id":"st","title":"Stranger Things","score":95}
@@ -123,6 +126,91 @@ test "a search works on a full disk, and says that it couldn't record its waste"
 
 const list_shows = "suggest tv '' -n 100"
 
+test "the most wasteful segments are merged first, even if they're the largest" with scenarios {
+  with_store(["favorites", "updates", "late", "late"], () => {
+    _ = output_of("suggest tv s")
+    _ = output_of("suggest tv su")
+    expect waste_by_segment() == "1:3 2:1 3:1 4:0"
+
+    expect output_of("merge tv -n 1") == "merged 1 into segment 5: 2 shows, 0 withdrawals\n"
+    expect output_of("merge tv") == "merged 2, 3 into segment 6: 1 show, 0 withdrawals\n"
+    _ = output_of(list_shows)
+    expect waste_by_segment() == "4:0 5:0 6:0"
+    for number in 1..=6 {
+      expect (read_file_bytes("tv/00000{number}.segment") is none) == (number <= 3)
+    }
+  })
+}
+
+test "a withdrawal outlives a merge that leaves out its show" with scenarios {
+  with_store(["favorites", "updates", "late"], () => {
+    expect output_of("merge tv") == "merged 2, 3 into segment 4: 2 shows, 1 withdrawal\n"
+    expect output_of("suggest tv su") == ""
+    expect output_of("merge tv -n 99") == "merged 1, 4 into segment 5: 4 shows, 0 withdrawals\n"
+    expect output_of("suggest tv su") == ""
+  })
+}
+
+test "an empty store has nothing to merge" with scenarios {
+  with_store([], () => { expect output_of("merge tv") == "there's nothing to merge\n" })
+}
+
+test "a merge leaves other people's files alone" with scenarios {
+  with_store(["favorites", "updates"], () => {
+    names = ["1.segment", "000001.segment.bak", "notes"]
+    for name in names { write_file("tv/{name}", "mine") }
+    _ = output_of("merge tv")
+    for name in names { expect read_file("tv/{name}") == "mine" }
+  })
+}
+
+test "a lost segment is an error" with scenarios {
+  with_store(["favorites", "updates"], () => {
+    main_host().edit_disk(disk => { _ = disk.files.swap_remove("tv/000002.segment") })
+    for command in ["suggest tv s", "merge tv"] {
+      expect run_command(command) == failure(3, "tv/000002.segment: no such file or folder")
+    }
+  })
+}
+
+fn batch_line(change: Change) -> Text {
+  match change {
+    :put(show) => json.object()
+      .put("id", show.id)
+      .put("title", show.title)
+      .put("alternates", show.alternates)
+      .put("score", show.score)
+      .finish()
+    :withdraw(id) => json.object().put("id", id).put("withdraw", true).finish()
+  }
+}
+
+test "suggestions match the model's, through any batches and merges" (seed: u64) with scenarios {
+  with_store([], () => {
+    var rng = random.new(seed), expected = Model()
+    for _ in 0..10 {
+      if rng.below(3) == 0 {
+        _ = output_of("merge tv -n {1 + rng.below(3)}")
+      } else {
+        changes = model.random_batch(edit rng)
+        _ = output_of("add tv", input: changes.map(batch_line).join("\n"))
+        expected.apply(changes)
+      }
+
+      prefix = model.prefixes[rng.below(model.prefixes.size)]
+      limit = [2, 100][rng.below(2)]
+      lines = expected.suggest(prefix, limit).map(show => "{show.score}\t{show.id}\t{show.title}\n")
+      expect output_of("suggest tv '{prefix}' -n {limit}") == lines.join("")
+    }
+  })
+}
+
+test "whatever fails, a merge changes no suggestion" with scenarios {
+  with_store(["favorites", "updates", "late"], () => {
+    check_all_or_nothing("merge tv -n 3", reads: [list_shows])
+  })
+}
+
 test "whatever fails, a batch is stored whole or not at all" with scenarios {
   with_store(["favorites"], () => check_all_or_nothing("add tv updates", reads: [list_shows]))
 }
@@ -140,7 +228,7 @@ table Concurrent | command: Str {
 test "two commands at once act as if one ran after the other" with scenarios {
   first = each(Concurrent.all)
   second = each(Concurrent.all)
-  with_store(["favorites"], () => check_concurrent(first.command, second.command, reads: [
+  with_store(["favorites", "late"], () => check_concurrent(first.command, second.command, reads: [
     list_shows,
   ]))
 }

@@ -1,11 +1,13 @@
 // Decides which segments a merge replaces, and which of their changes it carries over.
-import ./segment { Mention }
+import ./segment { Mention, Segment }
+import ./shows { Change }
 
 pub data Candidate { waste: Size, size: Size }
 
 // Returns, for each segment, whether it's among the `count` that are merged first. Where waste
 // ties, the smaller segment goes first, since it costs less to rewrite.
-pub fn choose(candidates: [Candidate], count: Size) -> List<Bool> {
+pub fn choose(candidates: [Candidate], count: Int) -> List<Bool> {
+  require count >= 0
   claim result.size == candidates.size
   claim result.count(is_chosen => is_chosen) == min(count, candidates.size)
   claim every i, chosen in candidates {
@@ -34,10 +36,26 @@ fn Candidate.is_more_urgent(self, other: Candidate) -> Bool {
   if @waste != other.waste { @waste > other.waste } else { @size < other.size }
 }
 
+// Returns the changes that a segment needs in order to take the place of the chosen ones.
+pub fn carried_changes(edit segments: [Segment], is_chosen: [Bool]) -> List<Change> {
+  require segments.size == is_chosen.size
+
+  var carried = List<Change>(), mentions = List.filled(segments.size, Mention.absent)
+  for source in 0..segments.size {
+    if not is_chosen[source] { continue }
+    for change in take segments[source].changes() {
+      for at in 0..segments.size { mentions[at] = segments[at].mention(change.id()) }
+      if carried_from(mentions, is_chosen) == source { carried.push(change) }
+    }
+  }
+
+  carried
+}
+
 // Given what each segment says about one id, oldest first, returns the segment whose change for it
 // goes in the merged segment, if any does. The merged segment becomes the newest, so it may only
 // take changes that nothing has replaced.
-pub fn carried_from(mentions: [Mention], is_chosen: [Bool]) -> Size? {
+fn carried_from(mentions: [Mention], is_chosen: [Bool]) -> Size? {
   require mentions.size == is_chosen.size
 
   newest = try mentions.find_last_where(mention => mention != :absent)

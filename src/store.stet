@@ -6,8 +6,10 @@ import bytes { Bytes }
 import file_trees
 import io
 import ./blocks
+import ./merging
 import ./segment { Sealed, Segment, Summary }
 import ./shows { Change }
+import ./waste
 
 pub table Refusal | message: Str {
   not_a_store     | "there's no store here"
@@ -23,7 +25,9 @@ const manifest_file_number = 0
 
 fn Manifest.next_number(self) -> Size { (@segments.last()?.number else manifest_file_number) + 1 }
 
-fn segment_name(number: Size) -> Text { "{number.zero_pad(6)}.segment" }
+fn Manifest.lists(self, number: Int) -> Bool { @segments.any(summary => summary.number == number) }
+
+fn segment_name(number: Int) -> Text { "{number.zero_pad(6)}.segment" }
 
 fn read_manifest(folder: Path) -> Manifest {
   file = blocks.Reader.open(
@@ -65,17 +69,74 @@ pub fn add(folder: Path, take changes: List<Change>) -> Summary {
   sealed.summary
 }
 
+pub data Merge { replaced: List<Summary>, merged: Summary }
+
+// Replaces up to `count` segments with one, starting with those that have wasted the most effort.
+// Returns none if the store has no segments.
+pub fn merge(folder: Path, count: Int) -> Merge? {
+  _lock = lock_for_writing(folder)
+  manifest = read_manifest(folder)
+  if manifest.segments.is_empty() { return none }
+
+  wasted = waste.read(folder)
+  candidates = manifest.segments.map(summary => {
+    merging.Candidate { waste: wasted.of_segment(summary.number), size: summary.size }
+  })
+
+  is_chosen = merging.choose(candidates, count)
+  var kept = List<Summary>(), replaced = List<Summary>()
+  for at, summary in manifest.segments {
+    if is_chosen[at] { replaced.push(summary) } else { kept.push(summary) }
+  }
+
+  sealed = segment.seal(manifest.next_number(), carried_changes(folder, manifest, is_chosen))
+  commit(folder, kept, sealed)
+  Merge { replaced, merged: sealed.summary }
+}
+
+// The segments are closed on return, which frees their nodes before the sealing needs memory.
+fn carried_changes(folder: Path, manifest: Manifest, is_chosen: [Bool]) -> List<Change> {
+  var segments = open_listed(folder, manifest)
+  merging.carried_changes(edit segments, is_chosen)
+}
+
 // Makes the store consist of the kept segments and then the new one. The caller holds the lock.
 fn commit(folder: Path, kept: [Summary], sealed: Sealed) {
   io.save("{folder}/{segment_name(sealed.summary.number)}", sealed.contents)
-  save_manifest(folder, Manifest { segments: kept + [sealed.summary] })
+  manifest = Manifest { segments: kept + [sealed.summary] }
+  save_manifest(folder, manifest)
+
+  // The change has been made, so this mustn't fail it. The next change tries again.
+  remove_unlisted(folder, manifest) catch e {
+    io.print_error("titles: couldn't remove an old segment: {e.unquoted()}")
+  }
+}
+
+// Removes the segments that a merge has replaced, even if it crashed before it got this far.
+fn remove_unlisted(folder: Path, manifest: Manifest) {
+  for name in io.list_names(folder) {
+    digits = name.strip_suffix(".segment") else continue
+    number = digits.to_int() else continue
+    if name == segment_name(number) and not manifest.lists(number) { io.remove("{folder}/{name}") }
+  }
 }
 
 // Describes the store's segments, oldest first.
 pub fn summaries(folder: Path) -> List<Summary> { read_manifest(folder).segments }
 
-// Opens the store's segments, oldest first.
-pub fn open(folder: Path) -> List<Segment> { open_listed(folder, read_manifest(folder)) }
+// Opens the store's segments, oldest first. They stay readable even if a merge then removes them.
+pub fn open(folder: Path) -> List<Segment> {
+  var manifest = read_manifest(folder)
+  loop {
+    return open_listed(folder, manifest) catch io.Error(e) {
+      // A merge may have removed a segment since the manifest was read.
+      latest = read_manifest(folder)
+      if latest == manifest { fail e }
+      manifest = latest
+      continue
+    }
+  }
+}
 
 fn open_listed(folder: Path, manifest: Manifest) -> List<Segment> {
   manifest.segments.map(summary => Segment.open("{folder}/{segment_name(summary.number)}", summary))
