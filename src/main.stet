@@ -51,6 +51,12 @@ fn describe(summary: Summary) -> Text {
   "segment {summary.number}: {shows}, {withdrawals}"
 }
 
+fn add(folder: Path, file: cli.File?) {
+  added = store.add(folder, read_batch(file))
+  if added.merge is some(done) { print_merge(done) }
+  Console.print("sealed {describe(added.sealed)}")
+}
+
 fn suggest(folder: Path, prefix: Str, limit: Count) {
   var segments = store.open(folder)
   outcome = search.suggest(edit segments, prefix, limit)
@@ -64,6 +70,10 @@ fn suggest(folder: Path, prefix: Str, limit: Count) {
 
 fn merge(folder: Path, count: Count) {
   done = store.merge(folder, count) else return Console.print("there's nothing to merge")
+  print_merge(done)
+}
+
+fn print_merge(done: store.Merge) {
   numbers = done.replaced.map(summary => "{summary.number}").join(", ")
   Console.print("merged {numbers} into {describe(done.merged)}")
 }
@@ -81,8 +91,7 @@ fn list_segments(folder: Path) {
 fn run(command: Command) {
   match command {
     :create(folder) => store.create(folder.path())
-    :add(folder, file) =>
-      Console.print("sealed {describe(store.add(folder.path(), read_batch(file)))}")
+    :add(folder, file) => add(folder.path(), file)
     :suggest(folder, prefix, options) => suggest(folder.path(), prefix, options.limit)
     :merge(folder, options) => merge(folder.path(), options.count)
     :segments(folder) => list_segments(folder.path())

@@ -5,6 +5,7 @@ import server/scenarios {
   CommandResult, check_all_or_nothing, check_concurrent, main_host, read_file, read_file_bytes,
   run_command, write_file,
 }
+import ./helpers { put }
 import ./model { Model }
 
 const favorites = """
@@ -149,6 +150,33 @@ test "a withdrawal outlives a merge that leaves out its show" with scenarios {
     expect output_of("merge tv -n 99") == "merged 1, 4 into segment 5: 4 shows, 0 withdrawals\n"
     expect output_of("suggest tv su") == ""
   })
+}
+
+// Starts with a store of 16 segments, of which only the first has stale shows.
+fn with_full_store(scene: fn()) {
+  with_store(["favorites", "updates"], () => {
+    for n in 3..=16 {
+      _ = output_of("add tv", input: batch_line(put("{n}", "Pilot {n}", n)))
+    }
+
+    scene()
+  })
+}
+
+test "a full store makes room by merging, wasteful segments first" with scenarios {
+  with_full_store(() => {
+    before = output_of(list_shows)
+    expect output_of("add tv", input: `{"id":"nobody","withdraw":true}`).lines() == [
+      "merged 1, 3, 4, 5, 6, 7, 8, 9 into segment 17: 9 shows, 0 withdrawals",
+      "sealed segment 18: 0 shows, 1 withdrawal",
+    ]
+    expect output_of("segments tv").lines().size == 10
+    expect output_of(list_shows) == before
+  })
+}
+
+test "whatever fails while room is made, a batch is stored whole or not at all" with scenarios {
+  with_full_store(() => check_all_or_nothing("add tv late", reads: [list_shows]))
 }
 
 test "an empty store has nothing to merge" with scenarios {

@@ -60,13 +60,21 @@ pub fn create(folder: Path) {
   save_manifest(folder, Manifest { segments: [] })
 }
 
+// Every search opens every segment, so a store that has this many merges half to make room.
+const max_segments = 16
+
+pub data Addition { merge: Merge?, sealed: Summary }
+
 // Seals the changes as the newest segment. They're durable when this returns.
-pub fn add(folder: Path, take changes: List<Change>) -> Summary {
+pub fn add(folder: Path, take changes: List<Change>) -> Addition {
   _lock = lock_for_writing(folder)
+  is_full = summaries(folder).size >= max_segments
+  room_made = if is_full { merge_while_locked(folder, max_segments / 2) } else { none }
+
   manifest = read_manifest(folder)
   sealed = segment.seal(manifest.next_number(), changes)
   commit(folder, manifest.segments, sealed)
-  sealed.summary
+  Addition { merge: room_made, sealed: sealed.summary }
 }
 
 pub data Merge { replaced: List<Summary>, merged: Summary }
@@ -75,6 +83,10 @@ pub data Merge { replaced: List<Summary>, merged: Summary }
 // Returns none if the store has no segments.
 pub fn merge(folder: Path, count: Int) -> Merge? {
   _lock = lock_for_writing(folder)
+  merge_while_locked(folder, count)
+}
+
+fn merge_while_locked(folder: Path, count: Int) -> Merge? {
   manifest = read_manifest(folder)
   if manifest.segments.is_empty() { return none }
 
