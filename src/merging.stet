@@ -40,39 +40,69 @@ fn Candidate.is_more_urgent(self, other: Candidate) -> Bool {
 pub fn carried_changes(edit segments: [Segment], is_chosen: [Bool]) -> List<Change> {
   require segments.size == is_chosen.size
 
-  var carried = List<Change>(), mentions = List.filled(segments.size, Mention.absent)
+  var carried = List<Change>()
   for source in 0..segments.size {
     if not is_chosen[source] { continue }
     for change in take segments[source].changes() {
-      for at in 0..segments.size { mentions[at] = segments[at].mention(change.id()) }
-      if carried_from(mentions, is_chosen) == source { carried.push(change) }
+      own: Mention = if change is :put(_) { :listed } else { :withdrawn }
+      wanted = carried_from(is_chosen, at => {
+        if at == source { own } else { segments[at].mention(change.id()) }
+      })
+
+      if wanted == source { carried.push(change) }
     }
   }
 
   carried
 }
 
-// Given what each segment says about one id, oldest first, returns the segment whose change for it
-// goes in the merged segment, if any does. The merged segment becomes the newest, so it may only
-// take changes that nothing has replaced.
-fn carried_from(mentions: [Mention], is_chosen: [Bool]) -> Size? {
-  require mentions.size == is_chosen.size
+// Returns the segment whose change for one id goes in the merged segment, if any does. That segment
+// becomes the newest, so it may only take changes that nothing has replaced. `mention_in` looks up
+// the id in a segment, which is most of a merge's work, so it's called no more than it has to be.
+inline fn carried_from<E>(is_chosen: [Bool], mention_in: fn(Size) -> Mention fails E) -> Size?
+    fails E {
+  for newest in reverse 0..is_chosen.size {
+    mention = mention_in(newest)
+    if mention == :absent { continue }
+    if not is_chosen[newest] { return none }
+    if mention == :listed { return newest }
 
-  newest = try mentions.find_last_where(mention => mention != :absent)
-  if not is_chosen[newest] { return none }
-  if mentions[newest] == :listed { return newest }
+    // A withdrawal is needed for as long as it hides a show in a segment that stays.
+    for older in 0..newest {
+      if not is_chosen[older] and mention_in(older) == :listed { return newest }
+    }
 
-  // A withdrawal is needed for as long as it hides a show in a segment that stays.
-  for at, mention in mentions {
-    if mention == :listed and not is_chosen[at] { return newest }
+    return none
   }
 
   none
 }
 
-// The segment whose listing of an id is current, if the id has one.
+// In what follows, `mentions` has what each segment says about one id, oldest first.
+
+// A claim can't call a lookup that reads files, so this says what `carried_from` returns for any
+// answers that its lookups could get.
+pub fn carried_given(mentions: [Mention], is_chosen: [Bool]) -> Size? {
+  require mentions.size == is_chosen.size
+  claim result == source_to_carry(mentions, is_chosen)
+
+  carried_from(is_chosen, at => mentions[at])
+}
+
+spec fn newest_mention(mentions: [Mention]) -> Int? {
+  mentions.find_last_where(mention => mention != :absent)
+}
+
+spec fn source_to_carry(mentions: [Mention], is_chosen: [Bool]) -> Int? {
+  newest = try newest_mention(mentions)
+  hides_a_show = any at in 0..newest { mentions[at] == :listed and is_chosen.get(at) == false }
+  is_needed = mentions[newest] == :listed or hides_a_show
+  if is_chosen.get(newest) == true and is_needed { newest } else { none }
+}
+
+// The segment whose listing of the id is current, if the id has one.
 spec fn current_listing(mentions: [Mention]) -> Int? {
-  newest = try mentions.find_last_where(mention => mention != :absent)
+  newest = try newest_mention(mentions)
   if mentions[newest] == :listed { newest } else { none }
 }
 
@@ -88,7 +118,7 @@ spec fn after_merge(mentions: [Mention], is_chosen: [Bool], source: Int?) -> [Me
 pub proof fn merging_keeps_what_is_current(mentions: [Mention], is_chosen: [Bool]) {
   require mentions.size == is_chosen.size
 
-  spec source = carried_from(mentions, is_chosen)
+  spec source = source_to_carry(mentions, is_chosen)
   spec merged = after_merge(mentions, is_chosen, source)
   claim match current_listing(mentions) {
     none => current_listing(merged) is none

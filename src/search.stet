@@ -25,9 +25,10 @@ pub fn suggest(edit segments: [Segment], prefix: Str, limit: Int) -> Outcome {
   Outcome { shows, waste }
 }
 
+// Starts with the newest, so that if batches keep listing the same shows, only its ids are read.
 fn is_replaced(edit newer: [Segment], id: Str) -> Bool {
-  for edit segment in newer {
-    if segment.mention(id) != :absent { return true }
+  for at in reverse 0..newer.size {
+    if newer[at].mention(id) != :absent { return true }
   }
 
   false
