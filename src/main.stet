@@ -10,6 +10,10 @@ import ./shows { Change }
 import ./store
 import ./waste
 
+// The claims on `store.commit` cover every file that's ever removed.
+claim never uses io.remove except [store.remove_segment]
+claim never uses store.remove_segment except [store.commit]
+
 // Suggests the most popular shows that start with what was typed.
 type Command =
   | create(store: cli.File)  // make an empty store in a new folder

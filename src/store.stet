@@ -114,6 +114,12 @@ fn carried_changes(folder: Path, manifest: Manifest, is_chosen: [Bool]) -> List<
 
 // Makes the store consist of the kept segments and then the new one. The caller holds the lock.
 fn commit(folder: Path, kept: [Summary], sealed: Sealed) {
+  claim before save_manifest(_, _) { io.save returned _ }
+  claim if succeeds { save_manifest returned _ }
+  claim before remove_segment(_, number) {
+    last save_manifest(_, saved) returned _ and not saved.lists(number)
+  }
+
   io.save("{folder}/{segment_name(sealed.summary.number)}", sealed.contents)
   manifest = Manifest { segments: kept + [sealed.summary] }
   save_manifest(folder, manifest)
@@ -129,9 +135,13 @@ fn remove_unlisted(folder: Path, manifest: Manifest) {
   for name in io.list_names(folder) {
     digits = name.strip_suffix(".segment") else continue
     number = digits.to_int() else continue
-    if name == segment_name(number) and not manifest.lists(number) { io.remove("{folder}/{name}") }
+    if name == segment_name(number) and not manifest.lists(number) {
+      remove_segment(folder, number)
+    }
   }
 }
+
+fn remove_segment(folder: Path, number: Int) { io.remove("{folder}/{segment_name(number)}") }
 
 // Describes the store's segments, oldest first.
 pub fn summaries(folder: Path) -> List<Summary> { read_manifest(folder).segments }
