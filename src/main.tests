@@ -266,3 +266,27 @@ test "searches at the same time lose none of each other's waste" with scenarios 
     check_concurrent("suggest tv s", "suggest tv str", reads: ["segments tv"])
   })
 }
+
+test "damage to any byte gives an error or the right suggestions" with scenarios {
+  with_store(["favorites", "updates"], () => {
+    right = output_of(list_shows)
+    file = each("tv/manifest", "tv/000001.segment", "tv/000002.segment")
+    intact = read_file_bytes(file) else panic("the store has this file")
+    for at in 0..intact.size {
+      var flipped = copy intact
+      flipped[at] ^= 1
+      write_file(file, flipped)
+      result = run_command(list_shows)
+      expect result == failure(4, "{file} is damaged") or result == CommandResult { stdout: right }
+    }
+  })
+}
+
+test "a merge stops at a damaged show, and keeps the segments" with scenarios {
+  with_store(["favorites", "updates"], () => {
+    intact = read_file_bytes("tv/000001.segment") else panic("the store has this file")
+    write_file("tv/000001.segment", intact.replace("Money Heist", "Honey Heist"))
+    expect run_command("merge tv") == failure(4, "tv/000001.segment is damaged")
+    expect waste_by_segment() == "1:0 2:0"
+  })
+}
