@@ -1,0 +1,84 @@
+#!/usr/bin/env python3
+"""Runs the built program, $PROGRAM, on a large catalog, and compares it with a plain dictionary."""
+import json
+import os
+import random
+import subprocess
+
+SHOWS = 200_000
+PREFIXES = ["", "t", "St", "eta", "zz"]
+
+program = os.environ["PROGRAM"]
+rng = random.Random(1)
+words = ["".join(rng.choices("etaoinshr", k=rng.randint(2, 7))) for _ in range(5000)]
+catalog = {}
+
+
+def run(*arguments, stdin=""):
+    return subprocess.run(
+        [program, *arguments], input=stdin, stdout=subprocess.PIPE, text=True, check=True
+    ).stdout
+
+
+def random_name():
+    return " ".join(rng.choices(words, k=rng.randint(1, 3))).title()
+
+
+def random_show(number):
+    alternates = [random_name() for _ in range(rng.randint(0, 2))]
+    score = rng.randint(0, 5000)
+    return {"id": f"tt{number}", "title": random_name(), "alternates": alternates, "score": score}
+
+
+def add(changes):
+    run("add", "tv", stdin="\n".join(map(json.dumps, changes)))
+    for change in changes:
+        if change.get("withdraw"):
+            catalog.pop(change["id"], None)
+        else:
+            catalog[change["id"]] = change
+
+
+def best(prefix, limit):
+    matching = [
+        show
+        for show in catalog.values()
+        if any(name.lower().startswith(prefix.lower()) for name in [show["title"], *show["alternates"]])
+    ]
+    matching.sort(key=lambda show: (-show["score"], show["title"].lower(), show["title"], show["id"]))
+    return matching[:limit]
+
+
+def expected(prefix, limit):
+    return "".join(f"{show['score']}\t{show['id']}\t{show['title']}\n" for show in best(prefix, limit))
+
+
+def check_suggestions():
+    for prefix in PREFIXES:
+        assert run("suggest", "tv", prefix, "-n", "50") == expected(prefix, 50), prefix
+
+
+run("create", "tv")
+add([random_show(number) for number in range(SHOWS)])
+check_suggestions()
+
+# Demote or withdraw the 20,000 favorites, which every search then has to get past.
+favorites = best("", 20_000)
+add([{**show, "score": 1} for show in favorites[::2]])
+add([{"id": show["id"], "withdraw": True} for show in favorites[1::2]])
+check_suggestions()
+
+# Searches give the same answer before, during and after a merge.
+answer = expected("t", 10)
+merge = subprocess.Popen([program, "merge", "tv"], stdout=subprocess.PIPE, text=True)
+while merge.poll() is None:
+    assert run("suggest", "tv", "t") == answer
+assert merge.returncode == 0 and merge.stdout.read().startswith("merged 1, ")
+check_suggestions()
+assert all(line.endswith("waste 0") for line in run("segments", "tv").splitlines())
+
+# Small batches keep coming, and nobody merges by hand.
+for _ in range(40):
+    add([random_show(rng.randrange(SHOWS)) for _ in range(500)])
+assert len(run("segments", "tv").splitlines()) <= 16
+assert run("suggest", "tv", "", "-n", str(SHOWS)) == expected("", SHOWS)
