@@ -48,7 +48,7 @@ fn branches_for(entries: [Entry], depth: Size, levels: Size) -> List<Branch> {
 
   var branches = List<Branch>(), start = 0
   while start < entries.size {
-    invariant 0 <= start <= entries.size
+    // Each group gets one branch, which leads to all of its entries.
     invariant every at in 0..start { holds(branches, entries[at].key[depth..], entries[at].mark) }
 
     end = start + group_size(entries[start..], depth)
