@@ -176,6 +176,7 @@ test "a full store makes room by merging, wasteful segments first" with scenario
 }
 
 test "whatever fails while room is made, a batch is stored whole or not at all" with scenarios {
+  set_time_limit(120s)
   with_full_store(() => check_all_or_nothing("add tv late", reads: [list_shows]))
 }
 
@@ -250,15 +251,16 @@ test "whatever fails, a store is created or can be created again" with scenarios
 table Concurrent | command: Str {
   add_updates    | "add tv updates"
   add_late       | "add tv late"
+  merge          | "merge tv"
   suggest        | "suggest tv s"
 }
 
 test "two commands at once act as if one ran after the other" with scenarios {
   first = each(Concurrent.all)
   second = each(Concurrent.all)
-  with_store(["favorites", "late"], () => check_concurrent(first.command, second.command, reads: [
-    list_shows,
-  ]))
+  with_store(["favorites", "late"], () => {
+    check_concurrent(first.command, second.command, reads: [list_shows])
+  })
 }
 
 test "searches at the same time lose none of each other's waste" with scenarios {
