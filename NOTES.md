@@ -19,3 +19,19 @@ SPEC.md is silent on these. Each has the answer that the program takes for now.
 6. A batch is stored whole or not at all, and once it's acknowledged, no crash, power cut or other
    command loses it.
 7. A damaged file gives me an error, and never a wrong suggestion.
+
+## Other rules
+- A score is a whole number that fits in 64 bits, and may be negative.
+- Alphabetical order ignores case and accents, and otherwise goes by Unicode code point. Shows that
+  still tie go by their titles' exact spelling, and then by id.
+- Spaces and punctuation have to match as typed. An empty prefix matches every show.
+- Ids are compared exactly. No id, title or alternate may be blank or have a control character.
+- A batch may have blank lines, but any other bad line or unknown field refuses all of it.
+- If a batch names an id twice, the later line wins.
+- Withdrawing an unknown id is allowed, and a withdrawn show comes back if a later batch lists it.
+- Of two segments with equal waste, the smaller is merged first. A merged segment starts at zero.
+- The counts of waste are advisory, and are the exception to rule 7. If they're damaged they start
+  again, and if they can't be saved, as on a read-only store, the search still succeeds. Both print
+  a warning.
+- A toolchain upgrade may change how accents are ignored, which a test would notice. Each store then
+  needs all its segments merged, to make their keys again.

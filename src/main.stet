@@ -10,7 +10,7 @@ import ./shows { Change }
 import ./store
 import ./waste
 
-// The claims on `store.commit` cover every file that's ever removed.
+// The claims on `store.commit` cover every segment that's ever removed.
 claim never uses io.remove except [store.remove_segment]
 claim never uses store.remove_segment except [store.commit]
 
