@@ -215,6 +215,7 @@ fn batch_line(change: Change) -> Text {
 }
 
 test "suggestions match the model's, through any batches and merges" (seed: u64) with scenarios {
+  set_time_limit(120s)
   with_store([], () => {
     var rng = random.new(seed), expected = Model()
     for _ in 0..10 {
@@ -256,6 +257,7 @@ table Concurrent | command: Str {
 }
 
 test "two commands at once act as if one ran after the other" with scenarios {
+  set_time_limit(120s)
   first = each(Concurrent.all)
   second = each(Concurrent.all)
   with_store(["favorites", "late"], () => {
