@@ -37,6 +37,14 @@ pub fn Writer.add<T: Bytes<Anywhere>>(edit self, value: T) -> Size {
 
 pub fn Writer.finish(take self) -> List<u8> { @written }
 
+// Returns the value in a file's first block, or none if that's damaged.
+pub fn decode_first<T: Bytes<Anywhere> + Owned>(file_number: Size, file: [u8]) -> T? {
+  size = try Size.of(try file.le64(0))
+  contents = try file.slice(header_size, header_size + size)
+  if checksum(file_number, 0, contents) != file.load_le32(8) { return none }
+  bytes.try_decode<T>(contents)
+}
+
 pub type Reader { file: io.File, file_number: Size, pub readonly size: Size }
 
 pub fn Reader.open(path: Path, file_number: Size) -> Reader {

@@ -116,6 +116,17 @@ test "damaged counts of waste start again, and don't stop a search" with scenari
   })
 }
 
+test "counts of waste can be saved over longer ones, or in an empty file" with scenarios {
+  with_store(["favorites", "updates", "late", "late"], () => {
+    write_file("tv/waste", "")
+    _ = output_of("suggest tv s")
+    _ = output_of("merge tv -n 4")
+    _ = output_of("add tv late")
+    _ = output_of("suggest tv s")
+    expect waste_by_segment() == "5:1 6:0"
+  })
+}
+
 test "a search works on a full disk, and says that it couldn't record its waste" with scenarios {
   with_store(["favorites", "updates"], () => {
     main_host().edit_disk(disk => disk.free_bytes = 0)
@@ -269,6 +280,10 @@ test "searches at the same time lose none of each other's waste" with scenarios 
   with_store(["favorites", "updates"], () => {
     check_concurrent("suggest tv s", "suggest tv str", reads: ["segments tv"])
   })
+}
+
+test "the counts of waste are never seen half written" with scenarios {
+  with_store(["favorites", "updates"], () => check_concurrent("suggest tv s", "segments tv"))
 }
 
 test "damage to any byte gives an error or the right suggestions" with scenarios {

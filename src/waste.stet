@@ -1,7 +1,8 @@
 // Keeps count of the effort that searches have wasted on each segment.
 //
 // The counts only decide what's merged first, and they're saved while someone waits for a
-// suggestion. So they aren't synced, and if a power cut damages them they start again from zero.
+// suggestion. So they're overwritten in place, under the file's lock, and aren't synced. If a power
+// cut damages them they start again from zero.
 import bytes { Bytes }
 import io
 import ./blocks
@@ -15,11 +16,17 @@ const file_number = 0
 pub fn Waste.of_segment(self, number: Size) -> Size { @by_segment.get(number) else 0 }
 
 pub fn read(folder: Path) -> Waste {
-  file = blocks.Reader.open("{folder}/waste", file_number) catch io.Error { reason: :missing, .. } {
-    return Waste {}
-  }
+  file = io.open("{folder}/waste") catch io.Error { reason: :missing, .. } { return Waste {} }
+  file.lock(shared: true)
+  counts_in(file)
+}
 
-  file.read_at<Waste>(0) catch blocks.Damaged(_) {
+fn counts_in(file: io.File) -> Waste {
+  contents = file.read_all()
+
+  // The first search to waste anything makes the file before it has the lock.
+  if contents.is_empty() { return Waste {} }
+  blocks.decode_first<Waste>(file_number, contents) else {
     Log.line("titles: the counts of wasted effort are damaged, and start again from zero")
     Waste {}
   }
@@ -29,12 +36,14 @@ pub fn read(folder: Path) -> Waste {
 pub fn record(folder: Path, searched: Map<Size, Size>) {
   if searched.all((_, amount) => amount == 0) { return }
 
-  _lock = io.lock("{folder}/waste.lock")
-  var waste = read(folder)
+  file = io.open_to_write("{folder}/waste", durable: false)
+  file.lock()
+  var waste = counts_in(file)
   waste.add(searched)
   var writer = blocks.Writer(file_number)
   _ = writer.add(waste)
-  io.save("{folder}/waste", writer.finish(), durable: false)
+  file.write_at(0, writer.finish())
+  file.close()
 }
 
 // Also forgets the segments that had been merged away before the search. Those with higher numbers
