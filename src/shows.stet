@@ -21,8 +21,38 @@ pub fn Change.id(self) -> Str {
 // Returns the form in which names and prefixes are compared, which has no case and no accents.
 // Segments store these keys, so changing this changes the file format.
 pub fn search_key(text: Str) -> Text {
-  if text.is_ascii() { text.lower_ascii() } else { text_search.fold(unicode.nfc(text)) }
+  if text.is_ascii() { return text.lower_ascii() }
+  var key = List<u8>()
+  append_key(edit key, text)
+  key.into_text() else panic("keys are made of whole characters")
 }
+
+// Appends `search_key(text)`.
+pub fn append_key(edit out: List<u8>, text: Str) {
+  start = out.size
+  for character in text.chars {
+    key = latin_keys.get(Int(character)) else 0
+    if key == 0 {
+      out.truncate(start)
+      out.extend(plain_search_key(text))
+      return
+    }
+
+    out.push(u8.wrap(key))
+    if key > 0xff { out.push(u8(key >> 8)) }
+  }
+}
+
+fn plain_search_key(text: Str) -> Text { text_search.fold(unicode.nfc(text)) }
+
+// No character before this one combines with a neighbor, so each has a key of its own.
+const latin_end = 0x300
+
+// The one or two bytes of each such character's key, or 0 if it has another size.
+const latin_keys: List<u16> = List.filled_by(latin_end, code => {
+  key = plain_search_key("{Char.of(u32(code)) else panic("it's below the surrogates")}")
+  u16.of(key.bytes.load_le64_padded()) else 0
+})
 
 // A show with the key that it's alphabetized by, which is too slow to work out at each comparison.
 pub type Ranked { pub readonly show: Show, pub readonly title_key: Text }

@@ -7,6 +7,7 @@ test search_key {
   "ΟΔΌΣ"         => "οδοσ"
   "οδός"         => "οδοσ"
   "か\u{3099}"   => "が"
+  "Dé\u{ad}jà"   => "deja"
   ""             => ""
 }
 
@@ -38,4 +39,20 @@ test "shows rank by score, then alphabetically, then by spelling and id" {
   for i, first in in_order {
     for j, second in in_order { expect first.outranks(second) == (i < j) }
   }
+}
+
+test "keys are made as the libraries make them, from any two Latin characters" {
+  set_time_limit(120s)
+  characters = List.filled_by(latin_end, code => code).filter_map(code => Char.of(u32(code)))
+  for first in characters {
+    text = characters.map(second => "{first}{second}").filter(pair => is_in_table(pair)).join("")
+    expect search_key(text) == plain_search_key(text)
+  }
+}
+
+fn is_in_table(text: Str) -> Bool { text.chars.all(character => latin_keys[Int(character)] != 0) }
+
+test "keys are made as the libraries make them, from any text" (before: Text, after: Text) {
+  text = "{before}É{after}"
+  expect search_key(text) == plain_search_key(text)
 }
