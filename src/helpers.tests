@@ -1,4 +1,5 @@
 import io
+import ./changes { Changes }
 import ./segment { Segment }
 import ./shows { Change, Show }
 
@@ -11,4 +12,10 @@ pub fn sealed(number: Size, changes: [Change]) -> Segment {
   made = segment.seal(number, changes)
   io.save("./{number}.segment", made.contents)
   Segment.open("./{number}.segment", made.summary)
+}
+
+pub fn packed_changes(changes: [Change]) -> Changes {
+  var packed = Changes()
+  for change in changes { packed.add(change) }
+  packed
 }

@@ -1,0 +1,39 @@
+// Numbers and runs of bytes, as they're packed into records and nodes. A number is a LEB128 varint,
+// and a run of bytes follows its size. Each reader returns none if the bytes are malformed.
+import leb128
+
+pub inline fn put_size(edit out: List<u8>, size: Size) {
+  if size < 0x80 { out.push(u8(size)) } else { leb128.put(edit out, u64(size)) }
+}
+
+pub inline fn read_size(bytes: [u8], edit at: Int) -> Size? {
+  first = try bytes.get(at)
+  if first >= 0x80 { return Size.of(try leb128.read(bytes, edit at)) }
+  at += 1
+  first
+}
+
+pub inline fn put_score(edit out: List<u8>, score: Int) { leb128.put_zigzag(edit out, score) }
+
+pub inline fn read_score(bytes: [u8], edit at: Int) -> Int? {
+  first = try bytes.get(at)
+  if first >= 0x80 { return leb128.from_zigzag(try leb128.read(bytes, edit at)) }
+  at += 1
+  leb128.from_zigzag(first)
+}
+
+pub inline fn put_run(edit out: List<u8>, run: [u8]) {
+  put_size(edit out, run.size)
+  out.extend(run)
+}
+
+pub inline fn read_run(bytes: [u8], edit at: Int) -> [u8]? {
+  size = try read_size(bytes, edit at)
+  read_bytes(bytes, edit at, size)
+}
+
+pub inline fn read_bytes(bytes: [u8], edit at: Int, size: Size) -> [u8]? {
+  run = try bytes.slice(at, at + size)
+  at += size
+  run
+}
