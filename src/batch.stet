@@ -1,6 +1,6 @@
 // Reads the lines of a batch, each of which is a JSON object that lists a show or withdraws one.
 import json { Json }
-import ./shows { Change, Show }
+import ./shows { Change, Show, is_control }
 
 pub data BadLine { reason: Text }
 
@@ -8,8 +8,6 @@ pub data BadLine { reason: Text }
 type Name = Text
   where not it.is_blank(), "can't be blank",
     not it.chars.any(is_control), "can't have control characters"
-
-fn is_control(character: Char) -> Bool { character is '\u{0}'..='\u{1f}' | '\u{7f}'..='\u{9f}' }
 
 data Line is Json {
   id: Name,

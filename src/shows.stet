@@ -18,6 +18,9 @@ pub fn Change.id(self) -> Str {
   }
 }
 
+// No id or name has one of these.
+pub fn is_control(character: Char) -> Bool { character is '\u{0}'..='\u{1f}' | '\u{7f}'..='\u{9f}' }
+
 // Returns the form in which names and prefixes are compared, which has no case and no accents.
 // Segments store these keys, so changing this changes the file format.
 pub fn search_key(text: Str) -> Text {

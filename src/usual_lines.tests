@@ -1,0 +1,59 @@
+import random
+import ./batch
+import ./helpers { packed_changes }
+
+// Returns whether the line was read, which has to be as the JSON decoder would have read it.
+fn is_read(line: [u8]) -> Bool {
+  var reader = Reader(), changes = Changes()
+  was_read = reader.add_line(line, edit changes)
+  expect changes == packed_changes(if was_read { [batch.parse_line(line)] } else { [] })
+  was_read
+}
+
+const usual: List<Text> = [
+  `{"id":"a","title":"Alf","score":-30}`,
+  `{"id":"é","withdraw":true}`,
+  `{"id": "h", "title": "\u00c9lite \"2\"", "alternates": ["Élite", " a\/b"], "score": 0}`,
+  `{"alternates":[],"id":"😀","score":999999999999999999,"title":"\u0041\\"}`,
+]
+
+test "the usual lines are read" {
+  for line in usual { expect is_read(line) }
+}
+
+test "odd lines and bad ones are left to the decoder" {
+  for line in [
+    `{"id":"a","title":"Alf","score":9223372036854775807}`,
+    `{"id":"a","title":"\ud83d\ude00","score":1}`,
+    `{"id":"a","title":"\u00a0 \ufeff","score":1}`,
+    `{"id":"a","title":"A\u0085","score":1}`,
+    `{"id":"a","title":"A\u0000","score":1}`,
+    `{"id":"a","id":"b","withdraw":true}`,
+    `{"id":"a","title":"A","score":1,"withdraw":true}`,
+    `{"id":"a","title":"A","alternates":["B"],"alternates":["C"],"score":1}`,
+    `{"id":"a","title":"A","alternates":["B",],"score":1}`,
+  ] {
+    expect not is_read(line)
+  }
+}
+
+test "no change to one byte makes a line read differently than by the decoder" {
+  set_time_limit(120s)
+  line = usual[each(0..usual.size)].bytes
+  for at in 0..line.size {
+    _ = is_read(line[..at])
+    _ = is_read(concat([line[..at], line[at + 1..]]))
+    for byte in 0..256 {
+      _ = is_read(concat([line[..at], [u8(byte)], line[at + 1..]]))
+      _ = is_read(concat([line[..at], [u8(byte)], line[at..]]))
+    }
+  }
+}
+
+test "nor does splicing lines" (seed: u64) {
+  var rng = random.new(seed)
+  for _ in 0..50 {
+    (first, second) = (usual[rng.below(usual.size)].bytes, usual[rng.below(usual.size)].bytes)
+    _ = is_read(concat([first[..rng.below(first.size)], second[rng.below(second.size)..]]))
+  }
+}
