@@ -5,37 +5,77 @@
 // ended up in the wrong file or place counts as damaged.
 import bytes { Anywhere, Bytes }
 import crc
+import file_changes
 import io
 
-const header_size = 12
+pub const header_size = 12
 
 // A file doesn't hold what was written to it.
 pub data Damaged { file: Text }
 
 fn checksum(file_number: Size, offset: Size, contents: [u8]) -> u32 {
-  of_file = crc.crc32c(0, u64(file_number).le_bytes())
-  of_place = crc.crc32c(of_file, u64(offset).le_bytes())
-  crc.crc32c(of_place, contents)
+  var place = [u8(0); 16]
+  place.store_le64(0, u64(file_number))
+  place.store_le64(8, u64(offset))
+  crc.crc32c(crc.crc32c(0, place), contents)
 }
 
-// Lays out a file's blocks in memory.
-pub type Writer { file_number: Size, pub readonly written: List<u8> = [] }
+// Lays out a file's blocks in memory, after the `sent` bytes that have gone to the file already.
+pub type Writer { file_number: Size, sent: Size = 0, pub readonly written: List<u8> = [] }
 
 pub fn Writer.new(file_number: Size) -> Writer { Writer { file_number } }
 
+// The next block's offset.
+pub fn Writer.size(self) -> Size { @sent + @written.size }
+
 // Appends a value as a block, and returns the block's offset.
 pub fn Writer.add<T: Bytes<Anywhere>>(edit self, value: T) -> Size {
-  offset = @written.size
-  @written.grow_by(header_size, 0)
-  bytes.encode_to(value, edit @written)
+  @add_with((edit out) => bytes.encode_to(value, edit out))
+}
 
-  start = offset + header_size
-  @written.store_le64(offset, u64(@written.size - start))
-  @written.store_le32(offset + 8, checksum(@file_number, offset, @written[start..]))
-  offset
+// Appends a block of the bytes that `fill` appends, and returns the block's offset.
+pub inline fn Writer.add_with(edit self, fill: fn(edit List<u8>)) -> Size {
+  at = @written.size
+  @written.extend([u8(0); header_size])
+  fill(edit @written)
+
+  contents = at + header_size
+  @written.store_le64(at, u64(@written.size - contents))
+  @written.store_le32(at + 8, checksum(@file_number, @sent + at, @written[contents..]))
+  @sent + at
 }
 
 pub fn Writer.finish(take self) -> List<u8> { @written }
+
+// Writes a file's blocks as they're made, so that a large one is never all in memory.
+pub unique type Stream { blocks: Writer, file: file_changes.Writer }
+
+const stream_buffer_size = 256 * 1024
+
+// Saves the blocks that `fill` adds, atomically and durably.
+pub fn save<E>(path: Path, file_number: Size, fill: fn(edit Stream) fails E | io.Error) {
+  claim if succeeds { file_changes.save_by_writer returned _ }
+
+  file_changes.save_by_writer(path, (edit file) => {
+    var stream = Stream { blocks: Writer(file_number), file: file.take() }
+    fill(edit stream)
+    stream.send()
+    file = stream.file.take()
+  })
+}
+
+pub fn Stream.size(self) -> Size { @blocks.size() }
+
+pub inline fn Stream.add_with(edit self, fill: fn(edit List<u8>)) -> Size {
+  if @blocks.written.size >= stream_buffer_size { @send() }
+  @blocks.add_with(fill)
+}
+
+fn Stream.send(edit self) {
+  @file.add(@blocks.written)
+  @blocks.sent += @blocks.written.size
+  @blocks.written.clear()
+}
 
 // Returns the value in a file's first block, or none if that's damaged.
 pub fn decode_first<T: Bytes<Anywhere> + Owned>(file_number: Size, file: [u8]) -> T? {
@@ -73,6 +113,45 @@ pub fn Reader.read_next<T: Bytes<Anywhere> + Owned>(self, edit offset: Size) -> 
 pub fn Reader.read_at<T: Bytes<Anywhere> + Owned>(self, offset: Size) -> T {
   var next = offset
   @read_next<T>(edit next)
+}
+
+// The part of a file that was read last. A block that's inside it takes no call to read, and any
+// other usually takes one. Files can share a window, as long as their numbers differ.
+pub type Window { buffer: List<u8>, file_number: Size = 0, start: Size = 0, filled: Size = 0 }
+
+pub fn Window.new(size: Size) -> Window { Window { buffer: List.filled(size + header_size, 0) } }
+
+// Returns the contents of the block that starts at `offset`.
+pub fn Window.block(edit self, file: Reader, offset: Size) -> edit [u8] fails Damaged | io.Error {
+  @cover(file, offset, header_size)
+
+  // The size isn't checked until the contents have been read, so it can't be trusted yet.
+  size = Size.of(@buffer.load_le64(offset - @start)) else fail file.damaged()
+  if size > file.size - offset - header_size { fail file.damaged() }
+
+  @cover(file, offset, header_size + size)
+  start = offset - @start + header_size
+  if checksum(file.file_number, offset, @buffer[start..start + size])
+      != @buffer.load_le32(start - 4) {
+    fail file.damaged()
+  }
+
+  @buffer[start..start + size]
+}
+
+inline fn Window.cover(edit self, file: Reader, offset: Size, size: Size) {
+  if @file_number != file.file_number or offset < @start or offset + size > @start + @filled {
+    @move_to(file, offset, size)
+  }
+}
+
+fn Window.move_to(edit self, file: Reader, offset: Size, size: Size) {
+  if size > file.size - offset { fail file.damaged() }
+
+  @buffer.grow_to(size, 0)
+  (@file_number, @start, @filled) = (file.file_number, offset, 0)
+  @filled = file.file.read_at(offset, edit @buffer.first_items(file.size - offset))
+  if @filled < size { fail file.damaged() }
 }
 
 pub fn Reader.damaged(self) -> Damaged { Damaged { file: @file.name } }

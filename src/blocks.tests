@@ -42,3 +42,55 @@ test "an intact block in the wrong file or place is noticed" {
   expect read_texts(intact, 2, file_number: 8) fails Damaged { .. }
   expect read_texts(concat([intact[half..], intact[..half]]), 1) fails Damaged { .. }
 }
+
+fn saved(file_number: Size, contents: [List<u8>]) -> Reader {
+  save("./{file_number}", file_number, (edit stream) => {
+    for block in contents { _ = stream.add_with((edit out) => out.extend(block)) }
+  })
+
+  Reader.open("./{file_number}", file_number)
+}
+
+fn read_through(file: Reader, window_size: Size, count: Int) -> List<List<u8>> {
+  var window = Window(window_size), contents = List<List<u8>>(), offset: Size = 0
+  for _ in 0..count {
+    block = window.block(file, offset)
+    offset += header_size + block.size
+    contents.push(block)
+  }
+
+  contents
+}
+
+test "streamed blocks read back through a window of any size" (contents: List<List<u8>>, size: u8) {
+  expect read_through(saved(1, contents), size, contents.size) == contents
+}
+
+test "a stream can be longer than its buffer" {
+  contents = List.filled_by(7, n => List.filled(stream_buffer_size / 3, u8(n)))
+  expect read_through(saved(1, contents), 100, 7) == contents
+}
+
+test "two files can share a window" {
+  (first, second) = (saved(1, [[1]]), saved(2, [[2]]))
+  var window = Window(100)
+  expect window.block(first, 0) == [1]
+  expect window.block(second, 0) == [2]
+}
+
+test "a window notices any flipped bit, a short file, and a block out of place" {
+  size = each(0, 20, 100)
+  intact = file_of(["one", "two"])
+  var damaged = List.filled_by(intact.size, end => copy intact[..end])
+  damaged.push(concat([intact[intact.size / 2..], intact[..intact.size / 2]]))
+  for bit in 0..8 * intact.size {
+    var flipped = copy intact
+    flipped[bit / 8] ^= u8(1 << (bit % 8))
+    damaged.push(flipped)
+  }
+
+  for contents in damaged {
+    Fs.files["blocks"] = copy contents
+    expect read_through(Reader.open("blocks", 7), size, 2) fails Damaged { file: "blocks" }
+  }
+}
