@@ -37,3 +37,19 @@ pub inline fn read_bytes(bytes: [u8], edit at: Int, size: Size) -> [u8]? {
   at += size
   run
 }
+
+// The bytes that a number takes.
+pub inline fn number_size(number: u64) -> Size { ((number | 1).bit_width() + 6) / 7 }
+
+pub inline fn score_size(score: Int) -> Size { number_size(leb128.zigzag(score)) }
+
+// Appends the first `size` bytes of `source`. Most runs are short, and copying a fixed amount and
+// dropping the excess takes no call and no unpredictable branch.
+pub inline fn put_from(edit out: List<u8>, source: [u8], size: Size) {
+  if size > short_run or source.size < short_run { return out.extend(source[..size]) }
+  end = out.size + size
+  out.extend(source[..short_run])
+  out.truncate(end)
+}
+
+const short_run = 48

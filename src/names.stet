@@ -1,0 +1,217 @@
+// A segment's prefix tree of names, in which each branch is marked with the best show below it.
+//
+// A node keeps the best few of its names itself, and passes only the rest down to its branches. So
+// the favorites for a short prefix are within a block or two of the root. Names arrive best first,
+// and dealing them out by their next byte keeps that order, so building a tree takes no sort.
+//
+// A node is a block of items, with the best first. An item is a run of bytes that has what's left
+// of a key, a zero byte, a rank (4 bytes) and a score. A branch also has its node's offset.
+import arrays
+import ./blocks { Reader, Stream, Window }
+import ./packed
+
+// A node keeps names until they fill this many bytes.
+const kept_size = 768
+
+// Names that fit in this many bytes aren't split, since it's quicker to read them all at once.
+const leaf_size = 1536
+
+// Nor are those that are this deep, so that no set of names can overflow the stack.
+const max_levels = 64
+
+// A show's score, and its rank in its segment. A show with a lower rank outranks the others.
+pub data Mark { score: Int, rank: u32 }
+
+// A name of the marked show, or a branch to the node whose best name is that.
+pub data Lead { mark: Mark, node: Size? = none }
+
+// For each byte, the items whose keys go on with it, less that byte. Keys that have ended are at 0.
+type Groups { by_byte: [List<u8>; 256] }
+
+fn Groups.new() -> Groups { Groups { by_byte: arrays.map([0; 256], _ => List<u8>()) } }
+
+pub type Builder { kept: List<u8> = [], below: Groups }
+
+pub fn Builder.new() -> Builder { Builder { below: Groups() } }
+
+// Names have to be added in the order of their ranks. A key has no zero byte, and its ASCII
+// capitals stand for small letters.
+pub inline fn Builder.add(edit self, key: [u8], mark: Mark) {
+  if @kept.size < kept_size { return put_name(edit @kept, key, mark) }
+  first = key.first() else return put_name(edit @below.by_byte[0], key, mark)
+  put_name(edit @below.by_byte[first.lower_ascii()], key[1..], mark)
+}
+
+inline fn put_name(edit out: List<u8>, key: [u8], mark: Mark) {
+  packed.put_size(edit out, key.size + 5 + packed.score_size(mark.score))
+  start = out.size
+  out.extend(key)
+  for edit byte in out[start..] { byte = byte.lower_ascii() }
+  out.push(0)
+  out.put_le32(mark.rank)
+  packed.put_score(edit out, mark.score)
+}
+
+// Writes each node after those below it, and returns the root's offset.
+pub fn Builder.write(take self, edit stream: Stream) -> Size {
+  Builder { kept, below } = take self
+  var groups = below, branches = List<u8>(), spare = List<Groups>()
+  for byte in 0..256 {
+    // These are the largest groups, so each one's memory is freed as soon as it's done with.
+    write_branch(edit stream, u8(byte), groups.by_byte[byte].take(), edit branches, edit spare, 1)
+  }
+
+  write_node(edit stream, kept, branches)
+}
+
+fn write_node(edit stream: Stream, names: [u8], branches: [u8]) -> Size {
+  stream.add_with((edit out) => {
+    out.extend(names)
+    out.extend(branches)
+  })
+}
+
+// Writes a group's subtree, and appends the branch that leads to it.
+fn write_branch(
+  edit stream: Stream,
+  byte: u8,
+  group: [u8],
+  edit branches: List<u8>,
+  edit spare: List<Groups>,
+  level: Int,
+) {
+  if group.is_empty() { return }
+  if byte == 0 {
+    return put_branch(edit branches, [], group, write_chain(edit stream, group, 1))
+  }
+
+  if group.size <= leaf_size or level == max_levels {
+    return put_branch(edit branches, [byte], group, write_node(edit stream, group, []))
+  }
+
+  shared = shared_start(group)
+  node = if shared.is_empty() {
+    write_subtree(edit stream, group, edit spare, level)
+  } else {
+    write_subtree(edit stream, without_start(group, shared.size), edit spare, level)
+  }
+
+  put_branch(edit branches, concat([[byte], shared]), group, node)
+}
+
+fn write_subtree(edit stream: Stream, names: [u8], edit spare: List<Groups>, level: Int) -> Size {
+  kept_end = end_of_first(names, kept_size)
+  var groups = spare.pop() else Groups(), branches = List<u8>()
+  deal(names[kept_end..], edit groups)
+  for byte, edit group in groups.by_byte {
+    if group.is_empty() { continue }
+    write_branch(edit stream, u8(byte), group, edit branches, edit spare, level + 1)
+    group.clear()
+  }
+
+  spare.push(groups)
+  write_node(edit stream, names[..kept_end], branches)
+}
+
+// Equal keys can't be split by a byte, so they go in a chain of ever larger nodes.
+fn write_chain(edit stream: Stream, names: [u8], scale: Int) -> Size {
+  kept_end = end_of_first(names, scale * leaf_size)
+  rest = names[kept_end..]
+  var branches = List<u8>()
+  if not rest.is_empty() {
+    put_branch(edit branches, [], rest, write_chain(edit stream, rest, 2 * scale))
+  }
+
+  write_node(edit stream, names[..kept_end], branches)
+}
+
+// The branch is marked as the first of the names below it is.
+fn put_branch(edit out: List<u8>, label: [u8], below: [u8], node: Size) {
+  var at = 0
+  best = next_item(below, edit at)
+  mark = best[best.find_or_end(0)..]
+  packed.put_size(edit out, label.size + mark.size + packed.number_size(u64(node)))
+  out.extend(label)
+  out.extend(mark)
+  packed.put_size(edit out, node)
+}
+
+inline fn next_item(items: [u8], edit at: Int) -> [u8] {
+  packed.read_run(items, edit at) else panic("these items were made in this module")
+}
+
+// Returns the end of the fewest items that fill `size` bytes, or of all that there are.
+fn end_of_first(items: [u8], size: Int) -> Int {
+  var at = 0
+  while at < min(size, items.size) { _ = next_item(items, edit at) }
+  at
+}
+
+fn deal(names: [u8], edit groups: Groups) {
+  var at = 0
+  while at < names.size {
+    name = next_item(names, edit at)
+    rest_size = name.size - Int(name[0] != 0)
+    edit group = groups.by_byte[name[0]]
+    packed.put_size(edit group, rest_size)
+    packed.put_from(edit group, names[at - rest_size..], rest_size)
+  }
+}
+
+// Returns the longest start that all the keys share.
+fn shared_start(names: [u8]) -> [u8] {
+  var at = 0
+  first = next_item(names, edit at)
+  var shared = first[..first.find_or_end(0)]
+  while at < names.size and not shared.is_empty() {
+    shared = shared.common_prefix(next_item(names, edit at))
+  }
+
+  shared
+}
+
+fn without_start(names: [u8], size: Size) -> List<u8> {
+  var shortened = List<u8>(), at = 0
+  shortened.reserve(names.size)
+  while at < names.size {
+    packed.put_run(edit shortened, next_item(names, edit at)[size..])
+  }
+
+  shortened
+}
+
+// Passes `found` the leads that have all the names starting with `key` at or below them, and no
+// others. `node` is the root, or with an empty key any node.
+pub inline fn find(file: Reader, edit window: Window, node: Size, key: [u8], found: fn(Lead)) {
+  if key.has(0) { return }
+
+  var next: Size? = node, rest = key
+  while next.take() is some(offset) {
+    items = window.block(file, offset)
+    var at = 0, followed: Size = 0
+    while at < items.size {
+      item = packed.read_run(items, edit at) else fail file.damaged()
+      if not rest.is_empty() and item.first() != rest[0] { continue }
+
+      label = item[..item.find_or_end(0)]
+      lead = read_lead(item, label.size + 1) else fail file.damaged()
+
+      // Branches only lead backward, so no walk can go around in a circle.
+      if lead.node is some(below) and below >= offset { fail file.damaged() }
+      if label.starts_with(rest) {
+        found(lead)
+      } else if lead.node is not none and rest.starts_with(label) {
+        (next, followed) = (lead.node, label.size)
+      }
+    }
+
+    rest = rest[followed..]
+  }
+}
+
+inline fn read_lead(item: [u8], start: Size) -> Lead? {
+  rank = try item.le32(start)
+  var at = start + 4
+  mark = Mark { score: try packed.read_score(item, edit at), rank }
+  Lead { mark, node: if at == item.size { none } else { try packed.read_size(item, edit at) } }
+}

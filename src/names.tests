@@ -1,0 +1,87 @@
+import random
+import system { FakeDisk }
+
+with Fs, Disk, FileInfo, FileControl = FakeDisk.new()
+
+type Tree { file: Reader, root: Size }
+
+fn mark_of(rank: Int) -> Mark { Mark { score: 100 - rank / 3, rank: u32(rank) } }
+
+// Each key's rank is its index.
+fn tree_of(keys: [Text]) -> Tree {
+  var builder = Builder(), root: Size = 0
+  for rank, key in keys { builder.add(key, mark_of(rank)) }
+  blocks.save("tree", 1, (edit stream) => {
+    root = replace(edit builder, Builder()).write(edit stream)
+  })
+
+  Tree { file: Reader.open("tree", 1), root }
+}
+
+fn Tree.leads(self, node: Size, key: Str) -> List<Lead> {
+  var leads = List<Lead>(), window = Window(100)
+  find(@file, edit window, node, key, lead => leads.push(lead))
+  leads
+}
+
+// Lists the marks of the names that match, best first, and checks each branch's mark on the way.
+fn Tree.marks(self, node: Size, key: Str) -> List<Mark> {
+  var marks = List<Mark>()
+  for lead in @leads(node, key) {
+    below = if lead.node is some(child) { @marks(child, "") } else { [lead.mark].list() }
+    expect below[0] == lead.mark
+    marks.append(below)
+  }
+
+  marks.sorted_by(mark => mark.rank)
+}
+
+fn Tree.levels(self, node: Size) -> Int {
+  1 + (@leads(node, "").filter_map(lead => @levels(try lead.node)).max() else 0)
+}
+
+fn expect_finds(keys: [Text], prefixes: [Text]) {
+  tree = tree_of(keys)
+  for prefix in prefixes {
+    ranks = List.filled_by(keys.size, rank => rank)
+    matching = ranks.filter(rank => keys[rank].lower_ascii().starts_with(prefix))
+    expect tree.marks(tree.root, prefix) == matching.map(mark_of)
+  }
+}
+
+// With so few pieces, keys often repeat, share long starts, and are prefixes of others.
+fn random_key(edit rng: random.Rng) -> Text {
+  pieces = ["a", "A", "b", "é", "c and then a long way on ", "d".repeat(130)]
+  List.filled_by(rng.below(5), _ => copy pieces[rng.below(pieces.size)]).join("")
+}
+
+test "a prefix leads to exactly the names that start with it, under exact marks" (seed: u64) {
+  set_time_limit(120s)
+  var rng = random.new(seed)
+  keys = List.filled_by(rng.below(1500), _ => random_key(edit rng))
+  prefixes = List.filled_by(8, _ => {
+    copy random_key(edit rng).lower_ascii().first_bytes(rng.below(30))
+  })
+
+  expect_finds(keys, prefixes + ["", "z", "a\u{0}"])
+}
+
+test "a run of bytes that all the keys share is one label" {
+  tree = tree_of(List.filled_by(500, n => "star trek {n}"))
+  branches = tree.leads(tree.root, "").filter(lead => lead.node is not none)
+  expect branches.size == 1 and tree.leads(tree.root, "star trek ").has(branches[0])
+}
+
+test "keys that each extend the last don't make the tree deep" {
+  keys = List.filled_by(1000, n => "a".repeat(1000 - n))
+  expect_finds(keys, ["", "a", "a".repeat(300), "a".repeat(999), "a".repeat(1000), "aab"])
+  tree = tree_of(keys)
+  expect tree.levels(tree.root) == 1 + max_levels
+}
+
+test "many names can have the same key, and the best of them are still read alone" {
+  keys = List.filled(5000, copy each("news", ""))
+  expect_finds(keys, ["", "new", "news", "newsy"])
+  tree = tree_of(keys)
+  expect tree.levels(tree.root) <= 8 and tree.leads(tree.root, keys[0]).size < 300
+}
