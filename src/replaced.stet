@@ -1,0 +1,79 @@
+// Which of a segment's changes a newer batch has replaced, as a bit for each rank.
+//
+// A batch works that out once, as it's added, so a search can discard a stale show without reading
+// it. The bits are saved after the manifest's own block, in pages, unless they're all the same.
+import ./blocks { Reader, Window, Writer }
+
+const page_size = 128
+const ranks_per_page = 8 * page_size
+
+// Says where one segment's bits are saved, and what they come to.
+pub data Saved { start: Size, ranks: Size, count: Size }
+
+fn Saved.pages(self) -> Size {
+  if @count == 0 or @count == @ranks { 0 } else { @ranks.ceil_div(ranks_per_page) }
+}
+
+fn Saved.page_offset(self, page: Size) -> Size { @start + page * (blocks.header_size + page_size) }
+
+// Where the next segment's bits start.
+pub fn Saved.end(self) -> Size { @page_offset(@pages()) }
+
+type Page = [u8; page_size]
+
+fn Saved.read_page(self, file: Reader, edit window: Window, page: Size, edit into: [u8]) {
+  contents = window.block(file, @page_offset(page))
+  if contents.size != page_size { fail file.damaged() }
+  into.copy_from(contents)
+}
+
+inline fn has_bit(bits: [u8], index: Size) -> Bool { (bits[index / 8] >> (index % 8)) & 1 == 1 }
+
+// A search's view of the bits, which reads only the pages that it's asked about.
+pub type Lookup { saved: Saved, page: Size? = none, bits: Page = [0; page_size] }
+
+pub fn Lookup.new(saved: Saved) -> Lookup { Lookup { saved } }
+
+pub fn Lookup.has(edit self, file: Reader, edit window: Window, rank: u32) -> Bool {
+  if @saved.pages() == 0 { return @saved.count > 0 }
+
+  page = Size(rank) / ranks_per_page
+  if @page != page {
+    @saved.read_page(file, edit window, page, edit @bits)
+    @page = page
+  }
+
+  has_bit(@bits, Size(rank) % ranks_per_page)
+}
+
+// All of one segment's bits, for a writer to change.
+pub type Ranks { bits: List<u8>, size: Size, pub readonly count: Size }
+
+pub fn Ranks.none_of(size: Size) -> Ranks {
+  Ranks { bits: List.filled(size.ceil_div(ranks_per_page) * page_size, 0), size, count: 0 }
+}
+
+pub fn Ranks.read(file: Reader, edit window: Window, saved: Saved) -> Ranks {
+  var ranks = Ranks { ..Ranks.none_of(saved.ranks), count: saved.count }
+  if ranks.is_full() { ranks.bits.fill(0xff) }
+  for page in 0..saved.pages() {
+    saved.read_page(file, edit window, page, edit ranks.bits.chunk(page, page_size))
+  }
+
+  ranks
+}
+
+pub fn Ranks.is_full(self) -> Bool { @count == @size }
+
+pub inline fn Ranks.has(self, rank: Size) -> Bool { has_bit(@bits, rank) }
+
+pub inline fn Ranks.add(edit self, rank: Size) {
+  @count += Int(not @has(rank))
+  @bits[rank / 8] |= u8(1 << (rank % 8))
+}
+
+pub fn Ranks.write(self, edit writer: Writer) {
+  for page in 0..Saved { start: writer.size(), ranks: @size, count: @count }.pages() {
+    _ = writer.add_with((edit out) => out.extend(@bits.chunk(page, page_size)))
+  }
+}
