@@ -4,7 +4,7 @@ import io
 import system
 import ./batch
 import ./blocks
-import ./search
+import ./legacy/search
 import ./segment { Summary }
 import ./shows { Change }
 import ./store

@@ -1,5 +1,5 @@
 // Decides which segments a merge replaces, and which of their changes it carries over.
-import ./segment { Mention, Segment }
+import ./legacy/segment { Mention, Segment }
 import ./shows { Change }
 
 pub data Candidate { waste: Size, size: Size }

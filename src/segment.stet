@@ -1,12 +1,4 @@
-// A segment is a sealed batch, in a file that never changes. The file is a run of blocks:
-// 1. The shows, best first. A show's place is its block's offset, so places compare as ranks do.
-// 2. The withdrawals.
-// 3. The nodes of a prefix tree from each name's search key to its show, with the root last.
-// 4. The nodes of a prefix tree from each id to its show or its withdrawal, with the root last.
-import bytes { Bytes }
-import ./blocks
-import ./shows { Change, Ranked, Show, search_key }
-import ./tree
+// A segment is a sealed batch, in a file that never changes.
 
 // What a reader has to know about a segment's file.
 pub data Summary {
@@ -17,139 +9,4 @@ pub data Summary {
   shows_end: Size,
   names_root: Size,
   ids_root: Size,
-}
-
-// A branch as it's stored, with the best score and place below it. `node` is the offset of the node
-// that it leads to, and a link without one is an entry for the show at `place`.
-pub data Link { label: List<u8>, score: Int, place: Size, node: Size? = none }
-
-data Node { links: List<Link> }
-
-Node is Bytes { is_saved = true }
-
-pub data Sealed { summary: Summary, contents: List<u8> }
-
-// Lays out a segment's file. If an id has several changes, only the last counts.
-pub fn seal(number: Size, take changes: List<Change>) -> Sealed {
-  var writer = blocks.Writer(number), names = List<Key>(), ids = List<Key>()
-  (ranked, withdrawn) = settle(changes)
-  show_count = ranked.size
-
-  for Ranked { show, title_key } in take ranked {
-    mark = tree.Mark { score: show.score, place: writer.add(Change.put(show)) }
-    ids.push(Key { text: show.id, mark })
-    names.push(Key { text: title_key, mark })
-    for name in show.alternates { names.push(Key { text: search_key(name), mark }) }
-  }
-
-  shows_end = writer.written.size
-  for id in withdrawn {
-    ids.push(Key { text: id, mark: tree.Mark { score: 0, place: writer.add(Change.withdraw(id)) } })
-  }
-
-  names_root = write_tree(edit writer, names)
-  ids_root = write_tree(edit writer, ids)
-  summary = Summary {
-    number,
-    size: writer.written.size,
-    shows: show_count,
-    withdrawals: withdrawn.size,
-    shows_end,
-    names_root,
-    ids_root,
-  }
-
-  Sealed { summary, contents: writer.finish() }
-}
-
-// Keeps each id's last change, and returns the shows, best first, and the withdrawn ids.
-fn settle(take changes: List<Change>) -> (List<Ranked>, List<Text>) {
-  var seen = Set<Text>(), ranked = List<Ranked>(), withdrawn = List<Text>()
-  while changes.pop() is some(change) {
-    if not seen.add(change.id()) { continue }
-    match take change {
-      :put(show) => ranked.push(Ranked(show))
-      :withdraw(id) => withdrawn.push(id)
-    }
-  }
-
-  ranked.sort_with((a, b) => a.outranks(b))
-  (ranked, withdrawn)
-}
-
-// Owns the text that a tree's entry borrows.
-data Key { text: Text, mark: tree.Mark }
-
-// Returns the offset of the tree's root.
-fn write_tree(edit writer: blocks.Writer, take keys: List<Key>) -> Size {
-  write_node(edit writer, tree.build(keys.map(key => tree.Entry { key: key.text, mark: key.mark })))
-}
-
-// Writes a node after all those below it, and returns its offset.
-fn write_node(edit writer: blocks.Writer, branches: [tree.Branch]) -> Size {
-  var links = List<Link>()
-  for branch in branches {
-    links.push(Link {
-      label: branch.label,
-      score: branch.best.score,
-      place: branch.best.place,
-      node: if branch.below.is_empty() { none } else { write_node(edit writer, branch.below) },
-    })
-  }
-
-  writer.add(Node { links })
-}
-
-// An open segment, which reads only the blocks that it's asked about. It keeps the nodes of its
-// tree of ids, since a search or a merge can look up very many.
-pub type Segment { pub readonly summary: Summary, file: blocks.Reader, id_nodes: Map<Size, Node> }
-
-pub fn Segment.open(path: Path, summary: Summary) -> Segment {
-  file = blocks.Reader.open(path, summary.number)
-  if file.size != summary.size { fail file.damaged() }
-  Segment { summary, file, id_nodes: Map() }
-}
-
-pub fn Segment.links_at(self, node: Size) -> List<Link> { @read_node(node).links }
-
-fn Segment.read_node(self, offset: Size) -> Node {
-  node = @file.read_at<Node>(offset)
-
-  // Links only lead backward, so no walk can go around in a circle.
-  if node.links.any(link => link.node is some(below) and below >= offset) { fail @file.damaged() }
-  node
-}
-
-pub fn Segment.show_at(self, place: Size) -> Show {
-  :put(show) = @file.read_at<Change>(place) else fail @file.damaged()
-  show
-}
-
-// What a segment says about an id.
-pub type Mention = absent | listed | withdrawn
-
-pub fn Segment.mention(edit self, id: Str) -> Mention {
-  var offset = @summary.ids_root, rest = id.bytes
-  loop {
-    if not @id_nodes.has(offset) { @id_nodes[offset] = @read_node(offset) }
-    links = @id_nodes[offset].links[..]
-
-    // Labels are in order, so only the last one that isn't after the id can lead to it.
-    link = links[..links.partition_point(link => link.label <= rest)].last() else return :absent
-    rest = rest.strip_prefix(link.label) else return :absent
-    offset = link.node else {
-      if not rest.is_empty() { return :absent }
-      return if link.place < @summary.shows_end { :listed } else { :withdrawn }
-    }
-  }
-}
-
-// Returns the segment's shows, best first, and then its withdrawals.
-pub fn Segment.changes(self) -> List<Change> {
-  var changes = List<Change>(), offset: Size = 0
-  for _ in 0..@summary.shows + @summary.withdrawals {
-    changes.push(@file.read_next<Change>(edit offset))
-  }
-
-  changes
 }

@@ -7,7 +7,8 @@ import file_trees
 import io
 import ./blocks
 import ./merging
-import ./segment { Sealed, Segment, Summary }
+import ./legacy/segment as legacy { Sealed, Segment }
+import ./segment { Summary }
 import ./shows { Change }
 import ./waste
 
@@ -72,7 +73,7 @@ pub fn add(folder: Path, take changes: List<Change>) -> Addition {
   room_made = if is_full { merge_while_locked(folder, max_segments / 2) } else { none }
 
   manifest = read_manifest(folder)
-  sealed = segment.seal(manifest.next_number(), changes)
+  sealed = legacy.seal(manifest.next_number(), changes)
   commit(folder, manifest.segments, sealed)
   Addition { merge: room_made, sealed: sealed.summary }
 }
@@ -101,7 +102,7 @@ fn merge_while_locked(folder: Path, count: Int) -> Merge? {
     if is_chosen[at] { replaced.push(summary) } else { kept.push(summary) }
   }
 
-  sealed = segment.seal(manifest.next_number(), carried_changes(folder, manifest, is_chosen))
+  sealed = legacy.seal(manifest.next_number(), carried_changes(folder, manifest, is_chosen))
   commit(folder, kept, sealed)
   Merge { replaced, merged: sealed.summary }
 }

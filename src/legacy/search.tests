@@ -1,8 +1,9 @@
 import random
 import system { Disk, FakeDisk }
-import ./helpers { put, sealed }
-import ./model { Model }
-import ./shows { Change }
+import ../helpers { put }
+import ./sealing { sealed }
+import ../model { Model }
+import ../shows { Change }
 
 with Fs, Disk, FileInfo, FileControl = FakeDisk.new()
 

@@ -1,6 +1,6 @@
 // Finds the best current shows for a prefix, by a best-first search of all the segments at once.
 import ./segment { Link, Segment }
-import ./shows { Ranked, Show, search_key }
+import ../shows { Ranked, Show, search_key }
 
 pub data Outcome {
   shows: List<Show>,

@@ -1,5 +1,6 @@
 import system { FakeDisk }
-import ./helpers { put, sealed }
+import ../helpers { put }
+import ./sealing { sealed }
 
 with Fs, Disk, FileInfo, FileControl = FakeDisk.new()
 
