@@ -38,6 +38,18 @@ pub fn Changes.add(edit self, change: Change) {
   for name in show.alternates { @add_name(name) }
 }
 
+// Adds a segment's record, with its keys made afresh. Returns false if it's malformed.
+pub inline fn Changes.add_record(edit self, block: [u8], edit at: Int) -> Bool {
+  head = records.read_head(block, edit at) else return false
+  @add_head(head)
+  for _ in 0..head.name_count {
+    name = (records.read_name(block, edit at) else return false).text
+    if name.is_ascii() { @add_ascii_name(name) } else { @add_name(name.utf8() else return false) }
+  }
+
+  true
+}
+
 // Each id's last change. Shows are ranked from 0, best first, and the withdrawals follow them.
 pub type Settled {
   bytes: List<u8>,
@@ -153,8 +165,8 @@ inline fn title_at(bytes: [u8], position: Size) -> Name {
   records.read_name(bytes, edit at) else panic(well_formed)
 }
 
-// Returns the record of the show with this rank, and passes each name's key and the score to `see`.
-pub inline fn Settled.show(self, rank: Size, see: fn([u8], Int)) -> [u8] {
+// Returns the record with this rank, and passes each name's key and the score to `see`.
+pub inline fn Settled.record(self, rank: Size, see: fn([u8], Int)) -> [u8] {
   if @by_rank.get(rank + lookahead) is some(later) {
     @bytes.prefetch(Int(later))
     @bytes.prefetch(Int(later) + 64)

@@ -6,7 +6,7 @@ import ./shows { Ranked, Show }
 fn shows_of(settled: Settled) -> List<Show> {
   List.filled_by(settled.shows, rank => {
     var at = 0
-    records.read_show(settled.show(rank, (_, _) => {}), edit at) else panic(well_formed)
+    records.read_show(settled.record(rank, (_, _) => {}), edit at) else panic(well_formed)
   })
 }
 

@@ -65,7 +65,7 @@ pub fn Index.open(file: Reader, offset: Size) -> Index {
 
 // Calls `found(index, rank)` for each of the sorted `ids` that's in the segment. The ids and the
 // rows leap over each other, so it's quick whichever there are more of.
-pub inline fn Index.find(edit self, file: Reader, ids: [[u8]], found: fn(Size, u32)) {
+pub inline fn Index.find<E>(edit self, file: Reader, ids: [[u8]], found: fn(Size, u32) fails E) {
   var index: Size = 0, block: Size = 0
   while index < ids.size {
     block = leap(block, @directory.size, at => @directory[at].last_id < ids[index])

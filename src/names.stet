@@ -182,7 +182,13 @@ fn without_start(names: [u8], size: Size) -> List<u8> {
 
 // Passes `found` the leads that have all the names starting with `key` at or below them, and no
 // others. `node` is the root, or with an empty key any node.
-pub inline fn find(file: Reader, edit window: Window, node: Size, key: [u8], found: fn(Lead)) {
+pub inline fn find<E>(
+  file: Reader,
+  edit window: Window,
+  node: Size,
+  key: [u8],
+  found: fn(Lead) fails E,
+) {
   if key.has(0) { return }
 
   var next: Size? = node, rest = key

@@ -1,4 +1,19 @@
-// A segment is a sealed batch, in a file that never changes.
+// A segment is a sealed batch, in a file that never changes. The file is a run of blocks:
+// 1. The records of its shows, best first, and then of its withdrawals. A record's index is its
+//    rank.
+// 2. The offsets of those blocks, in pages.
+// 3. The index of ids.
+// 4. The prefix tree of names, with the root last.
+import ./blocks { Reader, Stream, Window }
+import ./changes { Changes, Settled }
+import ./ids
+import ./names { Lead, Mark }
+import ./packed
+import ./records
+import ./shows { Show }
+
+const records_per_block = 16
+const offsets_per_page = 64
 
 // What a reader has to know about a segment's file.
 pub data Summary {
@@ -9,4 +24,117 @@ pub data Summary {
   shows_end: Size,
   names_root: Size,
   ids_root: Size,
+}
+
+pub fn Summary.ranks(self) -> Size { @shows + @withdrawals }
+
+// Saves the changes as a segment's file, atomically and durably.
+pub fn save(path: Path, number: Size, take changes: Settled) -> Summary {
+  claim if succeeds { blocks.save returned _ }
+
+  var unwritten: Settled? = changes, summary: Summary? = none
+  blocks.save(path, number, (edit stream) => {
+    summary = write(edit stream, number, unwritten.take() else panic("a file is filled once"))
+  })
+
+  summary else panic("the file was filled")
+}
+
+fn write(edit stream: Stream, number: Size, take changes: Settled) -> Summary {
+  var tree = names.Builder()
+  offsets = write_records(edit stream, changes, edit tree)
+  shows_end = stream.size()
+  for page in offsets.chunks(offsets_per_page) {
+    _ = stream.add_with((edit out) => out.put_le64s(page, offset => u64(offset)))
+  }
+
+  ids_root = ids.write(edit stream, changes.size(), index => changes.id(index))
+  (shows, withdrawals) = (changes.shows, changes.withdrawals)
+
+  // The tree can use this memory.
+  _ = take changes
+  names_root = tree.write(edit stream)
+  Summary { number, size: stream.size(), shows, withdrawals, shows_end, names_root, ids_root }
+}
+
+// Adds each name to the tree on the way, and returns the offsets of the blocks.
+fn write_records(edit stream: Stream, changes: Settled, edit tree: names.Builder) -> List<Size> {
+  var offsets = List<Size>()
+  for first in 0..changes.size() by records_per_block {
+    offsets.push(stream.add_with((edit out) => {
+      for rank in first..min(first + records_per_block, changes.size()) {
+        out.extend(changes.record(rank, (key, score) => tree.add(key, Mark {
+          score,
+          rank: u32(rank),
+        })))
+      }
+    }))
+  }
+
+  offsets
+}
+
+// An open segment, which reads only the blocks that it's asked about.
+pub type Segment { pub readonly summary: Summary, file: Reader }
+
+pub fn Segment.open(path: Path, summary: Summary) -> Segment {
+  file = Reader.open(path, summary.number)
+  if file.size != summary.size { fail file.damaged() }
+  Segment { summary, file }
+}
+
+// Passes `found` the leads to the names that start with `key`, at or below a node of the tree.
+pub fn Segment.find_names(self, edit window: Window, node: Size, key: [u8], found: fn(Lead)) {
+  names.find(@file, edit window, node, key, lead => {
+    if lead.mark.rank >= @summary.shows { fail @file.damaged() }
+    found(lead)
+  })
+}
+
+pub fn Segment.show_at(self, edit pages: Window, edit window: Window, rank: u32) -> Show {
+  index = Int(rank) / records_per_block
+  page = index / offsets_per_page
+  offsets =
+    pages.block(@file, @summary.shows_end + page * (blocks.header_size + 8 * offsets_per_page))
+  offset = offsets.le_i64(8 * (index % offsets_per_page)) else fail @file.damaged()
+  block = window.block(@file, Size.of(offset) else fail @file.damaged())
+
+  var at = 0
+  for _ in 0..Int(rank) % records_per_block {
+    if not records.skip(block, edit at) { fail @file.damaged() }
+  }
+
+  records.read_show(block, edit at) else fail @file.damaged()
+}
+
+pub fn Segment.ids(self) -> ids.Index { ids.Index.open(@file, @summary.ids_root) }
+
+// Calls `found(index, rank)` for each of the sorted ids that the segment mentions.
+pub fn Segment.find_ids(self, edit index: ids.Index, sorted: [[u8]], found: fn(Size, Size)) {
+  index.find(@file, sorted, (at, rank) => {
+    if rank >= @summary.ranks() { fail @file.damaged() }
+    found(at, rank)
+  })
+}
+
+// Adds to `changes` the records for which `is_wanted(rank, id)`, with their keys made afresh.
+pub inline fn Segment.copy_records(self, edit changes: Changes, is_wanted: fn(Size, [u8]) -> Bool) {
+  var window = Window(min(@summary.shows_end, 256 * 1024)), offset: Size = 0
+  for first in 0..@summary.ranks() by records_per_block {
+    block = window.block(@file, offset)
+    offset += blocks.header_size + block.size
+
+    var at = 0
+    for rank in first..min(first + records_per_block, @summary.ranks()) {
+      var id_at = at
+      id = packed.read_run(block, edit id_at) else fail @file.damaged()
+      is_intact = if is_wanted(rank, id) {
+        changes.add_record(block, edit at)
+      } else {
+        records.skip(block, edit at)
+      }
+
+      if not is_intact { fail @file.damaged() }
+    }
+  }
 }

@@ -1,0 +1,79 @@
+import system { FakeDisk }
+import ./helpers { packed_changes, put }
+import ./shows { Change }
+
+with Fs, Disk, FileInfo, FileControl = FakeDisk.new()
+
+fn sealed(changes: [Change]) -> Segment {
+  Segment.open("segment", save("segment", 1, packed_changes(changes).settle()))
+}
+
+fn Segment.show(self, rank: Int) -> Show {
+  var pages = Window(10), window = Window(10)
+  @show_at(edit pages, edit window, u32(rank))
+}
+
+fn Segment.copied(self) -> Changes {
+  var changes = Changes()
+  @copy_records(edit changes, (_, _) => true)
+  changes
+}
+
+test "a segment holds each id's last change, with the best show first" {
+  segment = sealed([
+    put("a", "Alf", 9),
+    :withdraw("b"),
+    put("c", "Cheers", 3),
+    put("a", "ALF", 1, ["Älien Life Form"]),
+    put("b", "Bones", 2),
+    :withdraw("c"),
+  ])
+
+  expect segment.copied() == packed_changes([
+    put("b", "Bones", 2),
+    put("a", "ALF", 1, ["Älien Life Form"]),
+    :withdraw("c"),
+  ])
+  expect segment.summary.shows == 2 and segment.summary.withdrawals == 1
+}
+
+test "a name leads to its show" {
+  segment = sealed([put("a", "Alf", 1, ["Ölf"]), put("b", "Bones", 2)])
+  var window = Window(10), found = List<Mark>()
+  segment.find_names(edit window, segment.summary.names_root, "ol", lead => found.push(lead.mark))
+  expect found == [Mark { score: 1, rank: 1 }] and segment.show(1).title == "Alf"
+}
+
+test "every show is found by its rank and by its id, across blocks and pages" {
+  changes = List.filled_by(2100, n => put(n.zero_pad(4), "Show {n}", -n, ["x".repeat(1 + n % 200)]))
+  segment = sealed(changes)
+  for rank, change in changes { expect Change.put(segment.show(rank)) == change }
+
+  var index = segment.ids(), found = 0
+  segment.find_ids(edit index, changes.map(change => change.id().bytes), (at, rank) => {
+    found += Int(at == rank)
+  })
+
+  expect found == changes.size
+}
+
+test "copying a record makes its keys again" {
+  var outdated = List<u8>(), changes = Changes(), at = 0
+  records.put_head(edit outdated, records.Head { id: "e", score: 1, name_count: 1 })
+  records.put_name(edit outdated, "Élite")
+  expect changes.add_record(outdated.replace("elite", "other"), edit at)
+  expect changes == packed_changes([put("e", "Élite", 1)])
+}
+
+test "a segment can be empty" {
+  segment = sealed([])
+  var index = segment.ids()
+  segment.find_ids(edit index, ["a"], (_, _) => panic("nothing is there"))
+  expect segment.copied() == Changes()
+}
+
+test "a file of the wrong size isn't opened" {
+  summary = sealed([put("a", "Alf", 1)]).summary
+  Fs.files["short"] = copy Fs.files["segment"][..summary.size - 1]
+  expect Segment.open("short", summary) fails blocks.Damaged { file: "short" }
+}
