@@ -121,6 +121,8 @@ pub type Window { buffer: List<u8>, file_number: Size = 0, start: Size = 0, fill
 
 pub fn Window.new(size: Size) -> Window { Window { buffer: List.filled(size + header_size, 0) } }
 
+pub fn Window.clear(edit self) { @filled = 0 }
+
 // Returns the contents of the block that starts at `offset`.
 pub fn Window.block(edit self, file: Reader, offset: Size) -> edit [u8] fails Damaged | io.Error {
   @cover(file, offset, header_size)

@@ -31,8 +31,12 @@ pub inline fn Changes.add_ascii_name(edit self, name: [u8]) {
 
 pub fn Changes.add_name(edit self, name: Str) { records.put_name(edit @bytes, name) }
 
+pub fn Changes.add_withdrawal(edit self, id: [u8]) {
+  @add_head(Head { id, score: 0, name_count: 0 })
+}
+
 pub fn Changes.add(edit self, change: Change) {
-  :put(show) = change else return @add_head(Head { id: change.id(), score: 0, name_count: 0 })
+  :put(show) = change else return @add_withdrawal(change.id())
   @add_head(Head { id: show.id, score: show.score, name_count: 1 + show.alternates.size })
   @add_name(show.title)
   for name in show.alternates { @add_name(name) }

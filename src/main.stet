@@ -4,15 +4,15 @@ import io
 import system
 import ./batch
 import ./blocks
-import ./legacy/search
+import ./changes { Changes }
 import ./segment { Summary }
-import ./shows { Change }
 import ./store
+import ./usual_lines
 import ./waste
 
-// The claims on `store.commit` cover every segment that's ever removed.
+// The claims on `store.publish` cover every segment that's ever removed.
 claim never uses io.remove except [store.remove_segment]
-claim never uses store.remove_segment except [store.commit]
+claim never uses store.remove_segment except [store.publish]
 
 // Suggests the most popular shows that start with what was typed.
 type Command =
@@ -38,12 +38,12 @@ Merge is cli.Cli { count as "-n --count" }
 
 data BadBatch { line_number: Int, reason: Text }
 
-fn read_batch(file: cli.File?) -> List<Change> {
-  var changes = List<Change>(), line_number = 0
+fn read_batch(file: cli.File?) -> Changes {
+  var changes = Changes(), usual = usual_lines.Reader(), line_number = 0
   io.reader_or_stdin(file?.path()).each_line(line => {
     line_number += 1
-    if line.trim().is_empty() { return }
-    changes.push(batch.parse_line(line) catch e { fail BadBatch { line_number, reason: e.reason } })
+    if usual.add_line(line, edit changes) or line.trim().is_empty() { return }
+    changes.add(batch.parse_line(line) catch e { fail BadBatch { line_number, reason: e.reason } })
   })
 
   changes
@@ -62,8 +62,7 @@ fn add(folder: Path, file: cli.File?) {
 }
 
 fn suggest(folder: Path, prefix: Str, limit: Count) {
-  var segments = store.open(folder)
-  outcome = search.suggest(edit segments, prefix, limit)
+  outcome = store.suggest(folder, prefix, limit)
   io.write_stdout(outcome.shows.map(show => "{show.score}\t{show.id}\t{show.title}\n").join(""))
 
   // The suggestions are right whether or not this works, as it won't on a read-only store.

@@ -1,4 +1,5 @@
 // These tests run the real main on a simulated machine.
+import codec
 import json
 import random
 import server/scenarios {
@@ -7,6 +8,7 @@ import server/scenarios {
 }
 import ./helpers { put }
 import ./model { Model }
+import ./shows { Change }
 
 const favorites = """
   \{"id":"st","title":"Stranger Things","score":95}
@@ -308,4 +310,64 @@ test "a merge stops at a damaged show, and keeps the segments" with scenarios {
     expect run_command("merge tv") == failure(4, "tv/000001.segment is damaged")
     expect waste_by_segment() == "1:0 2:0"
   })
+}
+
+// What the program wrote before src/legacy was legacy, for two batches and a search for "s".
+const legacy_files: List<(Text, Text)> = [
+  (
+    "000001.segment",
+    "IgAAAAAAAAAMk7muwZzwhMwlbC26QthdYE9TdHJhbmdlciBUaGluZ3MYX0JzdB4AAAAAAAAALYdM"
+      + "GsGc8ITMJWwtukLYXWFFU25vYnNGw4lsaXRlGFpBZR0AAAAAAAAAkHTh2cGc8ITMJWwtukLYXWBK"
+      + "U3VjY2Vzc2lvbhhVQnN1RwAAAAAAAAA3pjD1gSRzpAS6QmrhKvrM/xhaRWVsaXRlGC7gGFpFc25v"
+      + "YnMYLuAYX09zdHJhbmdlciB0aGluZ3MA4BhVSnN1Y2Nlc3Npb24YWOAjAAAAAAAAALKZroqBJHOj"
+      + "BLpCauEq+sz/GFpBZRgu4BhfQnN0AOAYVUJzdRhY4A==",
+  ),
+  (
+    "000002.segment",
+    "IgAAAAAAAAC9vbcFwZzwhMwlbC26QthdYE9TdHJhbmdlciBUaGluZ3MYKEJzdAYAAAAAAAAAAWSo"
+      + "ncE5nEJzdSEAAAAAAAAAk47gQIEkc6EEukJq4Sr6zP8YKE9zdHJhbmdlciB0aGluZ3MA4BsAAAAA"
+      + "AAAAj4YYMIEkc6IEukJq4Sr6zP8YKEJzdADgAEJzdRgu4A==",
+  ),
+  ("manifest", "KgAAAAAAAABDyNPrge6BogcmAgAzdmt0iVSTxdH8+hiBGIEBAwAY1BkDARhAGC4CAQEYbRiU"),
+  ("waste", "CAAAAAAAAAC3u16agTP7ZAECAgA="),
+]
+
+const legacy_suggestions = "90\te\tÉlite\n40\tst\tStranger Things\n"
+
+fn with_legacy_store(scene: fn()) {
+  with_store([], () => {
+    for (name, encoded) in legacy_files {
+      write_file("tv/{name}", codec.from_base64(encoded) else panic("it's base64"))
+    }
+
+    scene()
+  })
+}
+
+test "a legacy store is searched as it is, and converted by its first change" with scenarios {
+  with_legacy_store(() => {
+    expect output_of("suggest tv s") == legacy_suggestions
+    expect waste_by_segment() == "1:4 2:0"
+    expect read_file_bytes("tv/000001.converted") is none
+
+    expect output_of("add tv", input: "") == "sealed segment 3: 0 shows, 0 withdrawals\n"
+    expect output_of("suggest tv s") == legacy_suggestions
+    expect waste_by_segment() == "1:6 2:0 3:0"
+    expect read_file_bytes("tv/000001.segment") is none
+
+    expect output_of("merge tv -n 3") == "merged 1, 2, 3 into segment 4: 2 shows, 0 withdrawals\n"
+    expect output_of("suggest tv s") == legacy_suggestions
+    expect read_file_bytes("tv/000001.converted") is none
+  })
+}
+
+test "whatever fails, a conversion loses nothing" with scenarios {
+  set_time_limit(120s)
+  with_legacy_store(() => check_all_or_nothing("add tv late", reads: [list_shows]))
+}
+
+test "other commands can run during a conversion" with scenarios {
+  set_time_limit(120s)
+  other = each(Concurrent.all)
+  with_legacy_store(() => check_concurrent("add tv late", other.command, reads: [list_shows]))
 }

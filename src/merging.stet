@@ -1,6 +1,7 @@
 // Decides which segments a merge replaces, and which of their changes it carries over.
-import ./legacy/segment { Mention, Segment }
-import ./shows { Change }
+import ./changes { Changes }
+import ./replacing { Listed }
+import ./shows { Mention }
 
 pub data Candidate { waste: Size, size: Size }
 
@@ -37,56 +38,74 @@ fn Candidate.is_more_urgent(self, other: Candidate) -> Bool {
 }
 
 // Returns the changes that a segment needs in order to take the place of the chosen ones.
-pub fn carried_changes(edit segments: [Segment], is_chosen: [Bool]) -> List<Change> {
+pub fn carried_changes(segments: [Listed], is_chosen: [Bool]) -> Changes {
   require segments.size == is_chosen.size
 
-  var carried = List<Change>()
-  for source in 0..segments.size {
-    if not is_chosen[source] { continue }
-    for change in take segments[source].changes() {
-      own: Mention = if change is :put(_) { :listed } else { :withdrawn }
-      wanted = carried_from(is_chosen, at => {
-        if at == source { own } else { segments[at].mention(change.id()) }
-      })
+  var carried = Changes()
+  for source, listed in segments {
+    if not is_chosen[source] or listed.replaced.is_full() { continue }
 
-      if wanted == source { carried.push(change) }
+    // Whether a withdrawal hides a show takes a lookup, so that's asked of them all together.
+    var withdrawn = List<List<u8>>()
+    listed.segment.copy_records(edit carried, (rank, id) => {
+      own: Mention = if rank < listed.segment.summary.shows { :listed } else { :withdrawn }
+      is_replaced = listed.replaced.has(rank)
+      if is_carried(own, is_replaced, hides_a_show: false) { return true }
+      if is_carried(own, is_replaced, hides_a_show: true) { withdrawn.push(id) }
+      false
+    })
+
+    withdrawn.sort()
+    for at, hides in hide_shows(segments[..source], is_chosen, withdrawn.map(id => id[..])) {
+      if hides { carried.add_withdrawal(withdrawn[at]) }
     }
   }
 
   carried
 }
 
-// Returns the segment whose change for one id goes in the merged segment, if any does. That segment
-// becomes the newest, so it may only take changes that nothing has replaced. `mention_in` looks up
-// the id in a segment, which is most of a merge's work, so it's called no more than it has to be.
-inline fn carried_from<E>(is_chosen: [Bool], mention_in: fn(Size) -> Mention fails E) -> Size?
-    fails E {
-  for newest in reverse 0..is_chosen.size {
-    mention = mention_in(newest)
-    if mention == :absent { continue }
-    if not is_chosen[newest] { return none }
-    if mention == :listed { return newest }
-
-    // A withdrawal is needed for as long as it hides a show in a segment that stays.
-    for older in 0..newest {
-      if not is_chosen[older] and mention_in(older) == :listed { return newest }
-    }
-
-    return none
+// Returns, for each of the sorted ids, whether an older segment that stays lists it.
+fn hide_shows(older: [Listed], is_chosen: [Bool], ids: [[u8]]) -> List<Bool> {
+  var hides = List.filled(ids.size, false)
+  for at, listed in older {
+    if is_chosen[at] or ids.is_empty() { continue }
+    var index = listed.segment.ids()
+    listed.segment.find_ids(edit index, ids, (found, rank) => {
+      if rank < listed.segment.summary.shows { hides[found] = true }
+    })
   }
 
-  none
+  hides
+}
+
+// Returns whether a chosen segment's change goes in the merged segment. That segment becomes the
+// newest, so it may only take changes that nothing has replaced. A withdrawal is needed for as long
+// as it hides a show in a segment that stays.
+fn is_carried(own: Mention, is_replaced: Bool, hides_a_show: Bool) -> Bool {
+  not is_replaced and (own == :listed or (own == :withdrawn and hides_a_show))
 }
 
 // In what follows, `mentions` has what each segment says about one id, oldest first.
 
-// A claim can't call a lookup that reads files, so this says what `carried_from` returns for any
-// answers that its lookups could get.
+// A claim can't read files, so this returns the segment whose change `is_carried` picks, given the
+// right answers to its questions.
 pub fn carried_given(mentions: [Mention], is_chosen: [Bool]) -> Size? {
   require mentions.size == is_chosen.size
-  claim result == source_to_carry(mentions, is_chosen)
+  tested claim result == source_to_carry(mentions, is_chosen)
 
-  carried_from(is_chosen, at => mentions[at])
+  for source in reverse 0..mentions.size {
+    is_replaced = mentions[source + 1..].any(newer => newer != :absent)
+    var hides_a_show = false
+    for older in 0..source {
+      if mentions[older] == :listed and not is_chosen[older] { hides_a_show = true }
+    }
+
+    if is_chosen[source] and is_carried(mentions[source], is_replaced, hides_a_show) {
+      return source
+    }
+  }
+
+  none
 }
 
 spec fn newest_mention(mentions: [Mention]) -> Int? {

@@ -24,7 +24,16 @@ pub data Summary {
   shows_end: Size,
   names_root: Size,
   ids_root: Size,
+  replaced: Size = 0,          // How many of its changes newer batches have replaced.
+  is_converted: Bool = false,  // It was made from the legacy segment with the same number.
 }
+
+// A converted segment needs another name, since it's saved while its original is still listed.
+pub fn file_name(number: Int, is_converted: Bool) -> Text {
+  "{number.zero_pad(6)}.{if is_converted { "converted" } else { "segment" }}"
+}
+
+pub fn Summary.file_name(self) -> Text { file_name(@number, @is_converted) }
 
 pub fn Summary.ranks(self) -> Size { @shows + @withdrawals }
 

@@ -18,6 +18,9 @@ pub fn Change.id(self) -> Str {
   }
 }
 
+// What a segment says about an id.
+pub type Mention = absent | listed | withdrawn
+
 // No id or name has one of these.
 pub fn is_control(character: Char) -> Bool { character is '\u{0}'..='\u{1f}' | '\u{7f}'..='\u{9f}' }
 

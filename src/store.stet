@@ -2,14 +2,18 @@
 //
 // A change saves one new segment and then replaces the manifest, which is the moment that it takes
 // effect. Writers take turns by locking the folder. Readers take no lock, so they never wait.
-import bytes { Bytes }
 import file_trees
 import io
-import ./blocks
+import ./blocks { Window }
+import ./changes { Changes, Settled }
+import ./legacy/search as legacy_search
+import ./legacy/segment as legacy
+import ./manifest { Manifest }
 import ./merging
-import ./legacy/segment as legacy { Sealed, Segment }
-import ./segment { Summary }
-import ./shows { Change }
+import ./replaced
+import ./replacing { Listed }
+import ./search { Outcome }
+import ./segment { Segment, Summary }
 import ./waste
 
 pub table Refusal | message: Str {
@@ -17,34 +21,23 @@ pub table Refusal | message: Str {
   not_empty       | "a store can only be created in an empty folder"
 }
 
-// The oldest segment is first. A new one always goes last, with a number that's never been listed.
-data Manifest { segments: List<Summary> }
-
-Manifest is Bytes { is_saved = true }
-
-const manifest_file_number = 0
-
-fn Manifest.next_number(self) -> Size { (@segments.last()?.number else manifest_file_number) + 1 }
-
-fn Manifest.lists(self, number: Int) -> Bool { @segments.any(summary => summary.number == number) }
-
-fn segment_name(number: Int) -> Text { "{number.zero_pad(6)}.segment" }
-
-fn read_manifest(folder: Path) -> Manifest {
-  file = blocks.Reader.open(
-    "{folder}/manifest",
-    manifest_file_number,
-  ) catch io.Error { reason: :missing, .. } {
+fn open_manifest(folder: Path, edit window: Window) -> manifest.Opened {
+  manifest.open(folder, edit window) catch io.Error { reason: :missing, .. } {
     fail Refusal.not_a_store
   }
-
-  file.read_at<Manifest>(0)
 }
 
-fn save_manifest(folder: Path, manifest: Manifest) {
-  var writer = blocks.Writer(manifest_file_number)
-  _ = writer.add(manifest)
-  io.save("{folder}/manifest", writer.finish())
+fn read_manifest(folder: Path) -> Manifest {
+  var window = Window(0)
+  open_manifest(folder, edit window).manifest
+}
+
+fn open_segment(folder: Path, summary: Summary) -> Segment {
+  Segment.open("{folder}/{summary.file_name()}", summary)
+}
+
+fn open_legacy(folder: Path, summary: Summary) -> legacy.Segment {
+  legacy.Segment.open("{folder}/{summary.file_name()}", summary)
 }
 
 fn lock_for_writing(folder: Path) -> io.Lock {
@@ -58,8 +51,42 @@ pub fn create(folder: Path) {
     fail Refusal.not_empty
   }
 
-  save_manifest(folder, Manifest { segments: [] })
+  manifest.save(folder, Manifest { segments: [], is_legacy: false }, [])
 }
+
+// Opens the segments, oldest first, once a legacy store has been converted. The caller holds the
+// lock.
+fn open_for_writing(folder: Path) -> List<Listed> {
+  var window = Window(64 * 1024), segments = List<Listed>()
+  opened = open_manifest(folder, edit window)
+  if opened.manifest.is_legacy { return convert(folder, opened.manifest) }
+
+  for at, saved in opened.bits() {
+    segment = open_segment(folder, opened.manifest.segments[at])
+    segments.push(Listed {
+      segment,
+      replaced: replaced.Ranks.read(opened.file, edit window, saved),
+    })
+  }
+
+  segments
+}
+
+// Gives each legacy segment a successor with the same number and changes, which then take their
+// places all at once.
+fn convert(folder: Path, old_manifest: Manifest) -> List<Listed> {
+  var segments = List<Listed>()
+  for summary in old_manifest.segments {
+    batch = open_legacy(folder, summary).packed_changes().settle()
+    replacing.mark_replaced(edit segments, batch)
+    segments.push(save_segment(folder, summary.number, batch, is_converted: true))
+  }
+
+  publish(folder, segments)
+  segments
+}
+
+fn next_number(segments: [Listed]) -> Size { (segments.last()?.segment.summary.number else 0) + 1 }
 
 // Every search opens every segment, so a store that has this many merges half to make room.
 const max_segments = 16
@@ -67,15 +94,16 @@ const max_segments = 16
 pub data Addition { merge: Merge?, sealed: Summary }
 
 // Seals the changes as the newest segment. They're durable when this returns.
-pub fn add(folder: Path, take changes: List<Change>) -> Addition {
+pub fn add(folder: Path, take changes: Changes) -> Addition {
   _lock = lock_for_writing(folder)
-  is_full = summaries(folder).size >= max_segments
-  room_made = if is_full { merge_while_locked(folder, max_segments / 2) } else { none }
+  var segments = open_for_writing(folder)
+  is_full = segments.size >= max_segments
+  room_made = if is_full { merge_listed(folder, edit segments, max_segments / 2) } else { none }
 
-  manifest = read_manifest(folder)
-  sealed = legacy.seal(manifest.next_number(), changes)
-  commit(folder, manifest.segments, sealed)
-  Addition { merge: room_made, sealed: sealed.summary }
+  batch = changes.settle()
+  replacing.mark_replaced(edit segments, batch)
+  number = next_number(segments)
+  Addition { merge: room_made, sealed: commit(folder, edit segments, number, batch) }
 }
 
 pub data Merge { replaced: List<Summary>, merged: Summary }
@@ -84,83 +112,116 @@ pub data Merge { replaced: List<Summary>, merged: Summary }
 // Returns none if the store has no segments.
 pub fn merge(folder: Path, count: Int) -> Merge? {
   _lock = lock_for_writing(folder)
-  merge_while_locked(folder, count)
+  var segments = open_for_writing(folder)
+  merge_listed(folder, edit segments, count)
 }
 
-fn merge_while_locked(folder: Path, count: Int) -> Merge? {
-  manifest = read_manifest(folder)
-  if manifest.segments.is_empty() { return none }
+fn merge_listed(folder: Path, edit segments: List<Listed>, count: Int) -> Merge? {
+  if segments.is_empty() { return none }
 
   wasted = waste.read(folder)
-  candidates = manifest.segments.map(summary => {
+  candidates = segments.map(listed => {
+    summary = listed.segment.summary
     merging.Candidate { waste: wasted.of_segment(summary.number), size: summary.size }
   })
 
   is_chosen = merging.choose(candidates, count)
-  var kept = List<Summary>(), replaced = List<Summary>()
-  for at, summary in manifest.segments {
-    if is_chosen[at] { replaced.push(summary) } else { kept.push(summary) }
+  carried = merging.carried_changes(segments, is_chosen)
+  number = next_number(segments)
+  var replaced = List<Summary>()
+  for at, listed in take segments.take() {
+    if is_chosen[at] { replaced.push(listed.segment.summary) } else { segments.push(listed) }
   }
 
-  sealed = legacy.seal(manifest.next_number(), carried_changes(folder, manifest, is_chosen))
-  commit(folder, kept, sealed)
-  Merge { replaced, merged: sealed.summary }
+  Merge { replaced, merged: commit(folder, edit segments, number, carried.settle()) }
 }
 
-// The segments are closed on return, which frees their nodes before the sealing needs memory.
-fn carried_changes(folder: Path, manifest: Manifest, is_chosen: [Bool]) -> List<Change> {
-  var segments = open_listed(folder, manifest)
-  merging.carried_changes(edit segments, is_chosen)
+// Makes the store consist of these segments and then a new one. The caller holds the lock.
+fn commit(
+  folder: Path,
+  edit segments: List<Listed>,
+  number: Size,
+  take changes: Settled,
+) -> Summary {
+  tested claim before publish(_, _) { segment.save returned _ }
+  tested claim if succeeds { manifest.save returned _ }
+
+  saved = save_segment(folder, number, changes, is_converted: false)
+  summary = saved.segment.summary
+  segments.push(saved)
+  publish(folder, segments)
+  summary
 }
 
-// Makes the store consist of the kept segments and then the new one. The caller holds the lock.
-fn commit(folder: Path, kept: [Summary], sealed: Sealed) {
-  claim before save_manifest(_, _) { io.save returned _ }
-  claim if succeeds { save_manifest returned _ }
-  claim before remove_segment(_, number) {
-    last save_manifest(_, saved) returned _ and not saved.lists(number)
+fn save_segment(folder: Path, number: Size, take changes: Settled, is_converted: Bool) -> Listed {
+  saved = segment.save("{folder}/{segment.file_name(number, is_converted)}", number, changes)
+  Listed {
+    segment: open_segment(folder, Summary { ..saved, is_converted }),
+    replaced: replaced.Ranks.none_of(saved.ranks()),
+  }
+}
+
+// Makes the store consist of these segments, which have been saved. The caller holds the lock.
+fn publish(folder: Path, segments: [Listed]) {
+  tested claim if succeeds { manifest.save returned _ }
+  tested claim before remove_segment(_, name) {
+    last manifest.save(_, saved, _) returned _ and not saved.lists(name)
   }
 
-  io.save("{folder}/{segment_name(sealed.summary.number)}", sealed.contents)
-  manifest = Manifest { segments: kept + [sealed.summary] }
-  save_manifest(folder, manifest)
+  summaries =
+    segments.map(listed => Summary { ..listed.segment.summary, replaced: listed.replaced.count })
+  listing = Manifest { segments: summaries, is_legacy: false }
+  manifest.save(folder, listing, segments.map(listed => listed.replaced))
 
   // The change has been made, so this mustn't fail it. The next change tries again.
-  remove_unlisted(folder, manifest) catch e {
+  remove_unlisted(folder, listing) catch e {
     io.print_error("titles: couldn't remove an old segment: {e.unquoted()}")
   }
 }
 
-// Removes the segments that a merge has replaced, even if it crashed before it got this far.
-fn remove_unlisted(folder: Path, manifest: Manifest) {
+// Removes the segments that a change has replaced, even if it crashed before it got this far.
+fn remove_unlisted(folder: Path, listing: Manifest) {
   for name in io.list_names(folder) {
-    digits = name.strip_suffix(".segment") else continue
-    number = digits.to_int() else continue
-    if name == segment_name(number) and not manifest.lists(number) {
-      remove_segment(folder, number)
-    }
+    if is_segment_name(name) and not listing.lists(name) { remove_segment(folder, name) }
   }
 }
 
-fn remove_segment(folder: Path, number: Int) { io.remove("{folder}/{segment_name(number)}") }
+fn is_segment_name(name: Str) -> Bool {
+  number = name.cut('.').0.to_int() else return false
+  [false, true].any(is_converted => name == segment.file_name(number, is_converted))
+}
+
+fn remove_segment(folder: Path, name: Str) { io.remove("{folder}/{name}") }
 
 // Describes the store's segments, oldest first.
 pub fn summaries(folder: Path) -> List<Summary> { read_manifest(folder).segments }
 
-// Opens the store's segments, oldest first. They stay readable even if a merge then removes them.
-pub fn open(folder: Path) -> List<Segment> {
-  var manifest = read_manifest(folder)
+// Once the segments are open, they stay readable even if a merge removes them.
+pub fn suggest(folder: Path, prefix: Str, limit: Int) -> Outcome {
   loop {
-    return open_listed(folder, manifest) catch io.Error(e) {
+    var window = Window(search.window_size)
+    opened = open_manifest(folder, edit window)
+    return search_listed(folder, opened, window, prefix, limit) catch io.Error(e) {
       // A merge may have removed a segment since the manifest was read.
-      latest = read_manifest(folder)
-      if latest == manifest { fail e }
-      manifest = latest
+      if read_manifest(folder) == opened.manifest { fail e }
       continue
     }
   }
 }
 
-fn open_listed(folder: Path, manifest: Manifest) -> List<Segment> {
-  manifest.segments.map(summary => Segment.open("{folder}/{segment_name(summary.number)}", summary))
+fn search_listed(
+  folder: Path,
+  opened: manifest.Opened,
+  take window: Window,
+  prefix: Str,
+  limit: Int,
+) -> Outcome {
+  listed = opened.manifest.segments
+  if opened.manifest.is_legacy {
+    var segments = listed.map(summary => open_legacy(folder, summary))
+    return legacy_search.suggest(edit segments, prefix, limit)
+  }
+
+  segments = listed.map(summary => open_segment(folder, summary))
+  search.suggest(opened, window, segments, prefix, limit)
 }

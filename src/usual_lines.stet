@@ -29,7 +29,7 @@ pub fn Reader.add_line(edit self, line: [u8], edit changes: Changes) -> Bool {
       return false
     }
 
-    changes.add_head(Head { id: @bytes_of(line, id), score: 0, name_count: 0 })
+    changes.add_withdrawal(@bytes_of(line, id))
     return true
   }
 

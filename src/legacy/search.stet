@@ -1,11 +1,7 @@
 // Finds the best current shows for a prefix, by a best-first search of all the segments at once.
+import ../search { Outcome }
 import ./segment { Link, Segment }
 import ../shows { Ranked, Show, search_key }
-
-pub data Outcome {
-  shows: List<Show>,
-  waste: Map<Size, Size>,  // By segment number, the replaced shows that were read and discarded.
-}
 
 // The segments have to be in the order that they were sealed, oldest first.
 pub fn suggest(edit segments: [Segment], prefix: Str, limit: Int) -> Outcome {

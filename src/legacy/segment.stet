@@ -5,8 +5,9 @@
 // 4. The nodes of a prefix tree from each id to its show or its withdrawal, with the root last.
 import bytes { Bytes }
 import ../blocks
+import ../changes { Changes }
 import ../segment { Summary }
-import ../shows { Change, Ranked, Show, search_key }
+import ../shows { Change, Mention, Ranked, Show, search_key }
 import ./tree
 
 // A branch as it's stored, with the best score and place below it. `node` is the offset of the node
@@ -115,9 +116,6 @@ pub fn Segment.show_at(self, place: Size) -> Show {
   show
 }
 
-// What a segment says about an id.
-pub type Mention = absent | listed | withdrawn
-
 pub fn Segment.mention(edit self, id: Str) -> Mention {
   var offset = @summary.ids_root, rest = id.bytes
   loop {
@@ -135,10 +133,10 @@ pub fn Segment.mention(edit self, id: Str) -> Mention {
 }
 
 // Returns the segment's shows, best first, and then its withdrawals.
-pub fn Segment.changes(self) -> List<Change> {
-  var changes = List<Change>(), offset: Size = 0
+pub fn Segment.packed_changes(self) -> Changes {
+  var changes = Changes(), offset: Size = 0
   for _ in 0..@summary.shows + @summary.withdrawals {
-    changes.push(@file.read_next<Change>(edit offset))
+    changes.add(@file.read_next<Change>(edit offset))
   }
 
   changes

@@ -1,5 +1,5 @@
 import system { FakeDisk }
-import ../helpers { put }
+import ../helpers { packed_changes, put }
 import ./sealing { sealed }
 
 with Fs, Disk, FileInfo, FileControl = FakeDisk.new()
@@ -14,8 +14,11 @@ test "a segment holds each id's last change, with the best show first" {
     :withdraw("c"),
   ])
 
-  expect segment.changes()
-    == [put("b", "Bones", 2), put("a", "ALF", 1, ["Alien Life Form"]), :withdraw("c")]
+  expect segment.packed_changes() == packed_changes([
+    put("b", "Bones", 2),
+    put("a", "ALF", 1, ["Alien Life Form"]),
+    :withdraw("c"),
+  ])
   expect segment.summary.shows == 2 and segment.summary.withdrawals == 1
 }
 
@@ -49,7 +52,7 @@ test "ids are found below the deepest split" {
 
 test "a segment can be empty" {
   var segment = sealed(1, [])
-  expect segment.changes().is_empty() and segment.mention("a") == :absent
+  expect segment.packed_changes() == Changes() and segment.mention("a") == :absent
 }
 
 test "a file of the wrong size isn't opened" {

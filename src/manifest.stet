@@ -1,0 +1,54 @@
+// The manifest lists a store's segments, and says which of their changes have been replaced. Its
+// file has the list as one block, and then each segment's bits (see replaced.stet).
+import bytes { Bytes }
+import io
+import ./blocks { Reader, Window }
+import ./replaced
+import ./segment { Summary }
+
+// The oldest segment is first. A new one always goes last, with a number that's never been listed.
+// A legacy store's segments are all in the format of src/legacy, and it has no bits.
+pub data Manifest { segments: List<Summary>, is_legacy: Bool = true }
+
+pub Manifest is Bytes { is_saved = true }
+
+const file_number = 0
+
+pub fn Manifest.lists(self, name: Str) -> Bool {
+  @segments.any(summary => summary.file_name() == name)
+}
+
+// A manifest whose file is still open, so its bits can be read even after it has been replaced.
+pub type Opened { pub readonly manifest: Manifest, pub readonly file: Reader, bits_start: Size }
+
+pub fn open(folder: Path, edit window: Window) -> Opened {
+  file = Reader.open("{folder}/manifest", file_number)
+
+  // What the window has seen may be from an earlier manifest.
+  window.clear()
+  list = window.block(file, 0)
+  manifest = bytes.try_decode<Manifest>(list) else fail file.damaged()
+  Opened { manifest, file, bits_start: blocks.header_size + list.size }
+}
+
+// Says where each segment's bits are.
+pub fn Opened.bits(self) -> List<replaced.Saved> {
+  var bits = List<replaced.Saved>(), start = @bits_start
+  for summary in @manifest.segments {
+    saved = replaced.Saved { start, ranks: summary.ranks(), count: summary.replaced }
+    start = saved.end()
+    bits.push(saved)
+  }
+
+  bits
+}
+
+// `bits` has to have each segment's replaced ranks, as many as its summary says.
+pub fn save(folder: Path, manifest: Manifest, bits: [replaced.Ranks]) {
+  require bits.map(ranks => ranks.count) == manifest.segments.map(summary => summary.replaced)
+
+  var writer = blocks.Writer(file_number)
+  _ = writer.add(manifest)
+  for ranks in bits { ranks.write(edit writer) }
+  io.save("{folder}/manifest", writer.finish())
+}

@@ -1,0 +1,116 @@
+import random
+import system { Disk, FakeDisk }
+import ./helpers { packed_changes, put }
+import ./legacy/sealing { sealed }
+import ./legacy/search as plain
+import ./merging
+import ./model { Model }
+import ./shows { Change, Mention }
+import ./store
+
+with Fs, Disk, FileInfo, FileControl = FakeDisk.new()
+
+fn fill_store(batches: [List<Change>]) {
+  store.create("tv")
+  for batch in batches { _ = store.add("tv", packed_changes(batch)) }
+}
+
+fn ids(prefix: Str, limit: Size = 10) -> Text {
+  store.suggest("tv", prefix, limit).shows.map(show => show.id).join(" ")
+}
+
+test "a show appears once, however many of its names match" {
+  fill_store([
+    [
+      put("tng", "Star Trek: The Next Generation", 9, ["Star Trek TNG", "STNG", "star trek tng"]),
+      put("sg", "Stargate", 5),
+    ],
+  ])
+
+  expect ids("st", 2) == "tng sg"
+}
+
+test "a newer segment demotes, renames and withdraws old favorites" {
+  fill_store([
+    [put("a", "Sa", 90), put("b", "Sb", 80), put("c", "Sc", 70), put("d", "Sd", 5)],
+    [put("a", "Sa", 1), :withdraw("b"), put("c", "Renamed", 70)],
+  ])
+
+  expect ids("s") == "d a"
+  expect ids("s", 1) == "d"
+  expect ids("r") == "c"
+  expect store.suggest("tv", "s", 1).waste.values() == [3, 0]
+  expect store.suggest("tv", "r", 1).waste.values() == [0, 0]
+}
+
+test "a withdrawn show can come back" {
+  fill_store([[put("a", "Alf", 9)], [:withdraw("a")], [put("a", "Alf", 2)]])
+  expect store.suggest("tv", "a", 5).shows.map(show => show.score) == [2]
+}
+
+test "ties go by title across segments, whichever name matched" {
+  fill_store([
+    [put("z", "Zorro", 5, ["Ea"]), put("e1", "Élite", 5)],
+    [put("a", "alf", 5, ["Ez"]), put("e2", "Emma", 5)],
+  ])
+
+  expect ids("E") == "a e1 e2 z"
+  expect ids("él") == "e1"
+}
+
+test "a search reads a small part of a segment, even if every score ties" {
+  fill_store([List.filled_by(5000, n => put("{n}", "Show {n * 7919 % 5000}", 0))])
+  reads_before = Disk.read_at.calls.size
+  expect store.suggest("tv", "s", 3).shows.map(show => show.title)
+    == ["Show 0", "Show 1", "Show 10"]
+  expect Disk.read_at.calls.size - reads_before <= 20
+}
+
+// What a segment should hold: its number, and each id's change.
+data Expected { number: Size, changes: Map<Text, Change> }
+
+fn Expected.mention(self, id: Str) -> Mention {
+  change = @changes.get(id) else return :absent
+  if change is :put(_) { :listed } else { :withdrawn }
+}
+
+// Applies the rule for merges to one id at a time.
+fn merge_expected(edit segments: List<Expected>, done: store.Merge) {
+  is_chosen = segments.map(segment => done.replaced.any(gone => gone.number == segment.number))
+  var changes = Map<Text, Change>()
+  for id in segments.flat_map(segment => segment.changes.keys()) {
+    mentions = segments.map(segment => segment.mention(id))
+    source = merging.carried_given(mentions, is_chosen) else continue
+    changes[id] = segments[source].changes[id]
+  }
+
+  expect done.merged.shows == changes.count((_, change) => change is :put(_))
+  expect done.merged.ranks() == changes.size
+  segments.retain(segment => done.replaced.all(gone => gone.number != segment.number))
+  segments.push(Expected { number: done.merged.number, changes })
+}
+
+test "suggestions match the model's, and waste matches the plain search's" (seed: u64) {
+  set_time_limit(120s)
+  var rng = random.new(seed), segments = List<Expected>(), expected = Model()
+  fill_store([])
+  for _ in 0..7 {
+    if rng.below(3) == 0 and store.merge("tv", 1 + rng.below(3)) is some(done) {
+      merge_expected(edit segments, done)
+    } else {
+      batch = model.random_batch(edit rng)
+      number = store.add("tv", packed_changes(batch)).sealed.number
+      changes = Map.of(batch, change => (copy change.id(), change))
+      segments.push(Expected { number, changes })
+      expected.apply(batch)
+    }
+
+    var plain_segments = segments.map(segment => sealed(segment.number, segment.changes.values()))
+    for prefix in model.prefixes {
+      limit = [1, 4, 1000][rng.below(3)]
+      outcome = store.suggest("tv", prefix, limit)
+      expect outcome.shows == expected.suggest(prefix, limit)
+      expect outcome == plain.suggest(edit plain_segments, prefix, limit)
+    }
+  }
+}
