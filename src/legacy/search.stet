@@ -1,4 +1,5 @@
-// Finds the best current shows for a prefix, by a best-first search of all the segments at once.
+// Searches a store that's still in the first format. It looks up each show that it reaches in the
+// newer segments, so it's also the plain version that the tests compare ../search.stet with.
 import ../search { Outcome }
 import ./segment { Link, Segment }
 import ../shows { Ranked, Show, search_key }

@@ -1,4 +1,4 @@
-// A segment is a sealed batch, in a file that never changes. The file is a run of blocks:
+// Reads a segment in the first format, which is no longer written. The file is a run of blocks:
 // 1. The shows, best first. A show's place is its block's offset, so places compare as ranks do.
 // 2. The withdrawals.
 // 3. The nodes of a prefix tree from each name's search key to its show, with the root last.
@@ -7,89 +7,15 @@ import bytes { Bytes }
 import ../blocks
 import ../changes { Changes }
 import ../segment { Summary }
-import ../shows { Change, Mention, Ranked, Show, search_key }
-import ./tree
+import ../shows { Change, Mention, Show }
 
 // A branch as it's stored, with the best score and place below it. `node` is the offset of the node
 // that it leads to, and a link without one is an entry for the show at `place`.
 pub data Link { label: List<u8>, score: Int, place: Size, node: Size? = none }
 
-data Node { links: List<Link> }
+pub data Node { links: List<Link> }
 
-Node is Bytes { is_saved = true }
-
-pub data Sealed { summary: Summary, contents: List<u8> }
-
-// Lays out a segment's file. If an id has several changes, only the last counts.
-pub fn seal(number: Size, take changes: List<Change>) -> Sealed {
-  var writer = blocks.Writer(number), names = List<Key>(), ids = List<Key>()
-  (ranked, withdrawn) = settle(changes)
-  show_count = ranked.size
-
-  for Ranked { show, title_key } in take ranked {
-    mark = tree.Mark { score: show.score, place: writer.add(Change.put(show)) }
-    ids.push(Key { text: show.id, mark })
-    names.push(Key { text: title_key, mark })
-    for name in show.alternates { names.push(Key { text: search_key(name), mark }) }
-  }
-
-  shows_end = writer.written.size
-  for id in withdrawn {
-    ids.push(Key { text: id, mark: tree.Mark { score: 0, place: writer.add(Change.withdraw(id)) } })
-  }
-
-  names_root = write_tree(edit writer, names)
-  ids_root = write_tree(edit writer, ids)
-  summary = Summary {
-    number,
-    size: writer.written.size,
-    shows: show_count,
-    withdrawals: withdrawn.size,
-    shows_end,
-    names_root,
-    ids_root,
-  }
-
-  Sealed { summary, contents: writer.finish() }
-}
-
-// Keeps each id's last change, and returns the shows, best first, and the withdrawn ids.
-fn settle(take changes: List<Change>) -> (List<Ranked>, List<Text>) {
-  var seen = Set<Text>(), ranked = List<Ranked>(), withdrawn = List<Text>()
-  while changes.pop() is some(change) {
-    if not seen.add(change.id()) { continue }
-    match take change {
-      :put(show) => ranked.push(Ranked(show))
-      :withdraw(id) => withdrawn.push(id)
-    }
-  }
-
-  ranked.sort_with((a, b) => a.outranks(b))
-  (ranked, withdrawn)
-}
-
-// Owns the text that a tree's entry borrows.
-data Key { text: Text, mark: tree.Mark }
-
-// Returns the offset of the tree's root.
-fn write_tree(edit writer: blocks.Writer, take keys: List<Key>) -> Size {
-  write_node(edit writer, tree.build(keys.map(key => tree.Entry { key: key.text, mark: key.mark })))
-}
-
-// Writes a node after all those below it, and returns its offset.
-fn write_node(edit writer: blocks.Writer, branches: [tree.Branch]) -> Size {
-  var links = List<Link>()
-  for branch in branches {
-    links.push(Link {
-      label: branch.label,
-      score: branch.best.score,
-      place: branch.best.place,
-      node: if branch.below.is_empty() { none } else { write_node(edit writer, branch.below) },
-    })
-  }
-
-  writer.add(Node { links })
-}
+pub Node is Bytes { is_saved = true }
 
 // An open segment, which reads only the blocks that it's asked about. It keeps the nodes of its
 // tree of ids, since a search or a merge can look up very many.
