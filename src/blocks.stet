@@ -117,42 +117,46 @@ pub fn Reader.read_at<T: Bytes<Anywhere> + Owned>(self, offset: Size) -> T {
 
 // The part of a file that was read last. A block that's inside it takes no call to read, and any
 // other usually takes one. Files can share a window, as long as their numbers differ.
-pub type Window { buffer: List<u8>, file_number: Size = 0, start: Size = 0, filled: Size = 0 }
+pub type Window { buffer: List<u8> = [], file_number: Size = 0, start: Size = 0, filled: Size = 0 }
 
-pub fn Window.new(size: Size) -> Window { Window { buffer: List.filled(size + header_size, 0) } }
+// It has room for most blocks from the start, since touching new memory is a search's main cost.
+pub fn Window.new() -> Window { Window { buffer: List.filled(2048, 0) } }
 
 pub fn Window.clear(edit self) { @filled = 0 }
 
-// Returns the contents of the block that starts at `offset`.
-pub fn Window.block(edit self, file: Reader, offset: Size) -> edit [u8] fails Damaged | io.Error {
-  @cover(file, offset, header_size)
+// Returns the contents of the block that starts at `offset`. If the window has to move, it takes in
+// `ahead` bytes, which is best as the size of the block and of any that will be wanted after it.
+pub fn Window.block(edit self, file: Reader, offset: Size, ahead: Size) -> edit [u8]
+    fails Damaged | io.Error {
+  @cover(file, offset, header_size, ahead)
 
   // The size isn't checked until the contents have been read, so it can't be trusted yet.
   size = Size.of(@buffer.load_le64(offset - @start)) else fail file.damaged()
   if size > file.size - offset - header_size { fail file.damaged() }
 
-  @cover(file, offset, header_size + size)
+  @cover(file, offset, header_size + size, ahead)
   start = offset - @start + header_size
-  if checksum(file.file_number, offset, @buffer[start..start + size])
-      != @buffer.load_le32(start - 4) {
+  saved_checksum = @buffer.load_le32(start - 4)
+  if checksum(file.file_number, offset, @buffer[start..start + size]) != saved_checksum {
     fail file.damaged()
   }
 
   @buffer[start..start + size]
 }
 
-inline fn Window.cover(edit self, file: Reader, offset: Size, size: Size) {
+inline fn Window.cover(edit self, file: Reader, offset: Size, size: Size, ahead: Size) {
   if @file_number != file.file_number or offset < @start or offset + size > @start + @filled {
-    @move_to(file, offset, size)
+    @move_to(file, offset, size, ahead)
   }
 }
 
-fn Window.move_to(edit self, file: Reader, offset: Size, size: Size) {
+fn Window.move_to(edit self, file: Reader, offset: Size, size: Size, ahead: Size) {
   if size > file.size - offset { fail file.damaged() }
 
-  @buffer.grow_to(size, 0)
+  wanted = min(max(size, ahead), file.size - offset)
+  @buffer.grow_to(wanted, 0)
   (@file_number, @start, @filled) = (file.file_number, offset, 0)
-  @filled = file.file.read_at(offset, edit @buffer.first_items(file.size - offset))
+  @filled = file.file.read_at(offset, edit @buffer[..wanted])
   if @filled < size { fail file.damaged() }
 }
 

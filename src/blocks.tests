@@ -51,10 +51,10 @@ fn saved(file_number: Size, contents: [List<u8>]) -> Reader {
   Reader.open("./{file_number}", file_number)
 }
 
-fn read_through(file: Reader, window_size: Size, count: Int) -> List<List<u8>> {
-  var window = Window(window_size), contents = List<List<u8>>(), offset: Size = 0
+fn read_through(file: Reader, ahead: Size, count: Int) -> List<List<u8>> {
+  var window = Window(), contents = List<List<u8>>(), offset: Size = 0
   for _ in 0..count {
-    block = window.block(file, offset)
+    block = window.block(file, offset, ahead)
     offset += header_size + block.size
     contents.push(block)
   }
@@ -73,9 +73,9 @@ test "a stream can be longer than its buffer" {
 
 test "two files can share a window" {
   (first, second) = (saved(1, [[1]]), saved(2, [[2]]))
-  var window = Window(100)
-  expect window.block(first, 0) == [1]
-  expect window.block(second, 0) == [2]
+  var window = Window()
+  expect window.block(first, 0, 100) == [1]
+  expect window.block(second, 0, 100) == [2]
 }
 
 test "a window notices any flipped bit, a short file, and a block out of place" {

@@ -10,6 +10,7 @@ import ./packed
 // A block's rows fit in this many bytes, unless it has only one.
 const rows_size = 4000
 const rank_size = 4
+const block_size = blocks.header_size + 2 + rows_size
 
 // Writes the ids that `id_at` returns, which have to be in order. Returns the directory's offset.
 pub inline fn write(edit stream: Stream, count: Size, id_at: fn(Size) -> RankedId) -> Size {
@@ -52,15 +53,15 @@ data Block { last_id: List<u8>, offset: Size }
 pub type Index { directory: List<Block>, window: Window }
 
 pub fn Index.open(file: Reader, offset: Size) -> Index {
-  var window = Window(0), directory = List<Block>(), at = 0
-  contents = window.block(file, offset)
+  var window = Window(), directory = List<Block>(), at = 0
+  contents = window.block(file, offset, 0)
   while at < contents.size {
     last_id = packed.read_run(contents, edit at) else fail file.damaged()
     block = packed.read_size(contents, edit at) else fail file.damaged()
     directory.push(Block { last_id, offset: block })
   }
 
-  Index { directory, window: Window(rows_size + 2) }
+  Index { directory, window: Window() }
 }
 
 // Calls `found(index, rank)` for each of the sorted `ids` that's in the segment. The ids and the
@@ -71,7 +72,8 @@ pub inline fn Index.find<E>(edit self, file: Reader, ids: [[u8]], found: fn(Size
     block = leap(block, @directory.size, at => @directory[at].last_id < ids[index])
     if block == @directory.size { return }
 
-    rows = Rows.of(@window.block(file, @directory[block].offset)) else fail file.damaged()
+    contents = @window.block(file, @directory[block].offset, block_size)
+    rows = Rows.of(contents) else fail file.damaged()
     var row: Size = 0
     while index < ids.size {
       id = ids[index]

@@ -13,6 +13,7 @@ pub data Manifest { segments: List<Summary>, is_legacy: Bool = true }
 pub Manifest is Bytes { is_saved = true }
 
 const file_number = 0
+const usual_list_size = 640
 
 pub fn Manifest.lists(self, name: Str) -> Bool {
   @segments.any(summary => summary.file_name() == name)
@@ -26,7 +27,7 @@ pub fn open(folder: Path, edit window: Window) -> Opened {
 
   // What the window has seen may be from an earlier manifest.
   window.clear()
-  list = window.block(file, 0)
+  list = window.block(file, 0, usual_list_size)
   manifest = bytes.try_decode<Manifest>(list) else fail file.damaged()
   Opened { manifest, file, bits_start: blocks.header_size + list.size }
 }

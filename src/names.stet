@@ -4,8 +4,9 @@
 // the favorites for a short prefix are within a block or two of the root. Names arrive best first,
 // and dealing them out by their next byte keeps that order, so building a tree takes no sort.
 //
-// A node is a block of items, with the best first. An item is a run of bytes that has what's left
-// of a key, a zero byte, a rank (4 bytes) and a score. A branch also has its node's offset.
+// A node is a block of items: its branches, and then its names, best first. An item is a run of
+// bytes that has what's left of a key, a zero byte, a rank (4 bytes) and a score. A branch then has
+// its node's offset and size.
 import arrays
 import ./blocks { Reader, Stream, Window }
 import ./packed
@@ -22,8 +23,11 @@ const max_levels = 64
 // A show's score, and its rank in its segment. A show with a lower rank outranks the others.
 pub data Mark { score: Int, rank: u32 }
 
+// Where a node's block is.
+pub data Node { offset: Size, size: Size }
+
 // A name of the marked show, or a branch to the node whose best name is that.
-pub data Lead { mark: Mark, node: Size? = none }
+pub data Lead { mark: Mark, node: Node? = none }
 
 // For each byte, the items whose keys go on with it, less that byte. Keys that have ended are at 0.
 type Groups { by_byte: [List<u8>; 256] }
@@ -61,14 +65,16 @@ pub fn Builder.write(take self, edit stream: Stream) -> Size {
     write_branch(edit stream, u8(byte), groups.by_byte[byte].take(), edit branches, edit spare, 1)
   }
 
-  write_node(edit stream, kept, branches)
+  write_node(edit stream, kept, branches).offset
 }
 
-fn write_node(edit stream: Stream, names: [u8], branches: [u8]) -> Size {
-  stream.add_with((edit out) => {
-    out.extend(names)
+fn write_node(edit stream: Stream, names: [u8], branches: [u8]) -> Node {
+  offset = stream.add_with((edit out) => {
     out.extend(branches)
+    out.extend(names)
   })
+
+  Node { offset, size: stream.size() - offset }
 }
 
 // Writes a group's subtree, and appends the branch that leads to it.
@@ -99,7 +105,7 @@ fn write_branch(
   put_branch(edit branches, concat([[byte], shared]), group, node)
 }
 
-fn write_subtree(edit stream: Stream, names: [u8], edit spare: List<Groups>, level: Int) -> Size {
+fn write_subtree(edit stream: Stream, names: [u8], edit spare: List<Groups>, level: Int) -> Node {
   kept_end = end_of_first(names, kept_size)
   var groups = spare.pop() else Groups(), branches = List<u8>()
   deal(names[kept_end..], edit groups)
@@ -114,7 +120,7 @@ fn write_subtree(edit stream: Stream, names: [u8], edit spare: List<Groups>, lev
 }
 
 // Equal keys can't be split by a byte, so they go in a chain of ever larger nodes.
-fn write_chain(edit stream: Stream, names: [u8], scale: Int) -> Size {
+fn write_chain(edit stream: Stream, names: [u8], scale: Int) -> Node {
   kept_end = end_of_first(names, scale * leaf_size)
   rest = names[kept_end..]
   var branches = List<u8>()
@@ -126,14 +132,16 @@ fn write_chain(edit stream: Stream, names: [u8], scale: Int) -> Size {
 }
 
 // The branch is marked as the first of the names below it is.
-fn put_branch(edit out: List<u8>, label: [u8], below: [u8], node: Size) {
+fn put_branch(edit out: List<u8>, label: [u8], below: [u8], node: Node) {
   var at = 0
   best = next_item(below, edit at)
   mark = best[best.find_or_end(0)..]
-  packed.put_size(edit out, label.size + mark.size + packed.number_size(u64(node)))
+  node_size = packed.number_size(u64(node.offset)) + packed.number_size(u64(node.size))
+  packed.put_size(edit out, label.size + mark.size + node_size)
   out.extend(label)
   out.extend(mark)
-  packed.put_size(edit out, node)
+  packed.put_size(edit out, node.offset)
+  packed.put_size(edit out, node.size)
 }
 
 inline fn next_item(items: [u8], edit at: Int) -> [u8] {
@@ -181,19 +189,20 @@ fn without_start(names: [u8], size: Size) -> List<u8> {
 }
 
 // Passes `found` the leads that have all the names starting with `key` at or below them, and no
-// others. `node` is the root, or with an empty key any node.
+// others. `node` is the root, or with an empty key any node. Once `found` returns false for a name,
+// it's given no more of that node's names, which are no better.
 pub inline fn find<E>(
   file: Reader,
   edit window: Window,
-  node: Size,
+  node: Node,
   key: [u8],
-  found: fn(Lead) fails E,
+  found: fn(Lead) -> Bool fails E,
 ) {
   if key.has(0) { return }
 
-  var next: Size? = node, rest = key
-  while next.take() is some(offset) {
-    items = window.block(file, offset)
+  var next: Node? = node, rest = key
+  while next.take() is some(current) {
+    items = window.block(file, current.offset, current.size)
     var at = 0, followed: Size = 0
     while at < items.size {
       item = packed.read_run(items, edit at) else fail file.damaged()
@@ -203,9 +212,9 @@ pub inline fn find<E>(
       lead = read_lead(item, label.size + 1) else fail file.damaged()
 
       // Branches only lead backward, so no walk can go around in a circle.
-      if lead.node is some(below) and below >= offset { fail file.damaged() }
+      if lead.node is some(below) and below.offset >= current.offset { fail file.damaged() }
       if label.starts_with(rest) {
-        found(lead)
+        if not found(lead) and lead.node is none { break }
       } else if lead.node is not none and rest.starts_with(label) {
         (next, followed) = (lead.node, label.size)
       }
@@ -219,5 +228,8 @@ inline fn read_lead(item: [u8], start: Size) -> Lead? {
   rank = try item.le32(start)
   var at = start + 4
   mark = Mark { score: try packed.read_score(item, edit at), rank }
-  Lead { mark, node: if at == item.size { none } else { try packed.read_size(item, edit at) } }
+  if at == item.size { return Lead { mark } }
+
+  offset = try packed.read_size(item, edit at)
+  Lead { mark, node: Node { offset, size: try packed.read_size(item, edit at) } }
 }

@@ -3,7 +3,7 @@ import system { FakeDisk }
 
 with Fs, Disk, FileInfo, FileControl = FakeDisk.new()
 
-type Tree { file: Reader, root: Size }
+type Tree { file: Reader, root: Node }
 
 fn mark_of(rank: Int) -> Mark { Mark { score: 100 - rank / 3, rank: u32(rank) } }
 
@@ -15,17 +15,21 @@ fn tree_of(keys: [Text]) -> Tree {
     root = replace(edit builder, Builder()).write(edit stream)
   })
 
-  Tree { file: Reader.open("tree", 1), root }
+  Tree { file: Reader.open("tree", 1), root: Node { offset: root, size: 0 } }
 }
 
-fn Tree.leads(self, node: Size, key: Str) -> List<Lead> {
-  var leads = List<Lead>(), window = Window(100)
-  find(@file, edit window, node, key, lead => leads.push(lead))
+fn Tree.leads(self, node: Node, key: Str) -> List<Lead> {
+  var leads = List<Lead>(), window = Window()
+  find(@file, edit window, node, key, lead => {
+    leads.push(lead)
+    true
+  })
+
   leads
 }
 
 // Lists the marks of the names that match, best first, and checks each branch's mark on the way.
-fn Tree.marks(self, node: Size, key: Str) -> List<Mark> {
+fn Tree.marks(self, node: Node, key: Str) -> List<Mark> {
   var marks = List<Mark>()
   for lead in @leads(node, key) {
     below = if lead.node is some(child) { @marks(child, "") } else { [lead.mark].list() }
@@ -36,7 +40,7 @@ fn Tree.marks(self, node: Size, key: Str) -> List<Mark> {
   marks.sorted_by(mark => mark.rank)
 }
 
-fn Tree.levels(self, node: Size) -> Int {
+fn Tree.levels(self, node: Node) -> Int {
   1 + (@leads(node, "").filter_map(lead => @levels(try lead.node)).max() else 0)
 }
 

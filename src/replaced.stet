@@ -4,7 +4,7 @@
 // it. The bits are saved after the manifest's own block, in pages, unless they're all the same.
 import ./blocks { Reader, Window, Writer }
 
-const page_size = 128
+const page_size = 512
 const ranks_per_page = 8 * page_size
 
 // Says where one segment's bits are saved, and what they come to.
@@ -21,8 +21,16 @@ pub fn Saved.end(self) -> Size { @page_offset(@pages()) }
 
 type Page = [u8; page_size]
 
-fn Saved.read_page(self, file: Reader, edit window: Window, page: Size, edit into: [u8]) {
-  contents = window.block(file, @page_offset(page))
+// `ahead` is how many pages will be read in a row.
+fn Saved.read_page(
+  self,
+  file: Reader,
+  edit window: Window,
+  page: Size,
+  ahead: Size,
+  edit into: [u8],
+) {
+  contents = window.block(file, @page_offset(page), ahead * (blocks.header_size + page_size))
   if contents.size != page_size { fail file.damaged() }
   into.copy_from(contents)
 }
@@ -34,12 +42,12 @@ pub type Lookup { saved: Saved, page: Size? = none, bits: Page = [0; page_size] 
 
 pub fn Lookup.new(saved: Saved) -> Lookup { Lookup { saved } }
 
-pub fn Lookup.has(edit self, file: Reader, edit window: Window, rank: u32) -> Bool {
+pub inline fn Lookup.has(edit self, file: Reader, edit window: Window, rank: u32) -> Bool {
   if @saved.pages() == 0 { return @saved.count > 0 }
 
   page = Size(rank) / ranks_per_page
   if @page != page {
-    @saved.read_page(file, edit window, page, edit @bits)
+    @saved.read_page(file, edit window, page, 1, edit @bits)
     @page = page
   }
 
@@ -57,7 +65,7 @@ pub fn Ranks.read(file: Reader, edit window: Window, saved: Saved) -> Ranks {
   var ranks = Ranks { ..Ranks.none_of(saved.ranks), count: saved.count }
   if ranks.is_full() { ranks.bits.fill(0xff) }
   for page in 0..saved.pages() {
-    saved.read_page(file, edit window, page, edit ranks.bits.chunk(page, page_size))
+    saved.read_page(file, edit window, page, 64, edit ranks.bits.chunk(page, page_size))
   }
 
   ranks

@@ -7,7 +7,7 @@ test "several segments' bits read back, whole or one at a time" (seed: u64) {
   set_time_limit(120s)
   var rng = random.new(seed), writer = Writer(0), written = List<(Saved, List<Bool>)>()
   for _ in 0..3 {
-    size = [0, 1, 9, 1024, 1025, 2500][rng.below(6)]
+    size = [0, 1, 9, 4096, 4097, 9000][rng.below(6)]
     in_ten = [0, 5, 10][rng.below(3)]
     is_replaced = List.filled_by(size, _ => rng.below(10) < in_ten)
 
@@ -25,7 +25,7 @@ test "several segments' bits read back, whole or one at a time" (seed: u64) {
 
   Fs.files["bits"] = writer.finish()
   file = Reader.open("bits", 0)
-  var window = Window(300)
+  var window = Window()
   for (saved, is_replaced) in written {
     ranks = Ranks.read(file, edit window, saved)
     var lookup = Lookup(saved)

@@ -1,7 +1,7 @@
 // Finds the best current shows for a prefix, by a best-first search of all the segments at once.
 import ./blocks { Window }
 import ./manifest
-import ./names { Lead, Mark }
+import ./names { Lead, Mark, Node }
 import ./replaced
 import ./segment { Segment }
 import ./shows { Ranked, Show, search_key }
@@ -11,13 +11,7 @@ pub data Outcome {
   waste: Map<Size, Size>,  // By segment number, the replaced shows that were reached and discarded.
 }
 
-// Large enough for a usual node or block of records.
-pub const window_size = 2000
-
-// All the segments share these, since a search spends more on touching new memory than on reading.
-type Windows { bits: Window, nodes: Window, offsets: Window }
-
-// The segments have to be those that the manifest lists. `window` is for the manifest's file.
+// The segments have to be those that the manifest lists.
 pub fn suggest(
   listing: manifest.Opened,
   take window: Window,
@@ -25,39 +19,116 @@ pub fn suggest(
   prefix: Str,
   limit: Int,
 ) -> Outcome {
+  require limit >= 1
+
   key = search_key(prefix)
-  var windows = Windows { bits: window, nodes: Window(window_size), offsets: Window(window_size) }
-  var walks = List<Walk>(), shows = List<Show>()
-  for at, bits in listing.bits() {
-    var walk = Walk { replaced: replaced.Lookup(bits) }
-    walk.open(segments[at], edit windows, segments[at].summary.names_root, key)
-    walks.push(walk)
+  var search = Search { listing, segments, limit, window, bits_window: Window() }
+  search.stale.reserve(usual_stale_count)
+  search.walks = listing.bits().map(bits => Walk { replaced: replaced.Lookup(bits) })
+
+  // The newest segments have the fewest stale shows, so they raise the floor soonest.
+  for at in reverse 0..segments.size { search.open(at, segments[at].root(), key) }
+
+  var shows = List<Show>()
+  while search.next_show() is some(next) {
+    shows.push(next.show)
+    if shows.size == limit { return Outcome { shows, waste: search.waste_before(next) } }
   }
 
-  while shows.size < limit {
-    at = most_promising(edit walks, segments, edit windows) else break
-    edit walk = walks[at]
-    if walk.replaced.has(listing.file, edit windows.bits, walk.best_rank()) {
-      walk.waste += 1
-    } else {
-      walk.read_best(segments[at], edit windows)
-      shows.push((walk.best.take() else panic("it was just read")).show)
-    }
-
-    if shows.size < limit { walk.pass_best(segments[at], edit windows) }
-  }
-
-  waste =
-    Map.of_pairs(List.filled_by(walks.size, at => (segments[at].summary.number, walks[at].waste)))
-  Outcome { shows, waste }
+  Outcome { shows, waste: search.waste_before(none) }
 }
 
-// Returns which walk has the best show left. The marks say which have the best score, so shows are
-// only read to settle a tie.
-fn most_promising(edit walks: [Walk], segments: [Segment], edit windows: Windows) -> Size? {
+// Room for this many costs nothing until it's used, and growing a list touches memory twice.
+const usual_stale_count = 2048
+
+// A replaced show that a search has come across. It may have come across others of its names too.
+data Stale { score: Int, rank: u32, segment: u32 }
+
+type Search {
+  listing: read manifest.Opened,
+  segments: [Segment],
+  limit: Int,
+  window: Window,
+  bits_window: Window,
+  walks: List<Walk> = [],
+  stale: List<Stale> = [],
+  floor: Floor = Floor {},
+}
+
+// A search's progress through one segment. Each current matching name that could still be suggested
+// is at or below a lead in the frontier. `best` is the first lead's show, once it has been read.
+type Walk {
+  replaced: replaced.Lookup,
+  frontier: Heap<Lead> = Heap(),
+  best: Ranked? = none,
+  last_suggested: u32? = none,
+  last_in_floor: u32? = none,
+}
+
+// Ranks order a segment's shows by score and then alphabetically. So when many scores tie, a walk
+// still opens only the branches that lead to the shows that it takes.
+fn is_more_promising(a: Lead, b: Lead) -> Bool { a.mark.rank < b.mark.rank }
+
+// The best scores of different current shows that have been seen. Once there are as many as the
+// limit, nothing with a lower score than all of them can be suggested.
+type Floor { best_scores: Heap<Int> = Heap(), score: Int = Int.min_value() }
+
+fn Floor.raise(edit self, score: Int, limit: Int) {
+  @best_scores.push(score, (a, b) => a < b)
+  if @best_scores.size > limit { @best_scores.pop((a, b) => a < b) }
+  if @best_scores.size == limit and @best_scores.peek() is some(lowest) { @score = lowest }
+}
+
+// Adds a node's branches and current names to its segment's frontier, and discards its stale names.
+fn Search.open(edit self, at: Size, node: Node, key: [u8]) {
+  edit walk = @walks[at]
+  @segments[at].find_names(edit @window, node, key, lead => {
+    Mark { score, rank } = lead.mark
+    if score < @floor.score { return false }
+    if lead.node is none {
+      if walk.replaced.has(@listing.file, edit @bits_window, rank) {
+        @stale.push(Stale { score, rank, segment: u32(at) })
+        return true
+      }
+
+      // A show mustn't count twice, and one with a later rank than any so far can't have counted.
+      if walk.last_in_floor is not some(last) or rank > last {
+        walk.last_in_floor = rank
+        @floor.raise(score, @limit)
+      }
+    }
+
+    walk.frontier.push(lead, is_more_promising)
+    true
+  })
+}
+
+fn Search.next_show(edit self) -> Ranked? {
+  loop {
+    at = try @most_promising()
+    edit walk = @walks[at]
+    lead = walk.frontier.pop(is_more_promising) else panic("a promising walk has a lead")
+    best = walk.best.take()
+    if lead.node is some(node) {
+      @open(at, node, [])
+    } else if walk.last_suggested != lead.mark.rank {
+      // A show's names all have the same rank, so they leave the frontier one after another.
+      walk.last_suggested = lead.mark.rank
+      return best else @read_show(at, lead.mark.rank)
+    }
+  }
+}
+
+fn Search.read_show(edit self, at: Size, rank: u32) -> Ranked {
+  Ranked(@segments[at].show_at(edit @window, rank))
+}
+
+// Returns which walk has the best lead. The marks say which have the best score, so shows are only
+// read to settle a tie.
+fn Search.most_promising(edit self) -> Size? {
   var leader: Size? = none, best_score = Int.min_value(), is_tied = false
-  for at, walk in walks {
-    score = walk.best_mark()?.score else continue
+  for at, walk in @walks {
+    score = walk.frontier.peek()?.mark.score else continue
     if leader is none or score > best_score {
       (leader, best_score, is_tied) = (at, score, false)
     } else if score == best_score {
@@ -68,52 +139,33 @@ fn most_promising(edit walks: [Walk], segments: [Segment], edit windows: Windows
   var winner = try leader
   if not is_tied { return winner }
 
-  walks[winner].read_best(segments[winner], edit windows)
-  for at in winner + 1..walks.size {
-    if walks[at].best_mark()?.score != best_score { continue }
-    walks[at].read_best(segments[at], edit windows)
-    if not walks[winner].best_show().outranks(walks[at].best_show()) { winner = at }
+  for at in winner..@walks.size {
+    mark = @walks[at].frontier.peek()?.mark else continue
+    if mark.score != best_score { continue }
+    if @walks[at].best is none { @walks[at].best = @read_show(at, mark.rank) }
+    if not @walks[winner].best_show().outranks(@walks[at].best_show()) { winner = at }
   }
 
   winner
 }
 
-// A search's progress through one segment. Each matching name that's left is at or below a lead in
-// the frontier. `best` is the first lead's show, once it has been read.
-type Walk {
-  replaced: replaced.Lookup,
-  frontier: Heap<Lead> = Heap(),
-  best: Ranked? = none,
-  waste: Size = 0,
-}
+fn Walk.best_show(self) -> read Ranked { @best else panic("a tied show has been read") }
 
-// Ranks order a segment's shows by score and then alphabetically. So when many scores tie, a walk
-// still opens only the branches that lead to the shows that it takes.
-fn is_more_promising(a: Lead, b: Lead) -> Bool { a.mark.rank < b.mark.rank }
+// Counts each segment's stale shows that outrank the last suggestion, or all if there's no last.
+fn Search.waste_before(edit self, last: read Ranked?) -> Map<Size, Size> {
+  var stale = @stale.take()
+  if last is some(cutoff) { stale.retain(each => each.score >= cutoff.show.score) }
+  stale.sort_by(each => (each.segment, each.rank))
+  stale.dedup()
 
-fn Walk.open(edit self, segment: Segment, edit windows: Windows, node: Size, key: [u8]) {
-  segment.find_names(edit windows.nodes, node, key, lead => @frontier.push(lead, is_more_promising))
-}
-
-fn Walk.best_mark(self) -> Mark? { @frontier.peek()?.mark }
-
-fn Walk.best_rank(self) -> u32 { @best_mark()?.rank else panic("the walk has a show left") }
-
-fn Walk.read_best(edit self, segment: Segment, edit windows: Windows) {
-  if @best is none {
-    @best = Ranked(segment.show_at(edit windows.offsets, edit windows.nodes, @best_rank()))
+  var waste = Map.of(@segments, segment => (segment.summary.number, Size(0)))
+  for same in stale.chunks_by(each => each.segment) {
+    at = Size(same[0].segment)
+    waste[@segments[at].summary.number] = same.partition_point(each => {
+      cutoff = last else return true
+      each.score > cutoff.show.score or @read_show(at, each.rank).outranks(cutoff)
+    })
   }
-}
 
-fn Walk.best_show(self) -> read Ranked { @best else panic("read_best comes first") }
-
-// Moves past every one of the best show's names. They all have the same rank, so they leave the
-// frontier together, and the show can't come up again.
-fn Walk.pass_best(edit self, segment: Segment, edit windows: Windows) {
-  @best = none
-  rank = @best_rank()
-  while @best_mark()?.rank == rank {
-    lead = @frontier.pop(is_more_promising) else break
-    if lead.node is some(node) { @open(segment, edit windows, node, []) }
-  }
+  waste
 }

@@ -1,19 +1,20 @@
 // A segment is a sealed batch, in a file that never changes. The file is a run of blocks:
 // 1. The records of its shows, best first, and then of its withdrawals. A record's index is its
 //    rank.
-// 2. The offsets of those blocks, in pages.
+// 2. The offsets of those blocks, in pages, each of which also has where its last block ends.
 // 3. The index of ids.
 // 4. The prefix tree of names, with the root last.
 import ./blocks { Reader, Stream, Window }
 import ./changes { Changes, Settled }
 import ./ids
-import ./names { Lead, Mark }
+import ./names { Lead, Mark, Node }
 import ./packed
 import ./records
 import ./shows { Show }
 
 const records_per_block = 16
-const offsets_per_page = 64
+const offsets_per_page = 32
+const page_size = blocks.header_size + 8 * (offsets_per_page + 1)
 
 // What a reader has to know about a segment's file.
 pub data Summary {
@@ -53,7 +54,8 @@ fn write(edit stream: Stream, number: Size, take changes: Settled) -> Summary {
   var tree = names.Builder()
   offsets = write_records(edit stream, changes, edit tree)
   shows_end = stream.size()
-  for page in offsets.chunks(offsets_per_page) {
+  for first in 0..offsets.size - 1 by offsets_per_page {
+    page = offsets[first..].first_items(offsets_per_page + 1)
     _ = stream.add_with((edit out) => out.put_le64s(page, offset => u64(offset)))
   }
 
@@ -66,7 +68,7 @@ fn write(edit stream: Stream, number: Size, take changes: Settled) -> Summary {
   Summary { number, size: stream.size(), shows, withdrawals, shows_end, names_root, ids_root }
 }
 
-// Adds each name to the tree on the way, and returns the offsets of the blocks.
+// Adds each name to the tree on the way, and returns the offsets of the blocks, and then their end.
 fn write_records(edit stream: Stream, changes: Settled, edit tree: names.Builder) -> List<Size> {
   var offsets = List<Size>()
   for first in 0..changes.size() by records_per_block {
@@ -80,6 +82,7 @@ fn write_records(edit stream: Stream, changes: Settled, edit tree: names.Builder
     }))
   }
 
+  offsets.push(stream.size())
   offsets
 }
 
@@ -92,21 +95,31 @@ pub fn Segment.open(path: Path, summary: Summary) -> Segment {
   Segment { summary, file }
 }
 
-// Passes `found` the leads to the names that start with `key`, at or below a node of the tree.
-pub fn Segment.find_names(self, edit window: Window, node: Size, key: [u8], found: fn(Lead)) {
+pub fn Segment.root(self) -> Node {
+  Node { offset: @summary.names_root, size: max(@summary.size - @summary.names_root, 0) }
+}
+
+// Passes `found` the leads to the names that start with `key`, as `names.find` does.
+pub inline fn Segment.find_names<E>(
+  self,
+  edit window: Window,
+  node: Node,
+  key: [u8],
+  found: fn(Lead) -> Bool fails E,
+) {
   names.find(@file, edit window, node, key, lead => {
     if lead.mark.rank >= @summary.shows { fail @file.damaged() }
     found(lead)
   })
 }
 
-pub fn Segment.show_at(self, edit pages: Window, edit window: Window, rank: u32) -> Show {
+pub fn Segment.show_at(self, edit window: Window, rank: u32) -> Show {
   index = Int(rank) / records_per_block
-  page = index / offsets_per_page
-  offsets =
-    pages.block(@file, @summary.shows_end + page * (blocks.header_size + 8 * offsets_per_page))
-  offset = offsets.le_i64(8 * (index % offsets_per_page)) else fail @file.damaged()
-  block = window.block(@file, Size.of(offset) else fail @file.damaged())
+  page = window.block(@file, @summary.shows_end + index / offsets_per_page * page_size, page_size)
+  bounds = page.slice(8 * (index % offsets_per_page), page.size) else fail @file.damaged()
+  start = Size.of(bounds.le64(0) else fail @file.damaged()) else fail @file.damaged()
+  size = Size.of((bounds.le64(8) else 0) -% u64(start)) else fail @file.damaged()
+  block = window.block(@file, start, size)
 
   var at = 0
   for _ in 0..Int(rank) % records_per_block {
@@ -128,9 +141,9 @@ pub fn Segment.find_ids(self, edit index: ids.Index, sorted: [[u8]], found: fn(S
 
 // Adds to `changes` the records for which `is_wanted(rank, id)`, with their keys made afresh.
 pub inline fn Segment.copy_records(self, edit changes: Changes, is_wanted: fn(Size, [u8]) -> Bool) {
-  var window = Window(min(@summary.shows_end, 256 * 1024)), offset: Size = 0
+  var window = Window(), offset: Size = 0
   for first in 0..@summary.ranks() by records_per_block {
-    block = window.block(@file, offset)
+    block = window.block(@file, offset, min(@summary.shows_end, 256 * 1024))
     offset += blocks.header_size + block.size
 
     var at = 0

@@ -9,8 +9,8 @@ fn sealed(changes: [Change]) -> Segment {
 }
 
 fn Segment.show(self, rank: Int) -> Show {
-  var pages = Window(10), window = Window(10)
-  @show_at(edit pages, edit window, u32(rank))
+  var window = Window()
+  @show_at(edit window, u32(rank))
 }
 
 fn Segment.copied(self) -> Changes {
@@ -39,8 +39,12 @@ test "a segment holds each id's last change, with the best show first" {
 
 test "a name leads to its show" {
   segment = sealed([put("a", "Alf", 1, ["Ölf"]), put("b", "Bones", 2)])
-  var window = Window(10), found = List<Mark>()
-  segment.find_names(edit window, segment.summary.names_root, "ol", lead => found.push(lead.mark))
+  var window = Window(), found = List<Mark>()
+  segment.find_names(edit window, segment.root(), "ol", lead => {
+    found.push(lead.mark)
+    true
+  })
+
   expect found == [Mark { score: 1, rank: 1 }] and segment.show(1).title == "Alf"
 }
 

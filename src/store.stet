@@ -28,7 +28,7 @@ fn open_manifest(folder: Path, edit window: Window) -> manifest.Opened {
 }
 
 fn read_manifest(folder: Path) -> Manifest {
-  var window = Window(0)
+  var window = Window()
   open_manifest(folder, edit window).manifest
 }
 
@@ -57,7 +57,7 @@ pub fn create(folder: Path) {
 // Opens the segments, oldest first, once a legacy store has been converted. The caller holds the
 // lock.
 fn open_for_writing(folder: Path) -> List<Listed> {
-  var window = Window(64 * 1024), segments = List<Listed>()
+  var window = Window(), segments = List<Listed>()
   opened = open_manifest(folder, edit window)
   if opened.manifest.is_legacy { return convert(folder, opened.manifest) }
 
@@ -199,7 +199,7 @@ pub fn summaries(folder: Path) -> List<Summary> { read_manifest(folder).segments
 // Once the segments are open, they stay readable even if a merge removes them.
 pub fn suggest(folder: Path, prefix: Str, limit: Int) -> Outcome {
   loop {
-    var window = Window(search.window_size)
+    var window = Window()
     opened = open_manifest(folder, edit window)
     return search_listed(folder, opened, window, prefix, limit) catch io.Error(e) {
       // A merge may have removed a segment since the manifest was read.
