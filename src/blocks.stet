@@ -120,7 +120,7 @@ pub fn Reader.read_at<T: Bytes<Anywhere> + Owned>(self, offset: Size) -> T {
 pub type Window { buffer: List<u8> = [], file_number: Size = 0, start: Size = 0, filled: Size = 0 }
 
 // It has room for most blocks from the start, since touching new memory is a search's main cost.
-pub fn Window.new() -> Window { Window { buffer: List.filled(2048, 0) } }
+pub fn Window.new() -> Window { Window { buffer: List.filled(3200, 0) } }
 
 pub fn Window.clear(edit self) { @filled = 0 }
 

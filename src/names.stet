@@ -12,10 +12,13 @@ import ./blocks { Reader, Stream, Window }
 import ./packed
 
 // A node keeps names until they fill this many bytes.
-const kept_size = 768
+const kept_size = 2000
+
+// Nearly every search reads the root, and few want its names.
+const root_kept_size = 400
 
 // Names that fit in this many bytes aren't split, since it's quicker to read them all at once.
-const leaf_size = 1536
+const leaf_size = 3000
 
 // Nor are those that are this deep, so that no set of names can overflow the stack.
 const max_levels = 64
@@ -41,7 +44,7 @@ pub fn Builder.new() -> Builder { Builder { below: Groups() } }
 // Names have to be added in the order of their ranks. A key has no zero byte, and its ASCII
 // capitals stand for small letters.
 pub inline fn Builder.add(edit self, key: [u8], mark: Mark) {
-  if @kept.size < kept_size { return put_name(edit @kept, key, mark) }
+  if @kept.size < root_kept_size { return put_name(edit @kept, key, mark) }
   first = key.first() else return put_name(edit @below.by_byte[0], key, mark)
   put_name(edit @below.by_byte[first.lower_ascii()], key[1..], mark)
 }

@@ -1,4 +1,5 @@
 // Finds the best current shows for a prefix, by a best-first search of all the segments at once.
+import sorted/numbers
 import ./blocks { Window }
 import ./manifest
 import ./names { Lead, Mark, Node }
@@ -22,7 +23,7 @@ pub fn suggest(
   require limit >= 1
 
   key = search_key(prefix)
-  var search = Search { listing, segments, limit, window, bits_window: Window() }
+  var search = Search { listing, segments, limit, window, page_window: Window() }
   search.stale.reserve(usual_stale_count)
   search.walks = listing.bits().map(bits => Walk { replaced: replaced.Lookup(bits) })
 
@@ -42,14 +43,15 @@ pub fn suggest(
 const usual_stale_count = 2048
 
 // A replaced show that a search has come across. It may have come across others of its names too.
-data Stale { score: Int, rank: u32, segment: u32 }
+// `show` has its segment's index and then its rank, in 32 bits each.
+data Stale { score: Int, show: u64 }
 
 type Search {
   listing: read manifest.Opened,
   segments: [Segment],
   limit: Int,
-  window: Window,
-  bits_window: Window,
+  window: Window,       // For nodes and records.
+  page_window: Window,  // For pages of bits and of offsets.
   walks: List<Walk> = [],
   stale: List<Stale> = [],
   floor: Floor = Floor {},
@@ -86,8 +88,8 @@ fn Search.open(edit self, at: Size, node: Node, key: [u8]) {
     Mark { score, rank } = lead.mark
     if score < @floor.score { return false }
     if lead.node is none {
-      if walk.replaced.has(@listing.file, edit @bits_window, rank) {
-        @stale.push(Stale { score, rank, segment: u32(at) })
+      if walk.replaced.has(@listing.file, edit @page_window, rank) {
+        @stale.push(Stale { score, show: (u64(at) << 32) | u64(rank) })
         return true
       }
 
@@ -120,7 +122,7 @@ fn Search.next_show(edit self) -> Ranked? {
 }
 
 fn Search.read_show(edit self, at: Size, rank: u32) -> Ranked {
-  Ranked(@segments[at].show_at(edit @window, rank))
+  Ranked(@segments[at].show_at(edit @page_window, edit @window, rank))
 }
 
 // Returns which walk has the best lead. The marks say which have the best score, so shows are only
@@ -153,19 +155,30 @@ fn Walk.best_show(self) -> read Ranked { @best else panic("a tied show has been 
 
 // Counts each segment's stale shows that outrank the last suggestion, or all if there's no last.
 fn Search.waste_before(edit self, last: read Ranked?) -> Map<Size, Size> {
-  var stale = @stale.take()
-  if last is some(cutoff) { stale.retain(each => each.score >= cutoff.show.score) }
-  stale.sort_by(each => (each.segment, each.rank))
-  stale.dedup()
-
-  var waste = Map.of(@segments, segment => (segment.summary.number, Size(0)))
-  for same in stale.chunks_by(each => each.segment) {
-    at = Size(same[0].segment)
-    waste[@segments[at].summary.number] = same.partition_point(each => {
-      cutoff = last else return true
-      each.score > cutoff.show.score or @read_show(at, each.rank).outranks(cutoff)
-    })
+  var passed = List<u64>(), tied = List<u64>()
+  passed.reserve(@stale.size)
+  for each in @stale {
+    if last is not some(cutoff) or each.score > cutoff.show.score {
+      passed.push(each.show)
+    } else if each.score == cutoff.show.score {
+      tied.push(each.show)
+    }
   }
 
-  waste
+  var waste = List.filled(@segments.size, Size(0))
+  for show in without_repeats(passed) { waste[Size(show >> 32)] += 1 }
+  if last is some(cutoff) {
+    for shows in without_repeats(tied).chunks_by(show => show >> 32) {
+      at = Size(shows[0] >> 32)
+      waste[at] += shows.partition_point(show => @read_show(at, u32.wrap(show)).outranks(cutoff))
+    }
+  }
+
+  Map.of_pairs(List.filled_by(waste.size, at => (@segments[at].summary.number, waste[at])))
+}
+
+fn without_repeats(take shows: List<u64>) -> List<u64> {
+  numbers.sort_u64s(edit shows)
+  shows.dedup()
+  shows
 }

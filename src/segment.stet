@@ -113,9 +113,9 @@ pub inline fn Segment.find_names<E>(
   })
 }
 
-pub fn Segment.show_at(self, edit window: Window, rank: u32) -> Show {
+pub fn Segment.show_at(self, edit pages: Window, edit window: Window, rank: u32) -> Show {
   index = Int(rank) / records_per_block
-  page = window.block(@file, @summary.shows_end + index / offsets_per_page * page_size, page_size)
+  page = pages.block(@file, @summary.shows_end + index / offsets_per_page * page_size, page_size)
   bounds = page.slice(8 * (index % offsets_per_page), page.size) else fail @file.damaged()
   start = Size.of(bounds.le64(0) else fail @file.damaged()) else fail @file.damaged()
   size = Size.of((bounds.le64(8) else 0) -% u64(start)) else fail @file.damaged()

@@ -9,8 +9,8 @@ fn sealed(changes: [Change]) -> Segment {
 }
 
 fn Segment.show(self, rank: Int) -> Show {
-  var window = Window()
-  @show_at(edit window, u32(rank))
+  var pages = Window(), window = Window()
+  @show_at(edit pages, edit window, u32(rank))
 }
 
 fn Segment.copied(self) -> Changes {
