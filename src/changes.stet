@@ -2,7 +2,7 @@
 import ./packed
 import ./records { Head, Name }
 import ./shows { Change }
-import ./sorting { Piece, Span }
+import ./sorting { Piece, Span, lookahead }
 
 // Each record comes after a slot of four bytes, which ends up holding its rank. A change is known
 // by its slot's position.
@@ -10,34 +10,48 @@ const slot_size = 4
 const overridden: u32 = 1  // In a slot, until ranks are given: a later change has the same id.
 
 // No text in a change may have a zero byte.
-pub type Changes { bytes: List<u8> = [], positions: List<u64> = [] }
+pub type Changes {
+  bytes: List<u8> = [],
+  shows: List<u64> = [],
+  withdrawals: List<u64> = [],
+  lowest_score: Int = Int.max_value(),
+  highest_score: Int = Int.min_value(),
+}
 
 pub fn Changes.new() -> Changes { Changes {} }
 
-// Begins a change. Its names have to be added next.
-pub inline fn Changes.add_head(edit self, head: Head) {
-  @add_slot()
-  records.put_head(edit @bytes, head)
-}
+// Begins a change, whose names have to be added next. Its id is the first `id_size` bytes of
+// `source`.
+pub inline fn Changes.add_head(
+  edit self,
+  source: [u8],
+  id_size: Size,
+  score: Int,
+  name_count: Size,
+) {
+  if name_count == 0 {
+    @withdrawals.push(u64(@bytes.size))
+  } else {
+    @shows.push(u64(@bytes.size))
+    (@lowest_score, @highest_score) = (min(@lowest_score, score), max(@highest_score, score))
+  }
 
-inline fn Changes.add_slot(edit self) {
-  @positions.push(u64(@bytes.size))
   @bytes.put_le32(0)
+  records.put_head(edit @bytes, source, id_size, score, name_count)
 }
 
-pub inline fn Changes.add_ascii_name(edit self, name: [u8]) {
-  records.put_ascii_name(edit @bytes, name)
+// The name is the first `size` bytes of `source`.
+pub inline fn Changes.add_ascii_name(edit self, source: [u8], size: Size) {
+  records.put_ascii_name(edit @bytes, source, size)
 }
 
 pub fn Changes.add_name(edit self, name: Str) { records.put_name(edit @bytes, name) }
 
-pub fn Changes.add_withdrawal(edit self, id: [u8]) {
-  @add_head(Head { id, score: 0, name_count: 0 })
-}
+pub fn Changes.add_withdrawal(edit self, id: [u8]) { @add_head(id, id.size, 0, 0) }
 
 pub fn Changes.add(edit self, change: Change) {
   :put(show) = change else return @add_withdrawal(change.id())
-  @add_head(Head { id: show.id, score: show.score, name_count: 1 + show.alternates.size })
+  @add_head(show.id, show.id.size, show.score, 1 + show.alternates.size)
   @add_name(show.title)
   for name in show.alternates { @add_name(name) }
 }
@@ -45,10 +59,14 @@ pub fn Changes.add(edit self, change: Change) {
 // Adds a segment's record, with its keys made afresh. Returns false if it's malformed.
 pub inline fn Changes.add_record(edit self, block: [u8], edit at: Int) -> Bool {
   head = records.read_head(block, edit at) else return false
-  @add_head(head)
+  @add_head(block[head.id_start..], head.id.size, head.score, head.name_count)
   for _ in 0..head.name_count {
-    name = (records.read_name(block, edit at) else return false).text
-    if name.is_ascii() { @add_ascii_name(name) } else { @add_name(name.utf8() else return false) }
+    name = records.read_name(block, edit at) else return false
+    if name.is_ascii {
+      @add_ascii_name(block[name.key_start..], name.key.size)
+    } else {
+      @add_name(name.text.utf8() else return false)
+    }
   }
 
   true
@@ -64,40 +82,35 @@ pub type Settled {
 }
 
 pub fn Changes.settle(take self) -> Settled {
-  Changes { bytes, positions } = take self
-  var buffer = bytes, by_rank = positions
-  buffer.grow_by(8, 0)
+  var changes = self
+  changes.bytes.grow_by(8, 0)
+  var by_id = changes.shows + changes.withdrawals
+  changes.remove(sort_by_id(changes.bytes, edit by_id))
+  sort_by_rank(changes.bytes, edit changes.shows, changes.lowest_score, changes.highest_score)
 
-  var by_id = copy by_rank
-  overridden_positions = sort_by_id(buffer, edit by_id)
-  for position in overridden_positions { buffer.store_le32(Int(position), overridden) }
-
-  var withdrawn = List<u64>(), lowest = Int.max_value(), highest = Int.min_value()
-  by_rank.retain(position => {
-    if buffer.load_le32(Int(position)) == overridden { return false }
-    head = head_at(buffer, Size(position))
-    if head.name_count == 0 {
-      withdrawn.push(position)
-      return false
-    }
-
-    (lowest, highest) = (min(lowest, head.score), max(highest, head.score))
-    true
-  })
-
-  sort_by_rank(buffer, edit by_rank, lowest, highest)
-  shows = by_rank.size
-  by_rank.extend(withdrawn)
-  for rank, position in by_rank {
-    if by_rank.get(rank + lookahead) is some(later) { buffer.prefetch(Int(later)) }
-    buffer.store_le32(Int(position), u32(rank))
+  Changes { bytes, shows, withdrawals, .. } = take changes
+  (show_count, withdrawal_count) = (shows.size, withdrawals.size)
+  Settled {
+    bytes,
+    by_id,
+    by_rank: shows + withdrawals,
+    shows: show_count,
+    withdrawals: withdrawal_count,
   }
-
-  Settled { bytes: buffer, by_id, by_rank, shows, withdrawals: withdrawn.size }
 }
 
-// Sorted records are scattered through memory, so each is fetched this many records early.
-const lookahead = 16
+fn Changes.remove(edit self, positions: [u64]) {
+  if positions.is_empty() { return }
+  for position in positions { @bytes.store_le32(Int(position), overridden) }
+  @shows.retain(position => @bytes.load_le32(Int(position)) != overridden)
+  @withdrawals.retain(position => @bytes.load_le32(Int(position)) != overridden)
+}
+
+// Fetches a record as far as the end of a usual title.
+inline fn prefetch(bytes: [u8], position: Size) {
+  bytes.prefetch(position)
+  bytes.prefetch(position + 40)
+}
 
 // Removes and returns the positions of the changes that a later one overrides.
 fn sort_by_id(bytes: [u8], edit positions: List<u64>) -> List<u64> {
@@ -105,6 +118,7 @@ fn sort_by_id(bytes: [u8], edit positions: List<u64>) -> List<u64> {
   sorting.sort(
     edit positions,
     bytes.size,
+    position => prefetch(bytes, position),
     (position, from, to) => sorting.text_piece(bytes, id_span(bytes, position), from, to),
     (edit same_id) => {
       removed.extend(same_id[..same_id.size - 1])
@@ -123,6 +137,7 @@ fn sort_by_rank(bytes: [u8], edit positions: [u64], lowest: Int, highest: Int) {
   sorting.sort(
     edit positions,
     bytes.size,
+    position => prefetch(bytes, position),
     (position, from, to) => {
       below = u64.wrap(highest) -% u64.wrap(head_at(bytes, position).score)
       Piece { bits: below <<% (64 - key_bits + from), is_last: key_bits <= to }
@@ -135,6 +150,7 @@ fn sort_by_title(bytes: [u8], edit positions: [u64]) {
   sorting.sort(
     edit positions,
     bytes.size,
+    position => prefetch(bytes, position),
     (position, from, to) => {
       title = title_at(bytes, position)
       sorting.lowered_piece(bytes, Span { start: title.key_start, size: title.key.size }, from, to)
@@ -169,30 +185,35 @@ inline fn title_at(bytes: [u8], position: Size) -> Name {
   records.read_name(bytes, edit at) else panic(well_formed)
 }
 
-// Returns the record with this rank, and passes each name's key and the score to `see`.
-pub inline fn Settled.record(self, rank: Size, see: fn([u8], Int)) -> [u8] {
+// Returns the record with this rank, and passes `see` the buffer, each name's key in it, and the
+// score. It also notes the rank in the record's slot for `id`, which saves fetching every record
+// twice.
+pub inline fn Settled.visit(edit self, rank: Size, see: fn([u8], Span, Int)) -> edit [u8] {
   if @by_rank.get(rank + lookahead) is some(later) {
     @bytes.prefetch(Int(later))
     @bytes.prefetch(Int(later) + 64)
   }
 
-  start = Int(@by_rank[rank]) + slot_size
-  var at = start
+  position = Int(@by_rank[rank])
+  @bytes.store_le32(position, u32(rank))
+  var at = position + slot_size
   head = records.read_head(@bytes, edit at) else panic(well_formed)
   for _ in 0..head.name_count {
-    see((records.read_name(@bytes, edit at) else panic(well_formed)).key, head.score)
+    name = records.read_name(@bytes, edit at) else panic(well_formed)
+    see(@bytes, Span { start: name.key_start, size: name.key.size }, head.score)
   }
 
-  @bytes[start..at]
+  @bytes[position + slot_size..at]
 }
 
 pub data RankedId { id: [u8], rank: u32 }
 
 pub fn Settled.size(self) -> Size { @by_id.size }
 
-// Returns the id that's at this index in the order of their bytes.
+// Returns the id that's at this index in the order of their bytes. Its rank is only right once
+// `visit` has been to its record.
 pub inline fn Settled.id(self, index: Size) -> RankedId {
-  if @by_id.get(index + lookahead) is some(later) { @bytes.prefetch(Int(later)) }
+  if @by_id.get(index + lookahead) is some(later) { prefetch(@bytes, Size(later)) }
   position = Size(@by_id[index])
   RankedId { id: id_at(@bytes, position), rank: @bytes.load_le32(position) }
 }

@@ -3,11 +3,15 @@ import ./helpers { packed_changes, put }
 import ./model
 import ./shows { Ranked, Show }
 
-fn shows_of(settled: Settled) -> List<Show> {
-  List.filled_by(settled.shows, rank => {
+fn shows_of(edit settled: Settled) -> List<Show> {
+  var shows = List<Show>()
+  for rank in 0..settled.size() {
     var at = 0
-    records.read_show(settled.record(rank, (_, _) => {}), edit at) else panic(well_formed)
-  })
+    show = records.read_show(settled.visit(rank, (_, _, _) => {}), edit at) else continue
+    shows.push(show)
+  }
+
+  shows
 }
 
 // Compares with a plain sort, by the ranking that a search uses between segments.
@@ -18,8 +22,8 @@ fn expect_settles(changes: [Change]) {
   })
 
   ranked.sort_with((a, b) => a.outranks(b))
-  settled = packed_changes(changes).settle()
-  shows = shows_of(settled)
+  var settled = packed_changes(changes).settle()
+  shows = shows_of(edit settled)
   expect shows == ranked.map(each => each.show)
   expect settled.size() == last.size and settled.withdrawals == last.size - ranked.size
 

@@ -39,14 +39,18 @@ Merge is cli.Cli { count as "-n --count" }
 data BadBatch { line_number: Int, reason: Text }
 
 fn read_batch(file: cli.File?) -> Changes {
+  var input = io.reader_or_stdin(file?.path())
   var changes = Changes(), usual = usual_lines.Reader(), line_number = 0
-  io.reader_or_stdin(file?.path()).each_line(line => {
-    line_number += 1
-    if usual.add_line(line, edit changes) or line.trim().is_empty() { return }
-    changes.add(batch.parse_line(line) catch e { fail BadBatch { line_number, reason: e.reason } })
-  })
+  loop {
+    progress = usual.add_lines(input.buffered(), edit changes)
+    input.skip(progress.bytes)
+    line_number += progress.lines + 1
 
-  changes
+    // This line is unusual, or goes on past what has been read.
+    line = input.read_line() else return changes
+    if line.trim().is_empty() { continue }
+    changes.add(batch.parse_line(line) catch e { fail BadBatch { line_number, reason: e.reason } })
+  }
 }
 
 fn describe(summary: Summary) -> Text {

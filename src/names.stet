@@ -23,6 +23,9 @@ const leaf_size = 3000
 // Nor are those that are this deep, so that no set of names can overflow the stack.
 const max_levels = 64
 
+// Names go to too many lists at once for the processor to fetch ahead in each by itself.
+const write_ahead = 256
+
 // A show's score, and its rank in its segment. A show with a lower rank outranks the others.
 pub data Mark { score: Int, rank: u32 }
 
@@ -41,19 +44,18 @@ pub type Builder { kept: List<u8> = [], below: Groups }
 
 pub fn Builder.new() -> Builder { Builder { below: Groups() } }
 
-// Names have to be added in the order of their ranks. A key has no zero byte, and its ASCII
-// capitals stand for small letters.
-pub inline fn Builder.add(edit self, key: [u8], mark: Mark) {
-  if @kept.size < root_kept_size { return put_name(edit @kept, key, mark) }
-  first = key.first() else return put_name(edit @below.by_byte[0], key, mark)
-  put_name(edit @below.by_byte[first.lower_ascii()], key[1..], mark)
+// Names have to be added in the order of their ranks. A key is the first `size` bytes of `source`.
+// It has no zero byte, and its ASCII capitals stand for small letters.
+pub inline fn Builder.add(edit self, source: [u8], size: Size, mark: Mark) {
+  if @kept.size < root_kept_size { return put_name(edit @kept, source, size, mark) }
+  if size == 0 { return put_name(edit @below.by_byte[0], source, 0, mark) }
+  put_name(edit @below.by_byte[source[0].lower_ascii()], source[1..], size - 1, mark)
 }
 
-inline fn put_name(edit out: List<u8>, key: [u8], mark: Mark) {
-  packed.put_size(edit out, key.size + 5 + packed.score_size(mark.score))
-  start = out.size
-  out.extend(key)
-  for edit byte in out[start..] { byte = byte.lower_ascii() }
+inline fn put_name(edit out: List<u8>, source: [u8], size: Size, mark: Mark) {
+  out.prefetch(out.size + write_ahead)
+  packed.put_size(edit out, size + 5 + packed.score_size(mark.score))
+  packed.put_lowered_from(edit out, source, size)
   out.push(0)
   out.put_le32(mark.rank)
   packed.put_score(edit out, mark.score)
@@ -164,6 +166,7 @@ fn deal(names: [u8], edit groups: Groups) {
     name = next_item(names, edit at)
     rest_size = name.size - Int(name[0] != 0)
     edit group = groups.by_byte[name[0]]
+    group.prefetch(group.size + write_ahead)
     packed.put_size(edit group, rest_size)
     packed.put_from(edit group, names[at - rest_size..], rest_size)
   }

@@ -10,7 +10,10 @@ fn mark_of(rank: Int) -> Mark { Mark { score: 100 - rank / 3, rank: u32(rank) } 
 // Each key's rank is its index.
 fn tree_of(keys: [Text]) -> Tree {
   var builder = Builder(), root: Size = 0
-  for rank, key in keys { builder.add(key, mark_of(rank)) }
+  for rank, key in keys {
+    builder.add(key + "Z".repeat(rank % 60), key.size, mark_of(rank))
+  }
+
   blocks.save("tree", 1, (edit stream) => {
     root = replace(edit builder, Builder()).write(edit stream)
   })

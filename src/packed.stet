@@ -13,7 +13,10 @@ pub inline fn read_size(bytes: [u8], edit at: Int) -> Size? {
   first
 }
 
-pub inline fn put_score(edit out: List<u8>, score: Int) { leb128.put_zigzag(edit out, score) }
+pub inline fn put_score(edit out: List<u8>, score: Int) {
+  number = leb128.zigzag(score)
+  if number < 0x80 { out.push(u8(number)) } else { leb128.put(edit out, number) }
+}
 
 pub inline fn read_score(bytes: [u8], edit at: Int) -> Int? {
   first = try bytes.get(at)
@@ -49,6 +52,22 @@ pub inline fn put_from(edit out: List<u8>, source: [u8], size: Size) {
   if size > short_run or source.size < short_run { return out.extend(source[..size]) }
   end = out.size + size
   out.extend(source[..short_run])
+  out.truncate(end)
+}
+
+// The same, with ASCII capitals as small letters.
+pub inline fn put_lowered_from(edit out: List<u8>, source: [u8], size: Size) {
+  if size > short_run or source.size < short_run { return out.append(source[..size].lower_ascii()) }
+  end = out.size + size
+  var lowered = [u8(0); short_run]
+
+  // `lower_ascii` would be vectorized in 64-bit lanes, and take three times as long.
+  for at in 0..short_run {
+    capital_bit: u8 = if source[at] -% 'A' < 26 { 0x20 } else { 0 }
+    lowered[at] = source[at] | capital_bit
+  }
+
+  out.extend(lowered)
   out.truncate(end)
 }
 

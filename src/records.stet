@@ -6,40 +6,62 @@
 import ./packed
 import ./shows { Show }
 
-pub data Head { id: [u8], score: Int, name_count: Size }
+// `id` starts at offset `id_start`.
+pub data Head { id: [u8], id_start: Size, score: Int, name_count: Size }
 
 // `key` may have ASCII capitals, which stand for small letters. It starts at offset `key_start`.
-pub data Name { text: [u8], key: [u8], key_start: Size }
+pub data Name { text: [u8], is_ascii: Bool, key: [u8], key_start: Size }
 
-pub inline fn put_head(edit out: List<u8>, head: Head) {
-  packed.put_run(edit out, head.id)
-  packed.put_score(edit out, head.score)
-  packed.put_size(edit out, head.name_count)
+// The id is the first `id_size` bytes of `source`, as for `packed.put_from`.
+pub inline fn put_head(
+  edit out: List<u8>,
+  source: [u8],
+  id_size: Size,
+  score: Int,
+  name_count: Size,
+) {
+  packed.put_size(edit out, id_size)
+  packed.put_from(edit out, source, id_size)
+  packed.put_score(edit out, score)
+  packed.put_size(edit out, name_count)
 }
 
-pub inline fn put_ascii_name(edit out: List<u8>, name: [u8]) {
-  packed.put_size(edit out, 2 * name.size)
-  out.extend(name)
+pub inline fn put_ascii_name(edit out: List<u8>, source: [u8], size: Size) {
+  packed.put_size(edit out, 2 * size)
+  packed.put_from(edit out, source, size)
 }
 
 pub fn put_name(edit out: List<u8>, name: Str) {
-  if name.is_ascii() { return put_ascii_name(edit out, name) }
+  if name.is_ascii() { return put_ascii_name(edit out, name, name.size) }
   packed.put_size(edit out, 2 * name.size + 1)
   out.extend(name)
-  packed.put_run(edit out, shows.search_key(name))
+
+  // A key is nearly always short, so it's made in place, after one byte for its size.
+  start = out.size + 1
+  out.push(0)
+  shows.append_key(edit out, name)
+  if out.size - start < 0x80 {
+    out[start - 1] = u8(out.size - start)
+  } else {
+    key = out.split_off(start)
+    out.pop()
+    packed.put_run(edit out, key)
+  }
 }
 
 pub inline fn read_head(bytes: [u8], edit at: Int) -> Head? {
   id = try packed.read_run(bytes, edit at)
+  id_start = Size(at - id.size)
   score = try packed.read_score(bytes, edit at)
-  Head { id, score, name_count: try packed.read_size(bytes, edit at) }
+  Head { id, id_start, score, name_count: try packed.read_size(bytes, edit at) }
 }
 
 pub inline fn read_name(bytes: [u8], edit at: Int) -> Name? {
   marked_size = try packed.read_size(bytes, edit at)
   text = try packed.read_bytes(bytes, edit at, marked_size / 2)
-  key = if marked_size % 2 == 0 { text } else { try packed.read_run(bytes, edit at) }
-  Name { text, key, key_start: Size(at - key.size) }
+  is_ascii = marked_size % 2 == 0
+  key = if is_ascii { text } else { try packed.read_run(bytes, edit at) }
+  Name { text, is_ascii, key, key_start: Size(at - key.size) }
 }
 
 // Returns false if the record is malformed.

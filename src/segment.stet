@@ -50,9 +50,9 @@ pub fn save(path: Path, number: Size, take changes: Settled) -> Summary {
   summary else panic("the file was filled")
 }
 
-fn write(edit stream: Stream, number: Size, take changes: Settled) -> Summary {
-  var tree = names.Builder()
-  offsets = write_records(edit stream, changes, edit tree)
+fn write(edit stream: Stream, number: Size, take settled: Settled) -> Summary {
+  var changes = settled, tree = names.Builder()
+  offsets = write_records(edit stream, edit changes, edit tree)
   shows_end = stream.size()
   for first in 0..offsets.size - 1 by offsets_per_page {
     page = offsets[first..].first_items(offsets_per_page + 1)
@@ -69,15 +69,18 @@ fn write(edit stream: Stream, number: Size, take changes: Settled) -> Summary {
 }
 
 // Adds each name to the tree on the way, and returns the offsets of the blocks, and then their end.
-fn write_records(edit stream: Stream, changes: Settled, edit tree: names.Builder) -> List<Size> {
+fn write_records(
+  edit stream: Stream,
+  edit changes: Settled,
+  edit tree: names.Builder,
+) -> List<Size> {
   var offsets = List<Size>()
   for first in 0..changes.size() by records_per_block {
     offsets.push(stream.add_with((edit out) => {
       for rank in first..min(first + records_per_block, changes.size()) {
-        out.extend(changes.record(rank, (key, score) => tree.add(key, Mark {
-          score,
-          rank: u32(rank),
-        })))
+        out.extend(changes.visit(rank, (buffer, key, score) => {
+          tree.add(buffer[key.start..], key.size, Mark { score, rank: u32(rank) })
+        }))
       }
     }))
   }

@@ -63,7 +63,7 @@ test "every show is found by its rank and by its id, across blocks and pages" {
 
 test "copying a record makes its keys again" {
   var outdated = List<u8>(), changes = Changes(), at = 0
-  records.put_head(edit outdated, records.Head { id: "e", score: 1, name_count: 1 })
+  records.put_head(edit outdated, "e", 1, 1, 1)
   records.put_name(edit outdated, "Élite")
   expect changes.add_record(outdated.replace("elite", "other"), edit at)
   expect changes == packed_changes([put("e", "Élite", 1)])

@@ -10,12 +10,18 @@ pub data Piece { bits: u64, is_last: Bool }
 // The items from `start` to `end` agree in the first `depth` bits of their keys.
 data Run { start: Size, end: Size, depth: Size }
 
+// Keys are scattered through memory, so each is fetched this many keys, or runs, before it's
+// needed.
+pub const lookahead = 24
+const runs_ahead = 4
+
 // Every position has to be below `limit`. `piece_at(position, from, to)` returns the bits of a key
 // from bit `from`, and whether it has none from bit `to`. `settle` is given each run of positions
 // with equal keys, in ascending order.
 pub inline fn sort(
   edit positions: [u64],
   limit: Size,
+  prefetch: fn(Size),
   piece_at: fn(Size, Size, Size) -> Piece,
   settle: fn(edit [u64]),
 ) {
@@ -23,13 +29,19 @@ pub inline fn sort(
   position_mask = (u64(1) << position_bits) - 1
   var pending: List<Run> = [Run { start: 0, end: positions.size, depth: 0 }]
   while pending.pop() is some(run) {
+    // Most runs are short, so the keys of one that's coming up are fetched too.
+    if pending.get(pending.size - runs_ahead) is some(soon) {
+      for item in positions[soon.start..soon.end].first_items(lookahead) { prefetch(Size(item)) }
+    }
+
     edit items = positions[run.start..run.end]
     depth = run.depth + 64 - position_bits
     var is_last = true
-    for edit item in items {
-      piece = piece_at(Size(item), run.depth, depth)
+    for at in 0..items.size {
+      if items.get(at + lookahead) is some(later) { prefetch(Size(later)) }
+      piece = piece_at(Size(items[at]), run.depth, depth)
       is_last = is_last & piece.is_last
-      item |= piece.bits & ~position_mask
+      items[at] |= piece.bits & ~position_mask
     }
 
     if not items.is_sorted() { numbers.sort_u64s(edit items) }

@@ -27,6 +27,7 @@ test "texts are sorted, and each run of equal ones is settled" (seed: u64) {
   sort(
     edit sorted,
     limit,
+    _ => {},
     (at, from, to) => lowered_piece(buffer, spans[at], from, to),
     (edit equal) => equal.reverse(),
   )

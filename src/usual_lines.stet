@@ -1,11 +1,10 @@
 // Reads the lines that nearly every batch consists of, several times as fast as the JSON decoder.
 // It leaves anything else to `batch.parse_line`, which has the last word on what's allowed.
 import ./changes { Changes }
-import ./records { Head }
 import ./shows { is_control }
 
 // A string's place in the line if it's plain ASCII, and otherwise in the reader's `decoded`.
-data Quoted { start: Size, end: Size, is_plain: Bool }
+data Quoted { start: Size, size: Size, is_plain: Bool }
 
 data Fields {
   id: Quoted? = none,
@@ -20,40 +19,50 @@ pub type Reader { alternates: List<Quoted> = [], decoded: List<u8> = [] }
 
 pub fn Reader.new() -> Reader { Reader {} }
 
-// Adds the line's change and returns true, or else returns false and adds nothing.
-pub fn Reader.add_line(edit self, line: [u8], edit changes: Changes) -> Bool {
-  fields = @read_fields(line) else return false
-  id = fields.id else return false
-  if fields.is_withdrawal {
-    if fields.title is not none or fields.score is not none or fields.has_alternates {
-      return false
-    }
+pub data Progress { lines: Size, bytes: Size }
 
-    changes.add_withdrawal(@bytes_of(line, id))
-    return true
+// Adds the changes on the lines that `input` starts with, up to one that's unusual or has no
+// ending.
+pub fn Reader.add_lines(edit self, input: [u8], edit changes: Changes) -> Progress {
+  var lines: Size = 0, bytes: Size = 0
+  while @add_line(input[bytes..], edit changes) is some(size) {
+    (lines, bytes) = (lines + 1, bytes + size)
   }
 
-  title = fields.title else return false
-  score = fields.score else return false
-  changes.add_head(Head { id: @bytes_of(line, id), score, name_count: 1 + @alternates.size })
-  @add_name(line, title, edit changes)
-  for name in @alternates { @add_name(line, name, edit changes) }
-  true
+  Progress { lines, bytes }
 }
 
-inline fn Reader.bytes_of(self, line: [u8], text: Quoted) -> [u8] {
-  if text.is_plain { line[text.start..text.end] } else { @decoded[text.start..text.end] }
+// Adds the first line's change and returns the line's size, or else adds nothing.
+inline fn Reader.add_line(edit self, line: [u8], edit changes: Changes) -> Size? {
+  var size: Size = 0
+  fields = try @read_fields(line, edit size)
+  if line.get(size) == '\r' { size += 1 }
+  if line.get(size) != '\n' { return none }
+
+  id = try fields.id
+  id_source = if id.is_plain { line[id.start..] } else { @decoded[id.start..] }
+  if fields.is_withdrawal {
+    if fields.title is not none or fields.score is not none or fields.has_alternates { return none }
+    changes.add_withdrawal(id_source[..id.size])
+    return size + 1
+  }
+
+  title = try fields.title
+  changes.add_head(id_source, id.size, try fields.score, 1 + @alternates.size)
+  @add_name(line, title, edit changes)
+  for name in @alternates { @add_name(line, name, edit changes) }
+  size + 1
 }
 
 inline fn Reader.add_name(self, line: [u8], name: Quoted, edit changes: Changes) {
-  if name.is_plain { return changes.add_ascii_name(line[name.start..name.end]) }
-  changes.add_name(@decoded[name.start..name.end].utf8() else panic("`decode` checked it"))
+  if name.is_plain { return changes.add_ascii_name(line[name.start..], name.size) }
+  changes.add_name(@decoded[name.start..][..name.size].utf8() else panic("`decode` checked it"))
 }
 
-inline fn Reader.read_fields(edit self, line: [u8]) -> Fields? {
+inline fn Reader.read_fields(edit self, line: [u8], edit at: Size) -> Fields? {
   @alternates.clear()
   @decoded.clear()
-  var fields = Fields {}, at: Size = 0
+  var fields = Fields {}
   if not accept(line, edit at, "\{") { return none }
   loop {
     if fields.id is none and accept(line, edit at, `"id":`) {
@@ -73,7 +82,7 @@ inline fn Reader.read_fields(edit self, line: [u8]) -> Fields? {
     }
 
     if accept(line, edit at, ",") { continue }
-    return if accept(line, edit at, "}") and at == line.size { fields } else { none }
+    return if accept(line, edit at, "}") { fields } else { none }
   }
 }
 
@@ -127,7 +136,7 @@ inline fn Reader.read_string(edit self, line: [u8], edit at: Size) -> Quoted? {
   }
 
   at = end + 1
-  Quoted { start, end, is_plain: true }
+  Quoted { start, size: end - start, is_plain: true }
 }
 
 // Decodes the string whose contents begin at `from`, and also returns where it ends.
@@ -139,7 +148,7 @@ fn Reader.decode(edit self, line: [u8], from: Size) -> (Quoted, Size)? {
     @decoded.extend(line[at..end])
     if (try line.get(end)) == '"' {
       if (try @decoded[start..].utf8()).is_blank() { return none }
-      return (Quoted { start, end: @decoded.size, is_plain: false }, end + 1)
+      return (Quoted { start, size: @decoded.size - start, is_plain: false }, end + 1)
     }
 
     (character, size) = try if line[end] == '\\' {

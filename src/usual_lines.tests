@@ -5,8 +5,12 @@ import ./helpers { packed_changes }
 // Returns whether the line was read, which has to be as the JSON decoder would have read it.
 fn is_read(line: [u8]) -> Bool {
   var reader = Reader(), changes = Changes()
-  was_read = reader.add_line(line, edit changes)
-  expect changes == packed_changes(if was_read { [batch.parse_line(line)] } else { [] })
+  progress = reader.add_lines(concat([line, "\n"]), edit changes)
+
+  // The line that was read is shorter if a line ending was put in it.
+  was_read = progress.lines > 0
+  expect progress.bytes == if was_read { line.find_or_end('\n') + 1 } else { 0 }
+  expect changes == packed_changes(if was_read { [batch.parse_line(line.cut('\n').0)] } else { [] })
   was_read
 }
 
@@ -19,6 +23,14 @@ const usual: List<Text> = [
 
 test "the usual lines are read" {
   for line in usual { expect is_read(line) }
+}
+
+test "lines are read up to one that's unusual or has no ending" {
+  read = usual.join(each("\n", "\r\n")) + "\n"
+  var reader = Reader(), changes = Changes()
+  expect reader.add_lines(read + each("", "\n", usual[0][..]), edit changes)
+    == Progress { lines: usual.size, bytes: read.size }
+  expect changes == packed_changes(usual.map(line => batch.parse_line(line)))
 }
 
 test "odd lines and bad ones are left to the decoder" {
