@@ -88,15 +88,9 @@ pub fn Changes.settle(take self) -> Settled {
   changes.remove(sort_by_id(changes.bytes, edit by_id))
   sort_by_rank(changes.bytes, edit changes.shows, changes.lowest_score, changes.highest_score)
 
-  Changes { bytes, shows, withdrawals, .. } = take changes
-  (show_count, withdrawal_count) = (shows.size, withdrawals.size)
-  Settled {
-    bytes,
-    by_id,
-    by_rank: shows + withdrawals,
-    shows: show_count,
-    withdrawals: withdrawal_count,
-  }
+  (shows, withdrawals) = (changes.shows.size, changes.withdrawals.size)
+  changes.shows.extend(changes.withdrawals)
+  Settled { bytes: take changes.bytes, by_id, by_rank: take changes.shows, shows, withdrawals }
 }
 
 fn Changes.remove(edit self, positions: [u64]) {
@@ -190,8 +184,7 @@ inline fn title_at(bytes: [u8], position: Size) -> Name {
 // twice.
 pub inline fn Settled.visit(edit self, rank: Size, see: fn([u8], Span, Int)) -> edit [u8] {
   if @by_rank.get(rank + lookahead) is some(later) {
-    @bytes.prefetch(Int(later))
-    @bytes.prefetch(Int(later) + 64)
+    for offset in [0, 48, 96] { @bytes.prefetch(Int(later) + offset) }
   }
 
   position = Int(@by_rank[rank])

@@ -35,10 +35,44 @@ pub data Node { offset: Size, size: Size }
 // A name of the marked show, or a branch to the node whose best name is that.
 pub data Lead { mark: Mark, node: Node? = none }
 
-// For each byte, the items whose keys go on with it, less that byte. Keys that have ended are at 0.
-type Groups { by_byte: [List<u8>; 256] }
+// Names, best first. A large group is held in pieces, so it's never copied as it grows, and the
+// groups below it can reuse each piece's memory once that has been dealt out.
+type Group { full: List<List<u8>> = [], last: List<u8> = [] }
 
-fn Groups.new() -> Groups { Groups { by_byte: arrays.map([0; 256], _ => List<u8>()) } }
+const piece_size = 64 * 1024
+
+// Returns the piece that the next name goes in.
+inline fn Group.room(edit self) -> edit List<u8> {
+  if @last.size > piece_size - 256 { @start_piece() }
+  @last.prefetch(@last.size + write_ahead)
+  @last
+}
+
+fn Group.start_piece(edit self) {
+  @full.push(@last.take())
+  @last.reserve_exact(piece_size)
+}
+
+fn Group.is_empty(self) -> Bool { @last.is_empty() }
+
+fn Group.first_piece(self) -> [u8] {
+  if @full.is_empty() { @last } else { @full[0] }
+}
+
+// Returns all the names in one piece.
+fn Group.joined(edit self) -> edit [u8] {
+  if not @full.is_empty() {
+    @full.push(@last.take())
+    @last = @full.take().flatten()
+  }
+
+  @last
+}
+
+// For each byte, the names whose keys go on with it, less that byte. Keys that have ended are at 0.
+type Groups { by_byte: [Group; 256] }
+
+fn Groups.new() -> Groups { Groups { by_byte: arrays.map([0; 256], _ => Group {}) } }
 
 pub type Builder { kept: List<u8> = [], below: Groups }
 
@@ -48,12 +82,14 @@ pub fn Builder.new() -> Builder { Builder { below: Groups() } }
 // It has no zero byte, and its ASCII capitals stand for small letters.
 pub inline fn Builder.add(edit self, source: [u8], size: Size, mark: Mark) {
   if @kept.size < root_kept_size { return put_name(edit @kept, source, size, mark) }
-  if size == 0 { return put_name(edit @below.by_byte[0], source, 0, mark) }
-  put_name(edit @below.by_byte[source[0].lower_ascii()], source[1..], size - 1, mark)
+  if size == 0 {
+    return put_name(edit @below.by_byte[0].room(), source, 0, mark)
+  }
+
+  put_name(edit @below.by_byte[source[0].lower_ascii()].room(), source[1..], size - 1, mark)
 }
 
 inline fn put_name(edit out: List<u8>, source: [u8], size: Size, mark: Mark) {
-  out.prefetch(out.size + write_ahead)
   packed.put_size(edit out, size + 5 + packed.score_size(mark.score))
   packed.put_lowered_from(edit out, source, size)
   out.push(0)
@@ -64,13 +100,26 @@ inline fn put_name(edit out: List<u8>, source: [u8], size: Size, mark: Mark) {
 // Writes each node after those below it, and returns the root's offset.
 pub fn Builder.write(take self, edit stream: Stream) -> Size {
   Builder { kept, below } = take self
-  var groups = below, branches = List<u8>(), spare = List<Groups>()
-  for byte in 0..256 {
-    // These are the largest groups, so each one's memory is freed as soon as it's done with.
-    write_branch(edit stream, u8(byte), groups.by_byte[byte].take(), edit branches, edit spare, 1)
+  var groups = below, spare = List<Groups>()
+  write_parent(edit stream, kept, edit groups, edit spare, 0).offset
+}
+
+// Writes a node that has these names, and a branch to each group. That leaves the groups empty.
+fn write_parent(
+  edit stream: Stream,
+  names: [u8],
+  edit groups: Groups,
+  edit spare: List<Groups>,
+  level: Int,
+) -> Node {
+  var branches = List<u8>()
+  for byte, edit group in groups.by_byte {
+    if group.is_empty() { continue }
+    write_branch(edit stream, u8(byte), edit group, edit branches, edit spare, level + 1)
+    group.last.clear()
   }
 
-  write_node(edit stream, kept, branches).offset
+  write_node(edit stream, names, branches)
 }
 
 fn write_node(edit stream: Stream, names: [u8], branches: [u8]) -> Node {
@@ -86,42 +135,37 @@ fn write_node(edit stream: Stream, names: [u8], branches: [u8]) -> Node {
 fn write_branch(
   edit stream: Stream,
   byte: u8,
-  group: [u8],
+  edit group: Group,
   edit branches: List<u8>,
   edit spare: List<Groups>,
   level: Int,
 ) {
-  if group.is_empty() { return }
   if byte == 0 {
-    return put_branch(edit branches, [], group, write_chain(edit stream, group, 1))
+    names = group.joined()
+    return put_branch(edit branches, [], names, write_chain(edit stream, names, 1))
   }
 
-  if group.size <= leaf_size or level == max_levels {
-    return put_branch(edit branches, [byte], group, write_node(edit stream, group, []))
+  if group.first_piece().size <= leaf_size or level == max_levels {
+    names = group.joined()
+    return put_branch(edit branches, [byte], names, write_node(edit stream, names, []))
   }
 
-  shared = shared_start(group)
-  node = if shared.is_empty() {
-    write_subtree(edit stream, group, edit spare, level)
-  } else {
-    write_subtree(edit stream, without_start(group, shared.size), edit spare, level)
+  label = concat([[byte], group.remove_shared_start()])
+  kept = copy group.first_piece()[..end_of_first(group.first_piece(), kept_size)]
+  var groups = spare.pop() else Groups(), skipped = kept.size
+  for piece in take group.full.take() {
+    deal(piece[skipped..], edit groups)
+    skipped = 0
   }
 
-  put_branch(edit branches, concat([[byte], shared]), group, node)
-}
-
-fn write_subtree(edit stream: Stream, names: [u8], edit spare: List<Groups>, level: Int) -> Node {
-  kept_end = end_of_first(names, kept_size)
-  var groups = spare.pop() else Groups(), branches = List<u8>()
-  deal(names[kept_end..], edit groups)
-  for byte, edit group in groups.by_byte {
-    if group.is_empty() { continue }
-    write_branch(edit stream, u8(byte), group, edit branches, edit spare, level + 1)
-    group.clear()
-  }
-
+  deal(group.last[skipped..], edit groups)
+  put_branch(
+    edit branches,
+    label,
+    kept,
+    write_parent(edit stream, kept, edit groups, edit spare, level),
+  )
   spare.push(groups)
-  write_node(edit stream, names[..kept_end], branches)
 }
 
 // Equal keys can't be split by a byte, so they go in a chain of ever larger nodes.
@@ -165,23 +209,33 @@ fn deal(names: [u8], edit groups: Groups) {
   while at < names.size {
     name = next_item(names, edit at)
     rest_size = name.size - Int(name[0] != 0)
-    edit group = groups.by_byte[name[0]]
-    group.prefetch(group.size + write_ahead)
+    edit group = groups.by_byte[name[0]].room()
     packed.put_size(edit group, rest_size)
     packed.put_from(edit group, names[at - rest_size..], rest_size)
   }
 }
 
-// Returns the longest start that all the keys share.
-fn shared_start(names: [u8]) -> [u8] {
+// Removes and returns the longest start that all the keys share.
+fn Group.remove_shared_start(edit self) -> List<u8> {
   var at = 0
-  first = next_item(names, edit at)
-  var shared = first[..first.find_or_end(0)]
-  while at < names.size and not shared.is_empty() {
-    shared = shared.common_prefix(next_item(names, edit at))
+  first = next_item(@first_piece(), edit at)
+  var shared = copy first[..first.find_or_end(0)]
+  for piece in @full { shorten_to_shared(edit shared, piece) }
+  shorten_to_shared(edit shared, @last)
+
+  if not shared.is_empty() {
+    for edit piece in @full { piece = without_start(piece, shared.size) }
+    @last = without_start(@last, shared.size)
   }
 
   shared
+}
+
+fn shorten_to_shared(edit shared: List<u8>, names: [u8]) {
+  var at = 0
+  while at < names.size and not shared.is_empty() {
+    shared.truncate(shared.common_prefix(next_item(names, edit at)).size)
+  }
 }
 
 fn without_start(names: [u8], size: Size) -> List<u8> {

@@ -92,3 +92,15 @@ test "many names can have the same key, and the best of them are still read alon
   tree = tree_of(keys)
   expect tree.levels(tree.root) <= 8 and tree.leads(tree.root, keys[0]).size < 300
 }
+
+test "a group can fill several pieces, whatever its keys share" {
+  set_time_limit(120s)
+  stem = each("s", "star trek: the next generation, episode ", "s".repeat(piece_size / 50))
+  keys = List.filled_by(3 * piece_size / (stem.size + 10), n => "{stem}{n * 7 % 1000}")
+  expect_finds(keys + [stem, "t"], ["", "s", stem, "{stem}7", "{stem}77", "{stem}x"])
+}
+
+test "a key can be longer than a piece" {
+  keys = List.filled_by(8, n => "s".repeat(piece_size + n % 3) + "{n}")
+  expect_finds(keys, ["", "s", keys[5], "s".repeat(piece_size + 2)])
+}
