@@ -64,14 +64,11 @@ pub inline fn read_name(bytes: [u8], edit at: Int) -> Name? {
   Name { text, is_ascii, key, key_start: Size(at - key.size) }
 }
 
-// Returns false if the record is malformed.
-pub inline fn skip(bytes: [u8], edit at: Int) -> Bool {
-  head = read_head(bytes, edit at) else return false
-  for _ in 0..head.name_count {
-    if read_name(bytes, edit at) is none { return false }
-  }
-
-  true
+// Moves past a record, and returns its score.
+pub inline fn skip(bytes: [u8], edit at: Int) -> Int? {
+  head = try read_head(bytes, edit at)
+  for _ in 0..head.name_count { _ = try read_name(bytes, edit at) }
+  head.score
 }
 
 pub fn read_show(bytes: [u8], edit at: Int) -> Show? {

@@ -2,7 +2,7 @@
 import sorted/numbers
 import ./blocks { Window }
 import ./manifest
-import ./names { Lead, Mark, Node }
+import ./names { Lead, Mark }
 import ./replaced
 import ./segment { Segment }
 import ./shows { Ranked, Show, search_key }
@@ -23,12 +23,12 @@ pub fn suggest(
   require limit >= 1
 
   key = search_key(prefix)
-  var search = Search { listing, segments, limit, window, page_window: Window() }
+  var search = Search { listing, segments, key, limit, window, page_window: Window() }
   search.stale.reserve(usual_stale_count)
   search.walks = listing.bits().map(bits => Walk { replaced: replaced.Lookup(bits) })
 
   // The newest segments have the fewest stale shows, so they raise the floor soonest.
-  for at in reverse 0..segments.size { search.open(at, segments[at].root(), key) }
+  for at in reverse 0..segments.size { search.open(at, none) }
 
   var shows = List<Show>()
   while search.next_show() is some(next) {
@@ -49,6 +49,7 @@ data Stale { score: Int, show: u64 }
 type Search {
   listing: read manifest.Opened,
   segments: [Segment],
+  key: [u8],
   limit: Int,
   window: Window,       // For nodes and records.
   page_window: Window,  // For pages of bits and of offsets.
@@ -81,10 +82,11 @@ fn Floor.raise(edit self, score: Int, limit: Int) {
   if @best_scores.size == limit and @best_scores.peek() is some(lowest) { @score = lowest }
 }
 
-// Adds a node's branches and current names to its segment's frontier, and discards its stale names.
-fn Search.open(edit self, at: Size, node: Node, key: [u8]) {
+// Opens a branch, or else the top of the segment. Its own branches and current names join the
+// frontier, and its stale names are discarded.
+fn Search.open(edit self, at: Size, branch: Lead?) {
   edit walk = @walks[at]
-  @segments[at].find_names(edit @window, node, key, lead => {
+  @segments[at].find_leads(edit @window, @key, branch, lead => {
     Mark { score, rank } = lead.mark
     if score < @floor.score { return false }
     if lead.node is none {
@@ -111,8 +113,8 @@ fn Search.next_show(edit self) -> Ranked? {
     edit walk = @walks[at]
     lead = walk.frontier.pop(is_more_promising) else panic("a promising walk has a lead")
     best = walk.best.take()
-    if lead.node is some(node) {
-      @open(at, node, [])
+    if lead.node is not none {
+      @open(at, lead)
     } else if walk.last_suggested != lead.mark.rank {
       // A show's names all have the same rank, so they leave the frontier one after another.
       walk.last_suggested = lead.mark.rank

@@ -13,6 +13,7 @@ import ./records
 import ./shows { Show }
 
 const records_per_block = 16
+const usual_block_size = 80 * records_per_block
 const offsets_per_page = 32
 const page_size = blocks.header_size + 8 * (offsets_per_page + 1)
 
@@ -98,22 +99,59 @@ pub fn Segment.open(path: Path, summary: Summary) -> Segment {
   Segment { summary, file }
 }
 
-pub fn Segment.root(self) -> Node {
-  Node { offset: @summary.names_root, size: max(@summary.size - @summary.names_root, 0) }
+// Passes `found` the leads to the names that start with `key`, or else to all that are below a
+// branch, as `names.find` does. An empty key matches every show, so its leads go through the
+// records, which are already in order.
+pub inline fn Segment.find_leads<E>(
+  self,
+  edit window: Window,
+  key: [u8],
+  branch: Lead?,
+  found: fn(Lead) -> Bool fails E,
+) {
+  if key.is_empty() {
+    first = if branch is some(previous) { Size(previous.mark.rank) + 1 } else { 0 }
+    return @list_shows(
+      edit window,
+      branch?.node else Node { offset: 0, size: usual_block_size },
+      first,
+      found,
+    )
+  }
+
+  root = Node { offset: @summary.names_root, size: max(@summary.size - @summary.names_root, 0) }
+  names.find(
+    @file,
+    edit window,
+    branch?.node else root,
+    if branch is none { key } else { [] },
+    lead => {
+      if lead.mark.rank >= @summary.shows { fail @file.damaged() }
+      found(lead)
+    },
+  )
 }
 
-// Passes `found` the leads to the names that start with `key`, as `names.find` does.
-pub inline fn Segment.find_names<E>(
+// Passes `found` the shows in one block of records. Then comes a branch to the next block, which is
+// marked with the last of them, since nothing there is better.
+inline fn Segment.list_shows<E>(
   self,
   edit window: Window,
   node: Node,
-  key: [u8],
+  first: Size,
   found: fn(Lead) -> Bool fails E,
 ) {
-  names.find(@file, edit window, node, key, lead => {
-    if lead.mark.rank >= @summary.shows { fail @file.damaged() }
-    found(lead)
-  })
+  if first >= @summary.shows { return }
+
+  block = window.block(@file, node.offset, node.size)
+  next = Node { offset: node.offset + blocks.header_size + block.size, size: usual_block_size }
+  var at = 0
+  for rank in first..min(first + records_per_block, @summary.shows) {
+    score = records.skip(block, edit at) else fail @file.damaged()
+    mark = Mark { score, rank: u32(rank) }
+    if not found(Lead { mark }) { return }
+    if rank + 1 == first + records_per_block { _ = found(Lead { mark, node: next }) }
+  }
 }
 
 pub fn Segment.show_at(self, edit pages: Window, edit window: Window, rank: u32) -> Show {
@@ -126,7 +164,7 @@ pub fn Segment.show_at(self, edit pages: Window, edit window: Window, rank: u32)
 
   var at = 0
   for _ in 0..Int(rank) % records_per_block {
-    if not records.skip(block, edit at) { fail @file.damaged() }
+    _ = records.skip(block, edit at) else fail @file.damaged()
   }
 
   records.read_show(block, edit at) else fail @file.damaged()
@@ -156,7 +194,7 @@ pub inline fn Segment.copy_records(self, edit changes: Changes, is_wanted: fn(Si
       is_intact = if is_wanted(rank, id) {
         changes.add_record(block, edit at)
       } else {
-        records.skip(block, edit at)
+        records.skip(block, edit at) is not none
       }
 
       if not is_intact { fail @file.damaged() }

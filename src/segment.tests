@@ -40,7 +40,7 @@ test "a segment holds each id's last change, with the best show first" {
 test "a name leads to its show" {
   segment = sealed([put("a", "Alf", 1, ["Ölf"]), put("b", "Bones", 2)])
   var window = Window(), found = List<Mark>()
-  segment.find_names(edit window, segment.root(), "ol", lead => {
+  segment.find_leads(edit window, "ol", none, lead => {
     found.push(lead.mark)
     true
   })
