@@ -8,6 +8,7 @@ import ./changes { Changes }
 import ./segment { Summary }
 import ./store
 import ./usual_lines
+import ./usual_words
 import ./waste
 
 // The claims on `store.publish` cover every segment that's ever removed.
@@ -22,8 +23,10 @@ type Command =
   | merge(store: cli.File, Merge)  // merge the segments that waste the most effort
   | segments(store: cli.File)  // list the segments, and the effort wasted on each
 
+const default_limit = 10
+
 data Suggest {
-  limit: Count = 10,  // how many shows to print
+  limit: Count = default_limit,  // how many shows to print
 }
 
 data Merge {
@@ -95,8 +98,13 @@ fn list_segments(folder: Path) {
   }
 }
 
-fn run(command: Command) {
-  match command {
+fn run() {
+  words = Env.args()
+  if usual_words.search(words.map(word => word[..])) is some(search) {
+    return suggest("{words[search.store]}", words[search.prefix], search.limit else default_limit)
+  }
+
+  match cli.read<Command>("titles") {
     :create(folder) => store.create(folder.path())
     :add(folder, file) => add(folder.path(), file)
     :suggest(folder, prefix, options) => suggest(folder.path(), prefix, options.limit)
@@ -115,9 +123,9 @@ fn report(exit_code: u8, message: Str) -> u8 {
 }
 
 fn main() -> u8 {
-  command = cli.read<Command>("titles") catch e { return cli.report(e) }
-  run(command) catch failure {
+  run() catch failure {
     return match failure {
+      cli.Error(e) => cli.report(e)
       BadBatch(bad) => report(refused, "line {bad.line_number}: {bad.reason}")
       store.Refusal(refusal) => report(refused, refusal.message)
       io.Error(e) => report(file_failed, e.unquoted())

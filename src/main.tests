@@ -59,6 +59,7 @@ test "suggestions follow the batches that are added" with scenarios {
       == "80\tse\tSeverance\n80\ttng\tStar Trek: The Next Generation\n40\tst\tStranger Things\n"
     expect output_of("suggest tv '' -n 1") == "85\tmh\tMoney Heist\n"
     expect output_of("suggest tv -- -s") == ""
+    expect output_of("suggest tv '' --limit=1") == "85\tmh\tMoney Heist\n"
   })
 }
 
