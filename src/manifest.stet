@@ -47,6 +47,7 @@ pub fn Opened.bits(self) -> List<replaced.Saved> {
 // `bits` has to have each segment's replaced ranks, as many as its summary says.
 pub fn save(folder: Path, manifest: Manifest, bits: [replaced.Ranks]) {
   require bits.map(ranks => ranks.count) == manifest.segments.map(summary => summary.replaced)
+  claim if succeeds { io.save returned _ }
 
   var writer = blocks.Writer(file_number)
   _ = writer.add(manifest)

@@ -91,21 +91,30 @@ fn is_carried(own: Mention, is_replaced: Bool, hides_a_show: Bool) -> Bool {
 // right answers to its questions.
 pub fn carried_given(mentions: [Mention], is_chosen: [Bool]) -> Size? {
   require mentions.size == is_chosen.size
-  tested claim result == source_to_carry(mentions, is_chosen)
+  claim result == source_to_carry(mentions, is_chosen)
 
-  for source in reverse 0..mentions.size {
-    is_replaced = mentions[source + 1..].any(newer => newer != :absent)
-    var hides_a_show = false
-    for older in 0..source {
-      if mentions[older] == :listed and not is_chosen[older] { hides_a_show = true }
-    }
-
-    if is_chosen[source] and is_carried(mentions[source], is_replaced, hides_a_show) {
-      return source
-    }
+  for source in 0..mentions.size {
+    if is_carried_given(mentions, is_chosen, source) { return source }
   }
 
   none
+}
+
+fn is_carried_given(mentions: [Mention], is_chosen: [Bool], source: Size) -> Bool {
+  require source < mentions.size == is_chosen.size
+  claim result == (source_to_carry(mentions, is_chosen) == source)
+
+  var is_replaced = false, hides_a_show = false
+  for at, mention in mentions {
+    invariant is_replaced == any newer in source + 1..at { mentions[newer] != :absent }
+    invariant hides_a_show
+      == any older in 0..min(source, at) { mentions[older] == :listed and not is_chosen[older] }
+
+    if at > source and mention != :absent { is_replaced = true }
+    if at < source and mention == :listed and not is_chosen[at] { hides_a_show = true }
+  }
+
+  is_chosen[source] and is_carried(mentions[source], is_replaced, hides_a_show)
 }
 
 spec fn newest_mention(mentions: [Mention]) -> Int? {

@@ -143,8 +143,8 @@ fn commit(
   number: Size,
   take changes: Settled,
 ) -> Summary {
-  tested claim before publish(_, _) { segment.save returned _ }
-  tested claim if succeeds { manifest.save returned _ }
+  claim before publish(_, _) { segment.save returned _ }
+  claim if succeeds { manifest.save returned _ }
 
   saved = save_segment(folder, number, changes, is_converted: false)
   summary = saved.segment.summary
@@ -163,8 +163,8 @@ fn save_segment(folder: Path, number: Size, take changes: Settled, is_converted:
 
 // Makes the store consist of these segments, which have been saved. The caller holds the lock.
 fn publish(folder: Path, segments: [Listed]) {
-  tested claim if succeeds { manifest.save returned _ }
-  tested claim before remove_segment(_, name) {
+  claim if succeeds { manifest.save returned _ }
+  claim before remove_segment(_, name) {
     last manifest.save(_, saved, _) returned _ and not saved.lists(name)
   }
 
