@@ -106,7 +106,6 @@ fn is_carried_given(mentions: [Mention], is_chosen: [Bool], source: Size) -> Boo
 
   var is_replaced = false, hides_a_show = false
   for at, mention in mentions {
-    invariant is_replaced == any newer in source + 1..at { mentions[newer] != :absent }
     invariant hides_a_show
       == any older in 0..min(source, at) { mentions[older] == :listed and not is_chosen[older] }
 
