@@ -56,3 +56,7 @@ test "ties go by key, spelling and id, however long a start they share" {
 }
 
 test "there can be no changes" { expect_settles([]) }
+
+test "a name's key can be of any length" {
+  expect_settles(List.filled_by(140, n => put("{n}", "é".repeat(140 - n), 5, ["Ω".repeat(n + 1)])))
+}

@@ -291,16 +291,52 @@ test "the counts of waste are never seen half written" with scenarios {
 
 test "damage to any byte gives an error or the right suggestions" with scenarios {
   with_store(["favorites", "updates"], () => {
-    right = output_of(list_shows)
+    // The empty prefix reads a segment's records, and any other reads its tree too.
+    search = each(list_shows, "suggest tv s")
+    right = output_of(search)
     file = each("tv/manifest", "tv/000001.segment", "tv/000002.segment")
     intact = read_file_bytes(file) else panic("the store has this file")
     for at in 0..intact.size {
       var flipped = copy intact
       flipped[at] ^= 1
       write_file(file, flipped)
-      result = run_command(list_shows)
+      result = run_command(search)
       expect result == failure(4, "{file} is damaged") or result == CommandResult { stdout: right }
     }
+  })
+}
+
+test "a batch that meets damage fails, or replaces the right shows" with scenarios {
+  set_time_limit(120s)
+  with_store(["favorites"], () => {
+    segment = read_file_bytes("tv/000001.segment") else panic("the store has this file")
+    listing = read_file_bytes("tv/manifest") else panic("the store has this file")
+    _ = output_of("add tv updates")
+    right = output_of(list_shows)
+    for at in 0..segment.size {
+      var flipped = copy segment
+      flipped[at] ^= 1
+      write_file("tv/000001.segment", flipped)
+      write_file("tv/manifest", listing)
+      result = run_command("add tv updates")
+      write_file("tv/000001.segment", segment)
+      if result.exit_code == 0 {
+        expect output_of(list_shows) == right
+      } else {
+        expect result == failure(4, "tv/000001.segment is damaged")
+        expect read_file_bytes("tv/manifest") == listing
+      }
+    }
+  })
+}
+
+test "line numbers and endings are right across the input's chunks" with scenarios {
+  with_store([], () => {
+    lines = List.filled_by(300, n => batch_line(put("{n}", "Pilot {n}", n)) + ["\n", "\r\n"][n % 2])
+    batch = "\u{feff}" + lines.join("")
+    expect run_command("add tv", input: batch + `{"id":"x","score":1}`)
+      == failure(1, "line 301: a show needs a title")
+    expect output_of("add tv", input: batch) == "sealed segment 1: 300 shows, 0 withdrawals\n"
   })
 }
 

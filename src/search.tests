@@ -60,10 +60,10 @@ test "ties go by title across segments, whichever name matched" {
 
 test "a search reads a small part of a segment, even if every score ties" {
   fill_store([List.filled_by(5000, n => put("{n}", "Show {n * 7919 % 5000}", 0))])
-  reads_before = Disk.read_at.calls.size
+  reads_before = Disk.read_at_yielding.calls.size
   expect store.suggest("tv", "s", 3).shows.map(show => show.title)
     == ["Show 0", "Show 1", "Show 10"]
-  expect Disk.read_at.calls.size - reads_before <= 20
+  expect 1 <= Disk.read_at_yielding.calls.size - reads_before <= 20
 }
 
 // What a segment should hold: its number, and each id's change.
