@@ -7,7 +7,6 @@
 // A node is a block of items: its branches, and then its names, best first. An item is a run of
 // bytes that has what's left of a key, a zero byte, a rank (4 bytes) and a score. A branch then has
 // its node's offset and size.
-import arrays
 import ./blocks { Reader, Stream, Window }
 import ./packed
 
@@ -70,9 +69,9 @@ fn Group.joined(edit self) -> edit [u8] {
 }
 
 // For each byte, the names whose keys go on with it, less that byte. Keys that have ended are at 0.
-type Groups { by_byte: [Group; 256] }
+type Groups { by_byte: List<Group> }
 
-fn Groups.new() -> Groups { Groups { by_byte: arrays.map([0; 256], _ => Group {}) } }
+fn Groups.new() -> Groups { Groups { by_byte: List.filled(256, Group {}) } }
 
 pub type Builder { kept: List<u8> = [], below: Groups }
 

@@ -111,25 +111,16 @@ pub inline fn Segment.find_leads<E>(
 ) {
   if key.is_empty() {
     first = if branch is some(previous) { Size(previous.mark.rank) + 1 } else { 0 }
-    return @list_shows(
-      edit window,
-      branch?.node else Node { offset: 0, size: usual_block_size },
-      first,
-      found,
-    )
+    block = branch?.node else Node { offset: 0, size: usual_block_size }
+    return @list_shows(edit window, block, first, found)
   }
 
   root = Node { offset: @summary.names_root, size: max(@summary.size - @summary.names_root, 0) }
-  names.find(
-    @file,
-    edit window,
-    branch?.node else root,
-    if branch is none { key } else { [] },
-    lead => {
-      if lead.mark.rank >= @summary.shows { fail @file.damaged() }
-      found(lead)
-    },
-  )
+  rest = if branch is none { key } else { [] }
+  names.find(@file, edit window, branch?.node else root, rest, lead => {
+    if lead.mark.rank >= @summary.shows { fail @file.damaged() }
+    found(lead)
+  })
 }
 
 // Passes `found` the shows in one block of records. Then comes a branch to the next block, which is
@@ -157,10 +148,8 @@ inline fn Segment.list_shows<E>(
 pub fn Segment.show_at(self, edit pages: Window, edit window: Window, rank: u32) -> Show {
   index = Int(rank) / records_per_block
   page = pages.block(@file, @summary.shows_end + index / offsets_per_page * page_size, page_size)
-  bounds = page.slice(8 * (index % offsets_per_page), page.size) else fail @file.damaged()
-  start = Size.of(bounds.le64(0) else fail @file.damaged()) else fail @file.damaged()
-  size = Size.of((bounds.le64(8) else 0) -% u64(start)) else fail @file.damaged()
-  block = window.block(@file, start, size)
+  (start, end) = block_bounds(page, index % offsets_per_page) else fail @file.damaged()
+  block = window.block(@file, start, max(end - start, 0))
 
   var at = 0
   for _ in 0..Int(rank) % records_per_block {
@@ -168,6 +157,10 @@ pub fn Segment.show_at(self, edit pages: Window, edit window: Window, rank: u32)
   }
 
   records.read_show(block, edit at) else fail @file.damaged()
+}
+
+fn block_bounds(page: [u8], index: Int) -> (Size, Size)? {
+  (try Size.of(try page.le64(8 * index)), try Size.of(try page.le64(8 * index + 8)))
 }
 
 pub fn Segment.ids(self) -> ids.Index { ids.Index.open(@file, @summary.ids_root) }
