@@ -7,7 +7,8 @@ SPEC.md is silent on these. Each has the answer that the program takes for now.
   A batch can list "Bad" as an alternate name.
 - **Which name settles a tie?** The show's title, even if it was an alternate name that matched.
 - **Can a batch change only a score?** No. A newer entry replaces the whole show, names included.
-- **What is wasted effort?** One unit for each replaced show that a search reads and discards.
+- **What is wasted effort?** One unit for each replaced show that a search has to get past, which is
+  each matching one that outranks its last suggestion, or all of them if it runs out of shows.
 
 ## Rules that must always hold
 1. I get exactly the highest-scoring current shows that match what I typed, with ties in
@@ -32,6 +33,9 @@ SPEC.md is silent on these. Each has the answer that the program takes for now.
 - Of two segments with equal waste, the smaller is merged first. A merged segment starts at zero.
 - The counts of waste are advisory, and are the exception to rule 7. If they're damaged they start
   again, and if they can't be saved, as on a read-only store, the search still succeeds. Both print
-  a warning.
+  a warning. If a power cut empties them, they start again without one.
+- Adding a batch reads the ids of the older segments, so it fails if one is missing or damaged there.
+- A store in the first format is converted by its first `add` or `merge`, which needs room for both
+  copies. Its segments keep their numbers and their waste. Earlier builds then report it as damaged.
 - A toolchain upgrade may change how accents are ignored, which a test would notice. Each store then
   needs all its segments merged, to make their keys again.

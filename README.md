@@ -27,8 +27,8 @@ sealed segment 1: 3 shows, 0 withdrawals
 sealed segment 2: 1 show, 1 withdrawal
 80	tng	Star Trek: The Next Generation
 40	st	Stranger Things
-segment 1: 3 shows, 0 withdrawals, 312 bytes, waste 2
-segment 2: 1 show, 1 withdrawal, 148 bytes, waste 0
+segment 1: 3 shows, 0 withdrawals, 276 bytes, waste 2
+segment 2: 1 show, 1 withdrawal, 141 bytes, waste 0
 merged 1, 2 into segment 3: 2 shows, 0 withdrawals
 ```
 
@@ -48,36 +48,50 @@ be read or written, and 4 if one is damaged.
 
 ## How it works
 - A **segment** (src/segment.stet) is a file of checksummed blocks that never changes. It holds its
-  shows in rank order, a prefix tree of their names, and another of their ids. Each branch is marked
-  with the best score below it and with that show's rank, so tied scores don't widen a search.
+  shows in rank order, an index of their ids, and a prefix tree of their names (src/names.stet).
+  Each branch is marked with the best score below it and with that show's rank, so tied scores don't
+  widen a search. Each node keeps its best names itself, so the favorites are near the root.
+- A **batch** looks up its ids in the older segments as it's added, and sets a bit for each change
+  that it replaces (src/replacing.stet).
 - A **search** (src/search.stet) keeps opening the best branch of any segment, and reads only those
-  blocks. It discards a show whose id is in a newer segment, and counts that as waste.
+  blocks. It discards a show whose bit is set, and counts that as waste.
 - A **merge** (src/merging.stet) copies what's still current from the most wasteful segments.
-- The **manifest** (src/store.stet) lists the segments, and replacing it commits a change. Writers
-  take turns, and a search never waits for them.
+- The **manifest** (src/manifest.stet) lists the segments and holds the bits, and replacing it
+  commits a change (src/store.stet). Writers take turns, and a search never waits for them.
+- A store in the **first format** (src/legacy) is searched as it is, at the old speed. Its first
+  `add` or `merge` converts it.
 
-With a million shows and two million names, a segment is 135 MB, and sealing it takes 3 s and 500 MB
-of memory. A search takes about 1 ms, plus 6 µs for each stale show that it has to get past. So
-after a batch that demotes the whole catalog, run `merge`, which then takes about 10 s.
+## Speed
+`slow/day.py FOLDER tmp/main` times a large portal's day, which takes about 6 s. With a million
+shows and two million names, a segment is 97 MB. Sealing or merging it takes about 0.6 s and 110 MB
+of memory, and a batch of 20,000 lines takes 25 ms. A search takes about 0.6 ms, over half of which
+is starting the program, plus under 0.1 µs for each stale name that it has to get past.
+
+The program uses one thread on purpose: one that can start threads takes 0.2 ms longer to start, and
+every search would pay that. Builds use the profile in src/main.counts, so take it again with
+`stet build --profile` after changing the busiest code.
 
 ## How far it's checked
 **Proved:**
-- Higher scores rank first, then titles' search keys in order, and any set of shows has just one
-  order. That the keys ignore case and accents is only tested.
-- A tree that's built in memory leads to every name that it was given, and no branch on the way is
-  marked with a worse score or rank than that name's.
+- In the ranking that settles ties between segments, higher scores come first, then titles' search
+  keys in order, and any set of shows has just one order. That a segment is sorted in the same
+  order, and that the keys ignore case and accents, is only tested.
 - The rule for what a merge carries over keeps every current show current, and brings back none that
-  was replaced or withdrawn. The lookups that feed it, and the copying, are only tested.
+  was replaced or withdrawn. The bits and lookups that feed it, and the copying, are only tested.
 - A merge chooses as many segments as were asked for, or all there are, and never passes over one
   with a higher count of waste. The counting is only tested.
-- A change saves its segment before the manifest. A segment is removed only after a manifest without
-  it has been saved.
+- A batch or a merge saves its segment before the manifest. That a conversion does is only tested.
+- A segment is removed only after a manifest without it has been saved.
 
 **Only tested:**
+- That a tree leads to every name that it was given, under marks that never hide it.
 - That suggestions are exactly the best current shows, each once and none withdrawn. Searches are
   compared with a plain model over random batches and merges, and on a catalog of 200,000 shows.
-- That a command happens whole or not at all. A kill, a power cut and a failing disk are simulated
-  at its file operations.
+  Their waste is compared with that of the first format's plain search.
+- That the shortcuts for usual lines, command lines and Latin names agree with the libraries that
+  handle the rest.
+- That a command, or a conversion, happens whole or not at all. A kill, a power cut and a failing
+  disk are simulated at its file operations.
 - That commands at the same time act as if one ran after the other.
 
 **Checked at run time:** every block's checksum, as it's read. Damage in a block that a command
