@@ -1,4 +1,4 @@
-// SPEC.md's rule for suggestions, written in the slow and obvious way, for ASCII names.
+// SPEC.md's rule for suggestions, written in the slow and obvious way.
 import random
 import ./shows { Change, Show }
 
@@ -19,27 +19,67 @@ pub fn Model.apply(edit self, batch: [Change]) {
 }
 
 pub fn Model.suggest(self, prefix: Str, limit: Size) -> List<Show> {
+  typed = key(prefix)
   var matching = @current.filter(show => {
-    (show.alternates + [show.title]).any(
-      name => name.lower_ascii().starts_with(prefix.lower_ascii())
-    )
+    key(show.title).starts_with(typed) or show.alternates.any(name => key(name).starts_with(typed))
   })
 
-  matching.sort_by(show => (-show.score, show.title.lower_ascii(), show.title[..], show.id[..]))
+  matching.sort_by(show => (-show.score, key(show.title), show.title[..], show.id[..]))
   matching.truncate(limit)
   matching
 }
 
-pub const prefixes: List<Text> = ["", "a", "B", "aa", "ab", "Ba", "abb", "baab", "aabab", "c", "ac"]
+// Drops case and accents from the letters that the tests use, without the program's libraries.
+fn key(name: Str) -> Text {
+  if name.is_ascii() { return name.lower_ascii() }
 
-fn random_name(edit rng: random.Rng) -> Text {
+  var plain = ""
+  for character in name.chars {
+    match character {
+      'á' | 'Á' | 'ä' => plain.add("a")
+      'Ω' | 'ώ' => plain.add("ω")
+      'Я' => plain.add("я")
+      '\u{301}' => {}
+      else => plain.push_char(character.lower_ascii())
+    }
+  }
+
+  plain
+}
+
+pub const prefixes: List<Text> = [
+  "", "a", "B", "aa", "ab", "Ba", "abb", "baab", "aabab", "c", "ac", "Á", "äb", "ω", "Яa", "日",
+]
+
+const ascii_letters: List<Text> = ["a", "a", "b", "b", "A", "B"]
+
+// "_" comes after the capitals and before the small letters.
+pub const mixed_letters: List<Text> = [
+  "a",
+  "A",
+  "á",
+  "Á",
+  "ä",
+  "a\u{301}",
+  "b",
+  "B",
+  "_",
+  "Ω",
+  "ώ",
+  "Я",
+  "я",
+  "日",
+]
+
+pub fn random_name(edit rng: random.Rng, letters: [Text], longest: Size = 6) -> Text {
   var name = ""
-  for _ in 0..=rng.below(6) { name.push("aabbAB"[rng.below(6)]) }
+  for _ in 0..=rng.below(longest) { name.add(letters[rng.below(letters.size)]) }
   name
 }
 
 // There are few ids, letters and scores, so shows often replace each other, share names and tie.
 pub fn random_batch(edit rng: random.Rng) -> List<Change> {
+  letters = if rng.below(2) == 0 { ascii_letters } else { mixed_letters }
   var batch = List<Change>()
   for _ in 0..=rng.below([3, 20, 120][rng.below(3)]) {
     id = "{rng.below(100)}"
@@ -48,8 +88,8 @@ pub fn random_batch(edit rng: random.Rng) -> List<Change> {
       continue
     }
 
-    title = random_name(edit rng)
-    alternates = List.filled_by(rng.below(4), _ => random_name(edit rng))
+    title = random_name(edit rng, letters)
+    alternates = List.filled_by(rng.below(4), _ => random_name(edit rng, letters))
     batch.push(:put(Show { id, title, alternates, score: rng.below(8) - 2 }))
   }
 

@@ -5,7 +5,7 @@ import ./legacy/sealing { sealed }
 import ./legacy/search as plain
 import ./merging
 import ./model { Model }
-import ./shows { Change, Mention }
+import ./shows { Change, Mention, Show }
 import ./store
 
 with Fs, Disk, FileInfo, FileControl = FakeDisk.new()
@@ -111,6 +111,36 @@ test "suggestions match the model's, and waste matches the plain search's" (seed
       outcome = store.suggest("tv", prefix, limit)
       expect outcome.shows == expected.suggest(prefix, limit)
       expect outcome == plain.suggest(edit plain_segments, prefix, limit)
+    }
+  }
+}
+
+// Each show has seven names from a few letters, so a search meets it in many branches of a tree.
+fn crowded_batch(edit rng: random.Rng, size: Size, letters: [Text], scores: Size) -> List<Change> {
+  List.filled_by(size, _ => {
+    id = "{rng.below(1500)}"
+    if rng.below(10) == 0 { return Change.withdraw(id) }
+
+    title = model.random_name(edit rng, letters)
+    alternates = List.filled_by(6, _ => model.random_name(edit rng, letters))
+    :put(Show { id, title, alternates, score: rng.below(scores) })
+  })
+}
+
+test "suggestions match the model's in trees that branch, whether scores tie seldom or often" {
+  set_time_limit(120s)
+  letters: List<Text> = if each(true, false) { ["a", "b", "c"] } else { model.mixed_letters }
+  scores = each(3, 40, 1_000_000)
+  var rng = random.new(u64(scores)), expected = Model()
+  batches = [1200, 400, 30].map(size => crowded_batch(edit rng, size, letters, scores))
+  fill_store(batches)
+  for batch in batches { expected.apply(batch) }
+
+  for _ in 0..12 {
+    prefix = model.random_name(edit rng, letters, longest: 3)
+    matching = expected.suggest(prefix, 2000)
+    for limit in [1, 2 + rng.below(10), 12 + rng.below(50), 62 + rng.below(300), 2000] {
+      expect store.suggest("tv", prefix, limit).shows == matching.first_items(limit)
     }
   }
 }

@@ -23,6 +23,16 @@ test "keys are made as they were for the segments already on disk" {
   expect checksum == 2_467_383_753
 }
 
+// A segment's tree and its sort take a capital for a small letter, and a zero for a key's end.
+test "no character's key has an ASCII capital or a zero byte" {
+  set_time_limit(120s)
+  for code in 1..0x3_0000 {
+    character = Char.of(u32(code)) else continue
+    key = search_key("{character}")
+    expect key == key.lower_ascii() and not key.has(0)
+  }
+}
+
 fn ranked(id: Str, title: Str, score: Int) -> Ranked { Ranked(Show { id, title, score }) }
 
 test "shows rank by score, then alphabetically, then by spelling and id" {
