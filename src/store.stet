@@ -75,6 +75,11 @@ fn open_for_writing(folder: Path) -> List<Listed> {
 // Gives each legacy segment a successor with the same number and changes, which then take their
 // places all at once.
 fn convert(folder: Path, old_manifest: Manifest) -> List<Listed> {
+  claim before publish(_, successors) {
+    successors.size == old_manifest.segments.size
+      and every listed in successors { is_saved(listed) }
+  }
+
   var segments = List<Listed>()
   for summary in old_manifest.segments {
     batch = open_legacy(folder, summary).packed_changes().settle()
@@ -84,6 +89,13 @@ fn convert(folder: Path, old_manifest: Manifest) -> List<Listed> {
 
   publish(folder, segments)
   segments
+}
+
+// Whether this segment's file is one of those that have been saved.
+spec fn is_saved(listed: Listed) -> Bool {
+  any segment.save(_, _, _) returned saved {
+    saved.number == listed.segment.summary.number and saved.size == listed.segment.summary.size
+  }
 }
 
 fn next_number(segments: [Listed]) -> Size { (segments.last()?.segment.summary.number else 0) + 1 }
@@ -154,6 +166,8 @@ fn commit(
 }
 
 fn save_segment(folder: Path, number: Size, take changes: Settled, is_converted: Bool) -> Listed {
+  claim if succeeds { is_saved(result) }
+
   saved = segment.save("{folder}/{segment.file_name(number, is_converted)}", number, changes)
   Listed {
     segment: open_segment(folder, Summary { ..saved, is_converted }),

@@ -1,6 +1,8 @@
 // Writes segments in the first format, for the plain search that the fast one is compared with.
 import io
 import ../blocks
+import ../manifest { Manifest }
+import ../replaced
 import ../segment { Summary }
 import ../shows { Change, Ranked, search_key }
 import ./segment as legacy { Link, Node, Segment }
@@ -11,6 +13,20 @@ pub fn sealed(number: Size, changes: [Change]) -> Segment {
   made = seal(number, changes)
   io.save("./{number}.segment", made.contents)
   Segment.open("./{number}.segment", made.summary)
+}
+
+// Makes a store in the first format, with a segment for each batch.
+pub fn save_store(folder: Path, batches: [List<Change>]) {
+  io.make_folders(folder)
+  var segments = List<Summary>()
+  for at, batch in batches {
+    made = seal(at + 1, batch)
+    io.save("{folder}/{made.summary.file_name()}", made.contents)
+    segments.push(made.summary)
+  }
+
+  bits = segments.map(summary => replaced.Ranks.none_of(summary.ranks()))
+  manifest.save(folder, Manifest { segments, is_legacy: true }, bits)
 }
 
 data Sealed { summary: Summary, contents: List<u8> }

@@ -1,0 +1,38 @@
+import random
+import system { FakeDisk }
+import ./helpers { packed_changes }
+import ./legacy/sealing
+import ./model { Model }
+
+with Fs, Disk, FileInfo, FileControl = FakeDisk.new()
+
+// The empty prefix lists every show that isn't marked as replaced.
+fn expect_holds(expected: Model) {
+  for prefix in ["", "a", "b"] {
+    expect suggest("tv", prefix, 1000).shows == expected.suggest(prefix, 1000)
+  }
+}
+
+test "a conversion of any number of segments changes no suggestion" (seed: u64) {
+  set_time_limit(120s)
+  var rng = random.new(seed), expected = Model()
+  batches = List.filled_by(each(1, 3, 7, max_segments), _ => model.random_batch(edit rng))
+  sealing.save_store("tv", batches)
+  for batch in batches { expected.apply(batch) }
+  expect_holds(expected)
+
+  // Either of these converts the store, and the other then relies on the bits that it set.
+  adds_first = rng.below(2) == 0
+  for adds in [adds_first, not adds_first] {
+    if adds {
+      batch = model.random_batch(edit rng)
+      _ = add("tv", packed_changes(batch))
+      expected.apply(batch)
+    } else {
+      _ = merge("tv", 1 + rng.below(3))
+    }
+
+    expect not read_manifest("tv").is_legacy
+    expect_holds(expected)
+  }
+}
