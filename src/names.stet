@@ -4,11 +4,9 @@
 // the favorites for a short prefix are within a block or two of the root. Names arrive best first,
 // and dealing them out by their next byte keeps that order, so building a tree takes no sort.
 //
-// A node is a block of items: its branches, and then its names, best first. An item is a run of
-// bytes that has what's left of a key, a zero byte, a rank (4 bytes) and a score. A branch then has
-// its node's offset and size.
+// A node is a block of items (items.stet): its branches, and then its names, best first.
 import ./blocks { Reader, Stream, Window }
-import ./packed
+import ./items { Lead, Mark, Node, next_item, put_branch, put_item, put_name }
 
 // A node keeps names until they fill this many bytes.
 const kept_size = 2000
@@ -24,15 +22,6 @@ const max_levels = 64
 
 // Names go to too many lists at once for the processor to fetch ahead in each by itself.
 const write_ahead = 256
-
-// A show's score, and its rank in its segment. A show with a lower rank outranks the others.
-pub data Mark { score: Int, rank: u32 }
-
-// Where a node's block is.
-pub data Node { offset: Size, size: Size }
-
-// A name of the marked show, or a branch to the node whose best name is that.
-pub data Lead { mark: Mark, node: Node? = none }
 
 // Names, best first. A large group is held in pieces, so it's never copied as it grows, and the
 // groups below it can reuse each piece's memory once that has been dealt out.
@@ -86,14 +75,6 @@ pub inline fn Builder.add(edit self, source: [u8], size: Size, mark: Mark) {
   }
 
   put_name(edit @below.by_byte[source[0].lower_ascii()].room(), source[1..], size - 1, mark)
-}
-
-inline fn put_name(edit out: List<u8>, source: [u8], size: Size, mark: Mark) {
-  packed.put_size(edit out, size + 5 + packed.score_size(mark.score))
-  packed.put_lowered_from(edit out, source, size)
-  out.push(0)
-  out.put_le32(mark.rank)
-  packed.put_score(edit out, mark.score)
 }
 
 // Writes each node after those below it, and returns the root's offset.
@@ -179,27 +160,10 @@ fn write_chain(edit stream: Stream, names: [u8], scale: Int) -> Node {
   write_node(edit stream, names[..kept_end], branches)
 }
 
-// The branch is marked as the first of the names below it is.
-fn put_branch(edit out: List<u8>, label: [u8], below: [u8], node: Node) {
-  var at = 0
-  best = next_item(below, edit at)
-  mark = best[best.find_or_end(0)..]
-  node_size = packed.number_size(u64(node.offset)) + packed.number_size(u64(node.size))
-  packed.put_size(edit out, label.size + mark.size + node_size)
-  out.extend(label)
-  out.extend(mark)
-  packed.put_size(edit out, node.offset)
-  packed.put_size(edit out, node.size)
-}
-
-inline fn next_item(items: [u8], edit at: Int) -> [u8] {
-  packed.read_run(items, edit at) else panic("these items were made in this module")
-}
-
 // Returns the end of the fewest items that fill `size` bytes, or of all that there are.
-fn end_of_first(items: [u8], size: Int) -> Int {
+fn end_of_first(names: [u8], size: Int) -> Int {
   var at = 0
-  while at < min(size, items.size) { _ = next_item(items, edit at) }
+  while at < min(size, names.size) { _ = next_item(names, edit at) }
   at
 }
 
@@ -208,9 +172,7 @@ fn deal(names: [u8], edit groups: Groups) {
   while at < names.size {
     name = next_item(names, edit at)
     rest_size = name.size - Int(name[0] != 0)
-    edit group = groups.by_byte[name[0]].room()
-    packed.put_size(edit group, rest_size)
-    packed.put_from(edit group, names[at - rest_size..], rest_size)
+    put_item(edit groups.by_byte[name[0]].room(), names[at - rest_size..], rest_size)
   }
 }
 
@@ -241,7 +203,8 @@ fn without_start(names: [u8], size: Size) -> List<u8> {
   var shortened = List<u8>(), at = 0
   shortened.reserve(names.size)
   while at < names.size {
-    packed.put_run(edit shortened, next_item(names, edit at)[size..])
+    rest = next_item(names, edit at)[size..]
+    put_item(edit shortened, rest, rest.size)
   }
 
   shortened
@@ -261,14 +224,14 @@ pub inline fn find<E>(
 
   var next: Node? = node, rest = key
   while next.take() is some(current) {
-    items = window.block(file, current.offset, current.size)
+    block = window.block(file, current.offset, current.size)
     var at = 0, followed: Size = 0
-    while at < items.size {
-      item = packed.read_run(items, edit at) else fail file.damaged()
+    while at < block.size {
+      item = items.read_item(block, edit at) else fail file.damaged()
       if not rest.is_empty() and item.first() != rest[0] { continue }
 
       label = item[..item.find_or_end(0)]
-      lead = read_lead(item, label.size + 1) else fail file.damaged()
+      lead = items.read_lead(item, label.size) else fail file.damaged()
 
       // Branches only lead backward, so no walk can go around in a circle.
       if lead.node is some(below) and below.offset >= current.offset { fail file.damaged() }
@@ -281,14 +244,4 @@ pub inline fn find<E>(
 
     rest = rest[followed..]
   }
-}
-
-inline fn read_lead(item: [u8], start: Size) -> Lead? {
-  rank = try item.le32(start)
-  var at = start + 4
-  mark = Mark { score: try packed.read_score(item, edit at), rank }
-  if at == item.size { return Lead { mark } }
-
-  offset = try packed.read_size(item, edit at)
-  Lead { mark, node: Node { offset, size: try packed.read_size(item, edit at) } }
 }

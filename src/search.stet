@@ -2,7 +2,7 @@
 import sorted/numbers
 import ./blocks { Window }
 import ./manifest
-import ./names { Lead, Mark }
+import ./items { Lead, Mark }
 import ./replaced
 import ./segment { Segment }
 import ./shows { Ranked, Show, search_key }

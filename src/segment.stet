@@ -7,7 +7,8 @@
 import ./blocks { Reader, Stream, Window }
 import ./changes { Changes, Settled }
 import ./ids
-import ./names { Lead, Mark, Node }
+import ./items { Lead, Mark, Node }
+import ./names
 import ./packed
 import ./records
 import ./shows { Show }
