@@ -6,7 +6,8 @@
 //
 // A node is a block of items (items.stet): its branches, and then its names, best first.
 import ./blocks { Reader, Stream, Window }
-import ./items { Lead, Mark, Node, next_item, put_branch, put_item, put_name }
+import ./groups { Group, Groups, end_of_first }
+import ./items { Lead, Mark, Node, put_branch, put_name }
 
 // A node keeps names until they fill this many bytes.
 const kept_size = 2000
@@ -20,48 +21,6 @@ const leaf_size = 3000
 // Nor are those that are this deep, so that no set of names can overflow the stack.
 const max_levels = 64
 
-// Names go to too many lists at once for the processor to fetch ahead in each by itself.
-const write_ahead = 256
-
-// Names, best first. A large group is held in pieces, so it's never copied as it grows, and the
-// groups below it can reuse each piece's memory once that has been dealt out.
-type Group { full: List<List<u8>> = [], last: List<u8> = [] }
-
-const piece_size = 64 * 1024
-
-// Returns the piece that the next name goes in.
-inline fn Group.room(edit self) -> edit List<u8> {
-  if @last.size > piece_size - 256 { @start_piece() }
-  @last.prefetch(@last.size + write_ahead)
-  @last
-}
-
-fn Group.start_piece(edit self) {
-  @full.push(@last.take())
-  @last.reserve_exact(piece_size)
-}
-
-fn Group.is_empty(self) -> Bool { @last.is_empty() }
-
-fn Group.first_piece(self) -> [u8] {
-  if @full.is_empty() { @last } else { @full[0] }
-}
-
-// Returns all the names in one piece.
-fn Group.joined(edit self) -> edit [u8] {
-  if not @full.is_empty() {
-    @full.push(@last.take())
-    @last = @full.take().flatten()
-  }
-
-  @last
-}
-
-// For each byte, the names whose keys go on with it, less that byte. Keys that have ended are at 0.
-type Groups { by_byte: List<Group> }
-
-fn Groups.new() -> Groups { Groups { by_byte: List.filled(256, Group {}) } }
-
 pub type Builder { kept: List<u8> = [], below: Groups }
 
 pub fn Builder.new() -> Builder { Builder { below: Groups() } }
@@ -70,33 +29,28 @@ pub fn Builder.new() -> Builder { Builder { below: Groups() } }
 // It has no zero byte, and its ASCII capitals stand for small letters.
 pub inline fn Builder.add(edit self, source: [u8], size: Size, mark: Mark) {
   if @kept.size < root_kept_size { return put_name(edit @kept, source, size, mark) }
-  if size == 0 {
-    return put_name(edit @below.by_byte[0].room(), source, 0, mark)
-  }
-
-  put_name(edit @below.by_byte[source[0].lower_ascii()].room(), source[1..], size - 1, mark)
+  @below.add(source, size, mark)
 }
 
 // Writes each node after those below it, and returns the root's offset.
 pub fn Builder.write(take self, edit stream: Stream) -> Size {
-  Builder { kept, below } = take self
-  var groups = below, spare = List<Groups>()
-  write_parent(edit stream, kept, edit groups, edit spare, 0).offset
+  var below = take @below, spare = List<Groups>()
+  write_parent(edit stream, @kept, edit below, edit spare, 0).offset
 }
 
 // Writes a node that has these names, and a branch to each group. That leaves the groups empty.
 fn write_parent(
   edit stream: Stream,
   names: [u8],
-  edit groups: Groups,
+  edit below: Groups,
   edit spare: List<Groups>,
   level: Int,
 ) -> Node {
   var branches = List<u8>()
-  for byte, edit group in groups.by_byte {
+  for byte, edit group in below.by_byte {
     if group.is_empty() { continue }
     write_branch(edit stream, u8(byte), edit group, edit branches, edit spare, level + 1)
-    group.last.clear()
+    group.clear()
   }
 
   write_node(edit stream, names, branches)
@@ -121,31 +75,27 @@ fn write_branch(
   level: Int,
 ) {
   if byte == 0 {
-    names = group.joined()
+    group.join()
+    names = group.first_piece()
     return put_branch(edit branches, [], names, write_chain(edit stream, names, 1))
   }
 
   if group.first_piece().size <= leaf_size or level == max_levels {
-    names = group.joined()
+    group.join()
+    names = group.first_piece()
     return put_branch(edit branches, [byte], names, write_node(edit stream, names, []))
   }
 
   label = concat([[byte], group.remove_shared_start()])
-  kept = copy group.first_piece()[..end_of_first(group.first_piece(), kept_size)]
-  var groups = spare.pop() else Groups(), skipped = kept.size
-  for piece in take group.full.take() {
-    deal(piece[skipped..], edit groups)
-    skipped = 0
-  }
-
-  deal(group.last[skipped..], edit groups)
+  var below = spare.pop() else Groups()
+  kept = group.split(kept_size, edit below)
   put_branch(
     edit branches,
     label,
     kept,
-    write_parent(edit stream, kept, edit groups, edit spare, level),
+    write_parent(edit stream, kept, edit below, edit spare, level),
   )
-  spare.push(groups)
+  spare.push(below)
 }
 
 // Equal keys can't be split by a byte, so they go in a chain of ever larger nodes.
@@ -158,56 +108,6 @@ fn write_chain(edit stream: Stream, names: [u8], scale: Int) -> Node {
   }
 
   write_node(edit stream, names[..kept_end], branches)
-}
-
-// Returns the end of the fewest items that fill `size` bytes, or of all that there are.
-fn end_of_first(names: [u8], size: Int) -> Int {
-  var at = 0
-  while at < min(size, names.size) { _ = next_item(names, edit at) }
-  at
-}
-
-fn deal(names: [u8], edit groups: Groups) {
-  var at = 0
-  while at < names.size {
-    name = next_item(names, edit at)
-    rest_size = name.size - Int(name[0] != 0)
-    put_item(edit groups.by_byte[name[0]].room(), names[at - rest_size..], rest_size)
-  }
-}
-
-// Removes and returns the longest start that all the keys share.
-fn Group.remove_shared_start(edit self) -> List<u8> {
-  var at = 0
-  first = next_item(@first_piece(), edit at)
-  var shared = copy first[..first.find_or_end(0)]
-  for piece in @full { shorten_to_shared(edit shared, piece) }
-  shorten_to_shared(edit shared, @last)
-
-  if not shared.is_empty() {
-    for edit piece in @full { piece = without_start(piece, shared.size) }
-    @last = without_start(@last, shared.size)
-  }
-
-  shared
-}
-
-fn shorten_to_shared(edit shared: List<u8>, names: [u8]) {
-  var at = 0
-  while at < names.size and not shared.is_empty() {
-    shared.truncate(shared.common_prefix(next_item(names, edit at)).size)
-  }
-}
-
-fn without_start(names: [u8], size: Size) -> List<u8> {
-  var shortened = List<u8>(), at = 0
-  shortened.reserve(names.size)
-  while at < names.size {
-    rest = next_item(names, edit at)[size..]
-    put_item(edit shortened, rest, rest.size)
-  }
-
-  shortened
 }
 
 // Passes `found` the leads that have all the names starting with `key` at or below them, and no

@@ -1,5 +1,6 @@
 import random
 import system { FakeDisk }
+import ./groups { piece_size }
 
 with Fs, Disk, FileInfo, FileControl = FakeDisk.new()
 
