@@ -20,8 +20,21 @@ fn checksum(file_number: Size, offset: Size, contents: [u8]) -> u32 {
   crc.crc32c(crc.crc32c(0, place), contents)
 }
 
+// For proofs, a file is the contents of its blocks, by their offsets.
+pub type Contents = SpecMap<Int, List<u8>>
+
+// Whether two files have the same blocks before this offset.
+pub spec fn agree_before(a: Contents, b: Contents, end: Int) -> Bool {
+  every offset in 0..end { a.get(offset) == b.get(offset) }
+}
+
 // Lays out a file's blocks in memory, after the `sent` bytes that have gone to the file already.
-pub type Writer { file_number: Size, sent: Size = 0, pub readonly written: List<u8> = [] }
+pub type Writer {
+  file_number: Size,
+  sent: Size = 0,
+  pub readonly written: List<u8> = [],
+  added: ProofOnly<Contents> = proof_only(SpecMap()),
+}
 
 pub fn Writer.new(file_number: Size) -> Writer { Writer { file_number } }
 
@@ -42,6 +55,7 @@ pub inline fn Writer.add_with(edit self, fill: fn(edit List<u8>)) -> Size {
   contents = at + header_size
   @written.store_le64(at, u64(@written.size - contents))
   @written.store_le32(at + 8, checksum(@file_number, @sent + at, @written[contents..]))
+  @added = proof_only(@added.with_entry(@sent + at, @written[contents..]))
   @sent + at
 }
 
@@ -66,12 +80,25 @@ pub fn save<E>(path: Path, file_number: Size, fill: fn(edit Stream) fails E | io
 
 pub fn Stream.size(self) -> Size { @blocks.size() }
 
+pub spec fn Stream.end(self) -> Int { @blocks.sent + @blocks.written.size }
+
+pub spec fn Stream.contents(self) -> Contents { @blocks.added }
+
+// Whether blocks have only been added since then.
+pub spec fn Stream.follows(self, earlier: Stream) -> Bool {
+  @end() >= earlier.end() and agree_before(earlier.contents(), @contents(), earlier.end())
+}
+
 pub inline fn Stream.add_with(edit self, fill: fn(edit List<u8>)) -> Size {
   if @blocks.written.size >= stream_buffer_size { @send() }
   @blocks.add_with(fill)
 }
 
 fn Stream.send(edit self) {
+  claim if succeeds {
+    @end() == (old self).end() and identical(@contents(), (old self).contents())
+  }
+
   @file.add(@blocks.written)
   @blocks.sent += @blocks.written.size
   @blocks.written.clear()
