@@ -112,7 +112,7 @@ pub fn decode_first<T: Bytes<Anywhere> + Owned>(file_number: Size, file: [u8]) -
   bytes.try_decode<T>(contents)
 }
 
-pub type Reader { file: io.File, file_number: Size, pub readonly size: Size }
+pub type Reader { file: io.File, pub readonly file_number: Size, pub readonly size: Size }
 
 pub fn Reader.open(path: Path, file_number: Size) -> Reader {
   file = io.open(path)
@@ -144,7 +144,22 @@ pub fn Reader.read_at<T: Bytes<Anywhere> + Owned>(self, offset: Size) -> T {
 
 // The part of a file that was read last. A block that's inside it takes no call to read, and any
 // other usually takes one. Files can share a window, as long as their numbers differ.
-pub type Window { buffer: List<u8> = [], file_number: Size = 0, start: Size = 0, filled: Size = 0 }
+pub type Window {
+  buffer: List<u8> = [],
+  file_number: Size = 0,
+  start: Size = 0,
+  filled: Size = 0,
+  seen: ProofOnly<List<Seen>> = proof_only([]),
+}
+
+spec data Seen { file_number: Int, offset: Int, block: List<u8> }
+
+// Whether each block that the window has returned from this file is one of these.
+pub spec fn Window.agrees(self, file: Reader, contents: Contents) -> Bool {
+  every each in @seen {
+    each.file_number != file.file_number or contents.get(each.offset) == each.block
+  }
+}
 
 // It has room for most blocks from the start, since touching new memory is a search's main cost.
 pub fn Window.new() -> Window { Window { buffer: List.filled(3200, 0) } }
@@ -155,6 +170,19 @@ pub fn Window.clear(edit self) { @filled = 0 }
 // `ahead` bytes, which is best as the size of the block and of any that will be wanted after it.
 pub fn Window.block(edit self, file: Reader, offset: Size, ahead: Size) -> edit [u8]
     fails Damaged | io.Error {
+  (start, end) = @load(file, offset, ahead)
+  @buffer[start..end]
+}
+
+// Returns where in the buffer the block's contents start and end.
+inline fn Window.load(edit self, file: Reader, offset: Size, ahead: Size) -> (Int, Int) {
+  claim if succeeds { 0 <= result.0 <= result.1 <= @buffer.size }
+  claim every contents: Contents {
+    if succeeds and @agrees(file, contents) {
+      (old self).agrees(file, contents) and contents.get(offset) == @buffer[result.0..result.1]
+    }
+  }
+
   @cover(file, offset, header_size, ahead)
 
   // The size isn't checked until the contents have been read, so it can't be trusted yet.
@@ -168,7 +196,9 @@ pub fn Window.block(edit self, file: Reader, offset: Size, ahead: Size) -> edit 
     fail file.damaged()
   }
 
-  @buffer[start..start + size]
+  spec seen = Seen { file_number: file.file_number, offset, block: @buffer[start..start + size] }
+  @seen = proof_only(@seen + [seen])
+  (start, start + size)
 }
 
 inline fn Window.cover(edit self, file: Reader, offset: Size, size: Size, ahead: Size) {

@@ -36,6 +36,7 @@ pub spec fn are_items(bytes: [u8]) -> Bool {
 
 pub spec fn items_in(bytes: [u8]) -> [Item] {
   decreases bytes.size
+  claim every item in result { not item.key.has(0) }
 
   if run_end(bytes) == 0 { return [] }
   [item_in(first_run(bytes))] + items_in(bytes[run_end(bytes)..])

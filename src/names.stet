@@ -9,7 +9,7 @@ import ./blocks { Contents, Reader, Stream, Window, agree_before }
 import ./groups { Group, Groups, all_after, all_start_with, dealt, end_of_first, rest_of }
 import ./items { Item, Lead, Mark, Node, are_items, items_in, put_branch, put_name }
 
-part proofs/names
+part proofs/building, proofs/finding
 
 // A node keeps names until they fill this many bytes.
 const kept_size = 2000
@@ -372,38 +372,174 @@ fn write_chain(edit stream: Stream, names: [u8], scale: Int) -> Node {
   write_node(edit stream, kept, branch, proof_only(items_in(rest)))
 }
 
-// Passes `found` the leads that have all the names starting with `key` at or below them, and no
-// others. `node` is the root, or with an empty key any node. Once `found` returns false for a name,
-// it's given no more of that node's names, which are no better.
-pub inline fn find<E>(
+// Whether a name at or below this node starts with `key`, and has this mark.
+pub spec fn matches(file: Contents, offset: Int, key: [u8], mark: Mark) -> Bool {
+  any name: Item {
+    holds(file, offset, name) and name.key.starts_with(key) and name.lead.mark == mark
+  }
+}
+
+// Whether a name with this mark is at or below the lead.
+pub spec fn covers(file: Contents, lead: Lead, mark: Mark) -> Bool {
+  if lead.node is some(node) { matches(file, node.offset, [], mark) } else { lead.mark == mark }
+}
+
+// Whether it has the best mark that it covers, and a search can rely on what's below it.
+pub spec fn is_sound_lead(file: Contents, lead: Lead) -> Bool {
+  covers(file, lead, lead.mark)
+    and (every mark: Mark {
+      if covers(file, lead, mark) { is_bound(lead.mark, mark) }
+    })
+    and (lead.node is not some(node) or is_sound(file, node.offset))
+}
+
+// Whether the leads cover only names that match.
+pub spec fn cover_only(file: Contents, offset: Int, key: [u8], leads: [Lead]) -> Bool {
+  every lead in leads {
+    is_sound_lead(file, lead) and every mark: Mark {
+      if covers(file, lead, mark) { matches(file, offset, key, mark) }
+    }
+  }
+}
+
+pub spec fn any_covers(file: Contents, leads: [Lead], mark: Mark) -> Bool {
+  any lead in leads { covers(file, lead, mark) }
+}
+
+// Sets `leads` to those that have the names starting with `key` at or below them, leaving out any
+// with a score below `lowest`. `node` is the root, or with an empty key any node.
+pub fn find(
   file: Reader,
   edit window: Window,
   node: Node,
   key: [u8],
-  found: fn(Lead) -> Bool fails E,
+  lowest: Int,
+  edit leads: List<Lead>,
 ) {
-  if key.has(0) { return }
+  claim every tree: Contents {
+    if succeeds and window.agrees(file, tree) and is_sound(tree, node.offset) {
+      cover_only(tree, node.offset, key, leads) and every mark: Mark {
+        if matches(tree, node.offset, key, mark) and mark.score >= lowest {
+          any_covers(tree, leads, mark)
+        }
+      }
+    }
+  }
+
+  leads.clear()
+  if key.has(0) {
+    prove every tree: Contents {
+      every name: Item {
+        if holds(tree, node.offset, name) { not name.key.starts_with(key) }
+      }
+    } by {
+      no_key_has_a_zero(tree, node.offset, name)
+    }
+
+    return
+  }
 
   var next: Node? = node, rest = key
   while next.take() is some(current) {
-    block = window.block(file, current.offset, current.size)
-    var at = 0, followed: Size = 0
-    while at < block.size {
-      item = items.read_item(block, edit at) else fail file.damaged()
-      if not rest.is_empty() and item.first() != rest[0] { continue }
-
-      label = item[..item.find_or_end(0)]
-      lead = items.read_lead(item, label.size) else fail file.damaged()
-
-      // Branches only lead backward, so no walk can go around in a circle.
-      if lead.node is some(below) and below.offset >= current.offset { fail file.damaged() }
-      if label.starts_with(rest) {
-        if not found(lead) and lead.node is none { break }
-      } else if lead.node is not none and rest.starts_with(label) {
-        (next, followed) = (lead.node, label.size)
+    invariant not rest.has(0)
+    invariant every tree: Contents {
+      if window.agrees(file, tree) and is_sound(tree, node.offset) {
+        is_on_course(tree, node.offset, key, lowest, leads, next, rest)
       }
     }
 
-    rest = rest[followed..]
+    spec (earlier, seen, typed) = (leads, window, rest)
+    block = window.block(file, current.offset, current.size)
+    spec listed = items_in(block)
+    onward = scan(file, block, current.offset, rest, lowest, edit leads)
+    if onward is some(step) { (next, rest) = (step.node, rest[step.label_size..]) }
+    prove leads == earlier + leads[earlier.size..]
+    prove every tree: Contents {
+      if window.agrees(file, tree) and is_sound(tree, node.offset) {
+        is_on_course(tree, node.offset, key, lowest, leads, next, rest)
+      }
+    } by {
+      prove seen.agrees(file, tree) and items_at(tree, current.offset) == listed
+      scan_finds(tree, current.offset, typed, lowest, leads[earlier.size..], onward)
+      course_is_kept(
+        tree,
+        node.offset,
+        key,
+        lowest,
+        earlier,
+        current,
+        typed,
+        leads[earlier.size..],
+        next,
+        rest,
+      )
+    }
   }
+}
+
+// A branch whose label is only the start of a key.
+data Step { node: Node, label_size: Size }
+
+// Adds the leads of one node whose labels or keys start with `key`.
+inline fn scan(
+  file: Reader,
+  block: [u8],
+  offset: Size,
+  key: [u8],
+  lowest: Int,
+  edit leads: List<Lead>,
+) -> Step? {
+  proved require not key.has(0)
+  claim if succeeds { (old leads).is_prefix_of(leads) }
+  claim if succeeds and are_in_order(items_in(block)) {
+    is_scan_of(items_in(block), key, lowest, leads[(old leads).size..], result)
+  }
+
+  spec (all, start) = (items_in(block), leads.size)
+  var at = 0, onward: Step? = none
+  while at < block.size {
+    invariant 0 <= at <= block.size and are_items(block[..at])
+    invariant (old leads).is_prefix_of(leads)
+    invariant if are_in_order(all) {
+      is_scan_of(items_in(block[..at]), key, lowest, leads[start..], onward)
+    }
+
+    spec (done, found, earlier) = (items_in(block[..at]), leads[start..], onward)
+    item = items.read_item(block, edit at) else fail file.damaged()
+    spec this = items.item_in(item)
+    spec left = items_in(block[at..])
+    prove all == done + [this] + left
+    if not key.is_empty() and item.first() != key[0] {
+      prove this.first_byte() != key[0]
+      proof if are_in_order(all) {
+        item_is_scanned(done, this, left, key, lowest, found, earlier, found, earlier)
+      }
+
+      continue
+    }
+
+    label = item[..item.find_or_end(0)]
+    lead = items.read_lead(item, label.size) else fail file.damaged()
+
+    // Branches only lead backward, so no walk can go around in a circle.
+    if lead.node is some(below) and below.offset >= offset { fail file.damaged() }
+    if label.starts_with(key) {
+      if lead.mark.score >= lowest {
+        leads.push(lead)
+        prove leads[start..] == found + [lead]
+      } else if lead.node is none {
+        // Only names follow, and they're no better.
+        proof if are_in_order(all) { rest_is_lower(done, this, left, key, lowest, found, earlier) }
+        return onward
+      }
+    } else if lead.node is some(below) and key.starts_with(label) {
+      onward = Step { node: below, label_size: label.size }
+    }
+
+    proof if are_in_order(all) {
+      item_is_scanned(done, this, left, key, lowest, found, earlier, leads[start..], onward)
+    }
+  }
+
+  onward
 }

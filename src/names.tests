@@ -24,11 +24,7 @@ fn tree_of(keys: [Text]) -> Tree {
 
 fn Tree.leads(self, node: Node, key: Str) -> List<Lead> {
   var leads = List<Lead>(), window = Window()
-  find(@file, edit window, node, key, lead => {
-    leads.push(lead)
-    true
-  })
-
+  find(@file, edit window, node, key, Int.min_value(), edit leads)
   leads
 }
 

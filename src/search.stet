@@ -24,6 +24,7 @@ pub fn suggest(
 
   key = search_key(prefix)
   var search = Search { listing, segments, key, limit, window, page_window: Window() }
+  search.leads.reserve(usual_lead_count)
   search.stale.reserve(usual_stale_count)
   search.walks = listing.bits().map(bits => Walk { replaced: replaced.Lookup(bits) })
 
@@ -40,6 +41,7 @@ pub fn suggest(
 }
 
 // Room for this many costs nothing until it's used, and growing a list touches memory twice.
+const usual_lead_count = 256
 const usual_stale_count = 2048
 
 // A replaced show that a search has come across. It may have come across others of its names too.
@@ -51,8 +53,9 @@ type Search {
   segments: [Segment],
   key: [u8],
   limit: Int,
-  window: Window,       // For nodes and records.
-  page_window: Window,  // For pages of bits and of offsets.
+  window: Window,          // For nodes and records.
+  page_window: Window,     // For pages of bits and of offsets.
+  leads: List<Lead> = [],  // Those of the branch that was opened last.
   walks: List<Walk> = [],
   stale: List<Stale> = [],
   floor: Floor = Floor {},
@@ -86,13 +89,14 @@ fn Floor.raise(edit self, score: Int, limit: Int) {
 // frontier, and its stale names are discarded.
 fn Search.open(edit self, at: Size, branch: Lead?) {
   edit walk = @walks[at]
-  @segments[at].find_leads(edit @window, @key, branch, lead => {
+  @segments[at].find_leads(edit @window, @key, branch, @floor.score, edit @leads)
+  for lead in @leads {
     Mark { score, rank } = lead.mark
-    if score < @floor.score { return false }
+    if score < @floor.score { continue }
     if lead.node is none {
       if walk.replaced.has(@listing.file, edit @page_window, rank) {
         @stale.push(Stale { score, show: (u64(at) << 32) | u64(rank) })
-        return true
+        continue
       }
 
       // A show mustn't count twice, and one with a later rank than any so far can't have counted.
@@ -103,8 +107,7 @@ fn Search.open(edit self, at: Size, branch: Lead?) {
     }
 
     walk.frontier.push(lead, is_more_promising)
-    true
-  })
+  }
 }
 
 fn Search.next_show(edit self) -> Ranked? {

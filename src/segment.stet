@@ -100,39 +100,33 @@ pub fn Segment.open(path: Path, summary: Summary) -> Segment {
   Segment { summary, file }
 }
 
-// Passes `found` the leads to the names that start with `key`, or else to all that are below a
+// Sets `leads` to those for the names that start with `key`, or else for all that are below a
 // branch, as `names.find` does. An empty key matches every show, so its leads go through the
 // records, which are already in order.
-pub inline fn Segment.find_leads<E>(
+pub fn Segment.find_leads(
   self,
   edit window: Window,
   key: [u8],
   branch: Lead?,
-  found: fn(Lead) -> Bool fails E,
+  lowest: Int,
+  edit leads: List<Lead>,
 ) {
   if key.is_empty() {
     first = if branch is some(previous) { Size(previous.mark.rank) + 1 } else { 0 }
     block = branch?.node else Node { offset: 0, size: usual_block_size }
-    return @list_shows(edit window, block, first, found)
+    return @list_shows(edit window, block, first, edit leads)
   }
 
   root = Node { offset: @summary.names_root, size: max(@summary.size - @summary.names_root, 0) }
   rest = if branch is none { key } else { [] }
-  names.find(@file, edit window, branch?.node else root, rest, lead => {
-    if lead.mark.rank >= @summary.shows { fail @file.damaged() }
-    found(lead)
-  })
+  names.find(@file, edit window, branch?.node else root, rest, lowest, edit leads)
+  if leads.any(lead => lead.mark.rank >= @summary.shows) { fail @file.damaged() }
 }
 
-// Passes `found` the shows in one block of records. Then comes a branch to the next block, which is
-// marked with the last of them, since nothing there is better.
-inline fn Segment.list_shows<E>(
-  self,
-  edit window: Window,
-  node: Node,
-  first: Size,
-  found: fn(Lead) -> Bool fails E,
-) {
+// Sets `leads` to the shows in one block of records. Then comes a branch to the next block, which
+// is marked with the last of them, since nothing there is better.
+fn Segment.list_shows(self, edit window: Window, node: Node, first: Size, edit leads: List<Lead>) {
+  leads.clear()
   if first >= @summary.shows { return }
 
   block = window.block(@file, node.offset, node.size)
@@ -140,9 +134,11 @@ inline fn Segment.list_shows<E>(
   var at = 0
   for rank in first..min(first + records_per_block, @summary.shows) {
     score = records.skip(block, edit at) else fail @file.damaged()
-    mark = Mark { score, rank: u32(rank) }
-    if not found(Lead { mark }) { return }
-    if rank + 1 == first + records_per_block { _ = found(Lead { mark, node: next }) }
+    leads.push(Lead { mark: Mark { score, rank: u32(rank) } })
+  }
+
+  if leads.size == records_per_block {
+    leads.push(Lead { mark: leads[leads.size - 1].mark, node: next })
   }
 }
 

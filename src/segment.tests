@@ -39,13 +39,9 @@ test "a segment holds each id's last change, with the best show first" {
 
 test "a name leads to its show" {
   segment = sealed([put("a", "Alf", 1, ["Ölf"]), put("b", "Bones", 2)])
-  var window = Window(), found = List<Mark>()
-  segment.find_leads(edit window, "ol", none, lead => {
-    found.push(lead.mark)
-    true
-  })
-
-  expect found == [Mark { score: 1, rank: 1 }] and segment.show(1).title == "Alf"
+  var window = Window(), found = List<Lead>()
+  segment.find_leads(edit window, "ol", none, 0, edit found)
+  expect found == [Lead { mark: Mark { score: 1, rank: 1 } }] and segment.show(1).title == "Alf"
 }
 
 test "every show is found by its rank and by its id, across blocks and pages" {
