@@ -4,14 +4,16 @@
 // 2. The offsets of those blocks, in pages, each of which also has where its last block ends.
 // 3. The index of ids.
 // 4. The prefix tree of names, with the root last.
-import ./blocks { Reader, Stream, Window }
+import ./blocks { Contents, Reader, Stream, Window }
 import ./changes { Changes, Settled }
 import ./ids
-import ./items { Lead, Mark, Node }
+import ./items { Item, Lead, Mark, Node }
 import ./names
 import ./packed
 import ./records
-import ./shows { Show }
+import ./shows { Ranked, Show }
+
+part proofs/segment
 
 const records_per_block = 16
 const usual_block_size = 80 * records_per_block
@@ -100,6 +102,84 @@ pub fn Segment.open(path: Path, summary: Summary) -> Segment {
   Segment { summary, file }
 }
 
+// For proofs, what a segment's file holds: its blocks, its tree's names, and its shows by rank.
+pub spec data Stored { contents: Contents, names: List<Item>, shows: List<Ranked> }
+
+pub spec fn Stored.has_mark(self, mark: Mark) -> Bool {
+  @shows.get(mark.rank) is some(ranked) and ranked.show.score == mark.score
+}
+
+pub spec fn Stored.is_ranked(self) -> Bool {
+  every later in 0..@shows.size {
+    every rank in 0..later { @shows[rank].outranks(@shows[later]) }
+  }
+}
+
+pub spec fn Segment.is_sealed_as(self, stored: Stored) -> Bool {
+  stored.shows.size == @summary.shows
+    and stored.is_ranked()
+    and names.is_tree_of(stored.contents, @summary.names_root, stored.names)
+    and every name in stored.names { stored.has_mark(name.lead.mark) }
+}
+
+// Whether the marked show has a name that starts with `key`.
+pub spec fn Stored.matches(self, key: [u8], mark: Mark) -> Bool {
+  @has_mark(mark)
+    and (key.is_empty()
+      or any name in @names { name.lead.mark == mark and name.key.starts_with(key) })
+}
+
+// Whether the marked show is at or below the lead.
+pub spec fn Stored.covers(self, key: [u8], lead: Lead, mark: Mark) -> Bool {
+  if key.is_empty() and lead.node is not none {
+    @has_mark(mark) and mark.rank > lead.mark.rank
+  } else {
+    names.covers(@contents, lead, mark)
+  }
+}
+
+// Whether it covers only shows that match, none of which is better than its mark.
+pub spec fn Stored.is_lead(self, key: [u8], lead: Lead) -> Bool {
+  @has_mark(lead.mark)
+    and (key.is_empty() or names.is_sound_lead(@contents, lead))
+    and every mark: Mark {
+      if @covers(key, lead, mark) { @matches(key, mark) and lead.mark.rank <= mark.rank }
+    }
+}
+
+// With no branch, that's the whole segment.
+pub spec fn Stored.is_below(self, key: [u8], branch: Lead?, mark: Mark) -> Bool {
+  if branch is some(lead) { @covers(key, lead, mark) } else { @matches(key, mark) }
+}
+
+pub spec fn Stored.are_leads(self, key: [u8], branch: Lead?, lowest: Int, leads: [Lead]) -> Bool {
+  (every lead in leads {
+    @is_lead(key, lead) and every mark: Mark {
+      if @covers(key, lead, mark) { @is_below(key, branch, mark) }
+    }
+  })
+    and every mark: Mark {
+      if @is_below(key, branch, mark) and mark.score >= lowest {
+        any lead in leads { @covers(key, lead, mark) }
+      }
+    }
+}
+
+// Whether what was read to find these leads is what's stored: blocks of the tree, or else scores.
+pub spec fn Segment.was_read_as(
+  self,
+  stored: Stored,
+  window: Window,
+  key: [u8],
+  leads: [Lead],
+) -> Bool {
+  if key.is_empty() {
+    every lead in leads { stored.has_mark(lead.mark) }
+  } else {
+    window.agrees(@file, stored.contents)
+  }
+}
+
 // Sets `leads` to those for the names that start with `key`, or else for all that are below a
 // branch, as `names.find` does. An empty key matches every show, so its leads go through the
 // records, which are already in order.
@@ -111,21 +191,52 @@ pub fn Segment.find_leads(
   lowest: Int,
   edit leads: List<Lead>,
 ) {
+  claim every stored: Stored {
+    if succeeds
+        and @is_sealed_as(stored)
+        and (branch is not some(lead) or (lead.node is not none and stored.is_lead(key, lead)))
+        and @was_read_as(stored, window, key, leads) {
+      stored.are_leads(key, branch, lowest, leads)
+    }
+  }
+
   if key.is_empty() {
     first = if branch is some(previous) { Size(previous.mark.rank) + 1 } else { 0 }
     block = branch?.node else Node { offset: 0, size: usual_block_size }
-    return @list_shows(edit window, block, first, edit leads)
+    @list_shows(edit window, block, first, edit leads)
+    prove every stored: Stored {
+      if stored.shows.size == @summary.shows
+          and (branch is not some(lead) or lead.node is not none)
+          and every each in leads { stored.has_mark(each.mark) } {
+        stored.are_leads([], branch, lowest, leads)
+      }
+    } by {
+      block_has_leads(stored, branch, first, lowest, leads)
+    }
+
+    return
   }
 
   root = Node { offset: @summary.names_root, size: max(@summary.size - @summary.names_root, 0) }
   rest = if branch is none { key } else { [] }
   names.find(@file, edit window, branch?.node else root, rest, lowest, edit leads)
   if leads.any(lead => lead.mark.rank >= @summary.shows) { fail @file.damaged() }
+  prove every stored: Stored {
+    if @is_sealed_as(stored)
+        and (branch is not some(lead) or (lead.node is not none and stored.is_lead(key, lead)))
+        and window.agrees(@file, stored.contents) {
+      stored.are_leads(key, branch, lowest, leads)
+    }
+  } by {
+    tree_has_leads(stored, root.offset, key, branch, lowest, leads)
+  }
 }
 
 // Sets `leads` to the shows in one block of records. Then comes a branch to the next block, which
 // is marked with the last of them, since nothing there is better.
 fn Segment.list_shows(self, edit window: Window, node: Node, first: Size, edit leads: List<Lead>) {
+  claim if succeeds { is_block_of(@summary.shows, first, leads) }
+
   leads.clear()
   if first >= @summary.shows { return }
 
@@ -133,6 +244,9 @@ fn Segment.list_shows(self, edit window: Window, node: Node, first: Size, edit l
   next = Node { offset: node.offset + blocks.header_size + block.size, size: usual_block_size }
   var at = 0
   for rank in first..min(first + records_per_block, @summary.shows) {
+    invariant leads.size == rank - first
+    invariant every index, lead in leads { lead.node is none and lead.mark.rank == first + index }
+
     score = records.skip(block, edit at) else fail @file.damaged()
     leads.push(Lead { mark: Mark { score, rank: u32(rank) } })
   }
