@@ -2,6 +2,7 @@
 import sorted/numbers
 import ./blocks { Window }
 import ./manifest
+import ./floor { Floor, Place }
 import ./items { Lead, Mark }
 import ./replaced
 import ./segment { Segment }
@@ -23,7 +24,8 @@ pub fn suggest(
   require limit >= 1
 
   key = search_key(prefix)
-  var search = Search { listing, segments, key, limit, window, page_window: Window() }
+  floor = Floor(limit, segments.size)
+  var search = Search { listing, segments, key, window, page_window: Window(), floor }
   search.leads.reserve(usual_lead_count)
   search.stale.reserve(usual_stale_count)
   search.walks = listing.bits().map(bits => Walk { replaced: replaced.Lookup(bits) })
@@ -52,13 +54,12 @@ type Search {
   listing: read manifest.Opened,
   segments: [Segment],
   key: [u8],
-  limit: Int,
   window: Window,          // For nodes and records.
   page_window: Window,     // For pages of bits and of offsets.
   leads: List<Lead> = [],  // Those of the branch that was opened last.
   walks: List<Walk> = [],
   stale: List<Stale> = [],
-  floor: Floor = Floor {},
+  floor: Floor,
 }
 
 // A search's progress through one segment. Each current matching name that could still be suggested
@@ -68,22 +69,11 @@ type Walk {
   frontier: Heap<Lead> = Heap(),
   best: Ranked? = none,
   last_suggested: u32? = none,
-  last_in_floor: u32? = none,
 }
 
 // Ranks order a segment's shows by score and then alphabetically. So when many scores tie, a walk
 // still opens only the branches that lead to the shows that it takes.
 fn is_more_promising(a: Lead, b: Lead) -> Bool { a.mark.rank < b.mark.rank }
-
-// The best scores of different current shows that have been seen. Once there are as many as the
-// limit, nothing with a lower score than all of them can be suggested.
-type Floor { best_scores: Heap<Int> = Heap(), score: Int = Int.min_value() }
-
-fn Floor.raise(edit self, score: Int, limit: Int) {
-  @best_scores.push(score, (a, b) => a < b)
-  if @best_scores.size > limit { @best_scores.pop((a, b) => a < b) }
-  if @best_scores.size == limit and @best_scores.peek() is some(lowest) { @score = lowest }
-}
 
 // Opens a branch, or else the top of the segment. Its own branches and current names join the
 // frontier, and its stale names are discarded.
@@ -99,11 +89,7 @@ fn Search.open(edit self, at: Size, branch: Lead?) {
         continue
       }
 
-      // A show mustn't count twice, and one with a later rank than any so far can't have counted.
-      if walk.last_in_floor is not some(last) or rank > last {
-        walk.last_in_floor = rank
-        @floor.raise(score, @limit)
-      }
+      @floor.note(Place { segment: at, mark: lead.mark })
     }
 
     walk.frontier.push(lead, is_more_promising)
