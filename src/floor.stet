@@ -4,10 +4,12 @@ import ./items { Mark }
 // A show in one of the segments that are being searched.
 pub data Place { segment: Size, mark: Mark }
 
+type Limit = Int where it >= 1
+
 // It keeps the best scores of different shows. Once there are as many as the limit, nothing with a
 // lower score than all of them can be suggested.
 pub type Floor {
-  pub readonly limit: Int,
+  pub readonly limit: Limit,
   pub readonly score: Int = Int.min_value(),
   best_scores: Heap<Int> = Heap(),
   last_ranks: List<Int>,  // By segment, the rank that counted last, or -1.

@@ -2,11 +2,14 @@
 import sorted/numbers
 import ./blocks { Window }
 import ./manifest
+import ./catalog { Catalog }
 import ./floor { Floor, Place }
 import ./items { Lead, Mark }
 import ./replaced
-import ./segment { Segment }
+import ./segment { Segment, Stored }
 import ./shows { Ranked, Show, search_key }
+
+part proofs/search
 
 pub data Outcome {
   shows: List<Show>,
@@ -24,22 +27,87 @@ pub fn suggest(
   require limit >= 1
 
   key = search_key(prefix)
-  floor = Floor(limit, segments.size)
-  var search = Search { listing, segments, key, window, page_window: Window(), floor }
-  search.leads.reserve(usual_lead_count)
-  search.stale.reserve(usual_stale_count)
-  search.walks = listing.bits().map(bits => Walk { replaced: replaced.Lookup(bits) })
+  var search = Search(listing, window, segments, key, limit, proof_only(nothing_known()))
+  search.run()
+}
 
-  // The newest segments have the fewest stale shows, so they raise the floor soonest.
-  for at in reverse 0..segments.size { search.open(at, none) }
+spec fn nothing_known() -> Catalog { Catalog { segments: [], replaced: SpecSet() } }
 
-  var shows = List<Show>()
-  while search.next_show() is some(next) {
-    shows.push(next.show)
-    if shows.size == limit { return Outcome { shows, waste: search.waste_before(next) } }
+// No code can read `catalog`, so what's proved for each one is true of the one that the files hold.
+fn Search.new(
+  listing: manifest.Opened,
+  take window: Window,
+  segments: [Segment],
+  key: [u8],
+  limit: Int,
+  catalog: ProofOnly<Catalog>,
+) -> Search {
+  require limit >= 1
+  claim result.is_new() and result.key == key and result.floor.limit == limit
+  claim identical(result.catalog, catalog) and result.is_as_read == catalog.describes(segments)
+
+  walks = listing.bits().map(bits => Walk { replaced: replaced.Lookup(bits) })
+  if walks.size != segments.size { panic("the segments are those that the manifest lists") }
+
+  var leads = List<Lead>(), stale = List<Stale>()
+  leads.reserve(usual_lead_count)
+  stale.reserve(usual_stale_count)
+  Search {
+    listing,
+    segments,
+    key,
+    window,
+    page_window: Window(),
+    leads,
+    walks,
+    stale,
+    floor: Floor(limit, segments.size),
+    catalog,
+    is_as_read: proof_only(catalog.describes(segments)),
+  }
+}
+
+fn Search.run(edit self) -> Outcome {
+  proved require @is_new()
+  claim if succeeds and @is_as_read {
+    (old @catalog).are_the_best(old @key, old @floor.limit, @suggested)
+      and @are_suggested(result.shows)
   }
 
-  Outcome { shows, waste: search.waste_before(none) }
+  // The newest segments have the fewest stale shows, so they raise the floor soonest.
+  for at in reverse 0..@segments.size {
+    invariant @is_sound() and @suggested.is_empty() and @floor.limit == old @floor.limit
+    invariant every walk in @walks { walk.best is none }
+    invariant if @is_as_read {
+      every place: Place {
+        if place.segment >= at and @catalog.matches(@key, place) { @is_accounted_for(place) }
+      }
+    }
+
+    @open(at, none)
+  }
+
+  var shows = List<Show>()
+  loop {
+    invariant @is_sound() and @is_complete() and @floor.limit == old @floor.limit
+    invariant shows.size < @floor.limit and (not @is_as_read or @are_suggested(shows))
+
+    next = @next_show() else break
+    shows.push(next.show)
+    if shows.size == @floor.limit {
+      proof if @is_as_read { best_are_found(self) }
+      return Outcome { shows, waste: @waste_before(next) }
+    }
+  }
+
+  proof if @is_as_read { best_are_found(self) }
+  Outcome { shows, waste: @waste_before(none) }
+}
+
+// Whether these are the shows at the places that have been suggested.
+spec fn Search.are_suggested(self, shows: [Show]) -> Bool {
+  shows.size == @suggested.size
+    and every at, place in @suggested { @catalog.show(place)?.show == shows[at] }
 }
 
 // Room for this many costs nothing until it's used, and growing a list touches memory twice.
@@ -50,16 +118,28 @@ const usual_stale_count = 2048
 // `show` has its segment's index and then its rank, in 32 bits each.
 data Stale { score: Int, show: u64 }
 
+fn Stale.at(place: Place) -> Stale {
+  claim result.place() == place
+
+  Stale { score: place.mark.score, show: (u64(u32(place.segment)) << 32) | u64(place.mark.rank) }
+}
+
 type Search {
   listing: read manifest.Opened,
   segments: [Segment],
   key: [u8],
-  window: Window,          // For nodes and records.
-  page_window: Window,     // For pages of bits and of offsets.
-  leads: List<Lead> = [],  // Those of the branch that was opened last.
-  walks: List<Walk> = [],
-  stale: List<Stale> = [],
+  window: Window,       // For nodes and records.
+  page_window: Window,  // For pages of bits and of offsets.
+  leads: List<Lead>,    // Those of the branch that was opened last.
+  walks: List<Walk>,
+  stale: List<Stale>,
   floor: Floor,
+
+  // A proof can't see files. So it takes any catalog, and notes whether each read has agreed with
+  // it.
+  catalog: ProofOnly<Catalog>,
+  is_as_read: ProofOnly<Bool>,
+  suggested: ProofOnly<List<Place>> = proof_only([]),
 }
 
 // A search's progress through one segment. Each current matching name that could still be suggested
@@ -75,52 +155,222 @@ type Walk {
 // still opens only the branches that lead to the shows that it takes.
 fn is_more_promising(a: Lead, b: Lead) -> Bool { a.mark.rank < b.mark.rank }
 
+// The next three are all that a search reads.
+inline fn Search.read_leads(edit self, at: Size, branch: Lead?) {
+  proved require if @is_as_read { @catalog.describes(@segments) and @can_open(at, branch) }
+  claim if succeeds and @is_as_read {
+    old @is_as_read and @stored(at).are_leads(@key, branch, @floor.score, @leads)
+  }
+
+  @segments[at].find_leads(edit @window, @key, branch, @floor.score, edit @leads)
+  @is_as_read =
+    proof_only(@is_as_read and @segments[at].was_read_as(@stored(at), @window, @key, @leads))
+}
+
+inline fn Search.read_bit(edit self, place: Place) -> Bool {
+  is_replaced =
+    @walks[place.segment].replaced.has(@listing.file, edit @page_window, place.mark.rank)
+  @is_as_read = proof_only(@is_as_read and @catalog.replaced.has(place) == is_replaced)
+  is_replaced
+}
+
+fn Search.read_show(edit self, at: Size, rank: u32) -> Ranked {
+  claim if succeeds and @is_as_read { old @is_as_read and @stored(at).shows.get(rank) == result }
+
+  show = Ranked(@segments[at].show_at(edit @page_window, edit @window, rank))
+  @is_as_read = proof_only(@is_as_read and @stored(at).shows.get(rank) == show)
+  show
+}
+
 // Opens a branch, or else the top of the segment. Its own branches and current names join the
 // frontier, and its stale names are discarded.
 fn Search.open(edit self, at: Size, branch: Lead?) {
-  edit walk = @walks[at]
-  @segments[at].find_leads(edit @window, @key, branch, @floor.score, edit @leads)
-  for lead in @leads {
-    Mark { score, rank } = lead.mark
-    if score < @floor.score { continue }
-    if lead.node is none {
-      if walk.replaced.has(@listing.file, edit @page_window, rank) {
-        @stale.push(Stale { score, show: (u64(at) << 32) | u64(rank) })
-        continue
-      }
+  proved require @is_sound() and @walks.get(at) is some(walk) and walk.best is none
+  proved require if @is_as_read { @can_open(at, branch) and @comes_next(at, branch) }
+  claim if succeeds { @is_sound() and @follows(old self) }
+  claim if succeeds and @is_as_read { @accounts_for(at, branch) }
 
-      @floor.note(Place { segment: at, mark: lead.mark })
+  @read_leads(at, branch)
+  for index in 0..@leads.size {
+    invariant @is_sound() and @follows(old self)
+    invariant if @is_as_read {
+      @stored(at).are_leads(@key, branch, old @floor.score, @leads)
+        and every lead in @leads[..index] { @accounts_for(at, lead) }
     }
 
-    walk.frontier.push(lead, is_more_promising)
+    spec before = self
+    proof if @is_as_read { lead_comes_next(old self, self, at, branch, @leads[index]) }
+    @consider(at, @leads[index])
+    proof if @is_as_read {
+      prove every lead in @leads[..index] { @accounts_for(at, lead) } by {
+        prove before.accounts_for(at, lead)
+      }
+    }
+  }
+}
+
+inline fn Search.consider(edit self, at: Size, lead: Lead) {
+  proved require @is_sound() and @walks.get(at) is some(walk) and walk.best is none
+  proved require if @is_as_read { @stored(at).is_lead(@key, lead) and @comes_next(at, lead) }
+  claim if succeeds { @is_sound() and @follows(old self) }
+  claim if succeeds and @is_as_read { @accounts_for(at, lead) }
+
+  place = Place { segment: at, mark: lead.mark }
+  if lead.mark.score < @floor.score {
+    proof if @is_as_read { lead_is_a_bound(self, at, lead) }
+    return
+  }
+
+  if lead.node is none {
+    if @read_bit(place) { return @discard(place) }
+    @count(place)
+  }
+
+  @keep(at, lead)
+}
+
+inline fn Search.discard(edit self, place: Place) {
+  proved require @is_sound()
+  proved require if @is_as_read {
+    @catalog.matches(@key, place) and @catalog.replaced.has(place)
+  }
+
+  claim @is_sound() and @follows(old self) and (not @is_as_read or @is_accounted_for(place))
+
+  @stale.push(Stale.at(place))
+}
+
+inline fn Search.count(edit self, place: Place) {
+  proved require @is_sound() and place.mark.score >= @floor.score
+  proved require if @is_as_read { @catalog.is_candidate(@key, place) }
+  claim @is_sound() and @follows(old self)
+
+  @floor.note(place)
+}
+
+inline fn Search.keep(edit self, at: Size, lead: Lead) {
+  proved require @is_sound() and @walks.get(at) is some(walk) and walk.best is none
+  proved require if @is_as_read { @may_be_kept(at, lead) }
+  claim @is_sound() and @follows(old self) and (not @is_as_read or @accounts_for(at, lead))
+
+  spec before = self
+  @walks[at].frontier.push(lead, is_more_promising)
+  prove @frontier(at).has(lead)
+  prove every each in before.frontier(at) { @frontier(at).has(each) }
+  prove every each in @frontier(at) { each == lead or before.frontier(at).has(each) }
+  prove every place: Place {
+    if before.is_pending(place) { @is_pending(place) }
   }
 }
 
 fn Search.next_show(edit self) -> Ranked? {
+  proved require @is_sound() and @is_complete()
+  claim if succeeds {
+    @is_sound() and @is_complete() and @floor.limit == old @floor.limit
+  }
+
+  claim if succeeds and @is_as_read { old @is_as_read }
+  claim if succeeds and result is none { @suggested == old @suggested and @is_exhausted() }
+  claim if succeeds and @is_as_read and result is some(show) {
+    @suggested.last() is some(place)
+      and @suggested == old @suggested + [place]
+      and @catalog.show(place) == show
+  }
+
   loop {
+    invariant @is_sound() and @is_complete() and @floor.limit == old @floor.limit
+    invariant @suggested == old @suggested and (not @is_as_read or old @is_as_read)
+
     at = try @most_promising()
-    edit walk = @walks[at]
-    lead = walk.frontier.pop(is_more_promising) else panic("a promising walk has a lead")
-    best = walk.best.take()
+    (lead, best) = @take_lead(at)
+    spec taken = self
     if lead.node is not none {
       @open(at, lead)
-    } else if walk.last_suggested != lead.mark.rank {
+      proof if @is_as_read { is_complete_again(taken, self, at, lead) }
+    } else if @walks[at].last_suggested != lead.mark.rank {
       // A show's names all have the same rank, so they leave the frontier one after another.
-      walk.last_suggested = lead.mark.rank
+      @note_suggested(at, lead)
       return best else @read_show(at, lead.mark.rank)
+    } else {
+      proof if @is_as_read { was_suggested(self, at, lead) }
     }
   }
 }
 
-fn Search.read_show(edit self, at: Size, rank: u32) -> Ranked {
-  Ranked(@segments[at].show_at(edit @page_window, edit @window, rank))
+// Takes a walk's first lead from its frontier, with its show if that has been read.
+inline fn Search.take_lead(edit self, at: Size) -> (Lead, Ranked?) {
+  proved require @is_sound() and @is_complete() and (not @is_as_read or @is_leader(at))
+  claim @is_sound() and @walks.get(at) is some(walk) and walk.best is none
+  claim if @is_as_read { @is_taken(at, result.0) }
+  claim if @is_as_read and result.1 is some(show) {
+    @stored(at).shows.get(result.0.mark.rank) == show
+  }
+
+  spec before = self
+  edit walk = @walks[at]
+  lead = walk.frontier.pop(is_more_promising) else panic("a promising walk has a lead")
+  best = walk.best.take()
+  prove every each in @frontier(at) { before.frontier(at).has(each) }
+  prove every each in before.frontier(at) { each == lead or @frontier(at).has(each) }
+  prove every place: Place {
+    if @is_pending(place) { before.is_pending(place) }
+  }
+
+  prove every place: Place {
+    if before.is_pending(place) {
+      @is_pending(place) or (place.segment == at and @stored(at).covers(@key, lead, place.mark))
+    }
+  }
+
+  proof if @is_as_read { leader_is_best(before, at, lead) }
+  (lead, best)
+}
+
+inline fn Search.note_suggested(edit self, at: Size, name: Lead) {
+  proved require @is_sound() and name.node is none
+  proved require @walks.get(at) is some(walk) and walk.last_suggested != name.mark.rank
+  proved require if @is_as_read { @is_taken(at, name) }
+  claim @is_sound() and @is_complete()
+  claim @suggested == old @suggested + [Place { segment: at, mark: name.mark }]
+
+  spec before = self
+  spec place = Place { segment: at, mark: name.mark }
+  proof if @is_as_read { is_suggested_once(self, at, name) }
+  @walks[at].last_suggested = name.mark.rank
+  @suggested = proof_only(@suggested + [place])
+  prove every other in 0..@walks.size { @frontier(other) == before.frontier(other) }
+  prove every other: Place { @is_pending(other) == before.is_pending(other) }
+  proof if @is_as_read {
+    prove every other in 0..@walks.size {
+      every lead in @frontier(other) { @may_be_kept(other, lead) }
+    } by {
+      still_comes_next(before, self, place, other, lead)
+    }
+  }
 }
 
 // Returns which walk has the best lead. The marks say which have the best score, so shows are only
 // read to settle a tie.
 fn Search.most_promising(edit self) -> Size? {
+  proved require @is_sound() and @is_complete()
+  claim if succeeds {
+    @is_sound() and @is_complete() and (not @is_as_read or old @is_as_read)
+  }
+
+  claim if succeeds and result is none { @is_exhausted() }
+  claim if succeeds and @is_as_read and result is some(at) { @is_leader(at) }
+
   var leader: Size? = none, best_score = Int.min_value(), is_tied = false
   for at, walk in @walks {
+    invariant leader is not some(first) or (first < at and @top(first)?.mark.score == best_score)
+    invariant every other in 0..at {
+      if @top(other) is some(place) {
+        leader is some(first)
+          and (place.mark.score < best_score
+            or (place.mark.score == best_score and (other == first or (is_tied and other > first))))
+      }
+    }
+
     score = walk.frontier.peek()?.mark.score else continue
     if leader is none or score > best_score {
       (leader, best_score, is_tied) = (at, score, false)
@@ -129,17 +379,69 @@ fn Search.most_promising(edit self) -> Size? {
     }
   }
 
-  var winner = try leader
-  if not is_tied { return winner }
+  first = try leader
+  if is_tied { return @settle_tie(first, best_score) }
 
-  for at in winner..@walks.size {
-    mark = @walks[at].frontier.peek()?.mark else continue
-    if mark.score != best_score { continue }
-    if @walks[at].best is none { @walks[at].best = @read_show(at, mark.rank) }
-    if not @walks[winner].best_show().outranks(@walks[at].best_show()) { winner = at }
+  proof if @is_as_read { tops_go_by_score(self) }
+  first
+}
+
+// `first` is the first walk whose lead has the best score.
+fn Search.settle_tie(edit self, first: Size, score: Int) -> Size {
+  proved require @is_sound() and @is_complete() and @top(first)?.mark.score == score
+  proved require every other in 0..@walks.size {
+    if @top(other) is some(place) {
+      place.mark.score < score or (place.mark.score == score and other >= first)
+    }
   }
 
+  claim if succeeds {
+    @is_sound() and @is_complete() and (not @is_as_read or old @is_as_read)
+  }
+
+  claim if succeeds and @is_as_read { @is_leader(result) }
+
+  var winner = first
+  for at in first..@walks.size {
+    invariant @is_sound() and @is_complete() and @has_tops_of(old self)
+    invariant @top(winner)?.mark.score == score and (at > first or winner == first)
+    invariant if @is_as_read {
+      every other in 0..at {
+        if @top(other)?.mark.score == score { not @is_ahead(other, winner) }
+      }
+    }
+
+    mark = @walks[at].frontier.peek()?.mark else continue
+    if mark.score != score { continue }
+    spec before = self
+    @read_best(at)
+    prove every a in 0..at + 1 { @is_ahead(a, winner) == before.is_ahead(a, winner) }
+    spec earlier = winner
+    if not @walks[winner].best_show().outranks(@walks[at].best_show()) { winner = at }
+    proof if @is_as_read {
+      prove @is_ahead(earlier, at) == (winner != at)
+      prove every other in 0..at + 1 {
+        if @top(other)?.mark.score == score { not @is_ahead(other, winner) }
+      } by {
+        tops_are_ordered(self, other, earlier, at)
+      }
+    }
+  }
+
+  proof if @is_as_read { tops_go_by_score(self) }
   winner
+}
+
+inline fn Search.read_best(edit self, at: Size) {
+  proved require @is_sound() and @is_complete()
+  claim if succeeds { @is_sound() and @is_complete() and @has_tops_of(old self) }
+
+  if @walks[at].best is none and @walks[at].frontier.peek() is some(lead) {
+    spec before = self
+    @walks[at].best = @read_show(at, lead.mark.rank)
+    prove every other in 0..@walks.size { @frontier(other) == before.frontier(other) }
+    prove every place: Place { @is_pending(place) == before.is_pending(place) }
+  }
 }
 
 fn Walk.best_show(self) -> read Ranked { @best else panic("a tied show has been read") }
