@@ -57,3 +57,21 @@ pub spec fn Catalog.are_the_best(self, key: [u8], limit: Int, suggested: [Place]
       }
     }
 }
+
+// How many replaced shows of a segment a search has to get past, if it ends at `cutoff`, or else
+// runs out of shows.
+pub spec fn Catalog.waste(self, key: [u8], cutoff: Place?, segment: Int) -> Int {
+  range_list(0, 1 << 32).count(rank => @wastes(key, cutoff, segment, rank))
+}
+
+pub spec fn Catalog.wastes(self, key: [u8], cutoff: Place?, segment: Int, rank: Int) -> Bool {
+  any place: Place {
+    place.segment == segment and place.mark.rank == rank and @is_waste(key, cutoff, place)
+  }
+}
+
+pub spec fn Catalog.is_waste(self, key: [u8], cutoff: Place?, place: Place) -> Bool {
+  @matches(key, place)
+    and @replaced.has(place)
+    and (cutoff is not some(last) or @outranks(place, last))
+}

@@ -69,6 +69,12 @@ fn add(folder: Path, file: cli.File?) {
 }
 
 fn suggest(folder: Path, prefix: Str, limit: Count) {
+  claim before waste.record(_, amounts) {
+    last store.suggest returned found and identical(amounts, found.waste)
+  }
+
+  claim if succeeds { waste.record.calls.size == 1 }
+
   outcome = store.suggest(folder, prefix, limit)
   io.write_stdout(outcome.shows.map(show => "{show.score}\t{show.id}\t{show.title}\n").join(""))
 

@@ -9,7 +9,7 @@ import ./replaced
 import ./segment { Segment, Stored }
 import ./shows { Ranked, Show, search_key }
 
-part proofs/search
+part proofs/search, proofs/waste
 
 pub data Outcome {
   shows: List<Show>,
@@ -74,6 +74,12 @@ fn Search.run(edit self) -> Outcome {
       and @are_suggested(result.shows)
   }
 
+  claim if succeeds and @is_as_read and @segments.all_distinct(segment => segment.summary.number) {
+    every at, segment in @segments {
+      result.waste.get(segment.summary.number) == (old @catalog).waste(old @key, @cutoff(), at)
+    }
+  }
+
   // The newest segments have the fewest stale shows, so they raise the floor soonest.
   for at in reverse 0..@segments.size {
     invariant @is_sound() and @suggested.is_empty() and @floor.limit == old @floor.limit
@@ -88,20 +94,36 @@ fn Search.run(edit self) -> Outcome {
   }
 
   var shows = List<Show>()
-  loop {
+  var cutoff: Ranked? = none
+  while shows.size < @floor.limit {
     invariant @is_sound() and @is_complete() and @floor.limit == old @floor.limit
-    invariant shows.size < @floor.limit and (not @is_as_read or @are_suggested(shows))
+    invariant shows.size <= @floor.limit and (cutoff is none) == (shows.size < @floor.limit)
+    invariant if @is_as_read { @are_suggested(shows) and @is_cutoff(cutoff) }
 
     next = @next_show() else break
     shows.push(next.show)
-    if shows.size == @floor.limit {
-      proof if @is_as_read { best_are_found(self) }
-      return Outcome { shows, waste: @waste_before(next) }
-    }
+    if shows.size == @floor.limit { cutoff = next }
   }
 
   proof if @is_as_read { best_are_found(self) }
-  Outcome { shows, waste: @waste_before(none) }
+  waste = @waste_before(cutoff)
+  Outcome { shows, waste: by_number(@segments, waste) }
+}
+
+fn by_number(segments: [Segment], amounts: [Size]) -> Map<Size, Size> {
+  proved require amounts.size == segments.size
+  claim if segments.all_distinct(segment => segment.summary.number) {
+    every at, segment in segments { result.get(segment.summary.number) == amounts[at] }
+  }
+
+  var waste = Map<Size, Size>()
+  for at, segment in segments { waste[segment.summary.number] = amounts[at] }
+  waste
+}
+
+// The last suggestion, unless the search ran out of shows.
+spec fn Search.cutoff(self) -> Place? {
+  if @suggested.size == @floor.limit { @suggested.last() } else { none }
 }
 
 // Whether these are the shows at the places that have been suggested.
@@ -117,6 +139,8 @@ const usual_stale_count = 2048
 // A replaced show that a search has come across. It may have come across others of its names too.
 // `show` has its segment's index and then its rank, in 32 bits each.
 data Stale { score: Int, show: u64 }
+
+fn segment_of(show: u64) -> Size { Size(show >> 32) }
 
 fn Stale.at(place: Place) -> Stale {
   claim result.place() == place
@@ -446,31 +470,159 @@ inline fn Search.read_best(edit self, at: Size) {
 
 fn Walk.best_show(self) -> read Ranked { @best else panic("a tied show has been read") }
 
-// Counts each segment's stale shows that outrank the last suggestion, or all if there's no last.
-fn Search.waste_before(edit self, last: read Ranked?) -> Map<Size, Size> {
+// Counts each segment's stale shows that outrank the cutoff, or all if there's none.
+fn Search.waste_before(edit self, cutoff: Ranked?) -> List<Size> {
+  proved require if @is_as_read { @is_finished() and @is_cutoff(cutoff) }
+  claim if succeeds {
+    result.size == @segments.size and (not @is_as_read or old @is_as_read)
+  }
+
+  claim if succeeds and @is_as_read {
+    every at, amount in result { amount == @catalog.waste(@key, @cutoff(), at) }
+  }
+
   var passed = List<u64>(), tied = List<u64>()
   passed.reserve(@stale.size)
-  for each in @stale {
-    if last is not some(cutoff) or each.score > cutoff.show.score {
+  for done, each in @stale {
+    invariant every show: u64 {
+      passed.has(show)
+        == any other in @stale[..done] { other.show == show and is_above(other, cutoff) }
+    }
+
+    invariant every show: u64 {
+      tied.has(show)
+        == any other in @stale[..done] { other.show == show and cutoff?.show.score == other.score }
+    }
+
+    prove @stale[..done + 1] == @stale[..done] + [each]
+    if is_above(each, cutoff) {
       passed.push(each.show)
-    } else if each.score == cutoff.show.score {
+    } else if cutoff?.show.score == each.score {
       tied.push(each.show)
     }
   }
 
-  var waste = List.filled(@segments.size, Size(0))
-  for show in without_repeats(passed) { waste[Size(show >> 32)] += 1 }
-  if last is some(cutoff) {
-    for shows in without_repeats(tied).chunks_by(show => show >> 32) {
-      at = Size(shows[0] >> 32)
-      waste[at] += shows.partition_point(show => @read_show(at, u32.wrap(show)).outranks(cutoff))
+  spec (above, level) = (passed, tied)
+  if cutoff is some(last) {
+    shows = without_repeats(tied)
+    passed.append(@outranking(shows, last))
+  }
+
+  shows = without_repeats(passed)
+  proof if @is_as_read {
+    prove every show: u64 {
+      shows.has(show)
+        == (above.has(show)
+          or (level.has(show) and cutoff is some(ranked) and @is_before(show, ranked)))
+    }
+
+    waste_is_found(old self, cutoff, above, level, shows)
+    prove every at in 0..@segments.size {
+      shows.count(show => segment_of(show) == at) == @catalog.waste(@key, @cutoff(), at)
+    } by {
+      waste_is_counted(@catalog, @key, @cutoff(), shows, at)
     }
   }
 
-  Map.of_pairs(List.filled_by(waste.size, at => (@segments[at].summary.number, waste[at])))
+  var waste = List.filled(@segments.size, Size(0))
+  for done, show in shows {
+    invariant waste.size == @segments.size
+    invariant every at, amount in waste {
+      amount == shows[..done].count(each => segment_of(each) == at)
+    }
+
+    waste[segment_of(show)] += 1
+  }
+
+  waste
+}
+
+fn is_above(stale: Stale, cutoff: Ranked?) -> Bool {
+  cutoff is not some(last) or stale.score > last.show.score
+}
+
+// Returns those that outrank the cutoff, which are the first few of each segment's.
+fn Search.outranking(edit self, shows: [u64], cutoff: Ranked) -> List<u64> {
+  proved require is_rising(shows)
+  proved require if @is_as_read { @catalog.describes(@segments) }
+  claim if succeeds and @is_as_read {
+    old @is_as_read and every show: u64 {
+      result.has(show) == (shows.has(show) and @is_before(show, cutoff))
+    }
+  }
+
+  var found = List<u64>(), start = 0
+  while start < shows.size {
+    invariant 0 <= start <= shows.size
+    invariant if @is_as_read {
+      old @is_as_read and every show: u64 {
+        found.has(show) == (shows[..start].has(show) and @is_before(show, cutoff))
+      }
+    }
+
+    at = segment_of(shows[start])
+    end = start + shows[start..].partition_point(show => segment_of(show) <= at)
+    prove every show in shows[start..end] { segment_of(show) == at }
+    count = @count_outranking(at, shows[start..end], cutoff)
+    found.extend(shows[start..end][..count])
+    prove shows[..end] == shows[..start] + shows[start..end]
+    prove if @is_as_read {
+      every show: u64 {
+        shows[start..end][..count].has(show)
+          == (shows[start..end].has(show) and @is_before(show, cutoff))
+      }
+    }
+
+    start = end
+  }
+
+  found
+}
+
+// A binary search of one segment's shows, which reads few of them.
+fn Search.count_outranking(edit self, at: Size, shows: [u64], cutoff: Ranked) -> Size {
+  proved require is_rising(shows) and every show in shows { segment_of(show) == at }
+  proved require if @is_as_read { @catalog.describes(@segments) }
+  claim if succeeds { result <= shows.size }
+  claim if succeeds and @is_as_read {
+    old @is_as_read and every index, show in shows { @is_before(show, cutoff) == (index < result) }
+  }
+
+  var low: Size = 0, high = shows.size
+  while low < high {
+    invariant low <= high <= shows.size
+    invariant if @is_as_read {
+      old @is_as_read
+        and (every index in 0..low { @is_before(shows[index], cutoff) })
+        and every index in high..shows.size { not @is_before(shows[index], cutoff) }
+    }
+
+    middle = low + (high - low) / 2
+    outranks = @read_show(at, u32.wrap(shows[middle])).outranks(cutoff)
+    proof if @is_as_read {
+      prove outranks == @is_before(shows[middle], cutoff)
+      prove every index in 0..shows.size {
+        if index <= middle and outranks { @is_before(shows[index], cutoff) }
+      } by {
+        earlier_is_before(self, shows[index], shows[middle], cutoff)
+      }
+
+      prove every index in 0..shows.size {
+        if index >= middle and @is_before(shows[index], cutoff) { outranks }
+      } by {
+        earlier_is_before(self, shows[middle], shows[index], cutoff)
+      }
+    }
+
+    if outranks { low = middle + 1 } else { high = middle }
+  }
+
+  low
 }
 
 fn without_repeats(take shows: List<u64>) -> List<u64> {
+  claim is_rising(result) and every show: u64 { result.has(show) == shows.has(show) }
+
   numbers.sort_u64s(edit shows)
   shows.dedup()
   shows

@@ -34,22 +34,59 @@ fn counts_in(file: io.File) -> Waste {
 
 // Adds one search's waste, which has an amount for the number of each segment that it searched.
 pub fn record(folder: Path, searched: Map<Size, Size>) {
+  claim before save(_, saved) {
+    last counts_in returned had and saved.is_sum_of(had, searched)
+  }
+
+  claim if succeeds {
+    save returned _ or every _, amount in searched { amount == 0 }
+  }
+
   if searched.all((_, amount) => amount == 0) { return }
 
   file = io.open_to_write("{folder}/waste", durable: false)
   file.lock()
   var waste = counts_in(file)
   waste.add(searched)
+  save(file, waste)
+  file.close()
+}
+
+fn save(file: io.File, waste: Waste) {
   var writer = blocks.Writer(file_number)
   _ = writer.add(waste)
   file.write_at(0, writer.finish())
-  file.close()
+}
+
+// Each count goes up by just the search's waste, and only one that's older than it is forgotten.
+spec fn Waste.is_sum_of(self, had: Waste, searched: Map<Size, Size>) -> Bool {
+  every number: Size {
+    is_gone = not searched.has(number) and any other, _ in searched { other > number }
+    @of_segment(number)
+      == if is_gone { 0 } else { had.of_segment(number) + (searched.get(number) else 0) }
+  }
 }
 
 // Also forgets the segments that had been merged away before the search. Those with higher numbers
 // than it saw were sealed since, so their counts stay.
 fn Waste.add(edit self, searched: Map<Size, Size>) {
+  claim @is_sum_of(old self, searched)
+
   newest = searched.keys().max() else return
   @by_segment.retain((number, _) => searched.has(number) or number > newest)
-  for number, amount in searched { @by_segment.get_or_insert(number, 0) += amount }
+  prove searched.has(newest) and every number, _ in searched { number <= newest }
+  spec kept = self
+  prove every number: Size {
+    kept.of_segment(number)
+      == if searched.has(number) or number > newest { (old self).of_segment(number) } else { 0 }
+  }
+
+  for number, amount in searched {
+    invariant every each: Size {
+      @of_segment(each)
+        == kept.of_segment(each) + if _rest.has(each) { 0 } else { searched.get(each) else 0 }
+    }
+
+    @by_segment.get_or_insert(number, 0) += amount
+  }
 }

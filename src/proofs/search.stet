@@ -6,7 +6,7 @@
 part of search
 
 spec fn Stale.place(self) -> Place {
-  Place { segment: Size(@show >> 32), mark: Mark { score: @score, rank: u32.wrap(@show) } }
+  Place { segment: segment_of(@show), mark: Mark { score: @score, rank: u32.wrap(@show) } }
 }
 
 spec fn Search.stored(self, at: Int) -> Stored {
@@ -344,11 +344,6 @@ spec fn Search.is_finished(self) -> Bool {
     and @is_sound()
     and @is_complete()
     and (@suggested.size == @floor.limit or (@suggested.size < @floor.limit and @is_exhausted()))
-}
-
-// The last suggestion, unless the search ran out of shows.
-spec fn Search.cutoff(self) -> Place? {
-  if @suggested.size == @floor.limit { @suggested.last() } else { none }
 }
 
 proof fn pending_is_past_the_cutoff(search: Search, place: Place) {
