@@ -1,7 +1,7 @@
 // The changes that will go in one segment, packed in a single buffer, and put in order there.
 import ./packed
 import ./records { Head, Name }
-import ./shows { Change }
+import ./shows { Change, Id }
 import ./sorting { Piece, Span, lookahead }
 
 // Each record comes after a slot of four bytes, which ends up holding its rank. A change is known
@@ -164,6 +164,8 @@ inline fn id_span(bytes: [u8], position: Size) -> Span {
 }
 
 inline fn id_at(bytes: [u8], position: Size) -> [u8] {
+  claim id_in(bytes, position) == Id { bytes: result }
+
   id = id_span(bytes, position)
   bytes[id.start..id.start + id.size]
 }
@@ -201,11 +203,23 @@ pub inline fn Settled.visit(edit self, rank: Size, see: fn([u8], Span, Int)) -> 
 
 pub data RankedId { id: [u8], rank: u32 }
 
-pub fn Settled.size(self) -> Size { @by_id.size }
+pub spec fn Settled.ids(self) -> [Id] { @by_id.map(position => id_in(@bytes, Int(position))) }
+
+spec fn id_in(bytes: [u8], position: Int) -> Id {
+  Id { bytes: packed.first_run(bytes[min(max(position, 0) + slot_size, bytes.size)..]) }
+}
+
+pub fn Settled.size(self) -> Size {
+  claim result == @ids().size
+
+  @by_id.size
+}
 
 // Returns the id that's at this index in the order of their bytes. Its rank is only right once
 // `visit` has been to its record.
 pub inline fn Settled.id(self, index: Size) -> RankedId {
+  claim @ids().get(index) == Id { bytes: result.id }
+
   if @by_id.get(index + lookahead) is some(later) { prefetch(@bytes, Size(later)) }
   position = Size(@by_id[index])
   RankedId { id: id_at(@bytes, position), rank: @bytes.load_le32(position) }

@@ -55,9 +55,19 @@ pub inline fn Lookup.has(edit self, file: Reader, edit window: Window, rank: u32
 }
 
 // All of one segment's bits, for a writer to change.
-pub type Ranks { bits: List<u8>, size: Size, pub readonly count: Size }
+pub type Ranks { bits: List<u8>, pub readonly size: Size, pub readonly count: Size }
+
+pub spec fn Ranks.is_set(self, rank: Int) -> Bool {
+  rank >= 0 and @bits.get(rank / 8) is some(byte) and (byte >> (rank % 8)) & 1 == 1
+}
+
+pub spec fn Ranks.is_counted(self) -> Bool {
+  @count == range_list(0, @size).count(rank => @is_set(rank))
+}
 
 pub fn Ranks.none_of(size: Size) -> Ranks {
+  claim result.size == size and result.is_counted() and every rank: Int { not result.is_set(rank) }
+
   Ranks { bits: List.filled(size.ceil_div(ranks_per_page) * page_size, 0), size, count: 0 }
 }
 
@@ -71,13 +81,40 @@ pub fn Ranks.read(file: Reader, edit window: Window, saved: Saved) -> Ranks {
   ranks
 }
 
-pub fn Ranks.is_full(self) -> Bool { @count == @size }
+pub fn Ranks.is_full(self) -> Bool {
+  claim if @is_counted() {
+    result == every rank in 0..@size { @is_set(rank) }
+  }
 
-pub inline fn Ranks.has(self, rank: Size) -> Bool { has_bit(@bits, rank) }
+  @count == @size
+}
+
+pub inline fn Ranks.has(self, rank: Size) -> Bool {
+  claim result == @is_set(rank)
+
+  has_bit(@bits, rank)
+}
 
 pub inline fn Ranks.add(edit self, rank: Size) {
+  claim @size == old @size
+  claim every other: Int {
+    @is_set(other) == (other == rank or (old self).is_set(other))
+  }
+
+  claim if rank < @size and (old self).is_counted() { @is_counted() }
+
+  spec before = self
   @count += Int(not @has(rank))
   @bits[rank / 8] |= u8(1 << (rank % 8))
+  prove every other: Int { @is_set(other) == (other == rank or before.is_set(other)) }
+  proof if rank < @size {
+    count_differs_at(
+      range_list(0, @size),
+      rank,
+      other => @is_set(other),
+      other => before.is_set(other),
+    )
+  }
 }
 
 pub fn Ranks.write(self, edit writer: Writer) {

@@ -1,45 +1,286 @@
 // Works out which changes in the older segments a new batch replaces.
 import ./changes { Settled }
+import ./ids { Index }
 import ./replaced
 import ./segment { Segment }
+import ./shows { Id, Mention }
 
-// A segment as a writer sees it. Of all the changes to one id in a store's segments, each is marked
-// as replaced if a newer one has ever been added.
+part proofs/replacing
+
+// A segment as a writer sees it.
 pub type Listed { pub segment: Segment, pub replaced: replaced.Ranks }
+
+// A proof can't see files. So it takes any table of the rank that each id has in each segment, by
+// that segment's number, and notes in `is_as_read` whether each read has agreed with it. No code
+// can read the table, so what's proved for each one is true of the one that the files hold.
+pub type RankTable = SpecMap<(Int, Id), Size>
+
+pub spec fn Listed.rank_of(self, ranks: RankTable, id: Id) -> Size? {
+  ranks.get((Int(@segment.summary.number), id))
+}
+
+pub spec fn Listed.mention(self, ranks: RankTable, id: Id) -> Mention {
+  rank = @rank_of(ranks, id) else return :absent
+  if rank < @segment.summary.shows { :listed } else { :withdrawn }
+}
+
+// Whether it has a change to this id that isn't marked as replaced.
+pub spec fn Listed.is_current(self, ranks: RankTable, id: Id) -> Bool {
+  @rank_of(ranks, id) is some(rank) and not @replaced.is_set(rank)
+}
+
+// Whether each id has a bit of its own, and the bits have been counted right.
+pub spec fn Listed.has_bits(self, ranks: RankTable) -> Bool {
+  @replaced.is_counted()
+    and @replaced.size == @segment.summary.shows + @segment.summary.withdrawals
+    and (every id: Id {
+      if @rank_of(ranks, id) is some(rank) { rank < @replaced.size }
+    })
+    and every a: Id {
+      every b: Id {
+        if @rank_of(ranks, a) is some(rank) and @rank_of(ranks, b) == rank { a == b }
+      }
+    }
+}
+
+// Whether each change that has a newer one is marked.
+pub spec fn hides_older(segments: [Listed], ranks: RankTable) -> Bool {
+  (every listed in segments { listed.has_bits(ranks) }) and every id: Id {
+    every newer, listed in segments {
+      every at in 0..newer {
+        if listed.rank_of(ranks, id) is not none { not segments[at].is_current(ranks, id) }
+      }
+    }
+  }
+}
+
+// Whether these are the same segments, with no change marked since but those to these ids.
+pub spec fn marks_only(now: [Listed], before: [Listed], ranks: RankTable, ids: [Id]) -> Bool {
+  now.size == before.size and every at, listed in now { listed.marks_only(before[at], ranks, ids) }
+}
+
+pub spec fn Listed.marks_only(self, before: Listed, ranks: RankTable, ids: [Id]) -> Bool {
+  @segment.summary == before.segment.summary and @has_bits(ranks) and every id: Id {
+    if @is_current(ranks, id) != before.is_current(ranks, id) {
+      ids.has(id) and not @is_current(ranks, id)
+    }
+  }
+}
+
+pub spec fn marks_all(segments: [Listed], ranks: RankTable, ids: [Id]) -> Bool {
+  every listed in segments {
+    every id in ids { not listed.is_current(ranks, id) }
+  }
+}
+
+pub spec fn as_ids(ids: [[u8]]) -> [Id] { ids.map(bytes => Id { bytes }) }
+
+pub spec fn are_sorted(ids: [Id]) -> Bool {
+  every later in 0..ids.size {
+    every at in 0..later { ids[at].bytes <= ids[later].bytes }
+  }
+}
+
+// An id that a segment mentions, by its index among those that were looked up.
+pub data Hit { index: Size, rank: Size }
+
+pub spec fn Listed.has_hits(self, ranks: RankTable, ids: [Id], hits: [Hit]) -> Bool {
+  (every hit in hits {
+    ids.get(hit.index) is some(id) and @rank_of(ranks, id) == hit.rank
+  })
+    and every index, id in ids {
+      if @rank_of(ranks, id) is not none {
+        any hit in hits { hit.index == index }
+      }
+    }
+}
+
+// The index is only relied on for ids that are sorted.
+pub fn Listed.look_up(
+  self,
+  edit index: Index,
+  ids: [[u8]],
+  ranks: ProofOnly<RankTable>,
+  edit is_as_read: ProofOnly<Bool>,
+) -> List<Hit> {
+  claim if is_as_read { old is_as_read }
+  claim if succeeds and is_as_read and are_sorted(as_ids(ids)) {
+    @has_hits(ranks, as_ids(ids), result)
+  }
+
+  var hits = List<Hit>()
+  @segment.find_ids(edit index, ids, (at, rank) => hits.push(Hit { index: at, rank }))
+  is_as_read =
+    proof_only(is_as_read and (not are_sorted(as_ids(ids)) or @has_hits(ranks, as_ids(ids), hits)))
+  hits
+}
 
 // This many ids are looked up at a time, which keeps them in the processor's cache.
 const lot_size = 1024
 
 // Marks the newest change to each of the batch's ids. Any older ones are marked already.
-pub fn mark_replaced(edit older: [Listed], batch: Settled) {
-  var indexes =
-    older.map(listed => if listed.replaced.is_full() { none } else { some(listed.segment.ids()) })
+pub fn mark_replaced(
+  edit older: [Listed],
+  batch: Settled,
+  ranks: ProofOnly<RankTable>,
+  edit is_as_read: ProofOnly<Bool>,
+) {
+  proved require if is_as_read { hides_older(older, ranks) and are_sorted(batch.ids()) }
+  claim if is_as_read { old is_as_read }
+  claim if succeeds and is_as_read {
+    marks_all(older, ranks, batch.ids()) and marks_only(older, old older, ranks, batch.ids())
+  }
+
+  var indexes = List<Index?>()
+  for listed in older {
+    invariant every at, index in indexes {
+      index is not none or older.get(at)?.replaced.is_full() == true
+    }
+
+    indexes.push(if listed.replaced.is_full() { none } else { listed.segment.ids() })
+  }
+
+  prove if is_as_read { has_indexes(older, ranks, indexes) }
   if indexes.all(index => index is none) { return }
 
-  var ids = List<[u8]>()
-  for start in 0..batch.size() by lot_size {
-    ids.clear()
-    for at in start..min(start + lot_size, batch.size()) { ids.push(batch.id(at).id) }
-    for at in reverse 0..older.size {
-      edit index = indexes[at] else continue
-      edit listed = older[at]
-      var is_found = [false; lot_size], found_any = false
-      listed.segment.find_ids(edit index, ids, (found, rank) => {
-        listed.replaced.add(rank)
-        (is_found[found], found_any) = (true, true)
-      })
+  var lot = List<[u8]>(), start = 0
+  while start < batch.size() {
+    invariant 0 <= start <= batch.ids().size and (not is_as_read or old is_as_read)
+    invariant if is_as_read {
+      has_indexes(older, ranks, indexes)
+        and marks_all(older, ranks, batch.ids()[..start])
+        and marks_only(older, old older, ranks, batch.ids())
+    }
 
-      if found_any { remove_found(edit ids, is_found) }
+    end = min(start + lot_size, batch.size())
+    lot.clear()
+    for at in start..end {
+      invariant as_ids(lot) == batch.ids()[start..at]
+
+      lot.push(batch.id(at).id)
+    }
+
+    spec before = older
+    proof if is_as_read { older_stay_hidden(older, old older, ranks, batch.ids()) }
+    mark_lot(edit older, edit indexes, edit lot, ranks, edit is_as_read)
+    proof if is_as_read {
+      lot_is_marked(older, before, old older, ranks, batch.ids(), start, end)
+    }
+
+    start = end
+  }
+}
+
+// A segment whose changes have all been replaced needs no index.
+spec fn has_indexes(segments: [Listed], ranks: RankTable, indexes: [Index?]) -> Bool {
+  indexes.size == segments.size and every at, listed in segments {
+    if indexes[at] is none {
+      every id: Id { not listed.is_current(ranks, id) }
     }
   }
 }
 
-fn remove_found(edit ids: List<[u8]>, is_found: [Bool]) {
-  var kept = 0
-  for at in 0..ids.size {
-    ids[kept] = ids[at]
+// Starts with the newest segment, and drops each id from the lot once it has been found.
+fn mark_lot(
+  edit older: [Listed],
+  edit indexes: [Index?],
+  edit lot: List<[u8]>,
+  ranks: ProofOnly<RankTable>,
+  edit is_as_read: ProofOnly<Bool>,
+) {
+  spec ids = as_ids(old lot)
+  proved require if is_as_read {
+    hides_older(older, ranks) and has_indexes(older, ranks, indexes) and are_sorted(ids)
+  }
+
+  claim if is_as_read { old is_as_read }
+  claim if succeeds and is_as_read {
+    marks_all(older, ranks, ids)
+      and marks_only(older, old older, ranks, ids)
+      and has_indexes(older, ranks, indexes)
+  }
+
+  for at in reverse 0..older.size {
+    invariant not is_as_read or old is_as_read
+    invariant if is_as_read {
+      marks_only(older, old older, ranks, ids)
+        and has_indexes(older, ranks, indexes)
+        and are_sorted(as_ids(lot))
+        and (every id in as_ids(lot) { ids.has(id) })
+        and every other, listed in older {
+          every id in ids {
+            if listed.is_current(ranks, id) { other < at and as_ids(lot).has(id) }
+          }
+        }
+    }
+
+    spec (before, sought) = (older, as_ids(lot))
+    edit index = indexes[at] else continue
+    hits = older[at].look_up(edit index, lot, ranks, edit is_as_read)
+    if hits.is_empty() { continue }
+
+    older[at].mark(hits, ranks, proof_only(sought))
+    remove_found(edit lot, hits)
+    proof if is_as_read {
+      older_stay_hidden(before, old older, ranks, ids)
+      prove every id in sought {
+        as_ids(lot).has(id) or before[at].rank_of(ranks, id) is not none
+      }
+    }
+  }
+}
+
+fn Listed.mark(edit self, hits: [Hit], ranks: ProofOnly<RankTable>, ids: ProofOnly<List<Id>>) {
+  spec is_ready = (old self).has_bits(ranks) and (old self).has_hits(ranks, ids, hits)
+  claim if is_ready {
+    @marks_only(old self, ranks, ids) and every id in ids { not @is_current(ranks, id) }
+  }
+
+  for done, hit in hits {
+    invariant @replaced.size == old @replaced.size and (not is_ready or @replaced.is_counted())
+    invariant every rank: Int {
+      @replaced.is_set(rank)
+        == ((old @replaced).is_set(rank) or any each in hits[..done] { each.rank == rank })
+    }
+
+    prove hits[..done + 1] == hits[..done] + [hit]
+    @replaced.add(hit.rank)
+  }
+}
+
+fn remove_found(edit lot: List<[u8]>, hits: [Hit]) {
+  spec ids = as_ids(old lot)
+  claim every id in as_ids(lot) { ids.has(id) }
+  claim every index, id in ids {
+    as_ids(lot).has(id) or any hit in hits { hit.index == index }
+  }
+
+  claim if are_sorted(ids) { are_sorted(as_ids(lot)) }
+
+  var is_found = [false; lot_size], kept = 0
+  for hit in hits {
+    invariant every index in 0..lot_size {
+      if is_found[index] {
+        any each in hits { each.index == index }
+      }
+    }
+
+    is_found[hit.index] = true
+  }
+
+  for at in 0..lot.size {
+    invariant 0 <= kept <= at and lot.size == ids.size and as_ids(lot)[at..] == ids[at..]
+    invariant as_ids(lot)[..kept] == not_found(ids, is_found, at)
+
+    spec earlier = as_ids(lot)
+    prove earlier[at] == earlier[at..][0] and ids[at] == ids[at..][0]
+    lot[kept] = lot[at]
+    prove as_ids(lot) == earlier.with_item_at(kept, ids[at])
+    prove as_ids(lot)[at + 1..] == earlier[at..][1..]
     kept += Int(not is_found[at])
   }
 
-  ids.truncate(kept)
+  lot.truncate(kept)
+  prove as_ids(lot) == not_found(ids, is_found, ids.size)
+  proof not_found_are_kept(ids, is_found, ids.size)
 }

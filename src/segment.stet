@@ -102,6 +102,10 @@ pub fn Segment.open(path: Path, summary: Summary) -> Segment {
   Segment { summary, file }
 }
 
+pub fn Segment.open_in(folder: Path, summary: Summary) -> Segment {
+  Segment.open("{folder}/{summary.file_name()}", summary)
+}
+
 // For proofs, what a segment's file holds: its blocks, its tree's names, and its shows by rank.
 pub spec data Stored { contents: Contents, names: List<Item>, shows: List<Ranked> }
 

@@ -18,6 +18,9 @@ pub fn Change.id(self) -> Str {
   }
 }
 
+// For claims about every id.
+pub spec data Id { bytes: List<u8> }
+
 // What a segment says about an id.
 pub type Mention = absent | listed | withdrawn
 

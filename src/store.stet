@@ -6,12 +6,11 @@ import file_trees
 import io
 import ./blocks { Window }
 import ./changes { Changes, Settled }
+import ./layers { Layers, is_newest_saved, is_saved }
 import ./legacy/search as legacy_search
 import ./legacy/segment as legacy
 import ./manifest { Manifest }
 import ./merging
-import ./replaced
-import ./replacing { Listed }
 import ./search { Outcome }
 import ./segment { Segment, Summary }
 import ./waste
@@ -32,10 +31,6 @@ fn read_manifest(folder: Path) -> Manifest {
   open_manifest(folder, edit window).manifest
 }
 
-fn open_segment(folder: Path, summary: Summary) -> Segment {
-  Segment.open("{folder}/{summary.file_name()}", summary)
-}
-
 fn open_legacy(folder: Path, summary: Summary) -> legacy.Segment {
   legacy.Segment.open("{folder}/{summary.file_name()}", summary)
 }
@@ -54,51 +49,31 @@ pub fn create(folder: Path) {
   manifest.save(folder, Manifest { segments: [], is_legacy: false }, [])
 }
 
-// Opens the segments, oldest first, once a legacy store has been converted. The caller holds the
-// lock.
-fn open_for_writing(folder: Path) -> List<Listed> {
-  var window = Window(), segments = List<Listed>()
+// Opens the segments, once a legacy store has been converted. The caller holds the lock.
+fn open_for_writing(folder: Path) -> Layers {
+  var window = Window()
   opened = open_manifest(folder, edit window)
   if opened.manifest.is_legacy { return convert(folder, opened.manifest) }
-
-  for at, saved in opened.bits() {
-    segment = open_segment(folder, opened.manifest.segments[at])
-    segments.push(Listed {
-      segment,
-      replaced: replaced.Ranks.read(opened.file, edit window, saved),
-    })
-  }
-
-  segments
+  Layers.open(folder, opened, edit window)
 }
 
 // Gives each legacy segment a successor with the same number and changes, which then take their
 // places all at once.
-fn convert(folder: Path, old_manifest: Manifest) -> List<Listed> {
+fn convert(folder: Path, old_manifest: Manifest) -> Layers {
   claim before publish(_, successors) {
-    successors.size == old_manifest.segments.size
-      and every listed in successors { is_saved(listed) }
+    successors.listed.size == old_manifest.segments.size
+      and every summary in successors.summaries() { is_saved(summary) }
   }
 
-  var segments = List<Listed>()
+  var segments = Layers()
   for summary in old_manifest.segments {
     batch = open_legacy(folder, summary).packed_changes().settle()
-    replacing.mark_replaced(edit segments, batch)
-    segments.push(save_segment(folder, summary.number, batch, is_converted: true))
+    segments = segments.with_batch(folder, summary.number, batch, is_converted: true)
   }
 
   publish(folder, segments)
   segments
 }
-
-// Whether this segment's file is one of those that have been saved.
-spec fn is_saved(listed: Listed) -> Bool {
-  any segment.save(_, _, _) returned saved {
-    saved.number == listed.segment.summary.number and saved.size == listed.segment.summary.size
-  }
-}
-
-fn next_number(segments: [Listed]) -> Size { (segments.last()?.segment.summary.number else 0) + 1 }
 
 // Every search opens every segment, so a store that has this many merges half to make room.
 const max_segments = 16
@@ -108,14 +83,23 @@ pub data Addition { merge: Merge?, sealed: Summary }
 // Seals the changes as the newest segment. They're durable when this returns.
 pub fn add(folder: Path, take changes: Changes) -> Addition {
   _lock = lock_for_writing(folder)
-  var segments = open_for_writing(folder)
-  is_full = segments.size >= max_segments
-  room_made = if is_full { merge_listed(folder, edit segments, max_segments / 2) } else { none }
+  var segments = open_for_writing(folder), room_made: Merge? = none
+  if segments.listed.size >= max_segments {
+    (segments, room_made) = commit_merge(folder, segments, max_segments / 2)
+  }
 
-  batch = changes.settle()
-  replacing.mark_replaced(edit segments, batch)
-  number = next_number(segments)
-  Addition { merge: room_made, sealed: commit(folder, edit segments, number, batch) }
+  Addition { merge: room_made, sealed: commit_batch(folder, segments, changes.settle()) }
+}
+
+// The caller holds the lock.
+fn commit_batch(folder: Path, take older: Layers, take batch: Settled) -> Summary {
+  claim before publish(_, listing) { is_newest_saved(listing.summaries()) }
+  claim if succeeds { manifest.save returned _ }
+
+  number = older.next_number()
+  segments = older.with_batch(folder, number, batch, is_converted: false)
+  publish(folder, segments)
+  segments.newest()
 }
 
 pub data Merge { replaced: List<Summary>, merged: Summary }
@@ -124,68 +108,61 @@ pub data Merge { replaced: List<Summary>, merged: Summary }
 // Returns none if the store has no segments.
 pub fn merge(folder: Path, count: Int) -> Merge? {
   _lock = lock_for_writing(folder)
-  var segments = open_for_writing(folder)
-  merge_listed(folder, edit segments, count)
+  segments = open_for_writing(folder)
+  if segments.listed.is_empty() { return none }
+  commit_merge(folder, segments, count).1
 }
 
-fn merge_listed(folder: Path, edit segments: List<Listed>, count: Int) -> Merge? {
-  if segments.is_empty() { return none }
+// The caller holds the lock.
+fn commit_merge(folder: Path, take segments: Layers, count: Int) -> (Layers, Merge) {
+  claim before publish(_, listing) { is_newest_saved(listing.summaries()) }
+  claim if succeeds { manifest.save returned _ }
+
+  // No segment is merged while one that has wasted more is left.
+  claim before Layers.merged(all, _, is_chosen) {
+    last waste.read returned wasted
+      and is_chosen.count(each => each) == min(count, all.listed.size)
+      and every i, chosen in all.summaries() {
+        every j, other in all.summaries() {
+          if is_chosen.get(i) == true and is_chosen.get(j) == false {
+            wasted.of_segment(chosen.number) >= wasted.of_segment(other.number)
+          }
+        }
+      }
+  }
 
   wasted = waste.read(folder)
-  candidates = segments.map(listed => {
-    summary = listed.segment.summary
+  listing = segments.listed.map(listed => listed.segment.summary)
+  candidates = listing.map(summary => {
     merging.Candidate { waste: wasted.of_segment(summary.number), size: summary.size }
   })
 
   is_chosen = merging.choose(candidates, count)
-  carried = merging.carried_changes(segments, is_chosen)
-  number = next_number(segments)
   var replaced = List<Summary>()
-  for at, listed in take segments.take() {
-    if is_chosen[at] { replaced.push(listed.segment.summary) } else { segments.push(listed) }
+  for at, summary in listing {
+    if is_chosen[at] { replaced.push(summary) }
   }
 
-  Merge { replaced, merged: commit(folder, edit segments, number, carried.settle()) }
-}
-
-// Makes the store consist of these segments and then a new one. The caller holds the lock.
-fn commit(
-  folder: Path,
-  edit segments: List<Listed>,
-  number: Size,
-  take changes: Settled,
-) -> Summary {
-  claim before publish(_, _) { segment.save returned _ }
-  claim if succeeds { manifest.save returned _ }
-
-  saved = save_segment(folder, number, changes, is_converted: false)
-  summary = saved.segment.summary
-  segments.push(saved)
-  publish(folder, segments)
-  summary
-}
-
-fn save_segment(folder: Path, number: Size, take changes: Settled, is_converted: Bool) -> Listed {
-  claim if succeeds { is_saved(result) }
-
-  saved = segment.save("{folder}/{segment.file_name(number, is_converted)}", number, changes)
-  Listed {
-    segment: open_segment(folder, Summary { ..saved, is_converted }),
-    replaced: replaced.Ranks.none_of(saved.ranks()),
-  }
+  remaining = segments.merged(folder, is_chosen)
+  publish(folder, remaining)
+  done = Merge { replaced, merged: remaining.newest() }
+  (remaining, done)
 }
 
 // Makes the store consist of these segments, which have been saved. The caller holds the lock.
-fn publish(folder: Path, segments: [Listed]) {
+fn publish(folder: Path, segments: Layers) {
   claim if succeeds { manifest.save returned _ }
   claim before remove_segment(_, name) {
     last manifest.save(_, saved, _) returned _ and not saved.lists(name)
   }
 
-  summaries =
-    segments.map(listed => Summary { ..listed.segment.summary, replaced: listed.replaced.count })
+  summaries = segments.listed.map(listed => Summary {
+    ..listed.segment.summary,
+    replaced: listed.replaced.count,
+  })
+
   listing = Manifest { segments: summaries, is_legacy: false }
-  manifest.save(folder, listing, segments.map(listed => listed.replaced))
+  manifest.save(folder, listing, segments.listed.map(listed => listed.replaced))
 
   // The change has been made, so this mustn't fail it. The next change tries again.
   remove_unlisted(folder, listing) catch e {
@@ -236,6 +213,6 @@ fn search_listed(
     return legacy_search.suggest(edit segments, prefix, limit)
   }
 
-  segments = listed.map(summary => open_segment(folder, summary))
+  segments = listed.map(summary => Segment.open_in(folder, summary))
   search.suggest(opened, window, segments, prefix, limit)
 }

@@ -1,0 +1,136 @@
+// A store's segments as a writer changes them. Whatever it does, the bits stay right.
+import ./blocks { Window }
+import ./changes { Settled }
+import ./manifest
+import ./merging
+import ./replaced
+import ./replacing { Listed, RankTable, are_sorted, hides_older }
+import ./segment { Segment, Summary }
+import ./shows { Id }
+
+part proofs/layers
+
+// The oldest segment is first. For `ranks` and `is_as_read`, see RankTable.
+pub type Layers {
+  pub readonly listed: List<Listed>,
+  ranks: ProofOnly<RankTable>,
+  is_as_read: ProofOnly<Bool>,
+}
+  claim if @is_as_read { are_marked(@listed, @ranks) }
+
+// Whether a show is marked just when a newer change has replaced it. A withdrawal may also be
+// marked because of one that a merge has since dropped, but then there's no show left for it to
+// hide.
+pub spec fn are_marked(segments: [Listed], ranks: RankTable) -> Bool {
+  hides_older(segments, ranks) and every id: Id {
+    every at, listed in segments {
+      if listed.mention(ranks, id) == :listed {
+        any newest in at..segments.size { segments[newest].is_current(ranks, id) }
+      }
+    }
+  }
+}
+
+fn no_table() -> ProofOnly<RankTable> { proof_only(SpecMap()) }
+
+pub fn Layers.new(ranks: ProofOnly<RankTable> = no_table()) -> Layers {
+  claim result.listed.is_empty() and result.is_as_read
+
+  Layers { listed: [], ranks, is_as_read: proof_only(true) }
+}
+
+// Opens the segments that a manifest lists, with the bits that the last writer saved.
+pub fn Layers.open(
+  folder: Path,
+  opened: manifest.Opened,
+  edit window: Window,
+  ranks: ProofOnly<RankTable> = no_table(),
+) -> Layers {
+  var listed = List<Listed>()
+  for at, saved in opened.bits() {
+    listed.push(Listed {
+      segment: Segment.open_in(folder, opened.manifest.segments[at]),
+      replaced: replaced.Ranks.read(opened.file, edit window, saved),
+    })
+  }
+
+  is_as_read: ProofOnly<Bool> = proof_only(are_marked(listed, ranks))
+  Layers { listed, ranks, is_as_read }
+}
+
+pub fn Layers.next_number(self) -> Size { (@listed.last()?.segment.summary.number else 0) + 1 }
+
+pub fn Layers.newest(self) -> Summary { @listed[@listed.size - 1].segment.summary }
+
+// Saves a batch as the newest segment, and marks what it replaces.
+pub fn Layers.with_batch(
+  take self,
+  folder: Path,
+  number: Size,
+  take batch: Settled,
+  is_converted: Bool,
+) -> Layers {
+  claim if succeeds { is_newest_saved(result.summaries()) }
+
+  claim if succeeds { result.summaries() == @summaries() + [result.newest()] }
+
+  spec (before, ids) = (@listed, batch.ids())
+  Layers { listed: older, ranks, is_as_read: was_as_read } = take self
+  var listed = older, is_as_read: ProofOnly<Bool> = proof_only(was_as_read and are_sorted(ids))
+  replacing.mark_replaced(edit listed, batch, ranks, edit is_as_read)
+  newest = save(folder, number, batch, is_converted)
+
+  // The new file has to hold what it was given.
+  is_as_read = proof_only(
+    is_as_read
+      and newest.has_bits(ranks)
+      and every id: Id { (newest.rank_of(ranks, id) is not none) == ids.has(id) }
+  )
+
+  proof if is_as_read { batch_keeps_marks(listed, before, newest, ranks, ids) }
+  listed.push(newest)
+  Layers { listed, ranks, is_as_read }
+}
+
+pub spec fn Layers.summaries(self) -> [Summary] { @listed.map(listed => listed.segment.summary) }
+
+// Whether this segment's file is one of those that have been saved.
+pub spec fn is_saved(summary: Summary) -> Bool {
+  any segment.save(_, _, _) returned saved {
+    saved.number == summary.number and saved.size == summary.size
+  }
+}
+
+pub spec fn is_newest_saved(summaries: [Summary]) -> Bool {
+  summaries.last() is some(newest) and is_saved(newest)
+}
+
+fn save(folder: Path, number: Size, take changes: Settled, is_converted: Bool) -> Listed {
+  claim if succeeds { is_saved(result.segment.summary) }
+  claim if succeeds {
+    every rank: Int { not result.replaced.is_set(rank) }
+  }
+
+  saved = segment.save("{folder}/{segment.file_name(number, is_converted)}", number, changes)
+  Listed {
+    segment: Segment.open_in(folder, Summary { ..saved, is_converted }),
+    replaced: replaced.Ranks.none_of(saved.ranks()),
+  }
+}
+
+// Saves what's still needed from the chosen segments as the newest one, which takes their place.
+pub fn Layers.merged(take self, folder: Path, is_chosen: [Bool]) -> Layers {
+  require is_chosen.size == @listed.size
+  claim if succeeds { is_newest_saved(result.summaries()) }
+
+  number = @next_number()
+  Layers { listed: all, ranks, .. } = take self
+  carried = merging.carried_changes(all, is_chosen)
+  var listed = List<Listed>()
+  for at, each in take all {
+    if not is_chosen[at] { listed.push(each) }
+  }
+
+  listed.push(save(folder, number, carried.settle(), is_converted: false))
+  Layers { listed, ranks, is_as_read: proof_only(false) }
+}
