@@ -1,7 +1,7 @@
 // The changes that will go in one segment, packed in a single buffer, and put in order there.
 import ./packed
 import ./records { Head, Name }
-import ./shows { Change, Id }
+import ./shows { Change, Id, Mention }
 import ./sorting { Piece, Span, lookahead }
 
 // Each record comes after a slot of four bytes, which ends up holding its rank. A change is known
@@ -16,9 +16,32 @@ pub type Changes {
   withdrawals: List<u64> = [],
   lowest_score: Int = Int.max_value(),
   highest_score: Int = Int.min_value(),
+  last_mentions: ProofOnly<SpecMap<Id, Mention>> = proof_only(SpecMap()),
 }
 
-pub fn Changes.new() -> Changes { Changes {} }
+// Code can't compare the field that's only for proofs.
+pub Changes is Equal {
+  fn equals(self, other: Changes) -> Bool {
+    (@bytes, @shows, @withdrawals, @lowest_score, @highest_score)
+      == (other.bytes, other.shows, other.withdrawals, other.lowest_score, other.highest_score)
+  }
+}
+
+// What the last change that was added for this id says about it.
+pub spec fn Changes.mention(self, id: Id) -> Mention { @last_mentions.get(id) else :absent }
+
+// Whether a change has been added for this id, and for no other.
+pub spec fn Changes.has_gained(self, before: Changes, id: Id, mention: Mention) -> Bool {
+  every each: Id {
+    @mention(each) == if each == id { mention } else { before.mention(each) }
+  }
+}
+
+pub fn Changes.new() -> Changes {
+  claim every id: Id { result.mention(id) == :absent }
+
+  Changes {}
+}
 
 // Begins a change, whose names have to be added next. Its id is the first `id_size` bytes of
 // `source`.
@@ -38,6 +61,8 @@ pub inline fn Changes.add_head(
 
   @bytes.put_le32(0)
   records.put_head(edit @bytes, source, id_size, score, name_count)
+  spec mention = if name_count == 0 { Mention.withdrawn } else { Mention.listed }
+  @last_mentions = proof_only(@last_mentions.with_entry(Id { bytes: source[..id_size] }, mention))
 }
 
 // The name is the first `size` bytes of `source`.
@@ -47,7 +72,11 @@ pub inline fn Changes.add_ascii_name(edit self, source: [u8], size: Size) {
 
 pub fn Changes.add_name(edit self, name: Str) { records.put_name(edit @bytes, name) }
 
-pub fn Changes.add_withdrawal(edit self, id: [u8]) { @add_head(id, id.size, 0, 0) }
+pub fn Changes.add_withdrawal(edit self, id: [u8]) {
+  claim @has_gained(old self, Id { bytes: id }, :withdrawn)
+
+  @add_head(id, id.size, 0, 0)
+}
 
 pub fn Changes.add(edit self, change: Change) {
   :put(show) = change else return @add_withdrawal(change.id())
@@ -56,9 +85,15 @@ pub fn Changes.add(edit self, change: Change) {
   for name in show.alternates { @add_name(name) }
 }
 
-// Adds a segment's record, with its keys made afresh. Returns false if it's malformed.
+// Adds a segment's record of a show, with its keys made afresh. Returns false if it's malformed.
 pub inline fn Changes.add_record(edit self, block: [u8], edit at: Int) -> Bool {
+  claim if result {
+    0 <= old at <= block.size
+      and @has_gained(old self, Id { bytes: packed.first_run(block[old at..]) }, :listed)
+  }
+
   head = records.read_head(block, edit at) else return false
+  if head.name_count == 0 { return false }
   @add_head(block[head.id_start..], head.id.size, head.score, head.name_count)
   for _ in 0..head.name_count {
     name = records.read_name(block, edit at) else return false

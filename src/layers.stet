@@ -1,6 +1,6 @@
 // A store's segments as a writer changes them. Whatever it does, the bits stay right.
 import ./blocks { Window }
-import ./changes { Settled }
+import ./changes { Changes, Settled }
 import ./manifest
 import ./merging
 import ./replaced
@@ -123,14 +123,63 @@ pub fn Layers.merged(take self, folder: Path, is_chosen: [Bool]) -> Layers {
   require is_chosen.size == @listed.size
   claim if succeeds { is_newest_saved(result.summaries()) }
 
-  number = @next_number()
-  Layers { listed: all, ranks, .. } = take self
-  carried = merging.carried_changes(all, is_chosen)
-  var listed = List<Listed>()
-  for at, each in take all {
-    if not is_chosen[at] { listed.push(each) }
+  // A show that was current still is, where it was or else in the new segment, and no other is.
+  claim if succeeds and result.is_as_read {
+    @is_as_read and every id: Id { keeps_show(@listed, is_chosen, result.listed, @ranks, id) }
   }
 
-  listed.push(save(folder, number, carried.settle(), is_converted: false))
-  Layers { listed, ranks, is_as_read: proof_only(false) }
+  spec before = @listed
+  number = @next_number()
+  Layers { listed: all, ranks, is_as_read: was_as_read } = take self
+  var is_as_read = copy was_as_read, listed = List<Listed>()
+  carried = merging.carried_changes(all, is_chosen, ranks, edit is_as_read)
+  spec var places = List<Int>()
+  for at, each in take all {
+    invariant are_left(listed, places, before, is_chosen, at)
+
+    if is_chosen[at] { continue }
+    listed.push(each)
+    spec places = places + [at]
+    prove places[places.size - 1] == at
+  }
+
+  spec given = carried
+  newest = save(folder, number, carried.settle(), is_converted: false)
+
+  // The new file has to hold what it was given.
+  is_as_read = proof_only(
+    is_as_read
+      and newest.has_bits(ranks)
+      and every id: Id { newest.mention(ranks, id) == given.mention(id) }
+  )
+
+  proof if is_as_read {
+    merge_keeps_marks(before, is_chosen, listed, places, newest, ranks, given)
+  }
+
+  listed.push(newest)
+  Layers { listed, ranks, is_as_read }
+}
+
+spec fn keeps_show(
+  before: [Listed],
+  is_chosen: [Bool],
+  after: [Listed],
+  ranks: RankTable,
+  id: Id,
+) -> Bool {
+  (every at, listed in before {
+    if listed.has_show(ranks, id) {
+      if is_chosen.get(at) == true {
+        after.last() is some(newest) and newest.has_show(ranks, id)
+      } else {
+        any stayed in after { identical(stayed, listed) }
+      }
+    }
+  })
+    and every listed in after {
+      if listed.has_show(ranks, id) {
+        any source in before { source.has_show(ranks, id) }
+      }
+    }
 }

@@ -1,7 +1,7 @@
 // Decides which segments a merge replaces, and which of their changes it carries over.
 import ./changes { Changes }
-import ./replacing { Listed }
-import ./shows { Mention }
+import ./replacing { Listed, RankTable, are_sorted, as_ids, hides_older }
+import ./shows { Id, Mention }
 
 pub data Candidate { waste: Size, size: Size }
 
@@ -37,119 +37,207 @@ fn Candidate.is_more_urgent(self, other: Candidate) -> Bool {
   if @waste != other.waste { @waste > other.waste } else { @size < other.size }
 }
 
+// Whether a segment's change to this id goes in the merged segment. That segment becomes the
+// newest, so it may only take changes that nothing has replaced. A withdrawal is needed for as long
+// as it hides a show in a segment that stays.
+pub spec fn is_carried(
+  segments: [Listed],
+  is_chosen: [Bool],
+  ranks: RankTable,
+  source: Int,
+  id: Id,
+) -> Bool {
+  segments.get(source) is some(listed)
+    and is_chosen.get(source) == true
+    and listed.is_current(ranks, id)
+    and (listed.mention(ranks, id) == :listed
+      or is_kept_before(segments, is_chosen, ranks, source, id))
+}
+
+// Whether one of the segments before `end` lists this id, and stays.
+pub spec fn is_kept_before(
+  segments: [Listed],
+  is_chosen: [Bool],
+  ranks: RankTable,
+  end: Int,
+  id: Id,
+) -> Bool {
+  any at, listed in segments {
+    at < end and is_chosen.get(at) == false and listed.mention(ranks, id) == :listed
+  }
+}
+
+// Whether these are just the changes that are carried over from the segments before `end`.
+pub spec fn are_carried(
+  segments: [Listed],
+  is_chosen: [Bool],
+  ranks: RankTable,
+  end: Int,
+  carried: Changes,
+) -> Bool {
+  every id: Id {
+    (every source, listed in segments {
+      if source < end and is_carried(segments, is_chosen, ranks, source, id) {
+        carried.mention(id) == listed.mention(ranks, id)
+      }
+    })
+      and (carried.mention(id) == :absent
+        or any source in 0..end { is_carried(segments, is_chosen, ranks, source, id) })
+  }
+}
+
 // Returns the changes that a segment needs in order to take the place of the chosen ones.
-pub fn carried_changes(segments: [Listed], is_chosen: [Bool]) -> Changes {
+pub fn carried_changes(
+  segments: [Listed],
+  is_chosen: [Bool],
+  ranks: ProofOnly<RankTable>,
+  edit is_as_read: ProofOnly<Bool>,
+) -> Changes {
   require segments.size == is_chosen.size
+  proved require if is_as_read { hides_older(segments, ranks) }
+  claim if is_as_read { old is_as_read }
+  claim if succeeds and is_as_read {
+    are_carried(segments, is_chosen, ranks, segments.size, result)
+  }
 
   var carried = Changes()
   for source, listed in segments {
-    if not is_chosen[source] or listed.replaced.is_full() { continue }
+    invariant if is_as_read {
+      old is_as_read and are_carried(segments, is_chosen, ranks, source, carried)
+    }
 
-    // Whether a withdrawal hides a show takes a lookup, so that's asked of them all together.
-    var withdrawn = List<List<u8>>()
-    listed.segment.copy_records(edit carried, (rank, id) => {
-      own: Mention = if rank < listed.segment.summary.shows { :listed } else { :withdrawn }
-      is_replaced = listed.replaced.has(rank)
-      if is_carried(own, is_replaced, hides_a_show: false) { return true }
-      if is_carried(own, is_replaced, hides_a_show: true) { withdrawn.push(id) }
-      false
-    })
+    spec before = carried
+    if is_chosen[source] and not listed.replaced.is_full() {
+      carry(segments, is_chosen, source, edit carried, ranks, edit is_as_read)
+    }
 
-    withdrawn.sort()
-    for at, hides in hide_shows(segments[..source], is_chosen, withdrawn.map(id => id[..])) {
-      if hides { carried.add_withdrawal(withdrawn[at]) }
+    prove if is_as_read {
+      every id: Id {
+        carried.mention(id)
+          == if is_carried(segments, is_chosen, ranks, source, id) {
+            listed.mention(ranks, id)
+          } else {
+            before.mention(id)
+          }
+      }
     }
   }
 
   carried
 }
 
-// Returns, for each of the sorted ids, whether an older segment that stays lists it.
-fn hide_shows(older: [Listed], is_chosen: [Bool], ids: [[u8]]) -> List<Bool> {
+// Adds what's carried over from one segment.
+fn carry(
+  segments: [Listed],
+  is_chosen: [Bool],
+  source: Size,
+  edit carried: Changes,
+  ranks: ProofOnly<RankTable>,
+  edit is_as_read: ProofOnly<Bool>,
+) {
+  proved require source < segments.size == is_chosen.size and is_chosen[source]
+  proved require if is_as_read { segments[source].has_bits(ranks) }
+  claim if is_as_read { old is_as_read }
+  claim if succeeds and is_as_read {
+    every id: Id {
+      carried.mention(id)
+        == if is_carried(segments, is_chosen, ranks, source, id) {
+          segments[source].mention(ranks, id)
+        } else {
+          (old carried).mention(id)
+        }
+    }
+  }
+
+  listed = segments[source]
+  var copied = listed.segment.copy_shows(listed.replaced, edit carried)
+  is_as_read =
+    proof_only(is_as_read and every rank, id in copied.ids { listed.rank_of(ranks, id) == rank })
+  spec with_shows = carried
+  proof if is_as_read {
+    prove every id: Id {
+      if listed.rank_of(ranks, id) is some(rank) { copied.ids.get(rank) == id }
+    }
+
+    prove every id: Id {
+      is_current = listed.is_current(ranks, id)
+      copied.withdrawn.has(id.bytes) == (is_current and listed.mention(ranks, id) == :withdrawn)
+        and carried.mention(id)
+          == if is_current and listed.mention(ranks, id) == :listed {
+            Mention.listed
+          } else {
+            (old carried).mention(id)
+          }
+    }
+  }
+
+  // Whether a withdrawal hides a show takes a lookup, so that's asked of them all together.
+  spec unsorted = copied.withdrawn
+  copied.withdrawn.sort()
+  withdrawn = copied.withdrawn.map(id => id[..])
+  spec ids = as_ids(withdrawn)
+  prove every id: Id { ids.has(id) == unsorted.has(id.bytes) }
+  hides = hide_shows(segments, is_chosen, source, withdrawn, ranks, edit is_as_read)
+  for done, id in withdrawn {
+    invariant every each: Id {
+      carried.mention(each)
+        == if any at in 0..done { ids[at] == each and hides[at] } {
+          Mention.withdrawn
+        } else {
+          with_shows.mention(each)
+        }
+    }
+
+    prove ids[done] == Id { bytes: id }
+    if hides[done] { carried.add_withdrawal(id) }
+  }
+}
+
+// Returns, for each of the ids, whether a segment that stays lists it, and is older than `source`.
+fn hide_shows(
+  segments: [Listed],
+  is_chosen: [Bool],
+  source: Size,
+  ids: [[u8]],
+  ranks: ProofOnly<RankTable>,
+  edit is_as_read: ProofOnly<Bool>,
+) -> List<Bool> {
+  proved require are_sorted(as_ids(ids))
+  claim if is_as_read { old is_as_read }
+  claim if succeeds { result.size == ids.size }
+  claim if succeeds and is_as_read {
+    every index, id in as_ids(ids) {
+      result[index] == is_kept_before(segments, is_chosen, ranks, source, id)
+    }
+  }
+
   var hides = List.filled(ids.size, false)
-  for at, listed in older {
+  for at in 0..source {
+    invariant hides.size == ids.size and (not is_as_read or old is_as_read)
+    invariant if is_as_read {
+      every index, id in as_ids(ids) {
+        hides[index] == is_kept_before(segments, is_chosen, ranks, at, id)
+      }
+    }
+
     if is_chosen[at] or ids.is_empty() { continue }
+    listed = segments[at]
     var index = listed.segment.ids()
-    listed.segment.find_ids(edit index, ids, (found, rank) => {
-      if rank < listed.segment.summary.shows { hides[found] = true }
-    })
+    hits = listed.look_up(edit index, ids, ranks, edit is_as_read)
+    spec before = hides
+    for done, hit in hits {
+      invariant hides.size == ids.size
+      invariant every found, is_hiding in hides {
+        is_hiding
+          == (before[found] or any each in hits[..done] {
+            each.index == found and each.rank < listed.segment.summary.shows
+          })
+      }
+
+      prove hits[..done + 1] == hits[..done] + [hit]
+      if hit.rank < listed.segment.summary.shows { hides[hit.index] = true }
+    }
   }
 
   hides
-}
-
-// Returns whether a chosen segment's change goes in the merged segment. That segment becomes the
-// newest, so it may only take changes that nothing has replaced. A withdrawal is needed for as long
-// as it hides a show in a segment that stays.
-fn is_carried(own: Mention, is_replaced: Bool, hides_a_show: Bool) -> Bool {
-  not is_replaced and (own == :listed or (own == :withdrawn and hides_a_show))
-}
-
-// In what follows, `mentions` has what each segment says about one id, oldest first.
-
-// A claim can't read files, so this returns the segment whose change `is_carried` picks, given the
-// right answers to its questions.
-pub fn carried_given(mentions: [Mention], is_chosen: [Bool]) -> Size? {
-  require mentions.size == is_chosen.size
-  claim result == source_to_carry(mentions, is_chosen)
-
-  for source in 0..mentions.size {
-    if is_carried_given(mentions, is_chosen, source) { return source }
-  }
-
-  none
-}
-
-fn is_carried_given(mentions: [Mention], is_chosen: [Bool], source: Size) -> Bool {
-  require source < mentions.size == is_chosen.size
-  claim result == (source_to_carry(mentions, is_chosen) == source)
-
-  var is_replaced = false, hides_a_show = false
-  for at, mention in mentions {
-    invariant hides_a_show
-      == any older in 0..min(source, at) { mentions[older] == :listed and not is_chosen[older] }
-
-    if at > source and mention != :absent { is_replaced = true }
-    if at < source and mention == :listed and not is_chosen[at] { hides_a_show = true }
-  }
-
-  is_chosen[source] and is_carried(mentions[source], is_replaced, hides_a_show)
-}
-
-spec fn newest_mention(mentions: [Mention]) -> Int? {
-  mentions.find_last_where(mention => mention != :absent)
-}
-
-spec fn source_to_carry(mentions: [Mention], is_chosen: [Bool]) -> Int? {
-  newest = try newest_mention(mentions)
-  hides_a_show = any at in 0..newest { mentions[at] == :listed and is_chosen.get(at) == false }
-  is_needed = mentions[newest] == :listed or hides_a_show
-  if is_chosen.get(newest) == true and is_needed { newest } else { none }
-}
-
-// The segment whose listing of the id is current, if the id has one.
-spec fn current_listing(mentions: [Mention]) -> Int? {
-  newest = try newest_mention(mentions)
-  if mentions[newest] == :listed { newest } else { none }
-}
-
-// The chosen segments are gone, and the merged one follows the rest.
-spec fn after_merge(mentions: [Mention], is_chosen: [Bool], source: Int?) -> [Mention] {
-  stayed = range_list(0, mentions.size)
-    .map(at => if is_chosen.get(at) == true { Mention.absent } else { mentions[at] })
-  stayed + [if source is some(at) { mentions.get(at) else :absent } else { :absent }]
-}
-
-// A show that was current is still current, as the same listing or a copy of it. An id that had no
-// current show doesn't get one.
-pub proof fn merging_keeps_what_is_current(mentions: [Mention], is_chosen: [Bool]) {
-  require mentions.size == is_chosen.size
-
-  spec source = source_to_carry(mentions, is_chosen)
-  spec merged = after_merge(mentions, is_chosen, source)
-  claim match current_listing(mentions) {
-    none => current_listing(merged) is none
-    some(at) if is_chosen[at] => source == at and current_listing(merged) == mentions.size
-    some(at) => current_listing(merged) == at
-  }
 }

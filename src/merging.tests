@@ -12,15 +12,3 @@ test "the most wasteful segments are chosen, and then the smallest" {
   expect choose(candidates, 9) == [true, true, true, true]
   expect choose([], 2).is_empty()
 }
-
-test "only a current show is carried over" {
-  expect carried_given([:listed, :listed, :absent], [true, true, false]) == 1
-  expect carried_given([:listed, :absent, :listed], [true, true, false]) is none
-  expect carried_given([:listed, :absent, :withdrawn], [true, true, false]) is none
-}
-
-test "a withdrawal is dropped once it has nothing left to hide" {
-  expect carried_given([:listed, :absent, :withdrawn], [false, true, true]) == 2
-  expect carried_given([:listed, :absent, :withdrawn], [true, false, true]) is none
-  expect carried_given([:absent, :withdrawn], [false, true]) is none
-}

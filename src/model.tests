@@ -1,6 +1,6 @@
 // SPEC.md's rule for suggestions, written in the slow and obvious way.
 import random
-import ./shows { Change, Show }
+import ./shows { Change, Mention, Show }
 
 pub type Model { current: List<Show> = [] }
 
@@ -45,6 +45,26 @@ fn key(name: Str) -> Text {
   }
 
   plain
+}
+
+// Returns the segment whose change to an id a merge carries over, given what each says about that
+// id.
+pub fn carried_given(mentions: [Mention], is_chosen: [Bool]) -> Size? {
+  newest = try mentions.find_last_where(mention => mention != :absent)
+  hides_a_show = any at in 0..newest { mentions[at] == :listed and not is_chosen[at] }
+  if is_chosen[newest] and (mentions[newest] == :listed or hides_a_show) { newest } else { none }
+}
+
+test "only a current show is carried over" {
+  expect carried_given([:listed, :listed, :absent], [true, true, false]) == 1
+  expect carried_given([:listed, :absent, :listed], [true, true, false]) is none
+  expect carried_given([:listed, :absent, :withdrawn], [true, true, false]) is none
+}
+
+test "a withdrawal is dropped once it has nothing left to hide" {
+  expect carried_given([:listed, :absent, :withdrawn], [false, true, true]) == 2
+  expect carried_given([:listed, :absent, :withdrawn], [true, false, true]) is none
+  expect carried_given([:absent, :withdrawn], [false, true]) is none
 }
 
 pub const prefixes: List<Text> = [

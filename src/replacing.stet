@@ -29,6 +29,10 @@ pub spec fn Listed.is_current(self, ranks: RankTable, id: Id) -> Bool {
   @rank_of(ranks, id) is some(rank) and not @replaced.is_set(rank)
 }
 
+pub spec fn Listed.has_show(self, ranks: RankTable, id: Id) -> Bool {
+  @mention(ranks, id) == :listed and @is_current(ranks, id)
+}
+
 // Whether each id has a bit of its own, and the bits have been counted right.
 pub spec fn Listed.has_bits(self, ranks: RankTable) -> Bool {
   @replaced.is_counted()

@@ -3,7 +3,6 @@ import system { Disk, FakeDisk }
 import ./helpers { packed_changes, put }
 import ./legacy/sealing { sealed }
 import ./legacy/search as plain
-import ./merging
 import ./model { Model }
 import ./shows { Change, Mention, Show }
 import ./store
@@ -80,7 +79,7 @@ fn merge_expected(edit segments: List<Expected>, done: store.Merge) {
   var changes = Map<Text, Change>()
   for id in segments.flat_map(segment => segment.changes.keys()) {
     mentions = segments.map(segment => segment.mention(id))
-    source = merging.carried_given(mentions, is_chosen) else continue
+    source = model.carried_given(mentions, is_chosen) else continue
     changes[id] = segments[source].changes[id]
   }
 

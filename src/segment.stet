@@ -11,7 +11,8 @@ import ./items { Item, Lead, Mark, Node }
 import ./names
 import ./packed
 import ./records
-import ./shows { Ranked, Show }
+import ./replaced { Ranks }
+import ./shows { Id, Mention, Ranked, Show }
 
 part proofs/segment
 
@@ -288,24 +289,93 @@ pub fn Segment.find_ids(self, edit index: ids.Index, sorted: [[u8]], found: fn(S
   })
 }
 
-// Adds to `changes` the records for which `is_wanted(rank, id)`, with their keys made afresh.
-pub inline fn Segment.copy_records(self, edit changes: Changes, is_wanted: fn(Size, [u8]) -> Bool) {
-  var window = Window(), offset: Size = 0
-  for first in 0..@summary.ranks() by records_per_block {
+// The ids of the withdrawals that haven't been replaced, and for proofs those of all the records.
+pub data Copied { withdrawn: List<List<u8>>, ids: ProofOnly<List<Id>> }
+
+// Adds to `changes` the shows that haven't been replaced, with their keys made afresh.
+pub fn Segment.copy_shows(self, replaced: Ranks, edit changes: Changes) -> Copied {
+  claim if succeeds {
+    result.ids.size == @summary.shows + @summary.withdrawals
+      and @has_copied(replaced, result, changes, old changes)
+  }
+
+  var window = Window(), offset: Size = 0, first: Size = 0
+  var copied = Copied { withdrawn: [], ids: proof_only([]) }
+  while first < @summary.ranks() {
+    invariant copied.ids.size == first <= @summary.shows + @summary.withdrawals
+    invariant @has_copied(replaced, copied, changes, old changes)
+
     block = window.block(@file, offset, min(@summary.shows_end, 256 * 1024))
     offset += blocks.header_size + block.size
 
+    end = min(first + records_per_block, @summary.ranks())
     var at = 0
-    for rank in first..min(first + records_per_block, @summary.ranks()) {
-      var id_at = at
-      id = packed.read_run(block, edit id_at) else fail @file.damaged()
-      is_intact = if is_wanted(rank, id) {
-        changes.add_record(block, edit at)
-      } else {
-        records.skip(block, edit at) is not none
-      }
+    for rank in first..end {
+      invariant copied.ids.size == rank and @has_copied(replaced, copied, changes, old changes)
 
-      if not is_intact { fail @file.damaged() }
+      @copy_record(
+        block,
+        edit at,
+        rank,
+        replaced,
+        edit copied,
+        edit changes,
+        proof_only(old changes),
+      )
     }
+
+    first = end
+  }
+
+  copied
+}
+
+inline fn Segment.copy_record(
+  self,
+  block: [u8],
+  edit at: Int,
+  rank: Size,
+  replaced: Ranks,
+  edit copied: Copied,
+  edit changes: Changes,
+  before: ProofOnly<Changes>,
+) {
+  proved require copied.ids.size == rank and @has_copied(replaced, copied, changes, before)
+  claim if succeeds {
+    copied.ids.size == rank + 1 and @has_copied(replaced, copied, changes, before)
+  }
+
+  var id_at = at
+  id = packed.read_run(block, edit id_at) else fail @file.damaged()
+  copied.ids = proof_only(copied.ids + [Id { bytes: id }])
+  prove copied.ids[rank] == Id { bytes: id }
+  is_current = not replaced.has(rank)
+  if is_current and rank < @summary.shows {
+    if not changes.add_record(block, edit at) { fail @file.damaged() }
+    return
+  }
+
+  if is_current { copied.withdrawn.push(id) }
+  _ = records.skip(block, edit at) else fail @file.damaged()
+}
+
+pub spec fn Segment.has_copied(
+  self,
+  replaced: Ranks,
+  copied: Copied,
+  changes: Changes,
+  before: Changes,
+) -> Bool {
+  every id: Id {
+    is_show = any rank, each in copied.ids {
+      each == id and rank < @summary.shows and not replaced.is_set(rank)
+    }
+
+    is_withdrawn = any rank, each in copied.ids {
+      each == id and rank >= @summary.shows and not replaced.is_set(rank)
+    }
+
+    changes.mention(id) == (if is_show { Mention.listed } else { before.mention(id) })
+      and copied.withdrawn.has(id.bytes) == is_withdrawn
   }
 }

@@ -15,7 +15,8 @@ fn Segment.show(self, rank: Int) -> Show {
 
 fn Segment.copied(self) -> Changes {
   var changes = Changes()
-  @copy_records(edit changes, (_, _) => true)
+  copied = @copy_shows(Ranks.none_of(@summary.ranks()), edit changes)
+  for id in copied.withdrawn { changes.add_withdrawal(id) }
   changes
 }
 
