@@ -2,7 +2,7 @@
 import ./packed
 import ./records { Head, Name }
 import ./shows { Change, Id, Mention }
-import ./sorting { Piece, Span, lookahead }
+import ./sorting { Keys, Piece, Span, lookahead }
 
 // Each record comes after a slot of four bytes, which ends up holding its rank. A change is known
 // by its slot's position.
@@ -17,6 +17,11 @@ pub type Changes {
   lowest_score: Int = Int.max_value(),
   highest_score: Int = Int.min_value(),
   last_mentions: ProofOnly<SpecMap<Id, Mention>> = proof_only(SpecMap()),
+}
+  claim are_within(@shows, @bytes) and are_within(@withdrawals, @bytes)
+
+spec fn are_within(positions: [u64], bytes: [u8]) -> Bool {
+  every position in positions { position < bytes.size }
 }
 
 // Code can't compare the field that's only for proofs.
@@ -141,61 +146,106 @@ inline fn prefetch(bytes: [u8], position: Size) {
   bytes.prefetch(position + 40)
 }
 
+// The record whose slot is at this position, and all that follows it.
+spec fn record_in(bytes: [u8], position: Int) -> [u8] {
+  bytes[min(max(position, 0) + slot_size, bytes.size)..]
+}
+
+data ById { bytes: [u8] }
+
+ById is Keys {
+  spec fn key(self, position: u64) -> [u8] { packed.first_run(record_in(@bytes, Int(position))) }
+
+  inline fn prefetch(self, position: u64) { prefetch(@bytes, Size(position)) }
+
+  inline fn piece_at(self, position: u64, from: Size, to: Size) -> Piece {
+    sorting.text_piece(@bytes, id_span(@bytes, Size(position)), from, to)
+  }
+}
+
 // Removes and returns the positions of the changes that a later one overrides.
 fn sort_by_id(bytes: [u8], edit positions: List<u64>) -> List<u64> {
+  proved require are_within(positions, bytes)
+
   var removed = List<u64>()
-  sorting.sort(
-    edit positions,
-    bytes.size,
-    position => prefetch(bytes, position),
-    (position, from, to) => sorting.text_piece(bytes, id_span(bytes, position), from, to),
-    (edit same_id) => {
-      removed.extend(same_id[..same_id.size - 1])
-      same_id[..same_id.size - 1].fill(u64.max_value())
-    },
-  )
+  for same_id in sorting.sort(edit positions, bytes.size, ById { bytes }) {
+    edit earlier = positions[same_id.start..same_id.end - 1]
+    removed.extend(earlier)
+    earlier.fill(u64.max_value())
+  }
 
   if not removed.is_empty() { positions.retain(position => position != u64.max_value()) }
   removed
 }
 
+// The key is how far a score is below the highest, which seldom needs more than one piece. `width`
+// is the most bits that takes.
+data ByScore { bytes: [u8], highest: Int, width: Width }
+
+type Width = Int where 1 <= it <= 64
+
+inline fn ByScore.number(self, score: Int) -> u64 {
+  (u64.wrap(@highest) -% u64.wrap(score)) <<% (64 - @width)
+}
+
+ByScore is Keys {
+  spec fn key(self, position: u64) -> [u8] {
+    sorting.number_key(@number(records.score_of(record_in(@bytes, Int(position)))))
+  }
+
+  inline fn prefetch(self, position: u64) { prefetch(@bytes, Size(position)) }
+
+  inline fn piece_at(self, position: u64, from: Size, to: Size) -> Piece {
+    sorting.number_piece(@number(head_at(@bytes, Size(position)).score), @width, from, to)
+  }
+}
+
 // Sorts shows as `Ranked.outranks` does, given the range of their scores.
 fn sort_by_rank(bytes: [u8], edit positions: [u64], lowest: Int, highest: Int) {
-  // The key is how far a score is below the highest, which seldom needs more than one piece.
-  key_bits = max((u64.wrap(highest) -% u64.wrap(lowest)).bit_width(), 1)
-  sorting.sort(
-    edit positions,
-    bytes.size,
-    position => prefetch(bytes, position),
-    (position, from, to) => {
-      below = u64.wrap(highest) -% u64.wrap(head_at(bytes, position).score)
-      Piece { bits: below <<% (64 - key_bits + from), is_last: key_bits <= to }
-    },
-    (edit same_score) => sort_by_title(bytes, edit same_score),
-  )
+  proved require are_within(positions, bytes)
+
+  width = max((u64.wrap(highest) -% u64.wrap(lowest)).bit_width(), 1)
+  for tie in sorting.sort(edit positions, bytes.size, ByScore { bytes, highest, width }) {
+    invariant are_within(positions, bytes)
+
+    sort_by_title(bytes, edit positions[tie.start..tie.end])
+  }
+}
+
+data ByTitle { bytes: [u8] }
+
+ByTitle is Keys {
+  spec fn key(self, position: u64) -> [u8] {
+    records.key_of(records.names_of(record_in(@bytes, Int(position)))).lower_ascii()
+  }
+
+  inline fn prefetch(self, position: u64) { prefetch(@bytes, Size(position)) }
+
+  inline fn piece_at(self, position: u64, from: Size, to: Size) -> Piece {
+    title = title_at(@bytes, Size(position))
+    sorting.lowered_piece(@bytes, Span { start: title.key_start, size: title.key.size }, from, to)
+  }
 }
 
 fn sort_by_title(bytes: [u8], edit positions: [u64]) {
-  sorting.sort(
-    edit positions,
-    bytes.size,
-    position => prefetch(bytes, position),
-    (position, from, to) => {
-      title = title_at(bytes, position)
-      sorting.lowered_piece(bytes, Span { start: title.key_start, size: title.key.size }, from, to)
-    },
-    (edit same_key) => same_key.sort_by(position => {
+  proved require are_within(positions, bytes)
+  claim is_permutation(positions, old positions)
+
+  for tie in sorting.sort(edit positions, bytes.size, ByTitle { bytes }) {
+    positions[tie.start..tie.end].sort_by(position => {
       (title_at(bytes, Size(position)).text, id_at(bytes, Size(position)))
-    }),
-  )
+    })
+  }
 }
 
 const well_formed = "these records were made in this module"
 
 inline fn id_span(bytes: [u8], position: Size) -> Span {
+  claim bytes.slice(result.start, result.start + result.size) == id_in(bytes, position).bytes
+
   var at = position + slot_size
-  size = packed.read_size(bytes, edit at) else panic(well_formed)
-  Span { start: Size(at), size }
+  id = packed.read_run(bytes, edit at) else panic(well_formed)
+  Span { start: Size(at - id.size), size: id.size }
 }
 
 inline fn id_at(bytes: [u8], position: Size) -> [u8] {
@@ -241,7 +291,7 @@ pub data RankedId { id: [u8], rank: u32 }
 pub spec fn Settled.ids(self) -> [Id] { @by_id.map(position => id_in(@bytes, Int(position))) }
 
 spec fn id_in(bytes: [u8], position: Int) -> Id {
-  Id { bytes: packed.first_run(bytes[min(max(position, 0) + slot_size, bytes.size)..]) }
+  Id { bytes: packed.first_run(record_in(bytes, position)) }
 }
 
 pub fn Settled.size(self) -> Size {

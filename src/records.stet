@@ -3,7 +3,8 @@
 // A record has an id, a score, a count of names and then the names, with the title first. A
 // withdrawal has no names. Each name starts with twice its size, plus one if it isn't ASCII, in
 // which case its search key follows it. Any other name's key is just the name in small letters.
-import ./packed
+import leb128
+import ./packed { first_run, number_end, run_end }
 import ./shows { Show }
 
 // `id` starts at offset `id_start`.
@@ -49,16 +50,55 @@ pub fn put_name(edit out: List<u8>, name: Str) {
   }
 }
 
+// What's read from the record, or the name, that these bytes start with.
+pub spec fn score_of(record: [u8]) -> Int { leb128.from_zigzag(leb128.first(after_run(record))) }
+
+pub spec fn names_of(record: [u8]) -> [u8] { after_number(after_number(after_run(record))) }
+
+pub spec fn text_of(name: [u8]) -> [u8] {
+  after_number(name).first_items(Int(leb128.first(name) / 2))
+}
+
+pub spec fn key_of(name: [u8]) -> [u8] {
+  if leb128.first(name) % 2 == 0 {
+    text_of(name)
+  } else {
+    first_run(after_number(name)[text_of(name).size..])
+  }
+}
+
+spec fn after_run(bytes: [u8]) -> [u8] { bytes[run_end(bytes)..] }
+
+spec fn after_number(bytes: [u8]) -> [u8] { bytes[number_end(bytes)..] }
+
 pub inline fn read_head(bytes: [u8], edit at: Int) -> Head? {
+  claim if result is some(head) {
+    0 <= old at <= at <= bytes.size
+      and head.id == first_run(bytes[old at..])
+      and head.score == score_of(bytes[old at..])
+      and bytes[at..] == names_of(bytes[old at..])
+  }
+
   id = try packed.read_run(bytes, edit at)
   id_start = Size(at - id.size)
+  prove bytes[at..] == after_run(bytes[old at..])
   score = try packed.read_score(bytes, edit at)
+  prove bytes[at..] == after_number(after_run(bytes[old at..]))
   Head { id, id_start, score, name_count: try packed.read_size(bytes, edit at) }
 }
 
 pub inline fn read_name(bytes: [u8], edit at: Int) -> Name? {
+  claim if result is some(name) {
+    0 <= old at <= bytes.size
+      and name.text == text_of(bytes[old at..])
+      and name.key == key_of(bytes[old at..])
+      and bytes.slice(name.key_start, name.key_start + name.key.size) == name.key
+  }
+
   marked_size = try packed.read_size(bytes, edit at)
   text = try packed.read_bytes(bytes, edit at, marked_size / 2)
+  prove text == text_of(bytes[old at..])
+    and bytes[at..] == after_number(bytes[old at..])[text.size..]
   is_ascii = marked_size % 2 == 0
   key = if is_ascii { text } else { try packed.read_run(bytes, edit at) }
   Name { text, is_ascii, key, key_start: Size(at - key.size) }

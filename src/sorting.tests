@@ -9,7 +9,21 @@ test "eight bytes are lowered as each would be" {
   }
 }
 
-test "texts are sorted, and each run of equal ones is settled" (seed: u64) {
+data Texts { buffer: [u8], spans: [Span] }
+
+Texts is Keys {
+  spec fn key(self, position: u64) -> [u8] {
+    if @spans.get(Int(position)) is some(span) { span.of(@buffer).lower_ascii() } else { [] }
+  }
+
+  fn prefetch(self, _position: u64) {}
+
+  fn piece_at(self, position: u64, from: Size, to: Size) -> Piece {
+    lowered_piece(@buffer, @spans[Int(position)], from, to)
+  }
+}
+
+test "texts are sorted, and each run of equal ones is returned" (seed: u64) {
   var rng = random.new(seed), buffer = List<u8>(), spans = List<Span>()
   stem = "x".repeat(rng.below(20))
   for _ in 0..rng.below(300) {
@@ -24,13 +38,9 @@ test "texts are sorted, and each run of equal ones is settled" (seed: u64) {
   // The limit decides how much of a key each piece has.
   limit = 300 << rng.below(40)
   var sorted = List.filled_by(spans.size, at => u64(at))
-  sort(
-    edit sorted,
-    limit,
-    _ => {},
-    (at, from, to) => lowered_piece(buffer, spans[at], from, to),
-    (edit equal) => equal.reverse(),
-  )
+  for tie in sort(edit sorted, limit, Texts { buffer, spans }) {
+    sorted[tie.start..tie.end].reverse()
+  }
 
   expect sorted == List.filled_by(spans.size, at => u64(at)).reversed().sorted_by(at => {
     buffer[spans[Int(at)].start..][..spans[Int(at)].size].lower_ascii()
