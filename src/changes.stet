@@ -1,8 +1,10 @@
 // The changes that will go in one segment, packed in a single buffer, and put in order there.
 import ./packed
 import ./records { Head, Name }
-import ./shows { Change, Id, Mention }
-import ./sorting { Keys, Piece, Span, lookahead }
+import ./shows { Change, Id, Mention, Ranked }
+import ./sorting { Keys, Piece, Run, Span, keys_at, lookahead }
+
+part proofs/changes
 
 // Each record comes after a slot of four bytes, which ends up holding its rank. A change is known
 // by its slot's position.
@@ -121,7 +123,35 @@ pub type Settled {
   pub readonly withdrawals: Size,
 }
 
+// Whether these are its shows, by rank, as far as their records go toward ranking them.
+pub spec fn Settled.has_shows(self, shows: [Ranked]) -> Bool {
+  shows.size == @shows <= @by_rank.size and every rank, ranked in shows {
+    record = record_in(@bytes, Int(@by_rank[rank]))
+    title = records.names_of(record)
+    packed.first_run(record) == ranked.show.id
+      and records.score_of(record) == ranked.show.score
+      and records.text_of(title) == ranked.show.title
+      and records.key_of(title).lower_ascii() == ranked.title_key
+  }
+}
+
+// Whether no key has a zero byte, and each score is in the range that was noted as they were added.
+pub spec fn Changes.allows(self, shows: [Ranked]) -> Bool {
+  every ranked in shows {
+    @lowest_score <= ranked.show.score <= @highest_score and not ranked.title_key.has(0)
+  }
+}
+
 pub fn Changes.settle(take self) -> Settled {
+  // A segment ranks its shows as a search ranks those of different segments.
+  claim every shows: List<Ranked> {
+    if result.has_shows(shows) and @allows(shows) {
+      every later in 0..shows.size {
+        every rank in 0..later { not shows[later].outranks(shows[rank]) }
+      }
+    }
+  }
+
   var changes = self
   changes.bytes.grow_by(8, 0)
   var by_id = changes.shows + changes.withdrawals
@@ -190,7 +220,7 @@ inline fn ByScore.number(self, score: Int) -> u64 {
 
 ByScore is Keys {
   spec fn key(self, position: u64) -> [u8] {
-    sorting.number_key(@number(records.score_of(record_in(@bytes, Int(position)))))
+    sorting.number_key(@number(score_at(@bytes, position)))
   }
 
   inline fn prefetch(self, position: u64) { prefetch(@bytes, Size(position)) }
@@ -203,21 +233,59 @@ ByScore is Keys {
 // Sorts shows as `Ranked.outranks` does, given the range of their scores.
 fn sort_by_rank(bytes: [u8], edit positions: [u64], lowest: Int, highest: Int) {
   proved require are_within(positions, bytes)
+  claim is_permutation(positions, old positions)
+  claim if can_be_ranked(bytes, positions, lowest, highest) {
+    every later in 0..positions.size {
+      every at in 0..later { may_lead(bytes, positions[at], positions[later]) }
+    }
+  }
 
   width = max((u64.wrap(highest) -% u64.wrap(lowest)).bit_width(), 1)
-  for tie in sorting.sort(edit positions, bytes.size, ByScore { bytes, highest, width }) {
-    invariant are_within(positions, bytes)
+  keys = ByScore { bytes, highest, width }
+  ties = sorting.sort(edit positions, bytes.size, keys)
+  spec (sorted, is_ready) =
+    (keys_at(keys, positions), can_be_ranked(bytes, positions, lowest, highest))
+  prove sorting.is_sorted_with(sorted, ties)
+  for done, tie in ties {
+    invariant is_permutation(positions, old positions) and keys_at(keys, positions) == sorted
+    invariant if is_ready {
+      can_be_ranked(bytes, positions, lowest, highest)
+        and every each in ties[..done] { are_by_title(bytes, positions, each) }
+    }
 
+    spec before = positions
+    prove are_within(positions, bytes)
     sort_by_title(bytes, edit positions[tie.start..tie.end])
+    proof tie_is_rearranged(keys, before, positions, ties, done)
+    proof if is_ready {
+      prove every each in ties[..done] { are_by_title(bytes, positions, each) }
+      prove every at in tie.start..tie.end {
+        positions[at] == positions[tie.start..tie.end][at - tie.start]
+      }
+
+      prove are_by_title(bytes, positions, tie)
+    }
+  }
+
+  proof if can_be_ranked(bytes, positions, lowest, highest) {
+    prove is_ready
+    prove every later in 0..positions.size {
+      every at in 0..later { may_lead(bytes, positions[at], positions[later]) }
+    } by {
+      scores_compare(
+        keys,
+        lowest,
+        score_at(bytes, positions[at]),
+        score_at(bytes, positions[later]),
+      )
+    }
   }
 }
 
 data ByTitle { bytes: [u8] }
 
 ByTitle is Keys {
-  spec fn key(self, position: u64) -> [u8] {
-    records.key_of(records.names_of(record_in(@bytes, Int(position)))).lower_ascii()
-  }
+  spec fn key(self, position: u64) -> [u8] { title_key_at(@bytes, position) }
 
   inline fn prefetch(self, position: u64) { prefetch(@bytes, Size(position)) }
 
@@ -230,12 +298,48 @@ ByTitle is Keys {
 fn sort_by_title(bytes: [u8], edit positions: [u64]) {
   proved require are_within(positions, bytes)
   claim is_permutation(positions, old positions)
-
-  for tie in sorting.sort(edit positions, bytes.size, ByTitle { bytes }) {
-    positions[tie.start..tie.end].sort_by(position => {
-      (title_at(bytes, Size(position)).text, id_at(bytes, Size(position)))
-    })
+  claim if every position in old positions { not title_key_at(bytes, position).has(0) } {
+    every later in 0..positions.size {
+      every at in 0..later { may_lead_by_title(bytes, positions[at], positions[later]) }
+    }
   }
+
+  keys = ByTitle { bytes }
+  spec is_ready = every position in positions { not title_key_at(bytes, position).has(0) }
+  ties = sorting.sort(edit positions, bytes.size, keys)
+  spec sorted = keys_at(keys, positions)
+  prove if is_ready { sorting.is_sorted_with(sorted, ties) }
+  for done, tie in ties {
+    invariant is_permutation(positions, old positions)
+    invariant if is_ready {
+      keys_at(keys, positions) == sorted
+        and every each in ties[..done] { are_by_title(bytes, positions, each) }
+    }
+
+    spec before = positions
+    sort_by_spelling(bytes, edit positions[tie.start..tie.end])
+    prove is_permutation(positions, before) by { part_is_permuted(before, positions, tie) }
+    proof if is_ready {
+      tie_is_rearranged(keys, before, positions, ties, done)
+      prove every each in ties[..done] { are_by_title(bytes, positions, each) }
+      prove every at in tie.start..tie.end {
+        positions[at] == positions[tie.start..tie.end][at - tie.start]
+      }
+
+      prove are_by_title(bytes, positions, tie)
+    }
+  }
+}
+
+inline fn sort_by_spelling(bytes: [u8], edit positions: [u64]) {
+  claim is_permutation(positions, old positions)
+  claim every later in 0..positions.size {
+    every at in 0..later { may_lead_by_spelling(bytes, positions[at], positions[later]) }
+  }
+
+  positions.sort_by(
+    position => (title_at(bytes, Size(position)).text, id_at(bytes, Size(position)))
+  )
 }
 
 const well_formed = "these records were made in this module"
@@ -261,6 +365,10 @@ inline fn head_at(bytes: [u8], position: Size) -> Head {
 }
 
 inline fn title_at(bytes: [u8], position: Size) -> Name {
+  spec title = records.names_of(record_in(bytes, position))
+  claim result.text == records.text_of(title) and result.key == records.key_of(title)
+  claim bytes.slice(result.key_start, result.key_start + result.key.size) == result.key
+
   var at = position + slot_size
   _ = records.read_head(bytes, edit at) else panic(well_formed)
   records.read_name(bytes, edit at) else panic(well_formed)
