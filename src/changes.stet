@@ -262,8 +262,6 @@ fn sort_by_rank(bytes: [u8], edit positions: [u64], lowest: Int, highest: Int) {
       prove every at in tie.start..tie.end {
         positions[at] == positions[tie.start..tie.end][at - tie.start]
       }
-
-      prove are_by_title(bytes, positions, tie)
     }
   }
 
@@ -310,7 +308,6 @@ fn sort_by_title(bytes: [u8], edit positions: [u64]) {
   spec sorted = keys_at(keys, positions)
   prove if is_ready { sorting.is_sorted_with(sorted, ties) }
   for done, tie in ties {
-    invariant is_permutation(positions, old positions)
     invariant if is_ready {
       keys_at(keys, positions) == sorted
         and every each in ties[..done] { are_by_title(bytes, positions, each) }
@@ -318,16 +315,7 @@ fn sort_by_title(bytes: [u8], edit positions: [u64]) {
 
     spec before = positions
     sort_by_spelling(bytes, edit positions[tie.start..tie.end])
-    prove is_permutation(positions, before) by { part_is_permuted(before, positions, tie) }
-    proof if is_ready {
-      tie_is_rearranged(keys, before, positions, ties, done)
-      prove every each in ties[..done] { are_by_title(bytes, positions, each) }
-      prove every at in tie.start..tie.end {
-        positions[at] == positions[tie.start..tie.end][at - tie.start]
-      }
-
-      prove are_by_title(bytes, positions, tie)
-    }
+    proof if is_ready { tie_is_rearranged(keys, before, positions, ties, done) }
   }
 }
 

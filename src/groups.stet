@@ -113,12 +113,10 @@ fn shorten_to_shared(edit shared: List<u8>, names: [u8]) {
 
   var at = 0
   while at < names.size and not shared.is_empty() {
-    invariant 0 <= at <= names.size and are_items(names[..at])
     invariant (old shared).starts_with(shared) and all_start_with(items_in(names[..at]), shared)
 
     name = next_item(names, edit at)
     shared.truncate(shared.common_prefix(name).size)
-    prove item_in(name).key.starts_with(shared)
   }
 }
 
@@ -129,12 +127,9 @@ fn without_start(names: [u8], start: [u8]) -> List<u8> {
   var shortened = List<u8>(), at = 0
   shortened.reserve(names.size)
   while at < names.size {
-    invariant 0 <= at <= names.size and are_items(names[..at]) and are_items(shortened)
     invariant items_in(shortened) == all_after(items_in(names[..at]), start.size)
 
     name = next_item(names, edit at)
-    prove items_in(names).has(item_in(name))
-    proof items.start_is_dropped(name, start.size)
     items.put_item(edit shortened, name[start.size..], name.size - start.size)
   }
 
@@ -159,7 +154,6 @@ pub fn Group.split(edit self, size: Int, edit groups: Groups) -> List<u8> {
     invariant done == 0 or items_in(kept) + dealt_names == names_in((old @full)[..done])
     invariant groups.are_dealt(dealt_names)
 
-    prove (old @full)[..done + 1] == (old @full)[..done] + [piece]
     groups.deal(piece[skipped..])
     spec dealt_names = dealt_names + items_in(piece[skipped..])
     skipped = 0
@@ -178,12 +172,7 @@ pub fn end_of_first(names: [u8], size: Int) -> Size {
   claim items_in(names) == items_in(names[..result]) + items_in(names[result..])
 
   var at = 0
-  while at < min(size, names.size) {
-    invariant 0 <= at <= names.size and are_items(names[..at])
-    invariant items_in(names) == items_in(names[..at]) + items_in(names[at..])
-
-    _ = next_item(names, edit at)
-  }
+  while at < min(size, names.size) { _ = next_item(names, edit at) }
 
   at
 }
@@ -224,9 +213,6 @@ pub inline fn Groups.add(edit self, source: [u8], size: Size, mark: Mark) {
 
   if size == 0 { return @by_byte[0].add(source, 0, mark) }
   @by_byte[source[0].lower_ascii()].add(source[1..], size - 1, mark)
-  spec name = Item { key: source[..size].lower_ascii(), lead: Lead { mark } }
-  prove source[1..][..size - 1].lower_ascii() == name.key[1..]
-  prove name.first_byte() == source[0].lower_ascii()
 }
 
 inline fn Group.add(edit self, source: [u8], size: Size, mark: Mark) {

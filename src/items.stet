@@ -81,7 +81,6 @@ pub inline fn put_name(edit out: List<u8>, source: [u8], size: Size, mark: Mark)
 
   spec key = source[..size].lower_ascii()
   spec run = key + tail_of(mark)
-  prove out == before + encoding(run.size) + run
   proof run_is_added(before, run)
   proof mark_reads_back(mark)
   proof if not source[..size].has(0) { key_reads_back(key, tail_of(mark)) }
@@ -110,10 +109,7 @@ pub fn put_branch(edit out: List<u8>, label: [u8], below: [u8], node: Node) {
   spec tail = mark + encoding(node.offset) + encoding(node.size)
   prove out == before + encoding((label + tail).size) + (label + tail)
   proof run_is_added(before, label + tail)
-  proof if lead_in(mark).node is none {
-    node_reads_back(mark, node)
-    key_reads_back(label, tail)
-  }
+  proof if lead_in(mark).node is none { node_reads_back(mark, node) }
 }
 
 // Appends the first `size` bytes of `source`, which are an item.
@@ -159,9 +155,7 @@ pub inline fn next_item(items: [u8], edit at: Int) -> [u8] {
 // `key_size` is where the item's zero byte is.
 pub inline fn read_lead(item: [u8], key_size: Size) -> Lead? {
   proved require key_size == item.find_or_end(0)
-  claim if result is some(lead) { lead == item_in(item).lead } by {
-    unfold lead_in(item[key_size..])
-  }
+  claim if result is some(lead) { lead == item_in(item).lead }
 
   rank = try item.le32(key_size + 1)
   var at = key_size + 5

@@ -135,12 +135,9 @@ pub fn Layers.merged(take self, folder: Path, is_chosen: [Bool]) -> Layers {
   carried = merging.carried_changes(all, is_chosen, ranks, edit is_as_read)
   spec var places = List<Int>()
   for at, each in take all {
-    invariant are_left(listed, places, before, is_chosen, at)
-
     if is_chosen[at] { continue }
     listed.push(each)
     spec places = places + [at]
-    prove places[places.size - 1] == at
   }
 
   spec given = carried

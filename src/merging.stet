@@ -106,20 +106,8 @@ pub fn carried_changes(
       old is_as_read and are_carried(segments, is_chosen, ranks, source, carried)
     }
 
-    spec before = carried
     if is_chosen[source] and not listed.replaced.is_full() {
       carry(segments, is_chosen, source, edit carried, ranks, edit is_as_read)
-    }
-
-    prove if is_as_read {
-      every id: Id {
-        carried.mention(id)
-          == if is_carried(segments, is_chosen, ranks, source, id) {
-            listed.mention(ranks, id)
-          } else {
-            before.mention(id)
-          }
-      }
     }
   }
 
@@ -213,20 +201,12 @@ fn hide_shows(
 
   var hides = List.filled(ids.size, false)
   for at in 0..source {
-    invariant hides.size == ids.size and (not is_as_read or old is_as_read)
-    invariant if is_as_read {
-      every index, id in as_ids(ids) {
-        hides[index] == is_kept_before(segments, is_chosen, ranks, at, id)
-      }
-    }
-
     if is_chosen[at] or ids.is_empty() { continue }
     listed = segments[at]
     var index = listed.segment.ids()
     hits = listed.look_up(edit index, ids, ranks, edit is_as_read)
     spec before = hides
     for done, hit in hits {
-      invariant hides.size == ids.size
       invariant every found, is_hiding in hides {
         is_hiding
           == (before[found] or any each in hits[..done] {

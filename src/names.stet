@@ -130,7 +130,6 @@ pub inline fn Builder.add(edit self, source: [u8], size: Size, mark: Mark) {
 
   spec name = Item { key: source[..size].lower_ascii(), lead: Lead { mark } }
   prove name.key.has(0) == source[..size].has(0)
-  prove if have_no_zero(@given + [name]) { have_no_zero(@given) and not name.key.has(0) }
   prove if kept_count <= @given.size {
     (@given + [name])[kept_count..] == @given[kept_count..] + [name]
   }
@@ -149,7 +148,6 @@ pub fn Builder.write(take self, edit stream: Stream) -> Size {
   Builder { kept, below, .. } = take self
   var groups = below, spare = List<Groups>()
   spec rest = given[min(items_in(kept).size, given.size)..]
-  prove if have_no_zero(given) { items_in(kept) + rest == given }
   write_parent(edit stream, kept, edit groups, proof_only(rest), edit spare, 0).offset
 }
 
@@ -179,14 +177,9 @@ fn write_parent(
     is_tree_of(stream.contents(), result.offset, items_in(names) + rest)
   }
 
-  proof if is_ready { parts_are_best_first(items_in(names), rest) }
   var branches = List<u8>()
   for byte in 0..256 {
     invariant stream.follows(old stream) and are_empty(spare) and are_items(branches)
-    invariant every done in 0..byte { below.by_byte[done].names().is_empty() }
-    invariant every left in byte..256 {
-      below.by_byte[left].names() == (old below).by_byte[left].names()
-    }
 
     invariant if is_ready {
       are_branches(stream.contents(), stream.end(), items_in(branches), rest, byte)
@@ -194,13 +187,7 @@ fn write_parent(
 
     spec (earlier, known) = (stream, items_in(branches))
     edit group = below.by_byte[byte]
-    if group.is_empty() {
-      proof if is_ready {
-        no_branch_is_needed(stream.contents(), stream.end(), known, rest, byte)
-      }
-
-      continue
-    }
+    if group.is_empty() { continue }
 
     proof if is_ready { group_is_ready(rest, byte) }
     write_branch(edit stream, u8(byte), edit group, edit branches, edit spare, level + 1)
@@ -223,7 +210,6 @@ fn write_parent(
         rest,
         byte,
       )
-      prove items_in(branches) == known + [items_in(branches)[known.size]]
     }
   }
 
@@ -252,10 +238,8 @@ fn write_node(
   })
 
   prove offset == earlier.end() and stream.follows(earlier)
-  prove stream.contents().get(offset) == branches + names
   proof if is_ready {
     items.items_join(branches, names)
-    parts_are_best_first(items_in(names), rest)
     branches_stay(
       earlier.contents(),
       stream.contents(),
@@ -277,7 +261,6 @@ fn write_leaf(edit stream: Stream, names: [u8]) -> Node {
     is_tree_of(stream.contents(), result.offset, items_in(names))
   }
 
-  prove items_in(names) + [] == items_in(names)
   write_node(edit stream, names, [], proof_only([]))
 }
 
@@ -308,9 +291,6 @@ fn write_branch(
     names = group.first_piece()
     node = write_chain(edit stream, names, 1)
     put_branch(edit branches, [], names, node)
-    proof if is_group(given, byte) {
-      chain_is_a_branch(stream.contents(), stream.end(), node, given)
-    }
 
     return
   }
@@ -320,11 +300,6 @@ fn write_branch(
     names = group.first_piece()
     node = write_leaf(edit stream, names)
     put_branch(edit branches, [byte], names, node)
-    proof if is_group(given, byte) {
-      prove all_after(given, 0) == given
-      prove [byte] + [] == [byte]
-      tree_is_a_branch(stream.contents(), stream.end(), node, byte, [], given)
-    }
 
     return
   }
@@ -334,10 +309,8 @@ fn write_branch(
   var below = spare.pop() else Groups()
   kept = group.split(kept_size, edit below)
   spec rest = shortened[items_in(kept).size..]
-  prove items_in(kept) + rest == shortened
   node = write_parent(edit stream, kept, edit below, proof_only(rest), edit spare, level)
   label = concat([[byte], shared])
-  prove label == [byte] + shared
   put_branch(edit branches, label, kept, node)
   proof if is_group(given, byte) {
     prove are_best_first(shortened)
@@ -363,10 +336,7 @@ fn write_chain(edit stream: Stream, names: [u8], scale: Int) -> Node {
   put_branch(edit branch, [], rest, node)
   proof if is_group(items_in(names), 0) {
     parts_are_best_first(items_in(kept), items_in(rest))
-    prove is_group(items_in(rest), 0)
-    chain_is_a_branch(stream.contents(), stream.end(), node, items_in(rest))
     chain_is_all(stream.contents(), stream.end(), items_in(branch)[0], items_in(rest))
-    prove items_in(branch) == [items_in(branch)[0]]
   }
 
   write_node(edit stream, kept, branch, proof_only(items_in(rest)))
@@ -441,7 +411,6 @@ pub fn find(
 
   var next: Node? = node, rest = key
   while next.take() is some(current) {
-    invariant not rest.has(0)
     invariant every tree: Contents {
       if window.agrees(file, tree) and is_sound(tree, node.offset) {
         is_on_course(tree, node.offset, key, lowest, leads, next, rest)
@@ -450,29 +419,14 @@ pub fn find(
 
     spec (earlier, seen, typed) = (leads, window, rest)
     block = window.block(file, current.offset, current.size)
-    spec listed = items_in(block)
     onward = scan(file, block, current.offset, rest, lowest, edit leads)
     if onward is some(step) { (next, rest) = (step.node, rest[step.label_size..]) }
-    prove leads == earlier + leads[earlier.size..]
     prove every tree: Contents {
       if window.agrees(file, tree) and is_sound(tree, node.offset) {
         is_on_course(tree, node.offset, key, lowest, leads, next, rest)
       }
     } by {
-      prove seen.agrees(file, tree) and items_at(tree, current.offset) == listed
       scan_finds(tree, current.offset, typed, lowest, leads[earlier.size..], onward)
-      course_is_kept(
-        tree,
-        node.offset,
-        key,
-        lowest,
-        earlier,
-        current,
-        typed,
-        leads[earlier.size..],
-        next,
-        rest,
-      )
     }
   }
 }
@@ -498,25 +452,11 @@ inline fn scan(
   spec (all, start) = (items_in(block), leads.size)
   var at = 0, onward: Step? = none
   while at < block.size {
-    invariant 0 <= at <= block.size and are_items(block[..at])
-    invariant (old leads).is_prefix_of(leads)
-    invariant if are_in_order(all) {
-      is_scan_of(items_in(block[..at]), key, lowest, leads[start..], onward)
-    }
-
     spec (done, found, earlier) = (items_in(block[..at]), leads[start..], onward)
     item = items.read_item(block, edit at) else fail file.damaged()
     spec this = items.item_in(item)
     spec left = items_in(block[at..])
-    prove all == done + [this] + left
-    if not key.is_empty() and item.first() != key[0] {
-      prove this.first_byte() != key[0]
-      proof if are_in_order(all) {
-        item_is_scanned(done, this, left, key, lowest, found, earlier, found, earlier)
-      }
-
-      continue
-    }
+    if not key.is_empty() and item.first() != key[0] { continue }
 
     label = item[..item.find_or_end(0)]
     lead = items.read_lead(item, label.size) else fail file.damaged()
@@ -526,7 +466,6 @@ inline fn scan(
     if label.starts_with(key) {
       if lead.mark.score >= lowest {
         leads.push(lead)
-        prove leads[start..] == found + [lead]
       } else if lead.node is none {
         // Only names follow, and they're no better.
         proof if are_in_order(all) { rest_is_lower(done, this, left, key, lowest, found, earlier) }

@@ -81,9 +81,7 @@ pub inline fn read_head(bytes: [u8], edit at: Int) -> Head? {
 
   id = try packed.read_run(bytes, edit at)
   id_start = Size(at - id.size)
-  prove bytes[at..] == after_run(bytes[old at..])
   score = try packed.read_score(bytes, edit at)
-  prove bytes[at..] == after_number(after_run(bytes[old at..]))
   Head { id, id_start, score, name_count: try packed.read_size(bytes, edit at) }
 }
 
@@ -97,8 +95,6 @@ pub inline fn read_name(bytes: [u8], edit at: Int) -> Name? {
 
   marked_size = try packed.read_size(bytes, edit at)
   text = try packed.read_bytes(bytes, edit at, marked_size / 2)
-  prove text == text_of(bytes[old at..])
-    and bytes[at..] == after_number(bytes[old at..])[text.size..]
   is_ascii = marked_size % 2 == 0
   key = if is_ascii { text } else { try packed.read_run(bytes, edit at) }
   Name { text, is_ascii, key, key_start: Size(at - key.size) }

@@ -106,7 +106,6 @@ pub inline fn Ranks.add(edit self, rank: Size) {
   spec before = self
   @count += Int(not @has(rank))
   @bits[rank / 8] |= u8(1 << (rank % 8))
-  prove every other: Int { @is_set(other) == (other == rank or before.is_set(other)) }
   proof if rank < @size {
     count_differs_at(
       range_list(0, @size),

@@ -144,7 +144,6 @@ pub fn mark_replaced(
     indexes.push(if listed.replaced.is_full() { none } else { listed.segment.ids() })
   }
 
-  prove if is_as_read { has_indexes(older, ranks, indexes) }
   if indexes.all(index => index is none) { return }
 
   var lot = List<[u8]>(), start = 0
@@ -241,13 +240,11 @@ fn Listed.mark(edit self, hits: [Hit], ranks: ProofOnly<RankTable>, ids: ProofOn
   }
 
   for done, hit in hits {
-    invariant @replaced.size == old @replaced.size and (not is_ready or @replaced.is_counted())
     invariant every rank: Int {
       @replaced.is_set(rank)
         == ((old @replaced).is_set(rank) or any each in hits[..done] { each.rank == rank })
     }
 
-    prove hits[..done + 1] == hits[..done] + [hit]
     @replaced.add(hit.rank)
   }
 }
@@ -276,15 +273,10 @@ fn remove_found(edit lot: List<[u8]>, hits: [Hit]) {
     invariant 0 <= kept <= at and lot.size == ids.size and as_ids(lot)[at..] == ids[at..]
     invariant as_ids(lot)[..kept] == not_found(ids, is_found, at)
 
-    spec earlier = as_ids(lot)
-    prove earlier[at] == earlier[at..][0] and ids[at] == ids[at..][0]
     lot[kept] = lot[at]
-    prove as_ids(lot) == earlier.with_item_at(kept, ids[at])
-    prove as_ids(lot)[at + 1..] == earlier[at..][1..]
     kept += Int(not is_found[at])
   }
 
   lot.truncate(kept)
-  prove as_ids(lot) == not_found(ids, is_found, ids.size)
   proof not_found_are_kept(ids, is_found, ids.size)
 }

@@ -82,8 +82,6 @@ fn Search.run(edit self) -> Outcome {
 
   // The newest segments have the fewest stale shows, so they raise the floor soonest.
   for at in reverse 0..@segments.size {
-    invariant @is_sound() and @suggested.is_empty() and @floor.limit == old @floor.limit
-    invariant every walk in @walks { walk.best is none }
     invariant if @is_as_read {
       every place: Place {
         if place.segment >= at and @catalog.matches(@key, place) { @is_accounted_for(place) }
@@ -96,8 +94,6 @@ fn Search.run(edit self) -> Outcome {
   var shows = List<Show>()
   var cutoff: Ranked? = none
   while shows.size < @floor.limit {
-    invariant @is_sound() and @is_complete() and @floor.limit == old @floor.limit
-    invariant shows.size <= @floor.limit and (cutoff is none) == (shows.size < @floor.limit)
     invariant if @is_as_read { @are_suggested(shows) and @is_cutoff(cutoff) }
 
     next = @next_show() else break
@@ -222,14 +218,8 @@ fn Search.open(edit self, at: Size, branch: Lead?) {
         and every lead in @leads[..index] { @accounts_for(at, lead) }
     }
 
-    spec before = self
     proof if @is_as_read { lead_comes_next(old self, self, at, branch, @leads[index]) }
     @consider(at, @leads[index])
-    proof if @is_as_read {
-      prove every lead in @leads[..index] { @accounts_for(at, lead) } by {
-        prove before.accounts_for(at, lead)
-      }
-    }
   }
 }
 
@@ -279,9 +269,7 @@ inline fn Search.keep(edit self, at: Size, lead: Lead) {
 
   spec before = self
   @walks[at].frontier.push(lead, is_more_promising)
-  prove @frontier(at).has(lead)
   prove every each in before.frontier(at) { @frontier(at).has(each) }
-  prove every each in @frontier(at) { each == lead or before.frontier(at).has(each) }
   prove every place: Place {
     if before.is_pending(place) { @is_pending(place) }
   }
@@ -334,7 +322,6 @@ inline fn Search.take_lead(edit self, at: Size) -> (Lead, Ranked?) {
   edit walk = @walks[at]
   lead = walk.frontier.pop(is_more_promising) else panic("a promising walk has a lead")
   best = walk.best.take()
-  prove every each in @frontier(at) { before.frontier(at).has(each) }
   prove every each in before.frontier(at) { each == lead or @frontier(at).has(each) }
   prove every place: Place {
     if @is_pending(place) { before.is_pending(place) }
@@ -357,20 +344,10 @@ inline fn Search.note_suggested(edit self, at: Size, name: Lead) {
   claim @is_sound() and @is_complete()
   claim @suggested == old @suggested + [Place { segment: at, mark: name.mark }]
 
-  spec before = self
   spec place = Place { segment: at, mark: name.mark }
   proof if @is_as_read { is_suggested_once(self, at, name) }
   @walks[at].last_suggested = name.mark.rank
   @suggested = proof_only(@suggested + [place])
-  prove every other in 0..@walks.size { @frontier(other) == before.frontier(other) }
-  prove every other: Place { @is_pending(other) == before.is_pending(other) }
-  proof if @is_as_read {
-    prove every other in 0..@walks.size {
-      every lead in @frontier(other) { @may_be_kept(other, lead) }
-    } by {
-      still_comes_next(before, self, place, other, lead)
-    }
-  }
 }
 
 // Returns which walk has the best lead. The marks say which have the best score, so shows are only
@@ -437,9 +414,7 @@ fn Search.settle_tie(edit self, first: Size, score: Int) -> Size {
 
     mark = @walks[at].frontier.peek()?.mark else continue
     if mark.score != score { continue }
-    spec before = self
     @read_best(at)
-    prove every a in 0..at + 1 { @is_ahead(a, winner) == before.is_ahead(a, winner) }
     spec earlier = winner
     if not @walks[winner].best_show().outranks(@walks[at].best_show()) { winner = at }
     proof if @is_as_read {
@@ -461,10 +436,7 @@ inline fn Search.read_best(edit self, at: Size) {
   claim if succeeds { @is_sound() and @is_complete() and @has_tops_of(old self) }
 
   if @walks[at].best is none and @walks[at].frontier.peek() is some(lead) {
-    spec before = self
     @walks[at].best = @read_show(at, lead.mark.rank)
-    prove every other in 0..@walks.size { @frontier(other) == before.frontier(other) }
-    prove every place: Place { @is_pending(place) == before.is_pending(place) }
   }
 }
 
@@ -483,18 +455,7 @@ fn Search.waste_before(edit self, cutoff: Ranked?) -> List<Size> {
 
   var passed = List<u64>(), tied = List<u64>()
   passed.reserve(@stale.size)
-  for done, each in @stale {
-    invariant every show: u64 {
-      passed.has(show)
-        == any other in @stale[..done] { other.show == show and is_above(other, cutoff) }
-    }
-
-    invariant every show: u64 {
-      tied.has(show)
-        == any other in @stale[..done] { other.show == show and cutoff?.show.score == other.score }
-    }
-
-    prove @stale[..done + 1] == @stale[..done] + [each]
+  for each in @stale {
     if is_above(each, cutoff) {
       passed.push(each.show)
     } else if cutoff?.show.score == each.score {
@@ -510,12 +471,6 @@ fn Search.waste_before(edit self, cutoff: Ranked?) -> List<Size> {
 
   shows = without_repeats(passed)
   proof if @is_as_read {
-    prove every show: u64 {
-      shows.has(show)
-        == (above.has(show)
-          or (level.has(show) and cutoff is some(ranked) and @is_before(show, ranked)))
-    }
-
     waste_is_found(old self, cutoff, above, level, shows)
     prove every at in 0..@segments.size {
       shows.count(show => segment_of(show) == at) == @catalog.waste(@key, @cutoff(), at)
@@ -526,7 +481,6 @@ fn Search.waste_before(edit self, cutoff: Ranked?) -> List<Size> {
 
   var waste = List.filled(@segments.size, Size(0))
   for done, show in shows {
-    invariant waste.size == @segments.size
     invariant every at, amount in waste {
       amount == shows[..done].count(each => segment_of(each) == at)
     }
@@ -553,25 +507,10 @@ fn Search.outranking(edit self, shows: [u64], cutoff: Ranked) -> List<u64> {
 
   var found = List<u64>(), start = 0
   while start < shows.size {
-    invariant 0 <= start <= shows.size
-    invariant if @is_as_read {
-      old @is_as_read and every show: u64 {
-        found.has(show) == (shows[..start].has(show) and @is_before(show, cutoff))
-      }
-    }
-
     at = segment_of(shows[start])
     end = start + shows[start..].partition_point(show => segment_of(show) <= at)
-    prove every show in shows[start..end] { segment_of(show) == at }
     count = @count_outranking(at, shows[start..end], cutoff)
     found.extend(shows[start..end][..count])
-    prove shows[..end] == shows[..start] + shows[start..end]
-    prove if @is_as_read {
-      every show: u64 {
-        shows[start..end][..count].has(show)
-          == (shows[start..end].has(show) and @is_before(show, cutoff))
-      }
-    }
 
     start = end
   }
@@ -590,7 +529,6 @@ fn Search.count_outranking(edit self, at: Size, shows: [u64], cutoff: Ranked) ->
 
   var low: Size = 0, high = shows.size
   while low < high {
-    invariant low <= high <= shows.size
     invariant if @is_as_read {
       old @is_as_read
         and (every index in 0..low { @is_before(shows[index], cutoff) })
@@ -599,20 +537,6 @@ fn Search.count_outranking(edit self, at: Size, shows: [u64], cutoff: Ranked) ->
 
     middle = low + (high - low) / 2
     outranks = @read_show(at, u32.wrap(shows[middle])).outranks(cutoff)
-    proof if @is_as_read {
-      prove outranks == @is_before(shows[middle], cutoff)
-      prove every index in 0..shows.size {
-        if index <= middle and outranks { @is_before(shows[index], cutoff) }
-      } by {
-        earlier_is_before(self, shows[index], shows[middle], cutoff)
-      }
-
-      prove every index in 0..shows.size {
-        if index >= middle and @is_before(shows[index], cutoff) { outranks }
-      } by {
-        earlier_is_before(self, shows[middle], shows[index], cutoff)
-      }
-    }
 
     if outranks { low = middle + 1 } else { high = middle }
   }

@@ -250,7 +250,6 @@ fn Segment.list_shows(self, edit window: Window, node: Node, first: Size, edit l
   var at = 0
   for rank in first..min(first + records_per_block, @summary.shows) {
     invariant leads.size == rank - first
-    invariant every index, lead in leads { lead.node is none and lead.mark.rank == first + index }
 
     score = records.skip(block, edit at) else fail @file.damaged()
     leads.push(Lead { mark: Mark { score, rank: u32(rank) } })
@@ -302,17 +301,12 @@ pub fn Segment.copy_shows(self, replaced: Ranks, edit changes: Changes) -> Copie
   var window = Window(), offset: Size = 0, first: Size = 0
   var copied = Copied { withdrawn: [], ids: proof_only([]) }
   while first < @summary.ranks() {
-    invariant copied.ids.size == first <= @summary.shows + @summary.withdrawals
-    invariant @has_copied(replaced, copied, changes, old changes)
-
     block = window.block(@file, offset, min(@summary.shows_end, 256 * 1024))
     offset += blocks.header_size + block.size
 
     end = min(first + records_per_block, @summary.ranks())
     var at = 0
     for rank in first..end {
-      invariant copied.ids.size == rank and @has_copied(replaced, copied, changes, old changes)
-
       @copy_record(
         block,
         edit at,
@@ -348,7 +342,6 @@ inline fn Segment.copy_record(
   var id_at = at
   id = packed.read_run(block, edit id_at) else fail @file.damaged()
   copied.ids = proof_only(copied.ids + [Id { bytes: id }])
-  prove copied.ids[rank] == Id { bytes: id }
   is_current = not replaced.has(rank)
   if is_current and rank < @summary.shows {
     if not changes.add_record(block, edit at) { fail @file.damaged() }

@@ -92,11 +92,12 @@ pub inline fn sort<K: Keys>(edit positions: [u64], limit: Size, keys: K) -> List
   }
 
   position_bits = max(limit.bit_width(), 8)
-  prove limit <= 1 << position_bits
   var pending: List<Run> = [Run { start: 0, end: positions.size, depth: 0 }], ties = List<Run>()
   while pending.pop() is some(run) {
     invariant is_permutation(positions, old positions)
     invariant is_partly_sorted(keys_at(keys, positions), ties + pending)
+
+    // A tie's keys have no bits left to differ in.
     invariant have_ended(keys_at(keys, positions), ties)
 
     // Most runs are short, so the keys of one that's coming up are fetched too.
@@ -107,9 +108,6 @@ pub inline fn sort<K: Keys>(edit positions: [u64], limit: Size, keys: K) -> List
     }
 
     spec (before, waiting, tied) = (positions, pending, ties)
-    prove is_partly_sorted(keys_at(keys, before), tied + waiting + [run])
-    prove (tied + waiting + [run])[tied.size + waiting.size] == run
-    prove every position in positions { position < limit }
     depth = run.depth + 64 - position_bits
     edit items = positions[run.start..run.end]
     is_last = sort_by_piece(edit items, position_bits, keys, run.depth, depth)
@@ -119,7 +117,6 @@ pub inline fn sort<K: Keys>(edit positions: [u64], limit: Size, keys: K) -> List
     split(edit items, position_bits, run.start, depth, edit found)
     spec (runs, sorted) = (found[known..], items)
     prove positions == before[..run.start] + sorted + before[run.end..]
-    prove before == before[..run.start] + before[run.start..run.end] + before[run.end..]
     prove if is_last {
       ties == tied + runs and pending == waiting
     } else {
@@ -135,15 +132,10 @@ pub inline fn sort<K: Keys>(edit positions: [u64], limit: Size, keys: K) -> List
       }
 
       run_is_refined(was, now, tied + waiting, run, position_bits, tagged, runs)
-      prove every tie in tied { tie.end <= run.start or run.end <= tie.start } by {
-        if tied.find(tie) is some(at) { prove (tied + waiting + [run])[at] == tie }
-      }
 
       if is_last {
         runs_commute(now, tied, waiting, runs)
         prove every at in run.start..run.end { ends_by(now[at], depth) }
-      } else {
-        prove tied + waiting + runs == ties + pending
       }
     }
   }
@@ -227,19 +219,9 @@ inline fn split(
   claim items == (old items).map(item => item & mask) and (old runs).is_prefix_of(runs)
   claim are_runs_of(pieces, pieces.size, offset, depth, runs[(old runs).size..])
 
-  prove every later in 0..pieces.size {
-    every at in 0..later { pieces[at] <= pieces[later] }
-  }
-
   var start: Size = 0
   while start < items.size {
-    invariant start <= items.size and (old runs).is_prefix_of(runs)
-    invariant every at, item in items {
-      item == if at < start { (old items)[at] & mask } else { (old items)[at] }
-    }
-
     invariant start == 0 or start == items.size or pieces[start - 1] != pieces[start]
-    invariant are_runs_of(pieces, start, offset, depth, runs[(old runs).size..])
 
     piece = items[start] >> position_bits
     var end = start
@@ -297,7 +279,6 @@ inline fn text_word(buffer: [u8], text: Span, at: Size) -> u64 {
     byte_at(text.of(buffer), at + k) == if k < kept { buffer[text.start + skipped + k] } else { 0 }
   }
 
-  prove word == word_at(text.of(buffer), at) by { cases kept }
   word
 }
 

@@ -47,30 +47,6 @@ spec fn are_branches(
 proof fn parts_are_best_first(first: [Item], second: [Item]) {
   require are_best_first(first + second)
   claim are_best_first(first) and are_best_first(second)
-
-  prove every at in 0..first.size { first[at] == (first + second)[at] }
-  prove every at in 0..second.size { second[at] == (first + second)[first.size + at] }
-}
-
-// A name is told from the others of its group by what's left of it.
-proof fn rest_is_enough(a: Item, b: Item) {
-  claim if a.first_byte() == b.first_byte() and rest_of(a) == rest_of(b) { a == b }
-
-  if a.first_byte() != 0 and a.first_byte() == b.first_byte() {
-    prove a.key == [a.key[0]] + a.key[1..] and b.key == [b.key[0]] + b.key[1..]
-  }
-}
-
-proof fn is_dealt_once(names: [Item], name: Item) {
-  claim dealt(names, name.first_byte()).has(rest_of(name)) == names.has(name)
-  decreases names.size
-
-  if names.last() is some(last) {
-    earlier = names[..names.size - 1]
-    prove names == earlier + [last]
-    is_dealt_once(earlier, name)
-    rest_is_enough(name, last)
-  }
 }
 
 proof fn group_is_ready(names: [Item], byte: Int) {
@@ -84,16 +60,7 @@ proof fn group_is_ready(names: [Item], byte: Int) {
 
   if names.last() is some(last) {
     earlier = names[..names.size - 1]
-    prove names == earlier + [last]
-    parts_are_best_first(earlier, [last])
     group_is_ready(earlier, byte)
-    prove every name in earlier { is_bound(name.lead.mark, last.lead.mark) }
-    prove every rest in dealt(earlier, byte) { is_bound(rest.lead.mark, last.lead.mark) }
-    if last.first_byte() == byte {
-      prove dealt(names, byte) == dealt(earlier, byte) + [rest_of(last)]
-    } else {
-      prove dealt(names, byte) == dealt(earlier, byte)
-    }
   }
 }
 
@@ -103,7 +70,6 @@ proof fn holds_stays(a: Contents, b: Contents, offset: Int, name: Item) {
   claim holds(a, offset, name) == holds(b, offset, name)
   decreases offset
 
-  prove items_at(a, offset) == items_at(b, offset)
   prove every item in items_at(a, offset) {
     if item.lead.node is some(node) and node.offset < offset {
       holds(a, node.offset, name.after(item.key.size))
@@ -125,14 +91,11 @@ proof fn branch_stays(a: Contents, b: Contents, end: Int, branch: Item) {
       holds_stays(a, b, node.offset, name)
     }
 
-    prove items_at(a, node.offset) == items_at(b, node.offset)
     prove every item in items_at(a, node.offset) {
       if item.lead.node is not none { is_sound_branch(b, node.offset, item) }
     } by {
       branch_stays(a, b, node.offset, item)
     }
-
-    prove is_sound(b, node.offset)
   }
 }
 
@@ -154,16 +117,7 @@ proof fn branches_stay(
 
   prove every branch in branches {
     every name: Item { leads_to(a, branch, name) == leads_to(b, branch, name) }
-  } by {
-    branch_stays(a, b, end, branch)
   }
-}
-
-proof fn no_branch_is_needed(file: Contents, end: Int, branches: [Item], names: [Item], byte: Int) {
-  require are_branches(file, end, branches, names, byte), dealt(names, byte).is_empty()
-  claim are_branches(file, end, branches, names, byte + 1)
-
-  prove every name in names { name.first_byte() != byte } by { is_dealt_once(names, name) }
 }
 
 proof fn branch_is_added(
@@ -180,54 +134,22 @@ proof fn branch_is_added(
 
   prove every name: Item {
     leads_to(file, branch, name) == (name.first_byte() == byte and names.has(name))
-  } by {
-    is_dealt_once(names, name)
   }
-
-  prove every name: Item {
-    (any each in branches + [branch] { leads_to(file, each, name) })
-      == (leads_to(file, branch, name) or any each in branches { leads_to(file, each, name) })
-  }
-
-  prove are_in_order(branches + [branch])
 }
 
 proof fn node_is_a_tree(file: Contents, offset: Int, branches: [Item], kept: [Item], rest: [Item]) {
   require items_at(file, offset) == branches + kept, are_best_first(kept)
   require are_branches(file, offset, branches, rest, 256)
   claim is_tree_of(file, offset, kept + rest)
-
-  prove are_in_order(branches + kept)
-  prove is_sound(file, offset)
-  prove every name: Item {
-    holds(file, offset, name)
-      == (kept.has(name) or any branch in branches { leads_to(file, branch, name) })
-  } by {
-    unfold holds(file, offset, name)
-  }
 }
 
 spec fn branch_to(label: [u8], node: Node, best: Item) -> Item {
   Item { key: label, lead: Lead { mark: best.lead.mark, node } }
 }
 
-proof fn chain_is_a_branch(file: Contents, end: Int, node: Node, group: [Item]) {
-  require not group.is_empty(), is_group(group, 0)
-  require node.offset < end, is_tree_of(file, node.offset, group)
-  claim is_branch_to(file, end, branch_to([], node, group[0]), 0, group)
-
-  prove holds(file, node.offset, group[0])
-  prove fits(file, branch_to([], node, group[0]), node.offset)
-  prove every name: Item { name.after(0) == name }
-}
-
 proof fn chain_is_all(file: Contents, end: Int, branch: Item, group: [Item]) {
   require is_group(group, 0), is_branch_to(file, end, branch, 0, group)
   claim are_branches(file, end, [branch], group, 256)
-
-  prove every name: Item { leads_to(file, branch, name) == group.has(name) } by {
-    prove name.after(0) == name
-  }
 }
 
 // A name is told from the others that share its start by what follows that.
@@ -235,15 +157,6 @@ proof fn start_is_shared(group: [Item], shared: [u8], name: Item) {
   require all_start_with(group, shared)
   claim group.has(name)
     == (name.key.starts_with(shared) and all_after(group, shared.size).has(name.after(shared.size)))
-
-  prove every other in group {
-    if name.key.starts_with(shared) and other.after(shared.size) == name.after(shared.size) {
-      other == name
-    }
-  } by {
-    prove other.key == shared + other.key[shared.size..]
-      and name.key == shared + name.key[shared.size..]
-  }
 }
 
 proof fn tree_is_a_branch(
@@ -269,8 +182,5 @@ proof fn tree_is_a_branch(
     start_is_shared(group, shared, rest_of(name))
     prove name.key.starts_with(branch.key)
       == (name.first_byte() == byte and rest_of(name).key.starts_with(shared))
-    prove if name.key.starts_with(branch.key) {
-      name.after(branch.key.size) == rest_of(name).after(shared.size)
-    }
   }
 }

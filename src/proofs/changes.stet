@@ -52,7 +52,6 @@ proof fn part_is_permuted(before: [u64], after: [u64], tie: Run) {
   require is_permuted_within(before, after, tie)
   claim is_permutation(after, before)
 
-  prove before == before[..tie.start] + before[tie.start..tie.end] + before[tie.end..]
   prove after == before[..tie.start] + after[tie.start..tie.end] + before[tie.end..]
 }
 
@@ -77,9 +76,7 @@ proof fn tie_is_rearranged<K: Keys>(keys: K, before: [u64], after: [u64], ties: 
     keys.key(position) == keys.key(before[tie.start])
   }
 
-  prove every at in tie.start..tie.end { before[tie.start..tie.end].has(after[at]) } by {
-    prove after[at] == after[tie.start..tie.end][at - tie.start]
-  }
+  prove every at in tie.start..tie.end { before[tie.start..tie.end].has(after[at]) }
 }
 
 proof fn scores_compare(keys: ByScore, lowest: Int, a: Int, b: Int) {
@@ -100,7 +97,6 @@ proof fn scores_compare(keys: ByScore, lowest: Int, a: Int, b: Int) {
   shifts_compare(first, second, range, keys.width)
   shifts_compare(second, first, range, keys.width)
   sorting.numbers_compare(keys.number(a), keys.number(b))
-  sorting.numbers_compare(keys.number(b), keys.number(a))
 }
 
 proof fn shifts_compare(a: u64, b: u64, range: u64, width: Width) {

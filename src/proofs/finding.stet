@@ -42,12 +42,6 @@ proof fn item_is_scanned(
   require leads == if is_wanted(item, key, lowest) { found + [item.lead] } else { found }
   require if is_on_the_way(item, key) { is_step(item, onward) } else { onward == earlier }
   claim is_scan_of(done + [item], key, lowest, leads, onward)
-
-  all = done + [item] + left
-  prove all[done.size] == item and every at in 0..done.size { all[at] == done[at] }
-  prove if is_on_the_way(item, key) {
-    every other in done { not is_on_the_way(other, key) }
-  }
 }
 
 proof fn rest_is_lower(
@@ -62,10 +56,6 @@ proof fn rest_is_lower(
   require are_in_order(done + [name] + left), is_scan_of(done, key, lowest, found, onward)
   require name.lead.node is none, name.lead.mark.score < lowest
   claim is_scan_of(done + [name] + left, key, lowest, found, onward)
-
-  all = done + [name] + left
-  prove all[done.size] == name and every at in 0..left.size { all[done.size + 1 + at] == left[at] }
-  prove every other in left { other.lead.node is none and other.lead.mark.score < lowest }
 }
 
 proof fn no_key_has_a_zero(file: Contents, offset: Int, name: Item) {
@@ -76,7 +66,6 @@ proof fn no_key_has_a_zero(file: Contents, offset: Int, name: Item) {
     item.lead.node is some(node) and node.offset < offset and leads_to(file, item, name)
   }) is some(branch) and branch.lead.node is some(node) {
     no_key_has_a_zero(file, node.offset, name.after(branch.key.size))
-    prove name.key == branch.key + name.key[branch.key.size..]
   }
 }
 
@@ -105,28 +94,6 @@ spec fn is_on_course(
         any_covers(file, leads, mark) or is_ahead(file, next, rest, mark)
       }
     }
-}
-
-proof fn course_is_kept(
-  file: Contents,
-  root: Int,
-  key: [u8],
-  lowest: Int,
-  earlier: [Lead],
-  current: Node,
-  typed: [u8],
-  found: [Lead],
-  next: Node?,
-  rest: [u8],
-) {
-  require is_on_course(file, root, key, lowest, earlier, current, typed)
-  require is_on_course(file, current.offset, typed, lowest, found, next, rest)
-  claim is_on_course(file, root, key, lowest, earlier + found, next, rest)
-
-  prove every mark: Mark {
-    any_covers(file, earlier + found, mark)
-      == (any_covers(file, earlier, mark) or any_covers(file, found, mark))
-  }
 }
 
 // What matches below a branch matches above it, with the label in front.
@@ -159,7 +126,6 @@ proof fn item_is_a_lead(file: Contents, offset: Int, item: Item, key: [u8]) {
   }
 
   if item.lead.node is some(node) {
-    prove node.offset < offset and is_sound(file, node.offset) and fits(file, item, node.offset)
     prove every mark: Mark {
       if item.key.starts_with(key) and covers(file, item.lead, mark) {
         matches(file, offset, key, mark)
@@ -167,37 +133,6 @@ proof fn item_is_a_lead(file: Contents, offset: Int, item: Item, key: [u8]) {
     } by {
       match_rises(file, offset, item, node, key, mark)
     }
-  } else {
-    prove holds(file, offset, item)
-  }
-}
-
-// What matches at a node is covered by an item that starts with the key, or is further on the way.
-proof fn match_sinks(file: Contents, offset: Int, key: [u8], name: Item) {
-  require is_sound(file, offset), holds(file, offset, name)
-  require name.key.starts_with(key), not key.has(0)
-  claim any item in items_at(file, offset) {
-    if item.key.starts_with(key) {
-      covers(file, item.lead, name.lead.mark)
-    } else {
-      is_on_the_way(item, key)
-        and is_ahead(file, item.lead.node, key[item.key.size..], name.lead.mark)
-    }
-  }
-
-  if items_at(file, offset).first_where(item => leads_to(file, item, name)) is some(branch)
-      and branch.lead.node is some(node) {
-    below = name.after(branch.key.size)
-    prove holds(file, node.offset, below) and fits(file, branch, node.offset)
-    if branch.key.starts_with(key) {
-      prove below.key.starts_with([]) and covers(file, branch.lead, name.lead.mark)
-    } else {
-      prove is_on_the_way(branch, key)
-      prove below.key.starts_with(key[branch.key.size..])
-      prove is_ahead(file, branch.lead.node, key[branch.key.size..], name.lead.mark)
-    }
-  } else {
-    prove items_at(file, offset).has(name) and name.lead.node is none
   }
 }
 
@@ -235,13 +170,5 @@ proof fn scan_finds(
     } by {
       match_rises(file, offset, branch, step.node, key, mark)
     }
-  }
-
-  prove every name: Item {
-    if holds(file, offset, name) and name.key.starts_with(key) and name.lead.mark.score >= lowest {
-      any_covers(file, leads, name.lead.mark) or is_ahead(file, onward?.node, rest, name.lead.mark)
-    }
-  } by {
-    match_sinks(file, offset, key, name)
   }
 }

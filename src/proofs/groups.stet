@@ -3,8 +3,6 @@ part of groups
 proof fn first_piece_is_first(pieces: [List<u8>]) {
   require not pieces.is_empty()
   claim names_in(pieces) == items_in(pieces[0]) + names_in(pieces[1..])
-
-  prove pieces == [pieces[0]] + pieces[1..]
 }
 
 proof fn pieces_join(pieces: [List<u8>]) {
@@ -17,7 +15,6 @@ proof fn pieces_join(pieces: [List<u8>]) {
 
   if pieces.last() is some(last) {
     earlier = pieces[..pieces.size - 1]
-    prove pieces == earlier + [last]
     pieces_join(earlier)
     items.items_join(earlier.flat_map(piece => piece), last)
   }

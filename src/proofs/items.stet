@@ -8,14 +8,8 @@ pub proof fn items_join(a: [u8], b: [u8]) {
 
   if not a.is_empty() {
     packed.same_run(a, a + b)
-    prove (a + b)[run_end(a)..] == a[run_end(a)..] + b
     items_join(a[run_end(a)..], b)
   }
-}
-
-proof fn one_item(bytes: [u8]) {
-  require 0 < run_end(bytes) == bytes.size
-  claim are_items(bytes) and items_in(bytes) == [item_in(first_run(bytes))]
 }
 
 proof fn run_is_added(before: [u8], run: [u8]) {
@@ -24,10 +18,7 @@ proof fn run_is_added(before: [u8], run: [u8]) {
   spec bytes = before + encoding(run.size) + run
   claim are_items(bytes) and items_in(bytes) == items_in(before) + [item_in(run)]
 
-  packed.run_reads_back(run)
-  one_item(encoding(run.size) + run)
   items_join(before, encoding(run.size) + run)
-  prove bytes == before + (encoding(run.size) + run)
 }
 
 proof fn run_is_passed(bytes: [u8], start: Int) {
@@ -39,11 +30,8 @@ proof fn run_is_passed(bytes: [u8], start: Int) {
   claim items_in(bytes) == items_in(bytes[..end]) + items_in(bytes[end..])
 
   packed.same_run(bytes[start..], bytes[start..end])
-  one_item(bytes[start..end])
   items_join(bytes[..start], bytes[start..end])
-  prove bytes[..start] + bytes[start..end] == bytes[..end]
   items_join(bytes[..end], bytes[end..])
-  prove bytes[..end] + bytes[end..] == bytes
 }
 
 // A name from its zero byte on.
@@ -56,41 +44,26 @@ spec fn tail_of(mark: Mark) -> [u8] {
 proof fn mark_reads_back(mark: Mark) {
   claim lead_in(tail_of(mark)) == Lead { mark }
 
-  packed.number_reads_back(leb128.zigzag(mark.score), [])
   prove tail_of(mark)[5..] == encoding(Int(leb128.zigzag(mark.score))) + []
-  unfold lead_in(tail_of(mark))
 }
 
 proof fn node_reads_back(name: [u8], node: Node) {
   require lead_in(name).node is none
 
-  spec rest = encoding(node.offset) + encoding(node.size)
   spec tail = name + encoding(node.offset) + encoding(node.size)
   claim name.size > 0 and lead_in(tail) == Lead { mark: lead_in(name).mark, node }
 
-  unfold lead_in(name)
   prove name.size >= 5 and 0 < number_end(name[5..]) == name.size - 5
   packed.same_number(name[5..], tail[5..])
-  prove tail[name.size..] == rest
-  packed.number_reads_back(u64(node.offset), encoding(node.size))
-  packed.number_reads_back(u64(node.size), [])
-  prove rest[number_end(rest)..] == encoding(node.size) + []
-  unfold lead_in(tail)
 }
 
 proof fn key_reads_back(key: [u8], tail: [u8]) {
   require not key.has(0), tail.first() == 0
   claim item_in(key + tail) == Item { key, lead: lead_in(tail) }
-
-  prove (key + tail).find_or_end(0) == key.size
-  prove (key + tail)[key.size..] == tail
 }
 
 // Dropping bytes from the start of an item's key leaves its lead as it is.
 pub proof fn start_is_dropped(run: [u8], size: Int) {
   require 0 <= size <= run.find_or_end(0)
   claim item_in(run[size..]) == item_in(run).after(size)
-
-  prove run[size..].find_or_end(0) == run.find_or_end(0) - size
-  prove run[size..][run.find_or_end(0) - size..] == run[run.find_or_end(0)..]
 }

@@ -16,8 +16,6 @@ proof fn batch_keeps_marks(
 
   all = older + [newest]
   replacing.older_stay_hidden(older, before, ranks, ids)
-  prove hides_older(all, ranks)
-  prove every id in ids { all[older.size].is_current(ranks, id) }
   prove every id: Id {
     every at, listed in before {
       all[at].mention(ranks, id) == listed.mention(ranks, id)
@@ -84,13 +82,6 @@ proof fn merge_keeps_marks(
           any later in index..after.size { after[later].is_current(ranks, id) }
         }
       }
-    }
-  } by {
-    if is_chosen[source] {
-      prove merging.is_carried(before, is_chosen, ranks, source, id)
-      prove after[left.size].is_current(ranks, id)
-    } else if places.find(source) is some(later) {
-      prove later >= index and after[later].is_current(ranks, id)
     }
   }
 

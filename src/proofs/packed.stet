@@ -5,19 +5,12 @@ proof fn encoding_size(number: u64) {
   claim encoding(Int(number)).size == ((number | 1).bit_width() + 6) / 7
   decreases number
 
-  if number >= 128 {
-    encoding_size(number / 128)
-    prove (number | 1).bit_width() == ((number / 128) | 1).bit_width() + 7 by bits
-  } else {
-    prove 1 <= (number | 1).bit_width() <= 7 by bits
-  }
+  if number >= 128 { encoding_size(number / 128) }
 }
 
 pub proof fn number_reads_back(number: u64, rest: [u8]) {
   spec bytes = encoding(Int(number)) + rest
   claim number_end(bytes) == encoding(Int(number)).size and leb128.first(bytes) == number
-
-  leb128.reads_back(bytes, number)
 }
 
 pub proof fn run_reads_back(run: [u8]) {
@@ -25,8 +18,6 @@ pub proof fn run_reads_back(run: [u8]) {
 
   spec bytes = encoding(run.size) + run
   claim run_end(bytes) == bytes.size and first_run(bytes) == run
-
-  number_reads_back(u64(run.size), run)
 }
 
 proof fn same_end(a: [u8], b: [u8], from: Int) {

@@ -21,8 +21,6 @@ spec fn byte_of_word(word: u64, at: Int) -> u8 {
 proof fn word_has_bytes(key: [u8], start: Int) {
   claim every at in 0..8 {
     byte_of_word(word_at(key, start), at) == byte_at(key, start + at)
-  } by {
-    cases at
   }
 }
 
@@ -35,22 +33,12 @@ proof fn parts_are_apart(position: u64, bits: u64, position_bits: PositionBits) 
     and item >> position_bits == bits >> position_bits by bits
 }
 
-proof fn a_byte_is_less(a: u64, b: u64) {
-  require a < b
-  claim any at in 0..8 {
-    byte_of_word(a, at) < byte_of_word(b, at)
-      and every earlier in 0..at { byte_of_word(a, earlier) == byte_of_word(b, earlier) }
-  } by bits
-}
-
 proof fn word_decides(a: [u8], b: [u8], start: Int) {
   require start >= 0, every at in 0..start { byte_at(a, at) == byte_at(b, at) }
   require word_at(a, start) < word_at(b, start)
   claim a < b
 
   word_has_bytes(a, start)
-  word_has_bytes(b, start)
-  a_byte_is_less(word_at(a, start), word_at(b, start))
   prove every at in 0..8 {
     if byte_at(a, start + at) < byte_at(b, start + at)
         and (every earlier in 0..at {
@@ -59,10 +47,6 @@ proof fn word_decides(a: [u8], b: [u8], start: Int) {
       a < b
     }
   } by {
-    prove every earlier in start..start + at {
-      byte_at(a, start + (earlier - start)) == byte_at(b, start + (earlier - start))
-    }
-
     byte_decides(a, b, start + at)
   }
 }
@@ -71,13 +55,6 @@ proof fn byte_decides(a: [u8], b: [u8], at: Int) {
   require at >= 0, byte_at(a, at) < byte_at(b, at)
   require every earlier in 0..at { byte_at(a, earlier) == byte_at(b, earlier) }
   claim a < b
-
-  shared = min(at, a.size)
-  prove every earlier in 0..shared {
-    byte_at(a, earlier) == a[earlier] and byte_at(b, earlier) == b[earlier]
-  }
-
-  less_past(a, b, shared)
 }
 
 proof fn words_compare(a: u64, b: u64, skipped: Int, position_bits: PositionBits) {
@@ -108,12 +85,7 @@ proof fn pieces_compare(a: [u8], b: [u8], from: Size, to: Size, position_bits: P
   words_compare(word_at(a, start), word_at(b, start), from % 8, position_bits)
   if first < second { word_decides(a, b, start) }
   if first == second {
-    end = from % 8 + 64 - position_bits
-    prove to / 8 == start + end / 8 and to % 8 == end % 8
-    prove every at in start..to / 8 { byte_at(a, at) == byte_at(b, at) } by {
-      prove byte_of_word(word_at(a, start), at - start)
-        == byte_of_word(word_at(b, start), at - start)
-    }
+    prove every at in start..to / 8 { byte_at(a, at) == byte_at(b, at) }
   }
 }
 
@@ -122,13 +94,7 @@ proof fn ended_keys_are_equal(a: [u8], b: [u8], depth: Size) {
   require (not a.has(0) and not b.has(0)) or a.size == b.size
   claim a == b
 
-  prove byte_at(a, depth / 8) == byte_at(b, depth / 8) by { cases depth % 8 }
   prove every at in 0..a.size + b.size { byte_at(a, at) == byte_at(b, at) }
-  prove a.size == b.size by {
-    prove byte_at(a, min(a.size, b.size)) == byte_at(b, min(a.size, b.size))
-  }
-
-  prove every at in 0..a.size { byte_at(a, at) == a[at] and byte_at(b, at) == b[at] }
 }
 
 proof fn bytes_are_lowered(word: u64) {
@@ -147,9 +113,6 @@ proof fn word_is_lowered(key: [u8], start: Int) {
   word_has_bytes(key, start)
   word_has_bytes(key.lower_ascii(), start)
   bytes_are_lowered(word_at(key, start))
-  prove every at in 0..8 {
-    byte_at(key.lower_ascii(), start + at) == byte_at(key, start + at).lower_ascii()
-  }
 
   bytes_make_a_word(lower_ascii(word_at(key, start)), word_at(key.lower_ascii(), start))
 }
@@ -169,22 +132,14 @@ proof fn number_has_pieces(number: u64, width: Size, from: Size, to: Size) {
   claim if width <= to { ends_by(number_key(number), to) }
 
   number_has_words(number, from / 8)
-  if from < 64 {
-    prove (number <<% (8 * (from / 8))) <<% (from % 8) == number <<% from by bits
-  }
 
   if width <= to < 64 {
     prove number <<% to == 0 by bits
-    prove every at in 0..8 { number_key(number)[at] == byte_of_word(number, at) } by { cases at }
+    prove every at in 0..8 { number_key(number)[at] == byte_of_word(number, at) }
     prove byte_of_word(number, to / 8) <<% (to % 8) == 0 by bits
-    prove every at in 0..8 { at <= to / 8 or byte_of_word(number, at) == 0 } by bits
   }
 }
 
 pub proof fn numbers_compare(a: u64, b: u64) {
   claim if a < b { number_key(a) < number_key(b) }
-
-  number_has_words(a, 0)
-  number_has_words(b, 0)
-  if a < b { word_decides(number_key(a), number_key(b), 0) }
 }

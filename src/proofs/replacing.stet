@@ -19,8 +19,6 @@ proof fn lot_is_marked(
   require marks_all(before, ranks, ids[..start]), marks_only(before, first, ranks, ids)
   require marks_all(now, ranks, ids[start..end]), marks_only(now, before, ranks, ids[start..end])
   claim marks_all(now, ranks, ids[..end]) and marks_only(now, first, ranks, ids)
-
-  prove ids[..end] == ids[..start] + ids[start..end]
 }
 
 spec fn not_found(ids: [Id], is_found: [Bool], end: Int) -> [Id] {

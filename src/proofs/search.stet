@@ -159,38 +159,10 @@ spec fn Search.is_taken(self, at: Size, lead: Lead) -> Bool {
     }
 }
 
-spec fn is_listed(catalog: Catalog, place: Place) -> Bool {
-  catalog.segments.get(place.segment) is some(stored)
-    and stored.has_mark(place.mark)
-    and stored.is_ranked()
-}
-
-proof fn places_are_ordered(catalog: Catalog, a: Place, b: Place, c: Place) {
-  require is_listed(catalog, a), is_listed(catalog, b), is_listed(catalog, c)
-  claim not (catalog.outranks(a, b) and catalog.outranks(b, a))
-  claim if catalog.outranks(a, c) { catalog.outranks(a, b) or catalog.outranks(b, c) }
-}
-
-proof fn marks_tell_the_order(catalog: Catalog, a: Place, b: Place) {
-  require is_listed(catalog, a), is_listed(catalog, b)
-  claim if a.mark.score != b.mark.score { catalog.outranks(a, b) == (a.mark.score > b.mark.score) }
-  claim if a.segment == b.segment { catalog.outranks(a, b) == (a.mark.rank < b.mark.rank) }
-  claim if a.segment == b.segment and a.mark.rank == b.mark.rank { a == b }
-  claim catalog.outranks(a, b) or catalog.outranks(b, a) or catalog.are_one_show(a, b)
-
-  places_are_ordered(catalog, a, b, a)
-}
-
 proof fn lead_is_a_bound(search: Search, at: Size, lead: Lead) {
   require search.catalog.describes(search.segments), search.stored(at).is_lead(search.key, lead)
   claim every mark: Mark {
     if search.stored(at).covers(search.key, lead, mark) { mark.score <= lead.mark.score }
-  } by {
-    marks_tell_the_order(
-      search.catalog,
-      Place { segment: at, mark },
-      Place { segment: at, mark: lead.mark },
-    )
   }
 }
 
@@ -221,8 +193,6 @@ proof fn was_suggested(search: Search, at: Size, name: Lead) {
   require search.is_as_read, search.is_sound(), search.is_taken(at, name), name.node is none
   require search.walks.get(at)?.last_suggested == name.mark.rank
   claim search.is_complete()
-
-  prove search.suggested.has(Place { segment: at, mark: name.mark })
 }
 
 proof fn is_suggested_once(search: Search, at: Size, name: Lead) {
@@ -236,37 +206,6 @@ proof fn is_suggested_once(search: Search, at: Size, name: Lead) {
   claim every earlier in search.suggested {
     earlier.segment != at or earlier.mark.rank < name.mark.rank
   }
-
-  prove search.stored(at).covers(search.key, name, name.mark)
-  prove every earlier in search.suggested { not search.catalog.outranks(place, earlier) }
-  prove every earlier in search.suggested {
-    earlier.segment != at or earlier.mark.rank <= name.mark.rank
-  } by {
-    marks_tell_the_order(search.catalog, place, earlier)
-  }
-}
-
-proof fn still_comes_next(before: Search, search: Search, place: Place, at: Int, lead: Lead) {
-  require are_alike(before, search), search.suggested == before.suggested + [place]
-  require before.frontier(at).has(lead), before.may_be_kept(at, lead)
-  require every other: Place {
-    if before.is_pending(other) { not before.catalog.outranks(other, place) }
-  }
-
-  claim search.may_be_kept(at, lead)
-
-  prove every other: Place {
-    if other.segment == at and before.stored(at).covers(before.key, lead, other.mark) {
-      before.is_pending(other)
-    }
-  }
-}
-
-proof fn top_is_listed(search: Search, at: Int) {
-  require search.is_as_read, search.is_sound()
-  claim if search.top(at) is some(place) { is_listed(search.catalog, place) }
-
-  if search.frontier(at).first() is some(lead) { prove search.may_be_kept(at, lead) }
 }
 
 proof fn tops_go_by_score(search: Search) {
@@ -277,12 +216,6 @@ proof fn tops_go_by_score(search: Search) {
         not search.is_ahead(a, b) or (a != b and first.mark.score >= second.mark.score)
       }
     }
-  } by {
-    top_is_listed(search, a)
-    top_is_listed(search, b)
-    if search.top(a) is some(first) and search.top(b) is some(second) {
-      marks_tell_the_order(search.catalog, first, second)
-    }
   }
 }
 
@@ -290,32 +223,6 @@ proof fn tops_are_ordered(search: Search, a: Int, b: Int, c: Int) {
   require search.is_as_read, search.is_sound(), search.top(b) is not none
   claim not (search.is_ahead(b, c) and search.is_ahead(c, b)) and not search.is_ahead(c, c)
   claim if search.is_ahead(a, c) { search.is_ahead(a, b) or search.is_ahead(b, c) }
-
-  top_is_listed(search, a)
-  top_is_listed(search, b)
-  top_is_listed(search, c)
-  if search.top(b) is some(second) and search.top(c) is some(third) {
-    places_are_ordered(search.catalog, second, third, second)
-    places_are_ordered(search.catalog, third, third, third)
-    if search.top(a) is some(first) { places_are_ordered(search.catalog, first, second, third) }
-  }
-}
-
-// Nothing that's pending outranks the first lead of its own frontier.
-proof fn top_is_a_bound(search: Search, place: Place) {
-  require search.is_as_read, search.is_sound(), search.is_pending(place)
-  claim is_listed(search.catalog, place)
-  claim search.top(place.segment) is some(top) and not search.catalog.outranks(place, top)
-
-  frontier = search.frontier(place.segment)
-  heap_root_is_minimum(frontier, is_more_promising)
-  top_is_listed(search, place.segment)
-  prove every lead in frontier { search.stored(place.segment).is_lead(search.key, lead) }
-  prove is_listed(search.catalog, place) and frontier[0].mark.rank <= place.mark.rank
-  marks_tell_the_order(search.catalog, place, Place {
-    segment: place.segment,
-    mark: frontier[0].mark,
-  })
 }
 
 proof fn leader_is_best(search: Search, at: Size, lead: Lead) {
@@ -328,14 +235,6 @@ proof fn leader_is_best(search: Search, at: Size, lead: Lead) {
 
   claim every place: Place {
     if search.is_pending(place) { not search.catalog.outranks(place, best) }
-  } by {
-    top_is_a_bound(search, place)
-    top_is_listed(search, at)
-    top_is_listed(search, place.segment)
-    prove not search.is_ahead(place.segment, at)
-    if search.top(place.segment) is some(top) {
-      places_are_ordered(search.catalog, place, top, best)
-    }
   }
 }
 
@@ -349,8 +248,6 @@ spec fn Search.is_finished(self) -> Bool {
 proof fn pending_is_past_the_cutoff(search: Search, place: Place) {
   require search.is_finished(), search.is_pending(place)
   claim search.cutoff() is some(last) and not search.catalog.outranks(place, last)
-
-  prove every lead in search.frontier(place.segment) { search.comes_next(place.segment, lead) }
 }
 
 // Otherwise the shows that raised the floor would all have been suggested first, and that's too
@@ -366,13 +263,7 @@ proof fn floor_is_past_the_cutoff(search: Search) {
     raisers = floor.counted.filter(place => place.mark.score >= floor.score)
     earlier = search.suggested.first_items(floor.limit - 1)
     prove every place in raisers { earlier.has(place) } by {
-      prove search.catalog.is_candidate(search.key, place) and place.mark.score >= floor.score
-      if search.is_pending(place) {
-        pending_is_past_the_cutoff(search, place)
-        if search.cutoff() is some(cutoff) { marks_tell_the_order(search.catalog, place, cutoff) }
-      }
-
-      prove search.suggested.has(place)
+      if search.is_pending(place) { pending_is_past_the_cutoff(search, place) }
     }
 
     pigeonhole(raisers, place => place, earlier)
@@ -385,11 +276,11 @@ proof fn rest_is_past_the_cutoff(search: Search, place: Place) {
   require not search.suggested.has(place), not search.was_discarded(place)
   claim search.cutoff() is some(last) and not search.catalog.outranks(place, last)
 
+  // It's either still pending, or below the floor.
   if search.is_pending(place) {
     pending_is_past_the_cutoff(search, place)
   } else {
     floor_is_past_the_cutoff(search)
-    if search.cutoff() is some(last) { marks_tell_the_order(search.catalog, place, last) }
   }
 }
 
@@ -400,9 +291,6 @@ proof fn candidates_never_tie(search: Search, a: Place, b: Place) {
   require catalog.is_candidate(search.key, a), catalog.is_candidate(search.key, b)
 
   claim not catalog.are_one_show(a, b) and (catalog.outranks(a, b) or catalog.outranks(b, a))
-
-  prove catalog.is_candidate([], a) and catalog.is_candidate([], b)
-  marks_tell_the_order(catalog, a, b)
 }
 
 proof fn best_are_found(search: Search) {
@@ -427,22 +315,5 @@ proof fn best_are_found(search: Search) {
     }
   } by {
     rest_is_past_the_cutoff(search, place)
-    if search.cutoff() is some(last) { candidates_never_tie(search, last, place) }
-  }
-
-  prove every place: Place {
-    every better in suggested {
-      if catalog.is_candidate(search.key, place) and not suggested.has(place) {
-        catalog.outranks(better, place)
-      }
-    }
-  } by {
-    if search.cutoff() is some(last) {
-      prove not catalog.outranks(last, better) by {
-        places_are_ordered(catalog, last, better, last)
-      }
-
-      places_are_ordered(catalog, last, better, place)
-    }
   }
 }

@@ -51,18 +51,4 @@ proof fn tree_has_leads(
   }
 
   claim stored.are_leads(key, branch, lowest, leads)
-
-  prove every mark: Mark {
-    names.matches(tree, root, key, mark) == stored.matches(key, mark)
-  }
-
-  prove every mark: Mark {
-    names.matches(tree, offset, rest, mark) == stored.is_below(key, branch, mark)
-  }
-
-  prove every mark: Mark {
-    if stored.is_below(key, branch, mark) { stored.matches(key, mark) }
-  }
-
-  prove every lead in leads { stored.is_lead(key, lead) }
 }

@@ -68,8 +68,6 @@ proof fn run_is_added(
   }
 
   claim are_runs_of(pieces, end, offset, depth, runs)
-
-  prove every at in 0..start { pieces[at] < pieces[start] }
 }
 
 // Whether only the keys in this run have moved, and only within it.
@@ -110,20 +108,9 @@ proof fn run_is_refined(
 
   claim is_partly_sorted(now, others + runs)
 
-  all = others + [run]
-  prove all[others.size] == run and every at in 0..others.size { all[at] == others[at] }
   prove every other in others { other.end <= run.start or run.end <= other.start }
   prove every a in run.start..run.end {
     every b in run.start..run.end { agree(was[a], was[b], run.depth) }
-  }
-
-  prove every a in run.start..run.end {
-    every b in run.start..run.end { agree(now[a], now[b], run.depth) }
-  }
-
-  prove every inside in run.start..run.end {
-    (every at in 0..run.start { was[at] < was[inside] })
-      and every at in run.end..was.size { was[inside] < was[at] }
   }
 
   prove every inside in run.start..run.end {
@@ -142,29 +129,15 @@ proof fn run_is_refined(
   } by {
     (first, second) = (at - run.start, later - run.start)
     prove pieces[first] <= pieces[second]
-    prove (pieces[first] == pieces[second]) == any each in runs { each.has(at) and each.has(later) }
     if Size.of(run.depth + 64 - position_bits) is some(to) {
       pieces_compare(now[at], now[later], run.depth, to, position_bits)
     }
   }
-
-  prove are_apart(others + runs, now.size)
 }
 
 proof fn runs_commute(keys: [List<u8>], a: [Run], b: [Run], c: [Run]) {
   require is_partly_sorted(keys, a + b + c)
   claim is_partly_sorted(keys, a + c + b)
-
-  (was, now) = (a + b + c, a + c + b)
-  prove every at in 0..now.size {
-    now[at]
-      == was[
-        if at < a.size { at } else if at < a.size + c.size { at + b.size } else { at - c.size }
-      ]
-  }
-
-  prove are_apart(now, keys.size)
-  prove every run: Run { was.has(run) == now.has(run) }
 }
 
 proof fn ties_are_equal(keys: [List<u8>], ties: [Run]) {

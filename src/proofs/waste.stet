@@ -23,14 +23,6 @@ spec fn is_packed(show: u64, place: Place) -> Bool {
   segment_of(show) == place.segment and u32.wrap(show) == place.mark.rank
 }
 
-proof fn earlier_is_before(search: Search, a: u64, b: u64, cutoff: Ranked) {
-  require search.catalog.describes(search.segments), a <= b, segment_of(a) == segment_of(b)
-  claim if search.is_before(b, cutoff) { search.is_before(a, cutoff) }
-
-  prove u32.wrap(a) <= u32.wrap(b)
-  prove search.stored(segment_of(a)).is_ranked()
-}
-
 // Whether these are just the shows that count as waste.
 spec fn are_waste(catalog: Catalog, key: [u8], cutoff: Place?, shows: [u64]) -> Bool {
   (every show in shows {
@@ -94,37 +86,12 @@ proof fn ranks_are_counted(shows: [u64], at: Int, is_counted: fn(Int) -> Bool, e
     == range_list(0, end).count(is_counted)
   decreases end
 
-  if end > 0 {
-    ranks_are_counted(shows, at, is_counted, end - 1)
-    range_grows(shows, at << 32, (at << 32) + end - 1)
-  }
-}
-
-proof fn range_grows(shows: [u64], start: Int, end: Int) {
-  require is_rising(shows), start <= end
-  claim shows.count(show => start <= show < end + 1)
-    == shows.count(show => start <= show < end) + Int(any show in shows { show == end })
-  decreases shows.size
-
-  if shows.last() is some(last) {
-    prove shows == shows[..shows.size - 1] + [last]
-    range_grows(shows[..shows.size - 1], start, end)
-  }
+  if end > 0 { ranks_are_counted(shows, at, is_counted, end - 1) }
 }
 
 proof fn waste_is_counted(catalog: Catalog, key: [u8], cutoff: Place?, shows: [u64], at: Int) {
   require is_rising(shows), are_waste(catalog, key, cutoff, shows), at >= 0
   claim shows.count(show => segment_of(show) == at) == catalog.waste(key, cutoff, at)
 
-  prove every show: u64 { show == (segment_of(show) << 32) + Int(u32.wrap(show)) }
-  prove every rank in 0..1 << 32 {
-    catalog.wastes(key, cutoff, at, rank) == any show in shows { show == (at << 32) + rank }
-  }
-
   ranks_are_counted(shows, at, rank => catalog.wastes(key, cutoff, at, rank), 1 << 32)
-  count_same(
-    shows,
-    show => segment_of(show) == at,
-    show => (at << 32) <= show < (at << 32) + (1 << 32),
-  )
 }
