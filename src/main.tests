@@ -371,12 +371,15 @@ const legacy_files: List<(Text, Text)> = [
 
 const legacy_suggestions = "90\te\tÉlite\n40\tst\tStranger Things\n"
 
+fn write_legacy_files() {
+  for (name, encoded) in legacy_files {
+    write_file("tv/{name}", codec.from_base64(encoded) else panic("it's base64"))
+  }
+}
+
 fn with_legacy_store(scene: fn()) {
   with_store([], () => {
-    for (name, encoded) in legacy_files {
-      write_file("tv/{name}", codec.from_base64(encoded) else panic("it's base64"))
-    }
-
+    write_legacy_files()
     scene()
   })
 }
@@ -407,4 +410,29 @@ test "other commands can run during a conversion" with scenarios {
   set_time_limit(120s)
   other = each(Concurrent.all)
   with_legacy_store(() => check_concurrent("add tv late", other.command, reads: [list_shows]))
+}
+
+test "damage to any byte of a legacy store is never searched or converted as right" with scenarios {
+  set_time_limit(120s)
+  with_legacy_store(() => {
+    right = output_of(list_shows)
+    file = each("tv/manifest", "tv/000001.segment", "tv/000002.segment")
+    intact = read_file_bytes(file) else panic("the store has this file")
+    damaged = failure(4, "{file} is damaged")
+    for at in 0..intact.size {
+      var flipped = copy intact
+      flipped[at] ^= 1
+      write_legacy_files()
+      write_file(file, flipped)
+      searched = run_command(list_shows)
+      expect searched == damaged or searched == CommandResult { stdout: right }
+
+      merged = run_command("merge tv -n 1")
+      if merged.exit_code == 0 {
+        expect output_of(list_shows) == right
+      } else {
+        expect merged == damaged and read_file_bytes(file) == flipped
+      }
+    }
+  })
 }
