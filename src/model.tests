@@ -24,7 +24,8 @@ pub fn Model.suggest(self, prefix: Str, limit: Size) -> List<Show> {
     key(show.title).starts_with(typed) or show.alternates.any(name => key(name).starts_with(typed))
   })
 
-  matching.sort_by(show => (-show.score, key(show.title), show.title[..], show.id[..]))
+  // The lowest score has no negative, so its bits are flipped.
+  matching.sort_by(show => (~show.score, key(show.title), show.title[..], show.id[..]))
   matching.truncate(limit)
   matching
 }

@@ -143,3 +143,32 @@ test "suggestions match the model's in trees that branch, whether scores tie sel
     }
   }
 }
+
+test "scores can be as high or as low as they like, in a tree and across segments" {
+  set_time_limit(120s)
+  (lowest, highest) = (Int.min_value(), Int.max_value())
+  scores = [lowest, lowest + 1, -(1 << 41), -1, 0, 1 << 41, (1 << 41) + 1, highest - 1, highest]
+  batches = [600, 100].map(size => {
+    List.filled_by(size, n => put("{n}", "Show {n * 7 % 50}", scores[(n + size) % scores.size]))
+  })
+
+  fill_store(batches)
+  var expected = Model()
+  for batch in batches { expected.apply(batch) }
+  for prefix in ["", "s", "show 1"] {
+    for limit in [1, 100, 590, 1000] {
+      expect store.suggest("tv", prefix, limit).shows == expected.suggest(prefix, limit)
+    }
+  }
+}
+
+test "spaces and punctuation have to match as typed, however long the prefix is" {
+  long = "Star Trek: ".repeat(30)
+  fill_store([
+    [put("a", "Star Trek", 4), put("b", "Stargate", 3), put("c", " Star", 2)],
+    [put("d", long + "1", 1), put("e", long + "2", 0)],
+  ])
+
+  expect ids("star ") == "a d e" and ids(" star") == "c" and ids("star  trek") == ""
+  expect ids("star trek:") == "d e" and ids(long + "2") == "e"
+}
