@@ -45,6 +45,13 @@ test "a name leads to its show" {
   expect found == [Lead { mark: Mark { score: 1, rank: 1 } }] and segment.show(1).title == "Alf"
 }
 
+test "a name's mark has its show's exact score" {
+  score = each(Int.min_value(), -1, 1 << 41, Int.max_value())
+  var window = Window(), found = List<Lead>()
+  sealed([put("a", "Alf", score)]).find_leads(edit window, each("", "a"), none, score, edit found)
+  expect found == [Lead { mark: Mark { score, rank: 0 } }]
+}
+
 test "every show is found by its rank and by its id, across blocks and pages" {
   changes = List.filled_by(2100, n => put(n.zero_pad(4), "Show {n}", -n, ["x".repeat(1 + n % 200)]))
   segment = sealed(changes)
