@@ -10,6 +10,10 @@ import ./store
 import ./usual_lines
 import ./usual_words
 import ./waste
+import ./manifest
+
+// The claims about calls of `store.publish` cover every manifest that lists a segment.
+claim never uses manifest.save except [store.create, store.publish]
 
 // The claims on `store.publish` cover every segment that's ever removed.
 claim never uses io.remove except [store.remove_segment]

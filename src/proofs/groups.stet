@@ -1,3 +1,4 @@
+// A group's pieces hold the same names, whether they're apart or joined.
 part of groups
 
 proof fn first_piece_is_first(pieces: [List<u8>]) {
