@@ -52,7 +52,7 @@ be read or written, and 4 if one is damaged.
   Each branch is marked with the best score below it and with that show's rank, so tied scores don't
   widen a search. Each node keeps its best names itself, so the favorites are near the root.
 - A **batch** looks up its ids in the older segments as it's added, and sets a bit for each change
-  that it replaces (src/replacing.stet).
+  that it replaces (src/replacing.stet). Writers change the segments only through src/layers.stet.
 - A **search** (src/search.stet) keeps opening the best branch of any segment, and reads only those
   blocks. It discards a show whose bit is set, and counts that as waste.
 - A **merge** (src/merging.stet) copies what's still current from the most wasteful segments.
@@ -72,22 +72,45 @@ every search would pay that. Builds use the profile in src/main.counts, so take 
 `stet build --profile` after changing the busiest code.
 
 ## How far it's checked
+The claims are beside the code, and their lemmas are in src/proofs. A proof can't see files, so
+each one below takes what's read from them as right, and says where it stops. They cover the calls
+that succeed. That a sound store isn't refused as damaged is only tested.
+
 **Proved:**
-- In the ranking that settles ties between segments, higher scores come first, then titles' search
-  keys in order, and any set of shows has just one order. That a segment is sorted in the same
-  order, and that the keys ignore case and accents, is only tested.
-- The rule for what a merge carries over keeps every current show current, and brings back none that
-  was replaced or withdrawn. The bits and lookups that feed it, and the copying, are only tested.
-- A merge chooses as many segments as were asked for, or all there are, and never passes over one
-  with a higher count of waste. The counting is only tested.
-- A batch or a merge saves its segment before the manifest. That a conversion does is only tested.
+- **A tree** leads to every name that it was given and to no other, and each branch has the best
+  mark below it. A prefix reaches only names that start with it, and all of those that score as much
+  as the search asks for (src/names.stet). That's for names that are given best first, with no zero
+  byte. That it's given each show's names in that way, with the right keys and marks, is only
+  tested.
+- **A search** suggests exactly the best matching shows that aren't marked as replaced, in order and
+  each once (`Search.run`, in the words of src/catalog.stet). That's for segments that have such a
+  tree and are in rank order, when no id has two unmarked shows. Reading a show's record or its bit,
+  and making the prefix's key, are only tested. So is the search of a store in the first format.
+- **The bits** stay right through a batch, a merge and a conversion: a show is marked just when a
+  newer change has replaced or withdrawn it (src/layers.stet). Only tested are that a batch's ids
+  come sorted, that the index of ids finds them, that a new segment holds the changes that it was
+  given, and that the manifest gives back the bits that were saved.
+- **A merge** keeps every current show current, and brings back none that was replaced or withdrawn
+  (`Layers.merged`). That stops where the bits do, and goes by ids. That a copied show has the same
+  names and score is only tested.
+- **The ranking** puts higher scores first, then titles' search keys in order, and any set of shows
+  has just one order. A segment's sort agrees with it (`Changes.settle`), given that no key has a
+  zero byte and that the range of scores was noted right. Only tested are those two, that a record
+  holds the show that was packed in it, that each id's last change is the one that's kept, and that
+  keys ignore case and accents.
+- **Waste.** A search counts each matching replaced show that outranks its last suggestion, once, or
+  all of them if it runs out of shows. That stops where the search's proof does. Those amounts are
+  added to the counts that it reads, and only the counts of older segments that it didn't search are
+  dropped. A merge chooses as many segments as were asked for, or all there are, and never passes
+  over one with a higher count. Saving the counts and reading them back is only tested.
+- A batch, a merge or a conversion saves each new segment before the manifest that lists it.
 - A segment is removed only after a manifest without it has been saved.
 
-**Only tested:**
-- That a tree leads to every name that it was given, under marks that never hide it.
-- That suggestions are exactly the best current shows, each once and none withdrawn. Searches are
-  compared with a plain model over random batches and merges, and on a catalog of 200,000 shows.
-  Their waste is compared with that of the first format's plain search.
+**Only tested,** besides those:
+- That the proved parts add up to the rules in NOTES.md. Suggestions are compared with a plain model
+  through drawn batches, merges and conversions, on trees that branch, on names that aren't ASCII
+  and on a catalog of 200,000 shows. test/drawn.py also compares the built program's waste and
+  merges.
 - That the shortcuts for usual lines, command lines and Latin names agree with the libraries that
   handle the rest.
 - That a command, or a conversion, happens whole or not at all. A kill, a power cut and a failing
