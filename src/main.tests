@@ -1,11 +1,13 @@
 // These tests run the real main on a simulated machine.
 import codec
+import io
 import json
 import random
 import server/scenarios {
   CommandResult, check_all_or_nothing, check_concurrent, main_host, read_file, read_file_bytes,
   run_command, write_file,
 }
+import sim
 import ./helpers { put }
 import ./model { Model }
 import ./shows { Change }
@@ -287,6 +289,66 @@ test "searches at the same time lose none of each other's waste" with scenarios 
 
 test "the counts of waste are never seen half written" with scenarios {
   with_store(["favorites", "updates"], () => check_concurrent("suggest tv s", "segments tv"))
+}
+
+// Makes two stores in a new folder: the one in use, and one that's ready to take its place.
+fn make_rivals(folder: Str) {
+  for store in ["tv", "next"] { _ = output_of("create {folder}/{store}") }
+  for name in ["favorites", "updates"] { _ = output_of("add {folder}/tv {name}") }
+  for name in ["late", "favorites", "late"] { _ = output_of("add {folder}/next {name}") }
+}
+
+fn replace_store(folder: Str) {
+  main_host().run_function(() => {
+    io.rename("./{folder}/tv", "./{folder}/retired")
+    io.rename("./{folder}/next", "./{folder}/tv")
+  })
+}
+
+fn contents_of_rivals(folder: Str) -> List<Text> {
+  ["retired", "tv"].map(
+    store => output_of("segments {folder}/{store}") + output_of("suggest {folder}/{store} ''")
+  )
+}
+
+// Replaces the store before each of the command's file operations in turn. The outcome has to be as
+// if the command had run wholly before that, or wholly after.
+fn check_replacement(command: Str) {
+  with_store([], () => {
+    for folder in ["before", "after"] { make_rivals(folder) }
+    ran_before = run_command(command.replace("tv", "before/tv"))
+    for folder in ["before", "after"] { replace_store(folder) }
+    ran_after = run_command(command.replace("tv", "after/tv"))
+    allowed = [(ran_before, contents_of_rivals("before")), (ran_after, contents_of_rivals("after"))]
+
+    var operation = 0
+    loop {
+      operation += 1
+      folder = "{operation}"
+      make_rivals(folder)
+      (result, replacement) = sim.pause_at_file_operation(
+        operation,
+        1m,
+        () => run_command(command.replace("tv", "{folder}/tv")),
+        _ => replace_store(folder),
+      )
+
+      if replacement is none { break }
+      expect allowed.has((result, contents_of_rivals(folder)))
+    }
+
+    expect operation > 3
+  })
+}
+
+test "a merge doesn't write over a store that takes its own store's place" with scenarios {
+  set_time_limit(120s)
+  check_replacement("merge tv")
+}
+
+test "a search doesn't mix its store with one that takes its place" with scenarios {
+  set_time_limit(120s)
+  check_replacement("suggest tv s")
 }
 
 test "damage to any byte gives an error or the right suggestions" with scenarios {
