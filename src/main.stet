@@ -1,5 +1,6 @@
 // The `titles` command, which drives a store of title suggestions.
 import cli
+import file_changes
 import io
 import system
 import ./batch
@@ -11,6 +12,30 @@ import ./usual_lines
 import ./usual_words
 import ./waste
 import ./manifest
+
+// Only the batch and the store's folder are found by their paths. The other calls take what's open
+// already, so they can't end up in another store.
+claim never uses files except [
+  read_batch,
+  io.make_folders,
+  io.Folder.open_to_edit,
+  io.Folder.list_names,
+  io.Folder.lock,
+  io.Folder.open,
+  io.Folder.open_to_write,
+  io.Folder.remove,
+  io.Folder.save,
+  file_changes.with_uncommitted_file_in,
+  file_changes.PendingFile.commit,
+  io.File.close,
+  io.File.lock,
+  io.File.read_all,
+  io.File.read_at,
+  io.File.read_exact,
+  io.File.size,
+  io.File.write_at,
+  system.Disk.write_at,
+]
 
 // The claims about calls of `store.publish` cover every manifest that lists a segment.
 claim never uses manifest.save except [store.create, store.publish]

@@ -296,6 +296,7 @@ fn make_rivals(folder: Str) {
   for store in ["tv", "next"] { _ = output_of("create {folder}/{store}") }
   for name in ["favorites", "updates"] { _ = output_of("add {folder}/tv {name}") }
   for name in ["late", "favorites", "late"] { _ = output_of("add {folder}/next {name}") }
+  _ = output_of("suggest {folder}/next str")
 }
 
 fn replace_store(folder: Str) {
@@ -341,14 +342,9 @@ fn check_replacement(command: Str) {
   })
 }
 
-test "a merge doesn't write over a store that takes its own store's place" with scenarios {
+test "a command keeps to its store, even if another takes that one's place" with scenarios {
   set_time_limit(120s)
-  check_replacement("merge tv")
-}
-
-test "a search doesn't mix its store with one that takes its place" with scenarios {
-  set_time_limit(120s)
-  check_replacement("suggest tv s")
+  check_replacement(each("add tv late", "merge tv", "suggest tv s", "segments tv"))
 }
 
 test "damage to any byte gives an error or the right suggestions" with scenarios {
