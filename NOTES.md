@@ -35,6 +35,10 @@ SPEC.md is silent on these. Each has the answer that the program takes for now.
   again, and if they can't be saved, as on a read-only store, the search still succeeds. Both print
   a warning. If a power cut empties them, they start again without one.
 - Adding a batch reads the ids of the older segments, so it fails if one is missing or damaged there.
+- A command keeps to the folder that it opened, which for `add` is once the batch has arrived. So a
+  new store can be moved or linked into place at any time. A command that's under way then changes
+  only the old one, and may fail if that's removed, or if a link is changed just as it starts.
+- The store's folder may be a link, but the files in it may not.
 - A store in the first format is converted by its first `add` or `merge`, which needs room for both
   copies. Its segments keep their numbers and their waste. Earlier builds then report it as damaged.
 - A toolchain upgrade may change how accents are ignored, which a test would notice. Each store then

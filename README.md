@@ -105,6 +105,7 @@ that succeed. That a sound store isn't refused as damaged is only tested.
   over one with a higher count. Saving the counts and reading them back is only tested.
 - A batch, a merge or a conversion saves each new segment before the manifest that lists it.
 - A segment is removed only after a manifest without it has been saved.
+- A command opens the store's folder once, and reaches the store's files only through that.
 
 **Only tested,** besides those:
 - That the proved parts add up to the rules in NOTES.md. Suggestions are compared with a plain model
@@ -115,7 +116,8 @@ that succeed. That a sound store isn't refused as damaged is only tested.
   handle the rest.
 - That a command, or a conversion, happens whole or not at all. A kill, a power cut and a failing
   disk are simulated at its file operations.
-- That commands at the same time act as if one ran after the other.
+- That commands at the same time act as if one ran after the other, and that one isn't misled if
+  another store is moved into its store's place.
 
 **Checked at run time:** every block's checksum, as it's read. Damage in a block that a command
 doesn't need goes unnoticed until one does.

@@ -7,6 +7,7 @@ import bytes { Anywhere, Bytes }
 import crc
 import file_changes
 import io
+import system { Disk, FileId }
 
 pub const header_size = 12
 
@@ -62,19 +63,30 @@ pub inline fn Writer.add_with(edit self, fill: fn(edit List<u8>)) -> Size {
 pub fn Writer.finish(take self) -> List<u8> { @written }
 
 // Writes a file's blocks as they're made, so that a large one is never all in memory.
-pub unique type Stream { blocks: Writer, file: file_changes.Writer }
+pub unique type Stream { blocks: Writer, file: FileId, name: Text }
 
 const stream_buffer_size = 256 * 1024
 
 // Saves the blocks that `fill` adds, atomically and durably.
-pub fn save<E>(path: Path, file_number: Size, fill: fn(edit Stream) fails E | io.Error) {
-  claim if succeeds { file_changes.save_by_writer returned _ }
+pub fn save<E>(
+  folder: io.Folder,
+  name: Str,
+  file_number: Size,
+  fill: fn(edit Stream) fails E | io.Error,
+) {
+  claim if succeeds { file_changes.PendingFile.commit returned _ }
 
-  file_changes.save_by_writer(path, (edit file) => {
-    var stream = Stream { blocks: Writer(file_number), file: file.take() }
+  options = file_changes.SaveOptions { mode: 0o666 }
+  file_changes.with_uncommitted_file_in(folder, name, options, pending => {
+    var stream = Stream {
+      blocks: Writer(file_number),
+      file: pending.file,
+      name: folder.name_of(name),
+    }
+
     fill(edit stream)
     stream.send()
-    file = stream.file.take()
+    pending.commit()
   })
 }
 
@@ -99,7 +111,10 @@ fn Stream.send(edit self) {
     @end() == (old self).end() and identical(@contents(), (old self).contents())
   }
 
-  @file.add(@blocks.written)
+  if Disk.write_at(@file, @blocks.sent, @blocks.written) is :failed(reason) {
+    fail io.Error { path: @name, reason }
+  }
+
   @blocks.sent += @blocks.written.size
   @blocks.written.clear()
 }
@@ -114,8 +129,8 @@ pub fn decode_first<T: Bytes<Anywhere> + Owned>(file_number: Size, file: [u8]) -
 
 pub type Reader { file: io.File, pub readonly file_number: Size, pub readonly size: Size }
 
-pub fn Reader.open(path: Path, file_number: Size) -> Reader {
-  file = io.open(path)
+pub fn Reader.open(folder: io.Folder, name: Str, file_number: Size) -> Reader {
+  file = folder.open(name)
   size = file.size()
   Reader { file, file_number, size }
 }

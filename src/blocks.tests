@@ -1,4 +1,5 @@
 import system { FakeDisk }
+import ./helpers { here }
 
 with Fs, Disk, FileInfo, FileControl = FakeDisk.new()
 
@@ -10,7 +11,7 @@ fn file_of(texts: [Text]) -> List<u8> {
 
 fn read_texts(contents: [u8], count: Int, file_number: Size = 7) -> List<Text> {
   Fs.files["blocks"] = copy contents
-  reader = Reader.open("blocks", file_number)
+  reader = Reader.open(here(), "blocks", file_number)
   var texts = List<Text>(), offset: Size = 0
   for _ in 0..count { texts.push(reader.read_next<Text>(edit offset)) }
   texts
@@ -44,11 +45,11 @@ test "an intact block in the wrong file or place is noticed" {
 }
 
 fn saved(file_number: Size, contents: [List<u8>]) -> Reader {
-  save("./{file_number}", file_number, (edit stream) => {
+  save(here(), "{file_number}", file_number, (edit stream) => {
     for block in contents { _ = stream.add_with((edit out) => out.extend(block)) }
   })
 
-  Reader.open("./{file_number}", file_number)
+  Reader.open(here(), "{file_number}", file_number)
 }
 
 fn read_through(file: Reader, ahead: Size, count: Int) -> List<List<u8>> {
@@ -91,6 +92,6 @@ test "a window notices any flipped bit, a short file, and a block out of place" 
 
   for contents in damaged {
     Fs.files["blocks"] = copy contents
-    expect read_through(Reader.open("blocks", 7), size, 2) fails Damaged { file: "blocks" }
+    expect read_through(Reader.open(here(), "blocks", 7), size, 2) fails Damaged { file: "blocks" }
   }
 }

@@ -1,5 +1,6 @@
 import random
 import system { FakeDisk }
+import ./helpers { here }
 
 with Fs, Disk, FileInfo, FileControl = FakeDisk.new()
 
@@ -11,11 +12,11 @@ fn expect_finds(take listed: List<Text>, take wanted: List<Text>) {
   wanted.dedup()
 
   var directory: Size = 0
-  blocks.save("ids", 1, (edit stream) => {
+  blocks.save(here(), "ids", 1, (edit stream) => {
     directory = write(edit stream, listed.size, at => RankedId { id: listed[at], rank: u32(at) })
   })
 
-  file = Reader.open("ids", 1)
+  file = Reader.open(here(), "ids", 1)
   ranks = Map.of_pairs(List.filled_by(listed.size, at => (copy listed[at], u32(at))))
   var index = Index.open(file, directory)
   for lot in wanted.chunks(700) {

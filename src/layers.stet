@@ -1,4 +1,5 @@
 // A store's segments as a writer changes them. Whatever it does, the bits stay right.
+import io
 import ./blocks { Window }
 import ./changes { Changes, Settled }
 import ./manifest
@@ -41,7 +42,7 @@ pub fn Layers.new(ranks: ProofOnly<RankTable> = no_table()) -> Layers {
 
 // Opens the segments that a manifest lists, with the bits that the last writer saved.
 pub fn Layers.open(
-  folder: Path,
+  folder: io.Folder,
   opened: manifest.Opened,
   edit window: Window,
   ranks: ProofOnly<RankTable> = no_table(),
@@ -49,7 +50,7 @@ pub fn Layers.open(
   var listed = List<Listed>()
   for at, saved in opened.bits() {
     listed.push(Listed {
-      segment: Segment.open_in(folder, opened.manifest.segments[at]),
+      segment: Segment.open(folder, opened.manifest.segments[at]),
       replaced: replaced.Ranks.read(opened.file, edit window, saved),
     })
   }
@@ -65,7 +66,7 @@ pub fn Layers.newest(self) -> Summary { @listed[@listed.size - 1].segment.summar
 // Saves a batch as the newest segment, and marks what it replaces.
 pub fn Layers.with_batch(
   take self,
-  folder: Path,
+  folder: io.Folder,
   number: Size,
   take batch: Settled,
   is_converted: Bool,
@@ -96,7 +97,7 @@ pub spec fn Layers.summaries(self) -> [Summary] { @listed.map(listed => listed.s
 
 // Whether this segment's file is one of those that have been saved.
 pub spec fn is_saved(summary: Summary) -> Bool {
-  any segment.save(_, _, _) returned saved {
+  any segment.save(_, _, _, _) returned saved {
     saved.number == summary.number and saved.size == summary.size
   }
 }
@@ -105,21 +106,21 @@ pub spec fn is_newest_saved(summaries: [Summary]) -> Bool {
   summaries.last() is some(newest) and is_saved(newest)
 }
 
-fn save(folder: Path, number: Size, take changes: Settled, is_converted: Bool) -> Listed {
+fn save(folder: io.Folder, number: Size, take changes: Settled, is_converted: Bool) -> Listed {
   claim if succeeds { is_saved(result.segment.summary) }
   claim if succeeds {
     every rank: Int { not result.replaced.is_set(rank) }
   }
 
-  saved = segment.save("{folder}/{segment.file_name(number, is_converted)}", number, changes)
+  saved = segment.save(folder, segment.file_name(number, is_converted), number, changes)
   Listed {
-    segment: Segment.open_in(folder, Summary { ..saved, is_converted }),
+    segment: Segment.open(folder, Summary { ..saved, is_converted }),
     replaced: replaced.Ranks.none_of(saved.ranks()),
   }
 }
 
 // Saves what's still needed from the chosen segments as the newest one, which takes their place.
-pub fn Layers.merged(take self, folder: Path, is_chosen: [Bool]) -> Layers {
+pub fn Layers.merged(take self, folder: io.Folder, is_chosen: [Bool]) -> Layers {
   require is_chosen.size == @listed.size
   claim if succeeds { is_newest_saved(result.summaries()) }
 

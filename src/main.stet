@@ -18,7 +18,7 @@ import ./manifest
 claim never uses files except [
   read_batch,
   io.make_folders,
-  io.Folder.open_to_edit,
+  store.open,
   io.Folder.list_names,
   io.Folder.lock,
   io.Folder.open,
@@ -41,7 +41,7 @@ claim never uses files except [
 claim never uses manifest.save except [store.create, store.publish]
 
 // The claims on `store.publish` cover every segment that's ever removed.
-claim never uses io.remove except [store.remove_segment]
+claim never uses io.Folder.remove except [store.remove_segment]
 claim never uses store.remove_segment except [store.publish]
 
 // Suggests the most popular shows that start with what was typed.
@@ -91,13 +91,15 @@ fn describe(summary: Summary) -> Text {
   "segment {summary.number}: {shows}, {withdrawals}"
 }
 
-fn add(folder: Path, file: cli.File?) {
-  added = store.add(folder, read_batch(file))
+fn add(path: Path, file: cli.File?) {
+  // The batch may be slow to arrive, and goes to the store that's at the path once it has.
+  changes = read_batch(file)
+  added = store.add(store.open(path), changes)
   if added.merge is some(done) { print_merge(done) }
   Console.print("sealed {describe(added.sealed)}")
 }
 
-fn suggest(folder: Path, prefix: Str, limit: Count) {
+fn suggest(folder: io.Folder, prefix: Str, limit: Count) {
   claim before waste.record(_, amounts) {
     last store.suggest returned found and identical(amounts, found.waste)
   }
@@ -113,7 +115,7 @@ fn suggest(folder: Path, prefix: Str, limit: Count) {
   }
 }
 
-fn merge(folder: Path, count: Count) {
+fn merge(folder: io.Folder, count: Count) {
   done = store.merge(folder, count) else return Console.print("there's nothing to merge")
   print_merge(done)
 }
@@ -123,7 +125,7 @@ fn print_merge(done: store.Merge) {
   Console.print("merged {numbers} into {describe(done.merged)}")
 }
 
-fn list_segments(folder: Path) {
+fn list_segments(folder: io.Folder) {
   summaries = store.summaries(folder)
   wasted = waste.read(folder)
   for summary in summaries {
@@ -134,17 +136,20 @@ fn list_segments(folder: Path) {
 }
 
 fn run() {
+  claim store.open.calls.size <= 1
+
   words = Env.args()
   if usual_words.search(words.map(word => word[..])) is some(search) {
-    return suggest("{words[search.store]}", words[search.prefix], search.limit else default_limit)
+    folder = store.open("{words[search.store]}")
+    return suggest(folder, words[search.prefix], search.limit else default_limit)
   }
 
   match cli.read<Command>("titles") {
     :create(folder) => store.create(folder.path())
     :add(folder, file) => add(folder.path(), file)
-    :suggest(folder, prefix, options) => suggest(folder.path(), prefix, options.limit)
-    :merge(folder, options) => merge(folder.path(), options.count)
-    :segments(folder) => list_segments(folder.path())
+    :suggest(folder, prefix, options) => suggest(store.open(folder.path()), prefix, options.limit)
+    :merge(folder, options) => merge(store.open(folder.path()), options.count)
+    :segments(folder) => list_segments(store.open(folder.path()))
   }
 }
 

@@ -22,8 +22,8 @@ pub fn Manifest.lists(self, name: Str) -> Bool {
 // A manifest whose file is still open, so its bits can be read even after it has been replaced.
 pub type Opened { pub readonly manifest: Manifest, pub readonly file: Reader, bits_start: Size }
 
-pub fn open(folder: Path, edit window: Window) -> Opened {
-  file = Reader.open("{folder}/manifest", file_number)
+pub fn open(folder: io.Folder, edit window: Window) -> Opened {
+  file = Reader.open(folder, "manifest", file_number)
 
   // What the window has seen may be from an earlier manifest.
   window.clear()
@@ -45,12 +45,12 @@ pub fn Opened.bits(self) -> List<replaced.Saved> {
 }
 
 // `bits` has to have each segment's replaced ranks, as many as its summary says.
-pub fn save(folder: Path, manifest: Manifest, bits: [replaced.Ranks]) {
+pub fn save(folder: io.Folder, manifest: Manifest, bits: [replaced.Ranks]) {
   require bits.map(ranks => ranks.count) == manifest.segments.map(summary => summary.replaced)
-  claim if succeeds { io.save returned _ }
+  claim if succeeds { io.Folder.save returned _ }
 
   var writer = blocks.Writer(file_number)
   _ = writer.add(manifest)
   for ranks in bits { ranks.write(edit writer) }
-  io.save("{folder}/manifest", writer.finish())
+  folder.save("manifest", writer.finish())
 }

@@ -1,5 +1,6 @@
 import random
 import system { FakeDisk }
+import ./helpers { here }
 import ./groups { piece_size }
 
 with Fs, Disk, FileInfo, FileControl = FakeDisk.new()
@@ -15,11 +16,11 @@ fn tree_of(keys: [Text]) -> Tree {
     builder.add(key + "Z".repeat(rank % 60), key.size, mark_of(rank))
   }
 
-  blocks.save("tree", 1, (edit stream) => {
+  blocks.save(here(), "tree", 1, (edit stream) => {
     root = replace(edit builder, Builder()).write(edit stream)
   })
 
-  Tree { file: Reader.open("tree", 1), root: Node { offset: root, size: 0 } }
+  Tree { file: Reader.open(here(), "tree", 1), root: Node { offset: root, size: 0 } }
 }
 
 fn Tree.leads(self, node: Node, key: Str) -> List<Lead> {

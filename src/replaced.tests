@@ -1,5 +1,6 @@
 import random
 import system { FakeDisk }
+import ./helpers { here }
 
 with Fs, Disk, FileInfo, FileControl = FakeDisk.new()
 
@@ -24,7 +25,7 @@ test "several segments' bits read back, whole or one at a time" (seed: u64) {
   }
 
   Fs.files["bits"] = writer.finish()
-  file = Reader.open("bits", 0)
+  file = Reader.open(here(), "bits", 0)
   var window = Window()
   for (saved, is_replaced) in written {
     ranks = Ranks.read(file, edit window, saved)

@@ -1,3 +1,4 @@
+import io
 import random
 import system { Disk, FakeDisk }
 import ./helpers { packed_changes, put }
@@ -9,13 +10,15 @@ import ./store
 
 with Fs, Disk, FileInfo, FileControl = FakeDisk.new()
 
+fn tv() -> io.Folder { store.open("tv") }
+
 fn fill_store(batches: [List<Change>]) {
   store.create("tv")
-  for batch in batches { _ = store.add("tv", packed_changes(batch)) }
+  for batch in batches { _ = store.add(tv(), packed_changes(batch)) }
 }
 
 fn ids(prefix: Str, limit: Size = 10) -> Text {
-  store.suggest("tv", prefix, limit).shows.map(show => show.id).join(" ")
+  store.suggest(tv(), prefix, limit).shows.map(show => show.id).join(" ")
 }
 
 test "a show appears once, however many of its names match" {
@@ -38,13 +41,13 @@ test "a newer segment demotes, renames and withdraws old favorites" {
   expect ids("s") == "d a"
   expect ids("s", 1) == "d"
   expect ids("r") == "c"
-  expect store.suggest("tv", "s", 1).waste.values() == [3, 0]
-  expect store.suggest("tv", "r", 1).waste.values() == [0, 0]
+  expect store.suggest(tv(), "s", 1).waste.values() == [3, 0]
+  expect store.suggest(tv(), "r", 1).waste.values() == [0, 0]
 }
 
 test "a withdrawn show can come back" {
   fill_store([[put("a", "Alf", 9)], [:withdraw("a")], [put("a", "Alf", 2)]])
-  expect store.suggest("tv", "a", 5).shows.map(show => show.score) == [2]
+  expect store.suggest(tv(), "a", 5).shows.map(show => show.score) == [2]
 }
 
 test "ties go by title across segments, whichever name matched" {
@@ -60,7 +63,7 @@ test "ties go by title across segments, whichever name matched" {
 test "a search reads a small part of a segment, even if every score ties" {
   fill_store([List.filled_by(5000, n => put("{n}", "Show {n * 7919 % 5000}", 0))])
   reads_before = Disk.read_at_yielding.calls.size
-  expect store.suggest("tv", "s", 3).shows.map(show => show.title)
+  expect store.suggest(tv(), "s", 3).shows.map(show => show.title)
     == ["Show 0", "Show 1", "Show 10"]
   expect 1 <= Disk.read_at_yielding.calls.size - reads_before <= 20
 }
@@ -94,11 +97,11 @@ test "suggestions match the model's, and waste matches the plain search's" (seed
   var rng = random.new(seed), segments = List<Expected>(), expected = Model()
   fill_store([])
   for _ in 0..7 {
-    if rng.below(3) == 0 and store.merge("tv", 1 + rng.below(3)) is some(done) {
+    if rng.below(3) == 0 and store.merge(tv(), 1 + rng.below(3)) is some(done) {
       merge_expected(edit segments, done)
     } else {
       batch = model.random_batch(edit rng)
-      number = store.add("tv", packed_changes(batch)).sealed.number
+      number = store.add(tv(), packed_changes(batch)).sealed.number
       changes = Map.of(batch, change => (copy change.id(), change))
       segments.push(Expected { number, changes })
       expected.apply(batch)
@@ -107,7 +110,7 @@ test "suggestions match the model's, and waste matches the plain search's" (seed
     var plain_segments = segments.map(segment => sealed(segment.number, segment.changes.values()))
     for prefix in model.prefixes {
       limit = [1, 4, 1000][rng.below(3)]
-      outcome = store.suggest("tv", prefix, limit)
+      outcome = store.suggest(tv(), prefix, limit)
       expect outcome.shows == expected.suggest(prefix, limit)
       expect outcome == plain.suggest(edit plain_segments, prefix, limit)
     }
@@ -139,7 +142,7 @@ test "suggestions match the model's in trees that branch, whether scores tie sel
     prefix = model.random_name(edit rng, letters, longest: 3)
     matching = expected.suggest(prefix, 2000)
     for limit in [1, 2 + rng.below(10), 12 + rng.below(50), 62 + rng.below(300), 2000] {
-      expect store.suggest("tv", prefix, limit).shows == matching.first_items(limit)
+      expect store.suggest(tv(), prefix, limit).shows == matching.first_items(limit)
     }
   }
 }
@@ -157,7 +160,7 @@ test "scores can be as high or as low as they like, in a tree and across segment
   for batch in batches { expected.apply(batch) }
   for prefix in ["", "s", "show 1"] {
     for limit in [1, 100, 590, 1000] {
-      expect store.suggest("tv", prefix, limit).shows == expected.suggest(prefix, limit)
+      expect store.suggest(tv(), prefix, limit).shows == expected.suggest(prefix, limit)
     }
   }
 }

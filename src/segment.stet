@@ -4,6 +4,7 @@
 // 2. The offsets of those blocks, in pages, each of which also has where its last block ends.
 // 3. The index of ids.
 // 4. The prefix tree of names, with the root last.
+import io
 import ./blocks { Contents, Reader, Stream, Window }
 import ./changes { Changes, Settled }
 import ./ids
@@ -44,11 +45,11 @@ pub fn Summary.file_name(self) -> Text { file_name(@number, @is_converted) }
 pub fn Summary.ranks(self) -> Size { @shows + @withdrawals }
 
 // Saves the changes as a segment's file, atomically and durably.
-pub fn save(path: Path, number: Size, take changes: Settled) -> Summary {
+pub fn save(folder: io.Folder, name: Str, number: Size, take changes: Settled) -> Summary {
   claim if succeeds { blocks.save returned _ }
 
   var unwritten: Settled? = changes, summary: Summary? = none
-  blocks.save(path, number, (edit stream) => {
+  blocks.save(folder, name, number, (edit stream) => {
     summary = write(edit stream, number, unwritten.take() else panic("a file is filled once"))
   })
 
@@ -97,14 +98,10 @@ fn write_records(
 // An open segment, which reads only the blocks that it's asked about.
 pub type Segment { pub readonly summary: Summary, file: Reader }
 
-pub fn Segment.open(path: Path, summary: Summary) -> Segment {
-  file = Reader.open(path, summary.number)
+pub fn Segment.open(folder: io.Folder, summary: Summary) -> Segment {
+  file = Reader.open(folder, summary.file_name(), summary.number)
   if file.size != summary.size { fail file.damaged() }
   Segment { summary, file }
-}
-
-pub fn Segment.open_in(folder: Path, summary: Summary) -> Segment {
-  Segment.open("{folder}/{summary.file_name()}", summary)
 }
 
 // For proofs, what a segment's file holds: its blocks, its tree's names, and its shows by rank.

@@ -1,11 +1,11 @@
 import system { FakeDisk }
-import ./helpers { packed_changes, put }
+import ./helpers { here, packed_changes, put }
 import ./shows { Change }
 
 with Fs, Disk, FileInfo, FileControl = FakeDisk.new()
 
 fn sealed(changes: [Change]) -> Segment {
-  Segment.open("segment", save("segment", 1, packed_changes(changes).settle()))
+  Segment.open(here(), save(here(), file_name(1, false), 1, packed_changes(changes).settle()))
 }
 
 fn Segment.show(self, rank: Int) -> Show {
@@ -82,6 +82,6 @@ test "a segment can be empty" {
 
 test "a file of the wrong size isn't opened" {
   summary = sealed([put("a", "Alf", 1)]).summary
-  Fs.files["short"] = copy Fs.files["segment"][..summary.size - 1]
-  expect Segment.open("short", summary) fails blocks.Damaged { file: "short" }
+  Fs.files["000001.segment"].pop()
+  expect Segment.open(here(), summary) fails blocks.Damaged { file: "000001.segment" }
 }

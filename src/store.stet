@@ -2,6 +2,8 @@
 //
 // A change saves one new segment and then replaces the manifest, which is the moment that it takes
 // effect. Writers take turns by locking the folder. Readers take no lock, so they never wait.
+//
+// A command opens the folder once, so it keeps to one store even if another takes over its path.
 import file_trees
 import io
 import ./blocks { Window }
@@ -20,37 +22,32 @@ pub table Refusal | message: Str {
   not_empty       | "a store can only be created in an empty folder"
 }
 
-fn open_manifest(folder: Path, edit window: Window) -> manifest.Opened {
+pub fn open(path: Path) -> io.Folder {
+  io.Folder.open_to_edit(path) catch io.Error { reason: :missing, .. } { fail Refusal.not_a_store }
+}
+
+fn open_manifest(folder: io.Folder, edit window: Window) -> manifest.Opened {
   manifest.open(folder, edit window) catch io.Error { reason: :missing, .. } {
     fail Refusal.not_a_store
   }
 }
 
-fn read_manifest(folder: Path) -> Manifest {
+fn read_manifest(folder: io.Folder) -> Manifest {
   var window = Window()
   open_manifest(folder, edit window).manifest
 }
 
-fn open_legacy(folder: Path, summary: Summary) -> legacy.Segment {
-  legacy.Segment.open("{folder}/{summary.file_name()}", summary)
-}
-
-fn lock_for_writing(folder: Path) -> io.Lock {
-  io.lock("{folder}/") catch io.Error { reason: :missing, .. } { fail Refusal.not_a_store }
-}
-
-pub fn create(folder: Path) {
-  io.make_folders(folder)
-  _lock = lock_for_writing(folder)
-  if not io.list_names(folder).all(name => file_trees.is_unfinished(name)) {
-    fail Refusal.not_empty
-  }
+pub fn create(path: Path) {
+  io.make_folders(path)
+  folder = open(path)
+  _lock = folder.lock()
+  if not folder.list_names().all(name => file_trees.is_unfinished(name)) { fail Refusal.not_empty }
 
   manifest.save(folder, Manifest { segments: [], is_legacy: false }, [])
 }
 
 // Opens the segments, once a legacy store has been converted. The caller holds the lock.
-fn open_for_writing(folder: Path) -> Layers {
+fn open_for_writing(folder: io.Folder) -> Layers {
   var window = Window()
   opened = open_manifest(folder, edit window)
   if opened.manifest.is_legacy { return convert(folder, opened.manifest) }
@@ -59,7 +56,7 @@ fn open_for_writing(folder: Path) -> Layers {
 
 // Gives each legacy segment a successor with the same number and changes, which then take their
 // places all at once.
-fn convert(folder: Path, old_manifest: Manifest) -> Layers {
+fn convert(folder: io.Folder, old_manifest: Manifest) -> Layers {
   claim before publish(_, successors) {
     successors.listed.size == old_manifest.segments.size
       and every summary in successors.summaries() { is_saved(summary) }
@@ -67,7 +64,7 @@ fn convert(folder: Path, old_manifest: Manifest) -> Layers {
 
   var segments = Layers()
   for summary in old_manifest.segments {
-    batch = open_legacy(folder, summary).packed_changes().settle()
+    batch = legacy.Segment.open(folder, summary).packed_changes().settle()
     segments = segments.with_batch(folder, summary.number, batch, is_converted: true)
   }
 
@@ -81,8 +78,8 @@ const max_segments = 16
 pub data Addition { merge: Merge?, sealed: Summary }
 
 // Seals the changes as the newest segment. They're durable when this returns.
-pub fn add(folder: Path, take changes: Changes) -> Addition {
-  _lock = lock_for_writing(folder)
+pub fn add(folder: io.Folder, take changes: Changes) -> Addition {
+  _lock = folder.lock()
   var segments = open_for_writing(folder), room_made: Merge? = none
   if segments.listed.size >= max_segments {
     (segments, room_made) = commit_merge(folder, segments, max_segments / 2)
@@ -92,7 +89,7 @@ pub fn add(folder: Path, take changes: Changes) -> Addition {
 }
 
 // The caller holds the lock.
-fn commit_batch(folder: Path, take older: Layers, take batch: Settled) -> Summary {
+fn commit_batch(folder: io.Folder, take older: Layers, take batch: Settled) -> Summary {
   claim before publish(_, listing) { is_newest_saved(listing.summaries()) }
   claim if succeeds { manifest.save returned _ }
 
@@ -106,15 +103,15 @@ pub data Merge { replaced: List<Summary>, merged: Summary }
 
 // Replaces up to `count` segments with one, starting with those that have wasted the most effort.
 // Returns none if the store has no segments.
-pub fn merge(folder: Path, count: Int) -> Merge? {
-  _lock = lock_for_writing(folder)
+pub fn merge(folder: io.Folder, count: Int) -> Merge? {
+  _lock = folder.lock()
   segments = open_for_writing(folder)
   if segments.listed.is_empty() { return none }
   commit_merge(folder, segments, count).1
 }
 
 // The caller holds the lock.
-fn commit_merge(folder: Path, take segments: Layers, count: Int) -> (Layers, Merge) {
+fn commit_merge(folder: io.Folder, take segments: Layers, count: Int) -> (Layers, Merge) {
   claim before publish(_, listing) { is_newest_saved(listing.summaries()) }
   claim if succeeds { manifest.save returned _ }
 
@@ -150,7 +147,7 @@ fn commit_merge(folder: Path, take segments: Layers, count: Int) -> (Layers, Mer
 }
 
 // Makes the store consist of these segments, which have been saved. The caller holds the lock.
-fn publish(folder: Path, segments: Layers) {
+fn publish(folder: io.Folder, segments: Layers) {
   claim if succeeds { manifest.save returned _ }
   claim before remove_segment(_, name) {
     last manifest.save(_, saved, _) returned _ and not saved.lists(name)
@@ -171,8 +168,8 @@ fn publish(folder: Path, segments: Layers) {
 }
 
 // Removes the segments that a change has replaced, even if it crashed before it got this far.
-fn remove_unlisted(folder: Path, listing: Manifest) {
-  for name in io.list_names(folder) {
+fn remove_unlisted(folder: io.Folder, listing: Manifest) {
+  for name in folder.list_names() {
     if is_segment_name(name) and not listing.lists(name) { remove_segment(folder, name) }
   }
 }
@@ -182,13 +179,13 @@ fn is_segment_name(name: Str) -> Bool {
   [false, true].any(is_converted => name == segment.file_name(number, is_converted))
 }
 
-fn remove_segment(folder: Path, name: Str) { io.remove("{folder}/{name}") }
+fn remove_segment(folder: io.Folder, name: Str) { folder.remove(name) }
 
 // Describes the store's segments, oldest first.
-pub fn summaries(folder: Path) -> List<Summary> { read_manifest(folder).segments }
+pub fn summaries(folder: io.Folder) -> List<Summary> { read_manifest(folder).segments }
 
 // Once the segments are open, they stay readable even if a merge removes them.
-pub fn suggest(folder: Path, prefix: Str, limit: Int) -> Outcome {
+pub fn suggest(folder: io.Folder, prefix: Str, limit: Int) -> Outcome {
   loop {
     var window = Window()
     opened = open_manifest(folder, edit window)
@@ -201,7 +198,7 @@ pub fn suggest(folder: Path, prefix: Str, limit: Int) -> Outcome {
 }
 
 fn search_listed(
-  folder: Path,
+  folder: io.Folder,
   opened: manifest.Opened,
   take window: Window,
   prefix: Str,
@@ -209,10 +206,10 @@ fn search_listed(
 ) -> Outcome {
   listed = opened.manifest.segments
   if opened.manifest.is_legacy {
-    var segments = listed.map(summary => open_legacy(folder, summary))
+    var segments = listed.map(summary => legacy.Segment.open(folder, summary))
     return legacy_search.suggest(edit segments, prefix, limit)
   }
 
-  segments = listed.map(summary => Segment.open_in(folder, summary))
+  segments = listed.map(summary => Segment.open(folder, summary))
   search.suggest(opened, window, segments, prefix, limit)
 }

@@ -9,7 +9,7 @@ with Fs, Disk, FileInfo, FileControl = FakeDisk.new()
 // The empty prefix lists every show that isn't marked as replaced.
 fn expect_holds(expected: Model) {
   for prefix in ["", "a", "b"] {
-    expect suggest("tv", prefix, 1000).shows == expected.suggest(prefix, 1000)
+    expect suggest(open("tv"), prefix, 1000).shows == expected.suggest(prefix, 1000)
   }
 }
 
@@ -26,13 +26,13 @@ test "a conversion of any number of segments changes no suggestion" (seed: u64) 
   for adds in [adds_first, not adds_first] {
     if adds {
       batch = model.random_batch(edit rng)
-      _ = add("tv", packed_changes(batch))
+      _ = add(open("tv"), packed_changes(batch))
       expected.apply(batch)
     } else {
-      _ = merge("tv", 1 + rng.below(3))
+      _ = merge(open("tv"), 1 + rng.below(3))
     }
 
-    expect not read_manifest("tv").is_legacy
+    expect not read_manifest(open("tv")).is_legacy
     expect_holds(expected)
   }
 }

@@ -15,8 +15,8 @@ const file_number = 0
 
 pub fn Waste.of_segment(self, number: Size) -> Size { @by_segment.get(number) else 0 }
 
-pub fn read(folder: Path) -> Waste {
-  file = io.open("{folder}/waste") catch io.Error { reason: :missing, .. } { return Waste {} }
+pub fn read(folder: io.Folder) -> Waste {
+  file = folder.open("waste") catch io.Error { reason: :missing, .. } { return Waste {} }
   file.lock(shared: true)
   counts_in(file)
 }
@@ -33,7 +33,7 @@ fn counts_in(file: io.File) -> Waste {
 }
 
 // Adds one search's waste, which has an amount for the number of each segment that it searched.
-pub fn record(folder: Path, searched: Map<Size, Size>) {
+pub fn record(folder: io.Folder, searched: Map<Size, Size>) {
   claim before save(_, saved) {
     last counts_in returned had and saved.is_sum_of(had, searched)
   }
@@ -44,7 +44,7 @@ pub fn record(folder: Path, searched: Map<Size, Size>) {
 
   if searched.all((_, amount) => amount == 0) { return }
 
-  file = io.open_to_write("{folder}/waste", durable: false)
+  file = folder.open_to_write("waste", durable: false)
   file.lock()
   var waste = counts_in(file)
   waste.add(searched)

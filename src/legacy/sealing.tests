@@ -1,6 +1,7 @@
 // Writes segments in the first format, for the plain search that the fast one is compared with.
 import io
 import ../blocks
+import ../helpers { here }
 import ../manifest { Manifest }
 import ../replaced
 import ../segment { Summary }
@@ -11,17 +12,17 @@ import ./tree
 // Seals the changes into a file, which needs a fake disk, and opens it.
 pub fn sealed(number: Size, changes: [Change]) -> Segment {
   made = seal(number, changes)
-  io.save("./{number}.segment", made.contents)
-  Segment.open("./{number}.segment", made.summary)
+  here().save(made.summary.file_name(), made.contents)
+  Segment.open(here(), made.summary)
 }
 
 // Makes a store in the first format, with a segment for each batch.
-pub fn save_store(folder: Path, batches: [List<Change>]) {
-  io.make_folders(folder)
+pub fn save_store(path: Path, batches: [List<Change>]) {
+  folder = io.Folder.open_or_create(path)
   var segments = List<Summary>()
   for at, batch in batches {
     made = seal(at + 1, batch)
-    io.save("{folder}/{made.summary.file_name()}", made.contents)
+    folder.save(made.summary.file_name(), made.contents)
     segments.push(made.summary)
   }
 

@@ -4,6 +4,7 @@
 // 3. The nodes of a prefix tree from each name's search key to its show, with the root last.
 // 4. The nodes of a prefix tree from each id to its show or its withdrawal, with the root last.
 import bytes { Bytes }
+import io
 import ../blocks
 import ../changes { Changes }
 import ../segment { Summary }
@@ -21,8 +22,8 @@ pub Node is Bytes { is_saved = true }
 // tree of ids, since a search or a merge can look up very many.
 pub type Segment { pub readonly summary: Summary, file: blocks.Reader, id_nodes: Map<Size, Node> }
 
-pub fn Segment.open(path: Path, summary: Summary) -> Segment {
-  file = blocks.Reader.open(path, summary.number)
+pub fn Segment.open(folder: io.Folder, summary: Summary) -> Segment {
+  file = blocks.Reader.open(folder, summary.file_name(), summary.number)
   if file.size != summary.size { fail file.damaged() }
   Segment { summary, file, id_nodes: Map() }
 }

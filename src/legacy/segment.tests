@@ -1,5 +1,5 @@
 import system { FakeDisk }
-import ../helpers { packed_changes, put }
+import ../helpers { here, packed_changes, put }
 import ./sealing { sealed }
 
 with Fs, Disk, FileInfo, FileControl = FakeDisk.new()
@@ -57,6 +57,6 @@ test "a segment can be empty" {
 
 test "a file of the wrong size isn't opened" {
   summary = sealed(1, [put("a", "Alf", 1)]).summary
-  Fs.files["short"] = copy Fs.files["1.segment"][..summary.size - 1]
-  expect Segment.open("short", summary) fails blocks.Damaged { file: "short" }
+  Fs.files["000001.segment"].pop()
+  expect Segment.open(here(), summary) fails blocks.Damaged { file: "000001.segment" }
 }
