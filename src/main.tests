@@ -39,6 +39,8 @@ fn failure(exit_code: u8, message: Str) -> CommandResult {
   CommandResult { exit_code, stderr: "titles: {message}\n" }
 }
 
+fn bytes_of(path: Str) -> List<u8> { read_file_bytes(path) else panic("the store has this file") }
+
 // Starts with the three batches as files, and a store named tv to which these have been added.
 fn with_store(added: [Text], scene: fn()) {
   files = [("favorites", favorites.bytes), ("updates", updates.bytes), ("late", late.bytes)]
@@ -353,7 +355,7 @@ test "damage to any byte gives an error or the right suggestions" with scenarios
     search = each(list_shows, "suggest tv s")
     right = output_of(search)
     file = each("tv/manifest", "tv/000001.segment", "tv/000002.segment")
-    intact = read_file_bytes(file) else panic("the store has this file")
+    intact = bytes_of(file)
     for at in 0..intact.size {
       var flipped = copy intact
       flipped[at] ^= 1
@@ -364,11 +366,28 @@ test "damage to any byte gives an error or the right suggestions" with scenarios
   })
 }
 
+// Makes a store of shows with these scores, and withdraws the first of them.
+fn make_lookalike(store: Str, scores: [Int]) {
+  _ = output_of("create {store}")
+  lines = List.filled_by(scores.size, n => batch_line(put("{n}", "Show {n}", scores[n])))
+  _ = output_of("add {store}", input: lines.join("\n"))
+  _ = output_of("add {store}", input: batch_line(:withdraw("0")))
+}
+
+test "a segment from another store is damage, even with the same number and size" with scenarios {
+  with_store([], () => {
+    make_lookalike("ours", [30, 20])
+    make_lookalike("theirs", [10, 20])
+    write_file("ours/000001.segment", bytes_of("theirs/000001.segment"))
+    expect run_command("suggest ours s") == failure(4, "ours/000001.segment is damaged")
+  })
+}
+
 test "a batch that meets damage fails, or replaces the right shows" with scenarios {
   set_time_limit(120s)
   with_store(["favorites"], () => {
-    segment = read_file_bytes("tv/000001.segment") else panic("the store has this file")
-    listing = read_file_bytes("tv/manifest") else panic("the store has this file")
+    segment = bytes_of("tv/000001.segment")
+    listing = bytes_of("tv/manifest")
     _ = output_of("add tv updates")
     right = output_of(list_shows)
     for at in 0..segment.size {
@@ -400,7 +419,7 @@ test "line numbers and endings are right across the input's chunks" with scenari
 
 test "a merge stops at a damaged show, and keeps the segments" with scenarios {
   with_store(["favorites", "updates"], () => {
-    intact = read_file_bytes("tv/000001.segment") else panic("the store has this file")
+    intact = bytes_of("tv/000001.segment")
     write_file("tv/000001.segment", intact.replace("Money Heist", "Honey Heist"))
     expect run_command("merge tv") == failure(4, "tv/000001.segment is damaged")
     expect waste_by_segment() == "1:0 2:0"
@@ -475,7 +494,7 @@ test "damage to any byte of a legacy store is never searched or converted as rig
   with_legacy_store(() => {
     right = output_of(list_shows)
     file = each("tv/manifest", "tv/000001.segment", "tv/000002.segment")
-    intact = read_file_bytes(file) else panic("the store has this file")
+    intact = bytes_of(file)
     damaged = failure(4, "{file} is damaged")
     for at in 0..intact.size {
       var flipped = copy intact
