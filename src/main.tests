@@ -383,6 +383,32 @@ test "a segment from another store is damage, even with the same number and size
   })
 }
 
+// A copy that's made in place, and is interrupted or read meanwhile, is part one file and part the
+// other.
+test "no mix of two stores' files gives a wrong suggestion" (seed: u64) with scenarios {
+  set_time_limit(120s)
+  with_store([], () => {
+    var rng = random.new(seed), scores = List.filled_by(2 + rng.below(2), _ => rng.below(60))
+    make_lookalike("ours", scores)
+    scores[0] = (scores[0] + 1 + rng.below(59)) % 60
+    make_lookalike("theirs", scores)
+
+    search = ["suggest ours s", "suggest ours ''"][rng.below(2)]
+    right = CommandResult { stdout: output_of(search) }
+    for name in ["manifest", "000001.segment", "000002.segment"] {
+      (ours, theirs) = (bytes_of("ours/{name}"), bytes_of("theirs/{name}"))
+      for _ in 0..8 {
+        cut = rng.below(ours.size)
+        write_file("ours/{name}", concat([ours[..cut], theirs[min(cut, theirs.size)..]]))
+        result = run_command(search)
+        expect result == right or (result.exit_code == 4 and result.stdout == "")
+      }
+
+      write_file("ours/{name}", ours)
+    }
+  })
+}
+
 test "a batch that meets damage fails, or replaces the right shows" with scenarios {
   set_time_limit(120s)
   with_store(["favorites"], () => {
