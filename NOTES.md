@@ -39,6 +39,9 @@ SPEC.md is silent on these. Each has the answer that the program takes for now.
   new store can be moved or linked into place at any time. A command that's under way then changes
   only the old one, and may fail if that's removed, or if a link is changed just as it starts.
 - The store's folder may be a link, but the files in it may not.
+- A file from another store counts as damaged, unless it was made from the same batches. Segments
+  that were sealed before they had fingerprints don't get that check until they're merged, and
+  builds from then report a store as damaged once a later one has changed it.
 - A store in the first format is converted by its first `add` or `merge`, which needs room for both
   copies. Its segments keep their numbers and their waste. Earlier builds then report it as damaged.
 - A toolchain upgrade may change how accents are ignored, which a test would notice. Each store then

@@ -57,7 +57,8 @@ be read or written, and 4 if one is damaged.
   blocks. It discards a show whose bit is set, and counts that as waste.
 - A **merge** (src/merging.stet) copies what's still current from the most wasteful segments.
 - The **manifest** (src/manifest.stet) lists the segments and holds the bits, and replacing it
-  commits a change (src/store.stet). Writers take turns, and a search never waits for them.
+  commits a change (src/store.stet). It has a fingerprint of each segment, which that segment's
+  checksums depend on. Writers take turns, and a search never waits for them.
 - A store in the **first format** (src/legacy) is searched as it is, at the old speed. Its first
   `add` or `merge` converts it.
 

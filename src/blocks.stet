@@ -2,7 +2,8 @@
 //
 // A block is the size of its contents (8 bytes, little-endian), a CRC-32C (4 bytes), and then the
 // contents. The checksum also covers the file's number and the block's offset, so a block that has
-// ended up in the wrong file or place counts as damaged.
+// ended up in the wrong file or place counts as damaged. It starts from the file's fingerprint,
+// which tells apart files with the same number, and is 0 for one that has none.
 import bytes { Anywhere, Bytes }
 import crc
 import file_changes
@@ -14,11 +15,11 @@ pub const header_size = 12
 // A file doesn't hold what was written to it.
 pub data Damaged { file: Text }
 
-fn checksum(file_number: Size, offset: Size, contents: [u8]) -> u32 {
+fn checksum(file_number: Size, fingerprint: u32, offset: Size, contents: [u8]) -> u32 {
   var place = [u8(0); 16]
   place.store_le64(0, u64(file_number))
   place.store_le64(8, u64(offset))
-  crc.crc32c(crc.crc32c(0, place), contents)
+  crc.crc32c(crc.crc32c(fingerprint, place), contents)
 }
 
 // For proofs, a file is the contents of its blocks, by their offsets.
@@ -32,6 +33,7 @@ pub spec fn agree_before(a: Contents, b: Contents, end: Int) -> Bool {
 // Lays out a file's blocks in memory, after the `sent` bytes that have gone to the file already.
 pub type Writer {
   file_number: Size,
+  pub fingerprint: u32 = 0,
   sent: Size = 0,
   pub readonly written: List<u8> = [],
   added: ProofOnly<Contents> = proof_only(SpecMap()),
@@ -55,7 +57,10 @@ pub inline fn Writer.add_with(edit self, fill: fn(edit List<u8>)) -> Size {
 
   contents = at + header_size
   @written.store_le64(at, u64(@written.size - contents))
-  @written.store_le32(at + 8, checksum(@file_number, @sent + at, @written[contents..]))
+  @written.store_le32(
+    at + 8,
+    checksum(@file_number, @fingerprint, @sent + at, @written[contents..]),
+  )
   @added = proof_only(@added.with_entry(@sent + at, @written[contents..]))
   @sent + at
 }
@@ -72,6 +77,7 @@ pub fn save<E>(
   folder: io.Folder,
   name: Str,
   file_number: Size,
+  fingerprint: u32,
   fill: fn(edit Stream) fails E | io.Error,
 ) {
   claim if succeeds { file_changes.PendingFile.commit returned _ }
@@ -79,7 +85,7 @@ pub fn save<E>(
   options = file_changes.SaveOptions { mode: 0o666 }
   file_changes.with_uncommitted_file_in(folder, name, options, pending => {
     var stream = Stream {
-      blocks: Writer(file_number),
+      blocks: Writer { file_number, fingerprint },
       file: pending.file,
       name: folder.name_of(name),
     }
@@ -123,16 +129,26 @@ fn Stream.send(edit self) {
 pub fn decode_first<T: Bytes<Anywhere> + Owned>(file_number: Size, file: [u8]) -> T? {
   size = try Size.of(try file.le64(0))
   contents = try file.slice(header_size, header_size + size)
-  if checksum(file_number, 0, contents) != file.load_le32(8) { return none }
+  if checksum(file_number, 0, 0, contents) != file.load_le32(8) { return none }
   bytes.try_decode<T>(contents)
 }
 
-pub type Reader { file: io.File, pub readonly file_number: Size, pub readonly size: Size }
+pub type Reader {
+  file: io.File,
+  pub readonly file_number: Size,
+  pub fingerprint: u32,
+  pub readonly size: Size,
+}
 
-pub fn Reader.open(folder: io.Folder, name: Str, file_number: Size) -> Reader {
+pub fn Reader.open(
+  folder: io.Folder,
+  name: Str,
+  file_number: Size,
+  fingerprint: u32 = 0,
+) -> Reader {
   file = folder.open(name)
   size = file.size()
-  Reader { file, file_number, size }
+  Reader { file, file_number, fingerprint, size }
 }
 
 // Reads the value in the block that starts at `offset`, and moves `offset` past that block.
@@ -145,7 +161,9 @@ pub fn Reader.read_next<T: Bytes<Anywhere> + Owned>(self, edit offset: Size) -> 
   if size > @size - start { fail @damaged() }
 
   contents = @file.read_exact(start, size) else fail @damaged()
-  if checksum(@file_number, offset, contents) != header.load_le32(8) { fail @damaged() }
+  if checksum(@file_number, @fingerprint, offset, contents) != header.load_le32(8) {
+    fail @damaged()
+  }
 
   offset = start + size
   bytes.try_decode<T>(contents) else fail @damaged()
@@ -207,7 +225,8 @@ inline fn Window.load(edit self, file: Reader, offset: Size, ahead: Size) -> (In
   @cover(file, offset, header_size + size, ahead)
   start = offset - @start + header_size
   saved_checksum = @buffer.load_le32(start - 4)
-  if checksum(file.file_number, offset, @buffer[start..start + size]) != saved_checksum {
+  if checksum(file.file_number, file.fingerprint, offset, @buffer[start..start + size])
+      != saved_checksum {
     fail file.damaged()
   }
 

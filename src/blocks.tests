@@ -45,7 +45,7 @@ test "an intact block in the wrong file or place is noticed" {
 }
 
 fn saved(file_number: Size, contents: [List<u8>]) -> Reader {
-  save(here(), "{file_number}", file_number, (edit stream) => {
+  save(here(), "{file_number}", file_number, 0, (edit stream) => {
     for block in contents { _ = stream.add_with((edit out) => out.extend(block)) }
   })
 

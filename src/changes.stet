@@ -1,4 +1,5 @@
 // The changes that will go in one segment, packed in a single buffer, and put in order there.
+import crc
 import ./packed
 import ./records { Head, Name }
 import ./shows { Change, Id, Mention, Ranked }
@@ -381,6 +382,10 @@ pub inline fn Settled.visit(edit self, rank: Size, see: fn([u8], Span, Int)) -> 
 
   @bytes[position + slot_size..at]
 }
+
+// Tells these changes from others, so long as none has been visited. Two stores that are given the
+// same batches get the same files, so one's can stand in for the other's.
+pub fn Settled.fingerprint(self) -> u32 { crc.crc32c(0, @bytes) }
 
 pub data RankedId { id: [u8], rank: u32 }
 

@@ -12,7 +12,7 @@ fn expect_finds(take listed: List<Text>, take wanted: List<Text>) {
   wanted.dedup()
 
   var directory: Size = 0
-  blocks.save(here(), "ids", 1, (edit stream) => {
+  blocks.save(here(), "ids", 1, 0, (edit stream) => {
     directory = write(edit stream, listed.size, at => RankedId { id: listed[at], rank: u32(at) })
   })
 

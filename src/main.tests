@@ -383,6 +383,14 @@ test "a segment from another store is damage, even with the same number and size
   })
 }
 
+test "a segment from a store that was given the same batches can stand in" with scenarios {
+  with_store([], () => {
+    for store in ["ours", "theirs"] { make_lookalike(store, [30, 20]) }
+    write_file("ours/000001.segment", bytes_of("theirs/000001.segment"))
+    expect output_of("suggest ours s") == "20\t1\tShow 1\n"
+  })
+}
+
 // A copy that's made in place, and is interrupted or read meanwhile, is part one file and part the
 // other.
 test "no mix of two stores' files gives a wrong suggestion" (seed: u64) with scenarios {
@@ -474,15 +482,15 @@ const legacy_files: List<(Text, Text)> = [
 
 const legacy_suggestions = "90\te\tÉlite\n40\tst\tStranger Things\n"
 
-fn write_legacy_files() {
-  for (name, encoded) in legacy_files {
+fn write_files(files: [(Text, Text)]) {
+  for (name, encoded) in files {
     write_file("tv/{name}", codec.from_base64(encoded) else panic("it's base64"))
   }
 }
 
 fn with_legacy_store(scene: fn()) {
   with_store([], () => {
-    write_legacy_files()
+    write_files(legacy_files)
     scene()
   })
 }
@@ -525,7 +533,7 @@ test "damage to any byte of a legacy store is never searched or converted as rig
     for at in 0..intact.size {
       var flipped = copy intact
       flipped[at] ^= 1
-      write_legacy_files()
+      write_files(legacy_files)
       write_file(file, flipped)
       searched = run_command(list_shows)
       expect searched == damaged or searched == CommandResult { stdout: right }
@@ -536,6 +544,40 @@ test "damage to any byte of a legacy store is never searched or converted as rig
       } else {
         expect merged == damaged and read_file_bytes(file) == flipped
       }
+    }
+  })
+}
+
+// What the program wrote before segments had fingerprints, for two shows and a withdrawal. The
+// manifest goes on with 511 zeros, the rest of its page of bits.
+const files_without_fingerprints: List<(Text, Text)> = [
+  (
+    "000001.segment",
+    "JwAAAAAAAAAlOTqCAnN0vgEBHlN0cmFuZ2VyIFRoaW5ncwJzdbQBARRTdWNjZXNzaW9uEAAAAAAA"
+      + "AAA6RiilAAAAAAAAAAAzAAAAAAAAAA0AAAAAAAAAQmaL3AJzdAAAAABzdQEAAAAEAAAAAAAAAJlP"
+      + "w60Cc3VPKQAAAAAAAADObYhUFnN0cmFuZ2VyIHRoaW5ncwAAAAAAvgERc3VjY2Vzc2lvbgABAAAA"
+      + "tAE=",
+  ),
+  (
+    "000002.segment",
+    "BQAAAAAAAAAmlfSbAnN0AAAQAAAAAAAAAFolcgMAAAAAAAAAABEAAAAAAAAABwAAAAAAAACedmtH"
+      + "AnN0AAAAAAQAAAAAAAAA60tp2wJzdC0AAAAAAAAAAGE18j0=",
+  ),
+  (
+    "manifest",
+    "MwAAAAAAAADdoBHxgu6BEPiiCSYCADN2a3SJVJMdoMXRtOv8+hh4GDMBAgABGGgAGK0YUBECAAEA"
+      + "GEAAGFwAAAIAAAAAAADR0esOAQ==",
+  ),
+]
+
+test "segments without fingerprints are searched, added to and merged" with scenarios {
+  with_store([], () => {
+    write_files(files_without_fingerprints)
+    write_file("tv/manifest", concat([bytes_of("tv/manifest"), List.filled(511, u8(0))]))
+    expect output_of("suggest tv s") == "90\tsu\tSuccession\n"
+    for command in ["add tv late", "merge tv -n 3"] {
+      _ = output_of(command)
+      expect output_of("suggest tv s") == "99\tst\tStranger Things\n90\tsu\tSuccession\n"
     }
   })
 }

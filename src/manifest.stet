@@ -19,16 +19,25 @@ pub fn Manifest.lists(self, name: Str) -> Bool {
   @segments.any(summary => summary.file_name() == name)
 }
 
+// For the pages of bits, so that they can't be taken for those of other segments. It's 0 if no
+// segment has a fingerprint, as in a manifest from an earlier build.
+fn Manifest.fingerprint(self) -> u32 {
+  var mixed: u32 = 0
+  for summary in @segments { mixed = mixed *% 31 +% summary.fingerprint }
+  mixed
+}
+
 // A manifest whose file is still open, so its bits can be read even after it has been replaced.
 pub type Opened { pub readonly manifest: Manifest, pub readonly file: Reader, bits_start: Size }
 
 pub fn open(folder: io.Folder, edit window: Window) -> Opened {
-  file = Reader.open(folder, "manifest", file_number)
+  var file = Reader.open(folder, "manifest", file_number)
 
   // What the window has seen may be from an earlier manifest.
   window.clear()
   list = window.block(file, 0, usual_list_size)
   manifest = bytes.try_decode<Manifest>(list) else fail file.damaged()
+  file.fingerprint = manifest.fingerprint()
   Opened { manifest, file, bits_start: blocks.header_size + list.size }
 }
 
@@ -51,6 +60,7 @@ pub fn save(folder: io.Folder, manifest: Manifest, bits: [replaced.Ranks]) {
 
   var writer = blocks.Writer(file_number)
   _ = writer.add(manifest)
+  writer.fingerprint = manifest.fingerprint()
   for ranks in bits { ranks.write(edit writer) }
   folder.save("manifest", writer.finish())
 }

@@ -16,7 +16,7 @@ fn tree_of(keys: [Text]) -> Tree {
     builder.add(key + "Z".repeat(rank % 60), key.size, mark_of(rank))
   }
 
-  blocks.save(here(), "tree", 1, (edit stream) => {
+  blocks.save(here(), "tree", 1, 0, (edit stream) => {
     root = replace(edit builder, Builder()).write(edit stream)
   })
 

@@ -33,6 +33,7 @@ pub data Summary {
   ids_root: Size,
   replaced: Size = 0,          // How many of its changes newer batches have replaced.
   is_converted: Bool = false,  // It was made from the legacy segment with the same number.
+  fingerprint: u32 = 0,        // Earlier builds gave a segment none.
 }
 
 // A converted segment needs another name, since it's saved while its original is still listed.
@@ -48,12 +49,13 @@ pub fn Summary.ranks(self) -> Size { @shows + @withdrawals }
 pub fn save(folder: io.Folder, name: Str, number: Size, take changes: Settled) -> Summary {
   claim if succeeds { blocks.save returned _ }
 
+  fingerprint = changes.fingerprint()
   var unwritten: Settled? = changes, summary: Summary? = none
-  blocks.save(folder, name, number, (edit stream) => {
+  blocks.save(folder, name, number, fingerprint, (edit stream) => {
     summary = write(edit stream, number, unwritten.take() else panic("a file is filled once"))
   })
 
-  summary else panic("the file was filled")
+  Summary { ..(summary else panic("the file was filled")), fingerprint }
 }
 
 fn write(edit stream: Stream, number: Size, take settled: Settled) -> Summary {
@@ -99,7 +101,7 @@ fn write_records(
 pub type Segment { pub readonly summary: Summary, file: Reader }
 
 pub fn Segment.open(folder: io.Folder, summary: Summary) -> Segment {
-  file = Reader.open(folder, summary.file_name(), summary.number)
+  file = Reader.open(folder, summary.file_name(), summary.number, summary.fingerprint)
   if file.size != summary.size { fail file.damaged() }
   Segment { summary, file }
 }
