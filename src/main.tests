@@ -5,7 +5,7 @@ import json
 import random
 import server/scenarios {
   CommandResult, check_all_or_nothing, check_concurrent, main_host, read_file, read_file_bytes,
-  run_command, write_file,
+  run_command, start_command, write_file,
 }
 import sim
 import ./helpers { put }
@@ -196,6 +196,22 @@ test "a full store makes room by merging, wasteful segments first" with scenario
 test "whatever fails while room is made, a batch is stored whole or not at all" with scenarios {
   set_time_limit(120s)
   with_full_store(() => check_all_or_nothing("add tv late", reads: [list_shows]))
+}
+
+test "a full store takes a batch, though its counts of waste can't be read" with scenarios {
+  with_full_store(() => {
+    _ = output_of("suggest tv s")
+    main_host().edit_disk(disk => disk.denied = ["tv/waste"])
+    expect run_command("add tv late").exit_code == 0
+    expect run_command("suggest tv str").stdout == "99\tst\tStranger Things\n"
+  })
+}
+
+test "a search ends, though a stopped command has locked the counts of waste" with scenarios {
+  with_store(["favorites", "updates"], () => {
+    _lock = main_host().run_function(() => io.lock("tv/waste"))
+    expect start_command("suggest tv s").wait_for_exit(5s) == 0
+  })
 }
 
 test "an empty store has nothing to merge" with scenarios {
