@@ -37,6 +37,9 @@ claim never uses files except [
   system.Disk.write_at,
 ]
 
+// Only writers wait without limit, for the folder. No other lock may hold up a command for long.
+claim before io.File.lock(_, wait, _) { wait <= 1s }
+
 // The claims about calls of `store.publish` cover every manifest that lists a segment.
 claim never uses manifest.save except [store.create, store.publish]
 

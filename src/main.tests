@@ -1,5 +1,6 @@
 // These tests run the real main on a simulated machine.
 import codec
+import file_details
 import io
 import json
 import random
@@ -207,10 +208,53 @@ test "a full store takes a batch, though its counts of waste can't be read" with
   })
 }
 
-test "a search ends, though a stopped command has locked the counts of waste" with scenarios {
+type Obstacle = denied | folder | pipe | link | lock | shared_lock
+
+// Keeps commands from the file of waste, until the result is dropped.
+fn obstruct_waste(obstacle: Obstacle) -> io.Lock? {
+  main_host().run_function(() => {
+    match obstacle {
+      :denied => {
+        io.save("tv/waste", "")
+        file_details.chmod("tv/waste", 0)
+      }
+      :folder => io.make_folders("tv/waste")
+      :pipe => file_details.make_pipe("tv/waste", 0o600)
+      :link => file_details.make_symlink("manifest", "tv/waste")
+      :lock | :shared_lock => return io.lock("tv/waste", shared: obstacle is :shared_lock)
+    }
+
+    none
+  })
+}
+
+test "whatever keeps a command from the counts of waste, it does as if there were none"
+    with scenarios {
+  set_time_limit(120s)
+  command = each("suggest tv s", "segments tv", "merge tv")
+  obstacle = each(Obstacle.all)
+  with_store(["favorites", "updates", "late"], () => {
+    _ = output_of("create twin")
+    for name in ["favorites", "updates", "late"] { _ = output_of("add twin {name}") }
+
+    _lock = obstruct_waste(obstacle)
+    process = start_command(command)
+    expect process.wait_for_exit(5s) == 0
+    expect process.stdout() == output_of(command.replace("tv", "twin"))
+
+    // A shared lock only keeps out a search, which writes.
+    is_kept_out = obstacle != :shared_lock or command.starts_with("suggest")
+    expect process.stderr().contains("wasted effort") == is_kept_out
+    expect run_command(list_shows).stdout == output_of(list_shows.replace("tv", "twin"))
+  })
+}
+
+test "a read-only store is searched, with a warning" with scenarios {
   with_store(["favorites", "updates"], () => {
-    _lock = main_host().run_function(() => io.lock("tv/waste"))
-    expect start_command("suggest tv s").wait_for_exit(5s) == 0
+    main_host().run_function(() => file_details.chmod("tv", 0o555))
+    result = run_command("suggest tv str")
+    expect result.exit_code == 0 and result.stdout == "40\tst\tStranger Things\n"
+    expect result.stderr.starts_with("titles: couldn't record wasted effort")
   })
 }
 

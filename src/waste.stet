@@ -16,6 +16,9 @@ const file_number = 0
 pub fn Waste.of_segment(self, number: Size) -> Size { @by_segment.get(number) else 0 }
 
 pub fn read(folder: io.Folder) -> Waste {
+  // The counts are advisory, so they never stop a command.
+  claim succeeds
+
   file = folder.open("waste") catch io.Error { reason: :missing, .. } { return Waste {} }
   file.lock(shared: true)
   counts_in(file)
