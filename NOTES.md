@@ -32,8 +32,9 @@ SPEC.md is silent on these. Each has the answer that the program takes for now.
 - Withdrawing an unknown id is allowed, and a withdrawn show comes back if a later batch lists it.
 - Of two segments with equal waste, the smaller is merged first. A merged segment starts at zero.
 - The counts of waste are advisory, and are the exception to rule 7. If they're damaged they start
-  again, and if they can't be saved, as on a read-only store, the search still succeeds. Both print
-  a warning. If a power cut empties them, they start again without one.
+  again. If they can't be read they count as zero, and if they can't be saved, as on a read-only
+  store, the search still succeeds. A command waits a second at most for their lock. Each of these
+  prints a warning. If a power cut empties them, they start again without one.
 - Adding a batch reads the ids of the older segments, so it fails if one is missing or damaged there.
 - A command keeps to the folder that it opened, which for `add` is once the batch has arrived. So a
   new store can be moved or linked into place at any time. A command that's under way then changes

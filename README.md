@@ -103,7 +103,8 @@ that succeed. That a sound store isn't refused as damaged is only tested.
   all of them if it runs out of shows. That stops where the search's proof does. Those amounts are
   added to the counts that it reads, and only the counts of older segments that it didn't search are
   dropped. A merge chooses as many segments as were asked for, or all there are, and never passes
-  over one with a higher count. Saving the counts and reading them back is only tested.
+  over one with a higher count. Counts that can't be read never fail a command, and their lock is
+  given a second at most. Saving the counts and reading them back is only tested.
 - A batch, a merge or a conversion saves each new segment before the manifest that lists it.
 - A segment is removed only after a manifest without it has been saved.
 - A command opens the store's folder once, and reaches the store's files only through that.

@@ -6,7 +6,7 @@ import json
 import random
 import server/scenarios {
   CommandResult, check_all_or_nothing, check_concurrent, main_host, read_file, read_file_bytes,
-  run_command, start_command, write_file,
+  remove_file, run_command, start_command, write_file,
 }
 import sim
 import ./helpers { put }
@@ -343,9 +343,27 @@ test "two commands at once act as if one ran after the other" with scenarios {
   })
 }
 
+// The first is paused before each of its file operations in turn, for less than the other will
+// wait.
 test "searches at the same time lose none of each other's waste" with scenarios {
   with_store(["favorites", "updates"], () => {
-    check_concurrent("suggest tv s", "suggest tv str", reads: ["segments tv"])
+    (all, one) = (output_of("suggest tv s"), output_of("suggest tv str"))
+    var operation = 0
+    loop {
+      operation += 1
+      remove_file("tv/waste")
+      (first, second) = sim.pause_at_file_operation(
+        operation,
+        800ms,
+        () => output_of("suggest tv s"),
+        _ => output_of("suggest tv str"),
+      )
+
+      if second is none { break }
+      expect first == all and second == one and waste_by_segment() == "1:3 2:0"
+    }
+
+    expect operation > 3
   })
 }
 

@@ -13,15 +13,27 @@ Waste is Bytes { is_saved = true }
 
 const file_number = 0
 
+// The lock is held for microseconds, unless its holder has been stopped.
+const longest_wait = 1s
+
 pub fn Waste.of_segment(self, number: Size) -> Size { @by_segment.get(number) else 0 }
 
 pub fn read(folder: io.Folder) -> Waste {
   // The counts are advisory, so they never stop a command.
   claim succeeds
+  claim if counts_in returned _ { last counts_in returned had and identical(result, had) }
 
-  file = folder.open("waste") catch io.Error { reason: :missing, .. } { return Waste {} }
-  file.lock(shared: true)
-  counts_in(file)
+  {
+    file = folder.open("waste")
+    file.lock(longest_wait, shared: true)
+    counts_in(file)
+  } catch e {
+    if e.reason is not :missing {
+      io.print_error("titles: couldn't read wasted effort: {e.unquoted()}")
+    }
+
+    Waste {}
+  }
 }
 
 fn counts_in(file: io.File) -> Waste {
@@ -48,7 +60,7 @@ pub fn record(folder: io.Folder, searched: Map<Size, Size>) {
   if searched.all((_, amount) => amount == 0) { return }
 
   file = folder.open_to_write("waste", durable: false)
-  file.lock()
+  file.lock(longest_wait)
   var waste = counts_in(file)
   waste.add(searched)
   save(file, waste)
