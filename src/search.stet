@@ -163,13 +163,16 @@ type Search {
 }
 
 // A search's progress through one segment. Each current matching name that could still be suggested
-// is at or below a lead in the frontier. `best` is the first lead's show, once it has been read.
+// is at or below a lead in the frontier. `last_tied` is the last show that was read to settle a
+// tie. It's kept since many leads in a row can have its mark.
 type Walk {
   replaced: replaced.Lookup,
   frontier: Heap<Lead> = Heap(),
-  best: Ranked? = none,
+  last_tied: Tied? = none,
   last_suggested: u32? = none,
 }
+
+data Tied { rank: u32, show: Ranked }
 
 // Ranks order a segment's shows by score and then alphabetically. So when many scores tie, a walk
 // still opens only the branches that lead to the shows that it takes.
@@ -205,7 +208,7 @@ fn Search.read_show(edit self, at: Size, rank: u32) -> Ranked {
 // Opens a branch, or else the top of the segment. Its own branches and current names join the
 // frontier, and its stale names are discarded.
 fn Search.open(edit self, at: Size, branch: Lead?) {
-  proved require @is_sound() and @walks.get(at) is some(walk) and walk.best is none
+  proved require @is_sound() and at < @walks.size
   proved require if @is_as_read { @can_open(at, branch) and @comes_next(at, branch) }
   claim if succeeds { @is_sound() and @follows(old self) }
   claim if succeeds and @is_as_read { @accounts_for(at, branch) }
@@ -224,7 +227,7 @@ fn Search.open(edit self, at: Size, branch: Lead?) {
 }
 
 inline fn Search.consider(edit self, at: Size, lead: Lead) {
-  proved require @is_sound() and @walks.get(at) is some(walk) and walk.best is none
+  proved require @is_sound() and at < @walks.size
   proved require if @is_as_read { @stored(at).is_lead(@key, lead) and @comes_next(at, lead) }
   claim if succeeds { @is_sound() and @follows(old self) }
   claim if succeeds and @is_as_read { @accounts_for(at, lead) }
@@ -263,7 +266,7 @@ inline fn Search.count(edit self, place: Place) {
 }
 
 inline fn Search.keep(edit self, at: Size, lead: Lead) {
-  proved require @is_sound() and @walks.get(at) is some(walk) and walk.best is none
+  proved require @is_sound() and at < @walks.size
   proved require if @is_as_read { @may_be_kept(at, lead) }
   claim @is_sound() and @follows(old self) and (not @is_as_read or @accounts_for(at, lead))
 
@@ -294,7 +297,7 @@ fn Search.next_show(edit self) -> Ranked? {
     invariant @suggested == old @suggested and (not @is_as_read or old @is_as_read)
 
     at = try @most_promising()
-    (lead, best) = @take_lead(at)
+    lead = @take_lead(at)
     spec taken = self
     if lead.node is not none {
       @open(at, lead)
@@ -302,26 +305,23 @@ fn Search.next_show(edit self) -> Ranked? {
     } else if @walks[at].last_suggested != lead.mark.rank {
       // A show's names all have the same rank, so they leave the frontier one after another.
       @note_suggested(at, lead)
-      return best else @read_show(at, lead.mark.rank)
+      if @walks[at].last_tied is some(tied) and tied.rank == lead.mark.rank { return tied.show }
+      return @read_show(at, lead.mark.rank)
     } else {
       proof if @is_as_read { was_suggested(self, at, lead) }
     }
   }
 }
 
-// Takes a walk's first lead from its frontier, with its show if that has been read.
-inline fn Search.take_lead(edit self, at: Size) -> (Lead, Ranked?) {
+// Takes a walk's first lead from its frontier.
+inline fn Search.take_lead(edit self, at: Size) -> Lead {
   proved require @is_sound() and @is_complete() and (not @is_as_read or @is_leader(at))
-  claim @is_sound() and @walks.get(at) is some(walk) and walk.best is none
-  claim if @is_as_read { @is_taken(at, result.0) }
-  claim if @is_as_read and result.1 is some(show) {
-    @stored(at).shows.get(result.0.mark.rank) == show
-  }
+  claim @is_sound() and at < @walks.size
+  claim if @is_as_read { @is_taken(at, result) }
 
   spec before = self
   edit walk = @walks[at]
   lead = walk.frontier.pop(is_more_promising) else panic("a promising walk has a lead")
-  best = walk.best.take()
   prove every each in before.frontier(at) { each == lead or @frontier(at).has(each) }
   prove every place: Place {
     if @is_pending(place) { before.is_pending(place) }
@@ -334,7 +334,7 @@ inline fn Search.take_lead(edit self, at: Size) -> (Lead, Ranked?) {
   }
 
   proof if @is_as_read { leader_is_best(before, at, lead) }
-  (lead, best)
+  lead
 }
 
 inline fn Search.note_suggested(edit self, at: Size, name: Lead) {
@@ -406,6 +406,7 @@ fn Search.settle_tie(edit self, first: Size, score: Int) -> Size {
   for at in first..@walks.size {
     invariant @is_sound() and @is_complete() and @has_tops_of(old self)
     invariant @top(winner)?.mark.score == score and (at > first or winner == first)
+    invariant at == first or @has_read_best(winner)
     invariant if @is_as_read {
       every other in 0..at {
         if @top(other)?.mark.score == score { not @is_ahead(other, winner) }
@@ -434,13 +435,17 @@ fn Search.settle_tie(edit self, first: Size, score: Int) -> Size {
 inline fn Search.read_best(edit self, at: Size) {
   proved require @is_sound() and @is_complete()
   claim if succeeds { @is_sound() and @is_complete() and @has_tops_of(old self) }
+  claim every other in 0..@walks.size {
+    if succeeds and (other == at or (old self).has_read_best(other)) { @has_read_best(other) }
+  }
 
-  if @walks[at].best is none and @walks[at].frontier.peek() is some(lead) {
-    @walks[at].best = @read_show(at, lead.mark.rank)
+  rank = @walks[at].frontier.peek()?.mark.rank else return
+  if @walks[at].last_tied?.rank != rank {
+    @walks[at].last_tied = Tied { rank, show: @read_show(at, rank) }
   }
 }
 
-fn Walk.best_show(self) -> read Ranked { @best else panic("a tied show has been read") }
+fn Walk.best_show(self) -> read Ranked { @last_tied?.show else panic("a tied show has been read") }
 
 // Counts each segment's stale shows that outrank the cutoff, or all if there's none.
 fn Search.waste_before(edit self, cutoff: Ranked?) -> List<Size> {

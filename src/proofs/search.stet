@@ -79,8 +79,7 @@ spec fn Search.has_sound_frontiers(self) -> Bool {
   every at, walk in @walks {
     is_heap(walk.frontier.items(), is_more_promising)
       and (every lead in @frontier(at) { @may_be_kept(at, lead) })
-      and (walk.best is not some(show)
-        or (@top(at) is some(place) and @catalog.show(place) == show))
+      and (walk.last_tied is not some(tied) or @stored(at).shows.get(tied.rank) == tied.show)
   }
 }
 
@@ -115,16 +114,13 @@ spec fn Search.is_sound(self) -> Bool {
         }))
 }
 
-spec fn Search.is_new(self) -> Bool {
-  @is_sound() and @suggested.is_empty() and every walk in @walks { walk.best is none }
-}
+spec fn Search.is_new(self) -> Bool { @is_sound() and @suggested.is_empty() }
 
 // Whether it has only taken in leads since then.
 spec fn Search.follows(self, earlier: Search) -> Bool {
   @floor.limit == earlier.floor.limit
     and @floor.score >= earlier.floor.score
     and @walks.size == earlier.walks.size
-    and (every at, walk in @walks { (walk.best is none) == (earlier.walks[at].best is none) })
     and (not @is_as_read
       or (earlier.is_as_read and every place: Place {
         if earlier.is_accounted_for(place) { @is_accounted_for(place) }
@@ -134,6 +130,10 @@ spec fn Search.follows(self, earlier: Search) -> Bool {
 spec fn Search.has_tops_of(self, earlier: Search) -> Bool {
   (not @is_as_read or earlier.is_as_read)
     and every at in 0..@walks.size { @top(at) == earlier.top(at) }
+}
+
+spec fn Search.has_read_best(self, at: Int) -> Bool {
+  @top(at) is not some(place) or @walks.get(at)?.last_tied?.rank == place.mark.rank
 }
 
 spec fn Search.is_ahead(self, a: Int, b: Int) -> Bool {
