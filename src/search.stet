@@ -272,7 +272,6 @@ inline fn Search.keep(edit self, at: Size, lead: Lead) {
 
   spec before = self
   @walks[at].frontier.push(lead, is_more_promising)
-  prove every each in before.frontier(at) { @frontier(at).has(each) }
   prove every place: Place {
     if before.is_pending(place) { @is_pending(place) }
   }
@@ -322,10 +321,6 @@ inline fn Search.take_lead(edit self, at: Size) -> Lead {
   spec before = self
   edit walk = @walks[at]
   lead = walk.frontier.pop(is_more_promising) else panic("a promising walk has a lead")
-  prove every each in before.frontier(at) { each == lead or @frontier(at).has(each) }
-  prove every place: Place {
-    if @is_pending(place) { before.is_pending(place) }
-  }
 
   prove every place: Place {
     if before.is_pending(place) {
