@@ -9,6 +9,16 @@ SPEC.md is silent on these. Each has the answer that the program takes for now.
 - **Can a batch change only a score?** No. A newer entry replaces the whole show, names included.
 - **What is wasted effort?** One unit for each replaced show that a search has to get past, which is
   each matching one that outranks its last suggestion, or all of them if it runs out of shows.
+- **Should a half-typed syllable match?** It doesn't: "하" doesn't find "한국", nor "カ" "ガンダム".
+  That matters if viewers type Korean or Japanese. Changing it means making every stored key again.
+- **Should case be ignored in every alphabet?** It isn't in Cherokee, Coptic and a few others, or for
+  rare letters such as Ɪ and Ⓐ. Changing it also means making every stored key again.
+- **Should a store notice that its keys are out of date?** It doesn't, so until it has been merged
+  after such a change or a toolchain upgrade, it may miss shows without warning.
+- **Should a damaged segment be possible to drop?** It isn't. Every merge that needs its damaged
+  part fails, so a full store may refuse all batches until that file is restored or it's built anew.
+- **Should a batch have to say where it ends?** It doesn't, so if whatever writes it dies at the end
+  of a line, the lines so far are stored as the whole batch.
 
 ## Rules that must always hold
 1. I get exactly the highest-scoring current shows that match what I typed, with ties in
@@ -25,7 +35,9 @@ SPEC.md is silent on these. Each has the answer that the program takes for now.
 - A score is a whole number that fits in 64 bits, and may be negative.
 - Alphabetical order ignores case and accents, and otherwise goes by Unicode code point. Shows that
   still tie go by their titles' exact spelling, and then by id.
-- Spaces and punctuation have to match as typed. An empty prefix matches every show.
+- Spaces and punctuation have to match as typed, except that curly quotes, dashes, no-break spaces
+  and full-width forms match their plain ones. ß matches ss, and æ matches ae. An empty prefix
+  matches every show, and so does one that's only an accent.
 - Ids are compared exactly. No id, title or alternate may be blank or have a control character.
 - A batch may have blank lines, but any other bad line or unknown field refuses all of it.
 - If a batch names an id twice, the later line wins.

@@ -42,9 +42,11 @@ merged 1, 2 into segment 3: 2 shows, 0 withdrawals
 
 A batch has one JSON object on each line, which replaces or withdraws the show with that id. A show
 matches if its title or one of its alternates starts with the prefix, ignoring case and accents.
+NOTES.md has the exceptions.
 
 The exit code is 1 for a bad batch or a wrong folder, 2 for a wrong command line, 3 if a file can't
-be read or written, and 4 if one is damaged.
+be read or written, and 4 if one is damaged. It's 101 if `add`, `merge` or `segments` can't print,
+though any change has then been made.
 
 ## How it works
 - A **segment** (src/segment.stet) is a file of checksummed blocks that never changes. It holds its
@@ -73,9 +75,11 @@ every search would pay that. Builds use the profile in src/main.counts, so take 
 `stet build --profile` after changing the busiest code.
 
 ## How far it's checked
-The claims are beside the code, and their lemmas are in src/proofs. A proof can't see files, so
-each one below takes what's read from them as right, and says where it stops. They cover the calls
-that succeed. That a sound store isn't refused as damaged is only tested.
+The claims are beside the code, and their lemmas are in src/proofs. A proof can't see files, so each
+one below takes what's read from them as right, and says where it stops. They cover the calls that
+succeed. That a sound store isn't refused as damaged is only tested. The proofs of a search and of
+the bits note by a flag, `is_as_read`, that each read was right. An edit that set it wrongly could
+empty them and still pass, so the lines that set it need a reader's care.
 
 **Proved:**
 - **A tree** leads to every name that it was given and to no other, and each branch has the best
@@ -103,8 +107,8 @@ that succeed. That a sound store isn't refused as damaged is only tested.
   all of them if it runs out of shows. That stops where the search's proof does. Those amounts are
   added to the counts that it reads, and only the counts of older segments that it didn't search are
   dropped. A merge chooses as many segments as were asked for, or all there are, and never passes
-  over one with a higher count. Counts that can't be read never fail a command, and their lock is
-  given a second at most. Saving the counts and reading them back is only tested.
+  over one with a higher count. Counts that can't be read never fail a merge or a listing, and their
+  lock is given a second at most. Saving the counts and reading them back is only tested.
 - A batch, a merge or a conversion saves each new segment before the manifest that lists it.
 - A segment is removed only after a manifest without it has been saved.
 - A command opens the store's folder once, and reaches the store's files only through that.
@@ -118,6 +122,7 @@ that succeed. That a sound store isn't refused as damaged is only tested.
   handle the rest.
 - That a command, or a conversion, happens whole or not at all. A kill, a power cut and a failing
   disk are simulated at its file operations.
+- That a damaged file, or one from another store, gives an error and no wrong suggestion.
 - That commands at the same time act as if one ran after the other, and that one isn't misled if
   another store is moved into its store's place.
 

@@ -1,14 +1,17 @@
 import crc
 
 test search_key {
-  "The WIRE"     => "the wire"
-  "Élite"        => "elite"
-  "E\u{301}lite" => "elite"
-  "ΟΔΌΣ"         => "οδοσ"
-  "οδός"         => "οδοσ"
-  "か\u{3099}"   => "が"
-  "Dé\u{ad}jà"   => "deja"
-  ""             => ""
+  "The WIRE"      => "the wire"
+  "Élite"         => "elite"
+  "E\u{301}lite"  => "elite"
+  "ΟΔΌΣ"          => "οδοσ"
+  "οδός"          => "οδοσ"
+  "か\u{3099}"    => "が"
+  "Dé\u{ad}jà"    => "deja"
+  ""              => ""
+  "Grey’s – “A”"  => `grey's - "a"`
+  "Ａ\u{a0}Ｂ！"  => "a b!"
+  "Straße Łódź Æ" => "strasse lodz ae"
 }
 
 // If this fails after an upgrade of the toolchain, stored keys may no longer match what's typed.
