@@ -1,24 +1,7 @@
 # Notes
 
 ## Open questions
-SPEC.md is silent on these. Each has the answer that the program takes for now.
-
-- **Does a prefix match inside a name?** No, only at its start, so "bad" doesn't find "Breaking Bad".
-  A batch can list "Bad" as an alternate name.
-- **Which name settles a tie?** The show's title, even if it was an alternate name that matched.
-- **Can a batch change only a score?** No. A newer entry replaces the whole show, names included.
-- **What is wasted effort?** One unit for each replaced show that a search has to get past, which is
-  each matching one that outranks its last suggestion, or all of them if it runs out of shows.
-- **Should a half-typed syllable match?** It doesn't: "하" doesn't find "한국", nor "カ" "ガンダム".
-  That matters if viewers type Korean or Japanese. Changing it means making every stored key again.
-- **Should case be ignored in every alphabet?** It isn't in Cherokee, Coptic and a few others, or for
-  rare letters such as Ɪ and Ⓐ. Changing it also means making every stored key again.
-- **Should a store notice that its keys are out of date?** It doesn't, so until it has been merged
-  after such a change or a toolchain upgrade, it may miss shows without warning.
-- **Should a damaged segment be possible to drop?** It isn't. Every merge that needs its damaged
-  part fails, so a full store may refuse all batches until that file is restored or it's built anew.
-- **Should a batch have to say where it ends?** It doesn't, so if whatever writes it dies at the end
-  of a line, the lines so far are stored as the whole batch.
+None.
 
 ## Rules that must always hold
 1. I get exactly the highest-scoring current shows that match what I typed, with ties in
@@ -32,6 +15,12 @@ SPEC.md is silent on these. Each has the answer that the program takes for now.
 7. A damaged file gives me an error, and never a wrong suggestion.
 
 ## Other rules
+- A prefix matches only at the start of a name, so "bad" doesn't find "Breaking Bad". A batch can
+  list "Bad" as an alternate name.
+- A tie is settled by the show's title, even if it was an alternate name that matched.
+- A batch can't change only a score. A newer entry replaces the whole show, names included.
+- Wasted effort is one unit for each replaced show that a search has to get past, which is each
+  matching one that outranks its last suggestion, or all of them if it runs out of shows.
 - A score is a whole number that fits in 64 bits, and may be negative.
 - Alphabetical order ignores case and accents, and otherwise goes by Unicode code point. Shows that
   still tie go by their titles' exact spelling, and then by id.
@@ -57,5 +46,5 @@ SPEC.md is silent on these. Each has the answer that the program takes for now.
   builds from then report a store as damaged once a later one has changed it.
 - A store in the first format is converted by its first `add` or `merge`, which needs room for both
   copies. Its segments keep their numbers and their waste. Earlier builds then report it as damaged.
-- A toolchain upgrade may change how accents are ignored, which a test would notice. Each store then
-  needs all its segments merged, to make their keys again.
+- A build whose search keys differ, even through its toolchain, must answer older stores rightly or
+  refuse them.

@@ -48,6 +48,11 @@ The exit code is 1 for a bad batch or a wrong folder, 2 for a wrong command line
 be read or written, and 4 if one is damaged. It's 101 if `add`, `merge` or `segments` can't print,
 though any change has then been made.
 
+## Limits
+- A half-typed Korean or Japanese syllable doesn't match: "하" doesn't find "한국", nor "カ" "ガンダム".
+- Case isn't ignored in Cherokee, Coptic and a few other alphabets, or for rare letters such as Ɪ
+  and Ⓐ.
+
 ## How it works
 - A **segment** (src/segment.stet) is a file of checksummed blocks that never changes. It holds its
   shows in rank order, an index of their ids, and a prefix tree of their names (src/names.stet).

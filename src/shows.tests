@@ -14,8 +14,9 @@ test search_key {
   "Straße Łódź Æ" => "strasse lodz ae"
 }
 
-// If this fails after an upgrade of the toolchain, stored keys may no longer match what's typed.
-// Stores then have to be sealed again, by merging all their segments.
+// If this fails, even through an upgrade of the toolchain, stored keys may no longer match what's
+// typed. A build whose keys differ must answer older stores rightly or refuse them, so make it do
+// one of those before you change this checksum.
 test "keys are made as they were for the segments already on disk" {
   var checksum: u32 = 0
   for code in 0..0x1_f000 {
