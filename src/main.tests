@@ -208,6 +208,34 @@ test "a full store takes a batch, though its counts of waste can't be read" with
   })
 }
 
+test "a full store takes a withdrawal, though its most wasteful segment is damaged" with scenarios {
+  set_time_limit(120s)
+  with_store([], () => {
+    catalog = List.filled_by(20_000, n => batch_line(put("s{n + 1}", "Show {n + 1}", n + 1)))
+    _ = output_of("add tv", input: catalog.join("\n"))
+    _ = output_of("add tv", input: batch_line(:withdraw("s20000")))
+    for n in 3..=16 {
+      _ = output_of("add tv", input: batch_line(put("n{n}", "News {n}", n)))
+    }
+
+    _ = output_of("suggest tv show")
+    damaged = bytes_of("tv/000001.segment").replace("Show 5000", "Xhow 5000")
+    write_file("tv/000001.segment", damaged)
+
+    expect run_command("add tv", input: batch_line(:withdraw("s19999"))) == CommandResult {
+      stdout: "merged 2, 3, 4, 5, 6, 7, 8, 9 into segment 17: 7 shows, 1 withdrawal\n"
+        + "sealed segment 18: 0 shows, 1 withdrawal\n",
+      stderr: "titles: tv/000001.segment is damaged, so it wasn't merged\n",
+    }
+
+    expect bytes_of("tv/000001.segment") == damaged and waste_by_segment().starts_with("1:1 10:0")
+    expect output_of("suggest tv show -n 1") == "19998\ts19998\tShow 19998\n"
+    expect run_command("merge tv") == failure(4, "tv/000001.segment is damaged")
+    expect output_of("add tv", input: catalog.join("\n"))
+      == "sealed segment 19: 20,000 shows, 0 withdrawals\n"
+  })
+}
+
 type Obstacle = denied | folder | pipe | link | lock | shared_lock
 
 // Keeps commands from the file of waste, until the result is dropped.
