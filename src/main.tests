@@ -236,6 +236,129 @@ test "a full store takes a withdrawal, though its most wasteful segment is damag
   })
 }
 
+fn listed_segments() -> List<Summary> {
+  main_host().run_function(() => store.summaries(store.open("tv")))
+}
+
+// The ways to damage a segment and leave its ids readable. A merge makes a new tree, so it doesn't
+// find damage in the old one.
+type Harm = in_records | in_tree | cut_short | lengthened
+
+fn harmed(edit rng: random.Rng, intact: [u8], summary: Summary, harm: Harm) -> List<u8> {
+  var contents = copy intact
+  in_tree = summary.names_root + rng.below(summary.size - summary.names_root)
+  match harm {
+    :in_records => contents[rng.below(summary.shows_end)] ^= 1
+    :in_tree => contents[in_tree] ^= 1
+    :cut_short => contents.truncate(in_tree)
+    :lengthened => contents.push(0)
+  }
+
+  contents
+}
+
+fn segment_path(number: Size) -> Text { "tv/{number.zero_pad(6)}.segment" }
+
+fn warning_for(number: Size) -> Text {
+  "titles: {segment_path(number)} is damaged, so it wasn't merged"
+}
+
+test "whichever segments are damaged, the rest make room, and no show is lost or brought back" (
+  seed: u64,
+) with scenarios {
+  set_time_limit(120s)
+  with_store([], () => {
+    var rng = random.new(seed), expected = Model()
+    for n in 1..=16 {
+      // No later batch replaces this show, so a merge has to read each segment that it's given.
+      changes = model.random_batch(edit rng) + [put("own{n}", "Pilot {n}", n)]
+      _ = output_of("add tv", input: changes.map(batch_line).join("\n"))
+      expected.apply(changes)
+    }
+
+    _ = output_of("suggest tv a -n {1 + rng.below(20)}")
+    (before, listing, waste_before) =
+      (listed_segments(), bytes_of("tv/manifest"), waste_by_segment())
+    wasted = main_host().run_function(() => waste.read(store.open("tv")))
+    in_order = before.sorted_by(summary => (-wasted.of_segment(summary.number), summary.size))
+
+    var victims = copy before, intact = Map<Size, List<u8>>(), damaged = List<Size>()
+    rng.shuffle(edit victims)
+    for summary in victims[..[1, 2, 5, 9, 14, 15, 16][rng.below(7)]] {
+      path = segment_path(summary.number)
+      harm = if rng.below(2) == 0 { Harm.in_records } else { Harm.all[rng.below(Harm.all.size)] }
+      intact[summary.number] = bytes_of(path)
+      write_file(path, harmed(edit rng, bytes_of(path), summary, harm))
+      if harm != :in_tree { damaged.push(summary.number) }
+    }
+
+    changes = model.random_batch(edit rng)
+    result = run_command("add tv", input: changes.map(batch_line).join("\n"))
+    warnings = result.stderr.lines().map(line => copy line)
+    if model.make_room(in_order.map(summary => summary.number), damaged) is some(room) {
+      numbers = room.merged.sorted().map(number => "{number}").join(", ")
+      expect result.exit_code == 0
+        and result.stdout.starts_with("merged {numbers} into segment 17:")
+      expect warnings.sorted() == room.passed_over.sorted().map(warning_for)
+
+      left = waste_before.words().filter(word => room.merged.all(n => not word.starts_with("{n}:")))
+      expect waste_by_segment() == left.join(" ") + " 17:0 18:0"
+      intact.retain((number, _) => not room.merged.has(number))
+      expected.apply(changes)
+    } else {
+      expect result.exit_code == 4 and result.stdout == ""
+      expect warnings.size == 16
+        and damaged.count(number => warnings.has(warning_for(number))) == 15
+      expect warnings[15] == "titles: too many segments are damaged to make room for the batch"
+      expect bytes_of("tv/manifest") == listing and read_file_bytes(segment_path(17)) is none
+    }
+
+    // With the files mended, a search can tell all that the store holds.
+    for number, contents in intact {
+      expect bytes_of(segment_path(number)) != contents
+      write_file(segment_path(number), contents)
+    }
+
+    lines = expected.suggest("", 200).map(show => "{show.score}\t{show.id}\t{show.title}\n")
+    expect output_of("suggest tv '' -n 200") == lines.join("")
+  })
+}
+
+test "only damage to a segment's ids makes a full store refuse a batch" with scenarios {
+  set_time_limit(120s)
+  with_full_store(() => {
+    before = output_of(list_shows)
+    segments = listed_segments()
+    paths = segments.map(summary => segment_path(summary.number)) + ["tv/manifest", "tv/waste"]
+    files = paths.map(path => (copy path, bytes_of(path)))
+    withdrawal = batch_line(:withdraw("mh"))
+    _ = output_of("add tv", input: withdrawal)
+    after = output_of(list_shows)
+
+    // The first of these is due to be merged, and the second isn't.
+    summary = segments[each(0, 1)]
+    file = segment_path(summary.number)
+
+    // Between the records and the ids is a block with two offsets.
+    ids_start = summary.shows_end + blocks.header_size + 16
+    for at in 0..summary.size {
+      for (path, contents) in files { write_file(path, contents) }
+      intact = bytes_of(file)
+      var flipped = copy intact
+      flipped[at] ^= 1
+      write_file(file, flipped)
+      result = run_command("add tv", input: withdrawal)
+      write_file(file, intact)
+      if result.exit_code == 0 {
+        expect output_of(list_shows) == after
+      } else {
+        expect ids_start <= at < summary.names_root and result == failure(4, "{file} is damaged")
+        expect output_of(list_shows) == before
+      }
+    }
+  })
+}
+
 type Obstacle = denied | folder | pipe | link | lock | shared_lock
 
 // Keeps commands from the file of waste, until the result is dropped.

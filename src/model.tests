@@ -68,6 +68,20 @@ test "a withdrawal is dropped once it has nothing left to hide" {
   expect carried_given([:absent, :withdrawn], [false, true]) is none
 }
 
+// The numbers of the segments that are merged to make room, and of those that are passed over.
+pub data Room { merged: List<Size>, passed_over: List<Size> }
+
+// `in_order` has each segment's number, starting with the one that's due to be merged first.
+pub fn make_room(in_order: [Size], damaged: [Size]) -> Room? {
+  var room = Room { merged: [], passed_over: [] }
+  for number in in_order {
+    if room.merged.size == 8 { break }
+    if damaged.has(number) { room.passed_over.push(number) } else { room.merged.push(number) }
+  }
+
+  if room.merged.size < 2 { none } else { room }
+}
+
 pub const prefixes: List<Text> = [
   "", "a", "B", "aa", "ab", "Ba", "abb", "baab", "aabab", "c", "ac", "Á", "äb", "ω", "Яa", "日",
 ]
