@@ -9,10 +9,13 @@ None.
 2. I see a show only once, however many of its names match.
 3. I never see a withdrawn show, or a score or a name that a newer batch has replaced.
 4. A merge never changes what is suggested.
-5. The segments that have wasted the most search effort are merged first.
+5. The segments that have wasted the most search effort are merged first, except that `add` passes
+   over a damaged one.
 6. A batch is stored whole or not at all, and once it's acknowledged, no crash, power cut or other
    command loses it.
 7. A damaged file gives me an error, and never a wrong suggestion.
+8. Passing over a damaged segment never loses a current show, or brings back a replaced or withdrawn
+   one.
 
 ## Other rules
 - A prefix matches only at the start of a name, so "bad" doesn't find "Breaking Bad". A batch can
@@ -37,6 +40,15 @@ None.
   store, the search still succeeds. A command waits a second at most for their lock. Each of these
   prints a warning. If a power cut empties them, they start again without one.
 - Adding a batch reads the ids of the older segments, so it fails if one is missing or damaged there.
+  So does the merge that makes room for it. Damage to the manifest, or to a store in the first
+  format, may refuse a batch too.
+- When `add` makes room and finds that a chosen segment is damaged, it prints one warning that names
+  the file, and chooses again among the rest: 8, or all that are left. If fewer than two are left,
+  it exits with 4 and stores nothing. The segment stays, with its waste. `merge` exits with 4.
+- A merge only finds damage in what it has to read. So it merges a segment whose tree is damaged,
+  and one whose changes have all been replaced, as if they were sound.
+- A segment file of the wrong size fails every search and `merge`. To `add` it's like any other
+  damage, unless the segment has no fingerprint: then its ids can't be trusted, and `add` fails too.
 - A command keeps to the folder that it opened, which for `add` is once the batch has arrived. So a
   new store can be moved or linked into place at any time. A command that's under way then changes
   only the old one, and may fail if that's removed, or if a link is changed just as it starts.

@@ -35,7 +35,7 @@ merged 1, 2 into segment 3: 2 shows, 0 withdrawals
 | Command | What it does |
 |-|-|
 | `create STORE` | Makes an empty store, in a new or empty folder. |
-| `add STORE [BATCH]` | Seals a batch, from a file or standard input, as the newest segment. If the store has 16 segments, it first merges 8. |
+| `add STORE [BATCH]` | Seals a batch, from a file or standard input, as the newest segment. If the store has 16 segments, it first merges 8, passing over any that it finds damaged. |
 | `suggest STORE PREFIX [-n 10]` | Prints the score, id and title of the best shows, separated by tabs. Put `--` before a prefix that may start with `-`. |
 | `merge STORE [-n 2]` | Merges the segments that have wasted the most effort into one. A large `-n` merges them all. |
 | `segments STORE` | Lists the segments, oldest first, with the effort that each has wasted. |
@@ -47,6 +47,18 @@ NOTES.md has the exceptions.
 The exit code is 1 for a bad batch or a wrong folder, 2 for a wrong command line, 3 if a file can't
 be read or written, and 4 if one is damaged. It's 101 if `add`, `merge` or `segments` can't print,
 though any change has then been made.
+
+## Recovering from damage
+If `add` warns that a segment is damaged, that segment stays in the store, and a search or a `merge`
+that needs its damaged part still fails. To recover fully, build a new store from the whole current
+catalog, and move it into place:
+
+```sh
+./titles create tv.new && ./titles add tv.new catalog.jsonl && mv tv tv.damaged && mv tv.new tv
+```
+
+Hold back other batches meanwhile, or they'll go to the old store. A command that starts between the
+two moves finds no store.
 
 ## Limits
 - A half-typed Korean or Japanese syllable doesn't match: "하" doesn't find "한국", nor "カ" "ガンダム".
@@ -101,8 +113,12 @@ empty them and still pass, so the lines that set it need a reader's care.
   come sorted, that the index of ids finds them, that a new segment holds the changes that it was
   given, and that the manifest gives back the bits that were saved.
 - **A merge** keeps every current show current, and brings back none that was replaced or withdrawn
-  (`Layers.merged`). That stops where the bits do, and goes by ids. That a copied show has the same
-  names and score is only tested.
+  (`Layers.merge`), whichever segments it's given. That stops where the bits do, and goes by ids.
+  That a copied show has the same names and score is only tested.
+- **Passing over damage** leaves the segments and their bits as they were, so the merge that follows
+  is like any other. `add` only passes over a segment that it has failed to copy. It merges at least
+  two, and says that there's no room only when fewer are left (`store.make_room`). Its warnings are
+  only tested.
 - **The ranking** puts higher scores first, then titles' search keys in order, and any set of shows
   has just one order. A segment's sort agrees with it (`Changes.settle`), given that no key has a
   zero byte and that the range of scores was noted right. Only tested are those two, that a record
@@ -111,9 +127,10 @@ empty them and still pass, so the lines that set it need a reader's care.
 - **Waste.** A search counts each matching replaced show that outranks its last suggestion, once, or
   all of them if it runs out of shows. That stops where the search's proof does. Those amounts are
   added to the counts that it reads, and only the counts of older segments that it didn't search are
-  dropped. A merge chooses as many segments as were asked for, or all there are, and never passes
-  over one with a higher count. Counts that can't be read never fail a merge or a listing, and their
-  lock is given a second at most. Saving the counts and reading them back is only tested.
+  dropped. A merge chooses as many segments as were asked for, or all that are left, and never
+  passes over a sound one with a higher count. Counts that can't be read never fail a merge or a
+  listing, and their lock is given a second at most. Saving the counts and reading them back is only
+  tested.
 - A batch, a merge or a conversion saves each new segment before the manifest that lists it.
 - A segment is removed only after a manifest without it has been saved.
 - A command opens the store's folder once, and reaches the store's files only through that.

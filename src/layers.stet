@@ -50,7 +50,7 @@ pub fn Layers.open(
   var listed = List<Listed>()
   for at, saved in opened.bits() {
     listed.push(Listed {
-      segment: Segment.open(folder, opened.manifest.segments[at]),
+      segment: Segment.open_any_size(folder, opened.manifest.segments[at]),
       replaced: replaced.Ranks.read(opened.file, edit window, saved),
     })
   }
@@ -120,20 +120,34 @@ fn save(folder: io.Folder, number: Size, take changes: Settled, is_converted: Bo
 }
 
 // Saves what's still needed from the chosen segments as the newest one, which takes their place.
-pub fn Layers.merged(take self, folder: io.Folder, is_chosen: [Bool]) -> Layers {
+pub fn Layers.merge(edit self, folder: io.Folder, is_chosen: [Bool]) {
   require is_chosen.size == @listed.size
-  claim if succeeds { is_newest_saved(result.summaries()) }
+  claim if succeeds { is_newest_saved(@summaries()) }
+
+  // If it fails, other segments can be tried as if these never had been.
+  claim if fails { identical(self, old self) }
+  claim if fails merging.DamagedSource(e) { e.is_among(old @listed, is_chosen) }
 
   // A show that was current still is, where it was or else in the new segment, and no other is.
-  claim if succeeds and result.is_as_read {
-    @is_as_read and every id: Id { keeps_show(@listed, is_chosen, result.listed, @ranks, id) }
+  claim if succeeds and @is_as_read {
+    old @is_as_read and every id: Id { keeps_show(old @listed, is_chosen, @listed, old @ranks, id) }
   }
 
   spec before = @listed
-  number = @next_number()
-  Layers { listed: all, ranks, is_as_read: was_as_read } = take self
-  var is_as_read = copy was_as_read, listed = List<Listed>()
-  carried = merging.carried_changes(all, is_chosen, ranks, edit is_as_read)
+  var is_as_read = copy @is_as_read
+  carried = merging.carried_changes(@listed, is_chosen, @ranks, edit is_as_read)
+  spec given = carried
+  newest = save(folder, @next_number(), carried.settle(), is_converted: false)
+
+  // The new file has to hold what it was given.
+  @is_as_read = proof_only(
+    is_as_read
+      and newest.has_bits(@ranks)
+      and every id: Id { newest.mention(@ranks, id) == given.mention(id) }
+  )
+
+  all = replace(edit @listed, [])
+  var listed = List<Listed>()
   spec var places = List<Int>()
   for at, each in take all {
     if is_chosen[at] { continue }
@@ -141,22 +155,12 @@ pub fn Layers.merged(take self, folder: io.Folder, is_chosen: [Bool]) -> Layers 
     spec places = places + [at]
   }
 
-  spec given = carried
-  newest = save(folder, number, carried.settle(), is_converted: false)
-
-  // The new file has to hold what it was given.
-  is_as_read = proof_only(
-    is_as_read
-      and newest.has_bits(ranks)
-      and every id: Id { newest.mention(ranks, id) == given.mention(id) }
-  )
-
-  proof if is_as_read {
-    merge_keeps_marks(before, is_chosen, listed, places, newest, ranks, given)
+  proof if @is_as_read {
+    merge_keeps_marks(before, is_chosen, listed, places, newest, @ranks, given)
   }
 
   listed.push(newest)
-  Layers { listed, ranks, is_as_read }
+  @listed = listed
 }
 
 spec fn keeps_show(

@@ -6,6 +6,7 @@ import system
 import ./batch
 import ./blocks
 import ./changes { Changes }
+import ./layers
 import ./segment { Summary }
 import ./store
 import ./usual_lines
@@ -46,6 +47,9 @@ claim never uses manifest.save except [store.create, store.publish]
 // The claims on `store.publish` cover every segment that's ever removed.
 claim never uses io.Folder.remove except [store.remove_segment]
 claim never uses store.remove_segment except [store.publish]
+
+// The claims about which segments are chosen cover every merge.
+claim never uses layers.Layers.merge except [store.make_room, store.merge]
 
 // Suggests the most popular shows that start with what was typed.
 type Command =
@@ -173,6 +177,7 @@ fn main() -> u8 {
       store.Refusal(refusal) => report(refused, refusal.message)
       io.Error(e) => report(file_failed, e.unquoted())
       blocks.Damaged(e) => report(damaged, "{e.file} is damaged")
+      store.NoRoom(_) => report(damaged, "too many segments are damaged to make room for the batch")
     }
   }
 

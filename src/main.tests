@@ -359,6 +359,86 @@ test "only damage to a segment's ids makes a full store refuse a batch" with sce
   })
 }
 
+test "a merge that can't look up an id in a damaged segment refuses the batch" with scenarios {
+  with_store(["favorites"], () => {
+    _ = output_of("add tv", input: batch_line(:withdraw("su")))
+    for n in 3..=16 {
+      _ = output_of("add tv", input: batch_line(put("{n}", "Pilot {n}", n)))
+    }
+
+    _ = output_of("suggest tv s")
+    listing = bytes_of("tv/manifest")
+
+    // This is in a record, and also in the index that says whether the withdrawal is still needed.
+    write_file("tv/000001.segment", bytes_of("tv/000001.segment").replace("mh", "hm"))
+    expect run_command("add tv late") == CommandResult {
+      exit_code: 4,
+      stderr: "{warning_for(1)}\ntitles: tv/000001.segment is damaged\n",
+    }
+
+    expect bytes_of("tv/manifest") == listing
+  })
+}
+
+// Changes the first byte of a segment's first record.
+fn damage_record(number: Size) {
+  var contents = bytes_of(segment_path(number))
+  contents[blocks.header_size] ^= 1
+  write_file(segment_path(number), contents)
+}
+
+test "two sound segments are enough to make room, and one isn't" with scenarios {
+  with_full_store(() => {
+    intact = bytes_of(segment_path(15))
+    for number in 1..=15 { damage_record(number) }
+    expect run_command("add tv late").exit_code == 4
+
+    write_file(segment_path(15), intact)
+    expect run_command("add tv late").stdout.lines() == [
+      "merged 15, 16 into segment 17: 2 shows, 0 withdrawals",
+      "sealed segment 18: 1 show, 0 withdrawals",
+    ]
+  })
+}
+
+test "a damaged segment is merged without being read, once all of it is replaced" with scenarios {
+  with_store(["favorites"], () => {
+    damage_record(1)
+    _ = output_of("add tv favorites")
+    expect output_of("merge tv") == "merged 1, 2 into segment 3: 4 shows, 0 withdrawals\n"
+  })
+}
+
+fn with_damaged_full_store(scene: fn()) {
+  with_full_store(() => {
+    damage_record(3)
+    scene()
+  })
+}
+
+test "whatever fails while a segment is passed over, a batch is stored whole or not at all"
+    with scenarios {
+  set_time_limit(120s)
+  with_damaged_full_store(() => {
+    check_all_or_nothing("add tv late", reads: ["suggest tv s", "suggest tv 'pilot 4'"])
+  })
+}
+
+test "other commands can run while a segment is passed over" with scenarios {
+  set_time_limit(120s)
+  other = each("add tv favorites", "suggest tv 'pilot 4'")
+  with_damaged_full_store(() => check_concurrent("add tv late", other, reads: ["suggest tv s"]))
+}
+
+test "a segment of the wrong size stops a merge that doesn't choose it, but no batch"
+    with scenarios {
+  with_store(["favorites", "updates"], () => {
+    write_file("tv/000001.segment", concat([bytes_of("tv/000001.segment"), "more"]))
+    expect output_of("add tv late") == "sealed segment 3: 1 show, 0 withdrawals\n"
+    expect run_command("merge tv") == failure(4, "tv/000001.segment is damaged")
+  })
+}
+
 type Obstacle = denied | folder | pipe | link | lock | shared_lock
 
 // Keeps commands from the file of waste, until the result is dropped.
@@ -799,10 +879,24 @@ const files_without_fingerprints: List<(Text, Text)> = [
   ),
 ]
 
-test "segments without fingerprints are searched, added to and merged" with scenarios {
+fn with_store_without_fingerprints(scene: fn()) {
   with_store([], () => {
     write_files(files_without_fingerprints)
     write_file("tv/manifest", concat([bytes_of("tv/manifest"), List.filled(511, u8(0))]))
+    scene()
+  })
+}
+
+test "a batch doesn't trust the ids of a segment with no fingerprint and the wrong size"
+    with scenarios {
+  with_store_without_fingerprints(() => {
+    write_file("tv/000001.segment", concat([bytes_of("tv/000001.segment"), "more"]))
+    expect run_command("add tv late") == failure(4, "tv/000001.segment is damaged")
+  })
+}
+
+test "segments without fingerprints are searched, added to and merged" with scenarios {
+  with_store_without_fingerprints(() => {
     expect output_of("suggest tv s") == "90\tsu\tSuccession\n"
     for command in ["add tv late", "merge tv -n 3"] {
       _ = output_of(command)

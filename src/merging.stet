@@ -1,33 +1,47 @@
 // Decides which segments a merge replaces, and which of their changes it carries over.
+import ./blocks { Damaged }
 import ./changes { Changes }
 import ./replacing { Listed, RankTable, are_sorted, as_ids, hides_older }
+import ./segment { Segment }
 import ./shows { Id, Mention }
 
-pub data Candidate { waste: Size, size: Size }
+pub data Candidate { waste: Size, size: Size, is_damaged: Bool = false }
 
-// Returns, for each segment, whether it's among the `count` that are merged first. Where waste
-// ties, the smaller segment goes first, since it costs less to rewrite.
+// Returns, for each segment, whether it's among the `count` that are merged first, of those that
+// aren't known to be damaged. Where waste ties, the smaller segment goes first, since it costs less
+// to rewrite.
 pub fn choose(candidates: [Candidate], count: Int) -> List<Bool> {
   require count >= 0
   claim result.size == candidates.size
-  claim result.count(is_chosen => is_chosen) == min(count, candidates.size)
+  claim result.count(is_chosen => is_chosen)
+    == min(count, candidates.count(each => not each.is_damaged))
+  claim every at, candidate in candidates { not (result[at] and candidate.is_damaged) }
   claim every i, chosen in candidates {
     every j, other in candidates {
-      if result[i] and not result[j] {
+      if result[i] and not result[j] and not other.is_damaged {
         chosen.waste > other.waste or (chosen.waste == other.waste and chosen.size <= other.size)
       }
     }
   }
 
   var is_chosen = List.filled(candidates.size, false)
-  for _ in 0..min(count, candidates.size) { is_chosen[most_urgent(candidates, is_chosen)] = true }
+  var is_left = candidates.map(each => not each.is_damaged)
+  for _ in 0..min(count, candidates.count(each => not each.is_damaged)) {
+    invariant every at, each in candidates {
+      is_left.get(at) == (is_chosen.get(at) == false and not each.is_damaged)
+    }
+
+    at = most_urgent(candidates, is_left)
+    (is_chosen[at], is_left[at]) = (true, false)
+  }
+
   is_chosen
 }
 
-fn most_urgent(candidates: [Candidate], is_chosen: [Bool]) -> Size {
-  var best = is_chosen.find(false) else panic("a segment is left to choose")
+fn most_urgent(candidates: [Candidate], is_left: [Bool]) -> Size {
+  var best = is_left.find(true) else panic("a segment is left to choose")
   for at, candidate in candidates {
-    if not is_chosen[at] and candidate.is_more_urgent(candidates[best]) { best = at }
+    if is_left[at] and candidate.is_more_urgent(candidates[best]) { best = at }
   }
 
   best
@@ -86,6 +100,18 @@ pub spec fn are_carried(
   }
 }
 
+// The chosen segment at this index can't be copied. Damage to ids that are looked up in a segment
+// that stays is a plain `Damaged`.
+pub data DamagedSource { at: Size, damage: Damaged }
+
+pub spec fn DamagedSource.is_among(self, segments: [Listed], is_chosen: [Bool]) -> Bool {
+  is_chosen.get(@at) == true and segments.get(@at) is some(listed) and was_found_damaged(listed)
+}
+
+pub spec fn was_found_damaged(listed: Listed) -> Bool {
+  any Segment.copy_shows(tried, _, _) failed _ { tried.summary == listed.segment.summary }
+}
+
 // Returns the changes that a segment needs in order to take the place of the chosen ones.
 pub fn carried_changes(
   segments: [Listed],
@@ -99,6 +125,8 @@ pub fn carried_changes(
   claim if succeeds and is_as_read {
     are_carried(segments, is_chosen, ranks, segments.size, result)
   }
+
+  claim if fails DamagedSource(e) { e.is_among(segments, is_chosen) }
 
   var carried = Changes()
   for source, listed in segments {
@@ -138,7 +166,10 @@ fn carry(
   }
 
   listed = segments[source]
-  var copied = listed.segment.copy_shows(listed.replaced, edit carried)
+  var copied = listed.segment.copy_shows(listed.replaced, edit carried) catch Damaged(damage) {
+    fail DamagedSource { at: source, damage }
+  }
+
   is_as_read =
     proof_only(is_as_read and every rank, id in copied.ids { listed.rank_of(ranks, id) == rank })
   spec with_shows = carried

@@ -12,3 +12,14 @@ test "the most wasteful segments are chosen, and then the smallest" {
   expect choose(candidates, 9) == [true, true, true, true]
   expect choose([], 2).is_empty()
 }
+
+test "a damaged segment is never chosen" {
+  candidates = [
+    Candidate { waste: 9, size: 10, is_damaged: true },
+    Candidate { waste: 0, size: 50 },
+    Candidate { waste: 7, size: 900 },
+  ]
+
+  expect choose(candidates, 1) == [false, false, true]
+  expect choose(candidates, 3) == [false, true, true]
+}

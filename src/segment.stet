@@ -101,9 +101,22 @@ fn write_records(
 pub type Segment { pub readonly summary: Summary, file: Reader }
 
 pub fn Segment.open(folder: io.Folder, summary: Summary) -> Segment {
+  segment = Segment.open_any_size(folder, summary)
+  segment.check_size()
+  segment
+}
+
+// A file that's been cut short or added to may still have the ids that a batch needs. But where
+// there's no fingerprint, only its size shows that it isn't another store's.
+pub fn Segment.open_any_size(folder: io.Folder, summary: Summary) -> Segment {
   file = Reader.open(folder, summary.file_name(), summary.number, summary.fingerprint)
-  if file.size != summary.size { fail file.damaged() }
-  Segment { summary, file }
+  segment = Segment { summary, file }
+  if summary.fingerprint == 0 { segment.check_size() }
+  segment
+}
+
+pub fn Segment.check_size(self) {
+  if @file.size != @summary.size { fail @file.damaged() }
 }
 
 // For proofs, what a segment's file holds: its blocks, its tree's names, and its shows by rank.
@@ -297,6 +310,7 @@ pub fn Segment.copy_shows(self, replaced: Ranks, edit changes: Changes) -> Copie
       and @has_copied(replaced, result, changes, old changes)
   }
 
+  @check_size()
   var window = Window(), offset: Size = 0, first: Size = 0
   var copied = Copied { withdrawn: [], ids: proof_only([]) }
   while first < @summary.ranks() {

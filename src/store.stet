@@ -12,7 +12,7 @@ import ./layers { Layers, is_newest_saved, is_saved }
 import ./legacy/search as legacy_search
 import ./legacy/segment as legacy
 import ./manifest { Manifest }
-import ./merging
+import ./merging { DamagedSource, was_found_damaged }
 import ./search { Outcome }
 import ./segment { Segment, Summary }
 import ./waste
@@ -81,11 +81,38 @@ pub data Addition { merge: Merge?, sealed: Summary }
 pub fn add(folder: io.Folder, take changes: Changes) -> Addition {
   _lock = folder.lock()
   var segments = open_for_writing(folder), room_made: Merge? = none
-  if segments.listed.size >= max_segments {
-    (segments, room_made) = commit_merge(folder, segments, max_segments / 2)
+  if segments.listed.size >= max_segments { room_made = make_room(folder, edit segments) }
+  Addition { merge: room_made, sealed: commit_batch(folder, segments, changes.settle()) }
+}
+
+// Fewer than two segments are left to merge, once the damaged ones have been passed over.
+pub data NoRoom {}
+
+// Merges half of a full store. A segment that turns out to be damaged stays as it is, and the
+// choice is made again without it. The caller holds the lock.
+fn make_room(folder: io.Folder, edit segments: Layers) -> Merge {
+  claim before Layers.merge(all, _, is_chosen) { is_due(all, is_chosen, 8) }
+  claim before Layers.merge(_, _, is_chosen) { is_chosen.count(each => each) >= 2 }
+  claim if fails NoRoom(_) {
+    manifest.save never called and old segments.listed.size - Layers.merge.calls.size < 2
   }
 
-  Addition { merge: room_made, sealed: commit_batch(folder, segments, changes.settle()) }
+  var candidates = read_candidates(folder, segments)
+  while candidates.count(each => not each.is_damaged) >= 2 {
+    invariant identical(segments, old segments) and manifest.save never called
+    invariant candidates.count(each => not each.is_damaged)
+      == candidates.size - Layers.merge.calls.size
+    invariant are_candidates(candidates, segments)
+
+    is_chosen = merging.choose(candidates, max_segments / 2)
+    return commit_merge(folder, edit segments, is_chosen) catch DamagedSource { at, damage } {
+      io.print_error("titles: {damage.file} is damaged, so it wasn't merged")
+      candidates[at].is_damaged = true
+      continue
+    }
+  }
+
+  fail NoRoom {}
 }
 
 // The caller holds the lock.
@@ -104,46 +131,65 @@ pub data Merge { replaced: List<Summary>, merged: Summary }
 // Replaces up to `count` segments with one, starting with those that have wasted the most effort.
 // Returns none if the store has no segments.
 pub fn merge(folder: io.Folder, count: Int) -> Merge? {
+  claim before Layers.merge(all, _, is_chosen) {
+    is_due(all, is_chosen, count) and Layers.merge never called
+  }
+
   _lock = folder.lock()
-  segments = open_for_writing(folder)
+  var segments = open_for_writing(folder)
   if segments.listed.is_empty() { return none }
-  commit_merge(folder, segments, count).1
+  for listed in segments.listed { listed.segment.check_size() }
+
+  is_chosen = merging.choose(read_candidates(folder, segments), count)
+  commit_merge(folder, edit segments, is_chosen) catch DamagedSource(e) { fail e.damage }
+}
+
+fn read_candidates(folder: io.Folder, segments: Layers) -> List<merging.Candidate> {
+  wasted = waste.read(folder)
+  segments.listed.map(listed => {
+    summary = listed.segment.summary
+    merging.Candidate { waste: wasted.of_segment(summary.number), size: summary.size }
+  })
+}
+
+// Whether `count` segments are chosen, or all but one for each merge that's been tried already, and
+// none that has wasted more is left out unless it's damaged.
+spec fn is_due(all: Layers, is_chosen: [Bool], count: Int) -> Bool {
+  last waste.read returned wasted
+    and is_chosen.count(each => each) == min(count, all.listed.size - Layers.merge.calls.size)
+    and every i, chosen in all.listed {
+      every j, other in all.listed {
+        if is_chosen.get(i) == true and is_chosen.get(j) == false {
+          wasted.of_segment(chosen.segment.summary.number)
+              >= wasted.of_segment(other.segment.summary.number)
+            or was_found_damaged(other)
+        }
+      }
+    }
+}
+
+spec fn are_candidates(candidates: [merging.Candidate], all: Layers) -> Bool {
+  last waste.read returned wasted
+    and candidates.size == all.listed.size
+    and every at, listed in all.listed {
+      candidates[at].waste == wasted.of_segment(listed.segment.summary.number)
+        and (not candidates[at].is_damaged or was_found_damaged(listed))
+    }
 }
 
 // The caller holds the lock.
-fn commit_merge(folder: io.Folder, take segments: Layers, count: Int) -> (Layers, Merge) {
+fn commit_merge(folder: io.Folder, edit segments: Layers, is_chosen: [Bool]) -> Merge {
   claim before publish(_, listing) { is_newest_saved(listing.summaries()) }
   claim if succeeds { manifest.save returned _ }
 
-  // No segment is merged while one that has wasted more is left.
-  claim before Layers.merged(all, _, is_chosen) {
-    last waste.read returned wasted
-      and is_chosen.count(each => each) == min(count, all.listed.size)
-      and every i, chosen in all.summaries() {
-        every j, other in all.summaries() {
-          if is_chosen.get(i) == true and is_chosen.get(j) == false {
-            wasted.of_segment(chosen.number) >= wasted.of_segment(other.number)
-          }
-        }
-      }
-  }
-
-  wasted = waste.read(folder)
-  listing = segments.listed.map(listed => listed.segment.summary)
-  candidates = listing.map(summary => {
-    merging.Candidate { waste: wasted.of_segment(summary.number), size: summary.size }
-  })
-
-  is_chosen = merging.choose(candidates, count)
   var replaced = List<Summary>()
-  for at, summary in listing {
-    if is_chosen[at] { replaced.push(summary) }
+  for at, listed in segments.listed {
+    if is_chosen[at] { replaced.push(listed.segment.summary) }
   }
 
-  remaining = segments.merged(folder, is_chosen)
-  publish(folder, remaining)
-  done = Merge { replaced, merged: remaining.newest() }
-  (remaining, done)
+  segments.merge(folder, is_chosen)
+  publish(folder, segments)
+  Merge { replaced, merged: segments.newest() }
 }
 
 // Makes the store consist of these segments, which have been saved. The caller holds the lock.
