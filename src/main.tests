@@ -76,6 +76,33 @@ test "a batch with a bad line changes nothing" with scenarios {
   })
 }
 
+const end_line = `{"end":true}`
+const no_end_line = "the batch has no end line"
+
+test "a move to a new id that's cut off is refused, and a whole one is sealed" with scenarios {
+  with_store([], () => {
+    catalog = [put("old", "Andor", 50), put("ar", "Arcane", 40)].map(batch_line).join("\n")
+    expect output_of("add tv --whole", input: "{catalog}\n{end_line}\n\n")
+      == "sealed segment 1: 2 shows, 0 withdrawals\n"
+
+    (drop_arcane, drop_old) = (batch_line(:withdraw("ar")), batch_line(:withdraw("old")))
+    for input in ["{drop_old}\n", "{drop_arcane}\n", ""] {
+      expect run_command("add tv --whole", input: input) == failure(1, no_end_line)
+    }
+
+    moved = batch_line(put("new", "Andor", 30))
+    write_file("late.jsonl", "{drop_arcane}\n{end_line}\n\n{moved}\n")
+    expect run_command("add tv late.jsonl --whole")
+      == failure(1, "line 4: only blank lines may follow the end line")
+    expect run_command("add tv --whole", input: "{drop_arcane}\n\{\"end\":false}\n")
+      == failure(1, "line 2: an end line has to be just {end_line}")
+
+    expect output_of("add tv", input: "{drop_old}\n{moved}\n\{ \"end\" : true }")
+      == "sealed segment 2: 1 show, 1 withdrawal\n"
+    expect output_of("suggest tv a") == "40\tar\tArcane\n30\tnew\tAndor\n"
+  })
+}
+
 test "each kind of failure has its exit code" with scenarios {
   with_store(["favorites"], () => {
     expect run_command("suggest radio s") == failure(1, "there's no store here")
