@@ -848,6 +848,58 @@ test "a legacy store is searched as it is, and converted by its first change" wi
   })
 }
 
+fn files_of_store() -> List<(Text, List<u8>)> {
+  names = main_host().run_function(() => io.list_names("tv"))
+  names.map(name => (copy name, bytes_of("tv/{name}")))
+}
+
+// Checks that each part of a batch is refused and leaves every file as it was, until it's whole.
+fn check_every_cut(whole: [u8]) {
+  before = files_of_store()
+  for size in 0..whole.size {
+    write_file("cut", whole[..size])
+    result = run_command("add tv cut --whole")
+    expect result.exit_code == 1 and result.stdout == "" and files_of_store() == before
+
+    // Part of a line is a bad line, which is reported first.
+    lines = whole[..size].split('\n').list()
+    if lines[lines.size - 1].trim().is_empty() or whole[size] is '\r' | '\n' {
+      expect result == failure(1, no_end_line)
+    } else {
+      expect result.stderr.starts_with("titles: line {lines.size}: ")
+    }
+  }
+
+  write_file("cut", whole)
+  expect output_of("add tv cut --whole").contains("sealed segment")
+}
+
+test "with --whole, a batch that's cut off at any byte changes nothing" (seed: u64) with scenarios {
+  set_time_limit(120s)
+  var rng = random.new(seed), whole = ""
+  var changes = model.random_batch(edit rng).first_items(2) + [put("end", end_line, 1)]
+  rng.shuffle(edit changes)
+  for change in changes {
+    whole.add(batch_line(change) + ["\n", "\r\n", "\n \n"][rng.below(3)])
+  }
+
+  for token in ["\{", `"end"`, ":", "true", "}"] {
+    whole.add(["", " ", "\t"][rng.below(3)] + token)
+  }
+
+  with_store(["favorites"], () => check_every_cut(whole))
+}
+
+test "a batch that's cut off doesn't merge a full store, or convert a legacy one" with scenarios {
+  set_time_limit(120s)
+  whole = "{late}\n{end_line}"
+  if each(true, false) {
+    with_full_store(() => check_every_cut(whole))
+  } else {
+    with_legacy_store(() => check_every_cut(whole))
+  }
+}
+
 test "whatever fails, a conversion loses nothing" with scenarios {
   set_time_limit(120s)
   with_legacy_store(() => check_all_or_nothing("add tv late", reads: [list_shows]))
