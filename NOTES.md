@@ -16,6 +16,8 @@ None.
 7. A damaged file gives me an error, and never a wrong suggestion.
 8. Passing over a damaged segment never loses a current show, or brings back a replaced or withdrawn
    one.
+9. With `--whole`, a batch that's cut off at any byte before its end line is complete changes
+   nothing.
 
 ## Other rules
 - A prefix matches only at the start of a name, so "bad" doesn't find "Breaking Bad". A batch can
@@ -32,6 +34,11 @@ None.
   matches every show, and so does one that's only an accent.
 - Ids are compared exactly. No id, title or alternate may be blank or have a control character.
 - A batch may have blank lines, but any other bad line or unknown field refuses all of it.
+- The end line may have any JSON spacing, and isn't counted as a change. `end` with another value or
+  beside another field is a bad line, and so is the first line after the end line that isn't blank.
+  So `add` reads on until its input is closed.
+- A bad line is reported ahead of a missing end line. Either refusal seals, merges and converts
+  nothing.
 - If a batch names an id twice, the later line wins.
 - Withdrawing an unknown id is allowed, and a withdrawn show comes back if a later batch lists it.
 - Of two segments with equal waste, the smaller is merged first. A merged segment starts at zero.

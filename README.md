@@ -35,7 +35,7 @@ merged 1, 2 into segment 3: 2 shows, 0 withdrawals
 | Command | What it does |
 |-|-|
 | `create STORE` | Makes an empty store, in a new or empty folder. |
-| `add STORE [BATCH]` | Seals a batch, from a file or standard input, as the newest segment. If the store has 16 segments, it first merges 8, passing over any that it finds damaged. |
+| `add STORE [BATCH] [--whole]` | Seals a batch, from a file or standard input, as the newest segment. If the store has 16 segments, it first merges 8, passing over any that it finds damaged. |
 | `suggest STORE PREFIX [-n 10]` | Prints the score, id and title of the best shows, separated by tabs. Put `--` before a prefix that may start with `-`. |
 | `merge STORE [-n 2]` | Merges the segments that have wasted the most effort into one. A large `-n` merges them all. |
 | `segments STORE` | Lists the segments, oldest first, with the effort that each has wasted. |
@@ -43,6 +43,10 @@ merged 1, 2 into segment 3: 2 shows, 0 withdrawals
 A batch has one JSON object on each line, which replaces or withdraws the show with that id. A show
 matches if its title or one of its alternates starts with the prefix, ignoring case and accents.
 NOTES.md has the exceptions.
+
+A batch may close with the end line `{"end":true}`, and `--whole` refuses one that doesn't, even if
+it's empty. Use that wherever a batch's writer could die. Without it, a batch that's cut off at the
+end of a line is stored as if it were whole.
 
 The exit code is 1 for a bad batch or a wrong folder, 2 for a wrong command line, 3 if a file can't
 be read or written, and 4 if one is damaged. It's 101 if `add`, `merge` or `segments` can't print,
@@ -131,6 +135,9 @@ empty them and still pass, so the lines that set it need a reader's care.
   passes over a sound one with a higher count. Counts that can't be read never fail a merge or a
   listing, and their lock is given a second at most. Saving the counts and reading them back is only
   tested.
+- **A cut-off batch.** `add` doesn't open the store if a line failed to parse or, with `--whole`,
+  until it has read an end line. That no part of a line passes for the end line, and that only blank
+  lines follow it, are only tested.
 - A batch, a merge or a conversion saves each new segment before the manifest that lists it.
 - A segment is removed only after a manifest without it has been saved.
 - A command opens the store's folder once, and reaches the store's files only through that.

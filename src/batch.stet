@@ -1,4 +1,5 @@
-// Reads the lines of a batch, each of which is a JSON object that lists a show or withdraws one.
+// Reads the lines of a batch, each of which is a JSON object that lists a show, withdraws one or
+// ends the batch.
 import json { Json }
 import ./shows { Change, Show, is_control }
 
@@ -17,8 +18,16 @@ data Line is Json {
   withdraw: Bool = false,
 }
 
-pub fn parse_line(text: [u8]) -> Change {
+data EndLine is Json { end: Bool }
+
+// Returns none for the end line.
+pub fn parse_line(text: [u8]) -> Change? {
   line = json.decode_strict<Line>(text) catch e {
+    if is_end_line(text) { return none }
+    if has_end_field(text) {
+      fail BadLine { reason: `an end line has to be just {"end":true}` }
+    }
+
     // The decoder sees one line, so its line number would mislead.
     fail BadLine { reason: "{e}".trim_prefix("line 1: ") }
   }
@@ -34,4 +43,12 @@ pub fn parse_line(text: [u8]) -> Change {
   title = line.title else fail BadLine { reason: "a show needs a title" }
   score = line.score else fail BadLine { reason: "a show needs a score" }
   :put(Show { id: line.id, title, alternates: line.alternates, score })
+}
+
+fn is_end_line(text: [u8]) -> Bool {
+  (json.decode_strict<EndLine>(text).end) catch _ { false }
+}
+
+fn has_end_field(text: [u8]) -> Bool {
+  (json.parse(text).member("end") is not :missing) catch _ { false }
 }

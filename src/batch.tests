@@ -26,3 +26,28 @@ test refusal {
   `{"title":"Alf","score":1}`            => `"id": is needed`
   `Alf`                                  => "must be JSON, but has a syntax error at byte 0"
 }
+
+test "the end line may have any spacing" {
+  expect parse_line(each(`{"end":true}`, ` { "end" : true } `, "\t\{\"end\":\rtrue}")) is none
+}
+
+test "an end line has no other value, and no other field" {
+  line = each(
+    `{"end":false}`,
+    `{"end":null}`,
+    `{"end":1}`,
+    `{"end":"true"}`,
+    `{"end":true,"count":2}`,
+    `{"end":true,"title":null}`,
+    `{"end":true,"withdraw":false}`,
+    `{"id":"a","withdraw":true,"end":true}`,
+    `{"id":"a","title":"Alf","score":1,"end":null}`,
+  )
+
+  expect refusal(line) == `an end line has to be just {"end":true}`
+}
+
+test "a line that only looks like the end line is refused" {
+  line = each(`{"end":false,"end":true}`, `{"end":true}}`, `{"End":true}`, `[true]`, `true`, `{}`)
+  expect refusal(line) != "accepted"
+}

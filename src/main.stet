@@ -54,10 +54,14 @@ claim never uses layers.Layers.merge except [store.make_room, store.merge]
 // Suggests the most popular shows that start with what was typed.
 type Command =
   | create(store: cli.File)  // make an empty store in a new folder
-  | add(store: cli.File, batch: cli.File?)  // seal a batch, from a file or standard input
+  | add(store: cli.File, batch: cli.File?, Add)  // seal a batch, from a file or standard input
   | suggest(store: cli.File, prefix: Text, Suggest)  // print the best shows for a prefix
   | merge(store: cli.File, Merge)  // merge the segments that waste the most effort
   | segments(store: cli.File)  // list the segments, and the effort wasted on each
+
+data Add {
+  needs_end_line: Bool,  // refuse a batch that doesn't close with {"end":true}
+}
 
 const default_limit = 10
 
@@ -72,12 +76,16 @@ data Merge {
 type Count = Int where it >= 1
 
 Command is cli.Cli
+Add is cli.Cli { needs_end_line as "--whole" }
 Suggest is cli.Cli { limit as "-n --limit" }
 Merge is cli.Cli { count as "-n --count" }
 
 data BadBatch { line_number: Int, reason: Text }
 
-fn read_batch(file: cli.File?) -> Changes {
+// Whatever was writing the batch may have died.
+data NoEndLine {}
+
+fn read_batch(file: cli.File?, needs_end_line: Bool) -> Changes {
   var input = io.reader_or_stdin(file?.path())
   var changes = Changes(), usual = usual_lines.Reader(), line_number = 0
   loop {
@@ -86,10 +94,24 @@ fn read_batch(file: cli.File?) -> Changes {
     line_number += progress.lines + 1
 
     // This line is unusual, or goes on past what has been read.
-    line = input.read_line() else return changes
+    line = input.read_line() else {
+      if needs_end_line { fail NoEndLine {} }
+      return changes
+    }
+
     if line.trim().is_empty() { continue }
-    changes.add(batch.parse_line(line) catch e { fail BadBatch { line_number, reason: e.reason } })
+    change = batch.parse_line(line) catch e { fail BadBatch { line_number, reason: e.reason } }
+    changes.add(change else break)
   }
+
+  while input.read_line() is some(line) {
+    line_number += 1
+    if not line.trim().is_empty() {
+      fail BadBatch { line_number, reason: "only blank lines may follow the end line" }
+    }
+  }
+
+  changes
 }
 
 fn describe(summary: Summary) -> Text {
@@ -98,9 +120,15 @@ fn describe(summary: Summary) -> Text {
   "segment {summary.number}: {shows}, {withdrawals}"
 }
 
-fn add(path: Path, file: cli.File?) {
+fn add(path: Path, file: cli.File?, options: Add) {
+  // A store that isn't opened can't be changed.
+  claim before store.open(_) {
+    batch.parse_line never failed
+      and (not options.needs_end_line or batch.is_end_line returned true)
+  }
+
   // The batch may be slow to arrive, and goes to the store that's at the path once it has.
-  changes = read_batch(file)
+  changes = read_batch(file, options.needs_end_line)
   added = store.add(store.open(path), changes)
   if added.merge is some(done) { print_merge(done) }
   Console.print("sealed {describe(added.sealed)}")
@@ -153,7 +181,7 @@ fn run() {
 
   match cli.read<Command>("titles") {
     :create(folder) => store.create(folder.path())
-    :add(folder, file) => add(folder.path(), file)
+    :add(folder, file, options) => add(folder.path(), file, options)
     :suggest(folder, prefix, options) => suggest(store.open(folder.path()), prefix, options.limit)
     :merge(folder, options) => merge(store.open(folder.path()), options.count)
     :segments(folder) => list_segments(store.open(folder.path()))
@@ -174,6 +202,7 @@ fn main() -> u8 {
     return match failure {
       cli.Error(e) => cli.report(e)
       BadBatch(bad) => report(refused, "line {bad.line_number}: {bad.reason}")
+      NoEndLine(_) => report(refused, "the batch has no end line")
       store.Refusal(refusal) => report(refused, refusal.message)
       io.Error(e) => report(file_failed, e.unquoted())
       blocks.Damaged(e) => report(damaged, "{e.file} is damaged")

@@ -103,6 +103,19 @@ test "a move to a new id that's cut off is refused, and a whole one is sealed" w
   })
 }
 
+test "only blank lines may follow the end line, which isn't a change" with scenarios {
+  command = each("add tv", "add tv --whole")
+  with_store([], () => {
+    for line in [late, end_line, "x"] {
+      expect run_command(command, input: "{late}\n{end_line}\n \r\n{line}\n{late}\n")
+        == failure(1, "line 4: only blank lines may follow the end line")
+    }
+
+    expect output_of(command, input: "\u{feff}{end_line}\r\n\t\n ")
+      == "sealed segment 1: 0 shows, 0 withdrawals\n"
+  })
+}
+
 test "each kind of failure has its exit code" with scenarios {
   with_store(["favorites"], () => {
     expect run_command("suggest radio s") == failure(1, "there's no store here")

@@ -10,7 +10,7 @@ fn is_read(line: [u8]) -> Bool {
   // The line that was read is shorter if a line ending was put in it.
   was_read = progress.lines > 0
   expect progress.bytes == if was_read { line.find_or_end('\n') + 1 } else { 0 }
-  expect changes == packed_changes(if was_read { [batch.parse_line(line.cut('\n').0)] } else { [] })
+  expect changes == packed_changes(if was_read { [change_on(line.cut('\n').0)] } else { [] })
   was_read
 }
 
@@ -30,7 +30,7 @@ test "lines are read up to one that's unusual or has no ending" {
   var reader = Reader(), changes = Changes()
   expect reader.add_lines(read + each("", "\n", usual[0][..]), edit changes)
     == Progress { lines: usual.size, bytes: read.size }
-  expect changes == packed_changes(usual.map(line => batch.parse_line(line)))
+  expect changes == packed_changes(usual.map(line => change_on(line)))
 }
 
 test "odd lines and bad ones are left to the decoder" {
@@ -68,4 +68,8 @@ test "nor does splicing lines" (seed: u64) {
     (first, second) = (usual[rng.below(usual.size)].bytes, usual[rng.below(usual.size)].bytes)
     _ = is_read(concat([first[..rng.below(first.size)], second[rng.below(second.size)..]]))
   }
+}
+
+fn change_on(line: [u8]) -> shows.Change {
+  batch.parse_line(line) else panic("the end line isn't a usual one")
 }
