@@ -134,7 +134,7 @@ pub fn Layers.merge(edit self, folder: io.Folder, is_chosen: [Bool]) {
   }
 
   spec before = @listed
-  var is_as_read = copy @is_as_read
+  var is_as_read: ProofOnly<Bool> = copy @is_as_read
   carried = merging.carried_changes(@listed, is_chosen, @ranks, edit is_as_read)
   spec given = carried
   newest = save(folder, @next_number(), carried.settle(), is_converted: false)
