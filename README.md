@@ -99,8 +99,10 @@ every search would pay that. Builds use the profile in src/main.counts, so take 
 The claims are beside the code, and their lemmas are in src/proofs. A proof can't see files, so each
 one below takes what's read from them as right, and says where it stops. They cover the calls that
 succeed. That a sound store isn't refused as damaged is only tested. The proofs of a search and of
-the bits note by a flag, `is_as_read`, that each read was right. An edit that set it wrongly could
-empty them and still pass, so the lines that set it need a reader's care.
+the bits note by a flag, `is_as_read`, that each read was right. It's proved to start true for a
+sound store, and to stay true for as long as each read is right, so an edit that sets it to false is
+refused. slow/emptied.py tries that edit wherever the flag is set. What counts as sound or right is
+part of the claims, as in `reads_agree`, and nothing proves that real files meet it.
 
 **Proved:**
 - **A tree** leads to every name that it was given and to no other, and each branch has the best

@@ -211,8 +211,10 @@ pub fn Window.block(edit self, file: Reader, offset: Size, ahead: Size) -> edit 
 inline fn Window.load(edit self, file: Reader, offset: Size, ahead: Size) -> (Int, Int) {
   claim if succeeds { 0 <= result.0 <= result.1 <= @buffer.size }
   claim every contents: Contents {
-    if succeeds and @agrees(file, contents) {
-      (old self).agrees(file, contents) and contents.get(offset) == @buffer[result.0..result.1]
+    if succeeds {
+      @agrees(file, contents)
+        == ((old self).agrees(file, contents)
+          and contents.get(offset) == @buffer[result.0..result.1])
     }
   }
 

@@ -47,6 +47,10 @@ pub fn Layers.open(
   edit window: Window,
   ranks: ProofOnly<RankTable> = no_table(),
 ) -> Layers {
+  claim if succeeds {
+    identical(result.ranks, ranks) and result.is_as_read == are_marked(result.listed, ranks)
+  }
+
   var listed = List<Listed>()
   for at, saved in opened.bits() {
     listed.push(Listed {
@@ -74,6 +78,19 @@ pub fn Layers.with_batch(
   claim if succeeds { is_newest_saved(result.summaries()) }
 
   claim if succeeds { result.summaries() == @summaries() + [result.newest()] }
+
+  // Only a batch that isn't sorted, or a file that disagrees with the table, clears the flag.
+  claim if succeeds
+      and @is_as_read
+      and are_sorted(batch.ids())
+      and replacing.lookups_agree(@ranks)
+      and result.listed.last() is some(newest)
+      and newest.has_bits(@ranks)
+      and (every id: Id {
+        (newest.rank_of(@ranks, id) is not none) == batch.ids().has(id)
+      }) {
+    result.is_as_read
+  }
 
   spec (before, ids) = (@listed, batch.ids())
   Layers { listed: older, ranks, is_as_read: was_as_read } = take self
@@ -131,6 +148,18 @@ pub fn Layers.merge(edit self, folder: io.Folder, is_chosen: [Bool]) {
   // A show that was current still is, where it was or else in the new segment, and no other is.
   claim if succeeds and @is_as_read {
     old @is_as_read and every id: Id { keeps_show(old @listed, is_chosen, @listed, old @ranks, id) }
+  }
+
+  // Only a file that disagrees with the table clears the flag.
+  claim if succeeds
+      and old @is_as_read
+      and merging.reads_agree(old @ranks)
+      and @listed.last() is some(newest)
+      and newest.has_bits(old @ranks)
+      and (every merging.carried_changes returned given {
+        every id: Id { newest.mention(old @ranks, id) == given.mention(id) }
+      }) {
+    @is_as_read
   }
 
   spec before = @listed

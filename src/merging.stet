@@ -1,7 +1,7 @@
 // Decides which segments a merge replaces, and which of their changes it carries over.
 import ./blocks { Damaged }
 import ./changes { Changes }
-import ./replacing { Listed, RankTable, are_sorted, as_ids, hides_older }
+import ./replacing { Listed, RankTable, are_sorted, as_ids, hides_older, lookups_agree }
 import ./segment { Segment }
 import ./shows { Id, Mention }
 
@@ -122,6 +122,7 @@ pub fn carried_changes(
   require segments.size == is_chosen.size
   proved require if is_as_read { hides_older(segments, ranks) }
   claim if is_as_read { old is_as_read }
+  claim if succeeds and old is_as_read and reads_agree(ranks) { is_as_read }
   claim if succeeds and is_as_read {
     are_carried(segments, is_chosen, ranks, segments.size, result)
   }
@@ -130,6 +131,7 @@ pub fn carried_changes(
 
   var carried = Changes()
   for source, listed in segments {
+    invariant if old is_as_read and reads_agree(ranks) { is_as_read }
     invariant if is_as_read {
       old is_as_read and are_carried(segments, is_chosen, ranks, source, carried)
     }
@@ -140,6 +142,14 @@ pub fn carried_changes(
   }
 
   carried
+}
+
+// Whether each id that was looked up or copied had the rank that the table gives.
+pub spec fn reads_agree(ranks: RankTable) -> Bool {
+  lookups_agree(ranks)
+    and every Segment.copy_shows(segment, _, _) returned copied {
+      every rank, id in copied.ids { ranks.get((Int(segment.summary.number), id)) == rank }
+    }
 }
 
 // Adds what's carried over from one segment.
@@ -154,6 +164,7 @@ fn carry(
   proved require source < segments.size == is_chosen.size and is_chosen[source]
   proved require if is_as_read { segments[source].has_bits(ranks) }
   claim if is_as_read { old is_as_read }
+  claim if succeeds and old is_as_read and reads_agree(ranks) { is_as_read }
   claim if succeeds and is_as_read {
     every id: Id {
       carried.mention(id)
@@ -223,6 +234,7 @@ fn hide_shows(
 ) -> List<Bool> {
   proved require are_sorted(as_ids(ids))
   claim if is_as_read { old is_as_read }
+  claim if succeeds and old is_as_read and lookups_agree(ranks) { is_as_read }
   claim if succeeds { result.size == ids.size }
   claim if succeeds and is_as_read {
     every index, id in as_ids(ids) {
@@ -232,6 +244,8 @@ fn hide_shows(
 
   var hides = List.filled(ids.size, false)
   for at in 0..source {
+    invariant if old is_as_read and lookups_agree(ranks) { is_as_read }
+
     if is_chosen[at] or ids.is_empty() { continue }
     listed = segments[at]
     var index = listed.segment.ids()

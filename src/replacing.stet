@@ -12,7 +12,8 @@ pub type Listed { pub segment: Segment, pub replaced: replaced.Ranks }
 
 // A proof can't see files. So it takes any table of the rank that each id has in each segment, by
 // that segment's number, and notes in `is_as_read` whether each read has agreed with it. No code
-// can read the table, so what's proved for each one is true of the one that the files hold.
+// can read the table, so what's proved for each one is true of the one that the files hold. A
+// false flag empties a claim, so each function of Layers also claims when it has to be true.
 pub type RankTable = SpecMap<(Int, Id), Size>
 
 pub spec fn Listed.rank_of(self, ranks: RankTable, id: Id) -> Size? {
@@ -100,6 +101,12 @@ pub spec fn Listed.has_hits(self, ranks: RankTable, ids: [Id], hits: [Hit]) -> B
 }
 
 // The index is only relied on for ids that are sorted.
+pub spec fn lookups_agree(ranks: RankTable) -> Bool {
+  every Listed.look_up(listed, _, ids, _, _) returned hits {
+    not are_sorted(as_ids(ids)) or listed.has_hits(ranks, as_ids(ids), hits)
+  }
+}
+
 pub fn Listed.look_up(
   self,
   edit index: Index,
@@ -131,6 +138,7 @@ pub fn mark_replaced(
 ) {
   proved require if is_as_read { hides_older(older, ranks) and are_sorted(batch.ids()) }
   claim if is_as_read { old is_as_read }
+  claim if succeeds and old is_as_read and lookups_agree(ranks) { is_as_read }
   claim if succeeds and is_as_read {
     marks_all(older, ranks, batch.ids()) and marks_only(older, old older, ranks, batch.ids())
   }
@@ -148,6 +156,7 @@ pub fn mark_replaced(
 
   var lot = List<[u8]>(), start = 0
   while start < batch.size() {
+    invariant if old is_as_read and lookups_agree(ranks) { is_as_read }
     invariant 0 <= start <= batch.ids().size and (not is_as_read or old is_as_read)
     invariant if is_as_read {
       has_indexes(older, ranks, indexes)
@@ -197,6 +206,7 @@ fn mark_lot(
   }
 
   claim if is_as_read { old is_as_read }
+  claim if succeeds and old is_as_read and lookups_agree(ranks) { is_as_read }
   claim if succeeds and is_as_read {
     marks_all(older, ranks, ids)
       and marks_only(older, old older, ranks, ids)
@@ -204,6 +214,7 @@ fn mark_lot(
   }
 
   for at in reverse 0..older.size {
+    invariant if old is_as_read and lookups_agree(ranks) { is_as_read }
     invariant not is_as_read or old is_as_read
     invariant if is_as_read {
       marks_only(older, old older, ranks, ids)

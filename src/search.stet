@@ -82,6 +82,7 @@ fn Search.run(edit self) -> Outcome {
 
   // The newest segments have the fewest stale shows, so they raise the floor soonest.
   for at in reverse 0..@segments.size {
+    invariant if old @is_as_read and reads_agree(old @catalog) { @is_as_read }
     invariant if @is_as_read {
       every place: Place {
         if place.segment >= at and @catalog.matches(@key, place) { @is_accounted_for(place) }
@@ -94,6 +95,7 @@ fn Search.run(edit self) -> Outcome {
   var shows = List<Show>()
   var cutoff: Ranked? = none
   while shows.size < @floor.limit {
+    invariant if old @is_as_read and reads_agree(old @catalog) { @is_as_read }
     invariant if @is_as_read { @are_suggested(shows) and @is_cutoff(cutoff) }
 
     next = @next_show() else break
@@ -161,6 +163,11 @@ type Search {
   is_as_read: ProofOnly<Bool>,
   suggested: ProofOnly<List<Place>> = proof_only([]),
 }
+  // A false flag empties the other claims, so only a read that disagrees may clear it. That holds
+  // the three reads to account too, through their callers.
+  claim every method except [read_leads, read_bit, read_show] {
+    if succeeds and old @is_as_read and reads_agree(old @catalog) { @is_as_read }
+  }
 
 // A search's progress through one segment. Each current matching name that could still be suggested
 // is at or below a lead in the frontier. `last_tied` is the last show that was read to settle a
@@ -178,7 +185,22 @@ data Tied { rank: u32, show: Ranked }
 // still opens only the branches that lead to the shows that it takes.
 fn is_more_promising(a: Lead, b: Lead) -> Bool { a.mark.rank < b.mark.rank }
 
-// The next three are all that a search reads.
+// Whether each call of the next three, which are all that a search reads, gave what's in the
+// catalog.
+spec fn reads_agree(catalog: Catalog) -> Bool {
+  (every Search.read_leads(search, at, _) returned _ {
+    search.segments.get(at) is some(segment)
+      and catalog.segments.get(at) is some(stored)
+      and segment.was_read_as(stored, search.window, search.key, search.leads)
+  })
+    and (every Search.read_bit(_, place) returned is_replaced {
+      catalog.replaced.has(place) == is_replaced
+    })
+    and every Search.read_show(_, at, rank) returned show {
+      catalog.segments.get(at) is some(stored) and stored.shows.get(rank) == show
+    }
+}
+
 inline fn Search.read_leads(edit self, at: Size, branch: Lead?) {
   proved require if @is_as_read { @catalog.describes(@segments) and @can_open(at, branch) }
   claim if succeeds and @is_as_read {
@@ -198,7 +220,9 @@ inline fn Search.read_bit(edit self, place: Place) -> Bool {
 }
 
 fn Search.read_show(edit self, at: Size, rank: u32) -> Ranked {
-  claim if succeeds and @is_as_read { old @is_as_read and @stored(at).shows.get(rank) == result }
+  claim if succeeds {
+    @is_as_read == (old @is_as_read and @stored(at).shows.get(rank) == result)
+  }
 
   show = Ranked(@segments[at].show_at(edit @page_window, edit @window, rank))
   @is_as_read = proof_only(@is_as_read and @stored(at).shows.get(rank) == show)
@@ -215,6 +239,7 @@ fn Search.open(edit self, at: Size, branch: Lead?) {
 
   @read_leads(at, branch)
   for index in 0..@leads.size {
+    invariant if old @is_as_read and reads_agree(old @catalog) { @is_as_read }
     invariant @is_sound() and @follows(old self)
     invariant if @is_as_read {
       @stored(at).are_leads(@key, branch, old @floor.score, @leads)
@@ -292,6 +317,7 @@ fn Search.next_show(edit self) -> Ranked? {
   }
 
   loop {
+    invariant if old @is_as_read and reads_agree(old @catalog) { @is_as_read }
     invariant @is_sound() and @is_complete() and @floor.limit == old @floor.limit
     invariant @suggested == old @suggested and (not @is_as_read or old @is_as_read)
 
@@ -304,6 +330,7 @@ fn Search.next_show(edit self) -> Ranked? {
     } else if @walks[at].last_suggested != lead.mark.rank {
       // A show's names all have the same rank, so they leave the frontier one after another.
       @note_suggested(at, lead)
+      prove if old @is_as_read and reads_agree(old @catalog) { @is_as_read }
       if @walks[at].last_tied is some(tied) and tied.rank == lead.mark.rank { return tied.show }
       return @read_show(at, lead.mark.rank)
     } else {
@@ -399,6 +426,7 @@ fn Search.settle_tie(edit self, first: Size, score: Int) -> Size {
 
   var winner = first
   for at in first..@walks.size {
+    invariant if old @is_as_read and reads_agree(old @catalog) { @is_as_read }
     invariant @is_sound() and @is_complete() and @has_tops_of(old self)
     invariant @top(winner)?.mark.score == score and (at > first or winner == first)
     invariant at == first or @has_read_best(winner)
@@ -507,6 +535,8 @@ fn Search.outranking(edit self, shows: [u64], cutoff: Ranked) -> List<u64> {
 
   var found = List<u64>(), start = 0
   while start < shows.size {
+    invariant if old @is_as_read and reads_agree(old @catalog) { @is_as_read }
+
     at = segment_of(shows[start])
     end = start + shows[start..].partition_point(show => segment_of(show) <= at)
     count = @count_outranking(at, shows[start..end], cutoff)
@@ -529,6 +559,7 @@ fn Search.count_outranking(edit self, at: Size, shows: [u64], cutoff: Ranked) ->
 
   var low: Size = 0, high = shows.size
   while low < high {
+    invariant if old @is_as_read and reads_agree(old @catalog) { @is_as_read }
     invariant if @is_as_read {
       old @is_as_read
         and (every index in 0..low { @is_before(shows[index], cutoff) })
