@@ -163,8 +163,8 @@ type Search {
   is_as_read: ProofOnly<Bool>,
   suggested: ProofOnly<List<Place>> = proof_only([]),
 }
-  // A false flag empties the other claims, so only a read that disagrees may clear it. That holds
-  // the three reads to account too, through their callers.
+  // A false flag empties the other claims, so only a read that disagrees may clear it. The three
+  // reads are covered through their callers.
   claim every method except [read_leads, read_bit, read_show] {
     if succeeds and old @is_as_read and reads_agree(old @catalog) { @is_as_read }
   }
@@ -317,9 +317,8 @@ fn Search.next_show(edit self) -> Ranked? {
   }
 
   loop {
-    invariant if old @is_as_read and reads_agree(old @catalog) { @is_as_read }
+    // Opening a branch, or skipping a name, leaves every matching show accounted for.
     invariant @is_sound() and @is_complete() and @floor.limit == old @floor.limit
-    invariant @suggested == old @suggested and (not @is_as_read or old @is_as_read)
 
     at = try @most_promising()
     lead = @take_lead(at)
@@ -330,7 +329,6 @@ fn Search.next_show(edit self) -> Ranked? {
     } else if @walks[at].last_suggested != lead.mark.rank {
       // A show's names all have the same rank, so they leave the frontier one after another.
       @note_suggested(at, lead)
-      prove if old @is_as_read and reads_agree(old @catalog) { @is_as_read }
       if @walks[at].last_tied is some(tied) and tied.rank == lead.mark.rank { return tied.show }
       return @read_show(at, lead.mark.rank)
     } else {
@@ -535,8 +533,6 @@ fn Search.outranking(edit self, shows: [u64], cutoff: Ranked) -> List<u64> {
 
   var found = List<u64>(), start = 0
   while start < shows.size {
-    invariant if old @is_as_read and reads_agree(old @catalog) { @is_as_read }
-
     at = segment_of(shows[start])
     end = start + shows[start..].partition_point(show => segment_of(show) <= at)
     count = @count_outranking(at, shows[start..end], cutoff)

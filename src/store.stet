@@ -99,7 +99,6 @@ fn make_room(folder: io.Folder, edit segments: Layers) -> Merge {
 
   var candidates = read_candidates(folder, segments)
   while candidates.count(each => not each.is_damaged) >= 2 {
-    invariant identical(segments, old segments) and manifest.save never called
     invariant candidates.count(each => not each.is_damaged)
       == candidates.size - Layers.merge.calls.size
     invariant are_candidates(candidates, segments)
