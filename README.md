@@ -122,9 +122,9 @@ part of the claims, as in `reads_agree`, and nothing proves that real files meet
   (`Layers.merge`), whichever segments it's given. That stops where the bits do, and goes by ids.
   That a copied show has the same names and score is only tested.
 - **Passing over damage** leaves the segments and their bits as they were, so the merge that follows
-  is like any other. `add` only passes over a segment that it has failed to copy. It merges at least
-  two, and says that there's no room only when fewer are left (`store.make_room`). Its warnings are
-  only tested.
+  is like any other. `add` leaves out a more wasteful segment only if it has failed to copy it. It
+  merges at least two, and says that there's no room only after a try for every segment but one
+  (`store.make_room`). Its warnings, and which damage may still stop it, are only tested.
 - **The ranking** puts higher scores first, then titles' search keys in order, and any set of shows
   has just one order. A segment's sort agrees with it (`Changes.settle`), given that no key has a
   zero byte and that the range of scores was noted right. Only tested are those two, that a record
@@ -138,8 +138,8 @@ part of the claims, as in `reads_agree`, and nothing proves that real files meet
   listing, and their lock is given a second at most. Saving the counts and reading them back is only
   tested.
 - **A cut-off batch.** `add` doesn't open the store if a line failed to parse or, with `--whole`,
-  until it has read an end line. That no part of a line passes for the end line, and that only blank
-  lines follow it, are only tested.
+  until it has read an end line. Only tested are reading that option, that no part of a line passes
+  for the end line, and that only blank lines may follow it.
 - A batch, a merge or a conversion saves each new segment before the manifest that lists it.
 - A segment is removed only after a manifest without it has been saved.
 - A command opens the store's folder once, and reaches the store's files only through that.
