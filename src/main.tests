@@ -449,9 +449,10 @@ test "a damaged segment is merged without being read, once all of it is replaced
   })
 }
 
+// Just 8 segments are left sound, so the same ones are merged whatever waste a search has added.
 fn with_damaged_full_store(scene: fn()) {
   with_full_store(() => {
-    damage_record(3)
+    for number in 9..=16 { damage_record(number) }
     scene()
   })
 }
