@@ -18,20 +18,36 @@ None.
    one.
 9. With `--whole`, a batch that's cut off at any byte before its end line is complete changes
    nothing.
+10. Every show that matches what I typed without `--words` also matches it with `--words`.
+11. With `--words`, I get exactly the highest-scoring current shows that match, each once, and never
+    through a withdrawn show or a replaced name. Rules 4 to 8 cover these searches too.
 
 ## Other rules
-- A prefix matches only at the start of a name, so "bad" doesn't find "Breaking Bad". A batch can
-  list "Bad" as an alternate name.
-- A tie is settled by the show's title, even if it was an alternate name that matched.
+- Without `--words`, a prefix matches only at the start of a name, so "bad" doesn't find "Breaking
+  Bad".
+- With `--words`, the typed words are joined, with nothing between them. A title or an alternate
+  matches if its words, joined from some starting word onward, begin with that. Typed text with no
+  word in it matches as it does without `--words`.
+- A word is a run of letters and numbers of any script, with the combining marks that follow them,
+  once case, accents and curly quotes have been treated as usual and apostrophes have been dropped.
+  An apostrophe is whatever matches ' without `--words`, so ´ and \` separate words.
+- Any of a name's first 16 words may start a match, which may run on past them. "a", "an", "and",
+  "in", "of", "on" and "the" count toward the 16, but start a match only as the first word.
+- A name with "&" is also read with each "&" as the word "and", even inside "AT&T". Each reading
+  counts its own 16 words. A typed "&" only separates words, so "law & order" doesn't find "Law and
+  Order".
+- A tie is settled by the show's title, even if it was an alternate name or a later word that
+  matched.
 - A batch can't change only a score. A newer entry replaces the whole show, names included.
 - Wasted effort is one unit for each replaced show that a search has to get past, which is each
-  matching one that outranks its last suggestion, or all of them if it runs out of shows.
+  matching one that outranks its last suggestion, or all of them if it runs out of shows. Searches
+  with and without `--words` add to the same counts.
 - A score is a whole number that fits in 64 bits, and may be negative.
 - Alphabetical order ignores case and accents, and otherwise goes by Unicode code point. Shows that
   still tie go by their titles' exact spelling, and then by id.
-- Spaces and punctuation have to match as typed, except that curly quotes, dashes, no-break spaces
-  and full-width forms match their plain ones. ß matches ss, and æ matches ae. An empty prefix
-  matches every show, and so does one that's only an accent.
+- Without `--words`, spaces and punctuation have to match as typed, except that curly quotes,
+  dashes, no-break spaces and full-width forms match their plain ones. Either way, ß matches ss, and
+  æ matches ae. An empty prefix matches every show, and so does one that's only an accent.
 - Ids are compared exactly. No id, title or alternate may be blank or have a control character.
 - A batch may have blank lines, but any other bad line or unknown field refuses all of it.
 - The end line may have any JSON spacing, and isn't counted as a change. `end` with another value or
@@ -65,5 +81,9 @@ None.
   builds from then report a store as damaged once a later one has changed it.
 - A store in the first format is converted by its first `add` or `merge`, which needs room for both
   copies. Its segments keep their numbers and their waste. Earlier builds then report it as damaged.
-- A build whose search keys differ, even through its toolchain, must answer older stores rightly or
-  refuse them.
+- While a store has a segment from a build without `--words`, even an empty one, every `--words`
+  search exits with 1 and counts no waste. That includes one with no word in it, and comes before
+  any damage to a segment is noticed. Those builds report a store as damaged once this one has
+  changed it, and their segments can't stand in for this one's.
+- A build whose search keys or words differ, even through its toolchain, must answer older stores
+  rightly or refuse them.
