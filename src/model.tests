@@ -40,12 +40,45 @@ fn key(name: Str) -> Text {
       'á' | 'Á' | 'ä' => plain.add("a")
       'Ω' | 'ώ' => plain.add("ω")
       'Я' => plain.add("я")
+      '’' => plain.add("'")
       '\u{301}' => {}
       else => plain.push_char(character.lower_ascii())
     }
   }
 
   plain
+}
+
+// This too only knows the characters that the tests use.
+fn words_of(text: Str) -> List<Text> {
+  var spaced = key(text).replace("'", "")
+  for separator in ["_", "-", "&", "¿"] { spaced = spaced.replace(separator, " ") }
+  spaced.words().filter_map(run => {
+    var word = run
+    while word.strip_prefix(vowel_sign) is some(rest) { word = rest }
+    if word.is_empty() { none } else { copy word }
+  })
+}
+
+// A combining mark that isn't an accent.
+const vowel_sign = "\u{93e}"
+
+const small_words: List<Text> = ["a", "an", "and", "in", "of", "on", "the"]
+
+pub fn has_a_word(text: Str) -> Bool { not words_of(text).is_empty() }
+
+pub fn matches_by_words(name: Str, typed: Str) -> Bool {
+  joined = words_of(typed).join("")
+  if joined.is_empty() { return key(name).starts_with(key(typed)) }
+
+  for words in [words_of(name), words_of(name.replace("&", " and "))] {
+    for at, word in words {
+      may_start = at == 0 or (at < 16 and not small_words.has(word))
+      if may_start and words[at..].join("").starts_with(joined) { return true }
+    }
+  }
+
+  false
 }
 
 // Returns the segment whose change to an id a merge carries over, given what each says about that
@@ -104,6 +137,27 @@ pub const mixed_letters: List<Text> = [
   "Я",
   "я",
   "日",
+]
+
+pub const word_pieces: List<Text> = [
+  "a",
+  "Á",
+  "b",
+  "B ",
+  " b",
+  "n",
+  "d",
+  "日",
+  "1",
+  vowel_sign,
+  " ",
+  "-",
+  "¿",
+  "&",
+  "'",
+  "’",
+  " the ",
+  " And",
 ]
 
 pub fn random_name(edit rng: random.Rng, letters: [Text], longest: Size = 6) -> Text {
