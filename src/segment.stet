@@ -4,6 +4,7 @@
 // 2. The offsets of those blocks, in pages, each of which also has where its last block ends.
 // 3. The index of ids.
 // 4. The prefix tree of names, with the root last.
+// 5. The prefix tree of their words (see words.stet), likewise.
 import io
 import ./blocks { Contents, Reader, Stream, Window }
 import ./changes { Changes, Settled }
@@ -14,6 +15,7 @@ import ./packed
 import ./records
 import ./replaced { Ranks }
 import ./shows { Id, Mention, Ranked, Show }
+import ./words
 
 part proofs/segment
 
@@ -31,10 +33,14 @@ pub data Summary {
   shows_end: Size,
   names_root: Size,
   ids_root: Size,
-  replaced: Size = 0,          // How many of its changes newer batches have replaced.
-  is_converted: Bool = false,  // It was made from the legacy segment with the same number.
-  fingerprint: u32 = 0,        // Earlier builds gave a segment none.
+  replaced: Size = 0,           // How many of its changes newer batches have replaced.
+  is_converted: Bool = false,   // It was made from the legacy segment with the same number.
+  fingerprint: u32 = 0,         // Earlier builds gave a segment none.
+  word_tree: WordTree? = none,  // Builds without `--words` wrote none.
 }
+
+// The offsets of its first block and of its last.
+pub data WordTree { start: Size, root: Size }
 
 // A converted segment needs another name, since it's saved while its original is still listed.
 pub fn file_name(number: Int, is_converted: Bool) -> Text {
@@ -59,8 +65,8 @@ pub fn save(folder: io.Folder, name: Str, number: Size, take changes: Settled) -
 }
 
 fn write(edit stream: Stream, number: Size, take settled: Settled) -> Summary {
-  var changes = settled, tree = names.Builder()
-  offsets = write_records(edit stream, edit changes, edit tree)
+  var changes = settled, name_tree = names.Builder(), word_tree = names.Builder()
+  offsets = write_records(edit stream, edit changes, edit name_tree, edit word_tree)
   shows_end = stream.size()
   for first in 0..offsets.size - 1 by offsets_per_page {
     page = offsets[first..].first_items(offsets_per_page + 1)
@@ -70,24 +76,39 @@ fn write(edit stream: Stream, number: Size, take settled: Settled) -> Summary {
   ids_root = ids.write(edit stream, changes.size(), index => changes.id(index))
   (shows, withdrawals) = (changes.shows, changes.withdrawals)
 
-  // The tree can use this memory.
+  // The trees can use this memory.
   _ = take changes
-  names_root = tree.write(edit stream)
-  Summary { number, size: stream.size(), shows, withdrawals, shows_end, names_root, ids_root }
+  names_root = name_tree.write(edit stream)
+  words_start = stream.size()
+  words_root = word_tree.write(edit stream)
+  Summary {
+    number,
+    size: stream.size(),
+    shows,
+    withdrawals,
+    shows_end,
+    names_root,
+    ids_root,
+    word_tree: WordTree { start: words_start, root: words_root },
+  }
 }
 
-// Adds each name to the tree on the way, and returns the offsets of the blocks, and then their end.
+// Adds each name to the trees on the way, and returns the offsets of the blocks and then their end.
 fn write_records(
   edit stream: Stream,
   edit changes: Settled,
-  edit tree: names.Builder,
+  edit name_tree: names.Builder,
+  edit word_tree: names.Builder,
 ) -> List<Size> {
   var offsets = List<Size>()
   for first in 0..changes.size() by records_per_block {
     offsets.push(stream.add_with((edit out) => {
       for rank in first..min(first + records_per_block, changes.size()) {
         out.extend(changes.visit(rank, (buffer, key, score) => {
-          tree.add(buffer[key.start..], key.size, Mark { score, rank: u32(rank) })
+          mark = Mark { score, rank: u32(rank) }
+          name_tree.add(buffer[key.start..], key.size, mark)
+          text = buffer[key.start..][..key.size].utf8() else panic("keys are whole characters")
+          words.add_name(edit word_tree, text.lower_ascii(), mark)
         }))
       }
     }))
@@ -97,20 +118,36 @@ fn write_records(
   offsets
 }
 
-// An open segment, which reads only the blocks that it's asked about.
-pub type Segment { pub readonly summary: Summary, file: Reader }
+pub type Tree = of_names | of_words
 
-pub fn Segment.open(folder: io.Folder, summary: Summary) -> Segment {
-  segment = Segment.open_any_size(folder, summary)
+fn Summary.root(self, tree: Tree) -> Node {
+  (offset, end) = match tree {
+    :of_names => (@names_root, @word_tree?.start else @size)
+    :of_words => (@word_tree?.root else panic("a store without words is refused"), @size)
+  }
+
+  Node { offset, size: max(end - offset, 0) }
+}
+
+// An open segment, which reads only the blocks that it's asked about. `root` is that of the tree
+// that it was opened to search.
+pub type Segment { pub readonly summary: Summary, file: Reader, root: Node }
+
+pub fn Segment.open(folder: io.Folder, summary: Summary, tree: Tree = :of_names) -> Segment {
+  segment = Segment.open_any_size(folder, summary, tree)
   segment.check_size()
   segment
 }
 
 // A file that's been cut short or added to may still have the ids that a batch needs. But where
 // there's no fingerprint, only its size shows that it isn't another store's.
-pub fn Segment.open_any_size(folder: io.Folder, summary: Summary) -> Segment {
+pub fn Segment.open_any_size(
+  folder: io.Folder,
+  summary: Summary,
+  tree: Tree = :of_names,
+) -> Segment {
   file = Reader.open(folder, summary.file_name(), summary.number, summary.fingerprint)
-  segment = Segment { summary, file }
+  segment = Segment { summary, file, root: summary.root(tree) }
   if summary.fingerprint == 0 { segment.check_size() }
   segment
 }
@@ -119,7 +156,8 @@ pub fn Segment.check_size(self) {
   if @file.size != @summary.size { fail @file.damaged() }
 }
 
-// For proofs, what a segment's file holds: its blocks, its tree's names, and its shows by rank.
+// For proofs, what a segment's file holds: its blocks, the names in the tree that's searched, and
+// its shows by rank.
 pub spec data Stored { contents: Contents, names: List<Item>, shows: List<Ranked> }
 
 pub spec fn Stored.has_mark(self, mark: Mark) -> Bool {
@@ -135,7 +173,7 @@ pub spec fn Stored.is_ranked(self) -> Bool {
 pub spec fn Segment.is_sealed_as(self, stored: Stored) -> Bool {
   stored.shows.size == @summary.shows
     and stored.is_ranked()
-    and names.is_tree_of(stored.contents, @summary.names_root, stored.names)
+    and names.is_tree_of(stored.contents, @root.offset, stored.names)
     and every name in stored.names { stored.has_mark(name.lead.mark) }
 }
 
@@ -234,9 +272,8 @@ pub fn Segment.find_leads(
     return
   }
 
-  root = Node { offset: @summary.names_root, size: max(@summary.size - @summary.names_root, 0) }
   rest = if branch is none { key } else { [] }
-  names.find(@file, edit window, branch?.node else root, rest, lowest, edit leads)
+  names.find(@file, edit window, branch?.node else @root, rest, lowest, edit leads)
   if leads.any(lead => lead.mark.rank >= @summary.shows) { fail @file.damaged() }
   prove every stored: Stored {
     if @is_sealed_as(stored)
@@ -245,7 +282,7 @@ pub fn Segment.find_leads(
       stored.are_leads(key, branch, lowest, leads)
     }
   } by {
-    tree_has_leads(stored, root.offset, key, branch, lowest, leads)
+    tree_has_leads(stored, @root.offset, key, branch, lowest, leads)
   }
 }
 

@@ -45,6 +45,24 @@ test "a name leads to its show" {
   expect found == [Lead { mark: Mark { score: 1, rank: 1 } }] and segment.show(1).title == "Alf"
 }
 
+test "a word of any name leads to its show, but only in the tree of words" {
+  summary = sealed([put("a", "Alf", 1, ["Älien LIFE-Form"]), put("b", "Real Life", 2)]).summary
+  var window = Window(), found = List<Lead>()
+  Segment.open(here(), summary, :of_words).find_leads(edit window, "life", none, 0, edit found)
+  expect found.map(lead => lead.mark) == [Mark { score: 2, rank: 0 }, Mark { score: 1, rank: 1 }]
+
+  Segment.open(here(), summary, :of_names).find_leads(edit window, "life", none, 0, edit found)
+  expect found.is_empty()
+}
+
+test "reading a tree's root takes in nothing else" {
+  summary = sealed(List.filled_by(500, n => put("{n}", "Show {n}", n))).summary
+  segment = Segment.open(here(), summary, each(Tree.all))
+  var window = Window()
+  expect segment.root.size
+    == blocks.header_size + window.block(segment.file, segment.root.offset, 0).size
+}
+
 test "a name's mark has its show's exact score" {
   score = each(Int.min_value(), -1, 1 << 41, Int.max_value())
   var window = Window(), found = List<Lead>()
