@@ -67,6 +67,7 @@ const default_limit = 10
 
 data Suggest {
   limit: Count = default_limit,  // how many shows to print
+  by_words: Bool,                // match from any word of a name, and ignore punctuation
 }
 
 data Merge {
@@ -77,7 +78,7 @@ type Count = Int where it >= 1
 
 Command is cli.Cli
 Add is cli.Cli { needs_end_line as "--whole" }
-Suggest is cli.Cli { limit as "-n --limit" }
+Suggest is cli.Cli { limit as "-n --limit", by_words as "--words" }
 Merge is cli.Cli { count as "-n --count" }
 
 data BadBatch { line_number: Int, reason: Text }
@@ -134,14 +135,14 @@ fn add(path: Path, file: cli.File?, options: Add) {
   Console.print("sealed {describe(added.sealed)}")
 }
 
-fn suggest(folder: io.Folder, prefix: Str, limit: Count) {
+fn suggest(folder: io.Folder, prefix: Str, options: Suggest) {
   claim before waste.record(_, amounts) {
     last store.suggest returned found and identical(amounts, found.waste)
   }
 
   claim if succeeds { waste.record.calls.size == 1 }
 
-  outcome = store.suggest(folder, prefix, limit)
+  outcome = store.suggest(folder, prefix, options.limit, options.by_words)
   io.write_stdout(outcome.shows.map(show => "{show.score}\t{show.id}\t{show.title}\n").join(""))
 
   // The suggestions are right whether or not this works, as it won't on a read-only store.
@@ -176,13 +177,14 @@ fn run() {
   words = Env.args()
   if usual_words.search(words.map(word => word[..])) is some(search) {
     folder = store.open("{words[search.store]}")
-    return suggest(folder, words[search.prefix], search.limit else default_limit)
+    options = Suggest { limit: search.limit else default_limit, by_words: search.by_words }
+    return suggest(folder, words[search.prefix], options)
   }
 
   match cli.read<Command>("titles") {
     :create(folder) => store.create(folder.path())
     :add(folder, file, options) => add(folder.path(), file, options)
-    :suggest(folder, prefix, options) => suggest(store.open(folder.path()), prefix, options.limit)
+    :suggest(folder, prefix, options) => suggest(store.open(folder.path()), prefix, options)
     :merge(folder, options) => merge(store.open(folder.path()), options.count)
     :segments(folder) => list_segments(store.open(folder.path()))
   }

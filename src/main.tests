@@ -997,3 +997,134 @@ test "segments without fingerprints are searched, added to and merged" with scen
     }
   })
 }
+
+fn add_batch(changes: [Change]) -> Text {
+  output_of("add tv", input: changes.map(batch_line).join("\n"))
+}
+
+test "with --words, a show is found by any word of its current names" with scenarios {
+  with_store([], () => {
+    expect output_of("suggest tv o --words") == ""
+    expect add_batch([
+      put("got", "Game of Thrones", 99),
+      put("bb", "Breaking Bad", 95),
+      put("off", "The Office", 90),
+      put("ga", "Grey’s Anatomy", 85),
+      put("sin", "Sinbad", 80),
+      put("oz", "Oz", 70),
+      put("lo", "Law & Order", 70),
+      put("obx", "Outer Banks", 70),
+      put("mh", "Money Heist", 65, ["La casa de papel"]),
+      put("bs", "Bad Sisters", 60),
+      put("tbb", "Star Wars: The Bad Batch", 60, ["The Bad Batch"]),
+      put("mash", "M*A*S*H", 50),
+      put("sara", "Who Killed Sara?", 40, ["¿Quién mató a Sara?"]),
+      put("sm", "Spider-Man", 30),
+    ]) == "sealed segment 1: 14 shows, 0 withdrawals\n"
+
+    expect output_of("suggest tv o --words")
+      == "90\toff\tThe Office\n70\tlo\tLaw & Order\n70\tobx\tOuter Banks\n70\toz\tOz\n"
+    expect output_of("suggest tv --words -n 5 -- -s").lines() == [
+      "80\tsin\tSinbad",
+      "60\tbs\tBad Sisters",
+      "60\ttbb\tStar Wars: The Bad Batch",
+      "50\tmash\tM*A*S*H",
+      "40\tsara\tWho Killed Sara?",
+    ]
+    expect output_of("suggest tv 'LAW ANDO' --words") == "70\tlo\tLaw & Order\n"
+    expect output_of("suggest tv papel --limit=1 --words") == "65\tmh\tMoney Heist\n"
+    expect output_of("suggest tv 'heist la' --words") == ""
+
+    expect add_batch([
+      :withdraw("bb"),
+      put("bs", "Sisters", 60),
+      put("tbb", "Star Wars: The Bad Batch", 20, ["The Bad Batch"]),
+      put("be", "Bad Education", 10),
+    ]) == "sealed segment 2: 3 shows, 1 withdrawal\n"
+
+    expect output_of("suggest tv bad --words")
+      == "20\ttbb\tStar Wars: The Bad Batch\n10\tbe\tBad Education\n"
+    expect waste_by_segment() == "1:3 2:0"
+    expect output_of("suggest tv bad") == "10\tbe\tBad Education\n"
+    expect waste_by_segment() == "1:4 2:0"
+  })
+}
+
+test "typed text with no word in it matches as it does without --words" with scenarios {
+  with_store([], () => {
+    _ = add_batch([put("a", "¿Quién?", 3), put("b", "Y ¿qué?", 2), put("c", "&?", 1)])
+    expect output_of("suggest tv ¿ --words") == "3\ta\t¿Quién?\n"
+    for typed in ["", "\u{301}", "&", "?", " "] {
+      expect output_of("suggest tv '{typed}' --words") == output_of("suggest tv '{typed}'")
+    }
+  })
+}
+
+// What the last build without `--words` wrote for Stranger Things and Breaking Bad.
+const files_without_words: List<(Text, Text)> = [
+  (
+    "000001.segment",
+    "KQAAAAAAAABf9JXeAnN0vgEBHlN0cmFuZ2VyIFRoaW5ncwJiYrQBARhCcmVha2luZyBCYWQQAAAA"
+      + "AAAAAHdinksAAAAAAAAAADUAAAAAAAAADQAAAAAAAACj1EqiAmJiAQAAAHN0AAAAAAQAAAAAAAAA"
+      + "jgz3tAJzdFErAAAAAAAAADhrlLoWc3RyYW5nZXIgdGhpbmdzAAAAAAC+ARNicmVha2luZyBiYWQA"
+      + "AQAAALQB",
+  ),
+  (
+    "manifest",
+    "LgAAAAAAAABKcJsDgu6BEPihCiYCADN2a3SJVJMdoMXRtOv8+vf+GHoYNQECAAAYagAYsRt3g8X2" + "AA==",
+  ),
+]
+
+fn with_store_without_words(scene: fn()) {
+  with_store([], () => {
+    write_files(files_without_words)
+    scene()
+  })
+}
+
+// Checks that no search by words changes a file, such as the counts of waste, until a merge.
+fn check_refused_until_merged() {
+  before = files_of_store()
+  for typed in ["s", "", "¿", "zz"] {
+    expect run_command("suggest tv '{typed}' --words")
+      == failure(1, "merge all the segments before using --words")
+  }
+
+  expect files_of_store() == before
+  plain = output_of("suggest tv s")
+  _ = output_of("merge tv -n 16")
+  expect plain != "" and output_of("suggest tv s") == plain
+  expect output_of("suggest tv s --words") == plain
+}
+
+test "an earlier build's store refuses --words until it's merged" with scenarios {
+  match each(0..3) {
+    0 => with_legacy_store(() => check_refused_until_merged())
+    1 => with_store_without_fingerprints(() => check_refused_until_merged())
+    else => with_store_without_words(() => check_refused_until_merged())
+  }
+}
+
+test "one earlier segment is enough to refuse --words, even if it's all replaced" with scenarios {
+  with_store_without_words(() => {
+    _ = add_batch([put("st", "S", 1)])
+    _ = add_batch([:withdraw("bb")])
+    expect output_of("merge tv").starts_with("merged 2, 3 ")
+    check_refused_until_merged()
+  })
+}
+
+test "--words is refused before an earlier segment is found to be damaged" with scenarios {
+  with_store_without_words(() => {
+    write_file("tv/000001.segment", "")
+    expect run_command("suggest tv s --words").exit_code == 1
+    expect run_command("merge tv -n 16") == failure(4, "tv/000001.segment is damaged")
+  })
+}
+
+test "a conversion makes a legacy store ready for --words" with scenarios {
+  with_legacy_store(() => {
+    _ = add_batch([])
+    expect output_of("suggest tv thi --words") == "40\tst\tStranger Things\n"
+  })
+}

@@ -1,4 +1,4 @@
-// SPEC.md's rule for suggestions, written in the slow and obvious way.
+// The rules for suggestions in SPEC.md and NOTES.md, written in the slow and obvious way.
 import random
 import ./shows { Change, Mention, Show }
 
@@ -18,9 +18,14 @@ pub fn Model.apply(edit self, batch: [Change]) {
   }
 }
 
-pub fn Model.suggest(self, prefix: Str, limit: Size) -> List<Show> {
+pub fn Model.suggest(self, prefix: Str, limit: Size, by_words: Bool = false) -> List<Show> {
   typed = key(prefix)
   var matching = @current.filter(show => {
+    if by_words {
+      return matches_by_words(show.title, prefix)
+        or show.alternates.any(name => matches_by_words(name, prefix))
+    }
+
     key(show.title).starts_with(typed) or show.alternates.any(name => key(name).starts_with(typed))
   })
 

@@ -7,7 +7,7 @@ import ./floor { Floor, Place }
 import ./items { Lead, Mark }
 import ./replaced
 import ./segment { Segment, Stored }
-import ./shows { Ranked, Show, search_key }
+import ./shows { Ranked, Show }
 
 part proofs/search, proofs/waste
 
@@ -16,17 +16,16 @@ pub data Outcome {
   waste: Map<Size, Size>,  // By segment number, the replaced shows that were reached and discarded.
 }
 
-// The segments have to be those that the manifest lists.
+// The segments have to be those that the manifest lists, opened for the tree that the key is for.
 pub fn suggest(
   listing: manifest.Opened,
   take window: Window,
   segments: [Segment],
-  prefix: Str,
+  key: Str,
   limit: Int,
 ) -> Outcome {
   require limit >= 1
 
-  key = search_key(prefix)
   var search = Search(listing, window, segments, key, limit, proof_only(nothing_known()))
   search.run()
 }

@@ -14,12 +14,15 @@ import ./legacy/segment as legacy
 import ./manifest { Manifest }
 import ./merging { DamagedSource, was_found_damaged }
 import ./search { Outcome }
-import ./segment { Segment, Summary }
+import ./segment { Segment, Summary, Tree }
+import ./shows { search_key }
 import ./waste
+import ./words { Words }
 
 pub table Refusal | message: Str {
   not_a_store     | "there's no store here"
   not_empty       | "a store can only be created in an empty folder"
+  needs_merge     | "merge all the segments before using --words"
 }
 
 pub fn open(path: Path) -> io.Folder {
@@ -230,11 +233,11 @@ fn remove_segment(folder: io.Folder, name: Str) { folder.remove(name) }
 pub fn summaries(folder: io.Folder) -> List<Summary> { read_manifest(folder).segments }
 
 // Once the segments are open, they stay readable even if a merge removes them.
-pub fn suggest(folder: io.Folder, prefix: Str, limit: Int) -> Outcome {
+pub fn suggest(folder: io.Folder, prefix: Str, limit: Int, by_words: Bool = false) -> Outcome {
   loop {
     var window = Window()
     opened = open_manifest(folder, edit window)
-    return search_listed(folder, opened, window, prefix, limit) catch io.Error(e) {
+    return search_listed(folder, opened, window, prefix, limit, by_words) catch io.Error(e) {
       // A merge may have removed a segment since the manifest was read.
       if read_manifest(folder) == opened.manifest { fail e }
       continue
@@ -248,13 +251,27 @@ fn search_listed(
   take window: Window,
   prefix: Str,
   limit: Int,
+  by_words: Bool,
 ) -> Outcome {
   listed = opened.manifest.segments
+  if by_words and listed.any(summary => summary.word_tree is none) { fail Refusal.needs_merge }
+
   if opened.manifest.is_legacy {
     var segments = listed.map(summary => legacy.Segment.open(folder, summary))
     return legacy_search.suggest(edit segments, prefix, limit)
   }
 
-  segments = listed.map(summary => Segment.open(folder, summary))
-  search.suggest(opened, window, segments, prefix, limit)
+  (tree, key) = look_for(search_key(prefix), by_words)
+  segments = listed.map(summary => Segment.open(folder, summary, tree))
+  search.suggest(opened, window, segments, key, limit)
+}
+
+// Returns which tree to search and for what, given the search key of what was typed.
+fn look_for(take typed: Text, by_words: Bool) -> (Tree, Text) {
+  if by_words {
+    joined = Words(typed).joined
+    if not joined.is_empty() { return (:of_words, joined) }
+  }
+
+  (:of_names, typed)
 }

@@ -36,3 +36,8 @@ test "a conversion of any number of segments changes no suggestion" (seed: u64) 
     expect_holds(expected)
   }
 }
+
+test "a legacy store with no segments needs no merge to be searched by words" {
+  sealing.save_store("tv", [])
+  expect suggest(open("tv"), "a", 1, by_words: true).shows.is_empty()
+}

@@ -2,12 +2,13 @@
 // as a whole search. Every other command line is left to std/cli.
 
 // `store` and `prefix` are indexes of words.
-pub data Search { store: Size, prefix: Size, limit: Int? }
+pub data Search { store: Size, prefix: Size, limit: Int?, by_words: Bool = false }
 
 pub fn search(words: [Str]) -> Search? {
   if words.first() != "suggest" { return none }
 
-  var operands = List<Size>(), limit: Int? = none, has_options = true, at: Size = 1
+  var operands = List<Size>(), limit: Int? = none, by_words = false
+  var has_options = true, at: Size = 1
   while words.get(at) is some(word) {
     if not has_options or not word.starts_with("-") {
       operands.push(at)
@@ -18,6 +19,8 @@ pub fn search(words: [Str]) -> Search? {
       count = try (try words.get(at)).parse_digits(10)
       if count == 0 { return none }
       limit = count
+    } else if word == "--words" {
+      by_words = true
     } else {
       return none
     }
@@ -27,5 +30,5 @@ pub fn search(words: [Str]) -> Search? {
 
   [store, prefix] = operands[..] else return none
   if words[store].is_empty() or words[store].starts_with("-") { return none }
-  Search { store, prefix, limit }
+  Search { store, prefix, limit, by_words }
 }

@@ -2,15 +2,17 @@ import cli
 
 // The same command as main's, with text in place of the folder.
 type Command = suggest(store: Text, prefix: Text, Options) | other
-data Options { limit: Int? }
+data Options { limit: Int?, by_words: Bool }
 
 Command is cli.Cli
-Options is cli.Cli { limit as "-n --limit" }
+Options is cli.Cli { limit as "-n --limit", by_words as "--words" }
 
 test "the usual searches are recognized" {
   expect search(["suggest", "tv", ""]) == Search { store: 1, prefix: 2, limit: none }
   expect search(["suggest", "tv", "-n", "5", "--", "-n"])
     == Search { store: 1, prefix: 5, limit: 5 }
+  expect search(["suggest", "tv", "--words", "--", "--words"])
+    == Search { store: 1, prefix: 4, limit: none, by_words: true }
 }
 
 test "a wrong folder or limit is left to std/cli to refuse" {
@@ -20,7 +22,7 @@ test "a wrong folder or limit is left to std/cli to refuse" {
 
 test "whatever is recognized means the same to std/cli" {
   set_time_limit(120s)
-  choices = ["tv", "", "--", "-n", "--limit", "07", "-x", "help"]
+  choices = ["tv", "", "--", "-n", "--limit", "07", "-x", "help", "--words"]
   count = each(0..=5)
   for number in 0..choices.size.pow(count) {
     var words: List<Str> = ["suggest"]
@@ -29,7 +31,8 @@ test "whatever is recognized means the same to std/cli" {
     }
 
     found = search(words) else continue
+    options = Options { limit: found.limit, by_words: found.by_words }
     expect cli.parse<Command>("titles", words)
-      == :suggest(words[found.store], words[found.prefix], Options { limit: found.limit })
+      == :suggest(words[found.store], words[found.prefix], options)
   }
 }
