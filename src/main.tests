@@ -185,6 +185,7 @@ test "a search works on a full disk, and says that it couldn't record its waste"
 }
 
 const list_shows = "suggest tv '' -n 100"
+const word_search = "suggest tv t --words"
 
 test "the most wasteful segments are merged first, even if they're the largest" with scenarios {
   with_store(["favorites", "updates", "late", "late"], () => {
@@ -361,6 +362,10 @@ test "whichever segments are damaged, the rest make room, and no show is lost or
 
     lines = expected.suggest("", 200).map(show => "{show.score}\t{show.id}\t{show.title}\n")
     expect output_of("suggest tv '' -n 200") == lines.join("")
+
+    by_words = expected.suggest("1", 200, by_words: true)
+    expect output_of("suggest tv 1 --words -n 200")
+      == by_words.map(show => "{show.score}\t{show.id}\t{show.title}\n").join("")
   })
 }
 
@@ -587,12 +592,14 @@ test "suggestions match the model's, through any batches and merges" (seed: u64)
 
 test "whatever fails, a merge changes no suggestion" with scenarios {
   with_store(["favorites", "updates", "late"], () => {
-    check_all_or_nothing("merge tv -n 3", reads: [list_shows])
+    check_all_or_nothing("merge tv -n 3", reads: [list_shows, word_search])
   })
 }
 
 test "whatever fails, a batch is stored whole or not at all" with scenarios {
-  with_store(["favorites"], () => check_all_or_nothing("add tv updates", reads: [list_shows]))
+  with_store(["favorites"], () => {
+    check_all_or_nothing("add tv updates", reads: [list_shows, word_search])
+  })
 }
 
 test "whatever fails, a store is created or can be created again" with scenarios {
@@ -612,6 +619,14 @@ test "two commands at once act as if one ran after the other" with scenarios {
   second = each(Concurrent.all)
   with_store(["favorites", "late"], () => {
     check_concurrent(first.command, second.command, reads: [list_shows])
+  })
+}
+
+test "a search by words can run at the same time as any other command" with scenarios {
+  set_time_limit(120s)
+  other = each(Concurrent.all)
+  with_store(["favorites", "late"], () => {
+    check_concurrent(word_search, other.command, reads: [word_search])
   })
 }
 
@@ -700,9 +715,10 @@ test "a command keeps to its store, even if another takes that one's place" with
 }
 
 test "damage to any byte gives an error or the right suggestions" with scenarios {
+  set_time_limit(120s)
   with_store(["favorites", "updates"], () => {
-    // The empty prefix reads a segment's records, and any other reads its tree too.
-    search = each(list_shows, "suggest tv s")
+    // The empty prefix reads a segment's records, and any other reads one of its trees too.
+    search = each(list_shows, "suggest tv s", word_search)
     right = output_of(search)
     file = each("tv/manifest", "tv/000001.segment", "tv/000002.segment")
     intact = bytes_of(file)
@@ -751,7 +767,7 @@ test "no mix of two stores' files gives a wrong suggestion" (seed: u64) with sce
     scores[0] = (scores[0] + 1 + rng.below(59)) % 60
     make_lookalike("theirs", scores)
 
-    search = ["suggest ours s", "suggest ours ''"][rng.below(2)]
+    search = ["suggest ours s", "suggest ours ''", "suggest ours s --words"][rng.below(3)]
     right = CommandResult { stdout: output_of(search) }
     for name in ["manifest", "000001.segment", "000002.segment"] {
       (ours, theirs) = (bytes_of("ours/{name}"), bytes_of("theirs/{name}"))
@@ -1126,5 +1142,25 @@ test "a conversion makes a legacy store ready for --words" with scenarios {
   with_legacy_store(() => {
     _ = add_batch([])
     expect output_of("suggest tv thi --words") == "40\tst\tStranger Things\n"
+  })
+}
+
+test "whatever fails, a merge makes an earlier store ready or leaves it as it was" with scenarios {
+  set_time_limit(120s)
+  with_store_without_words(() => {
+    check_all_or_nothing("merge tv -n 16", reads: [list_shows, word_search])
+  })
+}
+
+test "a search by words is refused or right while its store is made ready" with scenarios {
+  set_time_limit(120s)
+  with_store_without_words(() => check_concurrent("merge tv -n 16", word_search))
+}
+
+test "an earlier build's segment can't stand in for one from the same batch" with scenarios {
+  with_store([], () => {
+    _ = add_batch([put("st", "Stranger Things", 95), put("bb", "Breaking Bad", 90)])
+    write_files(files_without_words[..1])
+    expect run_command(word_search) == failure(4, "tv/000001.segment is damaged")
   })
 }

@@ -175,3 +175,41 @@ test "spaces and punctuation have to match as typed, however long the prefix is"
   expect ids("star ") == "a d e" and ids(" star") == "c" and ids("star  trek") == ""
   expect ids("star trek:") == "d e" and ids(long + "2") == "e"
 }
+
+test "by words, suggestions match the model's and include the plain ones, in trees that branch" {
+  set_time_limit(120s)
+  scores = each(3, 40, 1_000_000)
+  var rng = random.new(u64(scores)), expected = Model()
+  batches = [1200, 400, 30].map(size => crowded_batch(edit rng, size, model.word_pieces, scores))
+  fill_store(batches)
+  for batch in batches { expected.apply(batch) }
+
+  for round in 1..=24 {
+    if round % 10 == 0 { _ = store.merge(tv(), 2) }
+    typed = model.random_name(edit rng, model.word_pieces, longest: 3)
+    matching = expected.suggest(typed, 2000, by_words: true)
+    for limit in [1, 2 + rng.below(10), 12 + rng.below(300), 2000] {
+      expect store.suggest(tv(), typed, limit, by_words: true).shows == matching.first_items(limit)
+    }
+
+    expect store.suggest(tv(), typed, 2000).shows.all(show => matching.has(show))
+  }
+}
+
+test "a replaced show is wasted once, however many of its words match" {
+  fill_store([
+    [put("a", "Big Bad & Bold", 9, ["Be Bad"]), put("b", "So Bad", 5), put("c", "Too Bad", 1)],
+    [:withdraw("a"), put("c", "Renamed", 1)],
+  ])
+
+  expect store.suggest(tv(), "b", 1, by_words: true).waste.values() == [1, 0]
+  expect store.suggest(tv(), "b", 2, by_words: true).waste.values() == [2, 0]
+}
+
+test "a search by words reads a small part of a segment, even if every show matches and ties" {
+  fill_store([List.filled_by(5000, n => put("{n}", "The {n * 7919 % 5000} Show Show", 0))])
+  reads_before = Disk.read_at_yielding.calls.size
+  expect store.suggest(tv(), "s", 3, by_words: true).shows.map(show => show.title)
+    == ["The 0 Show Show", "The 1 Show Show", "The 10 Show Show"]
+  expect 1 <= Disk.read_at_yielding.calls.size - reads_before <= 20
+}

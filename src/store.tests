@@ -34,6 +34,8 @@ test "a conversion of any number of segments changes no suggestion" (seed: u64) 
 
     expect not read_manifest(open("tv")).is_legacy
     expect_holds(expected)
+    expect suggest(open("tv"), "b", 1000, by_words: true).shows
+      == expected.suggest("b", 1000, by_words: true)
   }
 }
 
