@@ -1,10 +1,11 @@
 #!/usr/bin/env python3
 """Times a large portal's day, as TICKET.md describes it.
 
-    slow/day.py FOLDER PROGRAM...
+    slow/day.py [--words] FOLDER PROGRAM...
 
 Writes the day's batches in FOLDER, unless they're there already, and plays the day with each
-program in turn. The programs have to agree on every suggestion.
+program in turn. The programs have to agree on every suggestion. With --words, the day's searches
+are by words.
 """
 import hashlib
 import json
@@ -85,7 +86,7 @@ def write_day(folder):
         json.dump(steps, file)
 
 
-def play(folder, program):
+def play(folder, program, search_options):
     """Prints the time that each kind of command took, and returns a digest of the suggestions."""
     store = f"{folder}/store"
     shutil.rmtree(store, ignore_errors=True)
@@ -110,7 +111,7 @@ def play(folder, program):
     for name, lines, prefixes in steps:
         run("large batch" if lines > BATCH_LINES else "small batch", "add", store, f"{folder}/{name}")
         for prefix in prefixes:
-            digest.update(run("search", "suggest", store, "--", prefix))
+            digest.update(run("search", "suggest", store, *search_options, "--", prefix))
     run("last merge", "merge", store, "-n", "99")
 
     print(f"{program}: {sum(map(sum, times.values())):.2f} s in all")
@@ -124,7 +125,8 @@ def play(folder, program):
     return digest.digest()
 
 
-folder, *programs = sys.argv[1:]
+search_options = ["--words"] if sys.argv[1] == "--words" else []
+folder, *programs = sys.argv[1 + len(search_options) :]
 if not os.path.exists(f"{folder}/steps.json"):
     os.makedirs(folder, exist_ok=True)
     # In a child, since a program's peak memory starts at that of the process that runs it.
@@ -132,4 +134,4 @@ if not os.path.exists(f"{folder}/steps.json"):
         write_day(folder)
         sys.exit()
     os.wait()
-assert len({play(folder, program) for program in programs}) <= 1, "the suggestions differ"
+assert len({play(folder, program, search_options) for program in programs}) <= 1, "the suggestions differ"

@@ -24,8 +24,28 @@ def order(show):
     return (-show["score"], key(show["title"]), show["title"], show["id"])
 
 
-def matches(show, typed):
-    return any(key(name).startswith(typed) for name in [show["title"], *show["alternates"]])
+@cache
+def words_of(text):
+    text = key(text).replace("'", "")
+    categories = "".join(unicodedata.category(character)[0] for character in text)
+    return [text[found.start() : found.end()] for found in re.finditer("[LN][LNM]*", categories)]
+
+
+@cache
+def from_each_starting_word(name):
+    return [
+        "".join(words[at:])
+        for words in [words_of(name), words_of(name.replace("&", " and "))]
+        for at, word in enumerate(words[:16])
+        if at == 0 or word not in ["a", "an", "and", "in", "of", "on", "the"]
+    ]
+
+
+def matches(show, typed, by_words):
+    names = [show["title"], *show["alternates"]]
+    if by_words and (joined := "".join(words_of(typed))):
+        return any(rest.startswith(joined) for name in names for rest in from_each_starting_word(name))
+    return any(key(name).startswith(typed) for name in names)
 
 
 class Store:
@@ -71,19 +91,20 @@ class Store:
         self.current = {id: show for id, show in (self.current | last).items() if "withdraw" not in show}
         self.note_segment(sealed, [show for show in last.values() if "withdraw" not in show])
 
-    def search(self, prefix, limits):
-        typed = key(prefix)
+    def search(self, prefix, limits, by_words):
+        typed, options = key(prefix), ["--words"] * by_words
         found = [
             (order(show), number, show)
             for number, shows in self.segments.items()
             for show in shows
-            if matches(show, typed)
+            if matches(show, typed, by_words)
         ]
         ranked = sorted((show for _, _, show in found if self.is_current(show)), key=order)
         stale = [(place, number) for place, number, show in found if not self.is_current(show)]
         for limit in limits:
             lines = [f"{show['score']}\t{show['id']}\t{show['title']}" for show in ranked[:limit]]
-            assert self.run("suggest", prefix, "-n", str(limit)).splitlines() == lines, (prefix, limit)
+            printed = self.run("suggest", *options, "-n", str(limit), "--", prefix)
+            assert printed.splitlines() == lines, (prefix, limit, by_words)
             cutoff = order(ranked[limit - 1]) if limit <= len(ranked) else None
             for place, number in stale:
                 self.waste[number] += cutoff is None or place < cutoff
@@ -92,7 +113,7 @@ class Store:
         assert {int(number): int(waste) for number, waste in listed} == self.waste, prefix
 
 
-def play(seed, ids, letters, names, scores):
+def play(seed, ids, letters, names, scores, longest_name=7, ways=(False,)):
     rng, store = random.Random(seed), Store(f"store{seed}")
 
     def name(longest):
@@ -104,8 +125,8 @@ def play(seed, ids, letters, names, scores):
             return {"id": id, "withdraw": True}
         if id in store.current and rng.random() < 0.1:
             return dict(store.current[id])  # It ties in every way with the one that it replaces.
-        alternates = [name(7) for _ in range(names - 1)]
-        return {"id": id, "title": name(7), "alternates": alternates, "score": rng.randrange(scores) - 2}
+        alternates = [name(longest_name) for _ in range(names - 1)]
+        return {"id": id, "title": name(longest_name), "alternates": alternates, "score": rng.randrange(scores) - 2}
 
     store.add([change() for _ in range(2 * ids)])
     for _ in range(26):
@@ -114,13 +135,17 @@ def play(seed, ids, letters, names, scores):
         else:
             store.add([change() for _ in range(rng.choice([1, 20, ids // 20, ids // 4]))])
         for prefix in [name(1), name(2), rng.choice(["", name(4)])]:
-            store.search(prefix, [rng.randint(1, most) for most in (3, 30, 300, 3000)])
+            for by_words in ways:
+                store.search(prefix, [rng.randint(1, most) for most in (3, 30, 300, 3000)], by_words)
 
 
 MIXED = ["a", "A", "á", "Ä", "a\u0301", "b", "_", "Ω", "ώ", "Я", "я", "日"]
+WORDY = ["a", "Á ", "b", " B", "n", "o", "я", "日", "1", "\u093e", ", ", "-", "¿", "&", "'", " The ", " of "]
 
 play(1, ids=2000, letters="abc", names=7, scores=10**9)
 play(2, ids=2000, letters="abc", names=7, scores=30)
 play(3, ids=2000, letters=MIXED, names=4, scores=3)
 play(4, ids=6000, letters="aAb", names=2, scores=300)
 play(5, ids=1000, letters=["a", "the long start that they share "], names=3, scores=1)
+play(6, ids=2000, letters=WORDY, names=3, scores=30, ways=(False, True))
+play(7, ids=1000, letters=WORDY, names=2, scores=10**9, longest_name=70, ways=(False, True))

@@ -39,23 +39,34 @@ def add(changes):
             catalog[change["id"]] = change
 
 
-def best(prefix, limit):
+def by_start(name, prefix):
+    return name.startswith(prefix)
+
+
+def by_words(name, prefix):
+    parts = name.split()
+    starts = (at for at, part in enumerate(parts) if at == 0 or part not in ["an", "in", "on", "the"])
+    return prefix in "".join(parts) and any("".join(parts[at:]).startswith(prefix) for at in starts)
+
+
+def best(prefix, limit, matches=by_start):
     matching = [
         show
         for show in catalog.values()
-        if any(name.lower().startswith(prefix.lower()) for name in [show["title"], *show["alternates"]])
+        if any(matches(name.lower(), prefix.lower()) for name in [show["title"], *show["alternates"]])
     ]
     matching.sort(key=lambda show: (-show["score"], show["title"].lower(), show["title"], show["id"]))
     return matching[:limit]
 
 
-def expected(prefix, limit):
-    return "".join(f"{show['score']}\t{show['id']}\t{show['title']}\n" for show in best(prefix, limit))
+def expected(prefix, limit, matches=by_start):
+    return "".join(f"{show['score']}\t{show['id']}\t{show['title']}\n" for show in best(prefix, limit, matches))
 
 
 def check_suggestions():
     for prefix in PREFIXES:
         assert run("suggest", "tv", prefix, "-n", "50") == expected(prefix, 50), prefix
+        assert run("suggest", "tv", prefix, "-n", "50", "--words") == expected(prefix, 50, by_words), prefix
 
 
 run("create", "tv")
@@ -69,10 +80,11 @@ add([{"id": show["id"], "withdraw": True} for show in favorites[1::2]])
 check_suggestions()
 
 # Searches give the same answer before, during and after a merge.
-answer = expected("t", 10)
+answer, word_answer = expected("t", 10), expected("t", 10, by_words)
 merge = subprocess.Popen([program, "merge", "tv"], stdout=subprocess.PIPE, text=True)
 while merge.poll() is None:
     assert run("suggest", "tv", "t") == answer
+    assert run("suggest", "tv", "t", "--words") == word_answer
 assert merge.returncode == 0 and merge.stdout.read().startswith("merged 1, ")
 check_suggestions()
 assert all(line.endswith("waste 0") for line in run("segments", "tv").splitlines())

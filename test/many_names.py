@@ -35,6 +35,7 @@ def check(store, alternates, fate, rival_title, rival_score):
     expected = "".join(f"{show['score']}\t{show['id']}\t{show['title']}\n" for show in shows)
     for prefix in ["", "n"]:
         assert run("suggest", store, prefix) == expected, (fate, rival, prefix)
+        assert run("suggest", store, prefix, "--words") == expected, (fate, rival, prefix)
     shutil.rmtree(store)
 
 
@@ -45,3 +46,9 @@ for alternates, fate, rival in itertools.product(
     [("Nashville", 9), ("Nightline", 9), ("Nightline", 8)],
 ):
     check("tv", alternates, fate, *rival)
+
+# A name with very many words is only held from its first 16.
+run("create", "tv")
+add("tv", id="news", title="News", score=9, alternates=[" & ".join(f"w{n}x" for n in range(NAMES))])
+assert run("suggest", "tv", "w15x w16x", "--words") == "9\tnews\tNews\n"
+assert run("suggest", "tv", "w16x", "--words") == ""
