@@ -17,7 +17,7 @@ import ./search { Outcome }
 import ./segment { Segment, Summary, Tree }
 import ./shows { search_key }
 import ./waste
-import ./words { Words }
+import ./words { Words, joined_words }
 
 pub table Refusal | message: Str {
   not_a_store     | "there's no store here"
@@ -253,6 +253,10 @@ fn search_listed(
   limit: Int,
   by_words: Bool,
 ) -> Outcome {
+  // Just the searches that would miss an earlier build's shows are refused.
+  claim (fails Refusal(_))
+    == (by_words and any summary in opened.manifest.segments { summary.word_tree is none })
+
   listed = opened.manifest.segments
   if by_words and listed.any(summary => summary.word_tree is none) { fail Refusal.needs_merge }
 
@@ -268,6 +272,12 @@ fn search_listed(
 
 // Returns which tree to search and for what, given the search key of what was typed.
 fn look_for(take typed: Text, by_words: Bool) -> (Tree, Text) {
+  claim if by_words and not joined_words(typed).is_empty() {
+    result.0 == :of_words and result.1 == joined_words(typed)
+  } else {
+    result.0 == :of_names and result.1 == typed
+  }
+
   if by_words {
     joined = Words(typed).joined
     if not joined.is_empty() { return (:of_words, joined) }
