@@ -36,7 +36,7 @@ spec fn ends_in_a_word(text: [Char]) -> Bool {
 }
 
 // Each run of letters, with the combining marks that follow them and without its apostrophes.
-pub spec fn words_in(text: [Char]) -> [List<u8>] {
+spec fn words_in(text: [Char]) -> [List<u8>] {
   claim if ends_in_a_word(text) { not result.is_empty() }
 
   last = text.last() else return []
@@ -137,8 +137,6 @@ fn add_reading(edit tree: names.Builder, key: Str, mark: Mark) {
 
     end = words.starts.get(index + 1) else words.joined.size
     proof word_is_at_its_start(all, words.joined, words.starts, index)
-    prove words.joined[start..end] == all[index]
-      and words.joined.bytes[start..] == join(all[index..])
     if index == 0 or not is_small(words.joined[start..end]) {
       tree.add(words.joined.bytes[start..], words.joined.size - start, mark)
     }

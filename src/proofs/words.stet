@@ -12,10 +12,7 @@ proof fn words_only_grow(start: [Char], text: [Char]) {
 proof fn start_has_first_words(typed: Str, key: Str) {
   claim if key.starts_with(typed) { joined_words(key).starts_with(joined_words(typed)) }
 
-  if key.starts_with(typed) {
-    utf8_chars_join(typed, key.bytes[typed.size..])
-    words_only_grow(typed.char_list(), key.char_list())
-  }
+  if key.starts_with(typed) { words_only_grow(typed.char_list(), key.char_list()) }
 }
 
 proof fn word_is_at_its_start(words: [List<u8>], joined: [u8], starts: [Size], index: Int) {
@@ -25,10 +22,6 @@ proof fn word_is_at_its_start(words: [List<u8>], joined: [u8], starts: [Size], i
   claim starts[index] <= end <= joined.size
   claim joined[starts[index]..end] == words[index]
   claim joined[starts[index]..] == join(words[index..])
-
-  prove words == words[..index] + words[index..]
-  prove words[index..] == [words[index]] + words[index + 1..]
-  prove words[..index + 1] == words[..index] + [words[index]]
 }
 
 proof fn first_word_is_a_start(words: [List<u8>], mark: Mark) {
@@ -39,6 +32,4 @@ proof fn first_word_is_a_start(words: [List<u8>], mark: Mark) {
       mark,
       16,
     )
-
-  prove words[0..] == words
 }
