@@ -13,7 +13,7 @@ pub data Manifest { segments: List<Summary>, is_legacy: Bool = true }
 pub Manifest is Bytes { is_saved = true }
 
 const file_number = 0
-const usual_list_size = 640
+const usual_list_size = 800
 
 pub fn Manifest.lists(self, name: Str) -> Bool {
   @segments.any(summary => summary.file_name() == name)
