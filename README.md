@@ -19,6 +19,7 @@ END
 {"id":"su","withdraw":true}
 END
 ./titles suggest tv s
+./titles suggest tv next --words
 ./titles segments tv
 ./titles merge tv
 ```
@@ -27,8 +28,9 @@ sealed segment 1: 3 shows, 0 withdrawals
 sealed segment 2: 1 show, 1 withdrawal
 80	tng	Star Trek: The Next Generation
 40	st	Stranger Things
-segment 1: 3 shows, 0 withdrawals, 276 bytes, waste 2
-segment 2: 1 show, 1 withdrawal, 141 bytes, waste 0
+80	tng	Star Trek: The Next Generation
+segment 1: 3 shows, 0 withdrawals, 456 bytes, waste 2
+segment 2: 1 show, 1 withdrawal, 187 bytes, waste 0
 merged 1, 2 into segment 3: 2 shows, 0 withdrawals
 ```
 
@@ -36,7 +38,7 @@ merged 1, 2 into segment 3: 2 shows, 0 withdrawals
 |-|-|
 | `create STORE` | Makes an empty store, in a new or empty folder. |
 | `add STORE [BATCH] [--whole]` | Seals a batch, from a file or standard input, as the newest segment. If the store has 16 segments, it first merges 8, passing over any that it finds damaged. |
-| `suggest STORE PREFIX [-n 10]` | Prints the score, id and title of the best shows, separated by tabs. Put `--` before a prefix that may start with `-`. |
+| `suggest STORE PREFIX [-n 10] [--words]` | Prints the score, id and title of the best shows, separated by tabs. Put `--` before a prefix that may start with `-`. |
 | `merge STORE [-n 2]` | Merges the segments that have wasted the most effort into one. A large `-n` merges them all. |
 | `segments STORE` | Lists the segments, oldest first, with the effort that each has wasted. |
 
@@ -44,13 +46,21 @@ A batch has one JSON object on each line, which replaces or withdraws the show w
 matches if its title or one of its alternates starts with the prefix, ignoring case and accents.
 NOTES.md has the exceptions.
 
+With `--words`, a match may start at any of a name's first 16 words, and spaces and punctuation are
+ignored. So "bad" finds Breaking Bad, "spiderm" finds Spider-Man, and "law and order" finds Law &
+Order. A small word such as "of" or "the" starts a match only as the name's first word.
+
+Segments from builds without `--words` can't serve it, so it's refused while a store has one. Run
+`merge STORE -n 16` to make the store ready, or if that finds damage, recover as below. Earlier
+builds can't read a store once this one has changed it.
+
 A batch may close with the end line `{"end":true}`, and `--whole` refuses one that doesn't, even if
 it's empty. Use that wherever a batch's writer could die. Without it, a batch that's cut off at the
 end of a line is stored as if it were whole.
 
-The exit code is 1 for a bad batch or a wrong folder, 2 for a wrong command line, 3 if a file can't
-be read or written, and 4 if one is damaged. It's 101 if `add`, `merge` or `segments` can't print,
-though any change has then been made.
+The exit code is 1 for a bad batch, a wrong folder or a store that isn't ready for `--words`, 2 for
+a wrong command line, 3 if a file can't be read or written, and 4 if one is damaged. It's 101 if
+`add`, `merge` or `segments` can't print, though any change has then been made.
 
 ## Recovering from damage
 If `add` warns that a segment is damaged, that segment stays in the store, and a search or a `merge`
@@ -68,12 +78,18 @@ two moves finds no store.
 - A half-typed Korean or Japanese syllable doesn't match: "하" doesn't find "한국", nor "カ" "ガンダム".
 - Case isn't ignored in Cherokee, Coptic and a few other alphabets, or for rare letters such as Ɪ
   and Ⓐ.
+- With `--words`, the small words are English, so "de" does find La casa de papel.
+- Text without spaces or punctuation is one word, so "巨人" doesn't find 進撃の巨人.
+- An apostrophe doesn't separate words, so "amica" doesn't find L'amica geniale.
+- Typed words are joined, so "the o" also finds Theodore.
 
 ## How it works
 - A **segment** (src/segment.stet) is a file of checksummed blocks that never changes. It holds its
   shows in rank order, an index of their ids, and a prefix tree of their names (src/names.stet).
   Each branch is marked with the best score below it and with that show's rank, so tied scores don't
   widen a search. Each node keeps its best names itself, so the favorites are near the root.
+- For **`--words`**, a segment has a second tree of the same kind. It holds each name once for each
+  starting word, as its words joined from there on (src/words.stet). The search is the same.
 - A **batch** looks up its ids in the older segments as it's added, and sets a bit for each change
   that it replaces (src/replacing.stet). Writers change the segments only through src/layers.stet.
 - A **search** (src/search.stet) keeps opening the best branch of any segment, and reads only those
@@ -86,10 +102,22 @@ two moves finds no store.
   `add` or `merge` converts it.
 
 ## Speed
-`slow/day.py FOLDER tmp/main` times a large portal's day, which takes about 6 s. With a million
-shows and two million names, a segment is 97 MB. Sealing or merging it takes about 0.6 s and 110 MB
-of memory, and a batch of 20,000 lines takes 25 ms. A search takes about 0.6 ms, over half of which
-is starting the program, plus under 0.1 µs for each stale name that it has to get past.
+`slow/day.py FOLDER tmp/main` times a large portal's day, which takes about 6 s. Put `--words`
+first to have it search by words. Its catalog has a million shows, two million names and 5.3 million
+starting words. These figures are from one machine:
+
+| | Before segments had words | Now |
+|-|-|-|
+| The catalog's segment | 97 MB | 171 MB |
+| Sealing it | 0.4 s, 109 MB of memory | 0.9 s, 195 MB |
+| Merging it | 0.3 s, 109 MB of memory | 0.6 s, 193 MB |
+| A batch of 20,000 lines | 14 ms | 22 ms |
+| A plain search | 0.5 ms | 0.5 ms |
+| A search with `--words` | | 0.5 ms |
+
+Over half of a search is starting the program, and each stale name that it has to get past adds under
+0.1 µs. Each starting word stores the rest of its name, so long names cost more: a million titles of
+16 words each make a segment of 912 MB, in 3.2 s and 965 MB of memory.
 
 The program uses one thread on purpose: one that can start threads takes 0.2 ms longer to start, and
 every search would pay that. Builds use the profile in src/main.counts, so take it again with
@@ -114,6 +142,15 @@ part of the claims, as in `reads_agree`, and nothing proves that real files meet
   each once (`Search.run`, in the words of src/catalog.stet). That's for segments that have such a
   tree and are in rank order, when no id has two unmarked shows. Reading a show's record or its bit,
   and making the prefix's key, are only tested. So is the search of a store in the first format.
+- **Words.** Adding a name gives the tree of words just its words joined from each starting word, in
+  both readings of "&" (`words.add_name`). `--words` looks there for the typed words joined, or
+  makes a plain search if there are none (`store.look_for`). If a name's key starts with a typed key
+  that has a word, one of those entries starts with the joined words, so `--words` doesn't lose that
+  match. The proofs of a tree, a search and its waste hold for either tree. A search is refused for
+  want of a merge just when it's by words and a listed segment has no such tree. Only tested are
+  which characters are letters, marks and apostrophes, that each name is added with its key and its
+  show's mark, that a typed key has no capitals, and that the search is given the chosen tree and
+  key.
 - **The bits** stay right through a batch, a merge and a conversion: a show is marked just when a
   newer change has replaced or withdrawn it (src/layers.stet). Only tested are that a batch's ids
   come sorted, that the index of ids finds them, that a new segment holds the changes that it was
@@ -148,7 +185,7 @@ part of the claims, as in `reads_agree`, and nothing proves that real files meet
 - That the proved parts add up to the rules in NOTES.md. Suggestions are compared with a plain model
   through drawn batches, merges and conversions, on trees that branch, on names that aren't ASCII
   and on a catalog of 200,000 shows. test/drawn.py also compares the built program's waste and
-  merges.
+  merges. All of that is done with and without `--words`.
 - That the shortcuts for usual lines, command lines and Latin names agree with the libraries that
   handle the rest.
 - That a command, or a conversion, happens whole or not at all. A kill, a power cut and a failing
