@@ -1,7 +1,12 @@
 # Notes
 
 ## Open questions
-None.
+- Should a score line for a withdrawn show do anything? The ticket has a show keep the names "that
+  it was last listed with", but rule 3 says that a withdrawn one is never seen. So the line is
+  skipped, like one for an unknown id.
+- May hourly scores ever lead to a merge of the catalog? They "mustn't rewrite" it, and a batch
+  writes only the shows that it rescores. But a full store still makes room by rule 5, and that
+  merge takes the catalog's segment if it's among the most wasteful.
 
 ## Rules that must always hold
 1. I get exactly the highest-scoring current shows that match what I typed, with ties in
@@ -21,6 +26,7 @@ None.
 10. Every show that matches what I typed without `--words` also matches it with `--words`.
 11. With `--words`, I get exactly the highest-scoring current shows that match, each once, and never
     through a withdrawn show or a replaced name. Rules 4 to 8 cover these searches too.
+12. A score line never changes a show's title or alternates, or any other show's score.
 
 ## Other rules
 - Without `--words`, a prefix matches only at the start of a name, so "bad" doesn't find "Breaking
@@ -38,7 +44,16 @@ None.
   Order".
 - A tie is settled by the show's title, even if it was an alternate name or a later word that
   matched.
-- A batch can't change only a score. A newer entry replaces the whole show, names included.
+- A listing replaces the whole show, names included. A score line acts as a listing with the names
+  that the show has at that line, so it's counted as a show and leaves waste, even if the score is
+  the same.
+- A score line for an id that's unknown or withdrawn at that line is skipped without a warning. It
+  isn't counted, doesn't undo a withdrawal in its batch, and has no effect on a later listing.
+- A score line has just `id` and `score`. Any other field makes it a bad line, even
+  `"alternates":[]`, `"title":null` or `"withdraw":false`.
+- If damage hides the names that a score line needs, or whether its show is current, `add` exits
+  with 4 before it makes room, and doesn't store the batch. A score line needs no stored names if
+  its batch also lists or withdraws that id.
 - Wasted effort is one unit for each replaced show that a search has to get past, which is each
   matching one that outranks its last suggestion, or all of them if it runs out of shows. Searches
   with and without `--words` add to the same counts.
@@ -55,7 +70,7 @@ None.
   So `add` reads on until its input is closed.
 - A bad line is reported ahead of a missing end line. Either refusal seals, merges and converts
   nothing.
-- If a batch names an id twice, the later line wins.
+- If a batch names an id twice, the later line wins, unless it's a score line that's skipped.
 - Withdrawing an unknown id is allowed, and a withdrawn show comes back if a later batch lists it.
 - Of two segments with equal waste, the smaller is merged first. A merged segment starts at zero.
 - The counts of waste are advisory, and are the exception to rule 7. If they're damaged they start
