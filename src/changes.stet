@@ -2,7 +2,7 @@
 import crc
 import ./packed
 import ./records { Head, Name }
-import ./shows { Change, Id, Mention, Ranked }
+import ./shows { Change, Id, Mention, Ranked, Show }
 import ./sorting { Keys, Piece, Run, Span, keys_at, lookahead }
 
 part proofs/changes
@@ -113,6 +113,29 @@ pub inline fn Changes.add_record(edit self, block: [u8], edit at: Int) -> Bool {
   }
 
   true
+}
+
+// Each change that has been added is at a lower position than this, and no later one will be.
+pub fn Changes.next_position(self) -> Size { @bytes.size }
+
+// Returns the position of the last change to each wanted id that has one.
+pub fn Changes.last_positions(self, is_wanted: fn([u8]) -> Bool) -> Map<List<u8>, Size> {
+  var last = Map<List<u8>, Size>()
+  for position in @shows + @withdrawals {
+    id = id_at(@bytes, Size(position))
+    if not is_wanted(id) { continue }
+    edit latest = last.get_or_insert(id, 0)
+    latest = max(latest, Size(position))
+  }
+
+  last
+}
+
+// Returns none if the change at this position is a withdrawal.
+pub fn Changes.show_at(self, position: Size) -> Show? {
+  if head_at(@bytes, position).name_count == 0 { return none }
+  var at = position + slot_size
+  records.read_show(@bytes, edit at) else panic(well_formed)
 }
 
 // Each id's last change. Shows are ranked from 0, best first, and the withdrawals follow them.

@@ -1,6 +1,7 @@
 import io
 import ./changes { Changes }
-import ./shows { Change, Show }
+import ./rescoring { Batch }
+import ./shows { Change, Line, Show }
 
 // The working folder, which needs a fake disk.
 pub fn here() -> io.Folder { io.Folder.open_to_edit(".") }
@@ -13,4 +14,14 @@ pub fn packed_changes(changes: [Change]) -> Changes {
   var packed = Changes()
   for change in changes { packed.add(change) }
   packed
+}
+
+pub fn batch_of(lines: [Line]) -> Batch {
+  var batch = Batch()
+  for line in lines { batch.add(line) }
+  batch
+}
+
+pub fn batch_of_changes(changes: [Change]) -> Batch {
+  batch_of(changes.map(change => Line.change(change)))
 }

@@ -5,8 +5,8 @@ import io
 import system
 import ./batch
 import ./blocks
-import ./changes { Changes }
 import ./layers
+import ./rescoring { Batch }
 import ./segment { Summary }
 import ./store
 import ./usual_lines
@@ -86,23 +86,23 @@ data BadBatch { line_number: Int, reason: Text }
 // Whatever was writing the batch may have died.
 data NoEndLine {}
 
-fn read_batch(file: cli.File?, needs_end_line: Bool) -> Changes {
+fn read_batch(file: cli.File?, needs_end_line: Bool) -> Batch {
   var input = io.reader_or_stdin(file?.path())
-  var changes = Changes(), usual = usual_lines.Reader(), line_number = 0
+  var lines = Batch(), usual = usual_lines.Reader(), line_number = 0
   loop {
-    progress = usual.add_lines(input.buffered(), edit changes)
+    progress = usual.add_lines(input.buffered(), edit lines.changes)
     input.skip(progress.bytes)
     line_number += progress.lines + 1
 
     // This line is unusual, or goes on past what has been read.
     line = input.read_line() else {
       if needs_end_line { fail NoEndLine {} }
-      return changes
+      return lines
     }
 
     if line.trim().is_empty() { continue }
     change = batch.parse_line(line) catch e { fail BadBatch { line_number, reason: e.reason } }
-    changes.add(change else break)
+    lines.changes.add(change else break)
   }
 
   while input.read_line() is some(line) {
@@ -112,7 +112,7 @@ fn read_batch(file: cli.File?, needs_end_line: Bool) -> Changes {
     }
   }
 
-  changes
+  lines
 }
 
 fn describe(summary: Summary) -> Text {
@@ -129,8 +129,8 @@ fn add(path: Path, file: cli.File?, options: Add) {
   }
 
   // The batch may be slow to arrive, and goes to the store that's at the path once it has.
-  changes = read_batch(file, options.needs_end_line)
-  added = store.add(store.open(path), changes)
+  lines = read_batch(file, options.needs_end_line)
+  added = store.add(store.open(path), lines)
   if added.merge is some(done) { print_merge(done) }
   Console.print("sealed {describe(added.sealed)}")
 }

@@ -1,6 +1,6 @@
 // The rules for suggestions in SPEC.md and NOTES.md, written in the slow and obvious way.
 import random
-import ./shows { Change, Mention, Show }
+import ./shows { Change, Line, Mention, Show }
 
 pub type Model { current: List<Show> = [] }
 
@@ -16,6 +16,27 @@ pub fn Model.apply(edit self, batch: [Change]) {
       :withdraw(id) => @current.retain(other => other.id != id)
     }
   }
+}
+
+// Returns how many shows and withdrawals the batch counts as.
+pub fn Model.apply_lines(edit self, batch: [Line]) -> (Size, Size) {
+  var changed = Set<Text>()
+  for line in batch {
+    match line {
+      :change(change) => {
+        @apply([change])
+        changed.add(change.id())
+      }
+      :score(id, score) => for edit show in @current {
+        if show.id != id { continue }
+        show.score = score
+        changed.add(id)
+      }
+    }
+  }
+
+  shows = @current.count(show => changed.has(show.id))
+  (shows, changed.size - shows)
 }
 
 pub fn Model.suggest(self, prefix: Str, limit: Size, by_words: Bool = false) -> List<Show> {
@@ -188,4 +209,15 @@ pub fn random_batch(edit rng: random.Rng) -> List<Change> {
   }
 
   batch
+}
+
+// Score lines, some of them for ids that are never listed, and often among other lines.
+pub fn random_lines(edit rng: random.Rng) -> List<Line> {
+  var lines = List.filled_by(rng.below(80), _ => Line.score("{rng.below(110)}", rng.below(8) - 2))
+  if rng.below(3) > 0 {
+    lines.append(random_batch(edit rng).map(change => Line.change(change)))
+  }
+
+  rng.shuffle(edit lines)
+  lines
 }

@@ -1,7 +1,7 @@
 import io
 import random
 import system { Disk, FakeDisk }
-import ./helpers { packed_changes, put }
+import ./helpers { batch_of_changes, put }
 import ./legacy/sealing { sealed }
 import ./legacy/search as plain
 import ./model { Model }
@@ -14,7 +14,7 @@ fn tv() -> io.Folder { store.open("tv") }
 
 fn fill_store(batches: [List<Change>]) {
   store.create("tv")
-  for batch in batches { _ = store.add(tv(), packed_changes(batch)) }
+  for batch in batches { _ = store.add(tv(), batch_of_changes(batch)) }
 }
 
 fn ids(prefix: Str, limit: Size = 10) -> Text {
@@ -101,7 +101,7 @@ test "suggestions match the model's, and waste matches the plain search's" (seed
       merge_expected(edit segments, done)
     } else {
       batch = model.random_batch(edit rng)
-      number = store.add(tv(), packed_changes(batch)).sealed.number
+      number = store.add(tv(), batch_of_changes(batch)).sealed.number
       changes = Map.of(batch, change => (copy change.id(), change))
       segments.push(Expected { number, changes })
       expected.apply(batch)

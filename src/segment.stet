@@ -156,6 +156,8 @@ pub fn Segment.check_size(self) {
   if @file.size != @summary.size { fail @file.damaged() }
 }
 
+pub fn Segment.damaged(self) -> blocks.Damaged { @file.damaged() }
+
 // For proofs, what a segment's file holds: its blocks, the names in the tree that's searched, and
 // its shows by rank.
 pub spec data Stored { contents: Contents, names: List<Item>, shows: List<Ranked> }

@@ -18,6 +18,9 @@ pub fn Change.id(self) -> Str {
   }
 }
 
+// A batch's line makes a change, or gives a new score to the current show with an id, if any.
+pub type Line = change(Change) | score(id: Text, score: Int)
+
 // For claims about every id.
 pub spec data Id { bytes: List<u8> }
 

@@ -7,12 +7,13 @@
 import file_trees
 import io
 import ./blocks { Window }
-import ./changes { Changes, Settled }
+import ./changes { Settled }
 import ./layers { Layers, is_newest_saved, is_saved }
 import ./legacy/search as legacy_search
 import ./legacy/segment as legacy
 import ./manifest { Manifest }
 import ./merging { DamagedSource, was_found_damaged }
+import ./rescoring { Batch }
 import ./search { Outcome }
 import ./segment { Segment, Summary, Tree }
 import ./shows { search_key }
@@ -80,10 +81,11 @@ const max_segments = 16
 
 pub data Addition { merge: Merge?, sealed: Summary }
 
-// Seals the changes as the newest segment. They're durable when this returns.
-pub fn add(folder: io.Folder, take changes: Changes) -> Addition {
+// Seals the batch as the newest segment. It's durable when this returns.
+pub fn add(folder: io.Folder, take batch: Batch) -> Addition {
   _lock = folder.lock()
   var segments = open_for_writing(folder), room_made: Merge? = none
+  changes = batch.resolve(segments.listed)
   if segments.listed.size >= max_segments { room_made = make_room(folder, edit segments) }
   Addition { merge: room_made, sealed: commit_batch(folder, segments, changes.settle()) }
 }

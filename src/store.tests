@@ -1,6 +1,6 @@
 import random
 import system { FakeDisk }
-import ./helpers { packed_changes }
+import ./helpers { batch_of_changes }
 import ./legacy/sealing
 import ./model { Model }
 
@@ -26,7 +26,7 @@ test "a conversion of any number of segments changes no suggestion" (seed: u64) 
   for adds in [adds_first, not adds_first] {
     if adds {
       batch = model.random_batch(edit rng)
-      _ = add(open("tv"), packed_changes(batch))
+      _ = add(open("tv"), batch_of_changes(batch))
       expected.apply(batch)
     } else {
       _ = merge(open("tv"), 1 + rng.below(3))

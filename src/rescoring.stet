@@ -1,0 +1,79 @@
+// Turns a batch's score lines into listings, each with the names that its show already has. So a
+// segment only ever holds whole shows, and a search or a merge needn't know about score lines.
+import ./blocks { Window }
+import ./changes { Changes }
+import ./replacing { Hit, Listed }
+import ./shows { Line, Show }
+
+// An id's last score line. The changes that came before it are those at lower positions.
+data NewScore { score: Int, position: Size }
+
+// A batch as it was read, before the store has been looked at.
+pub type Batch { pub changes: Changes, scores: Map<List<u8>, NewScore> }
+
+pub fn Batch.new() -> Batch { Batch { changes: Changes(), scores: Map() } }
+
+pub fn Batch.add(edit self, line: Line) {
+  match line {
+    :change(change) => @changes.add(change)
+    :score(id, score) => @add_score(id, score)
+  }
+}
+
+pub fn Batch.add_score(edit self, id: [u8], score: Int) {
+  @scores[id] = NewScore { score, position: @changes.next_position() }
+}
+
+// Returns the changes that the batch makes to a store with these segments, oldest first.
+pub fn Batch.resolve(take self, segments: [Listed]) -> Changes {
+  if @scores.is_empty() { return @changes }
+
+  var batch = self
+  own = batch.changes.last_positions(id => batch.scores.has(id))
+  for id, position in own {
+    if position < batch.scores[id].position and batch.changes.show_at(position) is some(show) {
+      batch.rescore(show)
+    }
+  }
+
+  var sought = batch.scores.keys()
+  sought.retain(id => not own.has(id))
+  sought.sort()
+  for listed in reverse segments {
+    if sought.is_empty() { break }
+    if not listed.replaced.is_full() { batch.rescore_from(listed, edit sought) }
+  }
+
+  batch.changes
+}
+
+// Rescores the segment's current shows that have these sorted ids. It drops every id that the
+// segment mentions, since an older one can only have stale changes to it.
+fn Batch.rescore_from(edit self, listed: Listed, edit sought: List<List<u8>>) {
+  segment = listed.segment
+  var index = segment.ids(), hits = List<Hit>()
+  segment.find_ids(edit index, sought.map(id => id[..]), (at, rank) => {
+    hits.push(Hit { index: at, rank })
+  })
+
+  // In this order, no block is read from the file twice.
+  hits.sort_by_int(hit => hit.rank)
+  var pages = Window(), window = Window()
+  for hit in hits {
+    // No id is empty, so this marks it to be dropped.
+    id = replace(edit sought[hit.index], [])
+    if hit.rank >= segment.summary.shows or listed.replaced.has(hit.rank) { continue }
+
+    show = segment.show_at(edit pages, edit window, u32(hit.rank))
+    if show.id.bytes != id { fail segment.damaged() }
+    @rescore(show)
+  }
+
+  sought.retain(id => not id.is_empty())
+}
+
+// Lists the show again, with the score of its score line.
+fn Batch.rescore(edit self, take show: Show) {
+  score = @scores[show.id.bytes].score
+  @changes.add(:put(Show { ..show, score }))
+}
