@@ -101,8 +101,8 @@ fn read_batch(file: cli.File?, needs_end_line: Bool) -> Batch {
     }
 
     if line.trim().is_empty() { continue }
-    change = batch.parse_line(line) catch e { fail BadBatch { line_number, reason: e.reason } }
-    lines.changes.add(change else break)
+    parsed = batch.parse_line(line) catch e { fail BadBatch { line_number, reason: e.reason } }
+    lines.add(parsed else break)
   }
 
   while input.read_line() is some(line) {

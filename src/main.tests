@@ -70,7 +70,7 @@ test "suggestions follow the batches that are added" with scenarios {
 
 test "a batch with a bad line changes nothing" with scenarios {
   with_store(["favorites"], () => {
-    expect run_command("add tv", input: late + "\n\n" + `{"id":"x","score":1}`)
+    expect run_command("add tv", input: late + "\n\n" + `{"id":"x"}`)
       == failure(1, "line 3: a show needs a title")
     expect output_of("suggest tv str") == "95\tst\tStranger Things\n"
   })
@@ -811,7 +811,7 @@ test "line numbers and endings are right across the input's chunks" with scenari
   with_store([], () => {
     lines = List.filled_by(300, n => batch_line(put("{n}", "Pilot {n}", n)) + ["\n", "\r\n"][n % 2])
     batch = "\u{feff}" + lines.join("")
-    expect run_command("add tv", input: batch + `{"id":"x","score":1}`)
+    expect run_command("add tv", input: batch + `{"id":"x"}`)
       == failure(1, "line 301: a show needs a title")
     expect output_of("add tv", input: batch) == "sealed segment 1: 300 shows, 0 withdrawals\n"
   })
@@ -1163,4 +1163,84 @@ test "an earlier build's segment can't stand in for one from the same batch" wit
     write_files(files_without_words[..1])
     expect run_command(word_search) == failure(4, "tv/000001.segment is damaged")
   })
+}
+
+fn score_line(id: Str, score: Int) -> Text {
+  json.object().put("id", id).put("score", score).finish()
+}
+
+test "a score line changes a show's score, and leaves its names" with scenarios {
+  with_store([], () => {
+    expect add_batch([
+      put("st", "Stranger Things", 95),
+      put("su", "Succession", 90),
+      put("tng", "Star Trek: The Next Generation", 80, ["STNG"]),
+      put("mh", "Money Heist", 75, ["La casa de papel", "The Paper House"]),
+      put("se", "Severance", 70),
+    ]) == "sealed segment 1: 5 shows, 0 withdrawals\n"
+
+    figures = """
+      \{"id":"st","score":70}
+      \{"score":99,"id":"tng"}
+      \{"id":"tl","score":100}
+      \{"id":"mh","score":75}
+      """
+    expect output_of("add tv", input: figures) == "sealed segment 2: 3 shows, 0 withdrawals\n"
+    expect output_of("suggest tv s").lines() == [
+      "99\ttng\tStar Trek: The Next Generation",
+      "90\tsu\tSuccession",
+      "70\tse\tSeverance",
+      "70\tst\tStranger Things",
+    ]
+    expect output_of("suggest tv la") == "75\tmh\tMoney Heist\n"
+    expect waste_by_segment() == "1:3 2:0"
+
+    mixed = """
+      \{"id":"su","title":"Succession (2018)","alternates":["The Roys"],"score":1}
+      \{"id":"su","score":60}
+      \{"id":"mh","score":5}
+      \{"id":"mh","score":-3}
+      \{"id":"tl","score":88}
+      \{"id":"tl","title":"Ted Lasso","score":50}
+      \{"end":true}
+      """
+    expect output_of("add tv --whole", input: mixed) == "sealed segment 3: 3 shows, 0 withdrawals\n"
+
+    bad = score_line("tl", 1) + "\n" + `{"id":"tng","score":7,"alternates":[]}` + "\n"
+    expect run_command("add tv", input: bad) == failure(1, "line 2: a show needs a title")
+
+    expect output_of("merge tv -n 16") == "merged 1, 2, 3 into segment 4: 6 shows, 0 withdrawals\n"
+    expect output_of(word_search).lines() == [
+      "99\ttng\tStar Trek: The Next Generation",
+      "70\tst\tStranger Things",
+      "60\tsu\tSuccession (2018)",
+      "50\ttl\tTed Lasso",
+      "-3\tmh\tMoney Heist",
+    ]
+  })
+}
+
+test "score lines for unknown and withdrawn shows make an empty batch" with scenarios {
+  with_store(["favorites", "updates"], () => {
+    listing = bytes_of("tv/manifest")
+    sealed = output_of("add tv", input: "")
+    files = files_of_store()
+
+    write_file("tv/manifest", listing)
+    expect output_of("add tv", input: "{score_line("su", 1)}\n{score_line("x", 1)}\n") == sealed
+    expect files_of_store() == files
+  })
+}
+
+fn check_rescored(id: Str, title: Str, typed: Str) {
+  expect output_of("add tv", input: score_line(id, 7)).ends_with(": 1 show, 0 withdrawals\n")
+  expect output_of("suggest tv {typed}") == "7\t{id}\t{title}\n"
+}
+
+test "a score line finds the names that an earlier build stored" with scenarios {
+  match each(0..3) {
+    0 => with_legacy_store(() => check_rescored("e", "Élite", "snobs"))
+    1 => with_store_without_fingerprints(() => check_rescored("su", "Succession", "s"))
+    else => with_store_without_words(() => check_rescored("bb", "Breaking Bad", "b"))
+  }
 }

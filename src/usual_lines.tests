@@ -71,5 +71,6 @@ test "nor does splicing lines" (seed: u64) {
 }
 
 fn change_on(line: [u8]) -> shows.Change {
-  batch.parse_line(line) else panic("the end line isn't a usual one")
+  some(:change(change)) = batch.parse_line(line) else panic("only a change is a usual line")
+  change
 }
