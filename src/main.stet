@@ -90,7 +90,7 @@ fn read_batch(file: cli.File?, needs_end_line: Bool) -> Batch {
   var input = io.reader_or_stdin(file?.path())
   var lines = Batch(), usual = usual_lines.Reader(), line_number = 0
   loop {
-    progress = usual.add_lines(input.buffered(), edit lines.changes)
+    progress = usual.add_lines(input.buffered(), edit lines)
     input.skip(progress.bytes)
     line_number += progress.lines + 1
 

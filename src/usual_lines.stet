@@ -1,6 +1,7 @@
 // Reads the lines that nearly every batch consists of, several times as fast as the JSON decoder.
 // It leaves anything else to `batch.parse_line`, which has the last word on what's allowed.
 import ./changes { Changes }
+import ./rescoring { Batch }
 import ./shows { is_control }
 
 // A string's place in the line if it's plain ASCII, and otherwise in the reader's `decoded`.
@@ -21,19 +22,18 @@ pub fn Reader.new() -> Reader { Reader {} }
 
 pub data Progress { lines: Size, bytes: Size }
 
-// Adds the changes on the lines that `input` starts with, up to one that's unusual or has no
-// ending.
-pub fn Reader.add_lines(edit self, input: [u8], edit changes: Changes) -> Progress {
+// Adds the lines that `input` starts with, up to one that's unusual or has no ending.
+pub fn Reader.add_lines(edit self, input: [u8], edit batch: Batch) -> Progress {
   var lines: Size = 0, bytes: Size = 0
-  while @add_line(input[bytes..], edit changes) is some(size) {
+  while @add_line(input[bytes..], edit batch) is some(size) {
     (lines, bytes) = (lines + 1, bytes + size)
   }
 
   Progress { lines, bytes }
 }
 
-// Adds the first line's change and returns the line's size, or else adds nothing.
-inline fn Reader.add_line(edit self, line: [u8], edit changes: Changes) -> Size? {
+// Adds the first line and returns its size, or else adds nothing.
+inline fn Reader.add_line(edit self, line: [u8], edit batch: Batch) -> Size? {
   var size: Size = 0
   fields = try @read_fields(line, edit size)
   if line.get(size) == '\r' { size += 1 }
@@ -43,14 +43,20 @@ inline fn Reader.add_line(edit self, line: [u8], edit changes: Changes) -> Size?
   id_source = if id.is_plain { line[id.start..] } else { @decoded[id.start..] }
   if fields.is_withdrawal {
     if fields.title is not none or fields.score is not none or fields.has_alternates { return none }
-    changes.add_withdrawal(id_source[..id.size])
+    batch.changes.add_withdrawal(id_source[..id.size])
     return size + 1
   }
 
-  title = try fields.title
-  changes.add_head(id_source, id.size, try fields.score, 1 + @alternates.size)
-  @add_name(line, title, edit changes)
-  for name in @alternates { @add_name(line, name, edit changes) }
+  score = try fields.score
+  title = fields.title else {
+    if fields.has_alternates { return none }
+    batch.add_score(id_source[..id.size], score)
+    return size + 1
+  }
+
+  batch.changes.add_head(id_source, id.size, score, 1 + @alternates.size)
+  @add_name(line, title, edit batch.changes)
+  for name in @alternates { @add_name(line, name, edit batch.changes) }
   size + 1
 }
 

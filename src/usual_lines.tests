@@ -1,22 +1,24 @@
 import random
 import ./batch
-import ./helpers { packed_changes }
+import ./helpers { batch_of }
 
 // Returns whether the line was read, which has to be as the JSON decoder would have read it.
 fn is_read(line: [u8]) -> Bool {
-  var reader = Reader(), changes = Changes()
-  progress = reader.add_lines(concat([line, "\n"]), edit changes)
+  var reader = Reader(), lines = Batch()
+  progress = reader.add_lines(concat([line, "\n"]), edit lines)
 
   // The line that was read is shorter if a line ending was put in it.
   was_read = progress.lines > 0
   expect progress.bytes == if was_read { line.find_or_end('\n') + 1 } else { 0 }
-  expect changes == packed_changes(if was_read { [change_on(line.cut('\n').0)] } else { [] })
+  expect lines == batch_of(if was_read { [decoded(line.cut('\n').0)] } else { [] })
   was_read
 }
 
 const usual: List<Text> = [
   `{"id":"a","title":"Alf","score":-30}`,
   `{"id":"é","withdraw":true}`,
+  `{"id":"a","score":40}`,
+  `{"score": -7, "id": "\u00e9"}`,
   `{"id": "h", "title": "\u00c9lite \"2\"", "alternates": ["Élite", " a\/b"], "score": 0}`,
   `{"alternates":[],"id":"😀","score":999999999999999999,"title":"\u0041\\"}`,
 ]
@@ -27,10 +29,10 @@ test "the usual lines are read" {
 
 test "lines are read up to one that's unusual or has no ending" {
   read = usual.join(each("\n", "\r\n")) + "\n"
-  var reader = Reader(), changes = Changes()
-  expect reader.add_lines(read + each("", "\n", usual[0][..]), edit changes)
+  var reader = Reader(), lines = Batch()
+  expect reader.add_lines(read + each("", "\n", usual[0][..]), edit lines)
     == Progress { lines: usual.size, bytes: read.size }
-  expect changes == packed_changes(usual.map(line => change_on(line)))
+  expect lines == batch_of(usual.map(line => decoded(line)))
 }
 
 test "odd lines and bad ones are left to the decoder" {
@@ -44,6 +46,9 @@ test "odd lines and bad ones are left to the decoder" {
     `{"id":"a","title":"A","score":1,"withdraw":true}`,
     `{"id":"a","title":"A","alternates":["B"],"alternates":["C"],"score":1}`,
     `{"id":"a","title":"A","alternates":["B",],"score":1}`,
+    `{"id":"a","score":1,"alternates":[]}`,
+    `{"id":"a","score":1,"withdraw":true}`,
+    `{"id":"a"}`,
   ] {
     expect not is_read(line)
   }
@@ -70,7 +75,6 @@ test "nor does splicing lines" (seed: u64) {
   }
 }
 
-fn change_on(line: [u8]) -> shows.Change {
-  some(:change(change)) = batch.parse_line(line) else panic("only a change is a usual line")
-  change
+fn decoded(line: [u8]) -> shows.Line {
+  batch.parse_line(line) else panic("the end line isn't a usual one")
 }
