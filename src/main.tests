@@ -1244,3 +1244,88 @@ test "a score line finds the names that an earlier build stored" with scenarios 
     else => with_store_without_words(() => check_rescored("bb", "Breaking Bad", "b"))
   }
 }
+
+const new_scores = """
+  \{"id":"st","score":1}
+  \{"id":"su","score":2}
+  \{"id":"mh","score":3}
+  """
+
+test "score lines that meet damage to the names or the ids store nothing" with scenarios {
+  set_time_limit(120s)
+  with_store(["favorites"], () => {
+    (intact, listing) = (bytes_of(segment_path(1)), bytes_of("tv/manifest"))
+    trees_start = listed_segments()[0].names_root
+    _ = output_of("add tv", input: new_scores)
+    right = bytes_of(segment_path(2))
+    for at in 0..intact.size {
+      var flipped = copy intact
+      flipped[at] ^= 1
+      write_file(segment_path(1), flipped)
+      write_file("tv/manifest", listing)
+      result = run_command("add tv", input: new_scores)
+      if at < trees_start {
+        expect result == failure(4, "tv/000001.segment is damaged")
+        expect bytes_of("tv/manifest") == listing
+      } else {
+        expect result.exit_code == 0 and bytes_of(segment_path(2)) == right
+      }
+    }
+  })
+}
+
+test "damage to names that no score line needs doesn't stop a batch" with scenarios {
+  with_store(["favorites", "updates"], () => {
+    damage_record(1)
+    lines = [
+      new_scores,
+      batch_line(put("mh", "Money Heist", 4)),
+      batch_line(put("tng", "Star Trek", 5)),
+      score_line("tng", 6),
+    ]
+
+    expect output_of("add tv", input: lines.join("\n"))
+      == "sealed segment 3: 3 shows, 0 withdrawals\n"
+  })
+}
+
+test "a full store only makes room once the names have been read" with scenarios {
+  with_full_store(() => {
+    damage_record(1)
+    before = files_of_store()
+    expect run_command("add tv", input: new_scores) == failure(4, "tv/000001.segment is damaged")
+    expect files_of_store() == before
+  })
+}
+
+test "a score line doesn't take another show's record, even with a right checksum" with scenarios {
+  with_store_without_fingerprints(() => {
+    intact = bytes_of(segment_path(1))
+    end = listed_segments()[0].shows_end
+    var writer = blocks.Writer(1)
+    _ = writer.add_with(
+      (edit out) => out.extend(intact[blocks.header_size..end].replace("su", "mh"))
+    )
+    write_file(segment_path(1), concat([writer.finish(), intact[end..]]))
+    expect run_command("add tv", input: new_scores) == failure(4, "tv/000001.segment is damaged")
+  })
+}
+
+test "whatever fails, score lines are stored together or not at all" with scenarios {
+  set_time_limit(120s)
+  with_store(["favorites", "late"], () => {
+    write_file("scores", new_scores)
+    check_all_or_nothing("add tv scores", reads: [list_shows, word_search])
+  })
+}
+
+test "score lines don't undo a new title or a withdrawal that comes at the same time"
+    with scenarios {
+  set_time_limit(120s)
+  other = each("add tv edits", "merge tv", word_search)
+  with_store(["favorites", "late"], () => {
+    write_file("scores", new_scores)
+    write_file("edits", "{batch_line(put("st", "Tales", 50))}\n{batch_line(:withdraw("su"))}")
+    check_concurrent("add tv scores", other, reads: [list_shows])
+  })
+}
