@@ -1,11 +1,11 @@
 #!/usr/bin/env python3
 """Times a large portal's day, as TICKET.md describes it.
 
-    slow/day.py [--words] FOLDER PROGRAM...
+    slow/day.py [--words] [--scores] FOLDER PROGRAM...
 
 Writes the day's batches in FOLDER, unless they're there already, and plays the day with each
 program in turn. The programs have to agree on every suggestion. With --words, the day's searches
-are by words.
+are by words. With --scores, its hourly batches have score lines in place of whole shows.
 """
 import hashlib
 import json
@@ -86,9 +86,19 @@ def write_day(folder):
         json.dump(steps, file)
 
 
-def play(folder, program, search_options):
+def as_score_lines(path):
+    """Returns the path of a copy of the batch that has no names."""
+    with open(path) as batch, open(f"{path}.scores", "w") as file:
+        for change in map(json.loads, batch):
+            line = {field: change[field] for field in change if field not in ["title", "alternates"]}
+            print(json.dumps(line, separators=(",", ":")), file=file)
+    return file.name
+
+
+def play(folder, program, flags):
     """Prints the time that each kind of command took, and returns a digest of the suggestions."""
     store = f"{folder}/store"
+    search_options = ["--words"] if "--words" in flags else []
     shutil.rmtree(store, ignore_errors=True)
     times, peaks, digest = defaultdict(list), defaultdict(int), hashlib.sha256()
 
@@ -109,7 +119,11 @@ def play(folder, program, search_options):
     with open(f"{folder}/steps.json") as file:
         steps = json.load(file)
     for name, lines, prefixes in steps:
-        run("large batch" if lines > BATCH_LINES else "small batch", "add", store, f"{folder}/{name}")
+        path = f"{folder}/{name}"
+        if lines > BATCH_LINES:
+            run("large batch", "add", store, path)
+        else:
+            run("small batch", "add", store, as_score_lines(path) if "--scores" in flags else path)
         for prefix in prefixes:
             digest.update(run("search", "suggest", store, *search_options, "--", prefix))
     run("last merge", "merge", store, "-n", "99")
@@ -125,8 +139,8 @@ def play(folder, program, search_options):
     return digest.digest()
 
 
-search_options = ["--words"] if sys.argv[1] == "--words" else []
-folder, *programs = sys.argv[1 + len(search_options) :]
+flags = {"--words", "--scores"} & set(sys.argv)
+folder, *programs = [word for word in sys.argv[1:] if word not in flags]
 if not os.path.exists(f"{folder}/steps.json"):
     os.makedirs(folder, exist_ok=True)
     # In a child, since a program's peak memory starts at that of the process that runs it.
@@ -134,4 +148,4 @@ if not os.path.exists(f"{folder}/steps.json"):
         write_day(folder)
         sys.exit()
     os.wait()
-assert len({play(folder, program, search_options) for program in programs}) <= 1, "the suggestions differ"
+assert len({play(folder, program, flags) for program in programs}) <= 1, "the suggestions differ"

@@ -87,7 +87,13 @@ class Store:
         assert len(merges) == (len(self.segments) == 16)
         for line in merges:
             self.note_merge(line, 8)
-        last = {change["id"]: change for change in changes}
+        last = {}
+        for change in changes:
+            id = change["id"]
+            if set(change) != {"id", "score"}:
+                last[id] = change
+            elif "title" in (show := last.get(id) or self.current.get(id, {})):
+                last[id] = show | change
         self.current = {id: show for id, show in (self.current | last).items() if "withdraw" not in show}
         self.note_segment(sealed, [show for show in last.values() if "withdraw" not in show])
 
@@ -113,7 +119,7 @@ class Store:
         assert {int(number): int(waste) for number, waste in listed} == self.waste, prefix
 
 
-def play(seed, ids, letters, names, scores, longest_name=7, ways=(False,)):
+def play(seed, ids, letters, names, scores, longest_name=7, ways=(False,), score_lines=False):
     rng, store = random.Random(seed), Store(f"store{seed}")
 
     def name(longest):
@@ -121,6 +127,8 @@ def play(seed, ids, letters, names, scores, longest_name=7, ways=(False,)):
 
     def change():
         id = str(rng.randrange(ids))
+        if score_lines and rng.random() < 0.6:
+            return {"id": id, "score": rng.randrange(scores) - 2}
         if rng.random() < 0.1:
             return {"id": id, "withdraw": True}
         if id in store.current and rng.random() < 0.1:
@@ -149,3 +157,4 @@ play(4, ids=6000, letters="aAb", names=2, scores=300)
 play(5, ids=1000, letters=["a", "the long start that they share "], names=3, scores=1)
 play(6, ids=2000, letters=WORDY, names=3, scores=30, ways=(False, True))
 play(7, ids=1000, letters=WORDY, names=2, scores=10**9, longest_name=70, ways=(False, True))
+play(8, ids=5000, letters=WORDY, names=2, scores=30, ways=(False, True), score_lines=True)

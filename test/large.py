@@ -35,8 +35,10 @@ def add(changes):
     for change in changes:
         if change.get("withdraw"):
             catalog.pop(change["id"], None)
-        else:
+        elif "title" in change:
             catalog[change["id"]] = change
+        elif change["id"] in catalog:
+            catalog[change["id"]] |= change
 
 
 def by_start(name, prefix):
@@ -88,6 +90,12 @@ while merge.poll() is None:
 assert merge.returncode == 0 and merge.stdout.read().startswith("merged 1, ")
 check_suggestions()
 assert all(line.endswith("waste 0") for line in run("segments", "tv").splitlines())
+
+# An hour's scores, some for unknown or withdrawn shows, leave the catalog's segment as it is.
+before = run("segments", "tv")
+add([{"id": f"tt{rng.randrange(SHOWS + 9000)}", "score": rng.randint(0, 5000)} for _ in range(20_000)])
+assert run("segments", "tv").splitlines()[:-1] == before.splitlines()
+check_suggestions()
 
 # Small batches keep coming, and nobody merges by hand.
 for _ in range(40):

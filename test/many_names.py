@@ -27,6 +27,8 @@ def check(store, alternates, fate, rival_title, rival_score):
     add(store, **rival)
     if fate == "listed again":
         add(store, **news, alternates=alternates)
+    elif fate == "rescored":
+        add(store, id="news", score=9)
     elif fate == "withdrawn":
         add(store, id="news", withdraw=True)
 
@@ -42,7 +44,7 @@ def check(store, alternates, fate, rival_title, rival_score):
 # Names that differ make a tree of many branches, and equal ones a chain.
 for alternates, fate, rival in itertools.product(
     [[f"News {n}" for n in range(NAMES)], ["News"] * NAMES],
-    ["current", "listed again", "withdrawn"],
+    ["current", "listed again", "rescored", "withdrawn"],
     [("Nashville", 9), ("Nightline", 9), ("Nightline", 8)],
 ):
     check("tv", alternates, fate, *rival)
