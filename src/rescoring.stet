@@ -3,7 +3,8 @@
 import ./blocks { Window }
 import ./changes { Changes }
 import ./replacing { Hit, Listed }
-import ./shows { Line, Show }
+import ./segment { Segment }
+import ./shows { Change, Id, Line, Show }
 
 // An id's last score line. The changes that came before it are those at lower positions.
 data NewScore { score: Int, position: Size }
@@ -21,16 +22,44 @@ pub fn Batch.add(edit self, line: Line) {
 }
 
 pub fn Batch.add_score(edit self, id: [u8], score: Int) {
+  claim identical(@changes, old @changes) and every each: List<u8> {
+    @scores.get(each)?.score == if each == id { score } else { (old @scores).get(each)?.score }
+  }
+
   @scores[id] = NewScore { score, position: @changes.next_position() }
 }
 
 // Returns the changes that the batch makes to a store with these segments, oldest first.
 pub fn Batch.resolve(take self, segments: [Listed]) -> Changes {
+  // Rule 12 of NOTES.md: all that's added is a show that was read, with the score for its own id.
+  claim before Changes.add(_, change) {
+    (any Changes.show_at(_, _) returned some(show) { @is_rescoring(change, show) })
+      or any Segment.show_at(_, _, _, _) returned show { @is_rescoring(change, show) }
+  }
+
+  claim if succeeds {
+    every id: Id {
+      @scores.has(id.bytes) or result.mention(id) == @changes.mention(id)
+    }
+  }
+
+  // No withdrawn show or replaced name is brought back from a segment.
+  claim before Segment.show_at(source, _, _, rank) {
+    rank < source.summary.shows and any listed in segments {
+      listed.segment.summary == source.summary and not listed.replaced.is_set(rank)
+    }
+  }
+
+  claim if @scores.is_empty() { succeeds and identical(result, @changes) }
+
   if @scores.is_empty() { return @changes }
 
+  spec before = self
   var batch = self
   own = batch.changes.last_positions(id => batch.scores.has(id))
   for id, position in own {
+    invariant batch.keeps_other_ids(before)
+
     if position < batch.scores[id].position and batch.changes.show_at(position) is some(show) {
       batch.rescore(show)
     }
@@ -40,6 +69,8 @@ pub fn Batch.resolve(take self, segments: [Listed]) -> Changes {
   sought.retain(id => not own.has(id))
   sought.sort()
   for listed in reverse segments {
+    invariant batch.keeps_other_ids(before)
+
     if sought.is_empty() { break }
     if not listed.replaced.is_full() { batch.rescore_from(listed, edit sought) }
   }
@@ -47,9 +78,24 @@ pub fn Batch.resolve(take self, segments: [Listed]) -> Changes {
   batch.changes
 }
 
+// Whether the change lists this show as it is, but for the score that its id's last line gives.
+spec fn Batch.is_rescoring(self, change: Change, show: Show) -> Bool {
+  change is :put(listed)
+    and (listed.id, listed.title, listed.alternates) == (show.id, show.title, show.alternates)
+    and @scores.get(show.id.bytes)?.score == listed.score
+}
+
+spec fn Batch.keeps_other_ids(self, before: Batch) -> Bool {
+  identical(@scores, before.scores) and every id: Id {
+    @scores.has(id.bytes) or @changes.mention(id) == before.changes.mention(id)
+  }
+}
+
 // Rescores the segment's current shows that have these sorted ids. It drops every id that the
 // segment mentions, since an older one can only have stale changes to it.
 fn Batch.rescore_from(edit self, listed: Listed, edit sought: List<List<u8>>) {
+  claim @keeps_other_ids(old self)
+
   segment = listed.segment
   var index = segment.ids(), hits = List<Hit>()
   segment.find_ids(edit index, sought.map(id => id[..]), (at, rank) => {
@@ -60,6 +106,8 @@ fn Batch.rescore_from(edit self, listed: Listed, edit sought: List<List<u8>>) {
   hits.sort_by_int(hit => hit.rank)
   var pages = Window(), window = Window()
   for hit in hits {
+    invariant @keeps_other_ids(old self)
+
     // No id is empty, so this marks it to be dropped.
     id = replace(edit sought[hit.index], [])
     if hit.rank >= segment.summary.shows or listed.replaced.has(hit.rank) { continue }
@@ -74,6 +122,8 @@ fn Batch.rescore_from(edit self, listed: Listed, edit sought: List<List<u8>>) {
 
 // Lists the show again, with the score of its score line.
 fn Batch.rescore(edit self, take show: Show) {
+  claim @keeps_other_ids(old self)
+
   score = @scores[show.id.bytes].score
   @changes.add(:put(Show { ..show, score }))
 }
