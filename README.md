@@ -15,7 +15,7 @@ cp tmp/main tmp/titles && cd tmp
 {"id":"tng","title":"Star Trek: The Next Generation","alternates":["STNG"],"score":80}
 END
 ./titles add tv <<'END'
-{"id":"st","title":"Stranger Things","score":40}
+{"id":"st","score":40}
 {"id":"su","withdraw":true}
 END
 ./titles suggest tv s
@@ -45,6 +45,11 @@ merged 1, 2 into segment 3: 2 shows, 0 withdrawals
 A batch has one JSON object on each line, which replaces or withdraws the show with that id. A show
 matches if its title or one of its alternates starts with the prefix, ignoring case and accents.
 NOTES.md has the exceptions.
+
+A score line has just an id and a score, as in `{"id":"st","score":40}`. The show gets that score,
+and keeps the title and alternates that it was last listed with, in this batch or an earlier one. If
+the id is unknown or withdrawn, the line is skipped and isn't counted. If damage hides the names,
+`add` exits with 4 and doesn't store the batch.
 
 With `--words`, a match may start at any of a name's first 16 words, and spaces and punctuation are
 ignored. So "bad" finds Breaking Bad, "spiderm" finds Spider-Man, and "law and order" finds Law &
@@ -92,6 +97,8 @@ two moves finds no store.
   starting word, as its words joined from there on (src/words.stet). The search is the same.
 - A **batch** looks up its ids in the older segments as it's added, and sets a bit for each change
   that it replaces (src/replacing.stet). Writers change the segments only through src/layers.stet.
+- A **score line** becomes a whole listing as its batch is added, with names copied from the show's
+  current record (src/rescoring.stet). So a segment holds only whole shows.
 - A **search** (src/search.stet) keeps opening the best branch of any segment, and reads only those
   blocks. It discards a show whose bit is set, and counts that as waste.
 - A **merge** (src/merging.stet) copies what's still current from the most wasteful segments.
@@ -118,6 +125,11 @@ starting words. These figures are from one machine:
 Over half of a search is starting the program, and each stale name that it has to get past adds under
 0.1 µs. Each starting word stores the rest of its name, so long names cost more: a million titles of
 16 words each make a segment of 912 MB, in 3.2 s and 965 MB of memory.
+
+With `--scores`, the day's batches of 20,000 have score lines, and take about 1.4 times as long as
+with whole shows. A score line for each of the million takes about 3 s and 212 MB. A batch writes
+only the shows that it changes. But whatever its lines, one that finds 16 segments first merges the
+most wasteful, and the catalog's may be among them.
 
 The program uses one thread on purpose: one that can start threads takes 0.2 ms longer to start, and
 every search would pay that. Builds use the profile in src/main.counts, so take it again with
@@ -158,6 +170,12 @@ part of the claims, as in `reads_agree`, and nothing proves that real files meet
 - **A merge** keeps every current show current, and brings back none that was replaced or withdrawn
   (`Layers.merge`), whichever segments it's given. That stops where the bits do, and goes by ids.
   That a copied show has the same names and score is only tested.
+- **Score lines.** Each listing that they add has the id, title and alternates of a show that was
+  read from the batch or a segment, and the last score given for that id. A show that's read from a
+  segment isn't marked as replaced or withdrawn. They list or withdraw no other id, and a batch
+  without them is left as it is (`Batch.resolve`). Only tested are that every current show with a
+  score line is found, that a record is read rightly, and how a score line combines with a listing
+  or a withdrawal in its own batch.
 - **Passing over damage** leaves the segments and their bits as they were, so the merge that follows
   is like any other. `add` leaves out a more wasteful segment only if it has failed to copy it. It
   merges at least two, and says that there's no room only after a try for every segment but one
@@ -195,4 +213,5 @@ part of the claims, as in `reads_agree`, and nothing proves that real files meet
   another store is moved into its store's place.
 
 **Checked at run time:** every block's checksum, as it's read. Damage in a block that a command
-doesn't need goes unnoticed until one does.
+doesn't need goes unnoticed until one does. A record that's read for a score line has to have that
+line's id.
