@@ -174,8 +174,8 @@ part of the claims, as in `reads_agree`, and nothing proves that real files meet
   read from the batch or a segment, and the last score given for that id. A show that's read from a
   segment isn't marked as replaced or withdrawn. They list or withdraw no other id, and a batch
   without them is left as it is (`Batch.resolve`). Only tested are that every current show with a
-  score line is found, that a record is read rightly, and how a score line combines with a listing
-  or a withdrawal in its own batch.
+  score line is found, that lines and records are read rightly, and how a score line combines with
+  a listing or a withdrawal in its own batch.
 - **Passing over damage** leaves the segments and their bits as they were, so the merge that follows
   is like any other. `add` leaves out a more wasteful segment only if it has failed to copy it. It
   merges at least two, and says that there's no room only after a try for every segment but one
