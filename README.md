@@ -136,70 +136,66 @@ every search would pay that. Builds use the profile in src/main.counts, so take 
 `stet build --profile` after changing the busiest code.
 
 ## How far it's checked
-The claims are beside the code, and their lemmas are in src/proofs. A proof can't see files, so each
-one below takes what's read from them as right, and says where it stops. They cover the calls that
-succeed. That a sound store isn't refused as damaged is only tested. The proofs of a search and of
-the bits note by a flag, `is_as_read`, that each read was right. It's proved to start true for a
-sound store, and to stay true for as long as each read is right, so an edit that sets it to false is
-refused. slow/emptied.py tries that edit wherever the flag is set. What counts as sound or right is
-part of the claims, as in `reads_agree`, and nothing proves that real files meet it.
+The proofs cover parts of the program, and not a whole command. They take what's read from a file as
+right, and unless a rule says otherwise, they're about calls that succeed.
 
 **Proved:**
-- **A tree** leads to every name that it was given and to no other, and each branch has the best
-  mark below it. A prefix reaches only names that start with it, and all of those that score as much
-  as the search asks for (src/names.stet). That's for names that are given best first, with no zero
-  byte. That it's given each show's names in that way, with the right keys and marks, is only
-  tested.
 - **A search** suggests exactly the best matching shows that aren't marked as replaced, in order and
-  each once (`Search.run`, in the words of src/catalog.stet). That's for segments that have such a
-  tree and are in rank order, when no id has two unmarked shows. Reading a show's record or its bit,
-  and making the prefix's key, are only tested. So is the search of a store in the first format.
-- **Words.** Adding a name gives the tree of words just its words joined from each starting word, in
-  both readings of "&" (`words.add_name`). `--words` looks there for the typed words joined, or
-  makes a plain search if there are none (`store.look_for`). If a name's key starts with a typed key
-  that has a word, one of those entries starts with the joined words, so `--words` doesn't lose that
-  match. The proofs of a tree, a search and its waste hold for either tree. A search is refused for
-  want of a merge just when it's by words and a listed segment has no such tree. Only tested are
-  which characters are letters, marks and apostrophes, that each name is added with its key and its
-  show's mark, that a typed key has no capitals, and that the search is given the chosen tree and
-  key.
-- **The bits** stay right through a batch, a merge and a conversion: a show is marked just when a
-  newer change has replaced or withdrawn it (src/layers.stet). Only tested are that a batch's ids
-  come sorted, that the index of ids finds them, that a new segment holds the changes that it was
-  given, and that the manifest gives back the bits that were saved.
-- **A merge** keeps every current show current, and brings back none that was replaced or withdrawn
-  (`Layers.merge`), whichever segments it's given. That stops where the bits do, and goes by ids.
-  That a copied show has the same names and score is only tested.
-- **Score lines.** Each listing that they add has the id, title and alternates of a show that was
-  read from the batch or a segment, and the last score given for that id. A show that's read from a
-  segment isn't marked as replaced or withdrawn. They list or withdraw no other id, and a batch
-  without them is left as it is (`Batch.resolve`). Only tested are that every current show with a
-  score line is found, that lines and records are read rightly, and how a score line combines with
-  a listing or a withdrawal in its own batch.
-- **Passing over damage** leaves the segments and their bits as they were, so the merge that follows
-  is like any other. `add` leaves out a more wasteful segment only if it has failed to copy it. It
-  merges at least two, and says that there's no room only after a try for every segment but one
-  (`store.make_room`). Its warnings, and which damage may still stop it, are only tested.
-- **The ranking** puts higher scores first, then titles' search keys in order, and any set of shows
-  has just one order. A segment's sort agrees with it (`Changes.settle`), given that no key has a
-  zero byte and that the range of scores was noted right. Only tested are those two, that a record
-  holds the show that was packed in it, that each id's last change is the one that's kept, and that
-  keys ignore case and accents.
+  each once (`Search.run`). That assumes that each segment has a right tree and is in rank order,
+  and that no id has two unmarked shows. Searching a store in the first format is only tested.
+- **A tree** holds just the names that it was given, and each branch is marked with the best show
+  below it. A prefix reaches only names that start with it, and misses none that scores high enough
+  (src/names.stet). That assumes that the names are given best first.
+- **The ranking** puts higher scores first, and then goes by the titles' search keys. Any set of
+  shows has just one order, and a segment is sorted in that order (`Changes.settle`). That assumes
+  that its lowest and highest scores were noted rightly.
+- **With `--words`,** a name is held just as its words joined from each starting word, in both
+  readings of "&" (`words.add_name`). The search looks for the typed words joined, or is a plain
+  search if there are none (`store.look_for`). So a name that matches without `--words` matches with
+  it too. It's refused for want of a merge just when a segment has no tree of words.
+- **A show is marked as replaced** just when a newer change has replaced or withdrawn it. That stays
+  so through a batch, a merge and a conversion (src/layers.stet).
+- **A merge** keeps every current show, and brings back none that was replaced or withdrawn
+  (`Layers.merge`). That goes by ids. That a show keeps its names and score is only tested.
+- **Score lines** list a show again with the id, title and alternates that were read for it, and the
+  last score given for that id (`Batch.resolve`). They never read a stored show that's marked as
+  replaced, and never list or withdraw another id. Only tested are that the new listing is stored
+  with those names and that score, that every current show with a score line is found, and how a
+  score line combines with a listing or a withdrawal in its own batch.
 - **Waste.** A search counts each matching replaced show that outranks its last suggestion, once, or
-  all of them if it runs out of shows. That stops where the search's proof does. Those amounts are
-  added to the counts that it reads, and only the counts of older segments that it didn't search are
-  dropped. A merge chooses as many segments as were asked for, or all that are left, and never
-  passes over a sound one with a higher count. Counts that can't be read never fail a merge or a
-  listing, and their lock is given a second at most. Saving the counts and reading them back is only
-  tested.
-- **A cut-off batch.** `add` doesn't open the store if a line failed to parse or, with `--whole`,
-  until it has read an end line. Only tested are reading that option, that no part of a line passes
-  for the end line, and that only blank lines may follow it.
-- A batch, a merge or a conversion saves each new segment before the manifest that lists it.
-- A segment is removed only after a manifest without it has been saved.
-- A command opens the store's folder once, and reaches the store's files only through that.
+  all of them if it runs out of shows. It adds that to the counts, and drops only the counts of
+  older segments that it didn't search. Counts that can't be read never fail a merge or `segments`,
+  and a command waits a second at most for their lock.
+- **The most wasteful segments are merged first,** as many as were asked for, or all that are left.
+  `add` passes over one only if it has failed to copy it, and that failure changes no segment or
+  mark. It merges at least two, and says that there's no room only after a try for every segment but
+  one (`store.make_room`). Its warnings, and which damage may still stop it, are only tested.
+- **A bad or cut-off batch.** `add` doesn't open the store if a line failed to parse or, with
+  `--whole`, until it has read an end line. Only tested are that no part of a line passes for the
+  end line, and that only blank lines may follow it.
+- **Files.** A new segment is saved before the manifest that lists it, and a segment is removed only
+  after a manifest without it has been saved. A command opens the store's folder once, and reaches
+  the store's files only through that.
 
-**Only tested,** besides those:
+**The steps around those proofs are only tested.** A slip in one could lose a show or give a wrong
+suggestion, and leave every proof true:
+- **Input and output:** reading the command line and a batch's lines, giving the search the right
+  tree, key and `-n`, and printing what it finds.
+- **Search keys:** that they ignore case and accents and have no zero byte, and which characters are
+  letters, marks and apostrophes.
+- **Writing a segment:** that it holds the last change to each id, with the names and score that
+  were given. That its index of ids is sorted and finds them. That its trees are given every name,
+  with the right key and show. That it takes a number that no listed segment has.
+- **Saving and reading back:** that the manifest lists every segment that's still needed. That
+  records, marks and counts of waste are read as they were written. That a sound store isn't refused
+  as damaged.
+
+The claims are beside the code, and their lemmas are in src/proofs. Those about searches and marks
+hold while a flag, `is_as_read`, says that every read was right. The flag is proved to start true
+for a sound store and to stay true while the reads are right, so setting it to false can't switch
+those proofs off. slow/emptied.py tries that edit wherever the flag is set.
+
+**Also only tested:**
 - That the proved parts add up to the rules in NOTES.md. Suggestions are compared with a plain model
   through drawn batches, merges and conversions, on trees that branch, on names that aren't ASCII
   and on a catalog of 200,000 shows. test/drawn.py also compares the built program's waste and
@@ -208,7 +204,9 @@ part of the claims, as in `reads_agree`, and nothing proves that real files meet
   handle the rest.
 - That a command, or a conversion, happens whole or not at all. A kill, a power cut and a failing
   disk are simulated at its file operations.
-- That a damaged file, or one from another store, gives an error and no wrong suggestion.
+- That a damaged file, or one from another store, gives an error and no wrong suggestion. But an
+  older copy of the manifest, or an empty store's, can go unnoticed, as can another store's segment
+  from before there were fingerprints.
 - That commands at the same time act as if one ran after the other, and that one isn't misled if
   another store is moved into its store's place.
 
