@@ -49,3 +49,43 @@ Add each title to a new store, as in `{"id":"a","title":"￥マネーの虎","sc
   over 6 s.
 - About 60 odd batch lines, odd command lines, links, pipes, closed streams, and 25,000 characters
   in each case and in decomposed form.
+
+## 2027-01-07, at d574f0b
+No new bug. The code is as it was for the review above, so that one's bug and questions still stand.
+
+### For the owner to decide
+1. **A batch that's waiting its turn can be overtaken, and then undoes the later one.** I started a
+   `merge` of a million shows. After 50 ms I started an `add` that listed a show, and 250 ms after
+   that, one that withdrew it. All exited with 0, and in 13 of 20 runs the show was still suggested.
+   README.md promises no order for commands that overlap, but "writers take turns" suggests one.
+   Should they go in order of arrival, or should it say to wait for each `add` before the next?
+2. **A block that can't be read still stops withdrawals from a full store.** I made 16 segments,
+   the most wasteful with 20,000 shows, and had a read of its records fail with EIO, as a bad sector
+   would. Withdrawing a show exited with 3 at each try, and searches went on suggesting it. `add`
+   passes over a segment with a wrong byte. Should it pass over this one too?
+3. **The recovery command takes a cut-off catalog,** since it has no `--whole`. With an empty
+   catalog.jsonl it moved an empty store into place, and exited with 0. The old store was kept.
+4. **`add` can exit with 3 though it has stored the batch.** That happens if its last sync of the
+   folder fails. README.md only says that the change has been made for 101.
+5. **Characters that can't be seen can hide a show,** and README.md's limits don't say so. Without
+   `--words`, "fauda" misses a title that has a space or U+FEFF before "Fauda". The joiners U+200C
+   and U+200D, and U+200B, have to be typed too: left out, 28 of 70 Malayalam names and 37 of 70
+   Khmer ones were missed. Even with `--words`, "葛城" misses `葛\udb40\udd00城`, which has a
+   variation selector, and "12" misses the keycaps 1️⃣2️⃣.
+
+### What I tried
+- About 22,000 runs of the built program with one system call failed or interrupted, or a signal
+  sent there, on a full store and on one in the first format. No batch was half stored, no
+  suggestion was wrong, and the next `add` always worked and left no temporary file.
+- About 7,900 real names in 142 locales, typed a character at a time, in each case, decomposed and
+  without accents. The only misses were question 5, Cherokee's case, and "и" for the letter "й".
+- 30,000 mutated batch lines against Python's JSON parser, each as a first line and as a later one.
+- A segment of 6 GB, with 4.5 million shows, rescored, searched both ways and merged. Sealing it and
+  merging it took 23 s each.
+- 300 stores against a model of suggestions and waste, with sizes at the edges of blocks and pages,
+  thousands of equal names, and names that share up to 3,000 bytes.
+- Two months of nightly catalogs and hourly scores, for 50,000 shows. The suggestions were right, and
+  the store stayed within about 2.2 times the catalog's size.
+- 19,200 searches, 64 at a time. No waste was lost, and the slowest took 0.16 s.
+- A batch file overwritten as it was read, a batch sent a byte at a time or from a terminal, UTF-16,
+  prefixes and paths that aren't UTF-8, a store inside a store, and one swapped during an `add`.
