@@ -1329,3 +1329,28 @@ test "score lines don't undo a new title or a withdrawal that comes at the same 
     check_concurrent("add tv scores", other, reads: [list_shows])
   })
 }
+
+// Checks that each command names the manifest as damaged, and leaves every file as it was.
+fn check_manifest_is_refused() {
+  before = files_of_store()
+  for command in ["suggest tv a", word_search, "add tv late", "merge tv", "segments tv"] {
+    expect run_command(command) == failure(4, "tv/manifest is damaged")
+    expect files_of_store() == before
+  }
+}
+
+test "an old manifest, or an empty store's, brings back no show and loses none" with scenarios {
+  with_store([], () => {
+    _ = output_of("create empty")
+    _ = add_batch([put("ar", "Arcane", 40)])
+    outdated = bytes_of(each("tv/manifest", "empty/manifest"))
+    _ = add_batch([:withdraw("ar")])
+    _ = add_batch([put("an", "Andor", 30)])
+    current = bytes_of("tv/manifest")
+
+    write_file("tv/manifest", outdated)
+    check_manifest_is_refused()
+    write_file("tv/manifest", current)
+    expect output_of("suggest tv a") == "30\tan\tAndor\n"
+  })
+}
