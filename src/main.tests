@@ -1354,3 +1354,67 @@ test "an old manifest, or an empty store's, brings back no show and loses none" 
     expect output_of("suggest tv a") == "30\tan\tAndor\n"
   })
 }
+
+test "every manifest that's two or more segments behind its folder is refused" (seed: u64)
+    with scenarios {
+  set_time_limit(120s)
+  with_store([], () => {
+    var rng = random.new(seed), manifests = List<List<u8>>()
+    manifests.push(bytes_of("tv/manifest"))
+    match rng.below(3) {
+      0 => write_files(legacy_files)
+      1 => write_files(files_without_words)
+      else => _ = output_of("add tv favorites")
+    }
+
+    // Each of these makes one segment.
+    for _ in 0..=rng.below(4) {
+      manifests.push(bytes_of("tv/manifest"))
+      _ = output_of(["add tv updates", "add tv late", "merge tv", "merge tv -n 16"][rng.below(4)])
+    }
+
+    for outdated in manifests[..manifests.size - 1] {
+      write_file("tv/manifest", outdated)
+      check_manifest_is_refused()
+    }
+  })
+}
+
+test "only a segment's file that's two past the newest makes the manifest damaged" with scenarios {
+  with_store(["favorites"], () => {
+    for name in ["000002.segment", "9.segment", "000009.segment.bak", "000009"] {
+      write_file("tv/{name}", "left over")
+    }
+
+    for command in [list_shows, "segments tv", "add tv late"] { _ = output_of(command) }
+    write_file("tv/{each("000004.segment", "000004.converted", "{Int.max_value()}.segment")}", "")
+    check_manifest_is_refused()
+  })
+}
+
+test "a reader finds no damage, however many changes are made while it's paused" with scenarios {
+  set_time_limit(120s)
+  command = each("suggest tv money", "segments tv")
+  with_store(["favorites", "updates"], () => {
+    var operation = 0
+    loop {
+      operation += 1
+      before = output_of(command)
+      (seen, changes) = sim.pause_at_file_operation(
+        operation,
+        1m,
+        () => output_of(command),
+        _ => {
+          for change in ["add tv late", "merge tv -n 16", "add tv updates"] {
+            _ = output_of(change)
+          }
+        },
+      )
+
+      if changes is none { break }
+      expect seen == before or seen == output_of(command)
+    }
+
+    expect operation > 3
+  })
+}

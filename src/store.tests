@@ -43,3 +43,27 @@ test "a legacy store with no segments needs no merge to be searched by words" {
   sealing.save_store("tv", [])
   expect suggest(open("tv"), "a", 1, by_words: true).shows.is_empty()
 }
+
+fn change_store(merges: Bool) {
+  if merges { _ = merge(open("tv"), 1) } else { _ = add(open("tv"), Batch()) }
+}
+
+// The first writer may leave a manifest that can be read, but that a power cut would still undo.
+test "a store is sound after one writer is killed, and the next one's power is cut" {
+  set_time_limit(120s)
+  create("tv")
+  change_store(merges: false)
+  start = Fs.changes_tried
+  change_store(merges: false)
+  steps = Fs.changes_tried - start
+
+  Fs.snapshot_at = each(0..steps)
+  change_store(merges: false)
+  with Fs, Disk, FileInfo, FileControl = Fs.at_snapshot() {
+    Disk.power_loss_after = each(0..steps)
+    change_store(merges: each(false, true)) catch io.Error(_) {}
+    Disk.restart(each(0..8))
+    expect suggest(open("tv"), "", 1).shows.is_empty()
+    change_store(merges: false)
+  }
+}
