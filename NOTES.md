@@ -27,6 +27,9 @@
 11. With `--words`, I get exactly the highest-scoring current shows that match, each once, and never
     through a withdrawn show or a replaced name. Rules 4 to 8 cover these searches too.
 12. A score line never changes a show's title or alternates, or any other show's score.
+13. A manifest that's two or more segments behind its folder never gives me a suggestion, or costs me
+    a segment.
+14. A sound store is never called damaged, whatever has crashed or is running beside my command.
 
 ## Other rules
 - Without `--words`, a prefix matches only at the start of a name, so "bad" doesn't find "Breaking

@@ -80,6 +80,11 @@ Hold back other batches meanwhile, or they'll go to the old store. A command tha
 two moves finds no store.
 
 ## Limits
+- An old manifest, or another store's, is damaged if the folder has a segment file that's numbered
+  two or more past its newest (0 if it lists none). `suggest`, `add`, `merge` and `segments` then
+  exit with 4 and change nothing. A file that's just one past could be from a crash, so it's ignored,
+  and the next change overwrites it. So putting back the manifest from just before a batch loses
+  that batch.
 - A half-typed Korean or Japanese syllable doesn't match: "하" doesn't find "한국", nor "カ" "ガンダム".
 - Case isn't ignored in Cherokee, Coptic and a few other alphabets, or for rare letters such as Ɪ
   and Ⓐ.
@@ -204,9 +209,9 @@ those proofs off. slow/emptied.py tries that edit wherever the flag is set.
   handle the rest.
 - That a command, or a conversion, happens whole or not at all. A kill, a power cut and a failing
   disk are simulated at its file operations.
-- That a damaged file, or one from another store, gives an error and no wrong suggestion. But an
-  older copy of the manifest, or an empty store's, can go unnoticed, as can another store's segment
-  from before there were fingerprints.
+- That a damaged file, or one from another store, gives an error and no wrong suggestion. But a
+  manifest that's just one segment behind can go unnoticed, as can another store's segment from
+  before there were fingerprints.
 - That commands at the same time act as if one ran after the other, and that one isn't misled if
   another store is moved into its store's place.
 

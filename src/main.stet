@@ -26,6 +26,7 @@ claim never uses files except [
   io.Folder.open_to_write,
   io.Folder.remove,
   io.Folder.save,
+  io.Folder.sync,
   file_changes.with_uncommitted_file_in,
   file_changes.PendingFile.commit,
   io.File.close,
@@ -40,6 +41,9 @@ claim never uses files except [
 
 // Only writers wait without limit, for the folder. No other lock may hold up a command for long.
 claim before io.File.lock(_, wait, _) { wait <= 1s }
+
+// No segment can outlast the manifest that it was numbered from.
+claim before segment.save(_, _, _, _) { io.Folder.sync returned _ }
 
 // The claims about calls of `store.publish` cover every manifest that lists a segment.
 claim never uses manifest.save except [store.create, store.publish]

@@ -374,8 +374,7 @@ test "only damage to a segment's ids makes a full store refuse a batch" with sce
   with_full_store(() => {
     before = output_of(list_shows)
     segments = listed_segments()
-    paths = segments.map(summary => segment_path(summary.number)) + ["tv/manifest", "tv/waste"]
-    files = paths.map(path => (copy path, bytes_of(path)))
+    files = files_of_store()
     withdrawal = batch_line(:withdraw("mh"))
     _ = output_of("add tv", input: withdrawal)
     after = output_of(list_shows)
@@ -387,7 +386,7 @@ test "only damage to a segment's ids makes a full store refuse a batch" with sce
     // Between the records and the ids is a block with two offsets.
     ids_start = summary.shows_end + blocks.header_size + 16
     for at in 0..summary.size {
-      for (path, contents) in files { write_file(path, contents) }
+      restore_store(files)
       intact = bytes_of(file)
       var flipped = copy intact
       flipped[at] ^= 1
@@ -881,6 +880,11 @@ test "a legacy store is searched as it is, and converted by its first change" wi
 fn files_of_store() -> List<(Text, List<u8>)> {
   names = main_host().run_function(() => io.list_names("tv"))
   names.map(name => (copy name, bytes_of("tv/{name}")))
+}
+
+fn restore_store(files: [(Text, List<u8>)]) {
+  for (name, _) in files_of_store() { remove_file("tv/{name}") }
+  for (name, contents) in files { write_file("tv/{name}", contents) }
 }
 
 // Checks that each part of a batch is refused and leaves every file as it was, until it's whole.

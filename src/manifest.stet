@@ -19,6 +19,13 @@ pub fn Manifest.lists(self, name: Str) -> Bool {
   @segments.any(summary => summary.file_name() == name)
 }
 
+// Whether the folder has a segment that's two or more past the newest. One that's just one past may
+// be from a change that's under way, or that crashed.
+fn Manifest.is_behind(self, names: [Text]) -> Bool {
+  newest = @segments.last()?.number else 0
+  names.any(name => segment.number_in(name) is some(number) and number >= newest + 2)
+}
+
 // For the pages of bits, so that they can't be taken for those of other segments. It's 0 if no
 // segment has a fingerprint, as in a manifest from an earlier build.
 fn Manifest.fingerprint(self) -> u32 {
@@ -31,12 +38,21 @@ fn Manifest.fingerprint(self) -> u32 {
 pub type Opened { pub readonly manifest: Manifest, pub readonly file: Reader, bits_start: Size }
 
 pub fn open(folder: io.Folder, edit window: Window) -> Opened {
+  // The folder is listed first, so that changes made meanwhile can't leave the manifest behind it.
+  claim before Reader.open(_, _, _, _) { io.Folder.list_names returned _ }
+  claim if succeeds {
+    last io.Folder.list_names returned found and not result.manifest.is_behind(found)
+  }
+
+  names = folder.list_names()
   var file = Reader.open(folder, "manifest", file_number)
 
   // What the window has seen may be from an earlier manifest.
   window.clear()
   list = window.block(file, 0, usual_list_size)
   manifest = bytes.try_decode<Manifest>(list) else fail file.damaged()
+  if manifest.is_behind(names) { fail file.damaged() }
+
   file.fingerprint = manifest.fingerprint()
   Opened { manifest, file, bits_start: blocks.header_size + list.size }
 }

@@ -47,6 +47,12 @@ pub fn file_name(number: Int, is_converted: Bool) -> Text {
   "{number.zero_pad(6)}.{if is_converted { "converted" } else { "segment" }}"
 }
 
+// Returns none if no segment's file has this name.
+pub fn number_in(name: Str) -> Int? {
+  number = try name.cut('.').0.to_int()
+  if name == file_name(number, false) or name == file_name(number, true) { number } else { none }
+}
+
 pub fn Summary.file_name(self) -> Text { file_name(@number, @is_converted) }
 
 pub fn Summary.ranks(self) -> Size { @shows + @withdrawals }

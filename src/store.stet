@@ -54,6 +54,10 @@ pub fn create(path: Path) {
 fn open_for_writing(folder: io.Folder) -> Layers {
   var window = Window()
   opened = open_manifest(folder, edit window)
+
+  // The last writer may have died before its manifest was durable. If a power cut undid that, and
+  // kept the next segment, the manifest would be two behind.
+  folder.sync()
   if opened.manifest.is_legacy { return convert(folder, opened.manifest) }
   Layers.open(folder, opened, edit window)
 }
@@ -220,13 +224,10 @@ fn publish(folder: io.Folder, segments: Layers) {
 // Removes the segments that a change has replaced, even if it crashed before it got this far.
 fn remove_unlisted(folder: io.Folder, listing: Manifest) {
   for name in folder.list_names() {
-    if is_segment_name(name) and not listing.lists(name) { remove_segment(folder, name) }
+    if segment.number_in(name) is not none and not listing.lists(name) {
+      remove_segment(folder, name)
+    }
   }
-}
-
-fn is_segment_name(name: Str) -> Bool {
-  number = name.cut('.').0.to_int() else return false
-  [false, true].any(is_converted => name == segment.file_name(number, is_converted))
 }
 
 fn remove_segment(folder: io.Folder, name: Str) { folder.remove(name) }

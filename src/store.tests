@@ -49,7 +49,7 @@ fn change_store(merges: Bool) {
 }
 
 // The first writer may leave a manifest that can be read, but that a power cut would still undo.
-test "a store is sound after one writer is killed, and the next one's power is cut" {
+test "a store is sound after one writer is killed or fails, and the next one's power is cut" {
   set_time_limit(120s)
   create("tv")
   change_store(merges: false)
@@ -57,12 +57,17 @@ test "a store is sound after one writer is killed, and the next one's power is c
   change_store(merges: false)
   steps = Fs.changes_tried - start
 
-  Fs.snapshot_at = each(0..steps)
-  change_store(merges: false)
+  if each(true, false) {
+    Fs.snapshot_at = each(0..steps)
+  } else {
+    Fs.failing_changes = [each(0..steps)]
+  }
+
+  change_store(merges: false) catch io.Error(_) {}
   with Fs, Disk, FileInfo, FileControl = Fs.at_snapshot() {
     Disk.power_loss_after = each(0..steps)
     change_store(merges: each(false, true)) catch io.Error(_) {}
-    Disk.restart(each(0..8))
+    Disk.restart(each(0..16))
     expect suggest(open("tv"), "", 1).shows.is_empty()
     change_store(merges: false)
   }
