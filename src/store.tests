@@ -1,6 +1,6 @@
 import random
 import system { FakeDisk }
-import ./helpers { batch_of_changes }
+import ./helpers { batch_of_changes, put }
 import ./legacy/sealing
 import ./model { Model }
 
@@ -71,4 +71,28 @@ test "a store is sound after one writer is killed or fails, and the next one's p
     expect suggest(open("tv"), "", 1).shows.is_empty()
     change_store(merges: false)
   }
+}
+
+fn count_calls(work: fn()) -> Int {
+  Fs.failing_calls = [1000]
+  work()
+  1000 - Fs.failing_calls[0]
+}
+
+test "a full store makes room, though its most wasteful segment can't be read" {
+  set_time_limit(120s)
+  create("tv")
+  folder = open("tv")
+  _ = add(folder, batch_of_changes(List.filled_by(20_000, n => put("{n}", "Show {n}", n))))
+  for n in 1..16 {
+    _ = add(folder, batch_of_changes([put("{20_000 - n}", "News", 0)]))
+  }
+
+  waste.record(folder, suggest(folder, "show", 1).waste)
+
+  // That segment's records are read next after the counts of waste.
+  var segments = open_for_writing(folder)
+  Fs.failing_calls = [count_calls(() => { _ = waste.read(folder) })]
+  merged = make_room(folder, edit segments).replaced
+  expect merged.map(summary => summary.number) == [2, 3, 4, 5, 6, 7, 8, 9]
 }
