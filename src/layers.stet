@@ -145,6 +145,9 @@ pub fn Layers.merge(edit self, folder: io.Folder, is_chosen: [Bool]) {
   claim if fails { identical(self, old self) }
   claim if fails merging.DamagedSource(e) { e.is_among(old @listed, is_chosen) }
 
+  // Whatever keeps a chosen segment from being copied, the caller learns which one it was.
+  claim if Segment.copy_shows failed _ { fails merging.DamagedSource(_) }
+
   // A show that was current still is, where it was or else in the new segment, and no other is.
   claim if succeeds and @is_as_read {
     old @is_as_read and every id: Id { keeps_show(old @listed, is_chosen, @listed, old @ranks, id) }

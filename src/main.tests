@@ -1422,3 +1422,59 @@ test "a reader finds no damage, however many changes are made while it's paused"
     expect operation > 3
   })
 }
+
+// Runs the command once for each of its calls to the disk, with that call failing. Each run starts
+// from the store as it is now.
+fn with_each_call_failing(command: Str, input: Str, see: fn(CommandResult)) {
+  files = files_of_store()
+  var calls = 0
+  loop {
+    restore_store(files)
+    main_host().edit_disk(disk => disk.failing_calls = [calls])
+    result = run_command(command, input: input)
+    var has_failed = false
+    main_host().edit_disk(disk => has_failed = replace(edit disk.failing_calls, []).is_empty())
+    if not has_failed { break }
+    see(result)
+    calls += 1
+  }
+
+  expect calls > 3
+}
+
+test "add passes over a segment at just the failures that are reads of its records" with scenarios {
+  set_time_limit(300s)
+  with_store([], () => {
+    // These records take two reads.
+    _ = add_batch(List.filled_by(32, n => put("s{n}", "Show" + "!".repeat(9000), n)))
+    for n in 2..=16 { _ = add_batch([put("s{33 - n}", "Pilot", n)]) }
+    _ = output_of("suggest tv s -n 1")
+
+    var warnings = ""
+    with_each_call_failing(
+      "add tv",
+      "{batch_line(:withdraw("s16"))}\n{score_line("s15", 99)}",
+      result => {
+        if result.exit_code != 0 {
+          expect result.exit_code == 3 and not result.stderr.contains("merged")
+        } else if result.stderr.contains("merged") {
+          warnings.add(result.stderr)
+          expect output_of("suggest tv s -n 2").replace("!", "") == "99\ts15\tShow\n14\ts14\tShow\n"
+        }
+      },
+    )
+
+    unread =
+      [1, 1, 2, 3, 4, 5, 6, 7, 8].map(n => io.Error { path: segment_path(n), reason: :other })
+    expect warnings == unread.map(e => "titles: {e.unquoted()}, so it wasn't merged\n").join("")
+  })
+}
+
+test "merge passes over no segment that it can't read" with scenarios {
+  with_store(["favorites", "updates"], () => {
+    with_each_call_failing("merge tv", "", result => {
+      expect result.exit_code == 3
+        or result.stdout.starts_with("merged 1, 2 into segment 3: 4 shows")
+    })
+  })
+}
