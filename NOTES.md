@@ -15,12 +15,11 @@
 3. I never see a withdrawn show, or a score or a name that a newer batch has replaced.
 4. A merge never changes what is suggested.
 5. The segments that have wasted the most search effort are merged first, except that `add` passes
-   over a damaged one.
+   over one that's damaged or can't be read.
 6. A batch is stored whole or not at all, and once it's acknowledged, no crash, power cut or other
    command loses it.
 7. A damaged file gives me an error, and never a wrong suggestion.
-8. Passing over a damaged segment never loses a current show, or brings back a replaced or withdrawn
-   one.
+8. Passing over a segment never loses a current show, or brings back a replaced or withdrawn one.
 9. With `--whole`, a batch that's cut off at any byte before its end line is complete changes
    nothing.
 10. Every show that matches what I typed without `--words` also matches it with `--words`.
@@ -83,9 +82,12 @@
 - Adding a batch reads the ids of the older segments, so it fails if one is missing or damaged there.
   So does the merge that makes room for it. Damage to the manifest, or to a store in the first
   format, may refuse a batch too.
-- When `add` makes room and finds that a chosen segment is damaged, it prints one warning that names
-  the file, and chooses again among the rest: 8, or all that are left. If fewer than two are left,
-  it exits with 4 and stores nothing. The segment stays, with its waste. `merge` exits with 4.
+- When `add` makes room and finds that a chosen segment is damaged, or fails to read its records, it
+  prints one warning that names the file, and chooses again among the rest: 8, or all that are left.
+  If fewer than two are left, for either reason, it exits with 4 and stores nothing. The segment
+  stays, with its waste. `merge` exits with 4 for the damage, and with 3 for the read.
+- `add` exits with 3 if a write fails, if a listed segment can't be opened, or if a read fails of
+  the ids or names that the batch or its merge needs.
 - A merge only finds damage in what it has to read. So it merges a segment whose tree is damaged,
   and one whose changes have all been replaced, as if they were sound.
 - A segment file of the wrong size fails every search and `merge`. To `add` it's like any other

@@ -37,7 +37,7 @@ merged 1, 2 into segment 3: 2 shows, 0 withdrawals
 | Command | What it does |
 |-|-|
 | `create STORE` | Makes an empty store, in a new or empty folder. |
-| `add STORE [BATCH] [--whole]` | Seals a batch, from a file or standard input, as the newest segment. If the store has 16 segments, it first merges 8, passing over any that it finds damaged. |
+| `add STORE [BATCH] [--whole]` | Seals a batch, from a file or standard input, as the newest segment. If the store has 16 segments, it first merges 8, passing over any that it finds damaged or can't read. |
 | `suggest STORE PREFIX [-n 10] [--words]` | Prints the score, id and title of the best shows, separated by tabs. Put `--` before a prefix that may start with `-`. |
 | `merge STORE [-n 2]` | Merges the segments that have wasted the most effort into one. A large `-n` merges them all. |
 | `segments STORE` | Lists the segments, oldest first, with the effort that each has wasted. |
@@ -68,9 +68,10 @@ a wrong command line, 3 if a file can't be read or written, and 4 if one is dama
 `add`, `merge` or `segments` can't print, though any change has then been made.
 
 ## Recovering from damage
-If `add` warns that a segment is damaged, that segment stays in the store, and a search or a `merge`
-that needs its damaged part still fails. To recover fully, build a new store from the whole current
-catalog, and move it into place:
+If `add` warns that a segment is damaged or can't be read, that segment stays in the store, and a
+search or a `merge` that needs its bad part still fails.
+
+To recover fully, build a new store from the whole current catalog, and move it into place:
 
 ```sh
 ./titles create tv.new && ./titles add tv.new catalog.jsonl && mv tv tv.damaged && mv tv.new tv

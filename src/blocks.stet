@@ -15,6 +15,16 @@ pub const header_size = 12
 // A file doesn't hold what was written to it.
 pub data Damaged { file: Text }
 
+// Why a file can't be used.
+pub type Fault = damaged(Damaged) | unreadable(io.Error)
+
+pub fn Fault.message(self) -> Text {
+  match self {
+    :damaged(e) => "{e.file} is damaged"
+    :unreadable(e) => e.unquoted()
+  }
+}
+
 fn checksum(file_number: Size, fingerprint: u32, offset: Size, contents: [u8]) -> u32 {
   var place = [u8(0); 16]
   place.store_le64(0, u64(file_number))

@@ -1,5 +1,6 @@
 // Decides which segments a merge replaces, and which of their changes it carries over.
-import ./blocks { Damaged }
+import io
+import ./blocks { Damaged, Fault }
 import ./changes { Changes }
 import ./replacing { Listed, RankTable, are_sorted, as_ids, hides_older, lookups_agree }
 import ./segment { Segment }
@@ -100,9 +101,9 @@ pub spec fn are_carried(
   }
 }
 
-// The chosen segment at this index can't be copied. Damage to ids that are looked up in a segment
-// that stays is a plain `Damaged`.
-pub data DamagedSource { at: Size, damage: Damaged }
+// The chosen segment at this index can't be copied. One that can't be read counts as damaged. A
+// fault in ids that are looked up in a segment that stays is a plain `Damaged` or `io.Error`.
+pub data DamagedSource { at: Size, fault: Fault }
 
 pub spec fn DamagedSource.is_among(self, segments: [Listed], is_chosen: [Bool]) -> Bool {
   is_chosen.get(@at) == true and segments.get(@at) is some(listed) and was_found_damaged(listed)
@@ -128,9 +129,11 @@ pub fn carried_changes(
   }
 
   claim if fails DamagedSource(e) { e.is_among(segments, is_chosen) }
+  claim if Segment.copy_shows failed _ { fails DamagedSource(_) }
 
   var carried = Changes()
   for source, listed in segments {
+    invariant Segment.copy_shows never failed
     invariant if old is_as_read and reads_agree(ranks) { is_as_read }
     invariant if is_as_read {
       old is_as_read and are_carried(segments, is_chosen, ranks, source, carried)
@@ -177,8 +180,13 @@ fn carry(
   }
 
   listed = segments[source]
-  var copied = listed.segment.copy_shows(listed.replaced, edit carried) catch Damaged(damage) {
-    fail DamagedSource { at: source, damage }
+  var copied = listed.segment.copy_shows(listed.replaced, edit carried) catch failure {
+    fault: Fault = match failure {
+      Damaged(e) => :damaged(e)
+      io.Error(e) => :unreadable(e)
+    }
+
+    fail DamagedSource { at: source, fault }
   }
 
   is_as_read =

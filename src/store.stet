@@ -97,8 +97,8 @@ pub fn add(folder: io.Folder, take batch: Batch) -> Addition {
 // Fewer than two segments are left to merge, once the damaged ones have been passed over.
 pub data NoRoom {}
 
-// Merges half of a full store. A segment that turns out to be damaged stays as it is, and the
-// choice is made again without it. The caller holds the lock.
+// Merges half of a full store. A segment that turns out to be damaged or unreadable stays as it is,
+// and the choice is made again without it. The caller holds the lock.
 fn make_room(folder: io.Folder, edit segments: Layers) -> Merge {
   claim before Layers.merge(all, _, is_chosen) { is_due(all, is_chosen, 8) }
   claim before Layers.merge(_, _, is_chosen) { is_chosen.count(each => each) >= 2 }
@@ -113,8 +113,8 @@ fn make_room(folder: io.Folder, edit segments: Layers) -> Merge {
     invariant are_candidates(candidates, segments)
 
     is_chosen = merging.choose(candidates, max_segments / 2)
-    return commit_merge(folder, edit segments, is_chosen) catch DamagedSource { at, damage } {
-      io.print_error("titles: {damage.file} is damaged, so it wasn't merged")
+    return commit_merge(folder, edit segments, is_chosen) catch DamagedSource { at, fault } {
+      io.print_error("titles: {fault.message()}, so it wasn't merged")
       candidates[at].is_damaged = true
       continue
     }
@@ -149,7 +149,12 @@ pub fn merge(folder: io.Folder, count: Int) -> Merge? {
   for listed in segments.listed { listed.segment.check_size() }
 
   is_chosen = merging.choose(read_candidates(folder, segments), count)
-  commit_merge(folder, edit segments, is_chosen) catch DamagedSource(e) { fail e.damage }
+  commit_merge(folder, edit segments, is_chosen) catch DamagedSource(source) {
+    match source.fault {
+      :damaged(e) => fail e
+      :unreadable(e) => fail e
+    }
+  }
 }
 
 fn read_candidates(folder: io.Folder, segments: Layers) -> List<merging.Candidate> {
