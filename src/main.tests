@@ -1478,3 +1478,17 @@ test "merge passes over no segment that it can't read" with scenarios {
     })
   })
 }
+
+fn search_warning(fault: Str) -> Text { "titles: {fault}, and no search works without it\n" }
+
+test "add and segments warn of a segment whose last byte is cut off" with scenarios {
+  with_store(["favorites"], () => {
+    (listing, intact) = (output_of("segments tv"), bytes_of(segment_path(1)))
+    write_file(segment_path(1), intact[..intact.size - 1])
+
+    stderr = search_warning("tv/000001.segment is damaged")
+    expect run_command("segments tv") == CommandResult { stdout: listing, stderr }
+    expect run_command("add tv late")
+      == CommandResult { stdout: "sealed segment 2: 1 show, 0 withdrawals\n", stderr }
+  })
+}
