@@ -1492,3 +1492,43 @@ test "add and segments warn of a segment whose last byte is cut off" with scenar
       == CommandResult { stdout: "sealed segment 2: 1 show, 0 withdrawals\n", stderr }
   })
 }
+
+test "a command that succeeds names each file that would stop a search, once" (seed: u64)
+    with scenarios {
+  set_time_limit(120s)
+  with_store([], () => {
+    var rng = random.new(seed)
+    for n in 0..[1, 4, 16][rng.below(3)] { _ = add_batch([put("{rng.below(20)}", "Pilot", n)]) }
+
+    (listing, before) = (output_of("segments tv"), listed_segments())
+    loses_files = rng.below(3) == 0
+    var warnings = Map<Size, Text>()
+    for summary in before {
+      path = segment_path(summary.number)
+      if rng.below(3) == 0 {
+        harm = [Harm.cut_short, Harm.lengthened][rng.below(2)]
+        write_file(path, harmed(edit rng, bytes_of(path), summary, harm))
+        warnings[summary.number] = search_warning("{path} is damaged")
+      } else if loses_files and rng.below(3) == 0 {
+        remove_file(path)
+        warnings[summary.number] = search_warning("{path}: no such file or folder")
+      }
+    }
+
+    expect run_command("segments tv")
+      == CommandResult { stdout: listing, stderr: warnings.values().join("") }
+    expect (run_command(list_shows).exit_code == 0) == warnings.is_empty()
+
+    lost = warnings.keys().map(segment_path).filter(path => read_file_bytes(path) is none)
+    added = run_command("add tv late")
+    if lost.first() is some(path) {
+      expect added == failure(3, "{path}: no such file or folder")
+      return
+    }
+
+    // A segment that's all replaced may have been merged away, and then it stops nothing.
+    left = listed_segments().filter(summary => warnings.has(summary.number))
+    expect added.exit_code == 0 and added.stderr.lines().size == left.size
+    for summary in left { expect added.stderr.count(summary.file_name()) == 1 }
+  })
+}
