@@ -92,6 +92,9 @@
   and one whose changes have all been replaced, as if they were sound.
 - A segment file of the wrong size fails every search and `merge`. To `add` it's like any other
   damage, unless the segment has no fingerprint: then its ids can't be trusted, and `add` fails too.
+- An `add` that succeeds warns once of each segment of the wrong size that's still listed. For one
+  that it passed over, that warning is the only one. `segments` warns of each that's of the wrong
+  size or can't be opened, for whatever reason.
 - A command keeps to the folder that it opened, which for `add` is once the batch has arrived. So a
   new store can be moved or linked into place at any time. A command that's under way then changes
   only the old one, and may fail if that's removed, or if a link is changed just as it starts.

@@ -68,8 +68,10 @@ a wrong command line, 3 if a file can't be read or written, and 4 if one is dama
 `add`, `merge` or `segments` can't print, though any change has then been made.
 
 ## Recovering from damage
-If `add` warns that a segment is damaged or can't be read, that segment stays in the store, and a
-search or a `merge` that needs its bad part still fails.
+If `add` warns that a segment wasn't merged, because it's damaged or can't be read, that segment
+stays in the store, and a search or a `merge` that needs its bad part still fails. A segment file
+that's missing or of the wrong size fails every search. `segments` warns of each, and so does an
+`add` that succeeds. Both still exit with 0.
 
 To recover fully, build a new store from the whole current catalog, and move it into place:
 

@@ -318,12 +318,13 @@ test "whichever segments are damaged, the rest make room, and no show is lost or
     }
 
     _ = output_of("suggest tv a -n {1 + rng.below(20)}")
-    (before, listing, waste_before) =
-      (listed_segments(), bytes_of("tv/manifest"), waste_by_segment())
+    (before, listing) = (listed_segments(), bytes_of("tv/manifest"))
+    var waste_left = waste_by_segment()
     wasted = main_host().run_function(() => waste.read(store.open("tv")))
     in_order = before.sorted_by(summary => (-wasted.of_segment(summary.number), summary.size))
 
-    var victims = copy before, intact = Map<Size, List<u8>>(), damaged = List<Size>()
+    var victims = copy before, intact = Map<Size, List<u8>>()
+    var damaged = List<Size>(), resized = List<Size>()
     rng.shuffle(edit victims)
     for summary in victims[..[1, 2, 5, 9, 14, 15, 16][rng.below(7)]] {
       path = segment_path(summary.number)
@@ -331,6 +332,7 @@ test "whichever segments are damaged, the rest make room, and no show is lost or
       intact[summary.number] = bytes_of(path)
       write_file(path, harmed(edit rng, bytes_of(path), summary, harm))
       if harm != :in_tree { damaged.push(summary.number) }
+      if harm is :cut_short | :lengthened { resized.push(summary.number) }
     }
 
     changes = model.random_batch(edit rng)
@@ -340,10 +342,14 @@ test "whichever segments are damaged, the rest make room, and no show is lost or
       numbers = room.merged.sorted().map(number => "{number}").join(", ")
       expect result.exit_code == 0
         and result.stdout.starts_with("merged {numbers} into segment 17:")
-      expect warnings.sorted() == room.passed_over.sorted().map(warning_for)
 
-      left = waste_before.words().filter(word => room.merged.all(n => not word.starts_with("{n}:")))
-      expect waste_by_segment() == left.join(" ") + " 17:0 18:0"
+      resized.retain(number => not room.passed_over.has(number))
+      of_size = resized.map(number => search_warning("{segment_path(number)} is damaged")).join("")
+      expect warnings.sorted()
+        == (room.passed_over.map(warning_for) + of_size.lines().map(line => copy line)).sorted()
+
+      left = waste_left.words().filter(word => room.merged.all(n => not word.starts_with("{n}:")))
+      waste_left = left.join(" ") + " 17:0 18:0"
       intact.retain((number, _) => not room.merged.has(number))
       expected.apply(changes)
     } else {
@@ -360,6 +366,7 @@ test "whichever segments are damaged, the rest make room, and no show is lost or
       write_file(segment_path(number), contents)
     }
 
+    expect waste_by_segment() == waste_left
     lines = expected.suggest("", 200).map(show => "{show.score}\t{show.id}\t{show.title}\n")
     expect output_of("suggest tv '' -n 200") == lines.join("")
 
@@ -479,7 +486,11 @@ test "a segment of the wrong size stops a merge that doesn't choose it, but no b
     with scenarios {
   with_store(["favorites", "updates"], () => {
     write_file("tv/000001.segment", concat([bytes_of("tv/000001.segment"), "more"]))
-    expect output_of("add tv late") == "sealed segment 3: 1 show, 0 withdrawals\n"
+    expect run_command("add tv late") == CommandResult {
+      stdout: "sealed segment 3: 1 show, 0 withdrawals\n",
+      stderr: search_warning("tv/000001.segment is damaged"),
+    }
+
     expect run_command("merge tv") == failure(4, "tv/000001.segment is damaged")
   })
 }

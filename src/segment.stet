@@ -158,8 +158,10 @@ pub fn Segment.open_any_size(
   segment
 }
 
+pub fn Segment.has_wrong_size(self) -> Bool { @file.size != @summary.size }
+
 pub fn Segment.check_size(self) {
-  if @file.size != @summary.size { fail @file.damaged() }
+  if @has_wrong_size() { fail @file.damaged() }
 }
 
 pub fn Segment.damaged(self) -> blocks.Damaged { @file.damaged() }

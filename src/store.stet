@@ -6,7 +6,7 @@
 // A command opens the folder once, so it keeps to one store even if another takes over its path.
 import file_trees
 import io
-import ./blocks { Window }
+import ./blocks { Damaged, Fault, Window }
 import ./changes { Settled }
 import ./layers { Layers, is_newest_saved, is_saved }
 import ./legacy/search as legacy_search
@@ -91,7 +91,23 @@ pub fn add(folder: io.Folder, take batch: Batch) -> Addition {
   var segments = open_for_writing(folder), room_made: Merge? = none
   changes = batch.resolve(segments.listed)
   if segments.listed.size >= max_segments { room_made = make_room(folder, edit segments) }
-  Addition { merge: room_made, sealed: commit_batch(folder, segments, changes.settle()) }
+
+  // A segment that was passed over has had its warning.
+  var faults = List<Fault>()
+  for listed in segments.listed {
+    if room_made is some(done) and done.passed_over.has(listed.segment.summary.number) { continue }
+    if listed.segment.has_wrong_size() { faults.push(:damaged(listed.segment.damaged())) }
+  }
+
+  sealed = commit_batch(folder, segments, changes.settle())
+  warn_that_searches_fail(faults)
+  Addition { merge: room_made, sealed }
+}
+
+fn warn_that_searches_fail(faults: [Fault]) {
+  for fault in faults {
+    io.print_error("titles: {fault.message()}, and no search works without it")
+  }
 }
 
 // Fewer than two segments are left to merge, once the damaged ones have been passed over.
@@ -106,18 +122,21 @@ fn make_room(folder: io.Folder, edit segments: Layers) -> Merge {
     manifest.save never called and old segments.listed.size - Layers.merge.calls.size < 2
   }
 
-  var candidates = read_candidates(folder, segments)
+  var candidates = read_candidates(folder, segments), passed_over = List<Size>()
   while candidates.count(each => not each.is_damaged) >= 2 {
     invariant candidates.count(each => not each.is_damaged)
       == candidates.size - Layers.merge.calls.size
     invariant are_candidates(candidates, segments)
 
     is_chosen = merging.choose(candidates, max_segments / 2)
-    return commit_merge(folder, edit segments, is_chosen) catch DamagedSource { at, fault } {
+    done = commit_merge(folder, edit segments, is_chosen) catch DamagedSource { at, fault } {
       io.print_error("titles: {fault.message()}, so it wasn't merged")
       candidates[at].is_damaged = true
+      passed_over.push(segments.listed[at].segment.summary.number)
       continue
     }
+
+    return Merge { ..done, passed_over }
   }
 
   fail NoRoom {}
@@ -134,7 +153,8 @@ fn commit_batch(folder: io.Folder, take older: Layers, take batch: Settled) -> S
   segments.newest()
 }
 
-pub data Merge { replaced: List<Summary>, merged: Summary }
+// `passed_over` has the numbers of the segments that were due, but couldn't be copied.
+pub data Merge { replaced: List<Summary>, merged: Summary, passed_over: List<Size> = [] }
 
 // Replaces up to `count` segments with one, starting with those that have wasted the most effort.
 // Returns none if the store has no segments.
@@ -237,8 +257,30 @@ fn remove_unlisted(folder: io.Folder, listing: Manifest) {
 
 fn remove_segment(folder: io.Folder, name: Str) { folder.remove(name) }
 
-// Describes the store's segments, oldest first.
-pub fn summaries(folder: io.Folder) -> List<Summary> { read_manifest(folder).segments }
+// Describes the store's segments, oldest first, and warns of each that a search couldn't open.
+pub fn summaries(folder: io.Folder) -> List<Summary> {
+  loop {
+    listing = read_manifest(folder)
+    faults = listing.segments.filter_map(summary => fault_in_opening(folder, summary))
+
+    // A merge may have removed a segment since the manifest was read.
+    if faults.is_empty() or read_manifest(folder) == listing {
+      warn_that_searches_fail(faults)
+      return listing.segments
+    }
+  }
+}
+
+fn fault_in_opening(folder: io.Folder, summary: Summary) -> Fault? {
+  _ = Segment.open(folder, summary) catch failure {
+    return match failure {
+      Damaged(e) => Fault.damaged(e)
+      io.Error(e) => Fault.unreadable(e)
+    }
+  }
+
+  none
+}
 
 // Once the segments are open, they stay readable even if a merge removes them.
 pub fn suggest(folder: io.Folder, prefix: Str, limit: Int, by_words: Bool = false) -> Outcome {
