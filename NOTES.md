@@ -29,6 +29,8 @@
 13. A manifest that's two or more segments behind its folder never gives me a suggestion, or costs me
     a segment.
 14. A sound store is never called damaged, whatever has crashed or is running beside my command.
+15. A store from an earlier build never gives me a wrong suggestion, even if it's only through the
+    toolchain that the build's search keys or words differ.
 
 ## Other rules
 - Without `--words`, a prefix matches only at the start of a name, so "bad" doesn't find "Breaking
@@ -104,9 +106,6 @@
   builds from then report a store as damaged once a later one has changed it.
 - A store in the first format is converted by its first `add` or `merge`, which needs room for both
   copies. Its segments keep their numbers and their waste. Earlier builds then report it as damaged.
-- While a store has a segment from a build without `--words`, even an empty one, every `--words`
-  search exits with 1 and counts no waste. That includes one with no word in it, and comes before
-  any damage to a segment is noticed. Those builds report a store as damaged once this one has
-  changed it, and their segments can't stand in for this one's.
-- A build whose search keys or words differ, even through its toolchain, must answer older stores
-  rightly or refuse them.
+- While a store has a segment from a build with other search keys, even an empty one, every search
+  exits with 1 and counts no waste. That comes after damage to the manifest is noticed, and before
+  any to a segment. Earlier builds report a store as damaged once this one has changed it.

@@ -55,17 +55,26 @@ With `--words`, a match may start at any of a name's first 16 words, and spaces 
 ignored. So "bad" finds Breaking Bad, "spiderm" finds Spider-Man, and "law and order" finds Law &
 Order. A small word such as "of" or "the" starts a match only as the name's first word.
 
-Segments from builds without `--words` can't serve it, so it's refused while a store has one. Run
-`merge STORE -n 16` to make the store ready, or if that finds damage, recover as below. Earlier
-builds can't read a store once this one has changed it.
-
 A batch may close with the end line `{"end":true}`, and `--whole` refuses one that doesn't, even if
 it's empty. Use that wherever a batch's writer could die. Without it, a batch that's cut off at the
 end of a line is stored as if it were whole.
 
-The exit code is 1 for a bad batch, a wrong folder or a store that isn't ready for `--words`, 2 for
+The exit code is 1 for a bad batch, a wrong folder or a store that needs a merge (see below), 2 for
 a wrong command line, 3 if a file can't be read or written, and 4 if one is damaged. It's 101 if
 `add`, `merge` or `segments` can't print, though any change has then been made.
+
+## Upgrading
+Earlier builds matched and ordered names by other rules. So while a store has a segment from one,
+every search exits with 1 and asks for a merge. `add` and `segments` still work. As soon as this
+build is installed, run:
+
+```sh
+./titles merge tv -n 16
+```
+
+That takes under a second for a million shows, and needs room for a second copy of them. If it finds
+damage, recover as below. Earlier builds can't read a store once this one has changed it, so upgrade
+all its readers and senders together, and copy the folder first if you may have to go back.
 
 ## Recovering from damage
 If `add` warns that a segment wasn't merged, because it's damaged or can't be read, that segment
@@ -113,8 +122,7 @@ two moves finds no store.
 - The **manifest** (src/manifest.stet) lists the segments and holds the bits, and replacing it
   commits a change (src/store.stet). It has a fingerprint of each segment, which that segment's
   checksums depend on. Writers take turns, and a search never waits for them.
-- A store in the **first format** (src/legacy) is searched as it is, at the old speed. Its first
-  `add` or `merge` converts it.
+- A store in the **first format** (src/legacy) is converted by its first `add` or `merge`.
 
 ## Speed
 `slow/day.py FOLDER tmp/main` times a large portal's day, which takes about 6 s. Put `--words`
@@ -150,7 +158,8 @@ right, and unless a rule says otherwise, they're about calls that succeed.
 **Proved:**
 - **A search** suggests exactly the best matching shows that aren't marked as replaced, in order and
   each once (`Search.run`). That assumes that each segment has a right tree and is in rank order,
-  and that no id has two unmarked shows. Searching a store in the first format is only tested.
+  and that no id has two unmarked shows. It's refused for want of a merge just when the manifest
+  gives a segment another version of search keys than this build's.
 - **A tree** holds just the names that it was given, and each branch is marked with the best show
   below it. A prefix reaches only names that start with it, and misses none that scores high enough
   (src/names.stet). That assumes that the names are given best first.
@@ -160,7 +169,7 @@ right, and unless a rule says otherwise, they're about calls that succeed.
 - **With `--words`,** a name is held just as its words joined from each starting word, in both
   readings of "&" (`words.add_name`). The search looks for the typed words joined, or is a plain
   search if there are none (`store.look_for`). So a name that matches without `--words` matches with
-  it too. It's refused for want of a merge just when a segment has no tree of words.
+  it too.
 - **A show is marked as replaced** just when a newer change has replaced or withdrawn it. That stays
   so through a batch, a merge and a conversion (src/layers.stet).
 - **A merge** keeps every current show, and brings back none that was replaced or withdrawn

@@ -871,15 +871,19 @@ fn with_legacy_store(scene: fn()) {
   })
 }
 
-test "a legacy store is searched as it is, and converted by its first change" with scenarios {
+fn asks_for_a_merge() -> CommandResult {
+  failure(1, "another build wrote some of this store, so run `merge STORE -n 16` first")
+}
+
+test "a legacy store is converted by its first change, and can then be searched" with scenarios {
   with_legacy_store(() => {
-    expect output_of("suggest tv s") == legacy_suggestions
-    expect waste_by_segment() == "1:4 2:0"
+    expect run_command("suggest tv s") == asks_for_a_merge()
+    expect waste_by_segment() == "1:2 2:0"
     expect read_file_bytes("tv/000001.converted") is none
 
     expect output_of("add tv", input: "") == "sealed segment 3: 0 shows, 0 withdrawals\n"
     expect output_of("suggest tv s") == legacy_suggestions
-    expect waste_by_segment() == "1:6 2:0 3:0"
+    expect waste_by_segment() == "1:4 2:0 3:0"
     expect read_file_bytes("tv/000001.segment") is none
 
     expect output_of("merge tv -n 3") == "merged 1, 2, 3 into segment 4: 2 shows, 0 withdrawals\n"
@@ -947,33 +951,72 @@ test "a batch that's cut off doesn't merge a full store, or convert a legacy one
 
 test "whatever fails, a conversion loses nothing" with scenarios {
   set_time_limit(120s)
-  with_legacy_store(() => check_all_or_nothing("add tv late", reads: [list_shows]))
+  with_legacy_store(() => check_all_or_nothing("merge tv -n 1", reads: [list_shows]))
 }
 
-test "other commands can run during a conversion" with scenarios {
+const legacy_and_late = "99\tst\tStranger Things\n90\te\tÉlite\n"
+
+test "whatever fails, a batch that converts a store is stored whole or not at all" with scenarios {
   set_time_limit(120s)
-  other = each(Concurrent.all)
-  with_legacy_store(() => check_concurrent("add tv late", other.command, reads: [list_shows]))
+  with_legacy_store(() => {
+    is_acknowledged = simulate(() => run_command("add tv late").exit_code == 0)
+    _ = add_batch([])
+    shown = output_of(list_shows)
+    expect shown == legacy_and_late or (shown == legacy_suggestions and not is_acknowledged)
+  })
+}
+
+test "other writers can run during a conversion" with scenarios {
+  set_time_limit(120s)
+  other = each("add tv updates", "add tv late", "merge tv")
+  with_legacy_store(() => check_concurrent("add tv late", other, reads: [list_shows]))
+}
+
+test "a search is refused until a conversion is done, and then is right" with scenarios {
+  set_time_limit(120s)
+  with_legacy_store(() => {
+    files = files_of_store()
+    var results = List<CommandResult>()
+    loop {
+      restore_store(files)
+      (_, searched) = sim.pause_at_file_operation(
+        results.size + 1,
+        800ms,
+        () => output_of("add tv late"),
+        _ => run_command("suggest tv s"),
+      )
+
+      expect output_of(list_shows) == legacy_and_late
+      results.push(searched else break)
+    }
+
+    results.dedup()
+    expect results == [
+      asks_for_a_merge(),
+      CommandResult { stdout: legacy_suggestions },
+      CommandResult { stdout: legacy_and_late },
+    ]
+  })
 }
 
 test "damage to any byte of a legacy store is never searched or converted as right" with scenarios {
   set_time_limit(120s)
   with_legacy_store(() => {
-    right = output_of(list_shows)
     file = each("tv/manifest", "tv/000001.segment", "tv/000002.segment")
     intact = bytes_of(file)
     damaged = failure(4, "{file} is damaged")
+    files = files_of_store()
     for at in 0..intact.size {
       var flipped = copy intact
       flipped[at] ^= 1
-      write_files(legacy_files)
+      restore_store(files)
       write_file(file, flipped)
       searched = run_command(list_shows)
-      expect searched == damaged or searched == CommandResult { stdout: right }
+      expect searched == if file == "tv/manifest" { damaged } else { asks_for_a_merge() }
 
       merged = run_command("merge tv -n 1")
       if merged.exit_code == 0 {
-        expect output_of(list_shows) == right
+        expect output_of(list_shows) == legacy_suggestions
       } else {
         expect merged == damaged and read_file_bytes(file) == flipped
       }
@@ -1019,13 +1062,14 @@ test "a batch doesn't trust the ids of a segment with no fingerprint and the wro
   })
 }
 
-test "segments without fingerprints are searched, added to and merged" with scenarios {
+test "segments without fingerprints are added to and merged" with scenarios {
   with_store_without_fingerprints(() => {
-    expect output_of("suggest tv s") == "90\tsu\tSuccession\n"
     for command in ["add tv late", "merge tv -n 3"] {
+      expect run_command("suggest tv s") == asks_for_a_merge()
       _ = output_of(command)
-      expect output_of("suggest tv s") == "99\tst\tStranger Things\n90\tsu\tSuccession\n"
     }
+
+    expect output_of("suggest tv s") == "99\tst\tStranger Things\n90\tsu\tSuccession\n"
   })
 }
 
@@ -1113,39 +1157,39 @@ fn with_store_without_words(scene: fn()) {
   })
 }
 
-// Checks that no search by words changes a file, such as the counts of waste, until a merge.
-fn check_refused_until_merged() {
+// Checks that no search changes a file, such as the counts of waste, until a merge. After it, "s"
+// has to give these suggestions.
+fn check_refused_until_merged(suggestions: Str) {
   before = files_of_store()
   for typed in ["s", "", "¿", "zz"] {
-    expect run_command("suggest tv '{typed}' --words")
-      == failure(1, "merge all the segments before using --words")
+    expect run_command("suggest tv '{typed}'") == asks_for_a_merge()
+    expect run_command("suggest tv '{typed}' --words") == asks_for_a_merge()
   }
 
   expect files_of_store() == before
-  plain = output_of("suggest tv s")
   _ = output_of("merge tv -n 16")
-  expect plain != "" and output_of("suggest tv s") == plain
-  expect output_of("suggest tv s --words") == plain
+  expect output_of("suggest tv s") == suggestions
+  expect output_of("suggest tv s --words") == suggestions
 }
 
-test "an earlier build's store refuses --words until it's merged" with scenarios {
+test "an earlier build's store refuses every search until it's merged" with scenarios {
   match each(0..3) {
-    0 => with_legacy_store(() => check_refused_until_merged())
-    1 => with_store_without_fingerprints(() => check_refused_until_merged())
-    else => with_store_without_words(() => check_refused_until_merged())
+    0 => with_legacy_store(() => check_refused_until_merged(legacy_suggestions))
+    1 => with_store_without_fingerprints(() => check_refused_until_merged("90\tsu\tSuccession\n"))
+    else => with_store_without_words(() => check_refused_until_merged("95\tst\tStranger Things\n"))
   }
 }
 
-test "one earlier segment is enough to refuse --words, even if it's all replaced" with scenarios {
+test "one earlier segment is enough to refuse a search, even if it's all replaced" with scenarios {
   with_store_without_words(() => {
     _ = add_batch([put("st", "S", 1)])
     _ = add_batch([:withdraw("bb")])
     expect output_of("merge tv").starts_with("merged 2, 3 ")
-    check_refused_until_merged()
+    check_refused_until_merged("1\tst\tS\n")
   })
 }
 
-test "--words is refused before an earlier segment is found to be damaged" with scenarios {
+test "a search is refused before an earlier segment is found to be damaged" with scenarios {
   with_store_without_words(() => {
     write_file("tv/000001.segment", "")
     expect run_command("suggest tv s --words").exit_code == 1
@@ -1249,6 +1293,7 @@ test "score lines for unknown and withdrawn shows make an empty batch" with scen
 
 fn check_rescored(id: Str, title: Str, typed: Str) {
   expect output_of("add tv", input: score_line(id, 7)).ends_with(": 1 show, 0 withdrawals\n")
+  _ = output_of("merge tv -n 16")
   expect output_of("suggest tv {typed}") == "7\t{id}\t{title}\n"
 }
 

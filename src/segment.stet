@@ -14,7 +14,7 @@ import ./names
 import ./packed
 import ./records
 import ./replaced { Ranks }
-import ./shows { Id, Mention, Ranked, Show }
+import ./shows { Id, Mention, Ranked, Show, key_version }
 import ./words
 
 part proofs/segment
@@ -37,6 +37,7 @@ pub data Summary {
   is_converted: Bool = false,   // It was made from the legacy segment with the same number.
   fingerprint: u32 = 0,         // Earlier builds gave a segment none.
   word_tree: WordTree? = none,  // Builds without `--words` wrote none.
+  key_version: Size = 0,        // That of the build that wrote it (see shows.stet).
 }
 
 // The offsets of its first block and of its last.
@@ -96,6 +97,7 @@ fn write(edit stream: Stream, number: Size, take settled: Settled) -> Summary {
     names_root,
     ids_root,
     word_tree: WordTree { start: words_start, root: words_root },
+    key_version,
   }
 }
 

@@ -30,8 +30,11 @@ pub type Mention = absent | listed | withdrawn
 // No id or name has one of these.
 pub fn is_control(character: Char) -> Bool { character is '\u{0}'..='\u{1f}' | '\u{7f}'..='\u{9f}' }
 
+// A segment's trees and its order of ties come from search keys and their words. So this has to go
+// up whenever those change, and then older segments aren't searched until they've been merged.
+pub const key_version = 1
+
 // Returns the form in which names and prefixes are compared, which has no case and no accents.
-// Segments store these keys, so changing this changes the file format.
 pub fn search_key(text: Str) -> Text {
   if text.is_ascii() { return text.lower_ascii() }
   var key = List<u8>()

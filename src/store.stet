@@ -9,21 +9,20 @@ import io
 import ./blocks { Damaged, Fault, Window }
 import ./changes { Settled }
 import ./layers { Layers, is_newest_saved, is_saved }
-import ./legacy/search as legacy_search
 import ./legacy/segment as legacy
 import ./manifest { Manifest }
 import ./merging { DamagedSource, was_found_damaged }
 import ./rescoring { Batch }
 import ./search { Outcome }
 import ./segment { Segment, Summary, Tree }
-import ./shows { search_key }
+import ./shows { key_version, search_key }
 import ./waste
 import ./words { Words, joined_words }
 
 pub table Refusal | message: Str {
   not_a_store     | "there's no store here"
   not_empty       | "a store can only be created in an empty folder"
-  needs_merge     | "merge all the segments before using --words"
+  needs_merge     | "another build wrote some of this store, so run `merge STORE -n 16` first"
 }
 
 pub fn open(path: Path) -> io.Folder {
@@ -303,17 +302,12 @@ fn search_listed(
   limit: Int,
   by_words: Bool,
 ) -> Outcome {
-  // Just the searches that would miss an earlier build's shows are refused.
+  // A search is refused just when a segment's keys may not be those that this build makes.
   claim (fails Refusal(_))
-    == (by_words and any summary in opened.manifest.segments { summary.word_tree is none })
+    == any summary in opened.manifest.segments { summary.key_version != key_version }
 
   listed = opened.manifest.segments
-  if by_words and listed.any(summary => summary.word_tree is none) { fail Refusal.needs_merge }
-
-  if opened.manifest.is_legacy {
-    var segments = listed.map(summary => legacy.Segment.open(folder, summary))
-    return legacy_search.suggest(edit segments, prefix, limit)
-  }
+  if listed.any(summary => summary.key_version != key_version) { fail Refusal.needs_merge }
 
   (tree, key) = look_for(search_key(prefix), by_words)
   segments = listed.map(summary => Segment.open(folder, summary, tree))

@@ -13,13 +13,13 @@ fn expect_holds(expected: Model) {
   }
 }
 
-test "a conversion of any number of segments changes no suggestion" (seed: u64) {
+test "a conversion of any number of segments keeps just the current shows" (seed: u64) {
   set_time_limit(120s)
   var rng = random.new(seed), expected = Model()
   batches = List.filled_by(each(1, 3, 7, max_segments), _ => model.random_batch(edit rng))
   sealing.save_store("tv", batches)
   for batch in batches { expected.apply(batch) }
-  expect_holds(expected)
+  expect suggest(open("tv"), "", 1000) fails Refusal.needs_merge
 
   // Either of these converts the store, and the other then relies on the bits that it set.
   adds_first = rng.below(2) == 0

@@ -1,7 +1,7 @@
 // The words of a name, for searches that can start at any of them and ignore punctuation.
 //
 // A segment has a second tree for those searches. It holds each name once for each starting word,
-// as its words joined from there on. So changing what's here changes the file format.
+// as its words joined from there on. So changing what's here needs a new `shows.key_version`.
 import unicode
 import ./items { Item, Lead, Mark }
 import ./names
