@@ -3,6 +3,8 @@
 // 2. The withdrawals.
 // 3. The nodes of a prefix tree from each name's search key to its show, with the root last.
 // 4. The nodes of a prefix tree from each id to its show or its withdrawal, with the root last.
+//
+// A conversion reads just the changes. The trees are read by the tests' plain search.
 import bytes { Bytes }
 import io
 import ../blocks
