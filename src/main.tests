@@ -1588,3 +1588,17 @@ test "a command that succeeds names each file that would stop a search, once" (s
     for summary in left { expect added.stderr.count(summary.file_name()) == 1 }
   })
 }
+
+// Checks that a store with just this title finds it, and prints it as it was given.
+fn check_found(title: Str, typed: Str) {
+  with_store([], () => {
+    _ = add_batch([put("a", title, 1)])
+    expect output_of("suggest tv \"{typed}\" {each("", "--words")}") == "1\ta\t{title}\n"
+  })
+}
+
+test "a full-width sign, a low quote and a long dash match their plain forms" with scenarios {
+  (title, typed) =
+    each(("￥マネーの虎", "¥マネ"), ("Die ‚Titanic‘", "die 't"), ("相棒―劇場版", "相棒-"))
+  check_found(title, typed)
+}
