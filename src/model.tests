@@ -56,6 +56,30 @@ pub fn Model.suggest(self, prefix: Str, limit: Size, by_words: Bool = false) -> 
   matching
 }
 
+// Each plain form, and the characters that match it.
+pub const plain_forms: List<(Text, Text)> = [
+  ("'", "‘’\u{201a}\u{201b}"),
+  ("\"", "“”„\u{201f}"),
+  ("-", "–—\u{2015}\u{fe58}\u{fe63}"),
+  (" ", "\u{2000}\u{2001}\u{2002}\u{2003}\u{2004}\u{2005}\u{2006}\u{2007}\u{2008}\u{2009}\u{200a}"),
+  (" ", "\u{a0}\u{202f}\u{205f}\u{3000}"),
+  ("⦅", "｟"),
+  ("⦆", "｠"),
+  ("¢", "￠"),
+  ("£", "￡"),
+  ("¬", "￢"),
+  ("¯", "￣"),
+  ("¦", "￤"),
+  ("¥", "￥"),
+  ("₩", "￦"),
+]
+
+const plain_by_character: Map<Char, Text> = Map.of_pairs(
+  plain_forms.flat_map(((plain, others)) => others.char_list().map(other => (other, copy plain)))
+)
+
+pub fn plain_form(character: Char) -> Text? { plain_by_character.get(character) }
+
 // Drops case and accents from the letters that the tests use, without the program's libraries.
 fn key(name: Str) -> Text {
   if name.is_ascii() { return name.lower_ascii() }
@@ -66,9 +90,8 @@ fn key(name: Str) -> Text {
       'á' | 'Á' | 'ä' => plain.add("a")
       'Ω' | 'ώ' => plain.add("ω")
       'Я' => plain.add("я")
-      '’' => plain.add("'")
       '\u{301}' => {}
-      else => plain.push_char(character.lower_ascii())
+      else => plain.add(plain_form(character) else "{character.lower_ascii()}")
     }
   }
 
@@ -78,7 +101,7 @@ fn key(name: Str) -> Text {
 // This too only knows the characters that the tests use.
 fn words_of(text: Str) -> List<Text> {
   var spaced = key(text).replace("'", "")
-  for separator in ["_", "-", "&", "¿"] { spaced = spaced.replace(separator, " ") }
+  for separator in `_-&¿"⦅⦆¢£¬¯¦¥₩`.chars { spaced = spaced.replace("{separator}", " ") }
   spaced.words().filter_map(run => {
     var word = run
     while word.strip_prefix(vowel_sign) is some(rest) { word = rest }

@@ -213,3 +213,24 @@ test "a search by words reads a small part of a segment, even if every show matc
     == ["The 0 Show Show", "The 1 Show Show", "The 10 Show Show"]
   expect 1 <= Disk.read_at_yielding.calls.size - reads_before <= 20
 }
+
+test "matches and ties go by plain forms, in names and in what's typed" (seed: u64) {
+  set_time_limit(120s)
+  var rng = random.new(seed), expected = Model(), letters: List<Text> = ["a", "B", "日"]
+  for _ in 0..2 {
+    (plain, others) = model.plain_forms[rng.below(model.plain_forms.size)]
+    letters.push("{plain}a")
+    for _ in 0..2 {
+      letters.push("{others.char_list()[rng.below(others.char_count())]}")
+    }
+  }
+
+  batches = [40, 20].map(size => crowded_batch(edit rng, size, letters, scores: 2))
+  fill_store(batches)
+  for batch in batches { expected.apply(batch) }
+
+  for _ in 0..10 {
+    (typed, by_words) = (model.random_name(edit rng, letters, longest: 3), rng.below(2) == 0)
+    expect store.suggest(tv(), typed, 30, by_words).shows == expected.suggest(typed, 30, by_words)
+  }
+}

@@ -1,4 +1,5 @@
 import crc
+import ./model
 
 test search_key {
   "The WIRE"      => "the wire"
@@ -12,6 +13,15 @@ test search_key {
   "Grey’s – “A”"  => `grey's - "a"`
   "Ａ\u{a0}Ｂ！"  => "a b!"
   "Straße Łódź Æ" => "strasse lodz ae"
+}
+
+test "each character has the key of its plain form, or else the one that the libraries give it" {
+  set_time_limit(120s)
+  for code in 0..0xf_0000 {
+    character = Char.of(u32(code)) else continue
+    expect search_key("{character}")
+      == (model.plain_form(character) else text_search.fold(unicode.nfc("{character}")))
+  }
 }
 
 // If this fails, even through an upgrade of the toolchain, stored keys may no longer match what's
