@@ -64,9 +64,10 @@
 - A score is a whole number that fits in 64 bits, and may be negative.
 - Alphabetical order ignores case and accents, and otherwise goes by Unicode code point. Shows that
   still tie go by their titles' exact spelling, and then by id.
-- Without `--words`, spaces and punctuation have to match as typed, except that curly quotes,
-  dashes, no-break spaces and full-width forms match their plain ones. Either way, ß matches ss, and
-  æ matches ae. An empty prefix matches every show, and so does one that's only an accent.
+- Without `--words`, spaces and punctuation have to match as typed, except that curly and low
+  quotes, dashes, no-break and fixed-width spaces and full-width forms match their plain ones, and
+  tie as those do. Either way, ß matches ss, and æ matches ae. An empty prefix matches every show,
+  and so does one that's only an accent.
 - Ids are compared exactly. No id, title or alternate may be blank or have a control character.
 - A batch may have blank lines, but any other bad line or unknown field refuses all of it.
 - The end line may have any JSON spacing, and isn't counted as a change. `end` with another value or

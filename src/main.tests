@@ -1602,3 +1602,28 @@ test "a full-width sign, a low quote and a long dash match their plain forms" wi
     each(("￥マネーの虎", "¥マネ"), ("Die ‚Titanic‘", "die 't"), ("相棒―劇場版", "相棒-"))
   check_found(title, typed)
 }
+
+// What the last build without versions of keys wrote for two shows that tie. It put "S 2" first.
+const files_with_old_keys: List<(Text, Text)> = [
+  (
+    "000001.segment",
+    "GgAAAAAAAAD/XAV5AmEyCgEGUyAyAmExCgELU+KAhzEFc+KAhzEQAAAAAAAAAPkato8AAAAAAAAA"
+      + "ACYAAAAAAAAADQAAAAAAAAC/WAU3AmExAQAAAGEyAAAAAAQAAAAAAAAALPaX8gJhMkIWAAAAAAAA"
+      + "ANPFy/YJcyAyAAAAAAAKC3PigIcxAAEAAAAKIgAAAAAAAAABQbxPCHMyAAAAAAAKBzIAAAAAAAoI"
+      + "czEAAQAAAAoHMQABAAAACg==",
+  ),
+  (
+    "manifest",
+    "OQAAAAAAAADa36Ddgu6BEPihCyYCADN2a3SJVJMdoMXRJte06/z69/4YaxgmAQIAABhbgrgu9GEY"
+      + "jRiNABi7G9chorUA",
+  ),
+]
+
+test "a merge gives an earlier build's shows this one's keys and order" with scenarios {
+  with_store([], () => {
+    write_files(files_with_old_keys)
+    _ = add_batch([put("a3", "S\u{2009}3", 5)])
+    check_refused_until_merged("5\ta1\tS\u{2007}1\n5\ta2\tS 2\n5\ta3\tS\u{2009}3\n")
+    expect output_of("suggest tv 's 1'") == "5\ta1\tS\u{2007}1\n"
+  })
+}

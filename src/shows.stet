@@ -32,7 +32,7 @@ pub fn is_control(character: Char) -> Bool { character is '\u{0}'..='\u{1f}' | '
 
 // A segment's trees and its order of ties come from search keys and their words. So this has to go
 // up whenever those change, and then older segments aren't searched until they've been merged.
-pub const key_version = 1
+pub const key_version = 2
 
 // Returns the form in which names and prefixes are compared, which has no case and no accents.
 pub fn search_key(text: Str) -> Text {
@@ -58,7 +58,32 @@ pub fn append_key(edit out: List<u8>, text: Str) {
   }
 }
 
-fn plain_search_key(text: Str) -> Text { text_search.fold(unicode.nfc(text)) }
+fn plain_search_key(text: Str) -> Text {
+  var plain = ""
+  plain.reserve(text.size)
+  for character in text.chars { plain.push_char(plain_form(character)) }
+  text_search.fold(unicode.nfc(plain))
+}
+
+// The quotes, dashes, spaces and full-width signs that `text_search.fold` doesn't know.
+fn plain_form(character: Char) -> Char {
+  match character {
+    '\u{201a}' | '\u{201b}' => '\''
+    '\u{201f}' => '"'
+    '\u{2015}' | '\u{fe58}' | '\u{fe63}' => '-'
+    '\u{2000}'..='\u{200a}' | '\u{205f}' => ' '
+    '\u{ff5f}' => '⦅'
+    '\u{ff60}' => '⦆'
+    '\u{ffe0}' => '¢'
+    '\u{ffe1}' => '£'
+    '\u{ffe2}' => '¬'
+    '\u{ffe3}' => '¯'
+    '\u{ffe4}' => '¦'
+    '\u{ffe5}' => '¥'
+    '\u{ffe6}' => '₩'
+    else => character
+  }
+}
 
 // No character before this one combines with a neighbor, so each has a key of its own.
 const latin_end = 0x300

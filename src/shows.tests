@@ -25,16 +25,16 @@ test "each character has the key of its plain form, or else the one that the lib
 }
 
 // If this fails, even through an upgrade of the toolchain, stored keys may no longer match what's
-// typed. A build whose keys differ must answer older stores rightly or refuse them, so make it do
-// one of those before you change this checksum.
+// typed. So raise `key_version` whenever you change this checksum.
 test "keys are made as they were for the segments already on disk" {
+  set_time_limit(120s)
   var checksum: u32 = 0
-  for code in 0..0x1_f000 {
+  for code in 0..0xf_0000 {
     character = Char.of(u32(code)) else continue
     checksum = crc.crc32c(checksum, search_key("{character}"))
   }
 
-  expect checksum == 2_467_383_753
+  expect (key_version, checksum) == (2, 1_365_862_961)
 }
 
 // A segment's tree and its sort take a capital for a small letter, and a zero for a key's end.

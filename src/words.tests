@@ -40,8 +40,7 @@ test "an ASCII character has the role of its category, unless it's the apostroph
   expect character == '\'' or role_of(character) == role_in(unicode.category(character))
 }
 
-// As for the test of keys in shows.tests, make the build answer older stores rightly or refuse them
-// before you change this checksum.
+// As for the test of keys in shows.tests, raise `key_version` whenever you change this checksum.
 test "words are found as they were for the segments already on disk" {
   set_time_limit(120s)
   var roles = List<u8>()
