@@ -1627,3 +1627,34 @@ test "a merge gives an earlier build's shows this one's keys and order" with sce
     expect output_of("suggest tv 's 1'") == "5\ta1\tS\u{2007}1\n"
   })
 }
+
+test "a byte-order mark or a variation selector doesn't hide a show" with scenarios {
+  (title, typed) = each(("\u{feff}Fauda", "fauda"), ("葛\u{e0100}城", "葛城"))
+  check_found(title, typed)
+}
+
+test "unseen characters and plain forms change neither matches nor ties" with scenarios {
+  with_store([], () => {
+    expect add_batch([
+      put("a13", "Apollo\u{2007}13", 70),
+      put("a11", "\u{feff}Apollo 11", 70),
+      put("a12", "Apollo\u{2009}1\u{fe0f}\u{20e3}2\u{fe0f}\u{20e3}", 70),
+      put("a14", "Apollo 14", 70),
+      put("a18", "Apollo\u{200b} 18", 90),
+      put("kr", "Die ‚￥―Krise‘", 60),
+      put("fr", "Die '¥-Frage'", 50),
+      put("ka", "探偵 葛\u{e0100}城", 40),
+      put("kb", "葛城事件", 30),
+    ]) == "sealed segment 1: 9 shows, 0 withdrawals\n"
+
+    expect output_of("suggest tv 'apollo 1'").lines() == [
+      "70\ta11\t\u{feff}Apollo 11",
+      "70\ta12\tApollo\u{2009}1\u{fe0f}\u{20e3}2\u{fe0f}\u{20e3}",
+      "70\ta13\tApollo\u{2007}13",
+      "70\ta14\tApollo 14",
+    ]
+    expect output_of("suggest tv 'di\u{200e}e \u{201b}¥\u{fe63}'")
+      == "60\tkr\tDie ‚￥―Krise‘\n50\tfr\tDie '¥-Frage'\n"
+    expect output_of("suggest tv 葛城 --words") == "40\tka\t探偵 葛\u{e0100}城\n30\tkb\t葛城事件\n"
+  })
+}
