@@ -216,7 +216,9 @@ test "a search by words reads a small part of a segment, even if every show matc
 
 test "matches and ties go by plain forms, in names and in what's typed" (seed: u64) {
   set_time_limit(120s)
-  var rng = random.new(seed), expected = Model(), letters: List<Text> = ["a", "B", "日"]
+  var rng = random.new(seed)
+  var expected = Model()
+  var letters: List<Text> = ["a", "B", "日", "\u{200d}", "\u{fe0f}"]
   for _ in 0..2 {
     (plain, others) = model.plain_forms[rng.below(model.plain_forms.size)]
     letters.push("{plain}a")

@@ -80,3 +80,15 @@ test "keys are made as the libraries make them, from any text" (before: Text, af
   text = "{before}É{after}"
   expect search_key(text) == plain_search_key(text)
 }
+
+test "an unseen character changes no key, wherever it is" {
+  set_time_limit(120s)
+  text = each("Fauda", "Grey’s e\u{301}", "葛城", "か\u{3099}", "и\u{306}", "\u{1112}\u{1161}", "")
+  for unseen in model.unseen.chars {
+    for at in 0..=text.char_count() {
+      var characters = text.char_list()
+      characters.insert(at, unseen)
+      expect search_key(characters.map(character => "{character}").join("")) == search_key(text)
+    }
+  }
+}

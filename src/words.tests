@@ -25,6 +25,7 @@ test spaced {
   "'Allo 'Allo!"          => "allo allo"
   "Hawaiʻi Five-0"        => "hawaii five 0"
   "Grey´s"                => "grey s"
+  "x\u{200b}y\u{200c}z"   => "x yz"
   "M*A*S*H"               => "m a s h"
   "¿Quién mató a Sara?"   => "quien mato a sara"
   "8½_Ⅱ"                  => "8½ ⅱ"
