@@ -68,6 +68,9 @@
   quotes, dashes, no-break and fixed-width spaces and full-width forms match their plain ones, and
   tie as those do. Either way, ß matches ss, and æ matches ae. An empty prefix matches every show,
   and so does one that's only an accent.
+- U+200C, U+200D, U+2060, U+20E3, U+FE00 to U+FE0F, U+FEFF and U+E0100 to U+E01EF are ignored in
+  names, typed text and the order of ties, as soft hyphens and marks of direction are. So they don't
+  separate words. U+200B does, and has to be typed without `--words`. Titles print as given.
 - Ids are compared exactly. No id, title or alternate may be blank or have a control character.
 - A batch may have blank lines, but any other bad line or unknown field refuses all of it.
 - The end line may have any JSON spacing, and isn't counted as a change. `end` with another value or

@@ -75,11 +75,16 @@ pub const plain_forms: List<(Text, Text)> = [
   ("", unseen),
 ]
 
-pub const unseen: Text = "\u{200c}\u{200d}\u{2060}\u{20e3}\u{feff}" + characters(0xfe00, 0xfe0f) + characters(0xe0100, 0xe01ef)
+pub const unseen: Text = "\u{200c}\u{200d}\u{2060}\u{20e3}\u{feff}"
+  + characters(0xfe00, 0xfe0f)
+  + characters(0xe0100, 0xe01ef)
 
 fn characters(first: u32, last: u32) -> Text {
   var text = ""
-  for code in first..=last { text.push_char(Char.of(code) else panic("it isn't a surrogate")) }
+  for code in first..=last {
+    text.push_char(Char.of(code) else panic("it isn't a surrogate"))
+  }
+
   text
 }
 

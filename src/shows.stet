@@ -32,7 +32,7 @@ pub fn is_control(character: Char) -> Bool { character is '\u{0}'..='\u{1f}' | '
 
 // A segment's trees and its order of ties come from search keys and their words. So this has to go
 // up whenever those change, and then older segments aren't searched until they've been merged.
-pub const key_version = 2
+pub const key_version = 3
 
 // Returns the form in which names and prefixes are compared, which has no case and no accents.
 pub fn search_key(text: Str) -> Text {
@@ -61,8 +61,18 @@ pub fn append_key(edit out: List<u8>, text: Str) {
 fn plain_search_key(text: Str) -> Text {
   var plain = ""
   plain.reserve(text.size)
-  for character in text.chars { plain.push_char(plain_form(character)) }
+  for character in text.chars {
+    if not is_unseen(character) { plain.push_char(plain_form(character)) }
+  }
+
   text_search.fold(unicode.nfc(plain))
+}
+
+// Joiners, the keycap, variation selectors and the byte-order mark. U+200B separates words, so it
+// stays.
+fn is_unseen(character: Char) -> Bool {
+  character is '\u{200c}' | '\u{200d}' | '\u{2060}' | '\u{20e3}' | '\u{feff}'
+    or character is '\u{fe00}'..='\u{fe0f}' | '\u{e0100}'..='\u{e01ef}'
 }
 
 // The quotes, dashes, spaces and full-width signs that `text_search.fold` doesn't know.

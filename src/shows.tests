@@ -34,7 +34,7 @@ test "keys are made as they were for the segments already on disk" {
     checksum = crc.crc32c(checksum, search_key("{character}"))
   }
 
-  expect (key_version, checksum) == (2, 1_365_862_961)
+  expect (key_version, checksum) == (3, 4_181_173_258)
 }
 
 // A segment's tree and its sort take a capital for a small letter, and a zero for a key's end.
