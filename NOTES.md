@@ -1,12 +1,7 @@
 # Notes
 
 ## Open questions
-- Should a score line for a withdrawn show do anything? The ticket has a show keep the names "that
-  it was last listed with", but rule 3 says that a withdrawn one is never seen. So the line is
-  skipped, like one for an unknown id.
-- May hourly scores ever lead to a merge of the catalog? They "mustn't rewrite" it, and a batch
-  writes only the shows that it rescores. But a full store still makes room by rule 5, and that
-  merge takes the catalog's segment if it's among the most wasteful.
+None.
 
 ## Rules that must always hold
 1. I get exactly the highest-scoring current shows that match what I typed, with ties in
@@ -26,8 +21,8 @@
 11. With `--words`, I get exactly the highest-scoring current shows that match, each once, and never
     through a withdrawn show or a replaced name. Rules 4 to 8 cover these searches too.
 12. A score line never changes a show's title or alternates, or any other show's score.
-13. A manifest that's two or more segments behind its folder never gives me a suggestion, or costs me
-    a segment.
+13. A manifest that's two or more segments behind its folder never gives me a suggestion, or costs
+    me a segment.
 14. A sound store is never called damaged, whatever has crashed or is running beside my command.
 15. A store from an earlier build never gives me a wrong suggestion, even if it's only through the
     toolchain that the build's search keys or words differ.

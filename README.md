@@ -61,7 +61,10 @@ end of a line is stored as if it were whole.
 
 The exit code is 1 for a bad batch, a wrong folder or a store that needs a merge (see below), 2 for
 a wrong command line, 3 if a file can't be read or written, and 4 if one is damaged. It's 101 if
-`add`, `merge` or `segments` can't print, though any change has then been made.
+`add`, `merge` or `segments` can't print, though any change has then been made. An `add` that exits
+with 3 may have stored its batch, so send it again.
+
+Commands that overlap have no promised order, so wait for one `add` to end before sending the next.
 
 ## Upgrading
 Earlier builds matched and ordered names by other rules. So while a store has a segment from one,
@@ -72,15 +75,15 @@ build is installed, run:
 ./titles merge tv -n 16
 ```
 
-That takes under a second for a million shows, and needs room for a second copy of them. If it finds
-damage, recover as below. Earlier builds can't read a store once this one has changed it, so upgrade
-all its readers and senders together, and copy the folder first if you may have to go back.
+That takes a second or two for a million shows, and needs room for a second copy of them. If it
+finds damage, recover as below. Earlier builds can't read a store once this one has changed it, so
+upgrade all its readers and senders together, and copy the folder first if you may have to go back.
 
 ## Recovering from damage
 If `add` warns that a segment wasn't merged, because it's damaged or can't be read, that segment
 stays in the store, and a search or a `merge` that needs its bad part still fails. A segment file
-that's missing or of the wrong size fails every search. `segments` warns of each, and so does an
-`add` that succeeds. Both still exit with 0.
+that's missing or of the wrong size fails every search. `segments` warns of each, though it exits
+with 0, and so does an `add` that succeeds.
 
 To recover fully, build a new store from the whole current catalog, and move it into place:
 
@@ -94,12 +97,14 @@ two moves finds no store.
 ## Limits
 - An old manifest, or another store's, is damaged if the folder has a segment file that's numbered
   two or more past its newest (0 if it lists none). `suggest`, `add`, `merge` and `segments` then
-  exit with 4 and change nothing. A file that's just one past could be from a crash, so it's ignored,
-  and the next change overwrites it. So putting back the manifest from just before a batch loses
-  that batch.
+  exit with 4 and change nothing. A file that's just one past could be from a crash, so it's
+  ignored, and the next change overwrites it. So putting back the manifest from just before a batch
+  can lose that batch.
 - A half-typed Korean or Japanese syllable doesn't match: "하" doesn't find "한국", nor "カ" "ガンダム".
 - Case isn't ignored in Cherokee, Coptic and a few other alphabets, or for rare letters such as Ɪ
   and Ⓐ.
+- Superscripts and half-width kana have to be typed as they are, so "alien3" doesn't find Alien³.
+  Without `--words`, so do leading spaces and U+200B.
 - With `--words`, the small words are English, so "de" does find La casa de papel.
 - Text without spaces or punctuation is one word, so "巨人" doesn't find 進撃の巨人.
 - An apostrophe doesn't separate words, so "amica" doesn't find L'amica geniale.
@@ -184,25 +189,29 @@ right, and unless a rule says otherwise, they're about calls that succeed.
   older segments that it didn't search. Counts that can't be read never fail a merge or `segments`,
   and a command waits a second at most for their lock.
 - **The most wasteful segments are merged first,** as many as were asked for, or all that are left.
-  `add` passes over one only if it has failed to copy it, and that failure changes no segment or
-  mark. It merges at least two, and says that there's no room only after a try for every segment but
-  one (`store.make_room`). Its warnings, and which damage may still stop it, are only tested.
+  `add` passes over one only if it has failed to copy it. Any such failure, whether from damage or a
+  read, is put down to a chosen segment, and changes no segment or mark. It merges at least two, and
+  says that there's no room only after a try for every segment but one (`store.make_room`). Its
+  warnings, and which failures may still stop it, are only tested.
 - **A bad or cut-off batch.** `add` doesn't open the store if a line failed to parse or, with
   `--whole`, until it has read an end line. Only tested are that no part of a line passes for the
   end line, and that only blank lines may follow it.
 - **Files.** A new segment is saved before the manifest that lists it, and a segment is removed only
   after a manifest without it has been saved. A command opens the store's folder once, and reaches
-  the store's files only through that.
+  the store's files only through that. It lists the folder before it opens the manifest, and syncs
+  the folder before it saves a segment.
 
 **The steps around those proofs are only tested.** A slip in one could lose a show or give a wrong
 suggestion, and leave every proof true:
 - **Input and output:** reading the command line and a batch's lines, giving the search the right
   tree, key and `-n`, and printing what it finds.
-- **Search keys:** that they ignore case and accents and have no zero byte, and which characters are
-  letters, marks and apostrophes.
+- **Search keys:** that they ignore case, accents and unseen characters, use plain forms and have no
+  zero byte. Which characters are letters, marks and apostrophes. That their version goes up when
+  any of that changes.
 - **Writing a segment:** that it holds the last change to each id, with the names and score that
   were given. That its index of ids is sorted and finds them. That its trees are given every name,
-  with the right key and show. That it takes a number that no listed segment has.
+  with the right key and show. That it takes a number that no listed segment has, and this build's
+  version of keys. That a merge makes its keys afresh.
 - **Saving and reading back:** that the manifest lists every segment that's still needed. That
   records, marks and counts of waste are read as they were written. That a sound store isn't refused
   as damaged.
@@ -224,9 +233,13 @@ those proofs off. slow/emptied.py tries that edit wherever the flag is set.
 - That a damaged file, or one from another store, gives an error and no wrong suggestion. But a
   manifest that's just one segment behind can go unnoticed, as can another store's segment from
   before there were fingerprints.
+- That a manifest that's further behind is refused, and a sound one never is: not for a reader that
+  writers overtake, nor after a kill and then a power cut.
+- That `add` and `segments` warn once of each segment file that stops every search.
 - That commands at the same time act as if one ran after the other, and that one isn't misled if
-  another store is moved into its store's place.
+  another store is moved into its store's place. A search beside an `add` that converts a store may
+  see it converted, but without the batch.
 
 **Checked at run time:** every block's checksum, as it's read. Damage in a block that a command
 doesn't need goes unnoticed until one does. A record that's read for a score line has to have that
-line's id.
+line's id. The manifest is compared with the folder's segment files each time that it's opened.
