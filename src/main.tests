@@ -235,9 +235,15 @@ test "a full store makes room by merging, wasteful segments first" with scenario
   })
 }
 
+// A segment whose read fails is passed over, so faults can change which of these a full store
+// keeps.
+fn first_16_segments() -> List<Text> { List.filled_by(16, at => segment_path(at + 1)) }
+
 test "whatever fails while room is made, a batch is stored whole or not at all" with scenarios {
   set_time_limit(120s)
-  with_full_store(() => check_all_or_nothing("add tv late", reads: [list_shows]))
+  with_full_store(() => {
+    check_all_or_nothing("add tv late", reads: [list_shows], ignored_files: first_16_segments())
+  })
 }
 
 test "a full store takes a batch, though its counts of waste can't be read" with scenarios {
@@ -472,7 +478,11 @@ test "whatever fails while a segment is passed over, a batch is stored whole or 
     with scenarios {
   set_time_limit(120s)
   with_damaged_full_store(() => {
-    check_all_or_nothing("add tv late", reads: ["suggest tv s", "suggest tv 'pilot 4'"])
+    check_all_or_nothing(
+      "add tv late",
+      reads: ["suggest tv s", "suggest tv 'pilot 4'"],
+      ignored_files: first_16_segments(),
+    )
   })
 }
 
