@@ -31,7 +31,7 @@ pub fn Batch.add_score(edit self, id: [u8], score: Int) {
 
 // Returns the changes that the batch makes to a store with these segments, oldest first.
 pub fn Batch.resolve(take self, segments: [Listed]) -> Changes {
-  // Rule 12 of NOTES.md: all that's added is a show that was read, with the score for its own id.
+  // Rule 10 of NOTES.md: all that's added is a show that was read, with the score for its own id.
   claim before Changes.add(_, change) {
     (any Changes.show_at(_, _) returned some(show) { @is_rescoring(change, show) })
       or any Segment.show_at(_, _, _, _) returned show { @is_rescoring(change, show) }
