@@ -11,7 +11,7 @@ import server/scenarios {
 import sim
 import ./helpers { put }
 import ./model { Model }
-import ./shows { Change }
+import ./shows { Change, Show }
 
 const favorites = """
   \{"id":"st","title":"Stranger Things","score":95}
@@ -41,6 +41,71 @@ fn failure(exit_code: u8, message: Str) -> CommandResult {
 }
 
 fn bytes_of(path: Str) -> List<u8> { read_file_bytes(path) else panic("the store has this file") }
+
+fn batch_line(change: Change) -> Text {
+  match change {
+    :put(show) => json.object()
+      .put("id", show.id)
+      .put("title", show.title)
+      .put("alternates", show.alternates)
+      .put("score", show.score)
+      .finish()
+    :withdraw(id) => json.object().put("id", id).put("withdraw", true).finish()
+  }
+}
+
+fn batch_text(changes: [Change]) -> Text { changes.map(batch_line).join("\n") }
+
+fn add_batch(changes: [Change]) -> Text { output_of("add tv", input: batch_text(changes)) }
+
+// What a search should print for these shows.
+fn printed(shows: [Show]) -> Text {
+  shows.map(show => "{show.score}\t{show.id}\t{show.title}\n").join("")
+}
+
+fn flip_byte(path: Str, at: Size) {
+  var contents = bytes_of(path)
+  contents[at] ^= 1
+  write_file(path, contents)
+}
+
+// Damages each byte of a file in turn, and passes its offset to `check`. Each call starts from the
+// store as it is now.
+fn with_each_byte_flipped(path: Str, check: fn(Size)) {
+  files = files_of_store()
+  for at in 0..bytes_of(path).size {
+    restore_store(files)
+    flip_byte(path, at)
+    check(at)
+  }
+}
+
+// Runs a command once for each of its file operations, each time after `prepare`. It's paused
+// before that operation while `meanwhile` runs, though not for longer than `longest_pause`. It has
+// to succeed quietly, and `check` gets what it printed and what `meanwhile` returned.
+fn pause_at_each_file_operation<T>(
+  command: Str,
+  longest_pause: Duration,
+  prepare: fn(),
+  meanwhile: concurrent fn() -> T,
+  check: fn(Str, T),
+) {
+  var operation = 0
+  loop {
+    operation += 1
+    prepare()
+    (output, other) = sim.pause_at_file_operation(
+      operation,
+      longest_pause,
+      () => output_of(command),
+      _ => meanwhile(),
+    )
+
+    check(output, other else break)
+  }
+
+  expect operation > 3
+}
 
 // Starts with the three batches as files, and a store named tv to which these have been added.
 fn with_store(added: [Text], scene: fn()) {
@@ -81,7 +146,7 @@ const no_end_line = "the batch has no end line"
 
 test "a move to a new id that's cut off is refused, and a whole one is sealed" with scenarios {
   with_store([], () => {
-    catalog = [put("old", "Andor", 50), put("ar", "Arcane", 40)].map(batch_line).join("\n")
+    catalog = batch_text([put("old", "Andor", 50), put("ar", "Arcane", 40)])
     expect output_of("add tv --whole", input: "{catalog}\n{end_line}\n\n")
       == "sealed segment 1: 2 shows, 0 withdrawals\n"
 
@@ -212,13 +277,15 @@ test "a withdrawal outlives a merge that leaves out its show" with scenarios {
   })
 }
 
+// Takes a store from 2 segments to 16.
+fn fill_with_pilots() {
+  for n in 3..=16 { _ = add_batch([put("{n}", "Pilot {n}", n)]) }
+}
+
 // Starts with a store of 16 segments, of which only the first has stale shows.
 fn with_full_store(scene: fn()) {
   with_store(["favorites", "updates"], () => {
-    for n in 3..=16 {
-      _ = output_of("add tv", input: batch_line(put("{n}", "Pilot {n}", n)))
-    }
-
+    fill_with_pilots()
     scene()
   })
 }
@@ -258,12 +325,10 @@ test "a full store takes a batch, though its counts of waste can't be read" with
 test "a full store takes a withdrawal, though its most wasteful segment is damaged" with scenarios {
   set_time_limit(120s)
   with_store([], () => {
-    catalog = List.filled_by(20_000, n => batch_line(put("s{n + 1}", "Show {n + 1}", n + 1)))
-    _ = output_of("add tv", input: catalog.join("\n"))
-    _ = output_of("add tv", input: batch_line(:withdraw("s20000")))
-    for n in 3..=16 {
-      _ = output_of("add tv", input: batch_line(put("n{n}", "News {n}", n)))
-    }
+    catalog = List.filled_by(20_000, n => put("s{n + 1}", "Show {n + 1}", n + 1))
+    _ = add_batch(catalog)
+    _ = add_batch([:withdraw("s20000")])
+    for n in 3..=16 { _ = add_batch([put("n{n}", "News {n}", n)]) }
 
     _ = output_of("suggest tv show")
     damaged = bytes_of("tv/000001.segment").replace("Show 5000", "Xhow 5000")
@@ -278,8 +343,7 @@ test "a full store takes a withdrawal, though its most wasteful segment is damag
     expect bytes_of("tv/000001.segment") == damaged and waste_by_segment().starts_with("1:1 10:0")
     expect output_of("suggest tv show -n 1") == "19998\ts19998\tShow 19998\n"
     expect run_command("merge tv") == failure(4, "tv/000001.segment is damaged")
-    expect output_of("add tv", input: catalog.join("\n"))
-      == "sealed segment 19: 20,000 shows, 0 withdrawals\n"
+    expect add_batch(catalog) == "sealed segment 19: 20,000 shows, 0 withdrawals\n"
   })
 }
 
@@ -319,7 +383,7 @@ test "whichever segments are damaged, the rest make room, and no show is lost or
     for n in 1..=16 {
       // No later batch replaces this show, so a merge has to read each segment that it's given.
       changes = model.random_batch(edit rng) + [put("own{n}", "Pilot {n}", n)]
-      _ = output_of("add tv", input: changes.map(batch_line).join("\n"))
+      _ = add_batch(changes)
       expected.apply(changes)
     }
 
@@ -342,7 +406,7 @@ test "whichever segments are damaged, the rest make room, and no show is lost or
     }
 
     changes = model.random_batch(edit rng)
-    result = run_command("add tv", input: changes.map(batch_line).join("\n"))
+    result = run_command("add tv", input: batch_text(changes))
     warnings = result.stderr.lines().map(line => copy line)
     if model.make_room(in_order.map(summary => summary.number), damaged) is some(room) {
       numbers = room.merged.sorted().map(number => "{number}").join(", ")
@@ -373,12 +437,9 @@ test "whichever segments are damaged, the rest make room, and no show is lost or
     }
 
     expect waste_by_segment() == waste_left
-    lines = expected.suggest("", 200).map(show => "{show.score}\t{show.id}\t{show.title}\n")
-    expect output_of("suggest tv '' -n 200") == lines.join("")
-
-    by_words = expected.suggest("1", 200, by_words: true)
+    expect output_of("suggest tv '' -n 200") == printed(expected.suggest("", 200))
     expect output_of("suggest tv 1 --words -n 200")
-      == by_words.map(show => "{show.score}\t{show.id}\t{show.title}\n").join("")
+      == printed(expected.suggest("1", 200, by_words: true))
   })
 }
 
@@ -391,19 +452,16 @@ test "only damage to a segment's ids makes a full store refuse a batch" with sce
     withdrawal = batch_line(:withdraw("mh"))
     _ = output_of("add tv", input: withdrawal)
     after = output_of(list_shows)
+    restore_store(files)
 
     // The first of these is due to be merged, and the second isn't.
     summary = segments[each(0, 1)]
     file = segment_path(summary.number)
+    intact = bytes_of(file)
 
     // Between the records and the ids is a block with two offsets.
     ids_start = summary.shows_end + blocks.header_size + 16
-    for at in 0..summary.size {
-      restore_store(files)
-      intact = bytes_of(file)
-      var flipped = copy intact
-      flipped[at] ^= 1
-      write_file(file, flipped)
+    with_each_byte_flipped(file, at => {
       result = run_command("add tv", input: withdrawal)
       write_file(file, intact)
       if result.exit_code == 0 {
@@ -412,17 +470,14 @@ test "only damage to a segment's ids makes a full store refuse a batch" with sce
         expect ids_start <= at < summary.names_root and result == failure(4, "{file} is damaged")
         expect output_of(list_shows) == before
       }
-    }
+    })
   })
 }
 
 test "a merge that can't look up an id in a damaged segment refuses the batch" with scenarios {
   with_store(["favorites"], () => {
-    _ = output_of("add tv", input: batch_line(:withdraw("su")))
-    for n in 3..=16 {
-      _ = output_of("add tv", input: batch_line(put("{n}", "Pilot {n}", n)))
-    }
-
+    _ = add_batch([:withdraw("su")])
+    fill_with_pilots()
     _ = output_of("suggest tv s")
     listing = bytes_of("tv/manifest")
 
@@ -438,11 +493,7 @@ test "a merge that can't look up an id in a damaged segment refuses the batch" w
 }
 
 // Changes the first byte of a segment's first record.
-fn damage_record(number: Size) {
-  var contents = bytes_of(segment_path(number))
-  contents[blocks.header_size] ^= 1
-  write_file(segment_path(number), contents)
-}
+fn damage_record(number: Size) { flip_byte(segment_path(number), blocks.header_size) }
 
 test "two sound segments are enough to make room, and one isn't" with scenarios {
   with_full_store(() => {
@@ -577,18 +628,6 @@ test "a lost segment is an error" with scenarios {
   })
 }
 
-fn batch_line(change: Change) -> Text {
-  match change {
-    :put(show) => json.object()
-      .put("id", show.id)
-      .put("title", show.title)
-      .put("alternates", show.alternates)
-      .put("score", show.score)
-      .finish()
-    :withdraw(id) => json.object().put("id", id).put("withdraw", true).finish()
-  }
-}
-
 test "suggestions match the model's, through any batches and merges" (seed: u64) with scenarios {
   set_time_limit(120s)
   with_store([], () => {
@@ -598,14 +637,14 @@ test "suggestions match the model's, through any batches and merges" (seed: u64)
         _ = output_of("merge tv -n {1 + rng.below(3)}")
       } else {
         changes = model.random_batch(edit rng)
-        _ = output_of("add tv", input: changes.map(batch_line).join("\n"))
+        _ = add_batch(changes)
         expected.apply(changes)
       }
 
       prefix = model.prefixes[rng.below(model.prefixes.size)]
       limit = [2, 100][rng.below(2)]
-      lines = expected.suggest(prefix, limit).map(show => "{show.score}\t{show.id}\t{show.title}\n")
-      expect output_of("suggest tv '{prefix}' -n {limit}") == lines.join("")
+      expect output_of("suggest tv '{prefix}' -n {limit}")
+        == printed(expected.suggest(prefix, limit))
     }
   })
 }
@@ -650,27 +689,19 @@ test "a search by words can run at the same time as any other command" with scen
   })
 }
 
-// The first is paused before each of its file operations in turn, for less than the other will
-// wait.
+// The first is paused for less time than the other will wait for its lock.
 test "searches at the same time lose none of each other's waste" with scenarios {
   with_store(["favorites", "updates"], () => {
     (all, one) = (output_of("suggest tv s"), output_of("suggest tv str"))
-    var operation = 0
-    loop {
-      operation += 1
-      remove_file("tv/waste")
-      (first, second) = sim.pause_at_file_operation(
-        operation,
-        800ms,
-        () => output_of("suggest tv s"),
-        _ => output_of("suggest tv str"),
-      )
-
-      if second is none { break }
-      expect first == all and second == one and waste_by_segment() == "1:3 2:0"
-    }
-
-    expect operation > 3
+    pause_at_each_file_operation(
+      "suggest tv s",
+      800ms,
+      prepare: () => remove_file("tv/waste"),
+      meanwhile: () => output_of("suggest tv str"),
+      check: (first, second) => {
+        expect first == all and second == one and waste_by_segment() == "1:3 2:0"
+      },
+    )
   })
 }
 
@@ -704,28 +735,21 @@ fn contents_of_rivals(folder: Str) -> List<Text> {
 fn check_replacement(command: Str) {
   with_store([], () => {
     for folder in ["before", "after"] { make_rivals(folder) }
-    ran_before = run_command(command.replace("tv", "before/tv"))
+    ran_before = output_of(command.replace("tv", "before/tv"))
     for folder in ["before", "after"] { replace_store(folder) }
-    ran_after = run_command(command.replace("tv", "after/tv"))
+    ran_after = output_of(command.replace("tv", "after/tv"))
     allowed = [(ran_before, contents_of_rivals("before")), (ran_after, contents_of_rivals("after"))]
 
-    var operation = 0
-    loop {
-      operation += 1
-      folder = "{operation}"
-      make_rivals(folder)
-      (result, replacement) = sim.pause_at_file_operation(
-        operation,
-        1m,
-        () => run_command(command.replace("tv", "{folder}/tv")),
-        _ => replace_store(folder),
-      )
-
-      if replacement is none { break }
-      expect allowed.has((result, contents_of_rivals(folder)))
-    }
-
-    expect operation > 3
+    pause_at_each_file_operation(
+      command.replace("tv", "during/tv"),
+      1m,
+      prepare: () => {
+        main_host().run_function(() => io.remove_tree("during"))
+        make_rivals("during")
+      },
+      meanwhile: () => replace_store("during"),
+      check: (output, _) => { expect allowed.has((output, contents_of_rivals("during"))) },
+    )
   })
 }
 
@@ -741,14 +765,10 @@ test "damage to any byte gives an error or the right suggestions" with scenarios
     search = each(list_shows, "suggest tv s", word_search)
     right = output_of(search)
     file = each("tv/manifest", "tv/000001.segment", "tv/000002.segment")
-    intact = bytes_of(file)
-    for at in 0..intact.size {
-      var flipped = copy intact
-      flipped[at] ^= 1
-      write_file(file, flipped)
+    with_each_byte_flipped(file, _ => {
       result = run_command(search)
       expect result == failure(4, "{file} is damaged") or result == CommandResult { stdout: right }
-    }
+    })
   })
 }
 
@@ -806,24 +826,21 @@ test "no mix of two stores' files gives a wrong suggestion" (seed: u64) with sce
 test "a batch that meets damage fails, or replaces the right shows" with scenarios {
   set_time_limit(120s)
   with_store(["favorites"], () => {
-    segment = bytes_of("tv/000001.segment")
+    intact = bytes_of("tv/000001.segment")
     listing = bytes_of("tv/manifest")
     _ = output_of("add tv updates")
     right = output_of(list_shows)
-    for at in 0..segment.size {
-      var flipped = copy segment
-      flipped[at] ^= 1
-      write_file("tv/000001.segment", flipped)
-      write_file("tv/manifest", listing)
+    write_file("tv/manifest", listing)
+    with_each_byte_flipped("tv/000001.segment", _ => {
       result = run_command("add tv updates")
-      write_file("tv/000001.segment", segment)
+      write_file("tv/000001.segment", intact)
       if result.exit_code == 0 {
         expect output_of(list_shows) == right
       } else {
         expect result == failure(4, "tv/000001.segment is damaged")
         expect read_file_bytes("tv/manifest") == listing
       }
-    }
+    })
   })
 }
 
@@ -987,19 +1004,18 @@ test "a search is refused until a conversion is done, and then is right" with sc
   with_legacy_store(() => {
     files = files_of_store()
     var results = List<CommandResult>()
-    loop {
-      restore_store(files)
-      (_, searched) = sim.pause_at_file_operation(
-        results.size + 1,
-        800ms,
-        () => output_of("add tv late"),
-        _ => run_command("suggest tv s"),
-      )
+    pause_at_each_file_operation(
+      "add tv late",
+      800ms,
+      prepare: () => restore_store(files),
+      meanwhile: () => run_command("suggest tv s"),
+      check: (_, searched) => {
+        expect output_of(list_shows) == legacy_and_late
+        results.push(searched)
+      },
+    )
 
-      expect output_of(list_shows) == legacy_and_late
-      results.push(searched else break)
-    }
-
+    expect output_of(list_shows) == legacy_and_late
     results.dedup()
     expect results == [
       asks_for_a_merge(),
@@ -1013,14 +1029,9 @@ test "damage to any byte of a legacy store is never searched or converted as rig
   set_time_limit(120s)
   with_legacy_store(() => {
     file = each("tv/manifest", "tv/000001.segment", "tv/000002.segment")
-    intact = bytes_of(file)
     damaged = failure(4, "{file} is damaged")
-    files = files_of_store()
-    for at in 0..intact.size {
-      var flipped = copy intact
-      flipped[at] ^= 1
-      restore_store(files)
-      write_file(file, flipped)
+    with_each_byte_flipped(file, _ => {
+      flipped = bytes_of(file)
       searched = run_command(list_shows)
       expect searched == if file == "tv/manifest" { damaged } else { asks_for_a_merge() }
 
@@ -1030,7 +1041,7 @@ test "damage to any byte of a legacy store is never searched or converted as rig
       } else {
         expect merged == damaged and read_file_bytes(file) == flipped
       }
-    }
+    })
   })
 }
 
@@ -1081,10 +1092,6 @@ test "segments without fingerprints are added to and merged" with scenarios {
 
     expect output_of("suggest tv s") == "99\tst\tStranger Things\n90\tsu\tSuccession\n"
   })
-}
-
-fn add_batch(changes: [Change]) -> Text {
-  output_of("add tv", input: changes.map(batch_line).join("\n"))
 }
 
 test "with --words, a show is found by any word of its current names" with scenarios {
@@ -1324,15 +1331,12 @@ const new_scores = """
 test "score lines that meet damage to the names or the ids store nothing" with scenarios {
   set_time_limit(120s)
   with_store(["favorites"], () => {
-    (intact, listing) = (bytes_of(segment_path(1)), bytes_of("tv/manifest"))
+    listing = bytes_of("tv/manifest")
     trees_start = listed_segments()[0].names_root
     _ = output_of("add tv", input: new_scores)
     right = bytes_of(segment_path(2))
-    for at in 0..intact.size {
-      var flipped = copy intact
-      flipped[at] ^= 1
-      write_file(segment_path(1), flipped)
-      write_file("tv/manifest", listing)
+    write_file("tv/manifest", listing)
+    with_each_byte_flipped(segment_path(1), at => {
       result = run_command("add tv", input: new_scores)
       if at < trees_start {
         expect result == failure(4, "tv/000001.segment is damaged")
@@ -1340,7 +1344,7 @@ test "score lines that meet damage to the names or the ids store nothing" with s
       } else {
         expect result.exit_code == 0 and bytes_of(segment_path(2)) == right
       }
-    }
+    })
   })
 }
 
@@ -1395,7 +1399,7 @@ test "score lines don't undo a new title or a withdrawal that comes at the same 
   other = each("add tv edits", "merge tv", word_search)
   with_store(["favorites", "late"], () => {
     write_file("scores", new_scores)
-    write_file("edits", "{batch_line(put("st", "Tales", 50))}\n{batch_line(:withdraw("su"))}")
+    write_file("edits", batch_text([put("st", "Tales", 50), :withdraw("su")]))
     check_concurrent("add tv scores", other, reads: [list_shows])
   })
 }
@@ -1466,26 +1470,20 @@ test "a reader finds no damage, however many changes are made while it's paused"
   set_time_limit(120s)
   command = each("suggest tv money", "segments tv")
   with_store(["favorites", "updates"], () => {
-    var operation = 0
-    loop {
-      operation += 1
-      before = output_of(command)
-      (seen, changes) = sim.pause_at_file_operation(
-        operation,
-        1m,
-        () => output_of(command),
-        _ => {
-          for change in ["add tv late", "merge tv -n 16", "add tv updates"] {
-            _ = output_of(change)
-          }
-        },
-      )
-
-      if changes is none { break }
-      expect seen == before or seen == output_of(command)
-    }
-
-    expect operation > 3
+    var before = output_of(command)
+    pause_at_each_file_operation(
+      command,
+      1m,
+      prepare: () => {},
+      meanwhile: () => {
+        for change in ["add tv late", "merge tv -n 16", "add tv updates"] { _ = output_of(change) }
+      },
+      check: (seen, _) => {
+        after = output_of(command)
+        expect seen == before or seen == after
+        before = after
+      },
+    )
   })
 }
 
