@@ -2,119 +2,24 @@
 import codec
 import file_details
 import io
-import json
 import random
 import server/scenarios {
   CommandResult, check_all_or_nothing, check_concurrent, main_host, read_file, read_file_bytes,
   remove_file, run_command, start_command, write_file,
 }
-import sim
 import ./helpers { put }
 import ./model { Model }
-import ./shows { Change, Show }
-
-const favorites = """
-  \{"id":"st","title":"Stranger Things","score":95}
-  \{"id":"tng","title":"Star Trek: The Next Generation","alternates":["Star Trek TNG"],"score":80}
-
-  \{"id":"su","title":"Succession","score":90}
-  \{"id":"mh","title":"Money Heist","alternates":["La casa de papel"],"score":85}
-  """
-
-const updates = """
-  \{"id":"st","title":"Stranger Things","score":40}
-  \{"id":"su","withdraw":true}
-  \{"id":"se","title":"Severance","score":80}
-  """
-
-const late = `{"id":"st","title":"Stranger Things","score":99}`
-
-// Runs a command that has to succeed quietly, and returns what it prints.
-fn output_of(command: Str, input: Str = "") -> Text {
-  result = run_command(command, input: input)
-  expect result.exit_code == 0 and result.stderr == ""
-  result.stdout
+import ./scenes/harness {
+  Harm, add_batch, append_to, batch_line, batch_text, bytes_of, damage_record, failure,
+  files_of_store, fill_with_pilots, harmed, late, list_shows, listed_segments, output_of,
+  pause_at_each_file_operation, printed, restore_store, score_line, search_warning, segment_path,
+  updates, waste_by_segment, with_each_byte_flipped, with_each_call_failing, with_full_store,
+  with_store, word_search,
 }
 
-fn failure(exit_code: u8, message: Str) -> CommandResult {
-  CommandResult { exit_code, stderr: "titles: {message}\n" }
-}
-
-fn bytes_of(path: Str) -> List<u8> { read_file_bytes(path) else panic("the store has this file") }
-
-fn batch_line(change: Change) -> Text {
-  match change {
-    :put(show) => json.object()
-      .put("id", show.id)
-      .put("title", show.title)
-      .put("alternates", show.alternates)
-      .put("score", show.score)
-      .finish()
-    :withdraw(id) => json.object().put("id", id).put("withdraw", true).finish()
-  }
-}
-
-fn batch_text(changes: [Change]) -> Text { changes.map(batch_line).join("\n") }
-
-fn add_batch(changes: [Change]) -> Text { output_of("add tv", input: batch_text(changes)) }
-
-// What a search should print for these shows.
-fn printed(shows: [Show]) -> Text {
-  shows.map(show => "{show.score}\t{show.id}\t{show.title}\n").join("")
-}
-
-fn flip_byte(path: Str, at: Size) {
-  var contents = bytes_of(path)
-  contents[at] ^= 1
-  write_file(path, contents)
-}
-
-// Damages each byte of a file in turn, and passes its offset to `check`. Each call starts from the
-// store as it is now.
-fn with_each_byte_flipped(path: Str, check: fn(Size)) {
-  files = files_of_store()
-  for at in 0..bytes_of(path).size {
-    restore_store(files)
-    flip_byte(path, at)
-    check(at)
-  }
-}
-
-// Runs a command once for each of its file operations, each time after `prepare`. It's paused
-// before that operation while `meanwhile` runs, though not for longer than `longest_pause`. It has
-// to succeed quietly, and `check` gets what it printed and what `meanwhile` returned.
-fn pause_at_each_file_operation<T>(
-  command: Str,
-  longest_pause: Duration,
-  prepare: fn(),
-  meanwhile: concurrent fn() -> T,
-  check: fn(Str, T),
-) {
-  var operation = 0
-  loop {
-    operation += 1
-    prepare()
-    (output, other) = sim.pause_at_file_operation(
-      operation,
-      longest_pause,
-      () => output_of(command),
-      _ => meanwhile(),
-    )
-
-    check(output, other else break)
-  }
-
-  expect operation > 3
-}
-
-// Starts with the three batches as files, and a store named tv to which these have been added.
-fn with_store(added: [Text], scene: fn()) {
-  files = [("favorites", favorites.bytes), ("updates", updates.bytes), ("late", late.bytes)]
-  scenarios.run(main, autostart: false, files: files, () => {
-    _ = output_of("create tv")
-    for name in added { _ = output_of("add tv {name}") }
-    scene()
-  })
+// Runs a scene on a machine that has these files, where `run_command` starts the program.
+pub fn with_program(files: [(Str, [u8])], scene: fn()) {
+  scenarios.run(main, autostart: false, files: files, scene)
 }
 
 test "suggestions follow the batches that are added" with scenarios {
@@ -142,6 +47,7 @@ test "a batch with a bad line changes nothing" with scenarios {
 }
 
 const end_line = `{"end":true}`
+
 const no_end_line = "the batch has no end line"
 
 test "a move to a new id that's cut off is refused, and a whole one is sealed" with scenarios {
@@ -197,15 +103,6 @@ test "each kind of failure has its exit code" with scenarios {
   })
 }
 
-// Returns each segment's number and waste, such as "1:2 2:0".
-fn waste_by_segment() -> Text {
-  output_of("segments tv")
-    .lines()
-    .map(line => line.words().list())
-    .map(words => "{words[1]}{words[words.size - 1]}")
-    .join(" ")
-}
-
 test "each search adds what it discarded to a segment's waste" with scenarios {
   with_store(["favorites", "updates"], () => {
     _ = output_of("suggest tv money")
@@ -249,9 +146,6 @@ test "a search works on a full disk, and says that it couldn't record its waste"
   })
 }
 
-const list_shows = "suggest tv '' -n 100"
-const word_search = "suggest tv t --words"
-
 test "the most wasteful segments are merged first, even if they're the largest" with scenarios {
   with_store(["favorites", "updates", "late", "late"], () => {
     _ = output_of("suggest tv s")
@@ -274,19 +168,6 @@ test "a withdrawal outlives a merge that leaves out its show" with scenarios {
     expect output_of("suggest tv su") == ""
     expect output_of("merge tv -n 99") == "merged 1, 4 into segment 5: 4 shows, 0 withdrawals\n"
     expect output_of("suggest tv su") == ""
-  })
-}
-
-// Takes a store from 2 segments to 16.
-fn fill_with_pilots() {
-  for n in 3..=16 { _ = add_batch([put("{n}", "Pilot {n}", n)]) }
-}
-
-// Starts with a store of 16 segments, of which only the first has stale shows.
-fn with_full_store(scene: fn()) {
-  with_store(["favorites", "updates"], () => {
-    fill_with_pilots()
-    scene()
   })
 }
 
@@ -347,30 +228,7 @@ test "a full store takes a withdrawal, though its most wasteful segment is damag
   })
 }
 
-fn listed_segments() -> List<Summary> {
-  main_host().run_function(() => store.summaries(store.open("tv")))
-}
-
-// The ways to damage a segment and leave its ids readable. A merge makes a new tree, so it doesn't
-// find damage in the old one.
-type Harm = in_records | in_tree | cut_short | lengthened
-
-fn harmed(edit rng: random.Rng, intact: [u8], summary: Summary, harm: Harm) -> List<u8> {
-  var contents = copy intact
-  in_tree = summary.names_root + rng.below(summary.size - summary.names_root)
-  match harm {
-    :in_records => contents[rng.below(summary.shows_end)] ^= 1
-    :in_tree => contents[in_tree] ^= 1
-    :cut_short => contents.truncate(in_tree)
-    :lengthened => contents.push(0)
-  }
-
-  contents
-}
-
-fn segment_path(number: Size) -> Text { "tv/{number.zero_pad(6)}.segment" }
-
-fn warning_for(number: Size) -> Text {
+fn passed_over_warning(number: Size) -> Text {
   "titles: {segment_path(number)} is damaged, so it wasn't merged"
 }
 
@@ -416,7 +274,9 @@ test "whichever segments are damaged, the rest make room, and no show is lost or
       resized.retain(number => not room.passed_over.has(number))
       of_size = resized.map(number => search_warning("{segment_path(number)} is damaged")).join("")
       expect warnings.sorted()
-        == (room.passed_over.map(warning_for) + of_size.lines().map(line => copy line)).sorted()
+        == (
+          room.passed_over.map(passed_over_warning) + of_size.lines().map(line => copy line)
+        ).sorted()
 
       left = waste_left.words().filter(word => room.merged.all(n => not word.starts_with("{n}:")))
       waste_left = left.join(" ") + " 17:0 18:0"
@@ -425,7 +285,7 @@ test "whichever segments are damaged, the rest make room, and no show is lost or
     } else {
       expect result.exit_code == 4 and result.stdout == ""
       expect warnings.size == 16
-        and damaged.count(number => warnings.has(warning_for(number))) == 15
+        and damaged.count(number => warnings.has(passed_over_warning(number))) == 15
       expect warnings[15] == "titles: too many segments are damaged to make room for the batch"
       expect bytes_of("tv/manifest") == listing and read_file_bytes(segment_path(17)) is none
     }
@@ -485,15 +345,12 @@ test "a merge that can't look up an id in a damaged segment refuses the batch" w
     write_file("tv/000001.segment", bytes_of("tv/000001.segment").replace("mh", "hm"))
     expect run_command("add tv late") == CommandResult {
       exit_code: 4,
-      stderr: "{warning_for(1)}\ntitles: tv/000001.segment is damaged\n",
+      stderr: "{passed_over_warning(1)}\ntitles: tv/000001.segment is damaged\n",
     }
 
     expect bytes_of("tv/manifest") == listing
   })
 }
-
-// Changes the first byte of a segment's first record.
-fn damage_record(number: Size) { flip_byte(segment_path(number), blocks.header_size) }
 
 test "two sound segments are enough to make room, and one isn't" with scenarios {
   with_full_store(() => {
@@ -546,7 +403,7 @@ test "other commands can run while a segment is passed over" with scenarios {
 test "a segment of the wrong size stops a merge that doesn't choose it, but no batch"
     with scenarios {
   with_store(["favorites", "updates"], () => {
-    write_file("tv/000001.segment", concat([bytes_of("tv/000001.segment"), "more"]))
+    append_to("tv/000001.segment", "more")
     expect run_command("add tv late") == CommandResult {
       stdout: "sealed segment 3: 1 show, 0 withdrawals\n",
       stderr: search_warning("tv/000001.segment is damaged"),
@@ -919,16 +776,6 @@ test "a legacy store is converted by its first change, and can then be searched"
   })
 }
 
-fn files_of_store() -> List<(Text, List<u8>)> {
-  names = main_host().run_function(() => io.list_names("tv"))
-  names.map(name => (copy name, bytes_of("tv/{name}")))
-}
-
-fn restore_store(files: [(Text, List<u8>)]) {
-  for (name, _) in files_of_store() { remove_file("tv/{name}") }
-  for (name, contents) in files { write_file("tv/{name}", contents) }
-}
-
 // Checks that each part of a batch is refused and leaves every file as it was, until it's whole.
 fn check_every_cut(whole: [u8]) {
   before = files_of_store()
@@ -1070,7 +917,7 @@ const files_without_fingerprints: List<(Text, Text)> = [
 fn with_store_without_fingerprints(scene: fn()) {
   with_store([], () => {
     write_files(files_without_fingerprints)
-    write_file("tv/manifest", concat([bytes_of("tv/manifest"), List.filled(511, u8(0))]))
+    append_to("tv/manifest", List.filled(511, u8(0)))
     scene()
   })
 }
@@ -1078,7 +925,7 @@ fn with_store_without_fingerprints(scene: fn()) {
 test "a batch doesn't trust the ids of a segment with no fingerprint and the wrong size"
     with scenarios {
   with_store_without_fingerprints(() => {
-    write_file("tv/000001.segment", concat([bytes_of("tv/000001.segment"), "more"]))
+    append_to("tv/000001.segment", "more")
     expect run_command("add tv late") == failure(4, "tv/000001.segment is damaged")
   })
 }
@@ -1239,10 +1086,6 @@ test "an earlier build's segment can't stand in for one from the same batch" wit
     write_files(files_without_words[..1])
     expect run_command(word_search) == failure(4, "tv/000001.segment is damaged")
   })
-}
-
-fn score_line(id: Str, score: Int) -> Text {
-  json.object().put("id", id).put("score", score).finish()
 }
 
 test "a score line changes a show's score, and leaves its names" with scenarios {
@@ -1487,25 +1330,6 @@ test "a reader finds no damage, however many changes are made while it's paused"
   })
 }
 
-// Runs the command once for each of its calls to the disk, with that call failing. Each run starts
-// from the store as it is now.
-fn with_each_call_failing(command: Str, input: Str, see: fn(CommandResult)) {
-  files = files_of_store()
-  var calls = 0
-  loop {
-    restore_store(files)
-    main_host().edit_disk(disk => disk.failing_calls = [calls])
-    result = run_command(command, input: input)
-    var has_failed = false
-    main_host().edit_disk(disk => has_failed = replace(edit disk.failing_calls, []).is_empty())
-    if not has_failed { break }
-    see(result)
-    calls += 1
-  }
-
-  expect calls > 3
-}
-
 test "add passes over a segment at just the failures that are reads of its records" with scenarios {
   set_time_limit(300s)
   with_store([], () => {
@@ -1542,8 +1366,6 @@ test "merge passes over no segment that it can't read" with scenarios {
     })
   })
 }
-
-fn search_warning(fault: Str) -> Text { "titles: {fault}, and no search works without it\n" }
 
 test "add and segments warn of a segment whose last byte is cut off" with scenarios {
   with_store(["favorites"], () => {
