@@ -1,5 +1,4 @@
 // These tests run the real main on a simulated machine.
-import codec
 import file_details
 import io
 import random
@@ -9,6 +8,7 @@ import server/scenarios {
 }
 import ./helpers { put }
 import ./model { Model }
+import ./scenes/earlier_stores { EarlierStore, with_earlier_store, write_earlier_store }
 import ./scenes/harness {
   Harm, add_batch, append_to, batch_line, batch_text, bytes_of, damage_record, failure,
   files_of_store, fill_with_pilots, harmed, late, list_shows, listed_segments, output_of,
@@ -720,58 +720,23 @@ test "a merge stops at a damaged show, and keeps the segments" with scenarios {
   })
 }
 
-// What the program wrote before src/legacy was legacy, for two batches and a search for "s".
-const legacy_files: List<(Text, Text)> = [
-  (
-    "000001.segment",
-    "IgAAAAAAAAAMk7muwZzwhMwlbC26QthdYE9TdHJhbmdlciBUaGluZ3MYX0JzdB4AAAAAAAAALYdM"
-      + "GsGc8ITMJWwtukLYXWFFU25vYnNGw4lsaXRlGFpBZR0AAAAAAAAAkHTh2cGc8ITMJWwtukLYXWBK"
-      + "U3VjY2Vzc2lvbhhVQnN1RwAAAAAAAAA3pjD1gSRzpAS6QmrhKvrM/xhaRWVsaXRlGC7gGFpFc25v"
-      + "YnMYLuAYX09zdHJhbmdlciB0aGluZ3MA4BhVSnN1Y2Nlc3Npb24YWOAjAAAAAAAAALKZroqBJHOj"
-      + "BLpCauEq+sz/GFpBZRgu4BhfQnN0AOAYVUJzdRhY4A==",
-  ),
-  (
-    "000002.segment",
-    "IgAAAAAAAAC9vbcFwZzwhMwlbC26QthdYE9TdHJhbmdlciBUaGluZ3MYKEJzdAYAAAAAAAAAAWSo"
-      + "ncE5nEJzdSEAAAAAAAAAk47gQIEkc6EEukJq4Sr6zP8YKE9zdHJhbmdlciB0aGluZ3MA4BsAAAAA"
-      + "AAAAj4YYMIEkc6IEukJq4Sr6zP8YKEJzdADgAEJzdRgu4A==",
-  ),
-  ("manifest", "KgAAAAAAAABDyNPrge6BogcmAgAzdmt0iVSTxdH8+hiBGIEBAwAY1BkDARhAGC4CAQEYbRiU"),
-  ("waste", "CAAAAAAAAAC3u16agTP7ZAECAgA="),
-]
-
-const legacy_suggestions = "90\te\tÉlite\n40\tst\tStranger Things\n"
-
-fn write_files(files: [(Text, Text)]) {
-  for (name, encoded) in files {
-    write_file("tv/{name}", codec.from_base64(encoded) else panic("it's base64"))
-  }
-}
-
-fn with_legacy_store(scene: fn()) {
-  with_store([], () => {
-    write_files(legacy_files)
-    scene()
-  })
-}
-
 fn asks_for_a_merge() -> CommandResult {
   failure(1, "another build wrote some of this store, so run `merge STORE -n 16` first")
 }
 
 test "a legacy store is converted by its first change, and can then be searched" with scenarios {
-  with_legacy_store(() => {
+  with_earlier_store(:legacy, () => {
     expect run_command("suggest tv s") == asks_for_a_merge()
     expect waste_by_segment() == "1:2 2:0"
     expect read_file_bytes("tv/000001.converted") is none
 
     expect output_of("add tv", input: "") == "sealed segment 3: 0 shows, 0 withdrawals\n"
-    expect output_of("suggest tv s") == legacy_suggestions
+    expect output_of("suggest tv s") == EarlierStore.legacy.suggestions
     expect waste_by_segment() == "1:4 2:0 3:0"
     expect read_file_bytes("tv/000001.segment") is none
 
     expect output_of("merge tv -n 3") == "merged 1, 2, 3 into segment 4: 2 shows, 0 withdrawals\n"
-    expect output_of("suggest tv s") == legacy_suggestions
+    expect output_of("suggest tv s") == EarlierStore.legacy.suggestions
     expect read_file_bytes("tv/000001.converted") is none
   })
 }
@@ -819,36 +784,37 @@ test "a batch that's cut off doesn't merge a full store, or convert a legacy one
   if each(true, false) {
     with_full_store(() => check_every_cut(whole))
   } else {
-    with_legacy_store(() => check_every_cut(whole))
+    with_earlier_store(:legacy, () => check_every_cut(whole))
   }
 }
 
 test "whatever fails, a conversion loses nothing" with scenarios {
   set_time_limit(120s)
-  with_legacy_store(() => check_all_or_nothing("merge tv -n 1", reads: [list_shows]))
+  with_earlier_store(:legacy, () => check_all_or_nothing("merge tv -n 1", reads: [list_shows]))
 }
 
 const legacy_and_late = "99\tst\tStranger Things\n90\te\tÉlite\n"
 
 test "whatever fails, a batch that converts a store is stored whole or not at all" with scenarios {
   set_time_limit(120s)
-  with_legacy_store(() => {
+  with_earlier_store(:legacy, () => {
     is_acknowledged = simulate(() => run_command("add tv late").exit_code == 0)
     _ = add_batch([])
     shown = output_of(list_shows)
-    expect shown == legacy_and_late or (shown == legacy_suggestions and not is_acknowledged)
+    expect shown == legacy_and_late
+      or (shown == EarlierStore.legacy.suggestions and not is_acknowledged)
   })
 }
 
 test "other writers can run during a conversion" with scenarios {
   set_time_limit(120s)
   other = each("add tv updates", "add tv late", "merge tv")
-  with_legacy_store(() => check_concurrent("add tv late", other, reads: [list_shows]))
+  with_earlier_store(:legacy, () => check_concurrent("add tv late", other, reads: [list_shows]))
 }
 
 test "a search is refused until a conversion is done, and then is right" with scenarios {
   set_time_limit(120s)
-  with_legacy_store(() => {
+  with_earlier_store(:legacy, () => {
     files = files_of_store()
     var results = List<CommandResult>()
     pause_at_each_file_operation(
@@ -866,7 +832,7 @@ test "a search is refused until a conversion is done, and then is right" with sc
     results.dedup()
     expect results == [
       asks_for_a_merge(),
-      CommandResult { stdout: legacy_suggestions },
+      CommandResult { stdout: EarlierStore.legacy.suggestions },
       CommandResult { stdout: legacy_and_late },
     ]
   })
@@ -874,7 +840,7 @@ test "a search is refused until a conversion is done, and then is right" with sc
 
 test "damage to any byte of a legacy store is never searched or converted as right" with scenarios {
   set_time_limit(120s)
-  with_legacy_store(() => {
+  with_earlier_store(:legacy, () => {
     file = each("tv/manifest", "tv/000001.segment", "tv/000002.segment")
     damaged = failure(4, "{file} is damaged")
     with_each_byte_flipped(file, _ => {
@@ -884,7 +850,7 @@ test "damage to any byte of a legacy store is never searched or converted as rig
 
       merged = run_command("merge tv -n 1")
       if merged.exit_code == 0 {
-        expect output_of(list_shows) == legacy_suggestions
+        expect output_of(list_shows) == EarlierStore.legacy.suggestions
       } else {
         expect merged == damaged and read_file_bytes(file) == flipped
       }
@@ -892,46 +858,16 @@ test "damage to any byte of a legacy store is never searched or converted as rig
   })
 }
 
-// What the program wrote before segments had fingerprints, for two shows and a withdrawal. The
-// manifest goes on with 511 zeros, the rest of its page of bits.
-const files_without_fingerprints: List<(Text, Text)> = [
-  (
-    "000001.segment",
-    "JwAAAAAAAAAlOTqCAnN0vgEBHlN0cmFuZ2VyIFRoaW5ncwJzdbQBARRTdWNjZXNzaW9uEAAAAAAA"
-      + "AAA6RiilAAAAAAAAAAAzAAAAAAAAAA0AAAAAAAAAQmaL3AJzdAAAAABzdQEAAAAEAAAAAAAAAJlP"
-      + "w60Cc3VPKQAAAAAAAADObYhUFnN0cmFuZ2VyIHRoaW5ncwAAAAAAvgERc3VjY2Vzc2lvbgABAAAA"
-      + "tAE=",
-  ),
-  (
-    "000002.segment",
-    "BQAAAAAAAAAmlfSbAnN0AAAQAAAAAAAAAFolcgMAAAAAAAAAABEAAAAAAAAABwAAAAAAAACedmtH"
-      + "AnN0AAAAAAQAAAAAAAAA60tp2wJzdC0AAAAAAAAAAGE18j0=",
-  ),
-  (
-    "manifest",
-    "MwAAAAAAAADdoBHxgu6BEPiiCSYCADN2a3SJVJMdoMXRtOv8+hh4GDMBAgABGGgAGK0YUBECAAEA"
-      + "GEAAGFwAAAIAAAAAAADR0esOAQ==",
-  ),
-]
-
-fn with_store_without_fingerprints(scene: fn()) {
-  with_store([], () => {
-    write_files(files_without_fingerprints)
-    append_to("tv/manifest", List.filled(511, u8(0)))
-    scene()
-  })
-}
-
 test "a batch doesn't trust the ids of a segment with no fingerprint and the wrong size"
     with scenarios {
-  with_store_without_fingerprints(() => {
+  with_earlier_store(:without_fingerprints, () => {
     append_to("tv/000001.segment", "more")
     expect run_command("add tv late") == failure(4, "tv/000001.segment is damaged")
   })
 }
 
 test "segments without fingerprints are added to and merged" with scenarios {
-  with_store_without_fingerprints(() => {
+  with_earlier_store(:without_fingerprints, () => {
     for command in ["add tv late", "merge tv -n 3"] {
       expect run_command("suggest tv s") == asks_for_a_merge()
       _ = output_of(command)
@@ -999,28 +935,6 @@ test "typed text with no word in it matches as it does without --words" with sce
   })
 }
 
-// What the last build without `--words` wrote for Stranger Things and Breaking Bad.
-const files_without_words: List<(Text, Text)> = [
-  (
-    "000001.segment",
-    "KQAAAAAAAABf9JXeAnN0vgEBHlN0cmFuZ2VyIFRoaW5ncwJiYrQBARhCcmVha2luZyBCYWQQAAAA"
-      + "AAAAAHdinksAAAAAAAAAADUAAAAAAAAADQAAAAAAAACj1EqiAmJiAQAAAHN0AAAAAAQAAAAAAAAA"
-      + "jgz3tAJzdFErAAAAAAAAADhrlLoWc3RyYW5nZXIgdGhpbmdzAAAAAAC+ARNicmVha2luZyBiYWQA"
-      + "AQAAALQB",
-  ),
-  (
-    "manifest",
-    "LgAAAAAAAABKcJsDgu6BEPihCiYCADN2a3SJVJMdoMXRtOv8+vf+GHoYNQECAAAYagAYsRt3g8X2" + "AA==",
-  ),
-]
-
-fn with_store_without_words(scene: fn()) {
-  with_store([], () => {
-    write_files(files_without_words)
-    scene()
-  })
-}
-
 // Checks that no search changes a file, such as the counts of waste, until a merge. After it, "s"
 // has to give these suggestions.
 fn check_refused_until_merged(suggestions: Str) {
@@ -1037,15 +951,12 @@ fn check_refused_until_merged(suggestions: Str) {
 }
 
 test "an earlier build's store refuses every search until it's merged" with scenarios {
-  match each(0..3) {
-    0 => with_legacy_store(() => check_refused_until_merged(legacy_suggestions))
-    1 => with_store_without_fingerprints(() => check_refused_until_merged("90\tsu\tSuccession\n"))
-    else => with_store_without_words(() => check_refused_until_merged("95\tst\tStranger Things\n"))
-  }
+  earlier = each(EarlierStore.all)
+  with_earlier_store(earlier, () => check_refused_until_merged(earlier.suggestions))
 }
 
 test "one earlier segment is enough to refuse a search, even if it's all replaced" with scenarios {
-  with_store_without_words(() => {
+  with_earlier_store(:without_words, () => {
     _ = add_batch([put("st", "S", 1)])
     _ = add_batch([:withdraw("bb")])
     expect output_of("merge tv").starts_with("merged 2, 3 ")
@@ -1054,36 +965,38 @@ test "one earlier segment is enough to refuse a search, even if it's all replace
 }
 
 test "a search is refused before an earlier segment is found to be damaged" with scenarios {
-  with_store_without_words(() => {
+  with_earlier_store(:without_words, () => {
     write_file("tv/000001.segment", "")
     expect run_command("suggest tv s --words").exit_code == 1
     expect run_command("merge tv -n 16") == failure(4, "tv/000001.segment is damaged")
   })
 }
 
-test "a conversion makes a legacy store ready for --words" with scenarios {
-  with_legacy_store(() => {
+test "a converted store can be searched by words too" with scenarios {
+  with_earlier_store(:legacy, () => {
     _ = add_batch([])
     expect output_of("suggest tv thi --words") == "40\tst\tStranger Things\n"
   })
 }
 
-test "whatever fails, a merge makes an earlier store ready or leaves it as it was" with scenarios {
+test "whatever fails, an earlier build's store is merged whole or not at all" with scenarios {
   set_time_limit(120s)
-  with_store_without_words(() => {
+  with_earlier_store(:without_words, () => {
     check_all_or_nothing("merge tv -n 16", reads: [list_shows, word_search])
   })
 }
 
-test "a search by words is refused or right while its store is made ready" with scenarios {
+test "a search is refused or right while an earlier build's store is merged" with scenarios {
   set_time_limit(120s)
-  with_store_without_words(() => check_concurrent("merge tv -n 16", word_search))
+  with_earlier_store(:without_words, () => check_concurrent("merge tv -n 16", word_search))
 }
 
 test "an earlier build's segment can't stand in for one from the same batch" with scenarios {
   with_store([], () => {
     _ = add_batch([put("st", "Stranger Things", 95), put("bb", "Breaking Bad", 90)])
-    write_files(files_without_words[..1])
+    listing = bytes_of("tv/manifest")
+    write_earlier_store(:without_words)
+    write_file("tv/manifest", listing)
     expect run_command(word_search) == failure(4, "tv/000001.segment is damaged")
   })
 }
@@ -1151,18 +1064,20 @@ test "score lines for unknown and withdrawn shows make an empty batch" with scen
   })
 }
 
-fn check_rescored(id: Str, title: Str, typed: Str) {
-  expect output_of("add tv", input: score_line(id, 7)).ends_with(": 1 show, 0 withdrawals\n")
-  _ = output_of("merge tv -n 16")
-  expect output_of("suggest tv {typed}") == "7\t{id}\t{title}\n"
-}
-
 test "a score line finds the names that an earlier build stored" with scenarios {
-  match each(0..3) {
-    0 => with_legacy_store(() => check_rescored("e", "Élite", "snobs"))
-    1 => with_store_without_fingerprints(() => check_rescored("su", "Succession", "s"))
-    else => with_store_without_words(() => check_rescored("bb", "Breaking Bad", "b"))
+  earlier = each(EarlierStore.all)
+  (id, title, typed) = match earlier {
+    :legacy => ("e", "Élite", "snobs")
+    :without_fingerprints => ("su", "Succession", "s")
+    :without_words => ("bb", "Breaking Bad", "b")
+    :with_old_keys => ("a1", "S\u{2007}1", "s 1")
   }
+
+  with_earlier_store(earlier, () => {
+    expect output_of("add tv", input: score_line(id, 7)).ends_with(": 1 show, 0 withdrawals\n")
+    _ = output_of("merge tv -n 16")
+    expect output_of("suggest tv '{typed}'") == "7\t{id}\t{title}\n"
+  })
 }
 
 const new_scores = """
@@ -1216,7 +1131,7 @@ test "a full store only makes room once the names have been read" with scenarios
 }
 
 test "a score line doesn't take another show's record, even with a right checksum" with scenarios {
-  with_store_without_fingerprints(() => {
+  with_earlier_store(:without_fingerprints, () => {
     intact = bytes_of(segment_path(1))
     end = listed_segments()[0].shows_end
     var writer = blocks.Writer(1)
@@ -1278,10 +1193,9 @@ test "every manifest that's two or more segments behind its folder is refused" (
   with_store([], () => {
     var rng = random.new(seed), manifests = List<List<u8>>()
     manifests.push(bytes_of("tv/manifest"))
-    match rng.below(3) {
-      0 => write_files(legacy_files)
-      1 => write_files(files_without_words)
-      else => _ = output_of("add tv favorites")
+    match EarlierStore.all.get(rng.below(EarlierStore.all.size + 2)) {
+      some(earlier) => write_earlier_store(earlier)
+      none => _ = output_of("add tv favorites")
     }
 
     // Each of these makes one segment.
@@ -1433,25 +1347,8 @@ test "a full-width sign, a low quote and a long dash match their plain forms" wi
   check_found(title, typed)
 }
 
-// What the last build without versions of keys wrote for two shows that tie. It put "S 2" first.
-const files_with_old_keys: List<(Text, Text)> = [
-  (
-    "000001.segment",
-    "GgAAAAAAAAD/XAV5AmEyCgEGUyAyAmExCgELU+KAhzEFc+KAhzEQAAAAAAAAAPkato8AAAAAAAAA"
-      + "ACYAAAAAAAAADQAAAAAAAAC/WAU3AmExAQAAAGEyAAAAAAQAAAAAAAAALPaX8gJhMkIWAAAAAAAA"
-      + "ANPFy/YJcyAyAAAAAAAKC3PigIcxAAEAAAAKIgAAAAAAAAABQbxPCHMyAAAAAAAKBzIAAAAAAAoI"
-      + "czEAAQAAAAoHMQABAAAACg==",
-  ),
-  (
-    "manifest",
-    "OQAAAAAAAADa36Ddgu6BEPihCyYCADN2a3SJVJMdoMXRJte06/z69/4YaxgmAQIAABhbgrgu9GEY"
-      + "jRiNABi7G9chorUA",
-  ),
-]
-
 test "a merge gives an earlier build's shows this one's keys and order" with scenarios {
-  with_store([], () => {
-    write_files(files_with_old_keys)
+  with_earlier_store(:with_old_keys, () => {
     _ = add_batch([put("a3", "S\u{2009}3", 5)])
     check_refused_until_merged("5\ta1\tS\u{2007}1\n5\ta2\tS 2\n5\ta3\tS\u{2009}3\n")
     expect output_of("suggest tv 's 1'") == "5\ta1\tS\u{2007}1\n"

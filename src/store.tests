@@ -39,7 +39,7 @@ test "a conversion of any number of segments keeps just the current shows" (seed
   }
 }
 
-test "a legacy store with no segments needs no merge to be searched by words" {
+test "a legacy store with no segments needs no merge to be searched" {
   sealing.save_store("tv", [])
   expect suggest(open("tv"), "a", 1, by_words: true).shows.is_empty()
 }
