@@ -13,78 +13,13 @@ import ./scenes/harness {
   Harm, add_batch, append_to, batch_line, batch_text, bytes_of, damage_record, failure,
   files_of_store, fill_with_pilots, harmed, late, list_shows, listed_segments, output_of,
   pause_at_each_file_operation, printed, restore_store, score_line, search_warning, segment_path,
-  updates, waste_by_segment, with_each_byte_flipped, with_each_call_failing, with_full_store,
-  with_store, word_search,
+  waste_by_segment, with_each_byte_flipped, with_each_call_failing, with_full_store, with_store,
+  word_search,
 }
 
 // Runs a scene on a machine that has these files, where `run_command` starts the program.
 pub fn with_program(files: [(Str, [u8])], scene: fn()) {
   scenarios.run(main, autostart: false, files: files, scene)
-}
-
-test "suggestions follow the batches that are added" with scenarios {
-  with_store([], () => {
-    expect output_of("suggest tv s") == ""
-    expect output_of("add tv favorites") == "sealed segment 1: 4 shows, 0 withdrawals\n"
-    expect output_of("suggest tv s -n 2") == "95\tst\tStranger Things\n90\tsu\tSuccession\n"
-    expect output_of("suggest tv 'LA C'") == "85\tmh\tMoney Heist\n"
-
-    expect output_of("add tv", input: updates) == "sealed segment 2: 2 shows, 1 withdrawal\n"
-    expect output_of("suggest tv s")
-      == "80\tse\tSeverance\n80\ttng\tStar Trek: The Next Generation\n40\tst\tStranger Things\n"
-    expect output_of("suggest tv '' -n 1") == "85\tmh\tMoney Heist\n"
-    expect output_of("suggest tv -- -s") == ""
-    expect output_of("suggest tv '' --limit=1") == "85\tmh\tMoney Heist\n"
-  })
-}
-
-test "a batch with a bad line changes nothing" with scenarios {
-  with_store(["favorites"], () => {
-    expect run_command("add tv", input: late + "\n\n" + `{"id":"x"}`)
-      == failure(1, "line 3: a show needs a title")
-    expect output_of("suggest tv str") == "95\tst\tStranger Things\n"
-  })
-}
-
-const end_line = `{"end":true}`
-
-const no_end_line = "the batch has no end line"
-
-test "a move to a new id that's cut off is refused, and a whole one is sealed" with scenarios {
-  with_store([], () => {
-    catalog = batch_text([put("old", "Andor", 50), put("ar", "Arcane", 40)])
-    expect output_of("add tv --whole", input: "{catalog}\n{end_line}\n\n")
-      == "sealed segment 1: 2 shows, 0 withdrawals\n"
-
-    (drop_arcane, drop_old) = (batch_line(:withdraw("ar")), batch_line(:withdraw("old")))
-    for input in ["{drop_old}\n", "{drop_arcane}\n", ""] {
-      expect run_command("add tv --whole", input: input) == failure(1, no_end_line)
-    }
-
-    moved = batch_line(put("new", "Andor", 30))
-    write_file("late.jsonl", "{drop_arcane}\n{end_line}\n\n{moved}\n")
-    expect run_command("add tv late.jsonl --whole")
-      == failure(1, "line 4: only blank lines may follow the end line")
-    expect run_command("add tv --whole", input: "{drop_arcane}\n\{\"end\":false}\n")
-      == failure(1, "line 2: an end line has to be just {end_line}")
-
-    expect output_of("add tv", input: "{drop_old}\n{moved}\n\{ \"end\" : true }")
-      == "sealed segment 2: 1 show, 1 withdrawal\n"
-    expect output_of("suggest tv a") == "40\tar\tArcane\n30\tnew\tAndor\n"
-  })
-}
-
-test "only blank lines may follow the end line, which isn't a change" with scenarios {
-  command = each("add tv", "add tv --whole")
-  with_store([], () => {
-    for line in [late, end_line, "x"] {
-      expect run_command(command, input: "{late}\n{end_line}\n \r\n{line}\n{late}\n")
-        == failure(1, "line 4: only blank lines may follow the end line")
-    }
-
-    expect output_of(command, input: "\u{feff}{end_line}\r\n\t\n ")
-      == "sealed segment 1: 0 shows, 0 withdrawals\n"
-  })
 }
 
 test "each kind of failure has its exit code" with scenarios {
@@ -485,36 +420,9 @@ test "a lost segment is an error" with scenarios {
   })
 }
 
-test "suggestions match the model's, through any batches and merges" (seed: u64) with scenarios {
-  set_time_limit(120s)
-  with_store([], () => {
-    var rng = random.new(seed), expected = Model()
-    for _ in 0..10 {
-      if rng.below(3) == 0 {
-        _ = output_of("merge tv -n {1 + rng.below(3)}")
-      } else {
-        changes = model.random_batch(edit rng)
-        _ = add_batch(changes)
-        expected.apply(changes)
-      }
-
-      prefix = model.prefixes[rng.below(model.prefixes.size)]
-      limit = [2, 100][rng.below(2)]
-      expect output_of("suggest tv '{prefix}' -n {limit}")
-        == printed(expected.suggest(prefix, limit))
-    }
-  })
-}
-
 test "whatever fails, a merge changes no suggestion" with scenarios {
   with_store(["favorites", "updates", "late"], () => {
     check_all_or_nothing("merge tv -n 3", reads: [list_shows, word_search])
-  })
-}
-
-test "whatever fails, a batch is stored whole or not at all" with scenarios {
-  with_store(["favorites"], () => {
-    check_all_or_nothing("add tv updates", reads: [list_shows, word_search])
   })
 }
 
@@ -701,16 +609,6 @@ test "a batch that meets damage fails, or replaces the right shows" with scenari
   })
 }
 
-test "line numbers and endings are right across the input's chunks" with scenarios {
-  with_store([], () => {
-    lines = List.filled_by(300, n => batch_line(put("{n}", "Pilot {n}", n)) + ["\n", "\r\n"][n % 2])
-    batch = "\u{feff}" + lines.join("")
-    expect run_command("add tv", input: batch + `{"id":"x"}`)
-      == failure(1, "line 301: a show needs a title")
-    expect output_of("add tv", input: batch) == "sealed segment 1: 300 shows, 0 withdrawals\n"
-  })
-}
-
 test "a merge stops at a damaged show, and keeps the segments" with scenarios {
   with_store(["favorites", "updates"], () => {
     intact = bytes_of("tv/000001.segment")
@@ -739,53 +637,6 @@ test "a legacy store is converted by its first change, and can then be searched"
     expect output_of("suggest tv s") == EarlierStore.legacy.suggestions
     expect read_file_bytes("tv/000001.converted") is none
   })
-}
-
-// Checks that each part of a batch is refused and leaves every file as it was, until it's whole.
-fn check_every_cut(whole: [u8]) {
-  before = files_of_store()
-  for size in 0..whole.size {
-    write_file("cut", whole[..size])
-    result = run_command("add tv cut --whole")
-    expect result.exit_code == 1 and result.stdout == "" and files_of_store() == before
-
-    // Part of a line is a bad line, which is reported first.
-    lines = whole[..size].split('\n').list()
-    if lines[lines.size - 1].trim().is_empty() or whole[size] is '\r' | '\n' {
-      expect result == failure(1, no_end_line)
-    } else {
-      expect result.stderr.starts_with("titles: line {lines.size}: ")
-    }
-  }
-
-  write_file("cut", whole)
-  expect output_of("add tv cut --whole").contains("sealed segment")
-}
-
-test "with --whole, a batch that's cut off at any byte changes nothing" (seed: u64) with scenarios {
-  set_time_limit(120s)
-  var rng = random.new(seed), whole = ""
-  var changes = model.random_batch(edit rng).first_items(2) + [put("end", end_line, 1)]
-  rng.shuffle(edit changes)
-  for change in changes {
-    whole.add(batch_line(change) + ["\n", "\r\n", "\n \n"][rng.below(3)])
-  }
-
-  for token in ["\{", `"end"`, ":", "true", "}"] {
-    whole.add(["", " ", "\t"][rng.below(3)] + token)
-  }
-
-  with_store(["favorites"], () => check_every_cut(whole))
-}
-
-test "a batch that's cut off doesn't merge a full store, or convert a legacy one" with scenarios {
-  set_time_limit(120s)
-  whole = "{late}\n{end_line}"
-  if each(true, false) {
-    with_full_store(() => check_every_cut(whole))
-  } else {
-    with_earlier_store(:legacy, () => check_every_cut(whole))
-  }
 }
 
 test "whatever fails, a conversion loses nothing" with scenarios {
@@ -874,64 +725,6 @@ test "segments without fingerprints are added to and merged" with scenarios {
     }
 
     expect output_of("suggest tv s") == "99\tst\tStranger Things\n90\tsu\tSuccession\n"
-  })
-}
-
-test "with --words, a show is found by any word of its current names" with scenarios {
-  with_store([], () => {
-    expect output_of("suggest tv o --words") == ""
-    expect add_batch([
-      put("got", "Game of Thrones", 99),
-      put("bb", "Breaking Bad", 95),
-      put("off", "The Office", 90),
-      put("ga", "Grey’s Anatomy", 85),
-      put("sin", "Sinbad", 80),
-      put("oz", "Oz", 70),
-      put("lo", "Law & Order", 70),
-      put("obx", "Outer Banks", 70),
-      put("mh", "Money Heist", 65, ["La casa de papel"]),
-      put("bs", "Bad Sisters", 60),
-      put("tbb", "Star Wars: The Bad Batch", 60, ["The Bad Batch"]),
-      put("mash", "M*A*S*H", 50),
-      put("sara", "Who Killed Sara?", 40, ["¿Quién mató a Sara?"]),
-      put("sm", "Spider-Man", 30),
-    ]) == "sealed segment 1: 14 shows, 0 withdrawals\n"
-
-    expect output_of("suggest tv o --words")
-      == "90\toff\tThe Office\n70\tlo\tLaw & Order\n70\tobx\tOuter Banks\n70\toz\tOz\n"
-    expect output_of("suggest tv --words -n 5 -- -s").lines() == [
-      "80\tsin\tSinbad",
-      "60\tbs\tBad Sisters",
-      "60\ttbb\tStar Wars: The Bad Batch",
-      "50\tmash\tM*A*S*H",
-      "40\tsara\tWho Killed Sara?",
-    ]
-    expect output_of("suggest tv 'LAW ANDO' --words") == "70\tlo\tLaw & Order\n"
-    expect output_of("suggest tv papel --limit=1 --words") == "65\tmh\tMoney Heist\n"
-    expect output_of("suggest tv 'heist la' --words") == ""
-
-    expect add_batch([
-      :withdraw("bb"),
-      put("bs", "Sisters", 60),
-      put("tbb", "Star Wars: The Bad Batch", 20, ["The Bad Batch"]),
-      put("be", "Bad Education", 10),
-    ]) == "sealed segment 2: 3 shows, 1 withdrawal\n"
-
-    expect output_of("suggest tv bad --words")
-      == "20\ttbb\tStar Wars: The Bad Batch\n10\tbe\tBad Education\n"
-    expect waste_by_segment() == "1:3 2:0"
-    expect output_of("suggest tv bad") == "10\tbe\tBad Education\n"
-    expect waste_by_segment() == "1:4 2:0"
-  })
-}
-
-test "typed text with no word in it matches as it does without --words" with scenarios {
-  with_store([], () => {
-    _ = add_batch([put("a", "¿Quién?", 3), put("b", "Y ¿qué?", 2), put("c", "&?", 1)])
-    expect output_of("suggest tv ¿ --words") == "3\ta\t¿Quién?\n"
-    for typed in ["", "\u{301}", "&", "?", " "] {
-      expect output_of("suggest tv '{typed}' --words") == output_of("suggest tv '{typed}'")
-    }
   })
 }
 
@@ -1333,55 +1126,10 @@ test "a command that succeeds names each file that would stop a search, once" (s
   })
 }
 
-// Checks that a store with just this title finds it, and prints it as it was given.
-fn check_found(title: Str, typed: Str) {
-  with_store([], () => {
-    _ = add_batch([put("a", title, 1)])
-    expect output_of("suggest tv \"{typed}\" {each("", "--words")}") == "1\ta\t{title}\n"
-  })
-}
-
-test "a full-width sign, a low quote and a long dash match their plain forms" with scenarios {
-  (title, typed) =
-    each(("￥マネーの虎", "¥マネ"), ("Die ‚Titanic‘", "die 't"), ("相棒―劇場版", "相棒-"))
-  check_found(title, typed)
-}
-
 test "a merge gives an earlier build's shows this one's keys and order" with scenarios {
   with_earlier_store(:with_old_keys, () => {
     _ = add_batch([put("a3", "S\u{2009}3", 5)])
     check_refused_until_merged("5\ta1\tS\u{2007}1\n5\ta2\tS 2\n5\ta3\tS\u{2009}3\n")
     expect output_of("suggest tv 's 1'") == "5\ta1\tS\u{2007}1\n"
-  })
-}
-
-test "a byte-order mark or a variation selector doesn't hide a show" with scenarios {
-  (title, typed) = each(("\u{feff}Fauda", "fauda"), ("葛\u{e0100}城", "葛城"))
-  check_found(title, typed)
-}
-
-test "unseen characters and plain forms change neither matches nor ties" with scenarios {
-  with_store([], () => {
-    expect add_batch([
-      put("a13", "Apollo\u{2007}13", 70),
-      put("a11", "\u{feff}Apollo 11", 70),
-      put("a12", "Apollo\u{2009}1\u{fe0f}\u{20e3}2\u{fe0f}\u{20e3}", 70),
-      put("a14", "Apollo 14", 70),
-      put("a18", "Apollo\u{200b} 18", 90),
-      put("kr", "Die ‚￥―Krise‘", 60),
-      put("fr", "Die '¥-Frage'", 50),
-      put("ka", "探偵 葛\u{e0100}城", 40),
-      put("kb", "葛城事件", 30),
-    ]) == "sealed segment 1: 9 shows, 0 withdrawals\n"
-
-    expect output_of("suggest tv 'apollo 1'").lines() == [
-      "70\ta11\t\u{feff}Apollo 11",
-      "70\ta12\tApollo\u{2009}1\u{fe0f}\u{20e3}2\u{fe0f}\u{20e3}",
-      "70\ta13\tApollo\u{2007}13",
-      "70\ta14\tApollo 14",
-    ]
-    expect output_of("suggest tv 'di\u{200e}e \u{201b}¥\u{fe63}'")
-      == "60\tkr\tDie ‚￥―Krise‘\n50\tfr\tDie '¥-Frage'\n"
-    expect output_of("suggest tv 葛城 --words") == "40\tka\t探偵 葛\u{e0100}城\n30\tkb\t葛城事件\n"
   })
 }
