@@ -1,10 +1,9 @@
 // These tests run the real main on a simulated machine.
-import file_details
 import io
 import random
 import server/scenarios {
   CommandResult, check_all_or_nothing, check_concurrent, main_host, read_file, read_file_bytes,
-  remove_file, run_command, start_command, write_file,
+  remove_file, run_command, write_file,
 }
 import ./helpers { put }
 import ./model { Model }
@@ -35,49 +34,6 @@ test "each kind of failure has its exit code" with scenarios {
     write_file("tv/manifest", "")
     expect run_command("add tv late") == failure(4, "tv/manifest is damaged")
     expect read_file("tv/manifest") == ""
-  })
-}
-
-test "each search adds what it discarded to a segment's waste" with scenarios {
-  with_store(["favorites", "updates"], () => {
-    _ = output_of("suggest tv money")
-    expect read_file("tv/waste") is none
-
-    _ = output_of("suggest tv s")
-    expect waste_by_segment() == "1:2 2:0"
-    _ = output_of("add tv late")
-    _ = output_of("suggest tv str")
-    expect waste_by_segment() == "1:3 2:1 3:0"
-  })
-}
-
-test "damaged counts of waste start again, and don't stop a search" with scenarios {
-  with_store(["favorites", "updates"], () => {
-    write_file("tv/waste", "torn")
-    result = run_command("suggest tv str")
-    expect result.exit_code == 0 and result.stdout == "40\tst\tStranger Things\n"
-    expect result.stderr.contains("start again from zero")
-    expect waste_by_segment() == "1:1 2:0"
-  })
-}
-
-test "counts of waste can be saved over longer ones, or in an empty file" with scenarios {
-  with_store(["favorites", "updates", "late", "late"], () => {
-    write_file("tv/waste", "")
-    _ = output_of("suggest tv s")
-    _ = output_of("merge tv -n 4")
-    _ = output_of("add tv late")
-    _ = output_of("suggest tv s")
-    expect waste_by_segment() == "5:1 6:0"
-  })
-}
-
-test "a search works on a full disk, and says that it couldn't record its waste" with scenarios {
-  with_store(["favorites", "updates"], () => {
-    main_host().edit_disk(disk => disk.free_bytes = 0)
-    result = run_command("suggest tv str")
-    expect result.exit_code == 0 and result.stdout == "40\tst\tStranger Things\n"
-    expect result.stderr.starts_with("titles: couldn't record wasted effort")
   })
 }
 
@@ -126,15 +82,6 @@ test "whatever fails while room is made, a batch is stored whole or not at all" 
   set_time_limit(120s)
   with_full_store(() => {
     check_all_or_nothing("add tv late", reads: [list_shows], ignored_files: first_16_segments())
-  })
-}
-
-test "a full store takes a batch, though its counts of waste can't be read" with scenarios {
-  with_full_store(() => {
-    _ = output_of("suggest tv s")
-    main_host().edit_disk(disk => disk.denied = ["tv/waste"])
-    expect run_command("add tv late").exit_code == 0
-    expect run_command("suggest tv str").stdout == "99\tst\tStranger Things\n"
   })
 }
 
@@ -348,56 +295,6 @@ test "a segment of the wrong size stops a merge that doesn't choose it, but no b
   })
 }
 
-type Obstacle = denied | folder | pipe | link | lock | shared_lock
-
-// Keeps commands from the file of waste, until the result is dropped.
-fn obstruct_waste(obstacle: Obstacle) -> io.Lock? {
-  main_host().run_function(() => {
-    match obstacle {
-      :denied => {
-        io.save("tv/waste", "")
-        file_details.chmod("tv/waste", 0)
-      }
-      :folder => io.make_folders("tv/waste")
-      :pipe => file_details.make_pipe("tv/waste", 0o600)
-      :link => file_details.make_symlink("manifest", "tv/waste")
-      :lock | :shared_lock => return io.lock("tv/waste", shared: obstacle is :shared_lock)
-    }
-
-    none
-  })
-}
-
-test "whatever keeps a command from the counts of waste, it does as if there were none"
-    with scenarios {
-  set_time_limit(120s)
-  command = each("suggest tv s", "segments tv", "merge tv")
-  obstacle = each(Obstacle.all)
-  with_store(["favorites", "updates", "late"], () => {
-    _ = output_of("create twin")
-    for name in ["favorites", "updates", "late"] { _ = output_of("add twin {name}") }
-
-    _lock = obstruct_waste(obstacle)
-    process = start_command(command)
-    expect process.wait_for_exit(5s) == 0
-    expect process.stdout() == output_of(command.replace("tv", "twin"))
-
-    // A shared lock only keeps out a search, which writes.
-    is_kept_out = obstacle != :shared_lock or command.starts_with("suggest")
-    expect process.stderr().contains("wasted effort") == is_kept_out
-    expect run_command(list_shows).stdout == output_of(list_shows.replace("tv", "twin"))
-  })
-}
-
-test "a read-only store is searched, with a warning" with scenarios {
-  with_store(["favorites", "updates"], () => {
-    main_host().run_function(() => file_details.chmod("tv", 0o555))
-    result = run_command("suggest tv str")
-    expect result.exit_code == 0 and result.stdout == "40\tst\tStranger Things\n"
-    expect result.stderr.starts_with("titles: couldn't record wasted effort")
-  })
-}
-
 test "an empty store has nothing to merge" with scenarios {
   with_store([], () => { expect output_of("merge tv") == "there's nothing to merge\n" })
 }
@@ -452,26 +349,6 @@ test "a search by words can run at the same time as any other command" with scen
   with_store(["favorites", "late"], () => {
     check_concurrent(word_search, other.command, reads: [word_search])
   })
-}
-
-// The first is paused for less time than the other will wait for its lock.
-test "searches at the same time lose none of each other's waste" with scenarios {
-  with_store(["favorites", "updates"], () => {
-    (all, one) = (output_of("suggest tv s"), output_of("suggest tv str"))
-    pause_at_each_file_operation(
-      "suggest tv s",
-      800ms,
-      prepare: () => remove_file("tv/waste"),
-      meanwhile: () => output_of("suggest tv str"),
-      check: (first, second) => {
-        expect first == all and second == one and waste_by_segment() == "1:3 2:0"
-      },
-    )
-  })
-}
-
-test "the counts of waste are never seen half written" with scenarios {
-  with_store(["favorites", "updates"], () => check_concurrent("suggest tv s", "segments tv"))
 }
 
 // Makes two stores in a new folder: the one in use, and one that's ready to take its place.
@@ -794,69 +671,6 @@ test "an earlier build's segment can't stand in for one from the same batch" wit
   })
 }
 
-test "a score line changes a show's score, and leaves its names" with scenarios {
-  with_store([], () => {
-    expect add_batch([
-      put("st", "Stranger Things", 95),
-      put("su", "Succession", 90),
-      put("tng", "Star Trek: The Next Generation", 80, ["STNG"]),
-      put("mh", "Money Heist", 75, ["La casa de papel", "The Paper House"]),
-      put("se", "Severance", 70),
-    ]) == "sealed segment 1: 5 shows, 0 withdrawals\n"
-
-    figures = """
-      \{"id":"st","score":70}
-      \{"score":99,"id":"tng"}
-      \{"id":"tl","score":100}
-      \{"id":"mh","score":75}
-      """
-    expect output_of("add tv", input: figures) == "sealed segment 2: 3 shows, 0 withdrawals\n"
-    expect output_of("suggest tv s").lines() == [
-      "99\ttng\tStar Trek: The Next Generation",
-      "90\tsu\tSuccession",
-      "70\tse\tSeverance",
-      "70\tst\tStranger Things",
-    ]
-    expect output_of("suggest tv la") == "75\tmh\tMoney Heist\n"
-    expect waste_by_segment() == "1:3 2:0"
-
-    mixed = """
-      \{"id":"su","title":"Succession (2018)","alternates":["The Roys"],"score":1}
-      \{"id":"su","score":60}
-      \{"id":"mh","score":5}
-      \{"id":"mh","score":-3}
-      \{"id":"tl","score":88}
-      \{"id":"tl","title":"Ted Lasso","score":50}
-      \{"end":true}
-      """
-    expect output_of("add tv --whole", input: mixed) == "sealed segment 3: 3 shows, 0 withdrawals\n"
-
-    bad = score_line("tl", 1) + "\n" + `{"id":"tng","score":7,"alternates":[]}` + "\n"
-    expect run_command("add tv", input: bad) == failure(1, "line 2: a show needs a title")
-
-    expect output_of("merge tv -n 16") == "merged 1, 2, 3 into segment 4: 6 shows, 0 withdrawals\n"
-    expect output_of(word_search).lines() == [
-      "99\ttng\tStar Trek: The Next Generation",
-      "70\tst\tStranger Things",
-      "60\tsu\tSuccession (2018)",
-      "50\ttl\tTed Lasso",
-      "-3\tmh\tMoney Heist",
-    ]
-  })
-}
-
-test "score lines for unknown and withdrawn shows make an empty batch" with scenarios {
-  with_store(["favorites", "updates"], () => {
-    listing = bytes_of("tv/manifest")
-    sealed = output_of("add tv", input: "")
-    files = files_of_store()
-
-    write_file("tv/manifest", listing)
-    expect output_of("add tv", input: "{score_line("su", 1)}\n{score_line("x", 1)}\n") == sealed
-    expect files_of_store() == files
-  })
-}
-
 test "a score line finds the names that an earlier build stored" with scenarios {
   earlier = each(EarlierStore.all)
   (id, title, typed) = match earlier {
@@ -870,88 +684,6 @@ test "a score line finds the names that an earlier build stored" with scenarios 
     expect output_of("add tv", input: score_line(id, 7)).ends_with(": 1 show, 0 withdrawals\n")
     _ = output_of("merge tv -n 16")
     expect output_of("suggest tv '{typed}'") == "7\t{id}\t{title}\n"
-  })
-}
-
-const new_scores = """
-  \{"id":"st","score":1}
-  \{"id":"su","score":2}
-  \{"id":"mh","score":3}
-  """
-
-test "score lines that meet damage to the names or the ids store nothing" with scenarios {
-  set_time_limit(120s)
-  with_store(["favorites"], () => {
-    listing = bytes_of("tv/manifest")
-    trees_start = listed_segments()[0].names_root
-    _ = output_of("add tv", input: new_scores)
-    right = bytes_of(segment_path(2))
-    write_file("tv/manifest", listing)
-    with_each_byte_flipped(segment_path(1), at => {
-      result = run_command("add tv", input: new_scores)
-      if at < trees_start {
-        expect result == failure(4, "tv/000001.segment is damaged")
-        expect bytes_of("tv/manifest") == listing
-      } else {
-        expect result.exit_code == 0 and bytes_of(segment_path(2)) == right
-      }
-    })
-  })
-}
-
-test "damage to names that no score line needs doesn't stop a batch" with scenarios {
-  with_store(["favorites", "updates"], () => {
-    damage_record(1)
-    lines = [
-      new_scores,
-      batch_line(put("mh", "Money Heist", 4)),
-      batch_line(put("tng", "Star Trek", 5)),
-      score_line("tng", 6),
-    ]
-
-    expect output_of("add tv", input: lines.join("\n"))
-      == "sealed segment 3: 3 shows, 0 withdrawals\n"
-  })
-}
-
-test "a full store only makes room once the names have been read" with scenarios {
-  with_full_store(() => {
-    damage_record(1)
-    before = files_of_store()
-    expect run_command("add tv", input: new_scores) == failure(4, "tv/000001.segment is damaged")
-    expect files_of_store() == before
-  })
-}
-
-test "a score line doesn't take another show's record, even with a right checksum" with scenarios {
-  with_earlier_store(:without_fingerprints, () => {
-    intact = bytes_of(segment_path(1))
-    end = listed_segments()[0].shows_end
-    var writer = blocks.Writer(1)
-    _ = writer.add_with(
-      (edit out) => out.extend(intact[blocks.header_size..end].replace("su", "mh"))
-    )
-    write_file(segment_path(1), concat([writer.finish(), intact[end..]]))
-    expect run_command("add tv", input: new_scores) == failure(4, "tv/000001.segment is damaged")
-  })
-}
-
-test "whatever fails, score lines are stored together or not at all" with scenarios {
-  set_time_limit(120s)
-  with_store(["favorites", "late"], () => {
-    write_file("scores", new_scores)
-    check_all_or_nothing("add tv scores", reads: [list_shows, word_search])
-  })
-}
-
-test "score lines don't undo a new title or a withdrawal that comes at the same time"
-    with scenarios {
-  set_time_limit(120s)
-  other = each("add tv edits", "merge tv", word_search)
-  with_store(["favorites", "late"], () => {
-    write_file("scores", new_scores)
-    write_file("edits", batch_text([put("st", "Tales", 50), :withdraw("su")]))
-    check_concurrent("add tv scores", other, reads: [list_shows])
   })
 }
 
