@@ -9,7 +9,7 @@
 //   10                   score_lines
 //   11                   earlier_builds
 import server/scenarios { check_all_or_nothing, read_file, run_command, write_file }
-import ./scenes/harness { failure, late, with_store }
+import ./scenes/harness { failure, with_store }
 
 // Runs a scene on a machine that has these files, where `run_command` starts the program.
 pub fn with_program(files: [(Str, [u8])], scene: fn()) {
