@@ -4,6 +4,8 @@
 // contents. The checksum also covers the file's number and the block's offset, so a block that has
 // ended up in the wrong file or place counts as damaged. It starts from the file's fingerprint,
 // which tells apart files with the same number, and is 0 for one that has none.
+//
+// However a block is read, it's checked by `block_size` and then by `is_intact`.
 import bytes { Anywhere, Bytes }
 import crc
 import file_changes
@@ -30,6 +32,18 @@ fn checksum(file_number: Size, fingerprint: u32, offset: Size, contents: [u8]) -
   place.store_le64(0, u64(file_number))
   place.store_le64(8, u64(offset))
   crc.crc32c(crc.crc32c(fingerprint, place), contents)
+}
+
+// Returns the size, with its header, of the block that these bytes start with. It's none unless the
+// block fits in `room`, the rest of its file, since no checksum has vouched for that size yet.
+inline fn block_size(start: [u8], room: Int) -> Size? {
+  size = try Size.of(try start.le64(0))
+  if size > room - header_size { none } else { header_size + size }
+}
+
+// Whether a whole block is the one that was written at this place in this file.
+inline fn is_intact(file_number: Size, fingerprint: u32, offset: Size, block: [u8]) -> Bool {
+  checksum(file_number, fingerprint, offset, block[header_size..]) == block.load_le32(8)
 }
 
 // For proofs, a file is the contents of its blocks, by their offsets.
@@ -137,10 +151,9 @@ fn Stream.send(edit self) {
 
 // Returns the value in a file's first block, or none if that's damaged.
 pub fn decode_first<T: Bytes<Anywhere> + Owned>(file_number: Size, file: [u8]) -> T? {
-  size = try Size.of(try file.le64(0))
-  contents = try file.slice(header_size, header_size + size)
-  if checksum(file_number, 0, 0, contents) != file.load_le32(8) { return none }
-  bytes.try_decode<T>(contents)
+  block = file[..try block_size(file, file.size)]
+  if not is_intact(file_number, 0, 0, block) { return none }
+  bytes.try_decode<T>(block[header_size..])
 }
 
 pub type Reader {
@@ -162,27 +175,20 @@ pub fn Reader.open(
 }
 
 // Reads the value in the block that starts at `offset`, and moves `offset` past that block.
-pub fn Reader.read_next<T: Bytes<Anywhere> + Owned>(self, edit offset: Size) -> T {
-  header = @file.read_exact(offset, header_size) else fail @damaged()
-  start = offset + header_size
-
-  // The size isn't checked until the contents have been read, so it can't be trusted yet.
-  size = Size.of(header.load_le64(0)) else fail @damaged()
-  if size > @size - start { fail @damaged() }
-
-  contents = @file.read_exact(start, size) else fail @damaged()
-  if checksum(@file_number, @fingerprint, offset, contents) != header.load_le32(8) {
-    fail @damaged()
-  }
-
-  offset = start + size
+pub fn Reader.read_next<T: Bytes<Anywhere> + Owned>(
+  self,
+  edit window: Window,
+  edit offset: Size,
+) -> T {
+  contents = window.block(self, offset, 0)
+  offset += header_size + contents.size
   bytes.try_decode<T>(contents) else fail @damaged()
 }
 
 // Reads the value in the block that starts at `offset`.
 pub fn Reader.read_at<T: Bytes<Anywhere> + Owned>(self, offset: Size) -> T {
-  var next = offset
-  @read_next<T>(edit next)
+  var window = Window(), next = offset
+  @read_next<T>(edit window, edit next)
 }
 
 // The part of a file that was read last. A block that's inside it takes no call to read, and any
@@ -229,22 +235,18 @@ inline fn Window.load(edit self, file: Reader, offset: Size, ahead: Size) -> (In
   }
 
   @cover(file, offset, header_size, ahead)
+  size = block_size(@buffer[offset - @start..], file.size - offset) else fail file.damaged()
 
-  // The size isn't checked until the contents have been read, so it can't be trusted yet.
-  size = Size.of(@buffer.load_le64(offset - @start)) else fail file.damaged()
-  if size > file.size - offset - header_size { fail file.damaged() }
-
-  @cover(file, offset, header_size + size, ahead)
-  start = offset - @start + header_size
-  saved_checksum = @buffer.load_le32(start - 4)
-  if checksum(file.file_number, file.fingerprint, offset, @buffer[start..start + size])
-      != saved_checksum {
+  @cover(file, offset, size, ahead)
+  at = offset - @start
+  if not is_intact(file.file_number, file.fingerprint, offset, @buffer[at..at + size]) {
     fail file.damaged()
   }
 
-  spec seen = Seen { file_number: file.file_number, offset, block: @buffer[start..start + size] }
+  (start, end) = (at + header_size, at + size)
+  spec seen = Seen { file_number: file.file_number, offset, block: @buffer[start..end] }
   @seen = proof_only(@seen + [seen])
-  (start, start + size)
+  (start, end)
 }
 
 inline fn Window.cover(edit self, file: Reader, offset: Size, size: Size, ahead: Size) {

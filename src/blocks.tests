@@ -12,8 +12,8 @@ fn file_of(texts: [Text]) -> List<u8> {
 fn read_texts(contents: [u8], count: Int, file_number: Size = 7) -> List<Text> {
   Fs.files["blocks"] = copy contents
   reader = Reader.open(here(), "blocks", file_number)
-  var texts = List<Text>(), offset: Size = 0
-  for _ in 0..count { texts.push(reader.read_next<Text>(edit offset)) }
+  var texts = List<Text>(), window = Window(), offset: Size = 0
+  for _ in 0..count { texts.push(reader.read_next<Text>(edit window, edit offset)) }
   texts
 }
 
@@ -21,14 +21,18 @@ test "blocks read back as they were written" (texts: List<Text>) {
   expect read_texts(file_of(texts), texts.size) == texts
 }
 
+// Returns a copy for each bit, in which that bit is flipped.
+fn each_bit_flipped(intact: [u8]) -> List<List<u8>> {
+  List.filled_by(8 * intact.size, bit => {
+    var flipped = copy intact
+    flipped[bit / 8] ^= u8(1 << (bit % 8))
+    flipped
+  })
+}
+
 test "any flipped bit is noticed" {
-  intact = file_of(["one", "two"])
-  for at in 0..intact.size {
-    for bit in 0..8 {
-      var flipped = copy intact
-      flipped[at] ^= u8(1 << bit)
-      expect read_texts(flipped, 2) fails Damaged { file: "blocks" }
-    }
+  for flipped in each_bit_flipped(file_of(["one", "two"])) {
+    expect read_texts(flipped, 2) fails Damaged { file: "blocks" }
   }
 }
 
@@ -42,6 +46,13 @@ test "an intact block in the wrong file or place is noticed" {
   half = intact.size / 2
   expect read_texts(intact, 2, file_number: 8) fails Damaged { .. }
   expect read_texts(concat([intact[half..], intact[..half]]), 1) fails Damaged { .. }
+}
+
+test "a first block that's in memory is checked for the same damage" {
+  intact = file_of(["one"])
+  expect decode_first<Text>(7, intact) == "one" and decode_first<Text>(8, intact) is none
+  for size in 0..intact.size { expect decode_first<Text>(7, intact[..size]) is none }
+  for flipped in each_bit_flipped(intact) { expect decode_first<Text>(7, flipped) is none }
 }
 
 fn saved(file_number: Size, contents: [List<u8>]) -> Reader {
@@ -84,12 +95,7 @@ test "a window notices any flipped bit, a short file, and a block out of place" 
   intact = file_of(["one", "two"])
   var damaged = List.filled_by(intact.size, end => copy intact[..end])
   damaged.push(concat([intact[intact.size / 2..], intact[..intact.size / 2]]))
-  for bit in 0..8 * intact.size {
-    var flipped = copy intact
-    flipped[bit / 8] ^= u8(1 << (bit % 8))
-    damaged.push(flipped)
-  }
-
+  damaged.append(each_bit_flipped(intact))
   for contents in damaged {
     Fs.files["blocks"] = copy contents
     expect read_through(Reader.open(here(), "blocks", 7), size, 2) fails Damaged { file: "blocks" }

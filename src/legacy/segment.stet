@@ -63,9 +63,9 @@ pub fn Segment.mention(edit self, id: Str) -> Mention {
 
 // Returns the segment's shows, best first, and then its withdrawals.
 pub fn Segment.packed_changes(self) -> Changes {
-  var changes = Changes(), offset: Size = 0
+  var changes = Changes(), window = blocks.Window(), offset: Size = 0
   for _ in 0..@summary.shows + @summary.withdrawals {
-    changes.add(@file.read_next<Change>(edit offset))
+    changes.add(@file.read_next<Change>(edit window, edit offset))
   }
 
   changes
