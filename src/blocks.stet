@@ -14,15 +14,14 @@ import system { Disk, FileId }
 
 pub const header_size = 12
 
-// A file doesn't hold what was written to it.
-pub data Damaged { file: Text }
-
-// Why a file can't be used.
-pub type Fault = damaged(Damaged) | unreadable(io.Error)
+// Why a file can't be used. Opening or reading a file of blocks fails only with this.
+pub type Fault =
+  | damaged(file: Text)  // It doesn't hold what was written to it.
+  | unreadable(io.Error)
 
 pub fn Fault.message(self) -> Text {
   match self {
-    :damaged(e) => "{e.file} is damaged"
+    :damaged(file) => "{file} is damaged"
     :unreadable(e) => e.unquoted()
   }
 }
@@ -169,10 +168,12 @@ pub fn Reader.open(
   file_number: Size,
   fingerprint: u32 = 0,
 ) -> Reader {
-  file = folder.open(name)
-  size = file.size()
+  file = folder.open(name) catch e { fail Fault.unreadable(e) }
+  size = file.size() catch e { fail Fault.unreadable(e) }
   Reader { file, file_number, fingerprint, size }
 }
+
+pub fn Reader.damaged(self) -> Fault { :damaged(@file.name) }
 
 // Reads the value in the block that starts at `offset`, and moves `offset` past that block.
 pub fn Reader.read_next<T: Bytes<Anywhere> + Owned>(
@@ -217,8 +218,7 @@ pub fn Window.clear(edit self) { @filled = 0 }
 
 // Returns the contents of the block that starts at `offset`. If the window has to move, it takes in
 // `ahead` bytes, which is best as the size of the block and of any that will be wanted after it.
-pub fn Window.block(edit self, file: Reader, offset: Size, ahead: Size) -> edit [u8]
-    fails Damaged | io.Error {
+pub fn Window.block(edit self, file: Reader, offset: Size, ahead: Size) -> edit [u8] fails Fault {
   (start, end) = @load(file, offset, ahead)
   @buffer[start..end]
 }
@@ -261,8 +261,6 @@ fn Window.move_to(edit self, file: Reader, offset: Size, size: Size, ahead: Size
   wanted = min(max(size, ahead), file.size - offset)
   @buffer.grow_to(wanted, 0)
   (@file_number, @start, @filled) = (file.file_number, offset, 0)
-  @filled = file.file.read_at(offset, edit @buffer[..wanted])
+  @filled = file.file.read_at(offset, edit @buffer[..wanted]) catch e { fail Fault.unreadable(e) }
   if @filled < size { fail file.damaged() }
 }
-
-pub fn Reader.damaged(self) -> Damaged { Damaged { file: @file.name } }

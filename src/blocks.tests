@@ -32,20 +32,20 @@ fn each_bit_flipped(intact: [u8]) -> List<List<u8>> {
 
 test "any flipped bit is noticed" {
   for flipped in each_bit_flipped(file_of(["one", "two"])) {
-    expect read_texts(flipped, 2) fails Damaged { file: "blocks" }
+    expect read_texts(flipped, 2) fails :damaged("blocks")
   }
 }
 
 test "a file that's cut short is noticed" {
   intact = file_of(["one", "two"])
-  for size in 0..intact.size { expect read_texts(intact[..size], 2) fails Damaged { .. } }
+  for size in 0..intact.size { expect read_texts(intact[..size], 2) fails :damaged(_) }
 }
 
 test "an intact block in the wrong file or place is noticed" {
   intact = file_of(["one", "two"])
   half = intact.size / 2
-  expect read_texts(intact, 2, file_number: 8) fails Damaged { .. }
-  expect read_texts(concat([intact[half..], intact[..half]]), 1) fails Damaged { .. }
+  expect read_texts(intact, 2, file_number: 8) fails :damaged(_)
+  expect read_texts(concat([intact[half..], intact[..half]]), 1) fails :damaged(_)
 }
 
 test "a first block that's in memory is checked for the same damage" {
@@ -98,6 +98,6 @@ test "a window notices any flipped bit, a short file, and a block out of place" 
   damaged.append(each_bit_flipped(intact))
   for contents in damaged {
     Fs.files["blocks"] = copy contents
-    expect read_through(Reader.open(here(), "blocks", 7), size, 2) fails Damaged { file: "blocks" }
+    expect read_through(Reader.open(here(), "blocks", 7), size, 2) fails :damaged("blocks")
   }
 }

@@ -143,10 +143,10 @@ pub fn Layers.merge(edit self, folder: io.Folder, is_chosen: [Bool]) {
 
   // If it fails, other segments can be tried as if these never had been.
   claim if fails { identical(self, old self) }
-  claim if fails merging.DamagedSource(e) { e.is_among(old @listed, is_chosen) }
+  claim if fails merging.UnusableSource(e) { e.is_among(old @listed, is_chosen) }
 
   // Whatever keeps a chosen segment from being copied, the caller learns which one it was.
-  claim if Segment.copy_shows failed _ { fails merging.DamagedSource(_) }
+  claim if Segment.copy_shows failed _ { fails merging.UnusableSource(_) }
 
   // A show that was current still is, where it was or else in the new segment, and no other is.
   claim if succeeds and @is_as_read {

@@ -199,6 +199,11 @@ const refused: u8 = 1
 const file_failed: u8 = 3
 const damaged: u8 = 4
 
+table exit_code_for(fault: blocks.Fault) -> u8 {
+  :damaged(_)    => damaged
+  :unreadable(_) => file_failed
+}
+
 fn report(exit_code: u8, message: Str) -> u8 {
   io.report(exit_code, "titles: {system.unquoted_line(message)}")
 }
@@ -211,7 +216,7 @@ fn main() -> u8 {
       NoEndLine(_) => report(refused, "the batch has no end line")
       store.Refusal(refusal) => report(refused, refusal.message)
       io.Error(e) => report(file_failed, e.unquoted())
-      blocks.Damaged(e) => report(damaged, "{e.file} is damaged")
+      blocks.Fault(fault) => report(exit_code_for(fault), fault.message())
       store.NoRoom(_) => report(damaged, "too many segments are damaged to make room for the batch")
     }
   }

@@ -2,7 +2,7 @@
 // file has the list as one block, and then each segment's bits (see replaced.stet).
 import bytes { Bytes }
 import io
-import ./blocks { Reader, Window }
+import ./blocks { Fault, Reader, Window }
 import ./replaced
 import ./segment { Summary }
 
@@ -44,7 +44,7 @@ pub fn open(folder: io.Folder, edit window: Window) -> Opened {
     last io.Folder.list_names returned found and not result.manifest.is_behind(found)
   }
 
-  names = folder.list_names()
+  names = folder.list_names() catch e { fail Fault.unreadable(e) }
   var file = Reader.open(folder, "manifest", file_number)
 
   // What the window has seen may be from an earlier manifest.

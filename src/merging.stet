@@ -1,35 +1,34 @@
 // Decides which segments a merge replaces, and which of their changes it carries over.
-import io
-import ./blocks { Damaged, Fault }
+import ./blocks { Fault }
 import ./changes { Changes }
 import ./replacing { Listed, RankTable, are_sorted, as_ids, hides_older, lookups_agree }
 import ./segment { Segment }
 import ./shows { Id, Mention }
 
-pub data Candidate { waste: Size, size: Size, is_damaged: Bool = false }
+pub data Candidate { waste: Size, size: Size, is_unusable: Bool = false }
 
 // Returns, for each segment, whether it's among the `count` that are merged first, of those that
-// aren't known to be damaged. Where waste ties, the smaller segment goes first, since it costs less
-// to rewrite.
+// aren't known to be unusable. Where waste ties, the smaller segment goes first, since it costs
+// less to rewrite.
 pub fn choose(candidates: [Candidate], count: Int) -> List<Bool> {
   require count >= 0
   claim result.size == candidates.size
   claim result.count(is_chosen => is_chosen)
-    == min(count, candidates.count(each => not each.is_damaged))
-  claim every at, candidate in candidates { not (result[at] and candidate.is_damaged) }
+    == min(count, candidates.count(each => not each.is_unusable))
+  claim every at, candidate in candidates { not (result[at] and candidate.is_unusable) }
   claim every i, chosen in candidates {
     every j, other in candidates {
-      if result[i] and not result[j] and not other.is_damaged {
+      if result[i] and not result[j] and not other.is_unusable {
         chosen.waste > other.waste or (chosen.waste == other.waste and chosen.size <= other.size)
       }
     }
   }
 
   var is_chosen = List.filled(candidates.size, false)
-  var is_left = candidates.map(each => not each.is_damaged)
-  for _ in 0..min(count, candidates.count(each => not each.is_damaged)) {
+  var is_left = candidates.map(each => not each.is_unusable)
+  for _ in 0..min(count, candidates.count(each => not each.is_unusable)) {
     invariant every at, each in candidates {
-      is_left.get(at) == (is_chosen.get(at) == false and not each.is_damaged)
+      is_left.get(at) == (is_chosen.get(at) == false and not each.is_unusable)
     }
 
     at = most_urgent(candidates, is_left)
@@ -101,15 +100,15 @@ pub spec fn are_carried(
   }
 }
 
-// The chosen segment at this index can't be copied. One that can't be read counts as damaged. A
-// fault in ids that are looked up in a segment that stays is a plain `Damaged` or `io.Error`.
-pub data DamagedSource { at: Size, fault: Fault }
+// The chosen segment at this index can't be copied. A fault in ids that are looked up in a segment
+// that stays is a plain `Fault`.
+pub data UnusableSource { at: Size, fault: Fault }
 
-pub spec fn DamagedSource.is_among(self, segments: [Listed], is_chosen: [Bool]) -> Bool {
-  is_chosen.get(@at) == true and segments.get(@at) is some(listed) and was_found_damaged(listed)
+pub spec fn UnusableSource.is_among(self, segments: [Listed], is_chosen: [Bool]) -> Bool {
+  is_chosen.get(@at) == true and segments.get(@at) is some(listed) and was_found_unusable(listed)
 }
 
-pub spec fn was_found_damaged(listed: Listed) -> Bool {
+pub spec fn was_found_unusable(listed: Listed) -> Bool {
   any Segment.copy_shows(tried, _, _) failed _ { tried.summary == listed.segment.summary }
 }
 
@@ -128,8 +127,8 @@ pub fn carried_changes(
     are_carried(segments, is_chosen, ranks, segments.size, result)
   }
 
-  claim if fails DamagedSource(e) { e.is_among(segments, is_chosen) }
-  claim if Segment.copy_shows failed _ { fails DamagedSource(_) }
+  claim if fails UnusableSource(e) { e.is_among(segments, is_chosen) }
+  claim if Segment.copy_shows failed _ { fails UnusableSource(_) }
 
   var carried = Changes()
   for source, listed in segments {
@@ -180,13 +179,8 @@ fn carry(
   }
 
   listed = segments[source]
-  var copied = listed.segment.copy_shows(listed.replaced, edit carried) catch failure {
-    fault: Fault = match failure {
-      Damaged(e) => :damaged(e)
-      io.Error(e) => :unreadable(e)
-    }
-
-    fail DamagedSource { at: source, fault }
+  var copied = listed.segment.copy_shows(listed.replaced, edit carried) catch fault {
+    fail UnusableSource { at: source, fault }
   }
 
   is_as_read =

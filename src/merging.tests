@@ -13,9 +13,9 @@ test "the most wasteful segments are chosen, and then the smallest" {
   expect choose([], 2).is_empty()
 }
 
-test "a damaged segment is never chosen" {
+test "an unusable segment is never chosen" {
   candidates = [
-    Candidate { waste: 9, size: 10, is_damaged: true },
+    Candidate { waste: 9, size: 10, is_unusable: true },
     Candidate { waste: 0, size: 50 },
     Candidate { waste: 7, size: 900 },
   ]

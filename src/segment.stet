@@ -166,7 +166,7 @@ pub fn Segment.check_size(self) {
   if @has_wrong_size() { fail @file.damaged() }
 }
 
-pub fn Segment.damaged(self) -> blocks.Damaged { @file.damaged() }
+pub fn Segment.damaged(self) -> blocks.Fault { @file.damaged() }
 
 // For proofs, what a segment's file holds: its blocks, the names in the tree that's searched, and
 // its shows by rank.

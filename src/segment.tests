@@ -101,5 +101,5 @@ test "a segment can be empty" {
 test "a file of the wrong size isn't opened" {
   summary = sealed([put("a", "Alf", 1)]).summary
   Fs.files["000001.segment"].pop()
-  expect Segment.open(here(), summary) fails blocks.Damaged { file: "000001.segment" }
+  expect Segment.open(here(), summary) fails :damaged("000001.segment")
 }

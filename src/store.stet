@@ -6,12 +6,12 @@
 // A command opens the folder once, so it keeps to one store even if another takes over its path.
 import file_trees
 import io
-import ./blocks { Damaged, Fault, Window }
+import ./blocks { Fault, Window }
 import ./changes { Settled }
 import ./layers { Layers, is_newest_saved, is_saved }
 import ./legacy/segment as legacy
 import ./manifest { Manifest }
-import ./merging { DamagedSource, was_found_damaged }
+import ./merging { UnusableSource, was_found_unusable }
 import ./rescoring { Batch }
 import ./search { Outcome }
 import ./segment { Segment, Summary, Tree }
@@ -30,7 +30,7 @@ pub fn open(path: Path) -> io.Folder {
 }
 
 fn open_manifest(folder: io.Folder, edit window: Window) -> manifest.Opened {
-  manifest.open(folder, edit window) catch io.Error { reason: :missing, .. } {
+  manifest.open(folder, edit window) catch :unreadable(io.Error { reason: :missing, .. }) {
     fail Refusal.not_a_store
   }
 }
@@ -95,7 +95,7 @@ pub fn add(folder: io.Folder, take batch: Batch) -> Addition {
   var faults = List<Fault>()
   for listed in segments.listed {
     if room_made is some(done) and done.passed_over.has(listed.segment.summary.number) { continue }
-    if listed.segment.has_wrong_size() { faults.push(:damaged(listed.segment.damaged())) }
+    if listed.segment.has_wrong_size() { faults.push(listed.segment.damaged()) }
   }
 
   sealed = commit_batch(folder, segments, changes.settle())
@@ -109,7 +109,7 @@ fn warn_that_searches_fail(faults: [Fault]) {
   }
 }
 
-// Fewer than two segments are left to merge, once the damaged ones have been passed over.
+// Fewer than two segments are left to merge, once the unusable ones have been passed over.
 pub data NoRoom {}
 
 // Merges half of a full store. A segment that turns out to be damaged or unreadable stays as it is,
@@ -122,15 +122,15 @@ fn make_room(folder: io.Folder, edit segments: Layers) -> Merge {
   }
 
   var candidates = read_candidates(folder, segments), passed_over = List<Size>()
-  while candidates.count(each => not each.is_damaged) >= 2 {
-    invariant candidates.count(each => not each.is_damaged)
+  while candidates.count(each => not each.is_unusable) >= 2 {
+    invariant candidates.count(each => not each.is_unusable)
       == candidates.size - Layers.merge.calls.size
     invariant are_candidates(candidates, segments)
 
     is_chosen = merging.choose(candidates, max_segments / 2)
-    done = commit_merge(folder, edit segments, is_chosen) catch DamagedSource { at, fault } {
+    done = commit_merge(folder, edit segments, is_chosen) catch UnusableSource { at, fault } {
       io.print_error("titles: {fault.message()}, so it wasn't merged")
-      candidates[at].is_damaged = true
+      candidates[at].is_unusable = true
       passed_over.push(segments.listed[at].segment.summary.number)
       continue
     }
@@ -168,12 +168,7 @@ pub fn merge(folder: io.Folder, count: Int) -> Merge? {
   for listed in segments.listed { listed.segment.check_size() }
 
   is_chosen = merging.choose(read_candidates(folder, segments), count)
-  commit_merge(folder, edit segments, is_chosen) catch DamagedSource(source) {
-    match source.fault {
-      :damaged(e) => fail e
-      :unreadable(e) => fail e
-    }
-  }
+  commit_merge(folder, edit segments, is_chosen) catch UnusableSource(source) { fail source.fault }
 }
 
 fn read_candidates(folder: io.Folder, segments: Layers) -> List<merging.Candidate> {
@@ -185,7 +180,7 @@ fn read_candidates(folder: io.Folder, segments: Layers) -> List<merging.Candidat
 }
 
 // Whether `count` segments are chosen, or all but one for each merge that's been tried already, and
-// none that has wasted more is left out unless it's damaged.
+// none that has wasted more is left out unless it's unusable.
 spec fn is_due(all: Layers, is_chosen: [Bool], count: Int) -> Bool {
   last waste.read returned wasted
     and is_chosen.count(each => each) == min(count, all.listed.size - Layers.merge.calls.size)
@@ -194,7 +189,7 @@ spec fn is_due(all: Layers, is_chosen: [Bool], count: Int) -> Bool {
         if is_chosen.get(i) == true and is_chosen.get(j) == false {
           wasted.of_segment(chosen.segment.summary.number)
               >= wasted.of_segment(other.segment.summary.number)
-            or was_found_damaged(other)
+            or was_found_unusable(other)
         }
       }
     }
@@ -205,7 +200,7 @@ spec fn are_candidates(candidates: [merging.Candidate], all: Layers) -> Bool {
     and candidates.size == all.listed.size
     and every at, listed in all.listed {
       candidates[at].waste == wasted.of_segment(listed.segment.summary.number)
-        and (not candidates[at].is_damaged or was_found_damaged(listed))
+        and (not candidates[at].is_unusable or was_found_unusable(listed))
     }
 }
 
@@ -271,13 +266,7 @@ pub fn summaries(folder: io.Folder) -> List<Summary> {
 }
 
 fn fault_in_opening(folder: io.Folder, summary: Summary) -> Fault? {
-  _ = Segment.open(folder, summary) catch failure {
-    return match failure {
-      Damaged(e) => Fault.damaged(e)
-      io.Error(e) => Fault.unreadable(e)
-    }
-  }
-
+  _ = Segment.open(folder, summary) catch fault { return fault }
   none
 }
 
@@ -286,9 +275,11 @@ pub fn suggest(folder: io.Folder, prefix: Str, limit: Int, by_words: Bool = fals
   loop {
     var window = Window()
     opened = open_manifest(folder, edit window)
-    return search_listed(folder, opened, window, prefix, limit, by_words) catch io.Error(e) {
+    return search_listed(
+      folder, opened, window, prefix, limit, by_words,
+    ) catch Fault.unreadable(e) {
       // A merge may have removed a segment since the manifest was read.
-      if read_manifest(folder) == opened.manifest { fail e }
+      if read_manifest(folder) == opened.manifest { fail Fault.unreadable(e) }
       continue
     }
   }

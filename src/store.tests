@@ -48,6 +48,11 @@ fn change_store(merges: Bool) {
   if merges { _ = merge(open("tv"), 1) } else { _ = add(open("tv"), Batch()) }
 }
 
+// The disk may fail it, but it mustn't find damage.
+fn try_to_change_store(merges: Bool) {
+  (change_store(merges) catch io.Error(_) {}) catch Fault.unreadable(_) {}
+}
+
 // The first writer may leave a manifest that can be read, but that a power cut would still undo.
 test "a store is sound after one writer is killed or fails, and the next one's power is cut" {
   set_time_limit(120s)
@@ -63,10 +68,10 @@ test "a store is sound after one writer is killed or fails, and the next one's p
     Fs.failing_changes = [each(0..steps)]
   }
 
-  change_store(merges: false) catch io.Error(_) {}
+  try_to_change_store(merges: false)
   with Fs, Disk, FileInfo, FileControl = Fs.at_snapshot() {
     Disk.power_loss_after = each(0..steps)
-    change_store(merges: each(false, true)) catch io.Error(_) {}
+    try_to_change_store(merges: each(false, true))
     Disk.restart(each(0..16))
     expect suggest(open("tv"), "", 1).shows.is_empty()
     change_store(merges: false)
