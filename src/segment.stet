@@ -160,10 +160,8 @@ pub fn Segment.open_any_size(
   segment
 }
 
-pub fn Segment.has_wrong_size(self) -> Bool { @file.size != @summary.size }
-
 pub fn Segment.check_size(self) {
-  if @has_wrong_size() { fail @file.damaged() }
+  if @file.size != @summary.size { fail @file.damaged() }
 }
 
 pub fn Segment.damaged(self) -> blocks.Fault { @file.damaged() }

@@ -87,34 +87,35 @@ pub data Addition { merge: Merge?, sealed: Summary }
 // Seals the batch as the newest segment. It's durable when this returns.
 pub fn add(folder: io.Folder, take batch: Batch) -> Addition {
   _lock = folder.lock()
-  var segments = open_for_writing(folder), room_made: Merge? = none
+  var segments = open_for_writing(folder)
   changes = batch.resolve(segments.listed)
-  if segments.listed.size >= max_segments { room_made = make_room(folder, edit segments) }
+  room = if segments.listed.size >= max_segments { make_room(folder, edit segments) } else { none }
+  segments = commit_batch(folder, segments, changes.settle())
+  warn_of_wrong_sizes(segments, room)
+  Addition { merge: room?.merge, sealed: segments.newest() }
+}
 
-  // A segment that was passed over has had its warning.
-  var faults = List<Fault>()
+// Leaves out the segments that were passed over to make room, which have had their warning.
+fn warn_of_wrong_sizes(segments: Layers, room: Room?) {
   for listed in segments.listed {
-    if room_made is some(done) and done.passed_over.has(listed.segment.summary.number) { continue }
-    if listed.segment.has_wrong_size() { faults.push(listed.segment.damaged()) }
-  }
-
-  sealed = commit_batch(folder, segments, changes.settle())
-  warn_that_searches_fail(faults)
-  Addition { merge: room_made, sealed }
-}
-
-fn warn_that_searches_fail(faults: [Fault]) {
-  for fault in faults {
-    io.print_error("titles: {fault.message()}, and no search works without it")
+    if room is some(made) and made.passed_over.has(listed.segment.summary.number) { continue }
+    listed.segment.check_size() catch fault { warn_that_searches_fail(fault) }
   }
 }
+
+fn warn_that_searches_fail(fault: Fault) {
+  io.print_error("titles: {fault.message()}, and no search works without it")
+}
+
+// `passed_over` has the numbers of the segments that were due, but couldn't be copied.
+data Room { merge: Merge, passed_over: List<Size> }
 
 // Fewer than two segments are left to merge, once the unusable ones have been passed over.
 pub data NoRoom {}
 
 // Merges half of a full store. A segment that turns out to be damaged or unreadable stays as it is,
 // and the choice is made again without it. The caller holds the lock.
-fn make_room(folder: io.Folder, edit segments: Layers) -> Merge {
+fn make_room(folder: io.Folder, edit segments: Layers) -> Room {
   claim before Layers.merge(all, _, is_chosen) { is_due(all, is_chosen, 8) }
   claim before Layers.merge(_, _, is_chosen) { is_chosen.count(each => each) >= 2 }
   claim if fails NoRoom(_) {
@@ -135,25 +136,24 @@ fn make_room(folder: io.Folder, edit segments: Layers) -> Merge {
       continue
     }
 
-    return Merge { ..done, passed_over }
+    return Room { merge: done, passed_over }
   }
 
   fail NoRoom {}
 }
 
 // The caller holds the lock.
-fn commit_batch(folder: io.Folder, take older: Layers, take batch: Settled) -> Summary {
+fn commit_batch(folder: io.Folder, take older: Layers, take batch: Settled) -> Layers {
   claim before publish(_, listing) { is_newest_saved(listing.summaries()) }
   claim if succeeds { manifest.save returned _ }
 
   number = older.next_number()
   segments = older.with_batch(folder, number, batch, is_converted: false)
   publish(folder, segments)
-  segments.newest()
+  segments
 }
 
-// `passed_over` has the numbers of the segments that were due, but couldn't be copied.
-pub data Merge { replaced: List<Summary>, merged: Summary, passed_over: List<Size> = [] }
+pub data Merge { replaced: List<Summary>, merged: Summary }
 
 // Replaces up to `count` segments with one, starting with those that have wasted the most effort.
 // Returns none if the store has no segments.
@@ -259,7 +259,7 @@ pub fn summaries(folder: io.Folder) -> List<Summary> {
 
     // A merge may have removed a segment since the manifest was read.
     if faults.is_empty() or read_manifest(folder) == listing {
-      warn_that_searches_fail(faults)
+      for fault in faults { warn_that_searches_fail(fault) }
       return listing.segments
     }
   }

@@ -98,6 +98,6 @@ test "a full store makes room, though its most wasteful segment can't be read" {
   // That segment's records are read next after the counts of waste.
   var segments = open_for_writing(folder)
   Fs.failing_calls = [count_calls(() => { _ = waste.read(folder) })]
-  merged = make_room(folder, edit segments).replaced
+  merged = make_room(folder, edit segments).merge.replaced
   expect merged.map(summary => summary.number) == [2, 3, 4, 5, 6, 7, 8, 9]
 }
