@@ -186,12 +186,6 @@ pub fn Reader.read_next<T: Bytes<Anywhere> + Owned>(
   bytes.try_decode<T>(contents) else fail @damaged()
 }
 
-// Reads the value in the block that starts at `offset`.
-pub fn Reader.read_at<T: Bytes<Anywhere> + Owned>(self, offset: Size) -> T {
-  var window = Window(), next = offset
-  @read_next<T>(edit window, edit next)
-}
-
 // The part of a file that was read last. A block that's inside it takes no call to read, and any
 // other usually takes one. Files can share a window, as long as their numbers differ.
 pub type Window {

@@ -107,12 +107,12 @@ test "suggestions match the model's, and waste matches the plain search's" (seed
       expected.apply(batch)
     }
 
-    var plain_segments = segments.map(segment => sealed(segment.number, segment.changes.values()))
+    plain_segments = segments.map(segment => sealed(segment.number, segment.changes.values()))
     for prefix in model.prefixes {
       limit = [1, 4, 1000][rng.below(3)]
       outcome = store.suggest(tv(), prefix, limit)
       expect outcome.shows == expected.suggest(prefix, limit)
-      expect outcome == plain.suggest(edit plain_segments, prefix, limit)
+      expect outcome == plain.suggest(plain_segments, prefix, limit)
     }
   }
 }

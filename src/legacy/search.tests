@@ -7,17 +7,17 @@ import ../model { Model }
 import ../search { Outcome }
 import ../shows { Change, Ranked, Show, search_key }
 import ./sealing { sealed }
-import ./segment { Link, Segment }
+import ./segment { Link, Segment, links_at, mention, show_at }
 
 // The segments have to be in the order that they were sealed, oldest first.
-pub fn suggest(edit segments: [Segment], prefix: Str, limit: Int) -> Outcome {
+pub fn suggest(segments: [Segment], prefix: Str, limit: Int) -> Outcome {
   key = search_key(prefix)
   var walks = segments.map(segment => Walk.start(segment, key))
   var shows = List<Show>(), waste = Map.of(segments, segment => (segment.summary.number, Size(0)))
   while shows.size < limit {
     at = most_promising(edit walks, segments) else break
     show = walks[at].take_best(segments[at])
-    if is_replaced(edit segments[at + 1..], show.id) {
+    if is_replaced(segments[at + 1..], show.id) {
       waste[segments[at].summary.number] += 1
     } else {
       shows.push(show)
@@ -28,9 +28,9 @@ pub fn suggest(edit segments: [Segment], prefix: Str, limit: Int) -> Outcome {
 }
 
 // Starts with the newest, so that if batches keep listing the same shows, only its ids are read.
-fn is_replaced(edit newer: [Segment], id: Str) -> Bool {
+fn is_replaced(newer: [Segment], id: Str) -> Bool {
   for at in reverse 0..newer.size {
-    if newer[at].mention(id) != :absent { return true }
+    if mention(newer[at], id) != :absent { return true }
   }
 
   false
@@ -68,11 +68,11 @@ fn Walk.start(segment: Segment, key: [u8]) -> Walk {
 
 // Returns the links that have all the names starting with `key` at or below them, and no others.
 fn matching_links(segment: Segment, key: [u8]) -> List<Link> {
-  var links = segment.links_at(segment.summary.names_root), rest = key
+  var links = links_at(segment, segment.summary.names_root), rest = key
   while links.first_where(link => leads_toward(link, rest)) is some(link)
       and link.node is some(node) {
     rest = rest[link.label.size..]
-    links = segment.links_at(node)
+    links = links_at(segment, node)
   }
 
   links.retain(link => link.label.starts_with(rest))
@@ -89,7 +89,7 @@ fn Walk.best_score(self) -> Int? { @frontier.peek()?.score }
 fn Walk.best_place(self) -> Size? { @frontier.peek()?.place }
 
 fn Walk.read_best(edit self, segment: Segment) {
-  if @best is none and @best_place() is some(place) { @best = Ranked(segment.show_at(place)) }
+  if @best is none and @best_place() is some(place) { @best = Ranked(show_at(segment, place)) }
 }
 
 fn Walk.best_show(self) -> read Ranked { @best else panic("read_best comes first") }
@@ -102,7 +102,7 @@ fn Walk.take_best(edit self, segment: Segment) -> Show {
   while @best_place() == place {
     link = @frontier.pop(is_more_promising) else break
     node = link.node else continue
-    for below in take segment.links_at(node) { @frontier.push(below, is_more_promising) }
+    for below in take links_at(segment, node) { @frontier.push(below, is_more_promising) }
   }
 
   best.show
@@ -116,54 +116,53 @@ fn segments_of(batches: [List<Change>]) -> List<Segment> {
   segments
 }
 
-fn ids(edit segments: [Segment], prefix: Str, limit: Size = 10) -> Text {
-  suggest(edit segments, prefix, limit).shows.map(show => show.id).join(" ")
+fn ids(segments: [Segment], prefix: Str, limit: Size = 10) -> Text {
+  suggest(segments, prefix, limit).shows.map(show => show.id).join(" ")
 }
 
 test "a show appears once, however many of its names match" {
-  var segments = segments_of([
+  segments = segments_of([
     [
       put("tng", "Star Trek: The Next Generation", 9, ["Star Trek TNG", "STNG", "star trek tng"]),
       put("sg", "Stargate", 5),
     ],
   ])
 
-  expect ids(edit segments, "st", 2) == "tng sg"
+  expect ids(segments, "st", 2) == "tng sg"
 }
 
 test "a newer segment demotes, renames and withdraws old favorites" {
-  var segments = segments_of([
+  segments = segments_of([
     [put("a", "Sa", 90), put("b", "Sb", 80), put("c", "Sc", 70), put("d", "Sd", 5)],
     [put("a", "Sa", 1), :withdraw("b"), put("c", "Renamed", 70)],
   ])
 
-  expect ids(edit segments, "s") == "d a"
-  expect ids(edit segments, "s", 1) == "d"
-  expect ids(edit segments, "r") == "c"
-  expect suggest(edit segments, "s", 1).waste.values() == [3, 0]
-  expect suggest(edit segments, "r", 1).waste.values() == [0, 0]
+  expect ids(segments, "s") == "d a"
+  expect ids(segments, "s", 1) == "d"
+  expect ids(segments, "r") == "c"
+  expect suggest(segments, "s", 1).waste.values() == [3, 0]
+  expect suggest(segments, "r", 1).waste.values() == [0, 0]
 }
 
 test "a withdrawn show can come back" {
-  var segments = segments_of([[put("a", "Alf", 9)], [:withdraw("a")], [put("a", "Alf", 2)]])
-  expect suggest(edit segments, "a", 5).shows.map(show => show.score) == [2]
+  segments = segments_of([[put("a", "Alf", 9)], [:withdraw("a")], [put("a", "Alf", 2)]])
+  expect suggest(segments, "a", 5).shows.map(show => show.score) == [2]
 }
 
 test "ties go by title across segments, whichever name matched" {
-  var segments = segments_of([
+  segments = segments_of([
     [put("z", "Zorro", 5, ["Ea"]), put("e1", "Élite", 5)],
     [put("a", "alf", 5, ["Ez"]), put("e2", "Emma", 5)],
   ])
 
-  expect ids(edit segments, "E") == "a e1 e2 z"
-  expect ids(edit segments, "él") == "e1"
+  expect ids(segments, "E") == "a e1 e2 z"
+  expect ids(segments, "él") == "e1"
 }
 
 test "a search reads a small part of a segment, even if every score ties" {
-  var segments = segments_of([List.filled_by(5000, n => put("{n}", "Show {n * 7919 % 5000}", 0))])
+  segments = segments_of([List.filled_by(5000, n => put("{n}", "Show {n * 7919 % 5000}", 0))])
   reads_before = Disk.read_at.calls.size
-  expect suggest(edit segments, "s", 3).shows.map(show => show.title)
-    == ["Show 0", "Show 1", "Show 10"]
+  expect suggest(segments, "s", 3).shows.map(show => show.title) == ["Show 0", "Show 1", "Show 10"]
   expect Disk.read_at.calls.size - reads_before <= 20
 }
 
@@ -175,7 +174,7 @@ test "suggestions match the model's" (seed: u64) {
     expected.apply(batch)
     for prefix in model.prefixes {
       limit = [1, 4, 1000][rng.below(3)]
-      expect suggest(edit segments, prefix, limit).shows == expected.suggest(prefix, limit)
+      expect suggest(segments, prefix, limit).shows == expected.suggest(prefix, limit)
     }
   }
 }
