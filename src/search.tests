@@ -4,6 +4,7 @@ import system { Disk, FakeDisk }
 import ./helpers { batch_of_changes, put }
 import ./legacy/sealing { sealed }
 import ./legacy/search as plain
+import ./legacy/segment as legacy
 import ./model { Model }
 import ./shows { Change, Mention, Show }
 import ./store
@@ -17,54 +18,73 @@ fn fill_store(batches: [List<Change>]) {
   for batch in batches { _ = store.add(tv(), batch_of_changes(batch)) }
 }
 
-fn ids(prefix: Str, limit: Size = 10) -> Text {
-  store.suggest(tv(), prefix, limit).shows.map(show => show.id).join(" ")
+// The program's search of the store, or the plain search of segments in the first format.
+type Searcher = program | plain(List<legacy.Segment>)
+
+// Runs the test once with each search.
+fn each_searcher(batches: [List<Change>]) -> Searcher {
+  if each(false, true) {
+    return :plain(List.filled_by(batches.size, at => sealed(at + 1, batches[at])))
+  }
+
+  fill_store(batches)
+  :program
+}
+
+fn Searcher.suggest(self, prefix: Str, limit: Size) -> Outcome {
+  match self {
+    :program => store.suggest(tv(), prefix, limit)
+    :plain(segments) => plain.suggest(segments, prefix, limit)
+  }
+}
+
+fn Searcher.ids(self, prefix: Str, limit: Size = 10) -> Text {
+  @suggest(prefix, limit).shows.map(show => show.id).join(" ")
 }
 
 test "a show appears once, however many of its names match" {
-  fill_store([
+  searcher = each_searcher([
     [
       put("tng", "Star Trek: The Next Generation", 9, ["Star Trek TNG", "STNG", "star trek tng"]),
       put("sg", "Stargate", 5),
     ],
   ])
 
-  expect ids("st", 2) == "tng sg"
+  expect searcher.ids("st", 2) == "tng sg"
 }
 
 test "a newer segment demotes, renames and withdraws old favorites" {
-  fill_store([
+  searcher = each_searcher([
     [put("a", "Sa", 90), put("b", "Sb", 80), put("c", "Sc", 70), put("d", "Sd", 5)],
     [put("a", "Sa", 1), :withdraw("b"), put("c", "Renamed", 70)],
   ])
 
-  expect ids("s") == "d a"
-  expect ids("s", 1) == "d"
-  expect ids("r") == "c"
-  expect store.suggest(tv(), "s", 1).waste.values() == [3, 0]
-  expect store.suggest(tv(), "r", 1).waste.values() == [0, 0]
+  expect searcher.ids("s") == "d a"
+  expect searcher.ids("s", 1) == "d"
+  expect searcher.ids("r") == "c"
+  expect searcher.suggest("s", 1).waste.values() == [3, 0]
+  expect searcher.suggest("r", 1).waste.values() == [0, 0]
 }
 
 test "a withdrawn show can come back" {
-  fill_store([[put("a", "Alf", 9)], [:withdraw("a")], [put("a", "Alf", 2)]])
-  expect store.suggest(tv(), "a", 5).shows.map(show => show.score) == [2]
+  searcher = each_searcher([[put("a", "Alf", 9)], [:withdraw("a")], [put("a", "Alf", 2)]])
+  expect searcher.suggest("a", 5).shows.map(show => show.score) == [2]
 }
 
 test "ties go by title across segments, whichever name matched" {
-  fill_store([
+  searcher = each_searcher([
     [put("z", "Zorro", 5, ["Ea"]), put("e1", "Élite", 5)],
     [put("a", "alf", 5, ["Ez"]), put("e2", "Emma", 5)],
   ])
 
-  expect ids("E") == "a e1 e2 z"
-  expect ids("él") == "e1"
+  expect searcher.ids("E") == "a e1 e2 z"
+  expect searcher.ids("él") == "e1"
 }
 
 test "a search reads a small part of a segment, even if every score ties" {
-  fill_store([List.filled_by(5000, n => put("{n}", "Show {n * 7919 % 5000}", 0))])
+  searcher = each_searcher([List.filled_by(5000, n => put("{n}", "Show {n * 7919 % 5000}", 0))])
   reads_before = Disk.read_at_yielding.calls.size
-  expect store.suggest(tv(), "s", 3).shows.map(show => show.title)
-    == ["Show 0", "Show 1", "Show 10"]
+  expect searcher.suggest("s", 3).shows.map(show => show.title) == ["Show 0", "Show 1", "Show 10"]
   expect 1 <= Disk.read_at_yielding.calls.size - reads_before <= 20
 }
 
@@ -167,13 +187,15 @@ test "scores can be as high or as low as they like, in a tree and across segment
 
 test "spaces and punctuation have to match as typed, however long the prefix is" {
   long = "Star Trek: ".repeat(30)
-  fill_store([
+  searcher = each_searcher([
     [put("a", "Star Trek", 4), put("b", "Stargate", 3), put("c", " Star", 2)],
     [put("d", long + "1", 1), put("e", long + "2", 0)],
   ])
 
-  expect ids("star ") == "a d e" and ids(" star") == "c" and ids("star  trek") == ""
-  expect ids("star trek:") == "d e" and ids(long + "2") == "e"
+  expect searcher.ids("star ") == "a d e"
+    and searcher.ids(" star") == "c"
+    and searcher.ids("star  trek") == ""
+  expect searcher.ids("star trek:") == "d e" and searcher.ids(long + "2") == "e"
 }
 
 test "by words, suggestions match the model's and include the plain ones, in trees that branch" {

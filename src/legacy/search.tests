@@ -1,11 +1,11 @@
 // Searches segments in the first format. It looks up each show that it reaches in the newer
-// segments, so it's the plain version that the tests compare ../search.stet with.
+// segments, so it's the plain version that ../search.tests compares ../search.stet with. The cases
+// that both have to pass are there too.
 import random
-import system { Disk, FakeDisk }
-import ../helpers { put }
+import system { FakeDisk }
 import ../model { Model }
 import ../search { Outcome }
-import ../shows { Change, Ranked, Show, search_key }
+import ../shows { Ranked, Show, search_key }
 import ./sealing { sealed }
 import ./segment { Link, Segment, links_at, mention, show_at }
 
@@ -109,62 +109,6 @@ fn Walk.take_best(edit self, segment: Segment) -> Show {
 }
 
 with Fs, Disk, FileInfo, FileControl = FakeDisk.new()
-
-fn segments_of(batches: [List<Change>]) -> List<Segment> {
-  var segments = List<Segment>()
-  for number, batch in batches { segments.push(sealed(number, batch)) }
-  segments
-}
-
-fn ids(segments: [Segment], prefix: Str, limit: Size = 10) -> Text {
-  suggest(segments, prefix, limit).shows.map(show => show.id).join(" ")
-}
-
-test "a show appears once, however many of its names match" {
-  segments = segments_of([
-    [
-      put("tng", "Star Trek: The Next Generation", 9, ["Star Trek TNG", "STNG", "star trek tng"]),
-      put("sg", "Stargate", 5),
-    ],
-  ])
-
-  expect ids(segments, "st", 2) == "tng sg"
-}
-
-test "a newer segment demotes, renames and withdraws old favorites" {
-  segments = segments_of([
-    [put("a", "Sa", 90), put("b", "Sb", 80), put("c", "Sc", 70), put("d", "Sd", 5)],
-    [put("a", "Sa", 1), :withdraw("b"), put("c", "Renamed", 70)],
-  ])
-
-  expect ids(segments, "s") == "d a"
-  expect ids(segments, "s", 1) == "d"
-  expect ids(segments, "r") == "c"
-  expect suggest(segments, "s", 1).waste.values() == [3, 0]
-  expect suggest(segments, "r", 1).waste.values() == [0, 0]
-}
-
-test "a withdrawn show can come back" {
-  segments = segments_of([[put("a", "Alf", 9)], [:withdraw("a")], [put("a", "Alf", 2)]])
-  expect suggest(segments, "a", 5).shows.map(show => show.score) == [2]
-}
-
-test "ties go by title across segments, whichever name matched" {
-  segments = segments_of([
-    [put("z", "Zorro", 5, ["Ea"]), put("e1", "Élite", 5)],
-    [put("a", "alf", 5, ["Ez"]), put("e2", "Emma", 5)],
-  ])
-
-  expect ids(segments, "E") == "a e1 e2 z"
-  expect ids(segments, "él") == "e1"
-}
-
-test "a search reads a small part of a segment, even if every score ties" {
-  segments = segments_of([List.filled_by(5000, n => put("{n}", "Show {n * 7919 % 5000}", 0))])
-  reads_before = Disk.read_at.calls.size
-  expect suggest(segments, "s", 3).shows.map(show => show.title) == ["Show 0", "Show 1", "Show 10"]
-  expect Disk.read_at.calls.size - reads_before <= 20
-}
 
 test "suggestions match the model's" (seed: u64) {
   var rng = random.new(seed), segments = List<Segment>(), expected = Model()
