@@ -7,7 +7,7 @@ import ./replaced
 import ./segment { Summary }
 
 // The oldest segment is first. A new one always goes last, with a number that's never been listed.
-// A legacy store's segments are all in the format of src/legacy, and it has no bits.
+// A legacy store (see formats.stet) has no bits.
 pub data Manifest { segments: List<Summary>, is_legacy: Bool = true }
 
 pub Manifest is Bytes { is_saved = true }

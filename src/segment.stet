@@ -8,6 +8,7 @@
 import io
 import ./blocks { Contents, Reader, Stream, Window }
 import ./changes { Changes, Settled }
+import ./formats
 import ./ids
 import ./items { Item, Lead, Mark, Node }
 import ./names
@@ -24,7 +25,8 @@ const usual_block_size = 80 * records_per_block
 const offsets_per_page = 32
 const page_size = blocks.header_size + 8 * (offsets_per_page + 1)
 
-// What a reader has to know about a segment's file.
+// What a reader has to know about a segment's file. Earlier builds saved fewer fields, and
+// formats.stet says what that means for their segments.
 pub data Summary {
   number: Size,
   size: Size,
@@ -33,11 +35,11 @@ pub data Summary {
   shows_end: Size,
   names_root: Size,
   ids_root: Size,
-  replaced: Size = 0,           // How many of its changes newer batches have replaced.
-  is_converted: Bool = false,   // It was made from the legacy segment with the same number.
-  fingerprint: u32 = 0,         // Earlier builds gave a segment none.
-  word_tree: WordTree? = none,  // Builds without `--words` wrote none.
-  key_version: Size = 0,        // That of the build that wrote it (see shows.stet).
+  replaced: Size = 0,          // How many of its changes newer batches have replaced.
+  is_converted: Bool = false,  // It was made from the legacy segment with the same number.
+  fingerprint: u32 = 0,        // Its checksums start from this (see blocks.stet).
+  word_tree: WordTree? = none,
+  key_version: Size = 0,  // That of the build that wrote it (see shows.stet).
 }
 
 // The offsets of its first block and of its last.
@@ -131,7 +133,7 @@ pub type Tree = of_names | of_words
 fn Summary.root(self, tree: Tree) -> Node {
   (offset, end) = match tree {
     :of_names => (@names_root, @word_tree?.start else @size)
-    :of_words => (@word_tree?.root else panic("a store without words is refused"), @size)
+    :of_words => (@word_tree?.root else panic("only the current format is searched"), @size)
   }
 
   Node { offset, size: max(end - offset, 0) }
@@ -147,8 +149,7 @@ pub fn Segment.open(folder: io.Folder, summary: Summary, tree: Tree = :of_names)
   segment
 }
 
-// A file that's been cut short or added to may still have the ids that a batch needs. But where
-// there's no fingerprint, only its size shows that it isn't another store's.
+// A file that's been cut short or added to may still have the ids that a batch needs.
 pub fn Segment.open_any_size(
   folder: io.Folder,
   summary: Summary,
@@ -156,7 +157,7 @@ pub fn Segment.open_any_size(
 ) -> Segment {
   file = Reader.open(folder, summary.file_name(), summary.number, summary.fingerprint)
   segment = Segment { summary, file, root: summary.root(tree) }
-  if summary.fingerprint == 0 { segment.check_size() }
+  if formats.needs_right_size(summary) { segment.check_size() }
   segment
 }
 

@@ -8,6 +8,7 @@ import file_trees
 import io
 import ./blocks { Fault, Window }
 import ./changes { Settled }
+import ./formats
 import ./layers { Layers, is_newest_saved, is_saved }
 import ./legacy/segment as legacy
 import ./manifest { Manifest }
@@ -57,7 +58,7 @@ fn open_for_writing(folder: io.Folder) -> Layers {
   // The last writer may have died before its manifest was durable. If a power cut undid that, and
   // kept the next segment, the manifest would be two behind.
   folder.sync()
-  if opened.manifest.is_legacy { return convert(folder, opened.manifest) }
+  if formats.needs_conversion(opened.manifest) { return convert(folder, opened.manifest) }
   Layers.open(folder, opened, edit window)
 }
 
@@ -298,7 +299,7 @@ fn search_listed(
     == any summary in opened.manifest.segments { summary.key_version != key_version }
 
   listed = opened.manifest.segments
-  if listed.any(summary => summary.key_version != key_version) { fail Refusal.needs_merge }
+  if not listed.all(formats.can_be_searched) { fail Refusal.needs_merge }
 
   (tree, key) = look_for(search_key(prefix), by_words)
   segments = listed.map(summary => Segment.open(folder, summary, tree))

@@ -1,4 +1,4 @@
-// Reads a segment in the first format, which is no longer written. The file is a run of blocks:
+// Reads a segment in the first, legacy format (see ../formats.stet). The file is a run of blocks:
 // 1. The shows, best first. A show's place is its block's offset, so places compare as ranks do.
 // 2. The withdrawals.
 // 3. The nodes of a prefix tree from each name's search key to its show, with the root last.
