@@ -120,7 +120,7 @@ two moves finds no store.
 - A **batch** looks up its ids in the older segments as it's added, and sets a bit for each change
   that it replaces (src/replacing.stet). Writers change the segments only through src/layers.stet.
 - A **score line** becomes a whole listing as its batch is added, with names copied from the show's
-  current record (src/rescoring.stet). So a segment holds only whole shows.
+  current record (src/batches.stet). So a segment holds only whole shows.
 - A **search** (src/search.stet) keeps opening the best branch of any segment, and reads only those
   blocks. It discards a show whose bit is set, and counts that as waste.
 - A **merge** (src/merging.stet) copies what's still current from the most wasteful segments.

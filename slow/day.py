@@ -1,9 +1,14 @@
 #!/usr/bin/env python3
-"""Times a large portal's day, as TICKET.md describes it.
+"""Times a large portal's day.
 
     slow/day.py [--words] [--scores] FOLDER PROGRAM...
 
-Writes the day's batches in FOLDER, unless they're there already, and plays the day with each
+The day starts with a catalog of a million shows, which have about two million names. Then come 24
+batches of 20,000 lines that raise, demote and withdraw popular shows, and midway one that lists the
+whole catalog again at a tenth of its scores. After each batch come 200 searches, most for the first
+one or two letters of a popular title. Last, all the segments are merged.
+
+This writes the day's batches in FOLDER, unless they're there already, and plays the day with each
 program in turn. The programs have to agree on every suggestion. With --words, the day's searches
 are by words. With --scores, its hourly batches have score lines in place of whole shows.
 """

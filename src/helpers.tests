@@ -1,6 +1,6 @@
 import io
+import ./batches { Batch }
 import ./changes { Changes }
-import ./rescoring { Batch }
 import ./shows { Change, Line, Show }
 
 // The working folder, which needs a fake disk.

@@ -3,16 +3,16 @@ import cli
 import file_changes
 import io
 import system
-import ./batch
+import ./batch_lines
+import ./batches { Batch }
 import ./blocks
 import ./layers
-import ./rescoring { Batch }
+import ./manifest
 import ./segment { Summary }
 import ./store
+import ./usual_arguments
 import ./usual_lines
-import ./usual_words
 import ./waste
-import ./manifest
 
 // Only the batch and the store's folder are found by their paths. The other calls take what's open
 // already, so they can't end up in another store.
@@ -105,7 +105,10 @@ fn read_batch(file: cli.File?, needs_end_line: Bool) -> Batch {
     }
 
     if line.trim().is_empty() { continue }
-    parsed = batch.parse_line(line) catch e { fail BadBatch { line_number, reason: e.reason } }
+    parsed = batch_lines.parse_line(line) catch e {
+      fail BadBatch { line_number, reason: e.reason }
+    }
+
     lines.add(parsed else break)
   }
 
@@ -128,8 +131,8 @@ fn describe(summary: Summary) -> Text {
 fn add(path: Path, file: cli.File?, options: Add) {
   // A store that isn't opened can't be changed.
   claim before store.open(_) {
-    batch.parse_line never failed
-      and (not options.needs_end_line or batch.is_end_line returned true)
+    batch_lines.parse_line never failed
+      and (not options.needs_end_line or batch_lines.is_end_line returned true)
   }
 
   // The batch may be slow to arrive, and goes to the store that's at the path once it has.
@@ -178,11 +181,11 @@ fn list_segments(folder: io.Folder) {
 fn run() {
   claim store.open.calls.size <= 1
 
-  words = Env.args()
-  if usual_words.search(words.map(word => word[..])) is some(search) {
-    folder = store.open("{words[search.store]}")
+  arguments = Env.args()
+  if usual_arguments.search(arguments.map(argument => argument[..])) is some(search) {
+    folder = store.open("{arguments[search.store]}")
     options = Suggest { limit: search.limit else default_limit, by_words: search.by_words }
-    return suggest(folder, words[search.prefix], options)
+    return suggest(folder, arguments[search.prefix], options)
   }
 
   match cli.read<Command>("titles") {

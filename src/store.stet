@@ -6,6 +6,7 @@
 // A command opens the folder once, so it keeps to one store even if another takes over its path.
 import file_trees
 import io
+import ./batches as rescoring { Batch }
 import ./blocks { Fault, Window }
 import ./changes { Settled }
 import ./formats
@@ -13,7 +14,6 @@ import ./layers { Layers, is_newest_saved, is_saved }
 import ./legacy/segment as legacy
 import ./manifest { Manifest }
 import ./merging { UnusableSource, was_found_unusable }
-import ./rescoring { Batch }
 import ./search { Outcome }
 import ./segment { Segment, Summary, Tree }
 import ./shows { key_version, search_key }

@@ -1,7 +1,7 @@
 // Reads the lines that nearly every batch consists of, several times as fast as the JSON decoder.
-// It leaves anything else to `batch.parse_line`, which has the last word on what's allowed.
+// It leaves anything else to `batch_lines.parse_line`, which has the last word on what's allowed.
+import ./batches { Batch }
 import ./changes { Changes }
-import ./rescoring { Batch }
 import ./shows { is_control }
 
 // A string's place in the line if it's plain ASCII, and otherwise in the reader's `decoded`.

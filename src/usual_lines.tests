@@ -1,5 +1,5 @@
 import random
-import ./batch
+import ./batch_lines
 import ./helpers { batch_of }
 
 // Returns whether the line was read, which has to be as the JSON decoder would have read it.
@@ -76,5 +76,5 @@ test "nor does splicing lines" (seed: u64) {
 }
 
 fn decoded(line: [u8]) -> shows.Line {
-  batch.parse_line(line) else panic("the end line isn't a usual one")
+  batch_lines.parse_line(line) else panic("the end line isn't a usual one")
 }

@@ -1,5 +1,6 @@
-// Turns a batch's score lines into listings, each with the names that its show already has. So a
-// segment only ever holds whole shows, and a search or a merge needn't know about score lines.
+// A batch collects the lines that `add` reads. Its score lines then become listings, each with the
+// names that its show already has. So a segment only ever holds whole shows, and a search or a
+// merge needn't know about score lines.
 import ./blocks { Window }
 import ./changes { Changes }
 import ./replacing { Hit, Listed }

@@ -25,14 +25,14 @@ test "whatever is recognized means the same to std/cli" {
   choices = ["tv", "", "--", "-n", "--limit", "07", "-x", "help", "--words"]
   count = each(0..=5)
   for number in 0..choices.size.pow(count) {
-    var words: List<Str> = ["suggest"]
+    var arguments: List<Str> = ["suggest"]
     for place in 0..count {
-      words.push(choices[number / choices.size.pow(place) % choices.size])
+      arguments.push(choices[number / choices.size.pow(place) % choices.size])
     }
 
-    found = search(words) else continue
+    found = search(arguments) else continue
     options = Options { limit: found.limit, by_words: found.by_words }
-    expect cli.parse<Command>("titles", words)
-      == :suggest(words[found.store], words[found.prefix], options)
+    expect cli.parse<Command>("titles", arguments)
+      == :suggest(arguments[found.store], arguments[found.prefix], options)
   }
 }
