@@ -73,7 +73,13 @@ pub fn Batch.resolve(take self, segments: [Listed]) -> Changes {
     invariant batch.keeps_other_ids(before)
 
     if sought.is_empty() { break }
-    if not listed.replaced.is_full() { batch.rescore_from(listed, edit sought) }
+    if listed.replaced.is_full() { continue }
+
+    hits = hits_by_rank(listed.segment, sought)
+    batch.rescore_from(listed, sought, hits)
+
+    // An older segment can only have stale changes to an id that this one mentions.
+    remove_found(edit sought, hits)
   }
 
   batch.changes
@@ -92,33 +98,43 @@ spec fn Batch.keeps_other_ids(self, before: Batch) -> Bool {
   }
 }
 
-// Rescores the segment's current shows that have these sorted ids. It drops every id that the
-// segment mentions, since an older one can only have stale changes to it.
-fn Batch.rescore_from(edit self, listed: Listed, edit sought: List<List<u8>>) {
-  claim @keeps_other_ids(old self)
-
-  segment = listed.segment
+// Looks up the sorted ids. If the shows are read in this order, no block is read twice.
+fn hits_by_rank(segment: Segment, ids: [List<u8>]) -> List<Hit> {
   var index = segment.ids(), hits = List<Hit>()
-  segment.find_ids(edit index, sought.map(id => id[..]), (at, rank) => {
+  segment.find_ids(edit index, ids.map(id => id[..]), (at, rank) => {
     hits.push(Hit { index: at, rank })
   })
 
-  // In this order, no block is read from the file twice.
   hits.sort_by_int(hit => hit.rank)
+  hits
+}
+
+fn remove_found(edit ids: List<List<u8>>, hits: [Hit]) {
+  var is_found = List.filled(ids.size, false), kept: Size = 0
+  for hit in hits { is_found[hit.index] = true }
+  for at in 0..ids.size {
+    if is_found[at] { continue }
+    ids.swap(kept, at)
+    kept += 1
+  }
+
+  ids.truncate(kept)
+}
+
+// Rescores the segment's current shows among those that were found for these ids.
+fn Batch.rescore_from(edit self, listed: Listed, ids: [List<u8>], hits: [Hit]) {
+  claim @keeps_other_ids(old self)
+
+  segment = listed.segment
   var pages = Window(), window = Window()
   for hit in hits {
     invariant @keeps_other_ids(old self)
 
-    // No id is empty, so this marks it to be dropped.
-    id = replace(edit sought[hit.index], [])
     if hit.rank >= segment.summary.shows or listed.replaced.has(hit.rank) { continue }
-
     show = segment.show_at(edit pages, edit window, u32(hit.rank))
-    if show.id.bytes != id { fail segment.damaged() }
+    if show.id.bytes != ids[hit.index] { fail segment.damaged() }
     @rescore(show)
   }
-
-  sought.retain(id => not id.is_empty())
 }
 
 // Lists the show again, with the score of its score line.
