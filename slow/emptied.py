@@ -3,8 +3,8 @@
 
     slow/emptied.py
 
-Sets the flag to false at each place where it's set, one at a time, in a copy of the project. The
-copy has to compile, and `stet prove` has to refuse it.
+Makes the flag false at each place where it's given a value or passed to `reads.note`, one at a time,
+in a copy of the project. The copy has to compile, and `stet prove` has to refuse it.
 """
 import re
 import shutil
@@ -15,7 +15,10 @@ from pathlib import Path
 
 PROJECT = Path(__file__).resolve().parent.parent
 
-ASSIGNED = re.compile(r"is_as_read(?:: ProofOnly<Bool>)?(?: =|:)\s+(?!ProofOnly)")
+# Each of these ends where the value starts.
+ASSIGNED = re.compile(r"is_as_read(?:: reads\.Flag)?(?: =|:)\s+(?!(?:reads\.)?Flag)")
+NOTED = re.compile(r"reads\.note\(\s*edit [^,]+,\s+")
+
 IN_RECORD = re.compile(r"(?<=, )is_as_read(?= })")
 
 
@@ -29,7 +32,7 @@ def end_of_value(source, at):
 
 def edits(source):
     """Yields where each edit starts and ends, and what goes there."""
-    for found in ASSIGNED.finditer(source):
+    for found in [*ASSIGNED.finditer(source), *NOTED.finditer(source)]:
         end = end_of_value(source, found.end())
         is_pattern = source.startswith("} =", end)
         if not is_pattern:

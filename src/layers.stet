@@ -4,6 +4,7 @@ import ./blocks { Window }
 import ./changes { Changes, Settled }
 import ./manifest
 import ./merging
+import ./reads
 import ./replaced
 import ./replacing { Listed, RankTable, are_sorted, hides_older }
 import ./segment { Segment, Summary }
@@ -11,11 +12,11 @@ import ./shows { Id }
 
 part proofs/layers
 
-// The oldest segment is first. For `ranks` and `is_as_read`, see RankTable.
+// The oldest segment is first. For `ranks` and `is_as_read`, see reads.stet.
 pub type Layers {
   pub readonly listed: List<Listed>,
   ranks: ProofOnly<RankTable>,
-  is_as_read: ProofOnly<Bool>,
+  is_as_read: reads.Flag,
 }
   claim if @is_as_read { are_marked(@listed, @ranks) }
 
@@ -59,8 +60,7 @@ pub fn Layers.open(
     })
   }
 
-  is_as_read: ProofOnly<Bool> = proof_only(are_marked(listed, ranks))
-  Layers { listed, ranks, is_as_read }
+  Layers { listed, ranks, is_as_read: proof_only(are_marked(listed, ranks)) }
 }
 
 pub fn Layers.next_number(self) -> Size { (@listed.last()?.segment.summary.number else 0) + 1 }
@@ -94,16 +94,14 @@ pub fn Layers.with_batch(
 
   spec (before, ids) = (@listed, batch.ids())
   Layers { listed: older, ranks, is_as_read: was_as_read } = take self
-  var listed = older, is_as_read: ProofOnly<Bool> = proof_only(was_as_read and are_sorted(ids))
+  var listed = older, is_as_read: reads.Flag = was_as_read
+  reads.note(edit is_as_read, proof_only(are_sorted(ids)))
   replacing.mark_replaced(edit listed, batch, ranks, edit is_as_read)
   newest = save(folder, number, batch, is_converted)
 
   // The new file has to hold what it was given.
-  is_as_read = proof_only(
-    is_as_read
-      and newest.has_bits(ranks)
-      and every id: Id { (newest.rank_of(ranks, id) is not none) == ids.has(id) }
-  )
+  spec has_batch = every id: Id { (newest.rank_of(ranks, id) is not none) == ids.has(id) }
+  reads.note(edit is_as_read, proof_only(newest.has_bits(ranks) and has_batch))
 
   proof if is_as_read { batch_keeps_marks(listed, before, newest, ranks, ids) }
   listed.push(newest)
@@ -156,7 +154,7 @@ pub fn Layers.merge(edit self, folder: io.Folder, is_chosen: [Bool]) {
   // Only a file that disagrees with the table clears the flag.
   claim if succeeds
       and old @is_as_read
-      and merging.reads_agree(old @ranks)
+      and merging.lookups_and_copies_agree(old @ranks)
       and @listed.last() is some(newest)
       and newest.has_bits(old @ranks)
       and (every merging.carried_changes returned given {
@@ -166,17 +164,16 @@ pub fn Layers.merge(edit self, folder: io.Folder, is_chosen: [Bool]) {
   }
 
   spec before = @listed
-  var is_as_read: ProofOnly<Bool> = copy @is_as_read
+
+  // The reads are noted in a copy, so that a failure leaves even the flag as it was.
+  var is_as_read: reads.Flag = copy @is_as_read
   carried = merging.carried_changes(@listed, is_chosen, @ranks, edit is_as_read)
   spec given = carried
   newest = save(folder, @next_number(), carried.settle(), is_converted: false)
 
   // The new file has to hold what it was given.
-  @is_as_read = proof_only(
-    is_as_read
-      and newest.has_bits(@ranks)
-      and every id: Id { newest.mention(@ranks, id) == given.mention(id) }
-  )
+  spec has_carried = every id: Id { newest.mention(@ranks, id) == given.mention(id) }
+  reads.note(edit @is_as_read, proof_only(is_as_read and newest.has_bits(@ranks) and has_carried))
 
   all = replace(edit @listed, [])
   var listed = List<Listed>()

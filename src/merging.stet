@@ -1,6 +1,7 @@
 // Decides which segments a merge replaces, and which of their changes it carries over.
 import ./blocks { Fault }
 import ./changes { Changes }
+import ./reads
 import ./replacing { Listed, RankTable, are_sorted, as_ids, hides_older, lookups_agree }
 import ./segment { Segment }
 import ./shows { Id, Mention }
@@ -117,12 +118,12 @@ pub fn carried_changes(
   segments: [Listed],
   is_chosen: [Bool],
   ranks: ProofOnly<RankTable>,
-  edit is_as_read: ProofOnly<Bool>,
+  edit is_as_read: reads.Flag,
 ) -> Changes {
   require segments.size == is_chosen.size
   proved require if is_as_read { hides_older(segments, ranks) }
   claim if is_as_read { old is_as_read }
-  claim if succeeds and old is_as_read and reads_agree(ranks) { is_as_read }
+  claim if succeeds and old is_as_read and lookups_and_copies_agree(ranks) { is_as_read }
   claim if succeeds and is_as_read {
     are_carried(segments, is_chosen, ranks, segments.size, result)
   }
@@ -133,7 +134,7 @@ pub fn carried_changes(
   var carried = Changes()
   for source, listed in segments {
     invariant Segment.copy_shows never failed
-    invariant if old is_as_read and reads_agree(ranks) { is_as_read }
+    invariant if old is_as_read and lookups_and_copies_agree(ranks) { is_as_read }
     invariant if is_as_read {
       old is_as_read and are_carried(segments, is_chosen, ranks, source, carried)
     }
@@ -147,7 +148,7 @@ pub fn carried_changes(
 }
 
 // Whether each id that was looked up or copied had the rank that the table gives.
-pub spec fn reads_agree(ranks: RankTable) -> Bool {
+pub spec fn lookups_and_copies_agree(ranks: RankTable) -> Bool {
   lookups_agree(ranks)
     and every Segment.copy_shows(segment, _, _) returned copied {
       every rank, id in copied.ids { ranks.get((Int(segment.summary.number), id)) == rank }
@@ -161,12 +162,12 @@ fn carry(
   source: Size,
   edit carried: Changes,
   ranks: ProofOnly<RankTable>,
-  edit is_as_read: ProofOnly<Bool>,
+  edit is_as_read: reads.Flag,
 ) {
   proved require source < segments.size == is_chosen.size and is_chosen[source]
   proved require if is_as_read { segments[source].has_bits(ranks) }
   claim if is_as_read { old is_as_read }
-  claim if succeeds and old is_as_read and reads_agree(ranks) { is_as_read }
+  claim if succeeds and old is_as_read and lookups_and_copies_agree(ranks) { is_as_read }
   claim if succeeds and is_as_read {
     every id: Id {
       carried.mention(id)
@@ -183,8 +184,10 @@ fn carry(
     fail UnusableSource { at: source, fault }
   }
 
-  is_as_read =
-    proof_only(is_as_read and every rank, id in copied.ids { listed.rank_of(ranks, id) == rank })
+  reads.note(
+    edit is_as_read,
+    proof_only(every rank, id in copied.ids { listed.rank_of(ranks, id) == rank }),
+  )
   spec with_shows = carried
   proof if is_as_read {
     prove every id: Id {
@@ -232,7 +235,7 @@ fn hide_shows(
   source: Size,
   ids: [[u8]],
   ranks: ProofOnly<RankTable>,
-  edit is_as_read: ProofOnly<Bool>,
+  edit is_as_read: reads.Flag,
 ) -> List<Bool> {
   proved require are_sorted(as_ids(ids))
   claim if is_as_read { old is_as_read }

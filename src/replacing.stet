@@ -1,6 +1,7 @@
 // Works out which changes in the older segments a new batch replaces.
 import ./changes { Settled }
 import ./ids { Index }
+import ./reads
 import ./replaced
 import ./segment { Segment }
 import ./shows { Id, Mention }
@@ -10,10 +11,7 @@ part proofs/replacing
 // A segment as a writer sees it.
 pub type Listed { pub segment: Segment, pub replaced: replaced.Ranks }
 
-// A proof can't see files. So it takes any table of the rank that each id has in each segment, by
-// that segment's number, and notes in `is_as_read` whether each read has agreed with it. No code
-// can read the table, so what's proved for each one is true of the one that the files hold. A
-// false flag empties a claim, so each function of Layers also claims when it has to be true.
+// For proofs (see reads.stet), the rank that each id has in each segment, by that segment's number.
 pub type RankTable = SpecMap<(Int, Id), Size>
 
 pub spec fn Listed.rank_of(self, ranks: RankTable, id: Id) -> Size? {
@@ -112,7 +110,7 @@ pub fn Listed.look_up(
   edit index: Index,
   ids: [[u8]],
   ranks: ProofOnly<RankTable>,
-  edit is_as_read: ProofOnly<Bool>,
+  edit is_as_read: reads.Flag,
 ) -> List<Hit> {
   claim if is_as_read { old is_as_read }
   claim if succeeds and is_as_read and are_sorted(as_ids(ids)) {
@@ -121,8 +119,10 @@ pub fn Listed.look_up(
 
   var hits = List<Hit>()
   @segment.find_ids(edit index, ids, (at, rank) => hits.push(Hit { index: at, rank }))
-  is_as_read =
-    proof_only(is_as_read and (not are_sorted(as_ids(ids)) or @has_hits(ranks, as_ids(ids), hits)))
+  reads.note(
+    edit is_as_read,
+    proof_only(not are_sorted(as_ids(ids)) or @has_hits(ranks, as_ids(ids), hits)),
+  )
   hits
 }
 
@@ -134,7 +134,7 @@ pub fn mark_replaced(
   edit older: [Listed],
   batch: Settled,
   ranks: ProofOnly<RankTable>,
-  edit is_as_read: ProofOnly<Bool>,
+  edit is_as_read: reads.Flag,
 ) {
   proved require if is_as_read { hides_older(older, ranks) and are_sorted(batch.ids()) }
   claim if is_as_read { old is_as_read }
@@ -198,7 +198,7 @@ fn mark_lot(
   edit indexes: [Index?],
   edit lot: List<[u8]>,
   ranks: ProofOnly<RankTable>,
-  edit is_as_read: ProofOnly<Bool>,
+  edit is_as_read: reads.Flag,
 ) {
   spec ids = as_ids(old lot)
   proved require if is_as_read {

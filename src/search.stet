@@ -5,6 +5,7 @@ import ./manifest
 import ./catalog { Catalog }
 import ./floor { Floor, Place }
 import ./items { Lead, Mark }
+import ./reads
 import ./replaced
 import ./segment { Segment, Stored }
 import ./shows { Ranked, Show }
@@ -81,7 +82,7 @@ fn Search.run(edit self) -> Outcome {
 
   // The newest segments have the fewest stale shows, so they raise the floor soonest.
   for at in reverse 0..@segments.size {
-    invariant if old @is_as_read and reads_agree(old @catalog) { @is_as_read }
+    invariant @keeps_flag_of(old self)
     invariant if @is_as_read {
       every place: Place {
         if place.segment >= at and @catalog.matches(@key, place) { @is_accounted_for(place) }
@@ -94,7 +95,7 @@ fn Search.run(edit self) -> Outcome {
   var shows = List<Show>()
   var cutoff: Ranked? = none
   while shows.size < @floor.limit {
-    invariant if old @is_as_read and reads_agree(old @catalog) { @is_as_read }
+    invariant @keeps_flag_of(old self)
     invariant if @is_as_read { @are_suggested(shows) and @is_cutoff(cutoff) }
 
     next = @next_show() else break
@@ -156,16 +157,14 @@ type Search {
   stale: List<Stale>,
   floor: Floor,
 
-  // A proof can't see files. So it takes any catalog, and notes whether each read has agreed with
-  // it.
+  // These are for proofs (see reads.stet).
   catalog: ProofOnly<Catalog>,
-  is_as_read: ProofOnly<Bool>,
+  is_as_read: reads.Flag,
   suggested: ProofOnly<List<Place>> = proof_only([]),
 }
-  // A false flag empties the other claims, so only a read that disagrees may clear it. The three
-  // reads are covered through their callers.
+  // The three reads are covered through their callers.
   claim every method except [read_leads, read_bit, read_show] {
-    if succeeds and old @is_as_read and reads_agree(old @catalog) { @is_as_read }
+    if succeeds { @keeps_flag_of(old self) }
   }
 
 // A search's progress through one segment. Each current matching name that could still be suggested
@@ -184,9 +183,14 @@ data Tied { rank: u32, show: Ranked }
 // still opens only the branches that lead to the shows that it takes.
 fn is_more_promising(a: Lead, b: Lead) -> Bool { a.mark.rank < b.mark.rank }
 
+// Whether the flag has stayed true since then, unless a read has disagreed with the catalog.
+spec fn Search.keeps_flag_of(self, before: Search) -> Bool {
+  @is_as_read or not (before.is_as_read and reads_match_catalog(before.catalog))
+}
+
 // Whether each call of the next three, which are all that a search reads, gave what's in the
 // catalog.
-spec fn reads_agree(catalog: Catalog) -> Bool {
+spec fn reads_match_catalog(catalog: Catalog) -> Bool {
   (every Search.read_leads(search, at, _) returned _ {
     search.segments.get(at) is some(segment)
       and catalog.segments.get(at) is some(stored)
@@ -207,14 +211,16 @@ inline fn Search.read_leads(edit self, at: Size, branch: Lead?) {
   }
 
   @segments[at].find_leads(edit @window, @key, branch, @floor.score, edit @leads)
-  @is_as_read =
-    proof_only(@is_as_read and @segments[at].was_read_as(@stored(at), @window, @key, @leads))
+  reads.note(
+    edit @is_as_read,
+    proof_only(@segments[at].was_read_as(@stored(at), @window, @key, @leads)),
+  )
 }
 
 inline fn Search.read_bit(edit self, place: Place) -> Bool {
   is_replaced =
     @walks[place.segment].replaced.has(@listing.file, edit @page_window, place.mark.rank)
-  @is_as_read = proof_only(@is_as_read and @catalog.replaced.has(place) == is_replaced)
+  reads.note(edit @is_as_read, proof_only(@catalog.replaced.has(place) == is_replaced))
   is_replaced
 }
 
@@ -224,7 +230,7 @@ fn Search.read_show(edit self, at: Size, rank: u32) -> Ranked {
   }
 
   show = Ranked(@segments[at].show_at(edit @page_window, edit @window, rank))
-  @is_as_read = proof_only(@is_as_read and @stored(at).shows.get(rank) == show)
+  reads.note(edit @is_as_read, proof_only(@stored(at).shows.get(rank) == show))
   show
 }
 
@@ -238,7 +244,7 @@ fn Search.open(edit self, at: Size, branch: Lead?) {
 
   @read_leads(at, branch)
   for index in 0..@leads.size {
-    invariant if old @is_as_read and reads_agree(old @catalog) { @is_as_read }
+    invariant @keeps_flag_of(old self)
     invariant @is_sound() and @follows(old self)
     invariant if @is_as_read {
       @stored(at).are_leads(@key, branch, old @floor.score, @leads)
@@ -423,7 +429,7 @@ fn Search.settle_tie(edit self, first: Size, score: Int) -> Size {
 
   var winner = first
   for at in first..@walks.size {
-    invariant if old @is_as_read and reads_agree(old @catalog) { @is_as_read }
+    invariant @keeps_flag_of(old self)
     invariant @is_sound() and @is_complete() and @has_tops_of(old self)
     invariant @top(winner)?.mark.score == score and (at > first or winner == first)
     invariant at == first or @has_read_best(winner)
@@ -554,7 +560,7 @@ fn Search.count_outranking(edit self, at: Size, shows: [u64], cutoff: Ranked) ->
 
   var low: Size = 0, high = shows.size
   while low < high {
-    invariant if old @is_as_read and reads_agree(old @catalog) { @is_as_read }
+    invariant @keeps_flag_of(old self)
     invariant if @is_as_read {
       old @is_as_read
         and (every index in 0..low { @is_before(shows[index], cutoff) })
