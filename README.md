@@ -1,13 +1,19 @@
 # titles
 
-An autocomplete store for a television portal. Give it batches of shows, and it suggests the most
-popular current ones for whatever has been typed so far.
+`titles` is an autocomplete store for a television portal, where typing with a remote control is
+slow. You give it batches of shows, each with its names and a popularity score, and it suggests the
+most popular current shows for whatever has been typed so far. Ties go in alphabetical order.
+
+A store is a folder. Each batch is sealed there as a *segment*, a file that never changes, and a
+later batch can replace or withdraw any show. A search has to skip the entries that this leaves
+stale, which is counted as *waste*, and a *merge* rewrites segments without them.
 
 ## Trying it
-Build it with `stet build`, which writes `tmp/main`. Then:
+Run this in the project's folder. It builds the program, adds three shows, demotes one and withdraws
+another, and then asks for suggestions.
 
 ```sh
-cp tmp/main tmp/titles && cd tmp
+stet build -o tmp/titles && cd tmp
 ./titles create tv
 ./titles add tv <<'END'
 {"id":"st","title":"Stranger Things","score":95}
@@ -23,6 +29,9 @@ END
 ./titles segments tv
 ./titles merge tv
 ```
+
+After the build's own messages, it prints:
+
 ```text
 sealed segment 1: 3 shows, 0 withdrawals
 sealed segment 2: 1 show, 1 withdrawal
@@ -34,6 +43,7 @@ segment 2: 1 show, 1 withdrawal, 187 bytes, waste 0
 merged 1, 2 into segment 3: 2 shows, 0 withdrawals
 ```
 
+## Commands
 | Command | What it does |
 |-|-|
 | `create STORE` | Makes an empty store, in a new or empty folder. |
@@ -42,22 +52,23 @@ merged 1, 2 into segment 3: 2 shows, 0 withdrawals
 | `merge STORE [-n 2]` | Merges the segments that have wasted the most effort into one. A large `-n` merges them all. |
 | `segments STORE` | Lists the segments, oldest first, with the effort that each has wasted. |
 
-A batch has one JSON object on each line, which replaces or withdraws the show with that id. A show
-matches if its title or one of its alternates starts with the prefix, ignoring case and accents.
-NOTES.md has the exceptions.
+A batch has one JSON object on each line, which lists, replaces or withdraws the show with that id.
 
 A score line has just an id and a score, as in `{"id":"st","score":40}`. The show gets that score,
 and keeps the title and alternates that it was last listed with, in this batch or an earlier one. If
 the id is unknown or withdrawn, the line is skipped and isn't counted. If damage hides the names,
 `add` exits with 4 and doesn't store the batch.
 
-With `--words`, a match may start at any of a name's first 16 words, and spaces and punctuation are
-ignored. So "bad" finds Breaking Bad, "spiderm" finds Spider-Man, and "law and order" finds Law &
-Order. A small word such as "of" or "the" starts a match only as the name's first word.
-
 A batch may close with the end line `{"end":true}`, and `--whole` refuses one that doesn't, even if
 it's empty. Use that wherever a batch's writer could die. Without it, a batch that's cut off at the
 end of a line is stored as if it were whole.
+
+A show matches if its title or one of its alternates starts with the prefix, ignoring case and
+accents. The limits below and NOTES.md have the details.
+
+With `--words`, a match may start at any of a name's first 16 words, and spaces and punctuation are
+ignored. So "bad" finds Breaking Bad, "spiderm" finds Spider-Man, and "law and order" finds Law &
+Order. A small word such as "of" or "the" starts a match only as the name's first word.
 
 The exit code is 1 for a bad batch, a wrong folder or a store that needs a merge (see below), 2 for
 a wrong command line, 3 if a file can't be read or written, and 4 if one is damaged. It's 101 if
@@ -79,17 +90,24 @@ That takes a second or two for a million shows, and needs room for a second copy
 finds damage, recover as below. Earlier builds can't read a store once this one has changed it, so
 upgrade all its readers and senders together, and copy the folder first if you may have to go back.
 
+Under an earlier build, a kill and then a power cut can have left a manifest that's now called
+damaged. Recover such a store as below too.
+
 ## Recovering from damage
 If `add` warns that a segment wasn't merged, because it's damaged or can't be read, that segment
 stays in the store, and a search or a `merge` that needs its bad part still fails. A segment file
 that's missing or of the wrong size fails every search. `segments` warns of each, though it exits
 with 0, and so does an `add` that succeeds.
 
-To recover fully, build a new store from the whole current catalog, and move it into place:
+To recover fully, build a new store from the whole current catalog, and move it into place. The
+catalog needs its end line, and the current scores, including any that were sent as score lines.
 
 ```sh
-./titles create tv.new && ./titles add tv.new catalog.jsonl && mv tv tv.damaged && mv tv.new tv
+./titles create tv.new && ./titles add tv.new catalog.jsonl --whole &&
+  mv tv tv.damaged && mv tv.new tv
 ```
+
+If the catalog is empty or cut off, nothing is moved. Remove tv.new before you try again.
 
 Hold back other batches meanwhile, or they'll go to the old store. A command that starts between the
 two moves finds no store.
@@ -105,6 +123,10 @@ two moves finds no store.
   and Ⓐ.
 - Superscripts and half-width kana have to be typed as they are, so "alien3" doesn't find Alien³.
   Without `--words`, so do leading spaces and U+200B.
+- A Roman numeral that's one character has to be typed as it is, so "rocky ii" doesn't find Rocky Ⅱ.
+- Without `--words`, "..." doesn't match the single character ….
+- A soft hyphen or a mark of direction keeps a letter from its combining mark, so "が" doesn't match
+  か, U+00AD, U+3099.
 - With `--words`, the small words are English, so "de" does find La casa de papel.
 - Text without spaces or punctuation is one word, so "巨人" doesn't find 進撃の巨人.
 - An apostrophe doesn't separate words, so "amica" doesn't find L'amica geniale.
