@@ -149,7 +149,8 @@ two moves finds no store.
 - The **manifest** (src/manifest.stet) lists the segments and holds the bits, and replacing it
   commits a change (src/store.stet). It has a fingerprint of each segment, which that segment's
   checksums depend on. Writers take turns, and a search never waits for them.
-- A store in the **first format** (src/legacy) is converted by its first `add` or `merge`.
+- The **earlier formats** are listed in src/formats.stet. A store in the first of them (src/legacy)
+  is converted by its first `add` or `merge`.
 
 ## Speed
 `slow/day.py FOLDER tmp/main` times a large portal's day, which takes about 6 s. Put `--words`
@@ -179,89 +180,60 @@ every search would pay that. Builds use the profile in src/main.counts, so take 
 `stet build --profile` after changing the busiest code.
 
 ## How far it's checked
+### What is proved
 The proofs cover parts of the program, and not a whole command. They take what's read from a file as
-right, and unless a rule says otherwise, they're about calls that succeed.
+right (src/reads.stet), and unless they mention a failure, they're about calls that succeed. The
+claims are beside the code, and their lemmas are in src/proofs.
 
-**Proved:**
 - **A search** suggests exactly the best matching shows that aren't marked as replaced, in order and
-  each once (`Search.run`). That assumes that each segment has a right tree and is in rank order,
-  and that no id has two unmarked shows. It's refused for want of a merge just when the manifest
-  gives a segment another version of search keys than this build's.
-- **A tree** holds just the names that it was given, and each branch is marked with the best show
-  below it. A prefix reaches only names that start with it, and misses none that scores high enough
-  (src/names.stet). That assumes that the names are given best first.
-- **The ranking** puts higher scores first, and then goes by the titles' search keys. Any set of
-  shows has just one order, and a segment is sorted in that order (`Changes.settle`). That assumes
-  that its lowest and highest scores were noted rightly.
-- **With `--words`,** a name is held just as its words joined from each starting word, in both
-  readings of "&" (`words.add_name`). The search looks for the typed words joined, or is a plain
-  search if there are none (`store.look_for`). So a name that matches without `--words` matches with
-  it too.
-- **A show is marked as replaced** just when a newer change has replaced or withdrawn it. That stays
-  so through a batch, a merge and a conversion (src/layers.stet).
-- **A merge** keeps every current show, and brings back none that was replaced or withdrawn
-  (`Layers.merge`). That goes by ids. That a show keeps its names and score is only tested.
-- **Score lines** list a show again with the id, title and alternates that were read for it, and the
-  last score given for that id (`Batch.resolve`). They never read a stored show that's marked as
-  replaced, and never list or withdraw another id. Only tested are that the new listing is stored
-  with those names and that score, that every current show with a score line is found, and how a
-  score line combines with a listing or a withdrawal in its own batch.
-- **Waste.** A search counts each matching replaced show that outranks its last suggestion, once, or
-  all of them if it runs out of shows. It adds that to the counts, and drops only the counts of
-  older segments that it didn't search. Counts that can't be read never fail a merge or `segments`,
-  and a command waits a second at most for their lock.
-- **The most wasteful segments are merged first,** as many as were asked for, or all that are left.
-  `add` passes over one only if it has failed to copy it. Any such failure, whether from damage or a
-  read, is put down to a chosen segment, and changes no segment or mark. It merges at least two, and
-  says that there's no room only after a try for every segment but one (`store.make_room`). Its
-  warnings, and which failures may still stop it, are only tested.
-- **A bad or cut-off batch.** `add` doesn't open the store if a line failed to parse or, with
-  `--whole`, until it has read an end line. Only tested are that no part of a line passes for the
-  end line, and that only blank lines may follow it.
-- **Files.** A new segment is saved before the manifest that lists it, and a segment is removed only
-  after a manifest without it has been saved. A command opens the store's folder once, and reaches
-  the store's files only through that. It lists the folder before it opens the manifest, and syncs
-  the folder before it saves a segment.
+  each once. That assumes that each segment has a right tree and is in rank order, and that no id
+  has two unmarked shows.
+- **The ranking** goes by score and then by the title's search key, which is the form in which names
+  are compared. Any set of shows has just one order, and a segment is sorted in it, provided that
+  its lowest and highest scores were noted rightly.
+- **A tree** that's given its names best first holds just those, and marks each branch with the best
+  show below it. A prefix reaches only names that start with it, and misses none that scores high
+  enough.
+- **With `--words`,** a name is held as its words joined from each starting word, and a name that
+  matches without `--words` matches with it too.
+- **A show is marked as replaced** just when a newer change has replaced or withdrawn it.
+- **A merge** keeps the id of every current show, and brings back none that was replaced or
+  withdrawn. It takes the most wasteful segments first. `add` passes over one only if it has failed
+  to copy it, and that failure changes no segment or mark.
+- **A score line** lists a show again with the names that were read for it and the last score given.
+  It never reads a show that's marked as replaced, and never lists or withdraws another id.
+- **Waste** goes up by one for each replaced show that a search has to get past. Counts that can't
+  be read never fail a merge or `segments`.
+- **A bad batch** changes nothing: `add` doesn't open the store if a line failed to parse or, with
+  `--whole`, until it has read an end line.
+- **A segment's file** is saved before the manifest that lists it, and is removed only after a
+  manifest without it has been saved.
+- **A search asks for a merge** just when the manifest gives a segment another version of search
+  keys than this build's.
 
-**The steps around those proofs are only tested.** A slip in one could lose a show or give a wrong
-suggestion, and leave every proof true:
-- **Input and output:** reading the command line and a batch's lines, giving the search the right
-  tree, key and `-n`, and printing what it finds.
-- **Search keys:** that they ignore case, accents and unseen characters, use plain forms and have no
-  zero byte. Which characters are letters, marks and apostrophes. That their version goes up when
-  any of that changes.
-- **Writing a segment:** that it holds the last change to each id, with the names and score that
-  were given. That its index of ids is sorted and finds them. That its trees are given every name,
-  with the right key and show. That it takes a number that no listed segment has, and this build's
-  version of keys. That a merge makes its keys afresh.
-- **Saving and reading back:** that the manifest lists every segment that's still needed. That
-  records, marks and counts of waste are read as they were written. That a sound store isn't refused
-  as damaged.
+### What is only tested
+A slip in any of these could lose a show or give a wrong suggestion, and leave every proof true.
 
-The claims are beside the code, and their lemmas are in src/proofs. Those about searches and marks
-hold while a flag, `is_as_read`, says that every read was right. The flag is proved to start true
-for a sound store and to stay true while the reads are right, so setting it to false can't switch
-those proofs off. slow/emptied.py tries that edit wherever the flag is set.
+- **That the parts add up to the rules in NOTES.md.** Suggestions, waste and merges are compared
+  with plain models, with and without `--words`. src/main.tests says which tests cover each rule.
+- **That input and output are right.** That covers the command line, a batch's lines and its end
+  line, giving the search its tree, key and limit, and printing suggestions and warnings.
+- **That search keys and words follow the rules** for case, accents and other characters, that a key
+  has no zero byte, and that the version of keys goes up when those rules change.
+- **That a batch or a merge writes the right segment,** with a new number, this build's keys, each
+  id's last change, the right names and scores, and every id and name in its index and trees.
+- **That a score line finds its show,** and combines rightly with the other lines of its batch.
+- **That files read back as they were written,** and that the manifest lists every segment that's
+  still needed.
+- **That a command happens whole or not at all,** despite a kill, a power cut or a failing disk.
+- **That damage gives an error and no wrong suggestion,** that only the expected damage stops `add`,
+  and that a sound store is never called damaged. A block's checksum is checked whenever it's read,
+  so damage goes unnoticed until a command needs that block. A manifest that's one segment behind
+  can go unnoticed altogether, as can another store's segment from before there were fingerprints.
+- **That commands at the same time act as if one ran after the other,** even if another store is
+  moved into place. But a search beside an `add` that converts a store may see it converted, and
+  without the batch.
 
-**Also only tested:**
-- That the proved parts add up to the rules in NOTES.md. Suggestions are compared with a plain model
-  through drawn batches, merges and conversions, on trees that branch, on names that aren't ASCII
-  and on a catalog of 200,000 shows. test/drawn.py also compares the built program's waste and
-  merges. All of that is done with and without `--words`.
-- That the shortcuts for usual lines, command lines and Latin names agree with the libraries that
-  handle the rest.
-- That a command, or a conversion, happens whole or not at all. A kill, a power cut and a failing
-  disk are simulated at its file operations.
-- That a damaged file, or one from another store, gives an error and no wrong suggestion. But a
-  manifest that's just one segment behind can go unnoticed, as can another store's segment from
-  before there were fingerprints.
-- That a manifest that's further behind is refused, and a sound one never is: not for a reader that
-  writers overtake, nor after a kill and then a power cut.
-- That `add` and `segments` warn once of each segment file that stops every search.
-- That commands at the same time act as if one ran after the other, and that one isn't misled if
-  another store is moved into its store's place. A search beside an `add` that converts a store may
-  see it converted, but without the batch.
-
-**Checked at run time:** every block's checksum, as it's read. Damage in a block that a command
-doesn't need goes unnoticed until one does. A record that's read for a score line has to have that
-line's id. The manifest is compared with the folder's segment files each time that it's opened.
+### Running the checks
+Run `stet prove --thorough` and then `stet test --thorough --scripts`. After changing the proofs
+about searches or marks, also run slow/emptied.py, which checks that they can't be switched off.
