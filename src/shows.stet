@@ -24,7 +24,7 @@ pub type Line = change(Change) | score(id: Text, score: Int)
 // For claims about every id.
 pub spec data Id { bytes: List<u8> }
 
-// What a segment says about an id.
+// For proofs and tests, what a segment says about an id.
 pub type Mention = absent | listed | withdrawn
 
 // No id or name has one of these.

@@ -6,7 +6,7 @@
 // A command opens the folder once, so it keeps to one store even if another takes over its path.
 import file_trees
 import io
-import ./batches as rescoring { Batch }
+import ./batches { Batch }
 import ./blocks { Fault, Window }
 import ./changes { Settled }
 import ./formats
