@@ -3,8 +3,8 @@
 
     slow/emptied.py
 
-Makes the flag false at each place where it's given a value or passed to `reads.note`, one at a time,
-in a copy of the project. The copy has to compile, and `stet prove` has to refuse it.
+Makes the flag false at each place where it's given a value or passed to `reads.note`, one at a
+time, in a copy of the project. The copy has to compile, and `stet prove` has to refuse it.
 """
 import re
 import shutil
@@ -24,7 +24,7 @@ IN_RECORD = re.compile(r"(?<=, )is_as_read(?= })")
 
 def end_of_value(source, at):
     depth = 0
-    while depth > 0 or source[at] not in ",\n}":
+    while depth > 0 or source[at] not in ",\n})":
         depth += (source[at] in "({") - (source[at] in ")}")
         at += 1
     return at

@@ -94,7 +94,7 @@ pub fn Layers.with_batch(
 
   spec (before, ids) = (@listed, batch.ids())
   Layers { listed: older, ranks, is_as_read: was_as_read } = take self
-  var listed = older, is_as_read: reads.Flag = was_as_read
+  var listed = older, is_as_read: reads.Flag = copy was_as_read
   reads.note(edit is_as_read, proof_only(are_sorted(ids)))
   replacing.mark_replaced(edit listed, batch, ranks, edit is_as_read)
   newest = save(folder, number, batch, is_converted)
