@@ -4,7 +4,9 @@ import random
 import server/scenarios
 import ../helpers { put }
 import ../model { Model }
-import ./harness { add_batch, output_of, printed, updates, waste_by_segment, with_store }
+import ./harness {
+  add_batch, batch_text, output_of, printed, score_line, updates, waste_by_segment, with_store,
+}
 
 test "suggestions follow the batches that are added" with scenarios {
   with_store([], () => {
@@ -19,6 +21,51 @@ test "suggestions follow the batches that are added" with scenarios {
     expect output_of("suggest tv '' -n 1") == "85\tmh\tMoney Heist\n"
     expect output_of("suggest tv -- -s") == ""
     expect output_of("suggest tv '' --limit=1") == "85\tmh\tMoney Heist\n"
+  })
+}
+
+test "ten shows are suggested by score, then by title, spelling and id" with scenarios {
+  with_store([], () => {
+    expect add_batch([
+      put("us", "The Office", 50),
+      put("e1", "Élite", 50),
+      put("zo", "Zorro", Int.min_value()),
+      put("an", "Andor", 90),
+      put("alf", "alf", 50),
+      put("uk", "The Office", 50),
+      put("ar", "Arcane", 80),
+      put("ae", "Æon Flux", 50),
+      put("e2", "Elite", 50),
+      put("lo", "Lost", -9),
+      put("li", "Lindenstraße", 40),
+      put("ad", "Adolescence", 50),
+      put("oz", "Oz", 0),
+      put("su", "Succession", Int.max_value()),
+    ]) == "sealed segment 1: 14 shows, 0 withdrawals\n"
+
+    withdrawals = batch_text([:withdraw("an"), :withdraw("lo"), :withdraw("nobody")])
+    expect output_of("add tv", input: "{withdrawals}\n{score_line("ar", -5)}\n")
+      == "sealed segment 2: 1 show, 3 withdrawals\n"
+
+    expect output_of("suggest tv ''").lines() == [
+      "9223372036854775807\tsu\tSuccession",
+      "50\tad\tAdolescence",
+      "50\tae\tÆon Flux",
+      "50\talf\talf",
+      "50\te2\tElite",
+      "50\te1\tÉlite",
+      "50\tuk\tThe Office",
+      "50\tus\tThe Office",
+      "40\tli\tLindenstraße",
+      "0\toz\tOz",
+    ]
+    expect output_of("segments tv").lines() == [
+      "segment 1: 14 shows, 0 withdrawals, 892 bytes, waste 2",
+      "segment 2: 1 show, 3 withdrawals, 194 bytes, waste 0",
+    ]
+
+    expect output_of("merge tv -n 1") == "merged 1 into segment 3: 11 shows, 0 withdrawals\n"
+    expect output_of("suggest tv LINDENSTRASS") == "40\tli\tLindenstraße\n"
   })
 }
 
