@@ -157,14 +157,13 @@ two moves finds no store.
 first to have it search by words. Its catalog has a million shows, two million names and 5.3 million
 starting words. These figures are from one machine:
 
-| | Before segments had words | Now |
-|-|-|-|
-| The catalog's segment | 97 MB | 171 MB |
-| Sealing it | 0.4 s, 109 MB of memory | 0.9 s, 195 MB |
-| Merging it | 0.3 s, 109 MB of memory | 0.6 s, 193 MB |
-| A batch of 20,000 lines | 14 ms | 22 ms |
-| A plain search | 0.5 ms | 0.5 ms |
-| A search with `--words` | | 0.5 ms |
+| What | Cost |
+|-|-|
+| The catalog's segment | 171 MB |
+| Sealing it | 0.9 s, and 195 MB of memory |
+| Merging it | 0.6 s, and 193 MB of memory |
+| A batch of 20,000 lines | 22 ms |
+| A search, with or without `--words` | 0.5 ms |
 
 Over half of a search is starting the program, and each stale name that it has to get past adds under
 0.1 µs. Each starting word stores the rest of its name, so long names cost more: a million titles of
@@ -202,8 +201,8 @@ claims are beside the code, and their lemmas are in src/proofs.
   to copy it, and that failure changes no segment or mark.
 - **A score line** lists a show again with the names that were read for it and the last score given.
   It never reads a show that's marked as replaced, and never lists or withdraws another id.
-- **Waste** goes up by one for each replaced show that a search has to get past. Counts that can't
-  be read never fail a merge or `segments`.
+- **Waste** goes up by one for each replaced show that a search has to get past, on the same
+  assumptions as the search. Counts that can't be read never fail a merge or `segments`.
 - **A bad batch** changes nothing: `add` doesn't open the store if a line failed to parse or, with
   `--whole`, until it has read an end line.
 - **A segment's file** is saved before the manifest that lists it, and is removed only after a
